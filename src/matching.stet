@@ -1,0 +1,92 @@
+// Matches players to positions. Here a position is its number, from 0 to 8, and a player is their
+// place in the order of signing. openings.stet has the search.
+part openings
+
+// The positions that one player can play, with their best first.
+pub type Skills = List<Int>
+
+// The player at each position, if there is one.
+pub type Lineup = List<Int?>
+
+const position_count = 9
+
+pub fn filled(lineup: [Int?]) -> Int { lineup.count(player => player is not none) }
+
+// Everyone on the field is in the squad and can play their position, and nobody covers two.
+pub spec fn is_playable(squad: [Skills], lineup: [Int?]) -> Bool {
+  lineup.size == 9
+    and (every at in 0..9 {
+      if lineup[at] is some(player) { 0 <= player < squad.size and squad[player].has(at) }
+    })
+    and every a in 0..9 {
+      every b in 0..9 { a == b or lineup[a] is none or lineup[a] != lineup[b] }
+    }
+}
+
+// There's some way for this squad to fill more than `count` positions.
+pub spec fn can_beat(squad: [Skills], count: Int) -> Bool {
+  any other: Lineup { is_playable(squad, other) and filled(other) > count }
+}
+
+// A squad, and a lineup that fills as many positions as it possibly can.
+pub type Team {
+  pub readonly squad: List<Skills> = [],
+  pub readonly lineup: Lineup = List.filled(position_count, none),
+}
+  claim is_playable(@squad, @lineup)
+  claim not can_beat(@squad, filled(@lineup))
+
+// Signs the players in turn. So one more signing gives just the lineup that `room_for` foresaw.
+pub fn Team.new(squad: [Skills]) -> Team {
+  claim result.squad == squad
+
+  var team = Team {}
+  for player in squad { team.sign(player) }
+  team
+}
+
+fn Team.sign(edit self, newcomer: Skills) {
+  claim @squad == old @squad + [newcomer]
+
+  // A signing never puts anyone on the bench.
+  claim every player: Int {
+    if (old @lineup).has(some(player)) { @lineup.has(some(player)) }
+  }
+
+  proof adds_at_most_one(self, newcomer)
+  if @room_for(newcomer) is some(room) { @lineup = room.lineup }
+  @squad.push(newcomer)
+}
+
+// The newcomer takes the first position on `path`, whose player moves to the second, and so on. The
+// last was empty. `lineup` is the outcome.
+pub data Room { path: List<Int>, lineup: Lineup }
+
+// Finds room for a newcomer with the fewest moves, or none if they wouldn't fill one more position.
+pub fn Team.room_for(self, newcomer: Skills) -> Room? {
+  claim (result is not none) == can_beat(@squad + [newcomer], filled(@lineup))
+  claim if result is some(room) {
+    is_playable(@squad + [newcomer], room.lineup)
+      and filled(room.lineup) == filled(@lineup) + 1
+      and every player: Int {
+        if @lineup.has(some(player)) { room.lineup.has(some(player)) }
+      }
+  }
+
+  found = openings(@squad, @lineup)
+  usable = found.filter(it => newcomer.has(it.position))
+  best = usable.min_by(it => (it.path.size, newcomer.first() != it.position)) else {
+    prove every other: Lineup {
+      if is_playable(@squad + [newcomer], other) { filled(other) <= filled(@lineup) }
+    } by {
+      no_lineup_is_fuller(self, newcomer, found, other)
+    }
+
+    return none
+  }
+
+  var lineup = best.lineup
+  lineup[best.position] = @squad.size
+  prove is_playable(@squad + [newcomer], lineup) and filled(lineup) > filled(@lineup)
+  Room { path: best.path, lineup }
+}
