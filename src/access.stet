@@ -3,6 +3,9 @@
 import calls
 import server/backend { User }
 import ../share/roles { Role }
+import ../share/standing { Standing }
+import ./rows { Player }
+import ./state { State }
 
 pub fn can_scout(user: User) -> Bool { user.role >= Role.scout.rank() }
 pub fn can_manage(user: User) -> Bool { user.role >= Role.manager.rank() }
@@ -12,3 +15,51 @@ pub fn check_can_add(user: User) {
     fail calls.forbidden("Only scouts and the manager enter players.")
   }
 }
+
+pub type Action = read | update | take_on | hand_over | decide
+
+// Whose player this is, from the user's side.
+type Tie = mine | theirs | nobodys
+
+// The first row that matches wins.
+table player_rules(action: Action, role: Role, tie: Tie, standing: Standing) -> Str? {
+  :read    | _        | _        | _                     => none
+  :decide  | :manager | _        | _                     => none
+  :decide  | _        | _        | _                     => "Only the manager can do that."
+  _        | :coach   | _        | _                     => "Only scouts and the manager can do that."
+  :take_on | _        | :nobodys | :prospect or :offered => none
+  :take_on | _        | :nobodys | _                     => "This player is no longer a prospect."
+  :take_on | _        | :mine    | _                     => "You're already their scout."
+  :take_on | _        | :theirs  | _                     => "Another scout has already taken them on."
+  _        | :manager | _        | _                     => none
+  :update  | _        | _        | :signed               => "Only the manager edits a signed player."
+  _        | _        | :mine    | _                     => none
+  _        | _        | _        | _                     => "You aren't this player's scout."
+}
+
+// Returns why `user` may not do `action` to this player, or none if they may.
+fn refusal(user: User, saved: Player, action: Action) -> Str? {
+  claim if action is :decide { (result is none) == can_manage(user) }
+
+  tie: Tie = match saved.scout_id {
+    some(id) => if id == user.id { :mine } else { :theirs }
+    none => :nobodys
+  }
+
+  player_rules(action, roles.with_rank(user.role), tie, saved.standing)
+}
+
+// The page offers just these, so it has no rules of its own.
+pub fn allowed(user: User, saved: Player) -> List<Action> {
+  Action.all.filter(action => refusal(user, saved, action) is none)
+}
+
+// Returns the player if `user` may do `action` to them. Otherwise the page shows why they may not.
+pub fn player(db: State, user: User, id: Str, action: Action) -> Player {
+  saved = db.players.get(id) else fail calls.not_found("That player isn't on the list.")
+  if refusal(user, saved, action) is some(reason) { fail calls.forbidden(reason) }
+  saved
+}
+
+// Everyone in the club may see the whole list.
+pub fn players(db: State, _user: User) -> List<(Text, Player)> { db.players.all().to_list() }

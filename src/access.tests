@@ -2,8 +2,10 @@ import server/access_test { Customer }
 import server/scenarios { anonymous }
 import server/two_worlds
 import ./account { manager }
+import ./club
 import ./main { play }
 import ./people { invited }
+import ./scouts
 
 with scenarios
 
@@ -15,15 +17,21 @@ test "each role is refused whatever it hasn't been given" {
 
 // These list what a role may use, so that a route that's added later has to refuse it too.
 const for_coaches = """
-  /_calls/account/* /_calls/reset/* /_calls/session /_calls/sign_out /_calls/players/list
+  /_calls/account/* /_calls/reset/* /_calls/session /_calls/sign_out
+  /_calls/players/list /_calls/players/get /_calls/scouts/list
   """
 
-const for_scouts = "/_calls/players/add"
+const for_scouts = """
+  /_calls/players/add /_calls/players/update /_calls/scouts/take_on /_calls/scouts/hand_over
+  """
 
 fn set_up_users(name: Str) -> Customer {
   (boss, scout, coach) = (manager(), invited(name).0, invited("coach-{name}", :coach).0)
   (leaver, leaver_id) = invited("left-{name}", :manager)
   boss.send(Server.people.set_disabled(leaver_id, true))
+  player = club.enter(scout, "Player of {name}", [:pitcher])
+  club.hand_over(scout, player, none)
+  scout.send(Server.scouts.take_on(player))
   Customer {
     people: [boss, copy scout, copy coach],
     refused: [

@@ -1,24 +1,44 @@
-// The list of players, and entering them.
-import calls
+// The list of players, and entering and editing them.
+import calls { Edit }
 import server/backend { Tx, User }
 import ../share/profile { Profile }
-import ./access
+import ./access { Action }
+import ./cards { Card }
 import ./rows { Player }
+import ./scouts { Assignment }
 import ./state { State }
 
-pub data ListedPlayer { key id: Text, profile: Profile }
-
-export query list(_user: User, db: State) -> List<ListedPlayer> {
-  db.players.all().map(row => ListedPlayer { id: row.key(), profile: row.value().profile })
+export query list(user: User, db: State) -> List<Card> {
+  access.players(db, user).map(((id, player)) => Card(db, id, player))
 }
 
-// Returns the new player's id.
+// What a player's own screen shows. `may` is what this user may do there.
+pub data PlayerFile { card: Card, assignment: Assignment, may: List<Action> }
+
+export query get(user: User, db: State, id: Text) -> PlayerFile {
+  player = access.player(db, user, id, :read)
+  PlayerFile {
+    card: Card(db, id, player),
+    assignment: Assignment { player_id: id, scout_id: player.scout_id },
+    may: access.allowed(user, player),
+  }
+}
+
+// Whoever enters a player is their first scout. Returns the player's id.
 export mutation add(user: User, edit db: State, edit tx: Tx, profile: Profile) -> Text {
   access.check_can_add(user)
   id = tx.new_id()
   check_name_is_free(db, id, profile.name)
-  db.players.insert(id, Player { profile: profile.tidied() })
+  db.players.insert(id, Player { profile: profile.tidied(), scout_id: tx.user_id, revision: id })
   id
+}
+
+export mutation update(user: User, edit db: State, id: Text, change: Edit<Profile>) -> Profile {
+  var player = access.player(db, user, id, :update)
+  player.profile = change.over(player.profile).tidied()
+  check_name_is_free(db, id, player.profile.name)
+  db.players.put(id, player)
+  player.profile
 }
 
 // If a player could be entered twice, two scouts could be talking to them.

@@ -35,6 +35,11 @@ test "nobody is entered twice, however their name is typed" {
       expect boss.send(Server.players.add(Profile { ..aho, name })) fails e
         and e.message.starts_with("Eetu Mäki is already on the list.")
     }
+
+    other = boss.send(Server.players.add(aho))
+    renaming = Edit.of(aho, Profile { ..aho, name: "Eetu Mäki" })
+    expect boss.send(Server.players.update(other, renaming)) fails e
+      and e.message.starts_with("Eetu Mäki is already on the list.")
   })
 }
 

@@ -1,8 +1,10 @@
 // What the server saves, and the rules that it follows. Rows are held in memory, and each change is
 // synced to a log on disk before the reply is sent.
+part rules
+
 import unicode
 import server/members
-import server/saved_state
+import server/saved_state { Tx }
 import server/store
 import ../share/roles { Role }
 import ./rows { Player }
@@ -13,11 +15,12 @@ pub type UserName = Text
 // Case and spacing make no difference to a name.
 fn name_key(name: Str) -> Text { unicode.name_key(name).replace(" ", "") }
 
-pub data PlayerIndexes { name: store.Index<Text> }
+pub data PlayerIndexes { name: store.Index<Text>, scout: store.Index<Text> }
 
 pub PlayerIndexes is store.Indexes<Text, Player> {
   fn add_keys(edit self, _id: Text, player: Player) {
     @name.add_unique(name_key(player.profile.name))
+    if player.scout_id is some(id) { @scout.add(id) }
   }
 }
 
@@ -47,17 +50,24 @@ pub State is saved_state.Stored {
   staff_role = Role.manager.rank()  // The lowest rank for an export that takes `Staff`.
 
   // This runs after every change, whichever mutation, job or sign-up made it. If a rule is broken,
-  // nothing is saved.
-  fn rules(before: State, after: State, edit tx: saved_state.Tx) {
-    State { names, players } = after
-    is_manager = tx.role >= Role.manager.rank()
-    can_scout = tx.role >= Role.scout.rank()
+  // nothing is saved. A `proved require` also shows that no mutation ever tries to break it.
+  fn rules(before: State, after: State, edit tx: Tx) {
+    // A new table won't compile until it's listed here, as a reminder to give it a rule.
+    State { names, players: _ } = after
 
-    only_own_name = names.all_changes(before.names, (member_id, _, _) => member_id == tx.user_id)
-    tx.guard_rule("only the manager sets someone else's name", only_own_name or is_manager)
+    only_own_name = names.all_changes(before.names, (id, _, _) => id == tx.user_id)
+    tx.guard_rule("only the manager sets someone else's name", is_manager(tx) or only_own_name)
 
-    only_scouts = players.all_changes(before.players, (_, _, _) => can_scout)
-    tx.guard_rule("only scouts and the manager change the list", only_scouts)
+    kept_own_players = tx.keeps_rule(
+      "a scout changes only their own players",
+      is_manager(tx) or changes_own_players(before, after, tx),
+    )
+    proved require kept_own_players
+
+    tx.guard_rule(
+      "a player is only given to someone who is scouting",
+      gives_players_to_scouts(before, after, tx),
+    )
   }
 }
 

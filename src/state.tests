@@ -2,7 +2,11 @@
 // would notice if a rule were weakened or removed.
 import ../share/profile { Profile }
 
-const aho = Player { profile: Profile { name: "Aho", best_position: :pitcher } }
+const aho = Player {
+  profile: Profile { name: "Aho", best_position: :pitcher },
+  scout_id: "sari",
+  revision: "1",
+}
 
 table role_of(user_id: Str) -> Role {
   "boss"           => :manager
@@ -10,7 +14,8 @@ table role_of(user_id: Str) -> Role {
   else             => :coach
 }
 
-// Returns whether the rules let `user_id` make this edit, starting from a list with one player.
+// Returns whether the rules let `user_id` make this edit, starting from a list with Sari's
+// prospect.
 fn is_allowed(user_id: Str, make_edit: fn(edit State)) -> Bool {
   var before = State {}
   before.players.insert("1", aho)
@@ -26,7 +31,16 @@ test "only the manager sets someone else's name" {
   expect not is_allowed("timo", db => db.names.put("sari", "Sari"))
 }
 
-test "only scouts and the manager change the list" {
-  expect is_allowed(each("sari", "boss"), db => db.players.remove("1"))
-  expect not is_allowed("kai", db => db.players.remove("1"))
+test "a scout changes only their own players" {
+  given_up = Player { ..aho, scout_id: none }
+  expect is_allowed(each("sari", "boss"), db => db.players.put("1", given_up))
+  expect not is_allowed(each("timo", "kai"), db => db.players.put("1", given_up))
+
+  renamed = Player { ..aho, profile: Profile { ..aho.profile, name: "Ahonen" } }
+  expect is_allowed("sari", db => db.players.put("1", renamed))
+  expect not is_allowed("timo", db => db.players.put("1", renamed))
+}
+
+test "a player is only given to someone who is scouting" {
+  expect not is_allowed("boss", db => db.players.put("1", Player { ..aho, scout_id: "nobody" }))
 }

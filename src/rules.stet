@@ -1,0 +1,26 @@
+// The tests behind `State.rules`. Each compares the State before a change with the State after it.
+part of state
+
+fn is_manager(tx: Tx) -> Bool { tx.role >= Role.manager.rank() }
+fn is_scout(tx: Tx) -> Bool { tx.role >= Role.scout.rank() }
+
+pub fn is_active_scout(member: members.Member) -> Bool {
+  member.role >= Role.scout.rank() and not member.disabled and not member.invited
+}
+
+pub fn can_be_scout(tx: Tx, scout_id: Text?) -> Bool {
+  id = scout_id else return true
+  tx.members.get(id) is some(member) and is_active_scout(member)
+}
+
+// Taking on a player who has no scout counts, and so does entering one.
+fn changes_own_players(before: State, after: State, tx: Tx) -> Bool {
+  me = some(tx.user_id)
+  after.players.all_changes(before.players, (_, was, now) => {
+    is_scout(tx) and (was?.scout_id == me or (was?.scout_id is none and now?.scout_id == me))
+  })
+}
+
+fn gives_players_to_scouts(before: State, after: State, tx: Tx) -> Bool {
+  after.players.all_new_values(before.players, it => it.scout_id, id => can_be_scout(tx, id))
+}
