@@ -5,6 +5,7 @@ import server/backend { User }
 import ../share/roles { Role }
 import ../share/standing { Standing }
 import ./rows { Player }
+import ./squad { Squad }
 import ./state { State }
 
 pub fn can_scout(user: User) -> Bool { user.role >= Role.scout.rank() }
@@ -63,3 +64,5 @@ pub fn player(db: State, user: User, id: Str, action: Action) -> Player {
 
 // Everyone in the club may see the whole list.
 pub fn players(db: State, _user: User) -> List<(Text, Player)> { db.players.all().to_list() }
+
+pub fn current_squad(db: State, user: User) -> Squad { Squad(squad.signed(players(db, user))) }

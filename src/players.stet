@@ -4,21 +4,24 @@ import server/backend { Tx, User }
 import ../share/profile { Profile }
 import ./access { Action }
 import ./cards { Card }
+import ./decisions { Status }
 import ./rows { Player }
 import ./scouts { Assignment }
 import ./state { State }
 
 export query list(user: User, db: State) -> List<Card> {
-  access.players(db, user).map(((id, player)) => Card(db, id, player))
+  cards.of(db, access.current_squad(db, user), access.players(db, user))
 }
 
 // What a player's own screen shows. `may` is what this user may do there.
-pub data PlayerFile { card: Card, assignment: Assignment, may: List<Action> }
+pub data PlayerFile { card: Card, status: Status, assignment: Assignment, may: List<Action> }
 
 export query get(user: User, db: State, id: Text) -> PlayerFile {
   player = access.player(db, user, id, :read)
+  current = access.current_squad(db, user)
   PlayerFile {
-    card: Card(db, id, player),
+    card: Card(db, current, id, player),
+    status: Status(current, id, player),
     assignment: Assignment { player_id: id, scout_id: player.scout_id },
     may: access.allowed(user, player),
   }

@@ -24,3 +24,12 @@ fn changes_own_players(before: State, after: State, tx: Tx) -> Bool {
 fn gives_players_to_scouts(before: State, after: State, tx: Tx) -> Bool {
   after.players.all_new_values(before.players, it => it.scout_id, id => can_be_scout(tx, id))
 }
+
+// A new player starts as a prospect. The revision is covered too, since it's the order of signing.
+fn keeps_standings(before: State, after: State) -> Bool {
+  after.players.all_changes(before.players, (_, was, now) => match (was, now) {
+    (some(a), some(b)) => a.standing == b.standing and a.revision == b.revision
+    (none, some(b)) => b.standing is :prospect
+    (_, none) => false
+  })
+}

@@ -58,6 +58,12 @@ pub State is saved_state.Stored {
     only_own_name = names.all_changes(before.names, (id, _, _) => id == tx.user_id)
     tx.guard_rule("only the manager sets someone else's name", is_manager(tx) or only_own_name)
 
+    kept_standings = tx.keeps_rule(
+      "only the manager records offers, signings and refusals, or deletes a player",
+      is_manager(tx) or keeps_standings(before, after),
+    )
+    proved require kept_standings
+
     kept_own_players = tx.keeps_rule(
       "a scout changes only their own players",
       is_manager(tx) or changes_own_players(before, after, tx),

@@ -44,3 +44,14 @@ test "a scout changes only their own players" {
 test "a player is only given to someone who is scouting" {
   expect not is_allowed("boss", db => db.players.put("1", Player { ..aho, scout_id: "nobody" }))
 }
+
+test "only the manager records offers, signings and refusals, or deletes a player" {
+  changed = each(
+    Player { ..aho, standing: :signed },
+    Player { ..aho, standing: :refused },
+    Player { ..aho, revision: "0" },
+  )
+  expect is_allowed("boss", db => db.players.put("1", changed))
+  expect not is_allowed("sari", db => db.players.put("1", changed))
+  expect not is_allowed("sari", db => db.players.remove("1"))
+}

@@ -1,0 +1,50 @@
+// The manager records signings, refusals and the other changes to a player's standing.
+import calls { Seen }
+import server/backend { Tx, User }
+import ../share/positions { Position }
+import ../share/standing { Decision }
+import ./access
+import ./rows { Player }
+import ./squad { Squad }
+import ./state { State }
+
+// All that a decision about a player rests on. If any of it has changed since the manager saw it,
+// as when another signing has filled the gap, the decision is refused.
+pub data Status { player_id: Text, revision: Text, positions: List<Position>, is_needed: Bool }
+
+pub fn Status.new(current: Squad, id: Str, player: Player) -> Status {
+  Status {
+    player_id: id,
+    revision: player.revision,
+    positions: player.profile.positions(),
+    is_needed: current.fit(id, player) is :needed(_),
+  }
+}
+
+// Returns the player, if the user may decide about them and has seen them as they are now.
+pub fn player_as_seen(db: State, user: User, seen: Seen<Status>) -> Player {
+  id = seen.value.player_id
+  player = access.player(db, user, id, :decide)
+  seen.check_unchanged(Status(access.current_squad(db, user), id, player))
+  player
+}
+
+export mutation record(
+  user: User,
+  edit db: State,
+  edit tx: Tx,
+  seen: Seen<Status>,
+  decision: Decision,
+) {
+  id = seen.value.player_id
+  var player = player_as_seen(db, user, seen)
+  if not decision.applies_to(player.standing) {
+    fail calls.invalid(
+      "“{decision.label}” doesn't apply to someone who is marked “{player.standing.label}”."
+    )
+  }
+
+  player.standing = decision.outcome
+  player.revision = tx.new_id()
+  db.players.put(id, player)
+}

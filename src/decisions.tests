@@ -1,0 +1,74 @@
+import calls { Edit }
+import tasks
+import server/scenarios
+import ../share/profile { Profile }
+import ./account { manager }
+import ./club { decide, enter, file_of }
+import ./main { play }
+import ./people { invited }
+import ./players
+
+with scenarios
+
+test "only the manager records a decision, or edits a player who has signed" {
+  play(() => {
+    (sari, _) = invited("sari")
+    aho = enter(sari, "Aho", [:pitcher])
+    for decision in Decision.all {
+      expect decide(sari, aho, decision) fails e and e.message == "Only the manager can do that."
+    }
+
+    decide(manager(), aho, :sign)
+    profile = file_of(sari, aho).card.profile
+    moving =
+      Server.players.update(aho, Edit.of(profile, Profile { ..profile, best_position: :catcher }))
+    expect sari.send(moving) fails e and e.message == "Only the manager edits a signed player."
+    _ = manager().send(moving)
+    expect file_of(sari, aho).card.fit == :plays(:catcher)
+  })
+}
+
+test "someone who has refused isn't needed, and can't be signed, until talks are reopened" {
+  play(() => {
+    boss = manager()
+    aho = enter(boss, "Aho", [:pitcher])
+    decide(boss, aho, :refuse)
+    expect file_of(boss, aho).card.fit is :out_of_talks
+    expect decide(boss, aho, :sign) fails e
+      and e.message == "“Record signing” doesn't apply to someone who is marked “Refused”."
+    decide(boss, aho, :reopen)
+    expect file_of(boss, aho).card.fit is :needed(_)
+  })
+}
+
+test "a decision is refused if the gap has been filled, or the standing has changed and come back" {
+  play(() => {
+    boss = manager()
+    (aho, berg) = (enter(boss, "Aho", [:pitcher]), enter(boss, "Berg", [:pitcher]))
+    late = Server.decisions.record(Seen.of(file_of(boss, aho).status), :sign)
+    if each(true, false) {
+      decide(boss, berg, :sign)
+    } else {
+      decide(boss, aho, :refuse)
+      decide(boss, aho, :reopen)
+    }
+
+    expect boss.send(late) fails e and e.code == "changed_elsewhere"
+  })
+}
+
+test "if a signing and a refusal are recorded at once, only one is saved" {
+  play(() => {
+    bosses = [manager(), invited("deputy", :manager).0]
+    aho = enter(bosses[0], "Aho", [:pitcher])
+    (seen, choices) = (Seen.of(file_of(bosses[0], aho).status), [Decision.sign, Decision.refuse])
+    simulate(only: [], () => {
+      replies = tasks.map_index(
+        2,
+        i => bosses[i].post_call(Server.decisions.record(seen, choices[i])).status(),
+      )
+      expect replies.count(it => it == 200) == 1
+      expect file_of(bosses[0], aho).card.standing == choices[replies.find(200) else never].outcome
+    })
+  })
+}
