@@ -13,3 +13,35 @@
 .sign-in-again[open] { display: grid; gap: 1rem }
 .sign-in-again > .row { order: -1 }
 .sign-in-again::backdrop { background: var(--background) }
+
+/* The field stays in view beside a list, and is no taller than the window. */
+.beside-field { display: grid; gap: 2rem; align-items: start; grid-template-columns: minmax(0, 1fr) }
+.field-column { width: 100%; max-width: 30rem; margin-inline: auto; outline: 0; scroll-margin-top: 4.5rem }
+@media (min-width: 56rem) {
+  .beside-field { grid-template-columns: clamp(21rem, 56vh, 30rem) minmax(0, 1fr); gap: 2.5rem }
+  .field-column { position: sticky; top: 4.5rem }
+}
+.subheading { margin-top: 1.25rem }
+
+.badge.needed { border-color: transparent; background: var(--ball); color: #14213a }
+.needed-card { display: grid; grid-template-columns: minmax(0, 1fr) auto; gap: .6rem 1rem; align-items: start; padding: .9rem 1.1rem }
+.needed-card > * { margin: 0 }
+.needed-card > :nth-child(even) { justify-self: end }
+.needed-card > button { align-self: end }
+.needed-card.shown { outline: 2px solid var(--primary) }
+@media (max-width: 36rem) {
+  .needed-card { grid-template-columns: minmax(0, 1fr) }
+  .needed-card > :nth-child(even) { justify-self: start }
+}
+
+.player-heading .row { --gap: .15rem .6rem }
+.player-name { color: inherit; font-weight: 600; text-decoration: none; overflow-wrap: anywhere }
+.player-name:hover { text-decoration: underline }
+.codes { display: inline-flex; flex-wrap: wrap; gap: .25rem }
+.code { min-width: 1.8rem; padding: 0 .3rem; border: 1px solid var(--input); border-radius: 1rem; font-size: .72rem; font-weight: 600; line-height: 1.6; text-align: center }
+.code.best { border-color: var(--primary); background: var(--primary); color: var(--primary-foreground) }
+
+.steps { display: grid; gap: .2rem; margin: 0; padding: 0; list-style: none }
+.steps li { position: relative; margin: 0; padding-inline-start: 1.15rem }
+.steps li::before { content: ""; position: absolute; inset-inline-start: 0; top: .45em; width: .6rem; height: .6rem; border-radius: 50%; background: #c8471d }
+.steps li:first-child::before { background: var(--ball); box-shadow: inset 0 0 0 1px #0005 }

@@ -4,16 +4,18 @@ import server/scenarios { Checkpoint, TestClient, anonymous, as_user, becomes_tr
 import ./main { play }
 import ./people { invited }
 
+pub fn address_of(name: Str) -> Text { "{name.lower_ascii()}@example.com" }
+
 // Returns the code in the newest mail to them, which starts with a link that ends in it.
 pub fn mailed_code(name: Str, since: Checkpoint) -> Text {
-  to_them: Text = "MAIL {name.lower_ascii()}@example.com"
+  to_them: Text = "MAIL {address_of(name)}"
   expect becomes_true(20s, () => not since.outgoing_calls(to_them).is_empty())
   line = copy last_as_reply(since.outgoing_calls(to_them)).body.lines()[0]
   Text(line.cut('#').1 else line)
 }
 
 pub fn signed_in(name: Str) -> TestClient {
-  signing_in = Server.account.sign_in("{name}@example.com", "a-password")
+  signing_in = Server.account.sign_in(address_of(name), "a-password")
   as_user(name).with_login(anonymous().post_call(signing_in))
 }
 
@@ -21,7 +23,7 @@ pub fn signed_in(name: Str) -> TestClient {
 pub fn manager() -> TestClient { signed_in("manager") }
 
 pub fn sign_in_by_form(tab: BrowserTab, name: Str, password: Str) {
-  tab.type("Email", "{name}@example.com")
+  tab.type("Email", address_of(name))
   tab.type("Password", password)
   tab.click("Sign in")
 }

@@ -4,7 +4,9 @@ import server/scenarios { TestClient }
 import ../share/positions { Position }
 import ../share/profile { Profile }
 import ../share/standing { Decision }
+import ./account { manager }
 import ./decisions
+import ./people { invited }
 import ./players { PlayerFile }
 import ./scouts
 
@@ -29,4 +31,32 @@ pub fn sign(boss: TestClient, name: Str, positions: List<Position>) -> Text {
   id = enter(boss, name, positions)
   decide(boss, id, :sign)
   id
+}
+
+pub data Club { boss: TestClient, sari: TestClient, timo: TestClient }
+
+pub fn Club.id_of(self, surname: Str) -> Text {
+  everyone = @boss.send(Server.players.list())
+  everyone.first_where(it => it.profile.name.ends_with(surname))?.id else panic("not listed")
+}
+
+// Seven signed players fill six positions. Third base, left shortstop and left field are empty.
+pub fn sample_club() -> Club {
+  (boss, sari, timo) = (manager(), invited("Sari").0, invited("Timo").0)
+  _ = sign(boss, "Juha Rantanen", [:pitcher])
+  _ = sign(boss, "Aleksi Koskela", [:catcher, :first_base])
+  _ = sign(boss, "Eetu Mäkelä", [:first_base, :third_base])
+  _ = sign(boss, "Lauri Heikkinen", [:second_base])
+  _ = sign(boss, "Miika Salo", [:right_shortstop, :second_base])
+  _ = sign(boss, "Onni Hämäläinen", [:right_field, :left_field])
+  _ = sign(boss, "Topi Kinnunen", [:pitcher])
+
+  _ = enter(sari, "Veeti Niemi", [:catcher], club: "Kuusjoen Kiri")
+  _ = enter(sari, "Samu Lehtonen", [:right_field], club: "Harjun Maila")
+  _ = enter(sari, "Roope Laine", [:pitcher], club: "Lakeuden Veto")
+  _ = enter(timo, "Joonas Virtanen", [:third_base], club: "Harjun Maila")
+  _ = enter(timo, "Elias Korhonen", [:right_shortstop, :left_shortstop], club: "Salmen Pesis")
+  hand_over(timo, enter(timo, "Niko Järvinen", [:second_base, :right_shortstop]), none)
+  decide(boss, enter(timo, "Arttu Peltola", [:left_field], club: "Lakeuden Veto"), :refuse)
+  Club { boss, sari, timo }
 }

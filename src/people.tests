@@ -1,6 +1,6 @@
 import test_tabs { css, wait }
 import server/scenarios { TestClient, anonymous, checkpoint }
-import ./account { mailed_code, manager, signed_in }
+import ./account { address_of, mailed_code, manager, signed_in }
 import ./main { play }
 import ./people
 import ./reset
@@ -8,14 +8,14 @@ import ./reset
 // Returns someone whom the manager has invited, and their account's id.
 pub fn invited(name: Str, role: Role = :scout) -> (TestClient, Text) {
   (boss, since) = (manager(), checkpoint())
-  boss.send(Server.people.invite(name, "{name}@example.com", role))
+  boss.send(Server.people.invite(name, address_of(name), role))
   anonymous().send(Server.reset.set_password(mailed_code(name, since), "a-password"))
   (signed_in(name), id_of(boss, name))
 }
 
 fn id_of(staff: TestClient, name: Str) -> Text {
   everyone = staff.send(Server.people.list())
-  copy (everyone.first_where(it => it.email == "{name}@example.com") else panic("not listed")).id
+  copy (everyone.first_where(it => it.email == address_of(name)) else panic("not listed")).id
 }
 
 test "the manager invites another, demotes them, and disables them" with scenarios, test_tabs {

@@ -36,7 +36,8 @@ pub view Shell(children: view()) in Layout {
     <header>
       <a class="brand" href="/"><span class="ball"></span>{app_name}</a>
       <nav>
-        <NavLink section="" href="/"><Icon name={icons.users}/>"Players"</NavLink>
+        <NavLink section="" href="/"><Icon name={icons.land_plot}/>"Field"</NavLink>
+        <NavLink section="players" href="/players"><Icon name={icons.users}/>"Players"</NavLink>
       </nav>
       <div class="row">
         <menus.Menu class="ghost" aria-label="Account menu">

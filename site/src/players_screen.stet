@@ -2,7 +2,7 @@
 import ../../src/players
 import ./layout { Shell }
 
-view PlayersScreen() at "/" in Shell {
+view PlayersScreen() at "/players" in Shell {
   live everyone = await Server.players.list()
 
   <title>"Players"</title>

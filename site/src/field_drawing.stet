@@ -1,0 +1,113 @@
+// A pesäpallo field with its nine positions, and arrows for the moves that make room for a
+// prospect.
+import ../../share/positions { Position }
+import ../../src/squad { Move, Named, Reshuffle, Spot }
+
+// A prospect, and how room would be made for them.
+pub data Preview { prospect: Named, reshuffle: Reshuffle }
+
+const width = 460.0
+const height = 580.0
+
+// Unlike in baseball, first base is on the left, second on the right and third on the left again.
+table center(position: Position) -> (F64, F64) {
+  :pitcher         => (230.0, 500.0)
+  :catcher         => (292.0, 392.0)
+  :first_base      => (146.0, 384.0)
+  :second_base     => (394.0, 284.0)
+  :third_base      => (66.0, 284.0)
+  :right_shortstop => (292.0, 214.0)
+  :left_shortstop  => (168.0, 214.0)
+  :right_field     => (334.0, 80.0)
+  :left_field      => (126.0, 80.0)
+}
+
+// `newcomers` has the ids of any players in `spots` who haven't signed yet.
+pub view FieldDrawing(spots: [Spot], preview: Preview? = none, newcomers: [Text] = []) {
+  <div class="field">
+    <svg viewBox="0 0 460 580" aria-hidden="true">
+      <Ground/>
+      for move in preview?.reshuffle.moves else [] key move.from { <Arrow move={move}/> }
+    </svg>
+    <ul aria-label="Positions">
+      for spot in spots {
+        (player, look) = occupant(spot, preview, newcomers)
+        <Marker position={spot.position} player={player} look={look}/>
+      }
+    </ul>
+  </div>
+}
+
+type Look = held | movable | vacant | moved | new
+
+// Who is at this spot once the preview's moves are made, and how to draw them.
+fn occupant(spot: Spot, preview: Preview?, newcomers: [Text]) -> (Named?, Look) {
+  if preview is some(Preview { prospect, reshuffle }) {
+    if reshuffle.takes == spot.position { return (prospect, :new) }
+    if reshuffle.moves.first_where(it => it.to == spot.position) is some(move) {
+      return (move.player, :moved)
+    }
+  }
+
+  player = spot.player else return (none, :vacant)
+  if newcomers.has(player.id) { return (player, :new) }
+  (player, if spot.is_wanted and preview is none { :movable } else { :held })
+}
+
+view Marker(position: Position, player: Named?, look: Look) {
+  (x, y) = center(position)
+
+  <li class="spot {look.name}" style.left="{x / width * 100.0}%" style.top="{y / height * 100.0}%">
+    <span
+      class="disc"
+      role="img"
+      aria-label={position.label}
+      data-tip="{position.label} ({position.finnish})"
+    >
+      {position.code}
+    </span>
+    " "
+    if player is some(named) {
+      <a class="tag" href="/players/{named.id}">{named.name}</a>
+    } else {
+      <span class="tag">"Empty"</span>
+    }
+  </li>
+}
+
+// The arrow is drawn pointing right and then turned. Its head is halfway, where no name covers it.
+view Arrow(move: Move) {
+  ((x, y), (to_x, to_y)) = (center(move.from), center(move.to))
+  length = (to_x - x).hypot(to_y - y)
+  degrees = (to_y - y).atan2(to_x - x).to_degrees()
+
+  <g class="arrow" transform="translate({x} {y}) rotate({degrees.round()})">
+    <path d="M 0 0 H {length}"/>
+    <polygon points="10,0 -9,-10 -9,10" transform="translate({length / 2.0} 0)"/>
+  </g>
+}
+
+view Ground() {
+  <path class="sand" d="M 230 520 L 28 300 V 22 H 432 V 300 Z"/>
+  <path class="sand" d="M 172 506 H 288 A 58 58 0 0 1 172 506 Z"/>
+  <g class="chalk">
+    <path d="M 122 402 L 432 300 H 28"/>
+    <path d="M 102 380 A 30 30 0 0 1 142 424"/>
+    <path d="M 432 268 A 32 32 0 0 0 410 324"/>
+    <path d="M 28 268 A 32 32 0 0 1 50 324"/>
+    <path class="home-run" d="M 28 300 V 410 L 172 506"/>
+  </g>
+}
+
+pub view Legend(is_preview: Bool) {
+  <ul class="legend">
+    if is_preview {
+      <li class="new"><span class="disc"></span>"New signing"</li>
+      <li class="moved"><span class="disc"></span>"Changes position"</li>
+    } else {
+      <li class="held"><span class="disc"></span>"Covered"</li>
+      <li class="movable"><span class="disc"></span>"Could move to make room"</li>
+    }
+    <li class="vacant"><span class="disc"></span>"Empty"</li>
+  </ul>
+}

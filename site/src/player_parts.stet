@@ -1,0 +1,54 @@
+// The small pieces that describe a player on several screens.
+import ../../share/profile { Profile }
+import ../../src/cards { Card }
+import ../../src/squad { Named }
+import ./field_drawing { Preview }
+
+// This is none unless they're needed.
+pub fn preview_of(card: Card) -> Preview? {
+  :needed(reshuffle) = card.fit else return none
+  Preview { prospect: Named { id: card.id, name: card.profile.name }, reshuffle }
+}
+
+// A player's name and positions, over a line that has their club and their scout.
+pub view PlayerHeading(card: Card) {
+  scout = if card.scout is some(name) { "Scout: {name}" } else { "No scout" }
+
+  <div class="player-heading">
+    <div class="row">
+      <a class="player-name" href="/players/{card.id}">{card.profile.name}</a>
+      <PositionChips profile={card.profile}/>
+    </div>
+    <small class="muted">
+      if not card.profile.club.is_empty() { "{card.profile.club} · " }
+      {scout}
+    </small>
+  </div>
+}
+
+pub view PositionChips(profile: Profile) {
+  <span class="codes">
+    for position in profile.positions() {
+      <span
+        class="code"
+        class.best={position == profile.best_position}
+        data-tip="{position.label} ({position.finnish})"
+      >
+        {position.code}
+      </span>
+    }
+  </span>
+}
+
+// The position changes that make room for a prospect, in words.
+pub view Steps(preview: Preview) {
+  <ol class="steps">
+    <li>"{preview.prospect.name} takes " <b>{preview.reshuffle.takes.label.lower_ascii()}</b></li>
+    for move in preview.reshuffle.moves key move.from {
+      <li>
+        "{move.player.name} moves from {move.from.label.lower_ascii()} to "
+        <b>{move.to.label.lower_ascii()}</b>
+      </li>
+    }
+  </ol>
+}
