@@ -19,11 +19,16 @@
 .field-column { width: 100%; max-width: 30rem; margin-inline: auto; outline: 0; scroll-margin-top: 4.5rem }
 @media (min-width: 56rem) {
   .beside-field { grid-template-columns: clamp(21rem, 56vh, 30rem) minmax(0, 1fr); gap: 2.5rem }
+  .beside-field.field-last { grid-template-columns: minmax(0, 1fr) 24rem }
   .field-column { position: sticky; top: 4.5rem }
 }
+.panels { gap: 1.75rem }
+.written { white-space: pre-wrap; overflow-wrap: anywhere }
 .subheading { margin-top: 1.25rem }
 
 .badge.needed { border-color: transparent; background: var(--ball); color: #14213a }
+.fit > * { margin: 0 }
+.fit.is-needed { border-color: var(--ball); background: color-mix(in srgb, var(--ball) 13%, var(--background)) }
 .needed-card { display: grid; grid-template-columns: minmax(0, 1fr) auto; gap: .6rem 1rem; align-items: start; padding: .9rem 1.1rem }
 .needed-card > * { margin: 0 }
 .needed-card > :nth-child(even) { justify-self: end }

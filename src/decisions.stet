@@ -17,7 +17,7 @@ pub fn Status.new(current: Squad, id: Str, player: Player) -> Status {
     player_id: id,
     revision: player.revision,
     positions: player.profile.positions(),
-    is_needed: current.fit(id, player) is :needed(_),
+    is_needed: current.needs(id, player),
   }
 }
 

@@ -5,6 +5,7 @@ import ../share/profile { Profile }
 import ./access { Action }
 import ./cards { Card }
 import ./decisions { Status }
+import ./impact { Impact }
 import ./rows { Player }
 import ./scouts { Assignment }
 import ./state { State }
@@ -14,13 +15,20 @@ export query list(user: User, db: State) -> List<Card> {
 }
 
 // What a player's own screen shows. `may` is what this user may do there.
-pub data PlayerFile { card: Card, status: Status, assignment: Assignment, may: List<Action> }
+pub data PlayerFile {
+  card: Card,
+  impact: Impact,
+  status: Status,
+  assignment: Assignment,
+  may: List<Action>,
+}
 
 export query get(user: User, db: State, id: Text) -> PlayerFile {
   player = access.player(db, user, id, :read)
   current = access.current_squad(db, user)
   PlayerFile {
     card: Card(db, current, id, player),
+    impact: Impact(access.players(db, user), id, player),
     status: Status(current, id, player),
     assignment: Assignment { player_id: id, scout_id: player.scout_id },
     may: access.allowed(user, player),

@@ -72,6 +72,8 @@ pub fn Squad.fit(self, id: Str, player: Player) -> Fit {
   :needed(@reshuffle(room.path.map(at => Position.all[at])))
 }
 
+pub fn Squad.needs(self, id: Str, player: Player) -> Bool { @fit(id, player) is :needed(_) }
+
 fn Squad.reshuffle(self, path: [Position]) -> Reshuffle {
   moves = List.filled_by(path.size - 1, step => Move {
     player: @player_at(path[step]) else panic("only the end of a path is empty"),

@@ -1,5 +1,6 @@
 // The small pieces that describe a player on several screens.
 import ../../share/profile { Profile }
+import ../../share/standing { Standing }
 import ../../src/cards { Card }
 import ../../src/squad { Named }
 import ./field_drawing { Preview }
@@ -37,6 +38,17 @@ pub view PositionChips(profile: Profile) {
         {position.code}
       </span>
     }
+  </span>
+}
+
+pub view StandingBadge(standing: Standing) {
+  <span
+    class="badge"
+    class.primary={standing is :offered}
+    class.success={standing is :signed}
+    class.danger={standing is :refused}
+  >
+    {standing.label}
   </span>
 }
 

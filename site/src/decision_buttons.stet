@@ -1,0 +1,50 @@
+// The manager's buttons for a player. Each one says what will follow, and asks first.
+import calls
+import icons { Icon }
+import widgets/dialog
+import widgets/menus
+import ../../share/standing { Decision }
+import ../../src/decisions
+import ../../src/players { PlayerFile }
+import ./player_screen { describe_impact }
+
+pub view DecisionButtons(file: PlayerFile) {
+  live deciding = calls.deciding_on(file.status)
+  live choices = Decision.all.filter(it => it.applies_to(file.card.standing))
+
+  action record(decision: Decision) {
+    skip if running
+
+    (title, detail) = question(file, decision)
+    if await dialog.confirm(
+      title,
+      detail: detail,
+      accept: "Confirm",
+      is_destructive: decision is :release,
+    ) {
+      await Server.decisions.record(@deciding.seen, decision)
+    }
+  }
+
+  if @choices.has(:sign) {
+    <button on.click={record(:sign)}><Icon name={icons.signature}/>{Decision.sign.label}</button>
+  }
+  <menus.Menu class="icon" aria-label="More decisions">
+    view label() { <Icon name={icons.ellipsis}/> }
+    for decision in @choices if decision is not :sign {
+      <menus.MenuItem on.click={record(decision)}>{decision.label}</menus.MenuItem>
+    }
+  </menus.Menu>
+}
+
+fn question(file: PlayerFile, decision: Decision) -> (Text, Text) {
+  name = file.card.profile.name
+  match decision {
+    :sign => ("Has {name} signed?", describe_impact(file))
+    :refuse => ("Has {name} refused?", "You can reopen talks if they change their mind.")
+    :withdraw => ("Withdraw the offer to {name}?", "They'll stay on the list as a prospect.")
+    :drop => ("Stop pursuing {name}?", "You can reopen talks later.")
+    :release => ("Release {name}?", describe_impact(file))
+    :reopen => ("Reopen talks with {name}?", describe_impact(file))
+  }
+}

@@ -1,0 +1,73 @@
+// One player: how they fit the field, who scouts them, and what can be done about them.
+import ../../src/field
+import ../../src/impact { Impact }
+import ../../src/players { PlayerFile }
+import ./decision_buttons { DecisionButtons }
+import ./field_drawing { FieldDrawing, Legend }
+import ./layout { Shell }
+import ./player_parts { PositionChips, preview_of, StandingBadge, Steps }
+import ./scout_panel { ScoutPanel }
+
+view PlayerScreen(id: Text) at "/players/{id}" in Shell {
+  live file = await Server.players.get(id)
+  live overview = await Server.field.overview()
+  live card = @file.card
+
+  <title>{@card.profile.name}</title>
+  <main class="flow">
+    <header>
+      <hgroup>
+        <h1>{@card.profile.name}</h1>
+        <p class="row">
+          <StandingBadge standing={@card.standing}/>
+          <PositionChips profile={@card.profile}/>
+          {@card.profile.club}
+        </p>
+      </hgroup>
+      <div class="row">
+        if @file.may.has(:decide) { <DecisionButtons file={@file}/> }
+      </div>
+    </header>
+    <div class="beside-field field-last">
+      <div class="stack panels">
+        <FitPanel file={@file}/>
+        if not @card.profile.report.is_empty() {
+          <section class="stack">
+            <h2>"Scouting report"</h2><p class="written">{@card.profile.report}</p>
+          </section>
+        }
+        <ScoutPanel file={@file}/>
+      </div>
+      <div class="field-column stack">
+        <FieldDrawing spots={@overview.spots} preview={preview_of(@card)}/>
+        <Legend is_preview={@card.fit is :needed(_)}/>
+      </div>
+    </div>
+  </main>
+}
+
+view FitPanel(file: PlayerFile) {
+  <section class="card stack fit" class.is-needed={file.card.fit is :needed(_)}>
+    <h2>
+      match file.card.fit {
+        :plays(position) => "Plays {position.label.lower_ascii()}"
+        :reserve => "In reserve"
+        :needed(reshuffle) => "Needed: fills {reshuffle.fills.label.lower_ascii()}"
+        :not_needed => "Wouldn't fill another position"
+        :out_of_talks => "Out of talks"
+      }
+    </h2>
+    if preview_of(file.card) is some(preview) { <Steps preview={preview}/> }
+    <p class="impact">{describe_impact(file)}</p>
+  </section>
+}
+
+// Says what signing this player would do to the field, or releasing them if they've signed.
+pub fn describe_impact(file: PlayerFile) -> Text {
+  Impact { before, after, rivals } = file.impact
+  cause = if file.card.standing is :signed { "Without them" } else { "With them" }
+  if before == after { return "{cause}, the field would stay at {before} of 9." }
+  change = "{cause}, the field would go from {before} to {after} of 9."
+  if rivals.is_empty() { return change }
+  "{change} {rivals.join(", ")} would no longer be needed."
+}
