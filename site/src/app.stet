@@ -6,6 +6,7 @@ import ./layout { Layout }
 import ./account_screen
 import ./field_screen
 import ./people_screen
+import ./player_forms
 import ./player_screen
 import ./players_screen
 import ./reset_screens

@@ -1,4 +1,5 @@
 // One player: how they fit the field, who scouts them, and what can be done about them.
+import icons { Icon }
 import ../../src/field
 import ../../src/impact { Impact }
 import ../../src/players { PlayerFile }
@@ -25,6 +26,9 @@ view PlayerScreen(id: Text) at "/players/{id}" in Shell {
         </p>
       </hgroup>
       <div class="row">
+        if @file.may.has(:update) {
+          <a class="button ghost" href="/players/{id}/edit"><Icon name={icons.pencil}/>"Edit"</a>
+        }
         if @file.may.has(:decide) { <DecisionButtons file={@file}/> }
       </div>
     </header>

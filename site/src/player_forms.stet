@@ -1,0 +1,94 @@
+// The screens for entering a player and for editing one.
+import editing { Draft }
+import router
+import ../../share/positions { Position }
+import ../../share/profile { Profile }
+import ../../src/players
+import ./layout { Field, Shell }
+
+view NewPlayerScreen() at "/players/new" in Shell {
+  var draft = Draft<Profile>.blank()
+
+  <title>"Add a player"</title>
+  <main class="flow narrow">
+    <header>
+      <hgroup>
+        <h1>"Add a player"</h1><p>"They start as a prospect, with you as their scout."</p>
+      </hgroup>
+    </header>
+    <form
+      edits={edit @draft}
+      key={1}
+      on.submit={
+        id = await Server.players.add(form)
+        router.replace("/players/{id}")
+      }
+    >
+      <ProfileFields profile={edit @draft}/>
+      <footer>
+        <button type="button" on.click={router.return_to("/players")}>"Cancel"</button>
+        <button class="primary">"Add player"</button>
+      </footer>
+    </form>
+  </main>
+}
+
+view EditPlayerScreen(id: Text) at "/players/{id}/edit" in Shell {
+  live file = await Server.players.get(id)
+  var draft = Draft.of(@file.card.profile)
+
+  <title>"Edit {@file.card.profile.name}"</title>
+  <main class="flow narrow">
+    <h1>"Edit {@file.card.profile.name}"</h1>
+    <form
+      edits={edit @draft}
+      key={id}
+      on.submit={
+        await Server.players.update(id, form)
+        router.return_to("/players/{id}")
+      }
+    >
+      <ProfileFields profile={edit @draft}/>
+      <footer>
+        <button type="button" on.click={router.return_to("/players/{id}")}>"Cancel"</button>
+        <button class="primary">"Save"</button>
+      </footer>
+    </form>
+  </main>
+}
+
+view ProfileFields(edit profile: Draft<Profile>) {
+  <div class="field-pair">
+    <Field label="Name" name="name" value={edit @profile.name} required autocomplete="off"/>
+    <Field label="Current club" value={edit @profile.club}/>
+  </div>
+  <label>
+    "Best position"
+    <select value={edit @profile.best_position} required>
+      <option value="">"Choose one"</option>
+      for position in Position.all {
+        <option value={position.name}>"{position.label} ({position.finnish})"</option>
+      }
+    </select>
+  </label>
+  <fieldset>
+    <legend>"Can also play"</legend>
+    <div class="position-choices">
+      for position in Position.all {
+        <label>
+          if @profile.best_position.value() == position {
+            <input type="checkbox" checked disabled/>
+          } else {
+            <input type="checkbox" value={position.name} checked={edit @profile.other_positions}/>
+          }
+          {position.label}
+        </label>
+      }
+    </div>
+  </fieldset>
+  <label>
+    "Scouting report"
+    <textarea aria-label="Scouting report" rows="4" value={edit @profile.report}></textarea>
+    <small>"Everyone in the club can read this."</small>
+  </label>
+}

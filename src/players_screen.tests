@@ -1,0 +1,69 @@
+import test_tabs { css, wait }
+import server/scenarios
+import ./account { manager }
+import ./club { enter, file_of, sample_club }
+import ./main { play }
+import ./people { invited }
+
+with scenarios, test_tabs
+
+test "the table starts with those who are needed, and can be filtered and searched" {
+  play(() => {
+    tab = sample_club().sari.open_tab("/players")
+    names = tab.texts(css(".player-name"))
+    expect names.size == 14 and names[13] == "Arttu Peltola"
+    expect names[..4] == ["Veeti Niemi", "Samu Lehtonen", "Joonas Virtanen", "Elias Korhonen"]
+    expect tab.count(css(".badge.needed")) == 4 and tab.count(css(".badge.success")) == 7
+
+    // It's only Salo's second position, and he's found too.
+    tab.visit("/players?filter=positions:second_base")
+    expect tab.texts(css(".player-name")) == ["Niko Järvinen", "Lauri Heikkinen", "Miika Salo"]
+    tab.visit("/players?search=harjun")
+    expect tab.texts(css(".player-name")) == ["Samu Lehtonen", "Joonas Virtanen"]
+  })
+}
+
+test "a coach sees an empty list, and no way to add to it" {
+  play(() => {
+    tab = invited("kai", :coach).0.open_tab("/players")
+    expect tab.is_visible("Nobody has been entered yet.") and not tab.is_visible("Add a player")
+  })
+}
+
+test "a scout enters a player, after being told that the first name they tried is taken" {
+  play(() => {
+    _ = enter(manager(), "Aho", [:pitcher])
+    tab = invited("sari").0.open_tab("/players")
+    tab.click("Add a player")
+    tab.type("Name", "aho")
+    tab.type("Best position", "Catcher (Sieppari)")
+    tab.click("Pitcher")
+    tab.click("Add player")
+    expect tab.has_text(css(".field-error"), "Aho is already on the list.")
+
+    tab.type("Name", "Berg")
+    tab.click("Add player")
+    expect tab.texts(css("h1")) == ["Berg"] and tab.texts(css(".code")) == ["S", "L"]
+    expect tab.is_visible("Needed: fills catcher") and tab.is_visible("These belong to sari.")
+  })
+}
+
+test "two people who edit a player at once both keep their changes" {
+  play(() => {
+    (sari, _) = invited("sari")
+    aho = enter(sari, "Aho", [:pitcher])
+    (hers, his) = (sari.open_tab("/players/{aho}"), manager().open_tab("/players/{aho}/edit"))
+    hers.click("Edit")
+    hers.click("Left field")
+    his.type("Current club", "Harjun Maila")
+    hers.click("Save")
+    wait(3s)
+
+    // The first press is stopped, to show him her change.
+    his.click("Save")
+    expect file_of(sari, aho).card.profile.club == ""
+    his.click("Save")
+    saved = file_of(sari, aho).card.profile
+    expect saved.club == "Harjun Maila" and saved.other_positions == [:left_field]
+  })
+}
