@@ -2,9 +2,10 @@
 // test the user themselves.
 import calls
 import server/backend { User }
+import server/private_rows
 import ../share/roles { Role }
 import ../share/standing { Standing }
-import ./rows { Player }
+import ./rows { Conversation, Player }
 import ./squad { Squad }
 import ./state { State }
 
@@ -17,25 +18,26 @@ pub fn check_can_add(user: User) {
   }
 }
 
-pub type Action = read | update | take_on | hand_over | decide
+pub type Action = read | update | take_on | hand_over | read_talks | talk | decide
 
 // Whose player this is, from the user's side.
 type Tie = mine | theirs | nobodys
 
 // The first row that matches wins.
 table player_rules(action: Action, role: Role, tie: Tie, standing: Standing) -> Str? {
-  :read    | _        | _        | _                     => none
-  :decide  | :manager | _        | _                     => none
-  :decide  | _        | _        | _                     => "Only the manager can do that."
-  _        | :coach   | _        | _                     => "Only scouts and the manager can do that."
-  :take_on | _        | :nobodys | :prospect or :offered => none
-  :take_on | _        | :nobodys | _                     => "This player is no longer a prospect."
-  :take_on | _        | :mine    | _                     => "You're already their scout."
-  :take_on | _        | :theirs  | _                     => "Another scout has already taken them on."
-  _        | :manager | _        | _                     => none
-  :update  | _        | _        | :signed               => "Only the manager edits a signed player."
-  _        | _        | :mine    | _                     => none
-  _        | _        | _        | _                     => "You aren't this player's scout."
+  :read    | _        | _                   | _                     => none
+  :decide  | :manager | _                   | _                     => none
+  :decide  | _        | _                   | _                     => "Only the manager can do that."
+  _        | :coach   | _                   | _                     => "Only scouts and the manager can do that."
+  :take_on | _        | :nobodys            | :prospect or :offered => none
+  :take_on | _        | :nobodys            | _                     => "This player is no longer a prospect."
+  :take_on | _        | :mine               | _                     => "You're already their scout."
+  :take_on | _        | :theirs             | _                     => "Another scout has already taken them on."
+  :talk    | _        | :theirs or :nobodys | _                     => "You aren't this player's scout."
+  _        | :manager | _                   | _                     => none
+  :update  | _        | _                   | :signed               => "Only the manager edits a signed player."
+  _        | _        | :mine               | _                     => none
+  _        | _        | _                   | _                     => "You aren't this player's scout."
 }
 
 // Returns why `user` may not do `action` to this player, or none if they may.
@@ -66,3 +68,16 @@ pub fn player(db: State, user: User, id: Str, action: Action) -> Player {
 pub fn players(db: State, _user: User) -> List<(Text, Player)> { db.players.all().to_list() }
 
 pub fn current_squad(db: State, user: User) -> Squad { Squad(squad.signed(players(db, user))) }
+
+// A player's conversations with their ids, oldest first.
+pub fn conversations(db: State, user: User, id: Str) -> List<(Text, Conversation)> {
+  claim succeeds
+    == (db.players.get(id) is some(saved)
+      and (can_manage(user) or (can_scout(user) and saved.scout_id == user.id)))
+
+  _ = player(db, user, id, :read_talks)
+  reader = private_rows.read_as(id)
+  db.conversations.all().under(id).to_list().map(((key, stored)) => {
+    (key.1, copy (stored.read(reader) else panic("a row belongs to the player that it's under")))
+  })
+}

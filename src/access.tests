@@ -23,6 +23,7 @@ const for_coaches = """
 
 const for_scouts = """
   /_calls/players/add /_calls/players/update /_calls/scouts/take_on /_calls/scouts/hand_over
+  /_calls/conversations/*
   """
 
 fn set_up_users(name: Str) -> Customer {
@@ -32,6 +33,7 @@ fn set_up_users(name: Str) -> Customer {
   player = club.enter(scout, "Player of {name}", [:pitcher])
   club.hand_over(scout, player, none)
   scout.send(Server.scouts.take_on(player))
+  scout.send(club.talk(player, "A talk with {name}"))
   Customer {
     people: [boss, copy scout, copy coach],
     refused: [
@@ -56,6 +58,20 @@ test "only the manager can tell what someone's email address is" {
       outsiders: [bo, anonymous()],
       () => boss.post_call(Server.people.invite("Ann", "ann@example.com", :scout)),
       () => boss.post_call(Server.people.invite("Ann", "amy@example.com", :scout)),
+    )
+  })
+}
+
+test "nobody else can tell what a player said to their scout" {
+  set_time_limit(5m)
+  two_worlds.run(play, worlds => {
+    (sari, _) = invited("sari")
+    aho = club.enter(sari, "Aho", [:pitcher])
+    _ = worlds.secretly_either(
+      owner: sari,
+      outsiders: [invited("timo").0, invited("kai", :coach).0, anonymous()],
+      () => sari.post_call(club.talk(aho, "His knee is sore")),
+      () => sari.post_call(club.talk(aho, "He's moving north")),
     )
   })
 }

@@ -1,10 +1,13 @@
 // Helpers that set up a club for a scene.
-import calls { Seen }
+import calls { ExportCall, Seen }
+import time { Date }
 import server/scenarios { TestClient }
 import ../share/positions { Position }
 import ../share/profile { Profile }
 import ../share/standing { Decision }
+import ../share/talks { Interest }
 import ./account { manager }
+import ./conversations { Entry }
 import ./decisions
 import ./people { invited }
 import ./players { PlayerFile }
@@ -31,6 +34,18 @@ pub fn sign(boss: TestClient, name: Str, positions: List<Position>) -> Text {
   id = enter(boss, name, positions)
   decide(boss, id, :sign)
   id
+}
+
+// A scene starts on March 1, 2027.
+pub fn march(day: Int) -> Date { Date.of(2027, 3, day) else panic("not a day in March") }
+
+pub fn talk(
+  id: Str,
+  summary: Str,
+  interest: Interest = :keen,
+  follow_up: Date? = none,
+) -> ExportCall<()> {
+  Server.conversations.log(id, Entry { channel: :call, summary, interest, follow_up })
 }
 
 pub data Club { boss: TestClient, sari: TestClient, timo: TestClient }

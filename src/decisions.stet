@@ -45,6 +45,7 @@ export mutation record(
   }
 
   player.standing = decision.outcome
+  if not player.standing.is_open() { player.follow_up = none }
   player.revision = tx.new_id()
   db.players.put(id, player)
 }

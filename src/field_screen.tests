@@ -2,7 +2,7 @@ import test_tabs { css, wait }
 import server/scenarios
 import ../share/positions { Position }
 import ./account { manager }
-import ./club { decide, enter, sample_club, sign }
+import ./club { decide, enter, sample_club, sign, talk }
 import ./main { play }
 
 with scenarios, test_tabs
@@ -23,6 +23,16 @@ test "the field shows who plays where, and who would fill one more" {
     expect tab.texts(css(".needed-card .needed"))
       == ["Fills third base", "Fills left shortstop", "Fills left field", "Fills third base"]
     expect tab.texts(css(".not-needed .player-name")) == ["Roope Laine", "Niko Järvinen"]
+  })
+}
+
+test "the most hopeful talks come first" {
+  play(() => {
+    sample = sample_club()
+    sample.sari.send(talk(sample.id_of("Niemi"), "Ready to move"))
+    sample.timo.send(talk(sample.id_of("Virtanen"), "Likes it there", interest: :cooling))
+    expect sample.boss.open_tab("/").texts(css(".needed-card .player-name"))
+      == ["Veeti Niemi", "Elias Korhonen", "Samu Lehtonen", "Joonas Virtanen"]
   })
 }
 

@@ -1,14 +1,20 @@
 // The rows that the server saves. The page has types of its own, so a field that's added here isn't
 // sent to anyone until a query chooses to.
+import time { Date }
 import ../share/profile { Profile }
 import ../share/standing { Standing }
+import ../share/talks { Channel, Interest, Summary }
 
 pub data Player {
   profile: Profile,
   scout_id: Text?,  // The one person whom their conversations belong to.
+  interest: Interest = :not_contacted,
+  follow_up: Date? = none,
   standing: Standing = :prospect,
 
   // This is new each time that their standing is set, and sorts after all earlier ones. So it tells
   // a screen that's out of date from one that isn't, and gives the order of signing.
   revision: Text,
 }
+
+pub data Conversation { author_id: Text, at: Moment, channel: Channel, summary: Summary }

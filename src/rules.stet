@@ -33,3 +33,16 @@ fn keeps_standings(before: State, after: State) -> Bool {
     (_, none) => false
   })
 }
+
+fn changes_own_talks(before: State, after: State, tx: Tx) -> Bool {
+  me = some(tx.user_id)
+  own_conversations = after.conversations.all_changes(before.conversations, (key, _, _) => {
+    before.players.get(key.0)?.scout_id == me
+  })
+
+  own_interest = after.players.all_changes(before.players, (_, was, now) => {
+    was is none or now is none or was?.interest == now?.interest or was?.scout_id == me
+  })
+
+  own_conversations and own_interest
+}

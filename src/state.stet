@@ -4,10 +4,11 @@ part rules
 
 import unicode
 import server/members
+import server/private_rows { Private }
 import server/saved_state { Tx }
 import server/store
 import ../share/roles { Role }
-import ./rows { Player }
+import ./rows { Conversation, Player }
 
 pub type UserName = Text
   where not it.is_blank() and it.char_count() <= 100, "Enter a name of up to 100 characters."
@@ -28,6 +29,9 @@ pub type State {
   // By user id. Others are shown these, and not email addresses.
   pub names: store.Table<Text, UserName> = store.Table(),
   pub players: store.Table<Text, Player, store.InMemory, PlayerIndexes> = store.Table(),  // by id
+
+  // By the player's id and then the row's own. The player is a private row's owner.
+  pub conversations: store.Table<(Text, Text), Private<Conversation>> = store.Table(),
 }
 
 pub State is store.Tables
@@ -53,7 +57,7 @@ pub State is saved_state.Stored {
   // nothing is saved. A `proved require` also shows that no mutation ever tries to break it.
   fn rules(before: State, after: State, edit tx: Tx) {
     // A new table won't compile until it's listed here, as a reminder to give it a rule.
-    State { names, players: _ } = after
+    State { names, players: _, conversations: _ } = after
 
     only_own_name = names.all_changes(before.names, (id, _, _) => id == tx.user_id)
     tx.guard_rule("only the manager sets someone else's name", is_manager(tx) or only_own_name)
@@ -69,6 +73,12 @@ pub State is saved_state.Stored {
       is_manager(tx) or changes_own_players(before, after, tx),
     )
     proved require kept_own_players
+
+    kept_own_talks = tx.keeps_rule(
+      "only a player's scout logs their conversations, or says how talks are going",
+      changes_own_talks(before, after, tx),
+    )
+    proved require kept_own_talks
 
     tx.guard_rule(
       "a player is only given to someone who is scouting",

@@ -55,3 +55,13 @@ test "only the manager records offers, signings and refusals, or deletes a playe
   expect not is_allowed("sari", db => db.players.put("1", changed))
   expect not is_allowed("sari", db => db.players.remove("1"))
 }
+
+test "only a player's scout logs their conversations, or says how talks are going" {
+  said = Conversation { author_id: "sari", at: Moment.epoch(), channel: :call, summary: "Hello" }
+  user_id = each("sari", "timo", "kai", "boss")
+  is_theirs = user_id == "sari"
+  expect is_allowed(user_id, db => db.conversations.put(("1", "2"), Private("1", said)))
+    == is_theirs
+  expect is_allowed(user_id, db => db.players.put("1", Player { ..aho, interest: :keen }))
+    == is_theirs
+}

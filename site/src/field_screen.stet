@@ -5,14 +5,14 @@ import ../../src/field { Overview }
 import ../../src/squad { Spot }
 import ./field_drawing { FieldDrawing, Legend, Preview }
 import ./layout { Shell }
-import ./player_parts { PlayerHeading, preview_of, Steps }
+import ./player_parts { PlayerHeading, preview_of, Progress, Steps }
 
 // `show` is the id of the prospect who is drawn on the field.
 view FieldScreen(edit show: Text = "") at "/" in Shell {
   live overview = await Server.field.overview()
   live needed = @overview.players
     .filter(card => card.fit is :needed(_))
-    .sorted_by(card => preview_of(card)?.reshuffle.moves.size else 0)
+    .sorted_by(card => (Int(card.interest), preview_of(card)?.reshuffle.moves.size else 0))
   live others = @overview.players.filter(card => card.fit is :not_needed)
   live preview = @needed.filter_map(preview_of).first_where(it => it.prospect.id == @show)
 
@@ -78,6 +78,7 @@ view NeededCard(card: Card, is_shown: Bool, on.toggle) {
   <article class="card needed-card" class.shown={is_shown}>
     <PlayerHeading card={card}/>
     <div class="row">
+      <Progress card={card}/>
       <span class="badge needed">"Fills {preview.reshuffle.fills.label.lower_ascii()}"</span>
     </div>
     <Steps preview={preview}/>
@@ -98,7 +99,9 @@ view NotNeeded(players: [Card]) {
     <p>"Their positions are covered, and no chain of moves leads from those to an empty one."</p>
   </hgroup>
   <ul class="list not-needed">
-    for card in players { <li><PlayerHeading card={card}/></li> }
+    for card in players {
+      <li><PlayerHeading card={card}/><Progress card={card}/></li>
+    }
   </ul>
 }
 

@@ -1,6 +1,7 @@
 // The small pieces that describe a player on several screens.
 import ../../share/profile { Profile }
 import ../../share/standing { Standing }
+import ../../share/talks { Interest }
 import ../../src/cards { Card }
 import ../../src/squad { Named }
 import ./field_drawing { Preview }
@@ -50,6 +51,24 @@ pub view StandingBadge(standing: Standing) {
   >
     {standing.label}
   </span>
+}
+
+pub view InterestStatus(interest: Interest) {
+  <span
+    class="status"
+    class.success={interest is :keen}
+    class.primary={interest is :interested}
+    class.warning={interest is :undecided}
+    class.danger={interest is :cooling}
+  >
+    {interest.label}
+  </span>
+}
+
+// How far the club has got with a prospect.
+pub view Progress(card: Card) {
+  <InterestStatus interest={card.interest}/>
+  if card.standing is not :prospect { <StandingBadge standing={card.standing}/> }
 }
 
 // The position changes that make room for a prospect, in words.

@@ -3,11 +3,11 @@ import icons { Icon }
 import ../../src/field
 import ../../src/impact { Impact }
 import ../../src/players { PlayerFile }
+import ./conversations_panel { ConversationsPanel }
 import ./decision_buttons { DecisionButtons }
 import ./field_drawing { FieldDrawing, Legend }
 import ./layout { Shell }
-import ./player_parts { PositionChips, preview_of, StandingBadge, Steps }
-import ./scout_panel { ScoutPanel }
+import ./player_parts { InterestStatus, PositionChips, preview_of, StandingBadge, Steps }
 
 view PlayerScreen(id: Text) at "/players/{id}" in Shell {
   live file = await Server.players.get(id)
@@ -22,7 +22,8 @@ view PlayerScreen(id: Text) at "/players/{id}" in Shell {
         <p class="row">
           <StandingBadge standing={@card.standing}/>
           <PositionChips profile={@card.profile}/>
-          {@card.profile.club}
+          if not @card.profile.club.is_empty() { <span>{@card.profile.club}</span> }
+          if @card.standing.is_open() { <InterestStatus interest={@card.interest}/> }
         </p>
       </hgroup>
       <div class="row">
@@ -40,7 +41,7 @@ view PlayerScreen(id: Text) at "/players/{id}" in Shell {
             <h2>"Scouting report"</h2><p class="written">{@card.profile.report}</p>
           </section>
         }
-        <ScoutPanel file={@file}/>
+        <ConversationsPanel file={@file}/>
       </div>
       <div class="field-column stack">
         <FieldDrawing spots={@overview.spots} preview={preview_of(@card)}/>

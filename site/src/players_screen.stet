@@ -5,12 +5,13 @@ import extra/data_table { DataTable, FilterOption, Query }
 import ../../share/positions { Position }
 import ../../share/profile { Profile }
 import ../../share/standing { Standing }
+import ../../share/talks { Interest }
 import ../../src/account
 import ../../src/cards { Card }
 import ../../src/players
 import ../../src/squad { Fit }
 import ./layout { Shell }
-import ./player_parts { PositionChips, StandingBadge }
+import ./player_parts { InterestStatus, PositionChips, StandingBadge }
 
 // A Fit with no details, in the order that the table starts in.
 table Verdict  | label: Str {
@@ -35,6 +36,7 @@ data Row {
   positions: List<Position>,
   verdict: Verdict,
   standing: Standing,
+  interest: Interest?,
   scout: Text,
 }
 
@@ -47,6 +49,7 @@ fn Row.new(card: Card) -> Row {
     positions: card.profile.positions(),
     verdict: verdict(card.fit),
     standing: card.standing,
+    interest: if card.standing.is_open() { card.interest } else { none },
     scout: card.scout else "Nobody",
   }
 }
@@ -68,6 +71,11 @@ fn columns() -> List<data_table.Column> {
       "standing",
       "Standing",
       options: Standing.all.map(it => option(it.name, it.label)),
+    ),
+    data_table.column(
+      "interest",
+      "Talks",
+      options: Interest.all.map(it => option(it.name, it.label)),
     ),
     data_table.column("scout", "Scout", filter: true),
   ]
@@ -121,6 +129,7 @@ view PlayersScreen(
             {row.verdict.label}
           </span>
           "standing" => <StandingBadge standing={row.standing}/>
+          "interest" => if row.interest is some(interest) { <InterestStatus interest={interest}/> }
           else => "{@table.cell_text(row, field)}"
         }
       }

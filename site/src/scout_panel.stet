@@ -1,5 +1,6 @@
 // Who a player's conversations belong to, and the ways to change that.
 import calls
+import locale
 import widgets/dialog
 import ../../src/players { PlayerFile }
 import ../../src/scouts
@@ -20,6 +21,9 @@ pub view ScoutPanel(file: PlayerFile) {
       </p>
     </hgroup>
     <div class="row end">
+      if file.card.follow_up is some(day) {
+        <span class="badge">"Follow up on {locale.date(day)}"</span>
+      }
       if file.may.has(:take_on) {
         <button class="small" on.click={await Server.scouts.take_on(file.card.id)}>
           "Take on"

@@ -1,0 +1,48 @@
+// A scout's record of their conversations with a player.
+import time { Date }
+import server/backend { Tx, User }
+import server/private_rows { Private }
+import ../share/talks { Channel, Interest, Summary }
+import ./access
+import ./calendar
+import ./rows { Conversation }
+import ./state { State }
+
+pub data Logged { key id: Text, author: Text, at: Moment, channel: Channel, summary: Text }
+
+// Gives the newest first.
+export query list(user: User, db: State, id: Text) -> List<Logged> {
+  access.conversations(db, user, id).reversed().map(((conversation_id, saved)) => Logged {
+    id: conversation_id,
+    author: db.name_of(saved.author_id),
+    at: saved.at,
+    channel: saved.channel,
+    summary: saved.summary,
+  })
+}
+
+// The whole club sees `interest` and `follow_up`, and the rest is private.
+pub data Entry { channel: Channel, summary: Summary, interest: Interest, follow_up: Date? = none }
+
+export mutation log(user: User, edit db: State, edit tx: Tx, id: Text, entry: Entry) {
+  var player = access.player(db, user, id, :talk)
+  if entry.follow_up is some(day) { calendar.check_not_past(day, tx.now, "follow_up") }
+  player.interest = entry.interest
+  player.follow_up = entry.follow_up
+  db.players.put(id, player)
+
+  said = Conversation {
+    author_id: user.id,
+    at: tx.now,
+    channel: entry.channel,
+    summary: entry.summary,
+  }
+
+  db.conversations.insert((id, tx.new_id()), Private(id, said))
+}
+
+// For one that was logged by mistake.
+export mutation delete(user: User, edit db: State, id: Text, conversation_id: Text) {
+  _ = access.player(db, user, id, :talk)
+  db.conversations.remove((id, conversation_id))
+}

@@ -1,0 +1,98 @@
+import test_tabs { css, wait }
+import server/scenarios
+import ./account { manager }
+import ./club { enter, file_of, hand_over, march, talk }
+import ./main { play }
+import ./people { invited }
+
+with scenarios
+
+test "only a player's scout logs a conversation, and only they and the manager read it" {
+  play(() => {
+    (boss, (sari, _)) = (manager(), invited("sari"))
+    others = [invited("timo").0, invited("kai", :coach).0]
+    aho = enter(sari, "Aho", [:pitcher])
+    sari.send(talk(aho, "Wants a flat"))
+    [logged] = boss.send(Server.conversations.list(aho)) else panic("not logged once")
+    expect (logged.author, logged.summary) == ("sari", "Wants a flat")
+
+    for other in others {
+      expect other.send(Server.conversations.list(aho)) fails e and e.kind is :forbidden
+      expect file_of(other, aho).card.interest is :keen
+    }
+
+    for other in others[..] + [boss] {
+      expect other.send(talk(aho, "Hello")) fails e and e.kind is :forbidden
+      expect other.send(Server.conversations.delete(aho, logged.id)) fails e
+        and e.kind is :forbidden
+    }
+  })
+}
+
+test "a handover gives the conversations to the new scout, and takes them from the old one" {
+  play(() => {
+    ((sari, _), (timo, timo_id)) = (invited("sari"), invited("timo"))
+    (aho, berg) = (enter(sari, "Aho", [:pitcher]), enter(sari, "Berg", [:catcher]))
+    sari.send(talk(aho, "First"))
+    sari.send(talk(berg, "About someone else"))
+    hand_over(manager(), aho, timo_id)
+    timo.send(talk(aho, "Second"))
+    expect timo.send(Server.conversations.list(aho)).map(it => it.summary) == ["Second", "First"]
+    expect sari.send(Server.conversations.list(aho)) fails e and e.kind is :forbidden
+  })
+}
+
+test "a follow-up can't be on a day that has passed in Finland" {
+  play(() => {
+    boss = manager()
+    aho = enter(boss, "Aho", [:pitcher])
+    boss.send(talk(aho, "Today will do", follow_up: march(1)))
+
+    // It's then 22:30 in UTC, and past midnight in Helsinki.
+    scenarios.wait(13h + 30m)
+    expect boss.send(talk(aho, "Too late", follow_up: march(1))) fails e
+      and e.message == "That day has already passed."
+  })
+}
+
+test "a scout logs a conversation once, whatever the network does, and deletes it" with test_tabs {
+  play(() => {
+    (sari, _) = invited("sari")
+    tab = sari.open_tab("/players/{enter(sari, "Aho", [:pitcher])}")
+    tab.type("What came up?", "Wants a flat")
+    tab.type("How talks are going", "Cooling off")
+    tab.type("Follow up on", "2027-02-28")
+    tab.click("Log conversation")
+    expect tab.texts(css(".field-error")) == ["That day has already passed."]
+
+    tab.type("Follow up on", "2027-03-09")
+    tab.set_network(each(:lost_request(1), :lost_reply(1), :repeat(5s)))
+    tab.click("Log conversation")
+    wait(45s)
+    expect tab.texts(css(".conversation p")) == ["Wants a flat"]
+    expect tab.texts(css(".status")) == ["Cooling off"]
+      and tab.is_visible("Follow up on Mar 9, 2027")
+
+    tab.click("Delete this conversation")
+    tab.click("Delete")
+    expect tab.is_visible("No conversations have been logged.")
+  })
+}
+
+test "a conversation that's overtaken by a handover is refused, and its scout is told"
+    with test_tabs {
+  play(() => {
+    (boss, (sari, _), (_, timo_id)) = (manager(), invited("sari"), invited("timo"))
+    aho = enter(sari, "Aho", [:pitcher])
+    sari.send(talk(aho, "Wants a flat"))
+    tab = sari.open_tab("/players/{aho}")
+    tab.type("What came up?", "Late news")
+    tab.set_network(:late_request(2s))
+    tab.click("Log conversation")
+    hand_over(boss, aho, timo_id)
+    wait(10s)
+    expect tab.has_text(css("body"), "You aren't this player's scout.")
+    expect tab.is_visible("These belong to timo.") and not tab.is_visible("Wants a flat")
+    expect boss.send(Server.conversations.list(aho)).size == 1
+  })
+}
