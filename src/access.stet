@@ -2,10 +2,11 @@
 // test the user themselves.
 import calls
 import server/backend { User }
-import server/private_rows
+import server/private_rows { Private, Reader }
+import server/store
 import ../share/roles { Role }
 import ../share/standing { Standing }
-import ./rows { Conversation, Player }
+import ./rows { Conversation, Offer, Player }
 import ./squad { Squad }
 import ./state { State }
 
@@ -76,8 +77,22 @@ pub fn conversations(db: State, user: User, id: Str) -> List<(Text, Conversation
       and (can_manage(user) or (can_scout(user) and saved.scout_id == user.id)))
 
   _ = player(db, user, id, :read_talks)
-  reader = private_rows.read_as(id)
-  db.conversations.all().under(id).to_list().map(((key, stored)) => {
+  open_rows(db.conversations, private_rows.read_as(id))
+}
+
+// The offers to a player with their ids, oldest first.
+pub fn offers(db: State, user: User, id: Str) -> List<(Text, Offer)> {
+  claim succeeds == (db.players.has(id) and can_manage(user))
+
+  _ = player(db, user, id, :decide)
+  open_rows(db.offers, private_rows.read_as(id))
+}
+
+fn open_rows<T: Copy + Owned>(
+  table: store.Table<(Text, Text), Private<T>>,
+  reader: Reader,
+) -> List<(Text, T)> {
+  table.all().under(reader.owner).to_list().map(((key, stored)) => {
     (key.1, copy (stored.read(reader) else panic("a row belongs to the player that it's under")))
   })
 }

@@ -1,6 +1,7 @@
 import server/access_test { Customer }
 import server/scenarios { anonymous }
 import server/two_worlds
+import ../share/standing { Decision }
 import ./account { manager }
 import ./club
 import ./main { play }
@@ -34,6 +35,11 @@ fn set_up_users(name: Str) -> Customer {
   club.hand_over(scout, player, none)
   scout.send(Server.scouts.take_on(player))
   scout.send(club.talk(player, "A talk with {name}"))
+  boss.send(club.offer(boss, player, 900))
+  for decision in [Decision.withdraw, Decision.sign, Decision.release, Decision.reopen] {
+    club.decide(boss, player, decision)
+  }
+
   Customer {
     people: [boss, copy scout, copy coach],
     refused: [
@@ -72,6 +78,20 @@ test "nobody else can tell what a player said to their scout" {
       outsiders: [invited("timo").0, invited("kai", :coach).0, anonymous()],
       () => sari.post_call(club.talk(aho, "His knee is sore")),
       () => sari.post_call(club.talk(aho, "He's moving north")),
+    )
+  })
+}
+
+test "nobody but the manager can tell what a player has been offered" {
+  set_time_limit(5m)
+  two_worlds.run(play, worlds => {
+    (boss, (sari, _)) = (manager(), invited("sari"))
+    aho = club.enter(sari, "Aho", [:pitcher])
+    _ = worlds.secretly_either(
+      owner: boss,
+      outsiders: [sari, invited("kai", :coach).0, anonymous()],
+      () => boss.post_call(club.offer(boss, aho, 900)),
+      () => boss.post_call(club.offer(boss, aho, 7_000, answer_by: club.march(9))),
     )
   })
 }

@@ -6,9 +6,11 @@ import ../share/positions { Position }
 import ../share/profile { Profile }
 import ../share/standing { Decision }
 import ../share/talks { Interest }
+import ../share/terms { Terms }
 import ./account { manager }
 import ./conversations { Entry }
 import ./decisions
+import ./offers
 import ./people { invited }
 import ./players { PlayerFile }
 import ./scouts
@@ -46,6 +48,11 @@ pub fn talk(
   follow_up: Date? = none,
 ) -> ExportCall<()> {
   Server.conversations.log(id, Entry { channel: :call, summary, interest, follow_up })
+}
+
+// The call that `client`'s page would send, given the player as they are now.
+pub fn offer(client: TestClient, id: Str, pay: Int, answer_by: Date? = none) -> ExportCall<()> {
+  Server.offers.make(Seen.of(file_of(client, id).status), Terms { pay, answer_by })
 }
 
 pub data Club { boss: TestClient, sari: TestClient, timo: TestClient }

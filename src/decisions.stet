@@ -37,15 +37,19 @@ export mutation record(
   decision: Decision,
 ) {
   id = seen.value.player_id
-  var player = player_as_seen(db, user, seen)
+  player = player_as_seen(db, user, seen)
   if not decision.applies_to(player.standing) {
     fail calls.invalid(
       "“{decision.label}” doesn't apply to someone who is marked “{player.standing.label}”."
     )
   }
 
-  player.standing = decision.outcome
-  if not player.standing.is_open() { player.follow_up = none }
-  player.revision = tx.new_id()
-  db.players.put(id, player)
+  standing = decision.outcome
+  db.players.put(id, Player {
+    ..player,
+    standing,
+    offer_id: if standing is :signed { player.offer_id } else { none },
+    follow_up: if standing.is_open() { player.follow_up } else { none },
+    revision: tx.new_id(),
+  })
 }

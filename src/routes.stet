@@ -6,6 +6,7 @@ import ./account_mail
 import ./conversations
 import ./decisions
 import ./field
+import ./offers
 import ./people
 import ./players
 import ./reset
@@ -25,6 +26,7 @@ pub fn add(edit router: backend.Router) {
   conversations.add_routes(edit router)
   decisions.add_routes(edit router)
   field.add_routes(edit router)
+  offers.add_routes(edit router)
   people.add_routes(edit router)
   players.add_routes(edit router)
   reset.add_routes(edit router)

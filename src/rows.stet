@@ -4,6 +4,7 @@ import time { Date }
 import ../share/profile { Profile }
 import ../share/standing { Standing }
 import ../share/talks { Channel, Interest, Summary }
+import ../share/terms { Terms }
 
 pub data Player {
   profile: Profile,
@@ -11,10 +12,12 @@ pub data Player {
   interest: Interest = :not_contacted,
   follow_up: Date? = none,
   standing: Standing = :prospect,
+  offer_id: Text? = none,  // The offer that's out, or the one that they signed.
 
   // This is new each time that their standing is set, and sorts after all earlier ones. So it tells
   // a screen that's out of date from one that isn't, and gives the order of signing.
   revision: Text,
-}
+} where standing is :signed or (standing is :offered) == (offer_id is not none)
 
 pub data Conversation { author_id: Text, at: Moment, channel: Channel, summary: Summary }
+pub data Offer { made_at: Moment, terms: Terms }

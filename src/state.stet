@@ -8,7 +8,7 @@ import server/private_rows { Private }
 import server/saved_state { Tx }
 import server/store
 import ../share/roles { Role }
-import ./rows { Conversation, Player }
+import ./rows { Conversation, Offer, Player }
 
 pub type UserName = Text
   where not it.is_blank() and it.char_count() <= 100, "Enter a name of up to 100 characters."
@@ -32,6 +32,7 @@ pub type State {
 
   // By the player's id and then the row's own. The player is a private row's owner.
   pub conversations: store.Table<(Text, Text), Private<Conversation>> = store.Table(),
+  pub offers: store.Table<(Text, Text), Private<Offer>> = store.Table(),
 }
 
 pub State is store.Tables
@@ -57,7 +58,7 @@ pub State is saved_state.Stored {
   // nothing is saved. A `proved require` also shows that no mutation ever tries to break it.
   fn rules(before: State, after: State, edit tx: Tx) {
     // A new table won't compile until it's listed here, as a reminder to give it a rule.
-    State { names, players: _, conversations: _ } = after
+    State { names, players: _, conversations: _, offers } = after
 
     only_own_name = names.all_changes(before.names, (id, _, _) => id == tx.user_id)
     tx.guard_rule("only the manager sets someone else's name", is_manager(tx) or only_own_name)
@@ -67,6 +68,12 @@ pub State is saved_state.Stored {
       is_manager(tx) or keeps_standings(before, after),
     )
     proved require kept_standings
+
+    kept_offers = tx.keeps_rule(
+      "only the manager makes an offer, and nobody rewrites one",
+      offers.all_changes(before.offers, (_, was, _) => is_manager(tx) and was is none),
+    )
+    proved require kept_offers
 
     kept_own_players = tx.keeps_rule(
       "a scout changes only their own players",

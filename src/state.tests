@@ -1,11 +1,16 @@
 // These tests break each rule in `State.rules` on purpose. The mutations never do, so nothing else
 // would notice if a rule were weakened or removed.
 import ../share/profile { Profile }
+import ../share/terms { Terms }
 
 const aho = Player {
   profile: Profile { name: "Aho", best_position: :pitcher },
   scout_id: "sari",
   revision: "1",
+}
+
+fn offer_of(pay: Int) -> Private<Offer> {
+  Private("1", Offer { made_at: Moment.epoch(), terms: Terms { pay } })
 }
 
 table role_of(user_id: Str) -> Role {
@@ -19,6 +24,7 @@ table role_of(user_id: Str) -> Role {
 fn is_allowed(user_id: Str, make_edit: fn(edit State)) -> Bool {
   var before = State {}
   before.players.insert("1", aho)
+  before.offers.insert(("1", "old"), offer_of(500))
   var after = copy before
   var tx = saved_state.fake_tx(user_id, Moment.epoch(), role_of(user_id).rank())
   make_edit(edit after)
@@ -64,4 +70,11 @@ test "only a player's scout logs their conversations, or says how talks are goin
     == is_theirs
   expect is_allowed(user_id, db => db.players.put("1", Player { ..aho, interest: :keen }))
     == is_theirs
+}
+
+test "only the manager makes an offer, and nobody rewrites one" {
+  expect is_allowed("boss", db => db.offers.put(("1", "new"), offer_of(900)))
+  expect not is_allowed("sari", db => db.offers.put(("1", "new"), offer_of(900)))
+  expect not is_allowed("boss", db => db.offers.put(("1", "old"), offer_of(900)))
+  expect not is_allowed("boss", db => db.offers.remove(("1", "old")))
 }

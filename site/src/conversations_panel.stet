@@ -27,6 +27,7 @@ pub view ConversationsPanel(file: PlayerFile) {
 view ConversationForm(card: Card) {
   usual_interest = if card.interest is :not_contacted { Interest.undecided } else { card.interest }
 
+  // allow(unchecked-edit): Only this scout says how talks are going, and does so afresh each time.
   <form
     class="card"
     key={card.id}
@@ -45,7 +46,6 @@ view ConversationForm(card: Card) {
       </label>
       <label>
         "How talks are going"
-        // allow(unchecked-edit): Only this scout sets it, and they judge it afresh each time.
         <select name="interest" value={usual_interest.name}>
           for interest in Interest.all { <option value={interest.name}>{interest.label}</option> }
         </select>

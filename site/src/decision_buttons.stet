@@ -5,12 +5,15 @@ import widgets/dialog
 import widgets/menus
 import ../../share/standing { Decision }
 import ../../src/decisions
+import ../../src/offers
 import ../../src/players { PlayerFile }
+import ./offers_panel { OfferDialog }
 import ./player_screen { describe_impact }
 
 pub view DecisionButtons(file: PlayerFile) {
   live deciding = calls.deciding_on(file.status)
   live choices = Decision.all.filter(it => it.applies_to(file.card.standing))
+  var is_offering = false
 
   action record(decision: Decision) {
     skip if running
@@ -29,12 +32,24 @@ pub view DecisionButtons(file: PlayerFile) {
   if @choices.has(:sign) {
     <button on.click={record(:sign)}><Icon name={icons.signature}/>{Decision.sign.label}</button>
   }
+  if file.card.standing.is_open() {
+    <button class="primary" on.click={@is_offering = true}>
+      if file.card.standing is :offered { "Revise the offer" } else { "Make an offer" }
+    </button>
+  }
   <menus.Menu class="icon" aria-label="More decisions">
     view label() { <Icon name={icons.ellipsis}/> }
     for decision in @choices if decision is not :sign {
       <menus.MenuItem on.click={record(decision)}>{decision.label}</menus.MenuItem>
     }
   </menus.Menu>
+  if @is_offering {
+    <OfferDialog
+      file={file}
+      on.offer={await Server.offers.make(@deciding.seen, value)}
+      on.close={@is_offering = false}
+    />
+  }
 }
 
 fn question(file: PlayerFile, decision: Decision) -> (Text, Text) {

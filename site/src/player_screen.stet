@@ -7,6 +7,7 @@ import ./conversations_panel { ConversationsPanel }
 import ./decision_buttons { DecisionButtons }
 import ./field_drawing { FieldDrawing, Legend }
 import ./layout { Shell }
+import ./offers_panel { OffersPanel }
 import ./player_parts { InterestStatus, PositionChips, preview_of, StandingBadge, Steps }
 
 view PlayerScreen(id: Text) at "/players/{id}" in Shell {
@@ -41,6 +42,7 @@ view PlayerScreen(id: Text) at "/players/{id}" in Shell {
             <h2>"Scouting report"</h2><p class="written">{@card.profile.report}</p>
           </section>
         }
+        if @file.may.has(:decide) { <OffersPanel player_id={id}/> }
         <ConversationsPanel file={@file}/>
       </div>
       <div class="field-column stack">

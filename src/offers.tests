@@ -1,0 +1,81 @@
+import test_tabs { css, wait }
+import server/scenarios
+import ./account { manager }
+import ./club { decide, enter, file_of, march, offer }
+import ./main { play }
+import ./people { invited }
+
+with scenarios
+
+test "not even a player's own scout can make them an offer, or read one" {
+  play(() => {
+    (boss, (sari, _)) = (manager(), invited("sari"))
+    aho = enter(sari, "Aho", [:pitcher])
+    expect sari.send(offer(sari, aho, 900)) fails e and e.message == "Only the manager can do that."
+    boss.send(offer(boss, aho, 900))
+    expect file_of(sari, aho).card.standing is :offered
+    expect sari.send(Server.offers.to_player(aho)) fails e and e.kind is :forbidden
+  })
+}
+
+test "an offer isn't made to someone who isn't a prospect, or with a day that has passed" {
+  play(() => {
+    boss = manager()
+    aho = enter(boss, "Aho", [:pitcher])
+    scenarios.wait(24h)
+    expect boss.send(offer(boss, aho, 900, answer_by: march(1))) fails e
+      and e.message == "That day has already passed."
+    decide(boss, aho, each(:sign, :refuse, :drop))
+    expect boss.send(offer(boss, aho, 900)) fails e
+      and e.message == "This player is no longer a prospect."
+  })
+}
+
+test "a signing can't accept terms that the manager hasn't seen" {
+  play(() => {
+    (boss, (deputy, _)) = (manager(), invited("deputy", :manager))
+    aho = enter(boss, "Aho", [:pitcher])
+    boss.send(offer(boss, aho, 900))
+    signing = Server.decisions.record(Seen.of(file_of(boss, aho).status), :sign)
+    deputy.send(offer(deputy, aho, 9_000))
+    expect boss.send(signing) fails e and e.code == "changed_elsewhere"
+  })
+}
+
+test "an offer that was withdrawn or refused isn't accepted by a later signing" {
+  play(() => {
+    boss = manager()
+    aho = enter(boss, "Aho", [:pitcher])
+    boss.send(offer(boss, aho, 900))
+    decide(boss, aho, each(:withdraw, :refuse))
+    if file_of(boss, aho).card.standing is :refused { decide(boss, aho, :reopen) }
+    decide(boss, aho, :sign)
+    expect boss.send(Server.offers.to_player(aho)).map(it => it.outcome) == [:closed]
+  })
+}
+
+test "the manager makes an offer, raises it, and records the signing" with test_tabs {
+  play(() => {
+    boss = manager()
+    tab = boss.open_tab("/players/{enter(boss, "Aho", [:pitcher])}")
+    tab.click("Make an offer")
+    tab.type("Pay for the season (€)", "-5")
+    tab.click("Record offer")
+    expect tab.is_visible("Enter whole euros, from 0 to 10,000,000.")
+    tab.type("Pay for the season (€)", "4500")
+    tab.click("Record offer")
+    expect tab.is_visible("Offer out") and tab.is_visible("Needed: fills pitcher")
+
+    tab.click("Revise the offer")
+    tab.type("Pay for the season (€)", "5200")
+    tab.type("Other terms", "A flat")
+    tab.click("Record offer")
+    expect tab.texts(css(".offers p")) == ["€5,200 A flat", "€4,500"]
+    expect tab.texts(css(".offers .badge")) == ["Waiting", "Closed"]
+
+    wait(1s)
+    tab.click("Record signing")
+    tab.click("Confirm")
+    expect tab.texts(css(".offers .badge")) == ["Accepted", "Closed"]
+  })
+}
