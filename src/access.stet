@@ -19,6 +19,10 @@ pub fn check_can_add(user: User) {
   }
 }
 
+pub fn check_can_manage(user: User) {
+  if not can_manage(user) { fail calls.forbidden("Only the manager can see that.") }
+}
+
 pub type Action = read | update | take_on | hand_over | read_talks | talk | decide
 
 // Whose player this is, from the user's side.

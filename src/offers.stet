@@ -1,5 +1,6 @@
 // The manager's offers. Others can see that one is out, but never its terms.
 import calls { Seen }
+import fields
 import server/backend { Now, Tx, User }
 import server/private_rows { Private }
 import ../share/terms { Terms }
@@ -7,6 +8,7 @@ import ./access
 import ./calendar
 import ./decisions { Status }
 import ./rows { Offer, Player }
+import ./squad { Squad }
 import ./state { State }
 
 // A new offer replaces any that's out.
@@ -27,6 +29,33 @@ pub data MadeOffer { key id: Text, made_at: Moment, terms: Terms, outcome: Outco
 // Gives the newest first.
 export query to_player(user: User, now: Now, db: State, id: Text) -> List<MadeOffer> {
   made_to(db, user, id, now).reversed()
+}
+
+// An offer that's out or accepted. `is_spare` marks one that's out to someone who isn't needed.
+pub data BookLine { player_id: Text, name: Text, terms: Terms, outcome: Outcome, is_spare: Bool }
+
+pub BookLine is fields.Fields
+
+pub data Book { lines: List<BookLine>, filled: Int, filled_if_accepted: Int }
+
+export query book(user: User, now: Now, db: State) -> Book {
+  access.check_can_manage(user)
+  players = access.players(db, user)
+  signed = squad.signed(players)
+  current = Squad(signed)
+  lines = players.filter_map(((id, player)) => {
+    offer = try made_to(db, user, id, now).first_where(it => it.outcome is not :closed)
+    some(BookLine {
+      player_id: id,
+      name: player.profile.name,
+      terms: offer.terms,
+      outcome: offer.outcome,
+      is_spare: current.fit(id, player) is :not_needed,
+    })
+  })
+
+  if_accepted = Squad(signed + players.filter(it => it.1.standing is :offered))
+  Book { lines, filled: current.filled(), filled_if_accepted: if_accepted.filled() }
 }
 
 fn made_to(db: State, user: User, id: Str, now: Moment) -> List<MadeOffer> {

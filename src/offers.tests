@@ -1,7 +1,7 @@
 import test_tabs { css, wait }
 import server/scenarios
 import ./account { manager }
-import ./club { decide, enter, file_of, march, offer }
+import ./club { decide, enter, file_of, march, offer, sample_club }
 import ./main { play }
 import ./people { invited }
 
@@ -77,5 +77,45 @@ test "the manager makes an offer, raises it, and records the signing" with test_
     tab.click("Record signing")
     tab.click("Confirm")
     expect tab.texts(css(".offers .badge")) == ["Accepted", "Closed"]
+  })
+}
+
+test "the totals count only current offers, and two for one gap are pointed out" with test_tabs {
+  play(() => {
+    sample = sample_club()
+    boss = sample.boss
+    tab = boss.open_tab("/offers")
+    expect tab.texts(css(".stats dd")) == ["€0", "€0", "6 of 9", "6 of 9"]
+    expect sample.sari.open_tab("/offers", browser: "hers")
+      .is_visible("Only the manager can see that.")
+
+    for (name, pay) in [("Niemi", 1), ("Niemi", 20), ("Laine", 300), ("Korhonen", 4_000)] {
+      boss.send(offer(boss, sample.id_of(name), pay))
+    }
+
+    boss.send(offer(boss, sample.id_of("Virtanen"), 50_000, answer_by: march(1)))
+    decide(boss, sample.id_of("Laine"), :refuse)
+    decide(boss, sample.id_of("Korhonen"), :sign)
+    wait(3s)
+    expect tab.texts(css(".stats dd")) == ["€4,000", "€50,020", "7 of 9", "8 of 9"]
+    expect tab.is_visible("If all accept, 2 signings would fill 1 more position.")
+    expect tab.texts(css(".player-name")) == ["Joonas Virtanen", "Veeti Niemi", "Elias Korhonen"]
+    expect tab.texts(css("td .badge")) == ["Waiting", "Waiting", "Accepted"]
+
+    decide(boss, sample.id_of("Niemi"), :sign)
+    wait(3s)
+    expect tab.texts(css("td .badge")) == ["Waiting", "Not needed", "Accepted", "Accepted"]
+  })
+}
+
+test "an offer whose day has passed is overdue, and can still be accepted" {
+  play(() => {
+    boss = manager()
+    aho = enter(boss, "Aho", [:pitcher])
+    boss.send(offer(boss, aho, 900, answer_by: march(1)))
+    scenarios.wait(24h)
+    expect boss.send(Server.offers.book()).lines.map(it => it.outcome) == [:overdue]
+    decide(boss, aho, :sign)
+    expect boss.send(Server.offers.book()).lines.map(it => it.outcome) == [:accepted]
   })
 }

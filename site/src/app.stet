@@ -5,6 +5,7 @@ import site
 import ./layout { Layout }
 import ./account_screen
 import ./field_screen
+import ./offers_screen
 import ./people_screen
 import ./player_forms
 import ./player_screen

@@ -38,6 +38,9 @@ pub view Shell(children: view()) in Layout {
       <nav>
         <NavLink section="" href="/"><Icon name={icons.land_plot}/>"Field"</NavLink>
         <NavLink section="players" href="/players"><Icon name={icons.users}/>"Players"</NavLink>
+        if @me.can_manage {
+          <NavLink section="offers" href="/offers"><Icon name={icons.signature}/>"Offers"</NavLink>
+        }
       </nav>
       <div class="row">
         <menus.Menu class="ghost" aria-label="Account menu">
