@@ -49,9 +49,11 @@
 .steps { display: grid; gap: .2rem; margin: 0; padding: 0; list-style: none }
 .steps li { position: relative; margin: 0; padding-inline-start: 1.15rem }
 .steps li::before { content: ""; position: absolute; inset-inline-start: 0; top: .45em; width: .6rem; height: .6rem; border-radius: 50%; background: #c8471d }
-.steps li:first-child::before { background: var(--ball); box-shadow: inset 0 0 0 1px #0005 }
+.steps .arrival::before { background: var(--ball); box-shadow: inset 0 0 0 1px #0005 }
 
 .field-pair { display: grid; grid-template-columns: repeat(auto-fit, minmax(10rem, 1fr)); gap: 1rem; align-items: start }
 .position-choices { display: grid; grid-template-columns: repeat(auto-fill, minmax(9.5rem, 1fr)); gap: .6rem }
 
 .conversation { display: grid; grid-template-columns: auto minmax(0, 1fr) auto; gap: .75rem; align-items: start }
+.picks > li { flex-wrap: wrap }
+.picks .player-heading { flex: 1 1 14rem }

@@ -19,7 +19,7 @@ test "each role is refused whatever it hasn't been given" {
 // These list what a role may use, so that a route that's added later has to refuse it too.
 const for_coaches = """
   /_calls/account/* /_calls/reset/* /_calls/session /_calls/sign_out
-  /_calls/players/list /_calls/players/get /_calls/scouts/list /_calls/field/*
+  /_calls/players/list /_calls/players/get /_calls/scouts/list /_calls/field/* /_calls/plan/*
   """
 
 const for_scouts = """

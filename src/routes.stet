@@ -8,6 +8,7 @@ import ./decisions
 import ./field
 import ./offers
 import ./people
+import ./plan
 import ./players
 import ./reset
 import ./scouts
@@ -28,6 +29,7 @@ pub fn add(edit router: backend.Router) {
   field.add_routes(edit router)
   offers.add_routes(edit router)
   people.add_routes(edit router)
+  plan.add_routes(edit router)
   players.add_routes(edit router)
   reset.add_routes(edit router)
   scouts.add_routes(edit router)

@@ -56,6 +56,10 @@ pub fn Squad.spots(self) -> List<Spot> {
 
 fn Squad.player_at(self, position: Position) -> Named? { @members[try @team.lineup[Int(position)]] }
 
+pub fn Squad.position_of(self, id: Str) -> Position? {
+  Position.all.first_where(position => @player_at(position)?.id == id)
+}
+
 pub fn Squad.fit(self, id: Str, player: Player) -> Fit {
   claim (result is :needed(_))
     == (player.standing.is_open()
@@ -63,7 +67,7 @@ pub fn Squad.fit(self, id: Str, player: Player) -> Fit {
       and matching.can_beat(@team.squad + [skills(player.profile)], @filled()))
 
   if @members.any(it => it.id == id) {
-    position = Position.all.first_where(it => @player_at(it)?.id == id) else return :reserve
+    position = @position_of(id) else return :reserve
     return :plays(position)
   }
 

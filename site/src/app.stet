@@ -7,6 +7,7 @@ import ./account_screen
 import ./field_screen
 import ./offers_screen
 import ./people_screen
+import ./plan_screen
 import ./player_forms
 import ./player_screen
 import ./players_screen

@@ -22,36 +22,52 @@ table center(position: Position) -> (F64, F64) {
   :left_field      => (126.0, 80.0)
 }
 
-// `newcomers` has the ids of any players in `spots` who haven't signed yet.
-pub view FieldDrawing(spots: [Spot], preview: Preview? = none, newcomers: [Text] = []) {
+// Today's field, or the one that signing the preview's prospect would make.
+pub view FieldWith(spots: [Spot], preview: Preview?) {
+  if preview is some(shown) {
+    <FieldDrawing
+      spots={spots.map(spot => shown.applied_to(spot))}
+      moves={shown.reshuffle.moves}
+      newcomers={[shown.prospect.id]}
+    />
+  } else {
+    <FieldDrawing spots={spots} moves={[]} newcomers={[]}/>
+  }
+}
+
+fn Preview.applied_to(self, spot: Spot) -> Spot {
+  if @reshuffle.takes == spot.position { return Spot { ..spot, player: @prospect } }
+  move = @reshuffle.moves.first_where(it => it.to == spot.position) else return spot
+  Spot { ..spot, player: move.player }
+}
+
+// `spots` is the field after `moves`. Any players in `newcomers` are drawn as yet to sign.
+pub view FieldDrawing(spots: [Spot], moves: [Move], newcomers: [Text]) {
   <div class="field">
     <svg viewBox="0 0 460 580" aria-hidden="true">
       <Ground/>
-      for move in preview?.reshuffle.moves else [] key move.from { <Arrow move={move}/> }
+      for move in moves key move.from { <Arrow move={move}/> }
     </svg>
     <ul aria-label="Positions">
       for spot in spots {
-        (player, look) = occupant(spot, preview, newcomers)
-        <Marker position={spot.position} player={player} look={look}/>
+        <Marker
+          position={spot.position}
+          player={spot.player}
+          look={look_of(spot, moves, newcomers)}
+        />
       }
     </ul>
   </div>
+  <Legend is_preview={not newcomers.is_empty()}/>
 }
 
 type Look = held | movable | vacant | moved | new
 
-// Who is at this spot once the preview's moves are made, and how to draw them.
-fn occupant(spot: Spot, preview: Preview?, newcomers: [Text]) -> (Named?, Look) {
-  if preview is some(Preview { prospect, reshuffle }) {
-    if reshuffle.takes == spot.position { return (prospect, :new) }
-    if reshuffle.moves.first_where(it => it.to == spot.position) is some(move) {
-      return (move.player, :moved)
-    }
-  }
-
-  player = spot.player else return (none, :vacant)
-  if newcomers.has(player.id) { return (player, :new) }
-  (player, if spot.is_wanted and preview is none { :movable } else { :held })
+fn look_of(spot: Spot, moves: [Move], newcomers: [Text]) -> Look {
+  player = spot.player else return :vacant
+  if newcomers.has(player.id) { return :new }
+  if moves.any(move => move.to == spot.position) { return :moved }
+  if spot.is_wanted and newcomers.is_empty() { :movable } else { :held }
 }
 
 view Marker(position: Position, player: Named?, look: Look) {
@@ -99,7 +115,7 @@ view Ground() {
   </g>
 }
 
-pub view Legend(is_preview: Bool) {
+view Legend(is_preview: Bool) {
   <ul class="legend">
     if is_preview {
       <li class="new"><span class="disc"></span>"New signing"</li>

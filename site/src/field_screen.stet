@@ -3,7 +3,7 @@ import icons { Icon }
 import ../../src/cards { Card }
 import ../../src/field { Overview }
 import ../../src/squad { Spot }
-import ./field_drawing { FieldDrawing, Legend, Preview }
+import ./field_drawing { FieldWith, Preview }
 import ./layout { Shell }
 import ./player_parts { PlayerHeading, preview_of, Progress, Steps }
 
@@ -26,8 +26,7 @@ view FieldScreen(edit show: Text = "") at "/" in Shell {
     </header>
     <div class="beside-field">
       <div class="field-column stack" id="field" tabindex="-1">
-        <FieldDrawing spots={@overview.spots} preview={@preview}/>
-        <Legend is_preview={@preview is not none}/>
+        <FieldWith spots={@overview.spots} preview={@preview}/>
         if @preview is some(shown) {
           <p class="row" role="status">
             <b>"With {shown.prospect.name}: {@overview.filled + 1} of 9"</b>

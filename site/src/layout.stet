@@ -37,6 +37,7 @@ pub view Shell(children: view()) in Layout {
       <a class="brand" href="/"><span class="ball"></span>{app_name}</a>
       <nav>
         <NavLink section="" href="/"><Icon name={icons.land_plot}/>"Field"</NavLink>
+        <NavLink section="plan" href="/plan"><Icon name={icons.shuffle}/>"What if"</NavLink>
         <NavLink section="players" href="/players"><Icon name={icons.users}/>"Players"</NavLink>
         if @me.can_manage {
           <NavLink section="offers" href="/offers"><Icon name={icons.signature}/>"Offers"</NavLink>

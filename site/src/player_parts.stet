@@ -3,7 +3,7 @@ import ../../share/profile { Profile }
 import ../../share/standing { Standing }
 import ../../share/talks { Interest }
 import ../../src/cards { Card }
-import ../../src/squad { Named }
+import ../../src/squad { Move, Named }
 import ./field_drawing { Preview }
 
 // This is none unless they're needed.
@@ -74,12 +74,16 @@ pub view Progress(card: Card) {
 // The position changes that make room for a prospect, in words.
 pub view Steps(preview: Preview) {
   <ol class="steps">
-    <li>"{preview.prospect.name} takes " <b>{preview.reshuffle.takes.label.lower_ascii()}</b></li>
-    for move in preview.reshuffle.moves key move.from {
-      <li>
-        "{move.player.name} moves from {move.from.label.lower_ascii()} to "
-        <b>{move.to.label.lower_ascii()}</b>
-      </li>
-    }
+    <li class="arrival">
+      "{preview.prospect.name} takes " <b>{preview.reshuffle.takes.label.lower_ascii()}</b>
+    </li>
+    for move in preview.reshuffle.moves key move.from { <MoveStep move={move}/> }
   </ol>
+}
+
+pub view MoveStep(move: Move) {
+  <li>
+    "{move.player.name} moves from {move.from.label.lower_ascii()} to "
+    <b>{move.to.label.lower_ascii()}</b>
+  </li>
 }

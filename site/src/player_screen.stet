@@ -5,7 +5,7 @@ import ../../src/impact { Impact }
 import ../../src/players { PlayerFile }
 import ./conversations_panel { ConversationsPanel }
 import ./decision_buttons { DecisionButtons }
-import ./field_drawing { FieldDrawing, Legend }
+import ./field_drawing { FieldWith }
 import ./layout { Shell }
 import ./offers_panel { OffersPanel }
 import ./player_parts { InterestStatus, PositionChips, preview_of, StandingBadge, Steps }
@@ -46,8 +46,7 @@ view PlayerScreen(id: Text) at "/players/{id}" in Shell {
         <ConversationsPanel file={@file}/>
       </div>
       <div class="field-column stack">
-        <FieldDrawing spots={@overview.spots} preview={preview_of(@card)}/>
-        <Legend is_preview={@card.fit is :needed(_)}/>
+        <FieldWith spots={@overview.spots} preview={preview_of(@card)}/>
       </div>
     </div>
   </main>

@@ -1,0 +1,61 @@
+// Tries out several signings together, and saves nothing. Two prospects who are each needed may
+// only fill one position between them.
+import server/backend { User }
+import ./access
+import ./cards { Card }
+import ./rows { Player }
+import ./squad { Move, Spot, Squad }
+import ./state { State }
+
+// `moves` has the signed players who would change position, and each prospect's fit is to the
+// planned field. `suggested` has the ids of those to add, to fill all that the list can.
+pub data Plan {
+  filled_now: Int,
+  filled: Int,
+  spots: List<Spot>,
+  moves: List<Move>,
+  prospects: List<Card>,
+  suggested: List<Text>,
+}
+
+// `picks` may come from an old link, so any who are no longer prospects are left out.
+export query outcome(user: User, db: State, picks: List<Text>) -> Plan {
+  players = access.players(db, user)
+  signed = squad.signed(players)
+  prospects = most_hopeful_first(players.filter(it => it.1.standing.is_open()))
+  picked = prospects.filter(it => picks.has(it.0)).sorted_by(it => picks.find(it.0) else 0)
+  (current, planned) = (Squad(signed), Squad(signed + picked))
+  Plan {
+    filled_now: current.filled(),
+    filled: planned.filled(),
+    spots: planned.spots(),
+    moves: moves_between(current, planned),
+    prospects: cards.of(db, planned, prospects),
+    suggested: suggest(signed + picked, prospects),
+  }
+}
+
+fn most_hopeful_first(prospects: [(Text, Player)]) -> List<(Text, Player)> {
+  prospects.sorted_by(it => (it.1.standing is not :offered, Int(it.1.interest)))
+}
+
+fn moves_between(current: Squad, planned: Squad) -> List<Move> {
+  current.spots().filter_map(spot => {
+    player = try spot.player
+    to = try planned.position_of(player.id)
+    if to == spot.position { none } else { some(Move { player, from: spot.position, to }) }
+  })
+}
+
+// One pass is enough, since another signing never makes someone needed who wasn't.
+fn suggest(take members: List<(Text, Player)>, prospects: [(Text, Player)]) -> List<Text> {
+  var suggested = List<Text>(), planned = Squad(members)
+  for (id, prospect) in prospects {
+    if not planned.needs(id, prospect) { continue }
+    suggested.push(id)
+    members.push((id, prospect))
+    planned = Squad(members)
+  }
+
+  suggested
+}

@@ -1,0 +1,75 @@
+import test_tabs { css, wait }
+import server/scenarios
+import ../share/positions { Position }
+import ../share/profile { Profile }
+import ./club { decide, offer, sample_club, talk }
+import ./main { play }
+
+test "the suggestion fills all that the whole list could, with no spare signing" (
+  drawn: List<(Bool, Position, Position)>,
+) {
+  players = List.filled_by(drawn.size, i => {
+    (is_signed, best_position, other) = drawn[i]
+    profile = Profile { name: "Someone", best_position, other_positions: [other] }
+    id: Text = "{i}"
+    (
+      copy id,
+      Player {
+        profile,
+        scout_id: none,
+        standing: if is_signed { :signed } else { :prospect },
+        revision: id,
+      },
+    )
+  })
+
+  signed = squad.signed(players)
+  suggested = suggest(signed, players.filter(it => it.1.standing.is_open()))
+  planned = Squad(signed + players.filter(it => suggested.has(it.0)))
+  expect planned.filled() == Squad(players).filled()
+  expect planned.filled() == Squad(signed).filled() + suggested.size
+}
+
+test "two prospects for one gap fill one position between them" with scenarios, test_tabs {
+  play(() => {
+    sample = sample_club()
+    tab = sample.timo.open_tab("/plan")
+    tab.click("Try Veeti Niemi")
+    tab.click("Try Joonas Virtanen")
+    tab.reload()
+    expect tab.is_visible("7 of 9 with this plan")
+    expect tab.is_visible("It's 6 of 9 today. Still empty: left shortstop, left field.")
+    expect tab.texts(css(".effect")) == [
+      "Takes catcher", "Fills one more", "Fills no more", "Only a reserve", "Fills one more",
+      "Fills no more",
+    ]
+    expect tab.texts(css(".steps li")) == [
+      "Aleksi Koskela moves from catcher to first base",
+      "Eetu Mäkelä moves from first base to third base",
+    ]
+    expect tab.texts(css(".spot.moved")) == ["1V Aleksi Koskela", "3V Eetu Mäkelä"]
+
+    decide(sample.boss, sample.id_of("Niemi"), :refuse)
+    wait(3s)
+    expect tab.texts(css(".spot.new")) == ["3V Joonas Virtanen"] and tab.count(css(".arrow")) == 0
+  })
+}
+
+test "the gaps are filled by offers that are out, and then by the warmest talks"
+    with scenarios, test_tabs {
+  play(() => {
+    sample = sample_club()
+    sample.timo.send(talk(sample.id_of("Virtanen"), "Would love to come"))
+    tab = sample.boss.open_tab("/plan")
+    tab.click("Fill the gaps")
+    expect tab.is_visible("9 of 9 with this plan") and tab.is_disabled("Fill the gaps")
+    expect tab.texts(css(".spot.new"))
+      == ["3V Joonas Virtanen", "3P Elias Korhonen", "2K Samu Lehtonen"]
+
+    sample.boss.send(offer(sample.boss, sample.id_of("Niemi"), 900))
+    tab.click("Clear")
+    wait(3s)
+    tab.click("Fill the gaps")
+    expect tab.texts(css(".spot.new")) == ["S Veeti Niemi", "3P Elias Korhonen", "2K Samu Lehtonen"]
+  })
+}
