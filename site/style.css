@@ -57,3 +57,8 @@
 .conversation { display: grid; grid-template-columns: auto minmax(0, 1fr) auto; gap: .75rem; align-items: start }
 .picks > li { flex-wrap: wrap }
 .picks .player-heading { flex: 1 1 14rem }
+
+.lanes { display: grid; grid-template-columns: repeat(auto-fit, minmax(min(17rem, 100%), 1fr)); gap: 1rem }
+.lanes > section { justify-content: start; align-content: start; gap: .75rem; padding: 1rem; border-radius: calc(var(--radius) * 1.6); background: var(--muted) }
+.lanes .card { gap: .6rem; padding: .9rem; background: var(--background) }
+.lanes .card > * { margin: 0 }

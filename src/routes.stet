@@ -5,6 +5,7 @@ import ./account
 import ./account_mail
 import ./conversations
 import ./decisions
+import ./desk
 import ./field
 import ./offers
 import ./people
@@ -26,6 +27,7 @@ pub fn add(edit router: backend.Router) {
   account.add_routes(edit router)
   conversations.add_routes(edit router)
   decisions.add_routes(edit router)
+  desk.add_routes(edit router)
   field.add_routes(edit router)
   offers.add_routes(edit router)
   people.add_routes(edit router)

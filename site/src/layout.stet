@@ -39,6 +39,11 @@ pub view Shell(children: view()) in Layout {
         <NavLink section="" href="/"><Icon name={icons.land_plot}/>"Field"</NavLink>
         <NavLink section="plan" href="/plan"><Icon name={icons.shuffle}/>"What if"</NavLink>
         <NavLink section="players" href="/players"><Icon name={icons.users}/>"Players"</NavLink>
+        if @me.can_scout {
+          <NavLink section="talks" href="/talks">
+            <Icon name={icons.messages_square}/>"My talks"
+          </NavLink>
+        }
         if @me.can_manage {
           <NavLink section="offers" href="/offers"><Icon name={icons.signature}/>"Offers"</NavLink>
         }
