@@ -62,3 +62,7 @@
 .lanes > section { justify-content: start; align-content: start; gap: .75rem; padding: 1rem; border-radius: calc(var(--radius) * 1.6); background: var(--muted) }
 .lanes .card { gap: .6rem; padding: .9rem; background: var(--background) }
 .lanes .card > * { margin: 0 }
+
+.history { margin: 0; padding: 0; list-style: none }
+.history li { display: flex; justify-content: space-between; gap: 1rem; margin: 0; padding: .3rem 0 .3rem .9rem; border-inline-start: 2px solid var(--border) }
+.history time { flex: none }

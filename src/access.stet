@@ -6,7 +6,7 @@ import server/private_rows { Private, Reader }
 import server/store
 import ../share/roles { Role }
 import ../share/standing { Standing }
-import ./rows { Conversation, Offer, Player }
+import ./rows { Conversation, Event, Offer, Player }
 import ./squad { Squad }
 import ./state { State }
 
@@ -73,6 +73,12 @@ pub fn player(db: State, user: User, id: Str, action: Action) -> Player {
 pub fn players(db: State, _user: User) -> List<(Text, Player)> { db.players.all().to_list() }
 
 pub fn current_squad(db: State, user: User) -> Squad { Squad(squad.signed(players(db, user))) }
+
+// A player's events with their ids, oldest first.
+pub fn history(db: State, user: User, id: Str) -> List<(Text, Event)> {
+  _ = player(db, user, id, :read)
+  db.history.all().under(id).to_list().map(((key, event)) => (key.1, event))
+}
 
 // A player's conversations with their ids, oldest first.
 pub fn conversations(db: State, user: User, id: Str) -> List<(Text, Conversation)> {

@@ -20,7 +20,7 @@ test "each role is refused whatever it hasn't been given" {
 const for_coaches = """
   /_calls/account/* /_calls/reset/* /_calls/session /_calls/sign_out
   /_calls/players/list /_calls/players/get /_calls/scouts/list /_calls/field/* /_calls/plan/*
-  /_calls/desk/mine
+  /_calls/desk/mine /_calls/history/of_player
   """
 
 const for_scouts = """

@@ -5,6 +5,7 @@ import server/private_rows { Private }
 import ../share/talks { Channel, Interest, Summary }
 import ./access
 import ./calendar
+import ./history
 import ./rows { Conversation }
 import ./state { State }
 
@@ -39,10 +40,13 @@ export mutation log(user: User, edit db: State, edit tx: Tx, id: Text, entry: En
   }
 
   db.conversations.insert((id, tx.new_id()), Private(id, said))
+  history.record(edit db, edit tx, id, :talked(entry.interest))
 }
 
 // For one that was logged by mistake.
-export mutation delete(user: User, edit db: State, id: Text, conversation_id: Text) {
+export mutation delete(user: User, edit db: State, edit tx: Tx, id: Text, conversation_id: Text) {
   _ = access.player(db, user, id, :talk)
+  if not db.conversations.has((id, conversation_id)) { return }
   db.conversations.remove((id, conversation_id))
+  history.record(edit db, edit tx, id, :deleted_conversation)
 }

@@ -4,6 +4,7 @@ import server/backend { Tx, User }
 import ../share/positions { Position }
 import ../share/standing { Decision }
 import ./access
+import ./history
 import ./rows { Player }
 import ./squad { Squad }
 import ./state { State }
@@ -52,4 +53,6 @@ export mutation record(
     follow_up: if standing.is_open() { player.follow_up } else { none },
     revision: tx.new_id(),
   })
+
+  history.record(edit db, edit tx, id, :decided(decision))
 }

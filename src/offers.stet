@@ -7,6 +7,7 @@ import ../share/terms { Terms }
 import ./access
 import ./calendar
 import ./decisions { Status }
+import ./history
 import ./rows { Offer, Player }
 import ./squad { Squad }
 import ./state { State }
@@ -21,6 +22,7 @@ export mutation make(user: User, edit db: State, edit tx: Tx, seen: Seen<Status>
   offer_id = tx.new_id()
   db.offers.insert((id, offer_id), Private(id, Offer { made_at: tx.now, terms }))
   db.players.put(id, Player { ..player, standing: :offered, offer_id, revision: offer_id })
+  history.record(edit db, edit tx, id, :offered)
 }
 
 pub type Outcome = overdue | waiting | accepted | closed

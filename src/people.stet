@@ -72,7 +72,7 @@ export mutation withdraw(staff: Staff, edit db: State, edit tx: Tx, id: Text) {
 
 export mutation set_role(staff: Staff, edit db: State, edit tx: Tx, id: Text, role: Role) {
   members.set_role(edit tx, id, role.rank(), members.as_staff(staff), database)
-  if role is :coach { scouts.free_players_of(edit db, id) }
+  if role is :coach { scouts.free_players_of(edit db, edit tx, id) }
 }
 
 // For someone who has left. They're signed out and can't sign in, and what they wrote stays.
@@ -85,7 +85,7 @@ export mutation set_disabled(
 ) {
   if is_disabled {
     members.disable(edit tx, id, members.as_staff(staff), database)
-    scouts.free_players_of(edit db, id)
+    scouts.free_players_of(edit db, edit tx, id)
   } else {
     members.enable(edit tx, id, members.as_staff(staff), database)
   }

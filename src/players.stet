@@ -5,8 +5,9 @@ import ../share/profile { Profile }
 import ./access { Action }
 import ./cards { Card }
 import ./decisions { Status }
+import ./history
 import ./impact { Impact }
-import ./rows { Player }
+import ./rows { Deed, Player }
 import ./scouts { Assignment }
 import ./state { State }
 
@@ -41,15 +42,32 @@ export mutation add(user: User, edit db: State, edit tx: Tx, profile: Profile) -
   id = tx.new_id()
   check_name_is_free(db, id, profile.name)
   db.players.insert(id, Player { profile: profile.tidied(), scout_id: tx.user_id, revision: id })
+  history.record(edit db, edit tx, id, :entered)
   id
 }
 
-export mutation update(user: User, edit db: State, id: Text, change: Edit<Profile>) -> Profile {
-  var player = access.player(db, user, id, :update)
-  player.profile = change.over(player.profile).tidied()
-  check_name_is_free(db, id, player.profile.name)
-  db.players.put(id, player)
-  player.profile
+export mutation update(
+  user: User,
+  edit db: State,
+  edit tx: Tx,
+  id: Text,
+  change: Edit<Profile>,
+) -> Profile {
+  player = access.player(db, user, id, :update)
+  profile = change.over(player.profile).tidied()
+  if profile == player.profile { return profile }
+  check_name_is_free(db, id, profile.name)
+  db.players.put(id, Player { ..player, profile })
+
+  positions = profile.positions()
+  deed: Deed = if positions == player.profile.positions() {
+    :edited
+  } else {
+    :set_positions(positions)
+  }
+
+  history.record(edit db, edit tx, id, deed)
+  profile
 }
 
 // If a player could be entered twice, two scouts could be talking to them.

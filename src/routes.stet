@@ -7,6 +7,7 @@ import ./conversations
 import ./decisions
 import ./desk
 import ./field
+import ./history
 import ./offers
 import ./people
 import ./plan
@@ -29,6 +30,7 @@ pub fn add(edit router: backend.Router) {
   decisions.add_routes(edit router)
   desk.add_routes(edit router)
   field.add_routes(edit router)
+  history.add_routes(edit router)
   offers.add_routes(edit router)
   people.add_routes(edit router)
   plan.add_routes(edit router)

@@ -1,8 +1,9 @@
 // The rows that the server saves. The page has types of its own, so a field that's added here isn't
 // sent to anyone until a query chooses to.
 import time { Date }
+import ../share/positions { Position }
 import ../share/profile { Profile }
-import ../share/standing { Standing }
+import ../share/standing { Decision, Standing }
 import ../share/talks { Channel, Interest, Summary }
 import ../share/terms { Terms }
 
@@ -21,3 +22,17 @@ pub data Player {
 
 pub data Conversation { author_id: Text, at: Moment, channel: Channel, summary: Summary }
 pub data Offer { made_at: Moment, terms: Terms }
+
+pub type Deed =
+  | entered
+  | edited
+  | set_positions(List<Position>)
+  | took_on
+  | handed_to(scout_id: Text)
+  | freed
+  | talked(Interest)
+  | deleted_conversation
+  | offered
+  | decided(Decision)
+
+pub data Event { at: Moment, user_id: Text, deed: Deed }

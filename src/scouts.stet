@@ -2,6 +2,7 @@
 import calls { Seen }
 import server/backend { Tx, User }
 import ./access
+import ./history
 import ./state { database, State }
 
 pub data Scout { key id: Text, name: Text }
@@ -16,6 +17,7 @@ export mutation take_on(user: User, edit db: State, edit tx: Tx, id: Text) {
   var player = access.player(db, user, id, :take_on)
   player.scout_id = tx.user_id
   db.players.put(id, player)
+  history.record(edit db, edit tx, id, :took_on)
 }
 
 pub data Assignment { player_id: Text, scout_id: Text? }
@@ -38,13 +40,15 @@ export mutation hand_over(
 
   player.scout_id = scout_id
   db.players.put(id, player)
+  history.record(edit db, edit tx, id, if scout_id is some(to) { :handed_to(to) } else { :freed })
 }
 
 // For someone who has stopped scouting, so that their prospects aren't forgotten.
-pub fn free_players_of(edit db: State, scout_id: Str) {
+pub fn free_players_of(edit db: State, edit tx: Tx, scout_id: Str) {
   for id in db.players.all_with_key(it => it.scout, scout_id).keys() {
     var player = db.players.get(id) else continue
     player.scout_id = none
     db.players.put(id, player)
+    history.record(edit db, edit tx, id, :freed)
   }
 }

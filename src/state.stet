@@ -8,7 +8,7 @@ import server/private_rows { Private }
 import server/saved_state { Tx }
 import server/store
 import ../share/roles { Role }
-import ./rows { Conversation, Offer, Player }
+import ./rows { Conversation, Event, Offer, Player }
 
 pub type UserName = Text
   where not it.is_blank() and it.char_count() <= 100, "Enter a name of up to 100 characters."
@@ -33,6 +33,7 @@ pub type State {
   // By the player's id and then the row's own. The player is a private row's owner.
   pub conversations: store.Table<(Text, Text), Private<Conversation>> = store.Table(),
   pub offers: store.Table<(Text, Text), Private<Offer>> = store.Table(),
+  pub history: store.Table<(Text, Text), Event> = store.Table(),
 }
 
 pub State is store.Tables
@@ -58,7 +59,7 @@ pub State is saved_state.Stored {
   // nothing is saved. A `proved require` also shows that no mutation ever tries to break it.
   fn rules(before: State, after: State, edit tx: Tx) {
     // A new table won't compile until it's listed here, as a reminder to give it a rule.
-    State { names, players: _, conversations: _, offers } = after
+    State { names, players: _, conversations: _, offers, history } = after
 
     only_own_name = names.all_changes(before.names, (id, _, _) => id == tx.user_id)
     tx.guard_rule("only the manager sets someone else's name", is_manager(tx) or only_own_name)
@@ -86,6 +87,15 @@ pub State is saved_state.Stored {
       changes_own_talks(before, after, tx),
     )
     proved require kept_own_talks
+
+    kept_history = tx.keeps_rule(
+      "the history names whoever acted, and is never rewritten",
+      history.all_changes(
+        before.history,
+        (_, was, now) => was is none and now?.user_id == tx.user_id,
+      ),
+    )
+    proved require kept_history
 
     tx.guard_rule(
       "a player is only given to someone who is scouting",

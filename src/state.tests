@@ -13,6 +13,8 @@ fn offer_of(pay: Int) -> Private<Offer> {
   Private("1", Offer { made_at: Moment.epoch(), terms: Terms { pay } })
 }
 
+fn event_by(user_id: Str) -> Event { Event { at: Moment.epoch(), user_id, deed: :entered } }
+
 table role_of(user_id: Str) -> Role {
   "boss"           => :manager
   "sari" or "timo" => :scout
@@ -25,6 +27,7 @@ fn is_allowed(user_id: Str, make_edit: fn(edit State)) -> Bool {
   var before = State {}
   before.players.insert("1", aho)
   before.offers.insert(("1", "old"), offer_of(500))
+  before.history.insert(("1", "old"), event_by("sari"))
   var after = copy before
   var tx = saved_state.fake_tx(user_id, Moment.epoch(), role_of(user_id).rank())
   make_edit(edit after)
@@ -77,4 +80,11 @@ test "only the manager makes an offer, and nobody rewrites one" {
   expect not is_allowed("sari", db => db.offers.put(("1", "new"), offer_of(900)))
   expect not is_allowed("boss", db => db.offers.put(("1", "old"), offer_of(900)))
   expect not is_allowed("boss", db => db.offers.remove(("1", "old")))
+}
+
+test "the history names whoever acted, and is never rewritten" {
+  expect is_allowed("boss", db => db.history.put(("1", "new"), event_by("boss")))
+  expect not is_allowed("boss", db => db.history.put(("1", "new"), event_by("sari")))
+  expect not is_allowed("boss", db => db.history.put(("1", "old"), event_by("boss")))
+  expect not is_allowed("boss", db => db.history.remove(("1", "old")))
 }

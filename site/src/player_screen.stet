@@ -1,11 +1,13 @@
 // One player: how they fit the field, who scouts them, and what can be done about them.
 import icons { Icon }
 import ../../src/field
+import ../../src/history
 import ../../src/impact { Impact }
 import ../../src/players { PlayerFile }
 import ./conversations_panel { ConversationsPanel }
 import ./decision_buttons { DecisionButtons }
 import ./field_drawing { FieldWith }
+import ./history_panel { HistoryPanel }
 import ./layout { Shell }
 import ./offers_panel { OffersPanel }
 import ./player_parts { InterestStatus, PositionChips, preview_of, StandingBadge, Steps }
@@ -13,6 +15,7 @@ import ./player_parts { InterestStatus, PositionChips, preview_of, StandingBadge
 view PlayerScreen(id: Text) at "/players/{id}" in Shell {
   live file = await Server.players.get(id)
   live overview = await Server.field.overview()
+  live events = await Server.history.of_player(id)
   live card = @file.card
 
   <title>{@card.profile.name}</title>
@@ -44,6 +47,7 @@ view PlayerScreen(id: Text) at "/players/{id}" in Shell {
         }
         if @file.may.has(:decide) { <OffersPanel player_id={id}/> }
         <ConversationsPanel file={@file}/>
+        <HistoryPanel lines={@events}/>
       </div>
       <div class="field-column stack">
         <FieldWith spots={@overview.spots} preview={preview_of(@card)}/>

@@ -1,0 +1,41 @@
+// Who did what about a player. The whole club reads this, so it has no terms and nothing that was
+// said.
+import server/backend { Tx, User }
+import ./access
+import ./rows { Deed, Event }
+import ./state { State }
+
+pub fn record(edit db: State, edit tx: Tx, player_id: Str, deed: Deed) {
+  db.history.insert((player_id, tx.new_id()), Event { at: tx.now, user_id: tx.user_id, deed })
+}
+
+pub data Line { key id: Text, at: Moment, text: Text }
+
+// Gives the newest first.
+export query of_player(user: User, db: State, id: Text) -> List<Line> {
+  access.history(db, user, id).reversed().map(((event_id, event)) => Line {
+    id: event_id,
+    at: event.at,
+    text: "{db.name_of(event.user_id)} {describe(db, event.deed)}",
+  })
+}
+
+fn describe(db: State, deed: Deed) -> Text {
+  match deed {
+    :entered => "entered them"
+    :edited => "edited their details"
+    :set_positions(positions) => "set their positions to {positions.map(it => it.code).join(", ")}"
+    :took_on => "took them on"
+    :handed_to(scout_id) => "handed them to {db.name_of(scout_id)}"
+    :freed => "left them for another scout"
+    :talked(interest) => "talked with them ({interest.label.lower_ascii()})"
+    :deleted_conversation => "deleted a conversation"
+    :offered => "made an offer"
+    :decided(:sign) => "recorded their signing"
+    :decided(:refuse) => "recorded their refusal"
+    :decided(:withdraw) => "withdrew the offer"
+    :decided(:drop) => "stopped pursuing them"
+    :decided(:release) => "released them"
+    :decided(:reopen) => "reopened talks"
+  }
+}
