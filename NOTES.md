@@ -39,6 +39,6 @@ Someone who isn't signed in sees nothing, and nobody joins without an invitation
 - Nobody but the manager learns what a player has been offered.
 - Nobody is on the list twice under one name.
 - An offer's terms, and the history, are never rewritten.
-- Nothing about a deleted player is left in the app.
+- When a player is deleted, their conversations, offers and history go too.
 
 ## Other rules

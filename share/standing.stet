@@ -11,6 +11,9 @@ pub table Standing | label: Str {
 // Whether the club is still trying to sign them.
 pub fn Standing.is_open(self) -> Bool { self is :prospect | :offered }
 
+// Whether talks have ended with no place in the squad.
+pub fn Standing.is_over(self) -> Bool { self is :refused | :dropped }
+
 pub table Decision | label: Str       | outcome: Standing {
   sign             | "Record signing" | :signed
   refuse           | "Record refusal" | :refused

@@ -1,9 +1,11 @@
+import calls { Seen }
 import server/access_test { Customer }
 import server/scenarios { anonymous }
 import server/two_worlds
 import ../share/standing { Decision }
 import ./account { manager }
 import ./club
+import ./decisions
 import ./main { play }
 import ./people { invited }
 import ./scouts
@@ -41,6 +43,9 @@ fn set_up_users(name: Str) -> Customer {
     club.decide(boss, player, decision)
   }
 
+  mistake = club.enter(scout, "Mistake of {name}", [:catcher])
+  club.decide(boss, mistake, :drop)
+  boss.send(Server.decisions.delete(Seen.of(club.file_of(boss, mistake).status)))
   Customer {
     people: [boss, copy scout, copy coach],
     refused: [

@@ -56,3 +56,16 @@ export mutation record(
 
   history.record(edit db, edit tx, id, :decided(decision))
 }
+
+// For a mistaken entry, or a player who asks to be forgotten.
+export mutation delete(user: User, edit db: State, seen: Seen<Status>) {
+  id = seen.value.player_id
+  if not player_as_seen(db, user, seen).standing.is_over() {
+    fail calls.invalid("Only a player who has refused or been dropped can be deleted.")
+  }
+
+  db.players.remove(id)
+  _ = db.conversations.remove_range(:under(id))
+  _ = db.offers.remove_range(:under(id))
+  _ = db.history.remove_range(:under(id))
+}

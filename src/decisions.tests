@@ -1,9 +1,11 @@
 import calls { Edit }
 import tasks
+import test_tabs
 import server/scenarios
 import ../share/profile { Profile }
 import ./account { manager }
-import ./club { decide, enter, file_of }
+import ./club { decide, enter, file_of, offer, talk }
+import ./conversations
 import ./main { play }
 import ./people { invited }
 import ./players
@@ -70,5 +72,32 @@ test "if a signing and a refusal are recorded at once, only one is saved" {
       expect replies.count(it => it == 200) == 1
       expect file_of(bosses[0], aho).card.standing == choices[replies.find(200) else never].outcome
     })
+  })
+}
+
+test "a player is deleted only once talks are over, and nobody else's rows go with them"
+    with test_tabs {
+  play(() => {
+    (boss, (sari, _)) = (manager(), invited("sari"))
+    (aho, berg) = (enter(sari, "Aho", [:pitcher]), enter(sari, "Berg", [:pitcher]))
+    for id in [copy aho, copy berg] {
+      sari.send(talk(id, "Hello"))
+      boss.send(offer(boss, id, 900))
+    }
+
+    expect boss.send(Server.decisions.delete(Seen.of(file_of(boss, aho).status))) fails e
+      and e.message == "Only a player who has refused or been dropped can be deleted."
+    decide(boss, aho, :refuse)
+    expect sari.send(Server.decisions.delete(Seen.of(file_of(sari, aho).status))) fails e
+      and e.kind is :forbidden
+
+    tab = boss.open_tab("/players/{aho}")
+    tab.click("More decisions")
+    tab.click("Delete player")
+    tab.click("Delete")
+    expect tab.address() == "/players" and tab.is_visible("Berg") and not tab.is_visible("Aho")
+    expect sari.send(talk(aho, "Still there?")) fails e
+      and e.message == "That player isn't on the list."
+    expect sari.send(Server.conversations.list(berg)).size == 1
   })
 }

@@ -34,10 +34,11 @@ fn keeps_standings(before: State, after: State) -> Bool {
   })
 }
 
+// This rule and the next two let rows go when their player is deleted.
 fn changes_own_talks(before: State, after: State, tx: Tx) -> Bool {
   me = some(tx.user_id)
-  own_conversations = after.conversations.all_changes(before.conversations, (key, _, _) => {
-    before.players.get(key.0)?.scout_id == me
+  own_conversations = after.conversations.all_changes(before.conversations, (key, _, now) => {
+    before.players.get(key.0)?.scout_id == me or (now is none and not after.players.has(key.0))
   })
 
   own_interest = after.players.all_changes(before.players, (_, was, now) => {
@@ -45,4 +46,36 @@ fn changes_own_talks(before: State, after: State, tx: Tx) -> Bool {
   })
 
   own_conversations and own_interest
+}
+
+fn only_adds_offers(before: State, after: State, tx: Tx) -> Bool {
+  after.offers.all_changes(before.offers, (key, was, now) => {
+    is_manager(tx) and (was is none or (now is none and not after.players.has(key.0)))
+  })
+}
+
+fn only_adds_history(before: State, after: State, tx: Tx) -> Bool {
+  after.history.all_changes(before.history, (key, was, now) => {
+    event = now else return not after.players.has(key.0)
+    was is none and event.user_id == tx.user_id
+  })
+}
+
+fn leaves_no_orphans(before: State, after: State) -> Bool {
+  State { players, conversations, offers, history, .. } = after
+  rows_have_players = conversations.all_changes(
+    before.conversations,
+    (key, _, now) => now is none or players.has(key.0),
+  )
+    and offers.all_changes(before.offers, (key, _, now) => now is none or players.has(key.0))
+    and history.all_changes(before.history, (key, _, now) => now is none or players.has(key.0))
+
+  deletes_are_whole = players.all_changes(before.players, (id, _, now) => {
+    now is not none
+      or (conversations.count_under(id) == 0
+        and offers.count_under(id) == 0
+        and history.count_under(id) == 0)
+  })
+
+  rows_have_players and deletes_are_whole
 }

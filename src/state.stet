@@ -59,7 +59,7 @@ pub State is saved_state.Stored {
   // nothing is saved. A `proved require` also shows that no mutation ever tries to break it.
   fn rules(before: State, after: State, edit tx: Tx) {
     // A new table won't compile until it's listed here, as a reminder to give it a rule.
-    State { names, players: _, conversations: _, offers, history } = after
+    State { names, players: _, conversations: _, offers: _, history: _ } = after
 
     only_own_name = names.all_changes(before.names, (id, _, _) => id == tx.user_id)
     tx.guard_rule("only the manager sets someone else's name", is_manager(tx) or only_own_name)
@@ -72,7 +72,7 @@ pub State is saved_state.Stored {
 
     kept_offers = tx.keeps_rule(
       "only the manager makes an offer, and nobody rewrites one",
-      offers.all_changes(before.offers, (_, was, _) => is_manager(tx) and was is none),
+      only_adds_offers(before, after, tx),
     )
     proved require kept_offers
 
@@ -90,16 +90,21 @@ pub State is saved_state.Stored {
 
     kept_history = tx.keeps_rule(
       "the history names whoever acted, and is never rewritten",
-      history.all_changes(
-        before.history,
-        (_, was, now) => was is none and now?.user_id == tx.user_id,
-      ),
+      only_adds_history(before, after, tx),
     )
     proved require kept_history
 
     tx.guard_rule(
       "a player is only given to someone who is scouting",
       gives_players_to_scouts(before, after, tx),
+    )
+  }
+
+  // These are also tested on the saved rows when a new release starts.
+  fn invariants(before: State, after: State, edit checks: saved_state.Checks) {
+    checks.guard_rule(
+      "nothing is kept about a player who isn't listed",
+      leaves_no_orphans(before, after),
     )
   }
 }

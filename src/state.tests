@@ -88,3 +88,17 @@ test "the history names whoever acted, and is never rewritten" {
   expect not is_allowed("boss", db => db.history.put(("1", "old"), event_by("boss")))
   expect not is_allowed("boss", db => db.history.remove(("1", "old")))
 }
+
+test "nothing is kept about a player who isn't listed" {
+  expect not is_allowed("boss", db => db.offers.put(("2", "new"), offer_of(900)))
+  expect not is_allowed("boss", db => db.history.put(("2", "new"), event_by("boss")))
+
+  (removes_offers, removes_history) = (each(true, false), each(true, false))
+  is_deleted = is_allowed("boss", db => {
+    db.players.remove("1")
+    if removes_offers { db.offers.remove(("1", "old")) }
+    if removes_history { db.history.remove(("1", "old")) }
+  })
+
+  expect is_deleted == (removes_offers and removes_history)
+}

@@ -1,6 +1,7 @@
 // The manager's buttons for a player. Each one says what will follow, and asks first.
 import calls
 import icons { Icon }
+import router
 import widgets/dialog
 import widgets/menus
 import ../../share/standing { Decision }
@@ -29,6 +30,21 @@ pub view DecisionButtons(file: PlayerFile) {
     }
   }
 
+  action delete() {
+    skip if running
+
+    is_sure = await dialog.confirm(
+      "Delete {file.card.profile.name}?",
+      detail: "Their conversations, offers and history go too. This can't be undone.",
+      accept: "Delete",
+      is_destructive: true,
+    )
+
+    if not is_sure { return }
+    await Server.decisions.delete(@deciding.seen)
+    router.replace("/players")
+  }
+
   if @choices.has(:sign) {
     <button on.click={record(:sign)}><Icon name={icons.signature}/>{Decision.sign.label}</button>
   }
@@ -41,6 +57,9 @@ pub view DecisionButtons(file: PlayerFile) {
     view label() { <Icon name={icons.ellipsis}/> }
     for decision in @choices if decision is not :sign {
       <menus.MenuItem on.click={record(decision)}>{decision.label}</menus.MenuItem>
+    }
+    if file.card.standing.is_over() {
+      <menus.MenuItem on.click={delete()}>"Delete player"</menus.MenuItem>
     }
   </menus.Menu>
   if @is_offering {
