@@ -1,4 +1,5 @@
 // Signing in, and a user's own account.
+import calls { Edit }
 import server/backend { Password, Session, User }
 import ../share/roles { Role }
 import ./access
@@ -16,6 +17,12 @@ export query me(user: User, db: State) -> Me {
     can_scout: access.can_scout(user),
     can_manage: access.can_manage(user),
   }
+}
+
+export mutation rename(user: User, edit db: State, change: Edit<UserName>) -> UserName {
+  name = change.over(db.names.get(user.id) else panic("every account is saved with a name"))
+  db.names.put(user.id, name)
+  name
 }
 
 export mutation sign_in(edit session: Session, email: Text, password: Password) by anyone {

@@ -51,3 +51,13 @@ test "nobody joins without an invitation" with scenarios {
     expect anonymous().send(Server.account.sign_in("bo@example.com", "a-password")) fails _
   })
 }
+
+test "the first manager puts in their own name" with scenarios, test_tabs {
+  play(() => {
+    boss = manager()
+    tab = boss.open_tab("/account")
+    tab.type("Your name", "Marja Kettunen")
+    tab.click("Change name")
+    expect boss.send(Server.account.me()).name == "Marja Kettunen"
+  })
+}

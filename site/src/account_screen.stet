@@ -1,5 +1,7 @@
 // A user's own account.
-import ../../src/account
+import editing { Draft }
+import widgets/toasts
+import ../../src/account { UserName }
 import ./layout { Field, Shell }
 
 view AccountScreen() at "/account" in Shell {
@@ -10,8 +12,26 @@ view AccountScreen() at "/account" in Shell {
     <header>
       <hgroup><h1>"Your account"</h1><p>"{@me.role.label}. {@me.role.summary}"</p></hgroup>
     </header>
+    <NameForm name={@me.name}/>
     <PasswordForm/>
   </main>
+}
+
+view NameForm(name: UserName) {
+  var draft = Draft.of(name)
+
+  <form
+    class="card"
+    edits={edit @draft}
+    key={1}
+    on.submit={
+      await Server.account.rename(form)
+      toasts.show("Your name has been changed.", kind: :success)
+    }
+  >
+    <Field label="Your name" value={edit @draft} required autocomplete="name"/>
+    <button>"Change name"</button>
+  </form>
 }
 
 view PasswordForm() {
@@ -40,7 +60,7 @@ view PasswordForm() {
       required
       autocomplete="new-password"
     />
-    <button class="primary">"Change password"</button>
+    <button>"Change password"</button>
     <p role="status">
       if @is_changed { "Your password has been changed." }
     </p>
