@@ -6,7 +6,7 @@ import ../share/talks { Channel, Interest, Summary }
 import ./access
 import ./calendar
 import ./history
-import ./rows { Conversation }
+import ./rows { Conversation, Player }
 import ./state { State }
 
 pub data Logged { key id: Text, author: Text, at: Moment, channel: Channel, summary: Text }
@@ -29,7 +29,7 @@ export mutation log(user: User, edit db: State, edit tx: Tx, id: Text, entry: En
   var player = access.player(db, user, id, :talk)
   if entry.follow_up is some(day) { calendar.check_not_past(day, tx.now, "follow_up") }
   player.interest = entry.interest
-  player.follow_up = entry.follow_up
+  player.follow_up = next_follow_up(player, entry, calendar.date_at(tx.now))
   db.players.put(id, player)
 
   said = Conversation {
@@ -41,6 +41,14 @@ export mutation log(user: User, edit db: State, edit tx: Tx, id: Text, entry: En
 
   db.conversations.insert((id, tx.new_id()), Private(id, said))
   history.record(edit db, edit tx, id, :talked(entry.interest))
+}
+
+// A conversation settles a follow-up that was due, but not one that's still ahead.
+fn next_follow_up(player: Player, entry: Entry, today: Date) -> Date? {
+  if not player.standing.is_open() { return none }
+  if entry.follow_up is not none { return entry.follow_up }
+  planned = try player.follow_up
+  if planned > today { planned } else { none }
 }
 
 // For one that was logged by mistake.

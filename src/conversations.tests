@@ -1,7 +1,7 @@
 import test_tabs { css, wait }
 import server/scenarios
 import ./account { manager }
-import ./club { enter, file_of, hand_over, march, talk }
+import ./club { decide, enter, file_of, hand_over, march, talk }
 import ./main { play }
 import ./people { invited }
 
@@ -52,6 +52,23 @@ test "a follow-up can't be on a day that has passed in Finland" {
     scenarios.wait(13h + 30m)
     expect boss.send(talk(aho, "Too late", follow_up: march(1))) fails e
       and e.message == "That day has already passed."
+  })
+}
+
+test "a conversation with no new date settles only a follow-up that was due" {
+  play(() => {
+    boss = manager()
+    aho = enter(boss, "Aho", [:pitcher])
+    boss.send(talk(aho, "Call back tonight", follow_up: march(1)))
+    boss.send(talk(aho, "Called back"))
+    expect file_of(boss, aho).card.follow_up is none
+
+    boss.send(talk(aho, "Call back tomorrow", follow_up: march(2)))
+    boss.send(talk(aho, "He sent a video"))
+    expect file_of(boss, aho).card.follow_up == march(2)
+
+    decide(boss, aho, :sign)
+    expect file_of(boss, aho).card.follow_up is none
   })
 }
 

@@ -63,10 +63,12 @@ test "the manager makes an offer, raises it, and records the signing" with test_
     tab.click("Record offer")
     expect tab.is_visible("Enter whole euros, from 0 to 10,000,000.")
     tab.type("Pay for the season (€)", "4500")
+    tab.type("Answer by", "2027-03-09")
     tab.click("Record offer")
     expect tab.is_visible("Offer out") and tab.is_visible("Needed: fills pitcher")
 
     tab.click("Revise the offer")
+    expect tab.value("Pay for the season (€)") == "4500" and tab.value("Answer by") == "2027-03-09"
     tab.type("Pay for the season (€)", "5200")
     tab.type("Other terms", "A flat")
     tab.click("Record offer")

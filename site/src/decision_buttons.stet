@@ -8,7 +8,7 @@ import ../../share/standing { Decision }
 import ../../src/decisions
 import ../../src/offers
 import ../../src/players { PlayerFile }
-import ./offers_panel { OfferDialog }
+import ./offer_dialog { OfferDialog }
 import ./player_screen { describe_impact }
 
 pub view DecisionButtons(file: PlayerFile) {

@@ -1,55 +1,10 @@
 // The offers on a player's screen, which only the manager sees.
 import icons { Icon }
 import locale
-import widgets/dialog
 import widgets/relative_time { RelativeTime }
-import ../../share/terms { Terms }
 import ../../src/offers { Outcome }
-import ../../src/players { PlayerFile }
-import ./layout { Field }
-import ./player_screen { describe_impact }
 
 pub fn euros(amount: Int) -> Text { "€{amount.with_commas()}" }
-
-pub view OfferDialog(file: PlayerFile, on.offer: Terms, on.close) {
-  <dialog.AlertDialog aria-label="Offer" on.close={on.close()}>
-    <h2>"An offer to {file.card.profile.name}"</h2>
-    <form
-      key={file.card.id}
-      data-never-store=""
-      on.submit={
-        await on.offer(form)
-        await on.close()
-      }
-    >
-      <p class={if file.card.fit is :needed(_) { "muted" } else { "alert warning" }}>
-        {describe_impact(file)}
-      </p>
-      <div class="field-pair">
-        <Field
-          label="Pay for the season (€)"
-          name="pay"
-          inputmode="numeric"
-          required
-          autocomplete="off"
-        />
-        <Field label="Answer by" name="answer_by" type="date"/>
-      </div>
-      <label>
-        "Other terms"
-        <textarea
-          name="extras"
-          rows="2"
-          placeholder="A flat, a summer job, travel costs"
-        ></textarea>
-      </label>
-      <footer>
-        <button type="button" on.click={on.close()}>"Cancel"</button>
-        <button class="primary">"Record offer"</button>
-      </footer>
-    </form>
-  </dialog.AlertDialog>
-}
 
 pub view OffersPanel(player_id: Str) {
   live loaded = Server.offers.to_player(player_id)
