@@ -5,9 +5,17 @@
 :root { --ball: #ffd83d }
 
 .ball { display: inline-block; flex: none; width: 1.25em; height: 1.25em; border-radius: 50%; background: radial-gradient(circle at 35% 30%, #fff3ad, var(--ball) 45%, #d9a400) }
+.club-bar, .club-bar > nav { background: #11305f }
+.club-bar { border-color: transparent; color: #fff }
+.club-bar > nav a { color: #cfdcf3 }
+.club-bar > nav a[aria-current], .club-bar > nav a:hover { background: #ffffff24; color: #fff }
+.club-bar > nav a[aria-current] svg { color: var(--ball) }
+main form, main .alert { max-width: none }
+
 .sign-in .ball { font-size: 2rem }
 
 .sign-in { width: 100%; max-width: 24rem; margin-inline: auto }
+main > .sign-in { margin-top: 8vh }
 .signed-out { visibility: hidden }
 .sign-in-again { width: 26rem; border: 0; background: none; box-shadow: none }
 .sign-in-again[open] { display: grid; gap: 1rem }
@@ -23,10 +31,13 @@
   .field-column { position: sticky; top: 4.5rem }
 }
 .panels { gap: 1.75rem }
+.panels > section { gap: .7rem }
+.panels > section > * { margin-block: 0 }
 .written { white-space: pre-wrap; overflow-wrap: anywhere }
 .subheading { margin-top: 1.25rem }
 
 .badge.needed { border-color: transparent; background: var(--ball); color: #14213a }
+.fit { gap: .6rem }
 .fit > * { margin: 0 }
 .fit.is-needed { border-color: var(--ball); background: color-mix(in srgb, var(--ball) 13%, var(--background)) }
 .needed-card { display: grid; grid-template-columns: minmax(0, 1fr) auto; gap: .6rem 1rem; align-items: start; padding: .9rem 1.1rem }
@@ -56,6 +67,8 @@
 
 .conversation { display: grid; grid-template-columns: auto minmax(0, 1fr) auto; gap: .75rem; align-items: start }
 .picks > li { flex-wrap: wrap }
+.picks input { margin-top: .3rem }
+.picks > li > .row { margin-inline-start: 1.75rem }
 .picks .player-heading { flex: 1 1 14rem }
 
 .lanes { display: grid; grid-template-columns: repeat(auto-fit, minmax(min(17rem, 100%), 1fr)); gap: 1rem }

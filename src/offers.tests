@@ -102,6 +102,7 @@ test "the totals count only current offers, and two for one gap are pointed out"
     expect tab.texts(css(".stats dd")) == ["€4,000", "€50,020", "7 of 9", "8 of 9"]
     expect tab.is_visible("If all accept, 2 signings would fill 1 more position.")
     expect tab.texts(css(".player-name")) == ["Joonas Virtanen", "Veeti Niemi", "Elias Korhonen"]
+    expect tab.texts(css("td"))[..5] == ["Joonas Virtanen", "Waiting", "Mar 1, 2027", "", "€50,000"]
     expect tab.texts(css("td .badge")) == ["Waiting", "Waiting", "Accepted"]
 
     decide(boss, sample.id_of("Niemi"), :sign)

@@ -37,8 +37,8 @@ test "two prospects for one gap fill one position between them" with scenarios, 
     tab.click("Try Veeti Niemi")
     tab.click("Try Joonas Virtanen")
     tab.reload()
-    expect tab.is_visible("7 of 9 with this plan")
-    expect tab.is_visible("It's 6 of 9 today. Still empty: left shortstop, left field.")
+    expect tab.is_visible("7 of 9 with this plan, from 6 today")
+    expect tab.is_visible("Still empty: left shortstop, left field.")
     expect tab.texts(css(".effect")) == [
       "Takes catcher", "Fills one more", "Fills no more", "Only a reserve", "Fills one more",
       "Fills no more",
@@ -62,7 +62,8 @@ test "the gaps are filled by offers that are out, and then by the warmest talks"
     sample.timo.send(talk(sample.id_of("Virtanen"), "Would love to come"))
     tab = sample.boss.open_tab("/plan")
     tab.click("Fill the gaps")
-    expect tab.is_visible("9 of 9 with this plan") and tab.is_disabled("Fill the gaps")
+    expect tab.is_visible("9 of 9 with this plan, from 6 today")
+      and tab.is_disabled("Fill the gaps")
     expect tab.texts(css(".spot.new"))
       == ["3V Joonas Virtanen", "3P Elias Korhonen", "2K Samu Lehtonen"]
 

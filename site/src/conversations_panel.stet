@@ -50,7 +50,9 @@ view ConversationForm(card: Card) {
           for interest in Interest.all { <option value={interest.name}>{interest.label}</option> }
         </select>
       </label>
-      if card.standing.is_open() { <Field label="Follow up on" name="follow_up" type="date"/> }
+      <div hidden={not card.standing.is_open()}>
+        <Field label="Follow up on" name="follow_up" type="date"/>
+      </div>
     </div>
     <div class="row">
       <small class="muted">"Only this player's scout and the manager can read what came up."</small>

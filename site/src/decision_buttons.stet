@@ -46,7 +46,7 @@ pub view DecisionButtons(file: PlayerFile) {
   }
 
   if @choices.has(:sign) {
-    <button on.click={record(:sign)}><Icon name={icons.signature}/>{Decision.sign.label}</button>
+    <button on.click={record(:sign)}>{Decision.sign.label}</button>
   }
   if file.card.standing.is_open() {
     <button class="primary" on.click={@is_offering = true}>

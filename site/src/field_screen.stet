@@ -1,14 +1,17 @@
 // The first screen: next season's field, and the prospects who would fill one more position.
 import icons { Icon }
+import ../../src/account
 import ../../src/cards { Card }
 import ../../src/field { Overview }
 import ../../src/squad { Spot }
 import ./field_drawing { FieldWith, Preview }
 import ./layout { Shell }
+import ./player_forms { AddPlayerLink }
 import ./player_parts { PlayerHeading, preview_of, Progress, Steps }
 
 // `show` is the id of the prospect who is drawn on the field.
 view FieldScreen(edit show: Text = "") at "/" in Shell {
+  live me = await Server.account.me()
   live overview = await Server.field.overview()
   live needed = @overview.players
     .filter(card => card.fit is :needed(_))
@@ -23,6 +26,7 @@ view FieldScreen(edit show: Text = "") at "/" in Shell {
         <h1>"{@overview.filled} of 9 positions filled"</h1>
         <p>{describe_gaps(@overview.spots)}</p>
       </hgroup>
+      if @me.can_scout { <AddPlayerLink/> }
     </header>
     <div class="beside-field">
       <div class="field-column stack" id="field" tabindex="-1">

@@ -33,7 +33,7 @@ pub view Shell(children: view()) in Layout {
   task live { await Server.follow_changes() }
 
   <div class="shell">
-    <header>
+    <header class="dark club-bar">
       <a class="brand" href="/"><span class="ball"></span>{app_name}</a>
       <nav>
         <NavLink section="" href="/"><Icon name={icons.land_plot}/>"Field"</NavLink>

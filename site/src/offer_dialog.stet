@@ -13,6 +13,7 @@ pub view OfferDialog(file: PlayerFile, on.offer: Terms, on.close) {
 
   <dialog.AlertDialog aria-label="Offer" on.close={on.close()}>
     <h2>"An offer to {file.card.profile.name}"</h2>
+    // allow(unchecked-edit): The offer goes with a Seen, which refuses it if the terms have changed.
     <form
       key={file.card.id}
       data-never-store=""

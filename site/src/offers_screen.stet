@@ -1,4 +1,5 @@
 // The manager's view of the offers that are out or accepted, and what they add up to.
+import locale
 import extra/data_table
 import ../../src/offers { Book }
 import ./layout { Shell }
@@ -39,6 +40,7 @@ view OffersScreen() at "/offers" in Shell {
             <OutcomeBadge outcome={line.outcome}/>
             if line.is_spare { <span class="badge warning">"Not needed"</span> }
           </span>
+          "terms.answer_by" => if line.terms.answer_by is some(day) { "{locale.date(day)}" }
           "terms.pay" => "{euros(line.terms.pay)}"
           else => "{@table.cell_text(line, field)}"
         }

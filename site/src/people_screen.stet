@@ -18,12 +18,12 @@ view PeopleScreen() at "/people" in Shell {
       <hgroup><h1>"People"</h1><p>"Only those who are invited can sign in."</p></hgroup>
     </header>
     <div class="columns">
-      <section class="wide">
+      <div class="wide">
         <ul class="list">
           for person in @everyone { <PersonRow person={person}/> }
         </ul>
-      </section>
-      <section><InvitationForm/></section>
+      </div>
+      <div><InvitationForm/></div>
     </div>
   </main>
 }

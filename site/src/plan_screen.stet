@@ -44,8 +44,8 @@ view PlanScreen(edit picks: List<Text> = []) at "/plan" in Shell {
           class.is-needed={@outcome.filled > @outcome.filled_now}
           role="status"
         >
-          <h2>"{@outcome.filled} of 9 with this plan"</h2>
-          <p>"It's {@outcome.filled_now} of 9 today. {describe_gaps(@outcome.spots)}"</p>
+          <h2>"{@outcome.filled} of 9 with this plan, from {@outcome.filled_now} today"</h2>
+          <p>{describe_gaps(@outcome.spots)}</p>
         </section>
         if @outcome.prospects.is_empty() {
           <p class="empty">"There are no prospects to try yet."</p>

@@ -1,10 +1,15 @@
 // The screens for entering a player and for editing one.
 import editing { Draft }
+import icons { Icon }
 import router
 import ../../share/positions { Position }
 import ../../share/profile { Profile }
 import ../../src/players
 import ./layout { Field, Shell }
+
+pub view AddPlayerLink() {
+  <a class="button primary" href="/players/new"><Icon name={icons.plus}/>"Add a player"</a>
+}
 
 view NewPlayerScreen() at "/players/new" in Shell {
   var draft = Draft<Profile>.blank()

@@ -1,5 +1,4 @@
 // One player: how they fit the field, who scouts them, and what can be done about them.
-import icons { Icon }
 import ../../src/field
 import ../../src/history
 import ../../src/impact { Impact }
@@ -32,7 +31,7 @@ view PlayerScreen(id: Text) at "/players/{id}" in Shell {
       </hgroup>
       <div class="row">
         if @file.may.has(:update) {
-          <a class="button ghost" href="/players/{id}/edit"><Icon name={icons.pencil}/>"Edit"</a>
+          <a class="button" href="/players/{id}/edit">"Edit"</a>
         }
         if @file.may.has(:decide) { <DecisionButtons file={@file}/> }
       </div>

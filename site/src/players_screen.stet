@@ -1,6 +1,5 @@
 // Everyone on the list, in a table to search, filter and sort.
 import fields
-import icons { Icon }
 import extra/data_table { DataTable, FilterOption, Query }
 import ../../share/positions { Position }
 import ../../share/profile { Profile }
@@ -11,6 +10,7 @@ import ../../src/cards { Card }
 import ../../src/players
 import ../../src/squad { Fit }
 import ./layout { Shell }
+import ./player_forms { AddPlayerLink }
 import ./player_parts { InterestStatus, PositionChips, StandingBadge }
 
 // A Fit with no details, in the order that the table starts in.
@@ -114,9 +114,7 @@ view PlayersScreen(
       <hgroup>
         <h1>"Players"</h1><p>"Next season's squad, and everyone who has been scouted for it."</p>
       </hgroup>
-      if @me.can_scout {
-        <a class="button primary" href="/players/new"><Icon name={icons.plus}/>"Add a player"</a>
-      }
+      if @me.can_scout { <AddPlayerLink/> }
     </header>
     <DataTable table={@table} label="Players" empty="Nobody has been entered yet.">
       view cell(row, field) {

@@ -19,11 +19,9 @@ pub view ScoutPanel(file: PlayerFile) {
           "Nobody is scouting this player."
         }
       </p>
+      if file.card.follow_up is some(day) { <p>"Follow up on {locale.date(day)}"</p> }
     </hgroup>
     <div class="row end">
-      if file.card.follow_up is some(day) {
-        <span class="badge">"Follow up on {locale.date(day)}"</span>
-      }
       if file.may.has(:take_on) {
         <button class="small" on.click={await Server.scouts.take_on(file.card.id)}>
           "Take on"
