@@ -1,10 +1,12 @@
 import calls { Seen }
 import server/access_test { Customer }
+import server/request_search
 import server/scenarios { anonymous }
 import server/two_worlds
 import ../share/standing { Decision }
 import ./account { manager }
 import ./club
+import ./conversations
 import ./decisions
 import ./main { play }
 import ./people { invited }
@@ -16,6 +18,11 @@ with scenarios
 test "each role is refused whatever it hasn't been given" {
   set_time_limit(5m)
   access_test.run(play, set_up_users, [:shared("/*")])
+}
+
+test "no request breaks a rule or panics" (seed: request_search.Seed) {
+  set_time_limit(10m)
+  request_search.run(play, seed, set_up_users)
 }
 
 // These list what a role may use, so that a route that's added later has to refuse it too.
@@ -30,6 +37,7 @@ const for_scouts = """
   /_calls/conversations/*
   """
 
+// This also sends one of each call that the tests can't make up for themselves.
 fn set_up_users(name: Str) -> Customer {
   (boss, scout, coach) = (manager(), invited(name).0, invited("coach-{name}", :coach).0)
   (leaver, leaver_id) = invited("left-{name}", :manager)
@@ -37,11 +45,13 @@ fn set_up_users(name: Str) -> Customer {
   player = club.enter(scout, "Player of {name}", [:pitcher])
   club.hand_over(scout, player, none)
   scout.send(Server.scouts.take_on(player))
+  scout.send(club.talk(player, "A slip by {name}"))
+  slip = scout.send(Server.conversations.list(player))[0].id
+  scout.send(Server.conversations.delete(player, slip))
   scout.send(club.talk(player, "A talk with {name}"))
-  boss.send(club.offer(boss, player, 900))
-  for decision in [Decision.withdraw, Decision.sign, Decision.release, Decision.reopen] {
-    club.decide(boss, player, decision)
-  }
+  boss.send(club.offer(boss, player, 900, answer_by: club.march(20)))
+  career: List<Decision> = [:withdraw, :refuse, :reopen, :sign, :release, :reopen]
+  for decision in career { club.decide(boss, player, decision) }
 
   mistake = club.enter(scout, "Mistake of {name}", [:catcher])
   club.decide(boss, mistake, :drop)

@@ -83,3 +83,28 @@ test "when someone stops scouting, their prospects are left for others, and nobo
     timo.send(Server.scouts.take_on(aho))
   })
 }
+
+test "inviting a scout again as a coach doesn't leave a coach with their prospects" {
+  play(() => {
+    (boss, (sari, _)) = (manager(), invited("sari"))
+    expect boss.send(Server.people.invite("sari", "sari@example.com", :coach)) fails _
+    expect sari.send(Server.account.me()).role is :scout
+  })
+}
+
+test "a scout who is demoted just as they take on a prospect doesn't keep them" {
+  play(() => {
+    (boss, (sari, sari_id)) = (manager(), invited("sari"))
+    aho = enter(boss, "Aho", [:pitcher])
+    club.hand_over(boss, aho, none)
+    racers = [
+      (sari, Server.scouts.take_on(aho)),
+      (copy boss, Server.people.set_role(sari_id, :coach)),
+    ]
+    simulate(only: [], () => {
+      replies = tasks.map_index(2, i => racers[i].0.post_call(racers[i].1).status())
+      expect replies[0] is 200 | 403 and replies[1] == 200
+      expect file_of(boss, aho).card.scout is none
+    })
+  })
+}

@@ -1,0 +1,69 @@
+#!/usr/bin/env python3
+"""Enters 900 players into the built server, kills it, and reads the field back."""
+import contextlib
+import http.cookiejar
+import json
+import os
+import subprocess
+import tempfile
+import time
+import urllib.request
+import uuid
+
+URL = os.environ["URL"].rstrip("/")
+LOGIN = {"email": "manager@example.com", "password": "a-long-password"}
+PLAYERS = 900
+POSITIONS = [
+    "pitcher", "catcher", "first_base", "second_base", "third_base",
+    "right_shortstop", "left_shortstop", "right_field", "left_field",
+]
+
+browser = urllib.request.build_opener(
+    urllib.request.ProxyHandler({}), urllib.request.HTTPCookieProcessor(http.cookiejar.CookieJar())
+)
+
+
+def call(export, **arguments):
+    headers = {"Content-Type": "application/json", "Origin": URL, "Idempotency-Key": str(uuid.uuid4())}
+    request = urllib.request.Request(f"{URL}/_calls/{export}", json.dumps(arguments).encode(), headers)
+    with browser.open(request, timeout=30) as reply:
+        return json.loads(reply.read() or "null")
+
+
+def wait_until_healthy():
+    for _ in range(300):
+        with contextlib.suppress(OSError), browser.open(f"{URL}/healthz", timeout=5):
+            return
+        time.sleep(0.1)
+    raise SystemExit("The server didn't start.")
+
+
+@contextlib.contextmanager
+def server(data):
+    settings = {"DATA": data, "ADMIN_EMAIL": LOGIN["email"], "ADMIN_PASSWORD": LOGIN["password"]}
+    process = subprocess.Popen([os.environ["PROGRAM"]], env=os.environ | settings)
+    try:
+        wait_until_healthy()
+        call("account/sign_in", **LOGIN)
+        yield
+    finally:
+        process.kill()
+        process.wait()
+
+
+with tempfile.TemporaryDirectory() as folder:
+    with server(folder):
+        for number in range(PLAYERS):
+            position = POSITIONS[number % 9]
+            player = call("players/add", profile={"name": f"Player {number}", "best_position": position})
+            if number < 45 and position != "left_field":
+                call("decisions/record", seen=call("players/get", id=player)["status"], decision="sign")
+
+    with server(folder):
+        started = time.monotonic()
+        overview = call("field/overview")
+        print(f"The field took {time.monotonic() - started:.3f} s.")
+        needed = [card for card in overview["players"] if "fills" in str(card["fit"])]
+        assert overview["filled"] == 8 and len(overview["players"]) == PLAYERS
+        assert [card["profile"]["best_position"] for card in needed] == ["left_field"] * 100
+        assert len(call("plan/outcome", picks=[])["suggested"]) == 1
