@@ -10,11 +10,17 @@
 .club-bar > nav a { color: #cfdcf3 }
 .club-bar > nav a[aria-current], .club-bar > nav a:hover { background: #ffffff24; color: #fff }
 .club-bar > nav a[aria-current] svg { color: var(--ball) }
+.club-bar .avatar { background: #fff; color: #11305f }
+@media (40rem < width < 62rem) {
+  .brand-name { display: none }
+}
+
 main form, main .alert { max-width: none }
 
+body:has(main > .sign-in) { background: repeating-linear-gradient(#2c6e49 0 4rem, #2f754e 4rem 8rem) fixed }
 .sign-in .ball { font-size: 2rem }
 
-.sign-in { width: 100%; max-width: 24rem; margin-inline: auto }
+.sign-in { width: 100%; max-width: 24rem; margin-inline: auto; background: var(--background) }
 main > .sign-in { margin-top: 8vh }
 .signed-out { visibility: hidden }
 .sign-in-again { width: 26rem; border: 0; background: none; box-shadow: none }

@@ -34,7 +34,9 @@ pub view Shell(children: view()) in Layout {
 
   <div class="shell">
     <header class="dark club-bar">
-      <a class="brand" href="/"><span class="ball"></span>{app_name}</a>
+      <a class="brand" href="/" aria-label={app_name}>
+        <span class="ball"></span><span class="brand-name">{app_name}</span>
+      </a>
       <nav>
         <NavLink section="" href="/"><Icon name={icons.land_plot}/>"Field"</NavLink>
         <NavLink section="plan" href="/plan"><Icon name={icons.shuffle}/>"What if"</NavLink>

@@ -65,6 +65,7 @@ fn columns() -> List<data_table.Column> {
       "Positions",
       sortable: false,
       options: Position.all.map(it => option(it.name, it.label)),
+      cell_class: "card-top",
     ),
     data_table.column("verdict", "Fit", options: Verdict.all.map(it => option(it.name, it.label))),
     data_table.column(
