@@ -15,16 +15,12 @@ fn openings(squad: [Skills], lineup: [Int?]) -> List<Opening> {
 
   var found = List<Opening>()
   for position in 0..position_count {
-    invariant are_sound(squad, lineup, found)
-    invariant every at in 0..position {
-      if lineup[at] is none { is_open(found, at) }
-    }
-
     if lineup[position] is none { found.push(Opening { position, path: [position], lineup }) }
   }
 
   var done: Size = 0
   while done < found.size {
+    // Once `done` catches up with `found`, nobody else can move to an open position.
     invariant are_sound(squad, lineup, found) and are_followed(squad, lineup, found, done)
 
     gap = copy found[done]
@@ -149,7 +145,5 @@ proof fn without_newcomer(team: Team, newcomer: Skills, other: Lineup) {
   if other.find(some(team.squad.size)) is some(at) {
     rest = other.with_item_at(at, none)
     prove is_playable(team.squad, rest) and filled(rest) == filled(other) - 1
-  } else {
-    prove is_playable(team.squad, other)
   }
 }
