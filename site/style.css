@@ -17,7 +17,7 @@
 
 main form, main .alert { max-width: none }
 
-body:has(main > .sign-in) { background: repeating-linear-gradient(#2c6e49 0 4rem, #2f754e 4rem 8rem) fixed }
+body:has(main > .sign-in) { min-height: 100dvh; background: repeating-linear-gradient(#2c6e49 0 4rem, #2f754e 4rem 8rem) }
 .sign-in .ball { font-size: 2rem }
 
 .sign-in { width: 100%; max-width: 24rem; margin-inline: auto; background: var(--background) }
@@ -71,7 +71,7 @@ main > .sign-in { margin-top: 8vh }
 .field-pair { display: grid; grid-template-columns: repeat(auto-fit, minmax(10rem, 1fr)); gap: 1rem; align-items: start }
 .position-choices { display: grid; grid-template-columns: repeat(auto-fill, minmax(9.5rem, 1fr)); gap: .6rem }
 
-.conversation { display: grid; grid-template-columns: auto minmax(0, 1fr) auto; gap: .75rem; align-items: start }
+.conversation { padding-top: .4rem; display: grid; grid-template-columns: auto minmax(0, 1fr) auto; gap: .75rem; align-items: start }
 .picks > li { flex-wrap: wrap }
 .picks input { margin-top: .3rem }
 .picks > li > .row { margin-inline-start: 1.75rem }
