@@ -88,6 +88,7 @@ test "the totals count only current offers, and two for one gap are pointed out"
     boss = sample.boss
     tab = boss.open_tab("/offers")
     expect tab.texts(css(".stats dd")) == ["€0", "€0", "6 of 9", "6 of 9"]
+    expect tab.count(css(".alert")) == 0
     expect sample.sari.open_tab("/offers", browser: "hers")
       .is_visible("Only the manager can see that.")
 

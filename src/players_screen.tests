@@ -14,6 +14,12 @@ test "the table starts with those who are needed, and can be filtered and search
     expect names.size == 14 and names[13] == "Arttu Peltola"
     expect names[..4] == ["Veeti Niemi", "Samu Lehtonen", "Joonas Virtanen", "Elias Korhonen"]
     expect tab.count(css(".badge.needed")) == 4 and tab.count(css(".badge.success")) == 7
+    rows = tab.texts(css("td")).chunks(7).map(cells => cells.join("|"))
+    expect rows[0] == "Veeti Niemi|Kuusjoen Kiri|S|Needed|Prospect|Not contacted|Sari"
+    expect rows[5] == "Niko Järvinen||2V 2P|Not needed|Prospect|Not contacted|Nobody"
+    expect rows[6] == "Juha Rantanen||L|On the field|Signed||Manager"
+    expect rows[12] == "Topi Kinnunen||L|Reserve|Signed||Manager"
+    expect rows[13] == "Arttu Peltola|Lakeuden Veto|3K|Out of talks|Refused||Timo"
 
     // It's only Salo's second position, and he's found too.
     tab.visit("/players?filter=positions:second_base")

@@ -42,6 +42,17 @@ test "of three scouts who reach for a prospect at once, exactly one gets them" {
   })
 }
 
+test "a scout can't take on a player whose talks are over, and so read their conversations" {
+  play(() => {
+    (boss, (sari, _)) = (manager(), invited("sari"))
+    aho = enter(boss, "Aho", [:pitcher])
+    club.hand_over(boss, aho, none)
+    club.decide(boss, aho, each(:sign, :refuse, :drop))
+    expect sari.send(Server.scouts.take_on(aho)) fails e
+      and e.message == "This player is no longer a prospect."
+  })
+}
+
 test "a handover from a screen that's out of date is refused" {
   play(() => {
     (boss, (sari, _), (_, timo_id)) = (manager(), invited("sari"), invited("timo"))
