@@ -6,6 +6,8 @@
 - **May the manager scout?** Here they may, but only by becoming that prospect's one scout.
 - **Is someone who has refused still a prospect?** Here they aren't, so they're never marked as needed. The manager can reopen talks.
 - **Does a signing need an offer?** Here it doesn't, since current players have contracts from before the app.
+- **Should the manager choose between equally full lineups?** Here the app does, by the order of signing.
+- **What happens after next season?** There's one list, and no rollover. The manager releases those who leave.
 
 ## Rules that must always hold
 
@@ -42,3 +44,21 @@ Someone who isn't signed in sees nothing, and nobody joins without an invitation
 - When a player is deleted, their conversations, offers and history go too.
 
 ## Other rules
+- Players are placed in the order that they signed. Each takes the position that needs the fewest moves, and their best one if that's a tie.
+- A signed player who fills no extra position is a reserve. The manager may still make such an offer or signing, and is told that it fills nothing.
+- Releasing a signed player, or changing their positions, places everyone again.
+- A prospect who has an offer out is still a prospect, and isn't on the field.
+- Whoever enters a player is their first scout. A scout keeps a player after a signing or a refusal.
+- Any scout may take on a prospect who has none, and can then read the earlier conversations.
+- Disabling a scout, or making them a coach, leaves their players with no scout.
+- Names that differ only in case or spaces are the same name. A namesake needs a middle name.
+- How talks are going, the follow-up date and the scouting report are open to the whole club.
+- A scout can delete any of their player's conversations, and the history says that they did.
+- A conversation with no new follow-up date clears one that was due, and keeps one that's ahead. Signing, refusing or dropping clears it too.
+- Days are Finland's. A follow-up or an offer's deadline can't be set in the past.
+- An offer stays out after its deadline, marked as overdue, and can still be accepted.
+- A new offer closes the one that's out. So does a refusal or a withdrawal, and releasing a player closes the one that they accepted.
+- Pay is in whole euros for the season. A player who signed with no offer adds nothing to the totals.
+- A decision is refused if the player's standing, offer or positions, or whether they're needed, changed since the manager saw them.
+- Only a player who has refused or been dropped can be deleted. Copies may remain in the store's log and in backups.
+- The app only records offers. It sends nothing to players.
