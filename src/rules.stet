@@ -13,11 +13,18 @@ pub fn can_be_scout(tx: Tx, scout_id: Text?) -> Bool {
   tx.members.get(id) is some(member) and is_active_scout(member)
 }
 
-// Taking on a player who has no scout counts, and so does entering one.
+// Taking on a prospect who has no scout counts, and so does entering one.
 fn changes_own_players(before: State, after: State, tx: Tx) -> Bool {
   me = some(tx.user_id)
   after.players.all_changes(before.players, (_, was, now) => {
-    is_scout(tx) and (was?.scout_id == me or (was?.scout_id is none and now?.scout_id == me))
+    was_free = was?.scout_id is none and was?.standing.is_open() != false
+    is_scout(tx) and (was?.scout_id == me or (was_free and now?.scout_id == me))
+  })
+}
+
+fn keeps_signed_profiles(before: State, after: State) -> Bool {
+  after.players.all_changes(before.players, (_, was, now) => {
+    was?.standing != :signed or was?.profile == now?.profile
   })
 }
 
@@ -28,10 +35,15 @@ fn gives_players_to_scouts(before: State, after: State, tx: Tx) -> Bool {
 // A new player starts as a prospect. The revision is covered too, since it's the order of signing.
 fn keeps_standings(before: State, after: State) -> Bool {
   after.players.all_changes(before.players, (_, was, now) => match (was, now) {
-    (some(a), some(b)) => a.standing == b.standing and a.revision == b.revision
+    (some(a), some(b)) =>
+      a.standing == b.standing and a.offer_id == b.offer_id and a.revision == b.revision
     (none, some(b)) => b.standing is :prospect
     (_, none) => false
   })
+}
+
+fn rewrites_no_conversation(before: State, after: State) -> Bool {
+  after.conversations.all_changes(before.conversations, (_, was, now) => was is none or now is none)
 }
 
 // This rule and the next two let rows go when their player is deleted.

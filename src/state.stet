@@ -82,11 +82,21 @@ pub State is saved_state.Stored {
     )
     proved require kept_own_players
 
+    kept_signed_profiles = tx.keeps_rule(
+      "only the manager edits a signed player",
+      is_manager(tx) or keeps_signed_profiles(before, after),
+    )
+    proved require kept_signed_profiles
+
     kept_own_talks = tx.keeps_rule(
       "only a player's scout logs their conversations, or says how talks are going",
       changes_own_talks(before, after, tx),
     )
     proved require kept_own_talks
+
+    kept_conversations =
+      tx.keeps_rule("a conversation is never rewritten", rewrites_no_conversation(before, after))
+    proved require kept_conversations
 
     kept_history = tx.keeps_rule(
       "the history names whoever acted, and is never rewritten",
