@@ -71,6 +71,8 @@ export mutation withdraw(staff: Staff, edit db: State, edit tx: Tx, id: Text) {
 }
 
 export mutation set_role(staff: Staff, edit db: State, edit tx: Tx, id: Text, role: Role) {
+  claim if succeeds and role.rank() < Role.scout.rank() { db.has_no_players_of(id) }
+
   members.set_role(edit tx, id, role.rank(), members.as_staff(staff), database)
   if role is :coach { scouts.free_players_of(edit db, edit tx, id) }
 }
@@ -83,6 +85,8 @@ export mutation set_disabled(
   id: Text,
   is_disabled: Bool,
 ) {
+  claim if succeeds and is_disabled { db.has_no_players_of(id) }
+
   if is_disabled {
     members.disable(edit tx, id, members.as_staff(staff), database)
     scouts.free_players_of(edit db, edit tx, id)

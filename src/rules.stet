@@ -28,8 +28,12 @@ fn keeps_signed_profiles(before: State, after: State) -> Bool {
   })
 }
 
-fn gives_players_to_scouts(before: State, after: State, tx: Tx) -> Bool {
-  after.players.all_new_values(before.players, it => it.scout_id, id => can_be_scout(tx, id))
+// A change to an account can break this without touching a player, so it covers them all. It counts
+// them in the index, without reading their rows.
+fn has_only_active_scouts(after: State, tx: Tx) -> Bool {
+  scouts = tx.members.list().items.filter(is_active_scout)
+  looked_after = scouts.sum(scout => after.players.count_by(it => it.scout, scout.id))
+  looked_after == after.players.all_by(it => it.scout).count()
 }
 
 // A new player starts as a prospect. The revision is covered too, since it's the order of signing.

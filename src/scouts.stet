@@ -45,6 +45,8 @@ export mutation hand_over(
 
 // For someone who has stopped scouting, so that their prospects aren't forgotten.
 pub fn free_players_of(edit db: State, edit tx: Tx, scout_id: Str) {
+  claim db.has_no_players_of(scout_id)
+
   for id in db.players.all_with_key(it => it.scout, scout_id).keys() {
     var player = db.players.get(id) else continue
     player.scout_id = none

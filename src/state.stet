@@ -105,8 +105,8 @@ pub State is saved_state.Stored {
     proved require kept_history
 
     tx.guard_rule(
-      "a player is only given to someone who is scouting",
-      gives_players_to_scouts(before, after, tx),
+      "a player's scout is always someone who can sign in and scout",
+      has_only_active_scouts(after, tx),
     )
   }
 
@@ -120,6 +120,10 @@ pub State is saved_state.Stored {
 }
 
 pub fn State.name_of(self, user_id: Str) -> Text { @names.get(user_id) else "" }
+
+pub spec fn State.has_no_players_of(self, scout_id: Str) -> Bool {
+  every id: Text { @players.row(id)?.scout_id != scout_id }
+}
 
 pub fn State.player_named(self, name: Str) -> (Text, Player)? {
   @players.find(it => it.name, name_key(name))

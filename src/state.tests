@@ -1,14 +1,33 @@
 // These tests break each rule in `State.rules` on purpose. The mutations never do, so nothing else
 // would notice if a rule were weakened or removed.
+import system
 import ../share/profile { Profile }
 import ../share/standing { Standing }
 import ../share/terms { Terms }
 
-const aho = Player {
-  profile: Profile { name: "Aho", best_position: :pitcher },
-  scout_id: "sari",
-  revision: "1",
+with Fs, Disk, FileInfo, FileControl = system.FakeDisk(), Env = system.FakeEnv()
+
+// Four accounts, and Sari's prospect.
+data Club { accounts: members.Members, aho: Player }
+
+fn Club.new() -> Club {
+  var tx = saved_state.fake_tx("", Moment.epoch())
+
+  // An account can only scout once it has a password, and hashing one takes a store.
+  with saved_state.Store = database.open_in("data", store_options) {
+    password = members.hash_password("a-password", database)
+    for name in ["boss", "sari", "timo", "kai"] {
+      id = members.add_account(edit tx, name, password, database).id
+      members.set_role(edit tx, id, role_of(name).rank(), members.allowed_by_app(), database)
+    }
+  }
+
+  profile = Profile { name: "Aho", best_position: :pitcher }
+  aho = Player { profile, scout_id: tx.members.by_name("sari")?.id, revision: "1" }
+  Club { accounts: tx.members, aho }
 }
+
+fn Club.id_of(self, name: Str) -> Text { @accounts.by_name(name)?.id else panic("no such account") }
 
 fn offer_of(pay: Int) -> Private<Offer> {
   Private("1", Offer { made_at: Moment.epoch(), terms: Terms { pay } })
@@ -20,128 +39,175 @@ fn said(summary: Str) -> Private<Conversation> {
 
 fn event_by(user_id: Str) -> Event { Event { at: Moment.epoch(), user_id, deed: :entered } }
 
-table role_of(user_id: Str) -> Role {
+table role_of(name: Str) -> Role {
   "boss"           => :manager
   "sari" or "timo" => :scout
   else             => :coach
 }
 
-// Returns whether the rules let `user_id` make this edit, starting from a list of one player.
-fn is_allowed(user_id: Str, listed: Player = aho, make_edit: fn(edit State)) -> Bool {
+// Returns whether the rules let `name` make this edit, starting from a list of one player, who is
+// `listed` or else Aho.
+fn Club.allows(self, name: Str, listed: Player? = none, make_edit: fn(edit State)) -> Bool {
   var before = State {}
-  before.players.insert("1", listed)
+  before.players.insert("1", listed else @aho)
   before.conversations.insert(("1", "old"), said("Wants a flat"))
   before.offers.insert(("1", "old"), offer_of(500))
-  before.history.insert(("1", "old"), event_by("sari"))
+  before.history.insert(("1", "old"), event_by("someone"))
   var after = copy before
-  var tx = saved_state.fake_tx(user_id, Moment.epoch(), role_of(user_id).rank())
+  var tx = saved_state.fake_tx(@id_of(name), Moment.epoch(), role_of(name).rank())
+  tx.members = copy @accounts
   make_edit(edit after)
   saved_state.run_rules(before, after, edit tx)
   tx.broken_rule is none
 }
 
 test "only the manager sets someone else's name" {
-  expect is_allowed(each("sari", "boss"), db => db.names.put("sari", "Sari"))
-  expect not is_allowed("timo", db => db.names.put("sari", "Sari"))
+  club = Club()
+  expect club.allows(each("sari", "boss"), db => db.names.put(club.id_of("sari"), "Sari"))
+  expect not club.allows("timo", db => db.names.put(club.id_of("sari"), "Sari"))
 }
 
 test "a scout changes only their own players" {
-  given_up = Player { ..aho, scout_id: none }
-  expect is_allowed(each("sari", "boss"), db => db.players.put("1", given_up))
-  expect not is_allowed(each("timo", "kai"), db => db.players.put("1", given_up))
+  club = Club()
+  given_up = Player { ..club.aho, scout_id: none }
+  expect club.allows(each("sari", "boss"), db => db.players.put("1", given_up))
+  expect not club.allows(each("timo", "kai"), db => db.players.put("1", given_up))
 
-  renamed = Player { ..aho, profile: Profile { ..aho.profile, name: "Ahonen" } }
-  expect is_allowed("sari", db => db.players.put("1", renamed))
-  expect not is_allowed("timo", db => db.players.put("1", renamed))
+  renamed = Player { ..club.aho, profile: Profile { ..club.aho.profile, name: "Ahonen" } }
+  expect club.allows("sari", db => db.players.put("1", renamed))
+  expect not club.allows("timo", db => db.players.put("1", renamed))
 }
 
 test "a scout takes on only a prospect who has no scout" {
+  club = Club()
   standing = each(Standing.prospect, :signed, :refused, :dropped)
-  free = Player { ..aho, standing, scout_id: none }
-  var before = State {}
-  before.players.insert("1", free)
-  var after = copy before
-  after.players.put("1", Player { ..free, scout_id: "timo" })
-  tx = saved_state.fake_tx("timo", Moment.epoch(), Role.scout.rank())
-  expect changes_own_players(before, after, tx) == (standing is :prospect)
+  free = Player { ..club.aho, standing, scout_id: none }
+  taken = Player { ..free, scout_id: club.id_of("timo") }
+  expect club.allows("timo", listed: free, db => db.players.put("1", taken))
+    == (standing is :prospect)
+  expect not club.allows(
+    "timo",
+    listed: Player { ..club.aho, standing },
+    db => db.players.put("1", taken),
+  )
 }
 
 test "only the manager edits a signed player, though their scout may still give them up" {
-  signed = Player { ..aho, standing: :signed }
+  club = Club()
+  signed = Player { ..club.aho, standing: :signed }
   profile = each(
-    Profile { ..aho.profile, best_position: :catcher },
-    Profile { ..aho.profile, other_positions: [:catcher] },
-    Profile { ..aho.profile, name: "Ahonen" },
+    Profile { ..club.aho.profile, best_position: :catcher },
+    Profile { ..club.aho.profile, other_positions: [:catcher] },
+    Profile { ..club.aho.profile, name: "Ahonen" },
   )
-  expect is_allowed("boss", listed: signed, db => db.players.put("1", Player { ..signed, profile }))
-  expect not is_allowed("sari", listed: signed, db => db.players.put("1", Player {
+  expect club.allows("boss", listed: signed, db => db.players.put("1", Player {
     ..signed,
     profile,
   }))
 
-  expect is_allowed("sari", listed: signed, db => db.players.put("1", Player {
+  expect not club.allows("sari", listed: signed, db => db.players.put("1", Player {
+    ..signed,
+    profile,
+  }))
+
+  expect club.allows("sari", listed: signed, db => db.players.put("1", Player {
     ..signed,
     scout_id: none,
   }))
 }
 
 test "only the manager changes which offer is out, or which was accepted" {
-  listed = Player { ..aho, standing: each(:offered, :signed), offer_id: "old" }
+  club = Club()
+  listed = Player { ..club.aho, standing: each(:offered, :signed), offer_id: "old" }
   switched = Player { ..listed, offer_id: "older" }
-  expect is_allowed("boss", listed: listed, db => db.players.put("1", switched))
-  expect not is_allowed("sari", listed: listed, db => db.players.put("1", switched))
+  expect club.allows("boss", listed: listed, db => db.players.put("1", switched))
+  expect not club.allows("sari", listed: listed, db => db.players.put("1", switched))
 }
 
 test "a player is only given to someone who is scouting" {
-  expect not is_allowed("boss", db => db.players.put("1", Player { ..aho, scout_id: "nobody" }))
+  club = Club()
+  expect not club.allows("boss", db => db.players.put("1", Player {
+    ..club.aho,
+    scout_id: "nobody",
+  }))
+
+  name = each("boss", "timo", "kai")
+  given = Player { ..club.aho, scout_id: club.id_of(name) }
+  expect club.allows("boss", db => db.players.put("1", given)) == (name != "kai")
+}
+
+type Leaving = demoted | disabled | removed | password_cleared
+
+test "an account that still has a player can't stop scouting" {
+  club = Club()
+  name = each("sari", "timo")
+  (id, allowed) = (club.id_of(name), members.allowed_by_app())
+  var tx = saved_state.fake_tx("", Moment.epoch())
+  tx.members = club.accounts
+  match each(Leaving.all) {
+    :demoted => members.set_role(edit tx, id, Role.coach.rank(), allowed, database)
+    :disabled => members.disable(edit tx, id, allowed, database)
+    :removed => members.remove_account(edit tx, id, allowed, database)
+    :password_cleared => members.set_password(edit tx, id, members.no_password(), allowed, database)
+  }
+
+  changed = Club { ..club, accounts: tx.members }
+  expect changed.allows("boss", _ => {}) == (name == "timo")
+  expect changed.allows("boss", db => db.players.put("1", Player { ..club.aho, scout_id: none }))
 }
 
 test "only the manager records offers, signings and refusals, or deletes a player" {
+  club = Club()
   changed = each(
-    Player { ..aho, standing: :signed },
-    Player { ..aho, standing: :refused },
-    Player { ..aho, revision: "0" },
+    Player { ..club.aho, standing: :signed },
+    Player { ..club.aho, standing: :refused },
+    Player { ..club.aho, revision: "0" },
   )
-  expect is_allowed("boss", db => db.players.put("1", changed))
-  expect not is_allowed("sari", db => db.players.put("1", changed))
-  expect not is_allowed("sari", db => db.players.remove("1"))
+  expect club.allows("boss", db => db.players.put("1", changed))
+  expect not club.allows("sari", db => db.players.put("1", changed))
+  expect not club.allows("sari", db => db.players.remove("1"))
 }
 
 test "only a player's scout logs their conversations, or says how talks are going" {
-  user_id = each("sari", "timo", "kai", "boss")
-  is_theirs = user_id == "sari"
-  expect is_allowed(user_id, db => db.conversations.put(("1", "2"), said("Hello"))) == is_theirs
-  expect is_allowed(user_id, db => db.players.put("1", Player { ..aho, interest: :keen }))
+  club = Club()
+  name = each("sari", "timo", "kai", "boss")
+  is_theirs = name == "sari"
+  expect club.allows(name, db => db.conversations.put(("1", "2"), said("Hello"))) == is_theirs
+  expect club.allows(name, db => db.players.put("1", Player { ..club.aho, interest: :keen }))
     == is_theirs
 }
 
 test "a conversation is never rewritten, and only its player's scout deletes it" {
-  user_id = each("sari", "timo", "kai", "boss")
-  expect not is_allowed(user_id, db => db.conversations.put(("1", "old"), said("Wants a car")))
-  expect is_allowed(user_id, db => db.conversations.remove(("1", "old"))) == (user_id == "sari")
+  club = Club()
+  name = each("sari", "timo", "kai", "boss")
+  expect not club.allows(name, db => db.conversations.put(("1", "old"), said("Wants a car")))
+  expect club.allows(name, db => db.conversations.remove(("1", "old"))) == (name == "sari")
 }
 
 test "only the manager makes an offer, and nobody rewrites one" {
-  expect is_allowed("boss", db => db.offers.put(("1", "new"), offer_of(900)))
-  expect not is_allowed("sari", db => db.offers.put(("1", "new"), offer_of(900)))
-  expect not is_allowed("boss", db => db.offers.put(("1", "old"), offer_of(900)))
-  expect not is_allowed("boss", db => db.offers.remove(("1", "old")))
+  club = Club()
+  expect club.allows("boss", db => db.offers.put(("1", "new"), offer_of(900)))
+  expect not club.allows("sari", db => db.offers.put(("1", "new"), offer_of(900)))
+  expect not club.allows("boss", db => db.offers.put(("1", "old"), offer_of(900)))
+  expect not club.allows("boss", db => db.offers.remove(("1", "old")))
 }
 
 test "the history names whoever acted, and is never rewritten" {
-  expect is_allowed("boss", db => db.history.put(("1", "new"), event_by("boss")))
-  expect not is_allowed("boss", db => db.history.put(("1", "new"), event_by("sari")))
-  expect not is_allowed("boss", db => db.history.put(("1", "old"), event_by("boss")))
-  expect not is_allowed("boss", db => db.history.remove(("1", "old")))
+  club = Club()
+  expect club.allows("boss", db => db.history.put(("1", "new"), event_by(club.id_of("boss"))))
+  expect not club.allows("boss", db => db.history.put(("1", "new"), event_by(club.id_of("sari"))))
+  expect not club.allows("boss", db => db.history.put(("1", "old"), event_by(club.id_of("boss"))))
+  expect not club.allows("boss", db => db.history.remove(("1", "old")))
 }
 
 test "nothing is kept about a player who isn't listed" {
-  expect not is_allowed("boss", db => db.offers.put(("2", "new"), offer_of(900)))
-  expect not is_allowed("boss", db => db.history.put(("2", "new"), event_by("boss")))
+  club = Club()
+  expect not club.allows("boss", db => db.offers.put(("2", "new"), offer_of(900)))
+  expect not club.allows("boss", db => db.history.put(("2", "new"), event_by(club.id_of("boss"))))
 
   (removes_offers, removes_history) = (each(true, false), each(true, false))
   removes_talks = each(true, false)
-  is_deleted = is_allowed("boss", db => {
+  is_deleted = club.allows("boss", db => {
     db.players.remove("1")
     if removes_talks { db.conversations.remove(("1", "old")) }
     if removes_offers { db.offers.remove(("1", "old")) }
