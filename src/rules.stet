@@ -46,6 +46,29 @@ fn keeps_standings(before: State, after: State) -> Bool {
   })
 }
 
+fn keeps_signing_order(before: State, after: State) -> Bool {
+  after.players.all_changes(before.players, (_, was, now) => {
+    was?.standing != :signed or now?.standing != :signed or was?.revision == now?.revision
+  })
+}
+
+// Otherwise a signing could make other moves than those that were shown.
+fn signs_last(before: State, after: State) -> Bool {
+  after.players.all_changes(before.players, (_, was, now) => {
+    player = now else return true
+    if was?.standing == :signed or player.standing is not :signed { return true }
+    before.players.all()
+      .values()
+      .all(it => it.standing is not :signed or it.revision < player.revision)
+  })
+}
+
+fn deletes_only_after_talks(before: State, after: State) -> Bool {
+  after.players.all_changes(before.players, (_, was, now) => {
+    now is not none or was?.standing == :refused or was?.standing == :dropped
+  })
+}
+
 fn rewrites_no_conversation(before: State, after: State) -> Bool {
   after.conversations.all_changes(before.conversations, (_, was, now) => was is none or now is none)
 }

@@ -70,6 +70,19 @@ pub State is saved_state.Stored {
     )
     proved require kept_standings
 
+    kept_order =
+      tx.keeps_rule("the order of signing never changes", keeps_signing_order(before, after))
+    proved require kept_order
+
+    // This rests on `tx.new_id` sorting after earlier ids, which a proof doesn't know.
+    tx.guard_rule("the latest signing comes last", signs_last(before, after))
+
+    kept_players = tx.keeps_rule(
+      "only a player who has refused or been dropped is deleted",
+      deletes_only_after_talks(before, after),
+    )
+    proved require kept_players
+
     kept_offers = tx.keeps_rule(
       "only the manager makes an offer, and nobody rewrites one",
       only_adds_offers(before, after, tx),

@@ -168,6 +168,30 @@ test "only the manager records offers, signings and refusals, or deletes a playe
   expect not club.allows("sari", db => db.players.remove("1"))
 }
 
+test "the order of signing never changes, and the latest signing comes last" {
+  club = Club()
+  first = Player { ..club.aho, standing: :signed, revision: "5" }
+  revision = each("4", "5", "6")
+  moved = Player { ..first, revision }
+  expect club.allows("boss", listed: first, db => db.players.put("1", moved)) == (revision == "5")
+
+  next = Player { ..moved, profile: Profile { ..first.profile, name: "Berg" } }
+  expect club.allows("boss", listed: first, db => db.players.put("2", next)) == (revision == "6")
+}
+
+test "only a player who has refused or been dropped is deleted, and only by the manager" {
+  club = Club()
+  (name, standing) = (each("boss", "sari"), each(Standing.prospect, :signed, :refused, :dropped))
+  is_deleted = club.allows(name, listed: Player { ..club.aho, standing }, db => {
+    db.players.remove("1")
+    db.conversations.remove(("1", "old"))
+    db.offers.remove(("1", "old"))
+    db.history.remove(("1", "old"))
+  })
+
+  expect is_deleted == (name == "boss" and standing is :refused | :dropped)
+}
+
 test "only a player's scout logs their conversations, or says how talks are going" {
   club = Club()
   name = each("sari", "timo", "kai", "boss")
@@ -207,7 +231,7 @@ test "nothing is kept about a player who isn't listed" {
 
   (removes_offers, removes_history) = (each(true, false), each(true, false))
   removes_talks = each(true, false)
-  is_deleted = club.allows("boss", db => {
+  is_deleted = club.allows("boss", listed: Player { ..club.aho, standing: :dropped }, db => {
     db.players.remove("1")
     if removes_talks { db.conversations.remove(("1", "old")) }
     if removes_offers { db.offers.remove(("1", "old")) }
