@@ -118,3 +118,11 @@ fn leaves_no_orphans(before: State, after: State) -> Bool {
 
   rows_have_players and deletes_are_whole
 }
+
+fn files_rows_by_owner(before: State, after: State) -> Bool {
+  State { conversations, offers, .. } = after
+  conversations.all_changes(
+    before.conversations,
+    (key, _, now) => now is none or now?.owner == key.0,
+  ) and offers.all_changes(before.offers, (key, _, now) => now is none or now?.owner == key.0)
+}

@@ -48,6 +48,11 @@ pub fn free_players_of(edit db: State, edit tx: Tx, scout_id: Str) {
   claim db.has_no_players_of(scout_id)
 
   for id in db.players.all_with_key(it => it.scout, scout_id).keys() {
+    invariant every other: Text { db.players.has(other) == (old db).players.has(other) }
+    invariant every key: (Text, Text) {
+      db.players.has(key.0) or db.history.row(key) == (old db).history.row(key)
+    }
+
     var player = db.players.get(id) else continue
     player.scout_id = none
     db.players.put(id, player)

@@ -125,10 +125,17 @@ pub State is saved_state.Stored {
 
   // These are also tested on the saved rows when a new release starts.
   fn invariants(before: State, after: State, edit checks: saved_state.Checks) {
-    checks.guard_rule(
+    kept_no_orphans = checks.keeps_rule(
       "nothing is kept about a player who isn't listed",
       leaves_no_orphans(before, after),
     )
+    proved require kept_no_orphans
+
+    kept_owners = checks.keeps_rule(
+      "a private row belongs to the player that it's under",
+      files_rows_by_owner(before, after),
+    )
+    proved require kept_owners
   }
 }
 

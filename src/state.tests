@@ -33,8 +33,8 @@ fn offer_of(pay: Int) -> Private<Offer> {
   Private("1", Offer { made_at: Moment.epoch(), terms: Terms { pay } })
 }
 
-fn said(summary: Str) -> Private<Conversation> {
-  Private("1", Conversation { author_id: "sari", at: Moment.epoch(), channel: :call, summary })
+fn said(summary: Str, about: Str = "1") -> Private<Conversation> {
+  Private(about, Conversation { author_id: "sari", at: Moment.epoch(), channel: :call, summary })
 }
 
 fn event_by(user_id: Str) -> Event { Event { at: Moment.epoch(), user_id, deed: :entered } }
@@ -239,4 +239,20 @@ test "nothing is kept about a player who isn't listed" {
   })
 
   expect is_deleted == (removes_talks and removes_offers and removes_history)
+}
+
+test "a private row belongs to the player that it's under" {
+  club = Club()
+  berg = Player { ..club.aho, profile: Profile { ..club.aho.profile, name: "Berg" } }
+  under = each("1", "2")
+  is_offered = club.allows("boss", db => {
+    db.players.put("2", berg)
+    db.offers.put((under, "new"), offer_of(900))
+  })
+
+  expect is_offered == (under == "1")
+  expect not club.allows(
+    "sari",
+    db => db.conversations.put(("1", "new"), said("Hello", about: "2")),
+  )
 }
