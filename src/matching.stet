@@ -28,6 +28,23 @@ pub spec fn can_beat(squad: [Skills], count: Int) -> Bool {
   any other: Lineup { is_playable(squad, other) and filled(other) > count }
 }
 
+// `after` is `before` once each player on `path` has moved one step along it, and `first` has taken
+// its first position. Only its last was empty, and nobody else moves.
+pub spec fn moves_along(path: [Int], first: Int?, before: [Int?], after: [Int?]) -> Bool {
+  before.size == 9
+    and after.size == 9
+    and path.size > 0
+    and (every i in 0..path.size {
+      0 <= path[i] < 9 and every j in 0..i { path[j] != path[i] }
+    })
+    and after[path[0]] == first
+    and (every i in 1..path.size {
+      before[path[i - 1]] is not none and after[path[i]] == before[path[i - 1]]
+    })
+    and before[path[path.size - 1]] is none
+    and every at in 0..9 { path.has(at) or after[at] == before[at] }
+}
+
 // A squad, and a lineup that fills as many positions as it possibly can.
 pub type Team {
   pub readonly squad: List<Skills> = [],
@@ -72,6 +89,8 @@ pub fn Team.room_for(self, newcomer: Skills) -> Room? {
         if @lineup.has(some(player)) { room.lineup.has(some(player)) }
       }
   }
+
+  claim if result is some(room) { moves_along(room.path, @squad.size, @lineup, room.lineup) }
 
   found = openings(@squad, @lineup)
   usable = found.filter(it => newcomer.has(it.position))

@@ -12,6 +12,7 @@ fn is_open(found: [Opening], position: Int) -> Bool { found.any(it => it.positio
 fn openings(squad: [Skills], lineup: [Int?]) -> List<Opening> {
   proved require is_playable(squad, lineup)
   claim are_sound(squad, lineup, result) and are_followed(squad, lineup, result, result.size)
+  claim have_true_paths(lineup, result)
 
   var found = List<Opening>()
   for position in 0..position_count {
@@ -22,11 +23,13 @@ fn openings(squad: [Skills], lineup: [Int?]) -> List<Opening> {
   while done < found.size {
     // Once `done` catches up with `found`, nobody else can move to an open position.
     invariant are_sound(squad, lineup, found) and are_followed(squad, lineup, found, done)
+    invariant have_true_paths(lineup, found)
 
     gap = copy found[done]
     for position in 0..position_count {
       invariant done < found.size and found[done] == gap
       invariant are_sound(squad, lineup, found) and are_followed(squad, lineup, found, done)
+      invariant have_true_paths(lineup, found)
       invariant every at in 0..position {
         if lineup[at] is some(other) and squad[other].has(gap.position) { is_open(found, at) }
       }
@@ -34,6 +37,7 @@ fn openings(squad: [Skills], lineup: [Int?]) -> List<Opening> {
       player = lineup[position] else continue
       if is_open(found, position) or not squad[player].has(gap.position) { continue }
       after_move = swapped(gap.lineup, position, gap.position)
+      proof extends_path(lineup, gap, position, after_move)
       found.push(Opening { position, path: [position] + gap.path, lineup: after_move })
     }
 
@@ -69,6 +73,28 @@ spec fn are_sound(squad: [Skills], lineup: [Int?], found: [Opening]) -> Bool {
       and has_same_players(lineup, it.lineup)
       and every at in 0..9 { is_open(found, at) or it.lineup[at] == lineup[at] }
   }
+}
+
+// Each opening's path leads to its lineup, and only crosses open positions.
+spec fn have_true_paths(lineup: [Int?], found: [Opening]) -> Bool {
+  every it in found {
+    moves_along(it.path, none, lineup, it.lineup)
+      and it.path[0] == it.position
+      and every at in it.path { is_open(found, at) }
+  }
+}
+
+proof fn extends_path(lineup: [Int?], gap: Opening, position: Int, after_move: Lineup) {
+  require moves_along(gap.path, none, lineup, gap.lineup), gap.path[0] == gap.position
+  require 0 <= position < 9, not gap.path.has(position), lineup[position] is not none
+  require after_move.size == 9,
+    after_move[position] is none,
+    after_move[gap.position] == lineup[position]
+  require every at in 0..9 {
+    at == position or at == gap.position or after_move[at] == gap.lineup[at]
+  }
+
+  claim moves_along([position] + gap.path, none, lineup, after_move)
 }
 
 // Each position that isn't open has a player, who can't move to any of the first `done` openings.
