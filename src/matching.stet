@@ -62,8 +62,17 @@ pub fn Team.new(squad: [Skills]) -> Team {
   team
 }
 
+// The lineup isn't saved, so this compares two teams that are each worked out from nothing.
+pub proof fn signing_gives_the_room(squad: [Skills], newcomer: Skills, larger: [Skills]) {
+  require larger == squad + [newcomer]
+  claim Team(larger).lineup == (Team(squad).room_for(newcomer)?.lineup else Team(squad).lineup)
+
+  signs_in_turn(squad, newcomer, larger)
+}
+
 fn Team.sign(edit self, newcomer: Skills) {
   claim @squad == old @squad + [newcomer]
+  claim @lineup == ((old self).room_for(newcomer)?.lineup else old @lineup)
 
   // A signing never puts anyone on the bench.
   claim every player: Int {
