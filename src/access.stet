@@ -6,6 +6,7 @@ import server/private_rows { Private, Reader }
 import server/store
 import ../share/roles { Role }
 import ../share/standing { Standing }
+import ./fielding { are_distinct }
 import ./rows { Conversation, Event, Offer, Player }
 import ./squad { Squad }
 import ./state { State }
@@ -70,7 +71,11 @@ pub fn player(db: State, user: User, id: Str, action: Action) -> Player {
 }
 
 // Everyone in the club may see the whole list.
-pub fn players(db: State, _user: User) -> List<(Text, Player)> { db.players.all().to_list() }
+pub fn players(db: State, _user: User) -> List<(Text, Player)> {
+  claim identical(result, db.players.entries()) and are_distinct(result)
+
+  db.players.all().to_list()
+}
 
 pub fn current_squad(db: State, user: User) -> Squad { Squad(squad.signed(players(db, user))) }
 

@@ -1,4 +1,5 @@
 // What it would do to the field to sign a player, or to release one who has signed.
+import ./fielding { are_distinct }
 import ./rows { Player }
 import ./squad { Squad }
 
@@ -7,6 +8,8 @@ import ./squad { Squad }
 pub data Impact { before: Int, after: Int, rivals: List<Text> }
 
 pub fn Impact.new(players: [(Text, Player)], id: Str, player: Player) -> Impact {
+  proved require are_distinct(players)
+
   signed = squad.signed(players)
   var changed = signed.filter(it => it.0 != id)
   if player.standing is not :signed { changed.push((id, player)) }

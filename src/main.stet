@@ -21,7 +21,8 @@ import ./state { database }
 // Nothing else can look inside a private row.
 claim never uses private_rows.read_as except [access.conversations, access.offers]
 
-// This would remove an account in a change of the library's own, which can't free a scout's players.
+// This would remove an account in a change of the library's own, which can't free a scout's
+// players.
 claim never uses members.delete_account
 
 fn main() {

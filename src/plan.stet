@@ -3,6 +3,7 @@
 import server/backend { User }
 import ./access
 import ./cards { Card }
+import ./fielding { are_distinct }
 import ./rows { Player }
 import ./squad { Move, Spot, Squad }
 import ./state { State }
@@ -24,6 +25,14 @@ export query outcome(user: User, db: State, picks: List<Text>) -> Plan {
   signed = squad.signed(players)
   prospects = most_hopeful_first(players.filter(it => it.1.standing.is_open()))
   picked = prospects.filter(it => picks.has(it.0)).sorted_by(it => picks.find(it.0) else 0)
+  prove are_distinct(prospects)
+  prove are_distinct(picked)
+  prove every it in signed { players.has(it) and it.1.standing is :signed }
+  prove every it in picked { players.has(it) and it.1.standing is not :signed }
+  prove every a in signed {
+    every b in picked { a.0 != b.0 }
+  }
+
   (current, planned) = (Squad(signed), Squad(signed + picked))
   Plan {
     filled_now: current.filled(),
@@ -49,8 +58,12 @@ fn moves_between(current: Squad, planned: Squad) -> List<Move> {
 
 // One pass is enough, since another signing never makes someone needed who wasn't.
 fn suggest(take members: List<(Text, Player)>, prospects: [(Text, Player)]) -> List<Text> {
+  proved require are_distinct(members)
+
   var suggested = List<Text>(), planned = Squad(members)
   for (id, prospect) in prospects {
+    invariant identical(planned.members, members)
+
     if not planned.needs(id, prospect) { continue }
     suggested.push(id)
     members.push((id, prospect))

@@ -1,7 +1,10 @@
 // Puts names to the matching: who is on the field, and what each other player would do for it.
+part squad_proofs
+
 import ../share/positions { Position }
 import ../share/profile { Profile }
-import ./matching { Skills, Team }
+import ./fielding { are_distinct, can_field, can_fill_more, can_play, count_filled, Placing }
+import ./matching { Lineup, Skills, Team }
 import ./rows { Player }
 
 pub data Named { key id: Text, name: Text }
@@ -17,23 +20,26 @@ pub data Reshuffle { takes: Position, moves: List<Move>, fills: Position }
 
 pub type Fit = plays(Position) | reserve | needed(Reshuffle) | not_needed | out_of_talks
 
-pub type Squad { members: List<Named>, team: Team }
-  claim @members.size == @team.squad.size
+pub spec fn placing_in(spots: [Spot]) -> Placing { spots.map(spot => spot.player?.id) }
+
+pub type Squad { pub readonly members: List<(Text, Player)>, team: Team }
+  claim are_skills_of(@members, @team.squad) and are_distinct(@members)
 
 // The signed players, in the order that they signed.
 pub fn signed(players: [(Text, Player)]) -> List<(Text, Player)> {
   claim is_permutation(result, players.filter(it => it.1.standing is :signed))
+  claim every i in 1..result.size { result[i - 1].1.revision <= result[i].1.revision }
+  claim if are_distinct(players) { are_distinct(result) }
 
   players.filter(it => it.1.standing is :signed).sorted_by(it => it.1.revision[..])
 }
 
 pub fn Squad.new(members: [(Text, Player)]) -> Squad {
+  proved require are_distinct(members)
+  claim identical(result.members, members)
   claim result.team.squad == members.map(it => skills(it.1.profile))
 
-  Squad {
-    members: members.map(((id, player)) => Named { id, name: player.profile.name }),
-    team: Team(members.map(it => skills(it.1.profile))),
-  }
+  Squad { members, team: Team(members.map(it => skills(it.1.profile))) }
 }
 
 fn skills(profile: Profile) -> Skills {
@@ -41,20 +47,45 @@ fn skills(profile: Profile) -> Skills {
     result.has(Int(position)) == profile.positions().has(position)
   }
 
+  claim every at in 0..9 {
+    result.has(at)
+      == (Position.all[at] == profile.best_position
+        or profile.other_positions.has(Position.all[at]))
+  }
+
   profile.positions().map(position => Int(position))
 }
 
-pub fn Squad.filled(self) -> Int { matching.filled(@team.lineup) }
+pub fn Squad.filled(self) -> Int {
+  claim not can_fill_more(@members, result)
+
+  proof fill_more_alike(@members, @team.squad, matching.filled(@team.lineup))
+  matching.filled(@team.lineup)
+}
 
 pub fn Squad.spots(self) -> List<Spot> {
-  Position.all.map(position => Spot {
+  claim result.map(spot => spot.position) == Position.all
+  claim can_field(@members, placing_in(result)) and count_filled(placing_in(result)) == @filled()
+  claim every spot in result {
+    if spot.player is some(named) {
+      any it in @members { it.0 == named.id and it.1.profile.name == named.name }
+    }
+  }
+
+  spots = Position.all.map(position => Spot {
     position,
     player: @player_at(position),
     is_wanted: @team.room_for([Int(position)]) is not none,
   })
+
+  proof lineup_is_fielded(@members, @team.squad, @team.lineup, placing_in(spots))
+  spots
 }
 
-fn Squad.player_at(self, position: Position) -> Named? { @members[try @team.lineup[Int(position)]] }
+fn Squad.player_at(self, position: Position) -> Named? {
+  (id, player) = @members[try @team.lineup[Int(position)]]
+  Named { id, name: player.profile.name }
+}
 
 pub fn Squad.position_of(self, id: Str) -> Position? {
   Position.all.first_where(position => @player_at(position)?.id == id)
@@ -63,15 +94,20 @@ pub fn Squad.position_of(self, id: Str) -> Position? {
 pub fn Squad.fit(self, id: Str, player: Player) -> Fit {
   claim (result is :needed(_))
     == (player.standing.is_open()
-      and not @members.any(it => it.id == id)
+      and not @members.any(it => it.0 == id)
       and matching.can_beat(@team.squad + [skills(player.profile)], @filled()))
+  claim (result is :needed(_))
+    == (player.standing is :prospect | :offered
+      and not @members.any(it => it.0 == id)
+      and can_fill_more(@members + [(id, player)], @filled()))
 
-  if @members.any(it => it.id == id) {
+  if @members.any(it => it.0 == id) {
     position = @position_of(id) else return :reserve
     return :plays(position)
   }
 
   if not player.standing.is_open() { return :out_of_talks }
+  proof fill_more_alike_with(self, id, player, skills(player.profile), @filled())
   room = @team.room_for(skills(player.profile)) else return :not_needed
   :needed(@reshuffle(room.path.map(at => Position.all[at])))
 }

@@ -1,0 +1,39 @@
+// The brief's rules for the field, in terms of players and positions. The claims in squad.stet and
+// field.stet are stated in these, which share no code with the matching.
+import ../share/positions { Position }
+import ./rows { Player }
+
+// The id of the player at each position, in the order of `Position.all`.
+pub type Placing = List<Text?>
+
+pub spec fn count_filled(placing: [Text?]) -> Int { placing.count(id => id is not none) }
+
+pub spec fn can_play(player: Player, position: Position) -> Bool {
+  player.profile.best_position == position or player.profile.other_positions.has(position)
+}
+
+// Only these players are on the field, each at a position that they can play, and none covers two.
+pub spec fn can_field(players: [(Text, Player)], placing: [Text?]) -> Bool {
+  placing.size == 9
+    and (every at in 0..9 {
+      if placing[at] is some(id) {
+        any it in players { it.0 == id and can_play(it.1, Position.all[at]) }
+      }
+    })
+    and every a in 0..9 {
+      every b in 0..9 { a == b or placing[a] is none or placing[a] != placing[b] }
+    }
+}
+
+// There's some way for these players to fill more than `count` positions.
+pub spec fn can_fill_more(players: [(Text, Player)], count: Int) -> Bool {
+  any placing: Placing {
+    can_field(players, placing) and count_filled(placing) > count
+  }
+}
+
+pub spec fn are_distinct(players: [(Text, Player)]) -> Bool {
+  every a in 0..players.size {
+    every b in 0..a { players[a].0 != players[b].0 }
+  }
+}

@@ -1,0 +1,125 @@
+// Carries the matching's claims, which are about numbers, over to players and positions.
+part of squad
+
+spec fn are_skills_of(players: [(Text, Player)], squad: [Skills]) -> Bool {
+  squad.size == players.size and every i in 0..players.size {
+    every at in 0..9 { squad[i].has(at) == can_play(players[i].1, Position.all[at]) }
+  }
+}
+
+// `placing` has the ids of the players that `lineup` has the numbers of.
+spec fn is_named(players: [(Text, Player)], lineup: [Int?], placing: [Text?]) -> Bool {
+  lineup.size == 9 and placing.size == 9 and every at in 0..9 {
+    match lineup[at] {
+      some(i) => 0 <= i < players.size and placing[at] == players[i].0
+      none => placing[at] is none
+    }
+  }
+}
+
+// A proof's lists can be longer than code's, as a squad with one more player may be.
+spec fn is_within_limits(players: [(Text, Player)]) -> Bool {
+  players.size <= Int.max_value() and every it in players { it.0.size <= Size.max_items() }
+}
+
+spec fn id_of(players: [(Text, Player)], number: Int?) -> Text? { players.get(try number)?.0 }
+
+spec fn placing_of(players: [(Text, Player)], lineup: [Int?]) -> Placing {
+  lineup.map(number => id_of(players, number))
+}
+
+proof fn fill_as_many(players: [(Text, Player)], lineup: Lineup, placing: [Text?]) {
+  require is_named(players, lineup, placing)
+  claim count_filled(placing) == matching.filled(lineup)
+
+  prove every n in 0..10 {
+    placing[..n].count(id => id is not none) == lineup[..n].count(player => player is not none)
+  }
+}
+
+proof fn lineup_is_fielded(
+  players: [(Text, Player)],
+  squad: [Skills],
+  lineup: Lineup,
+  placing: [Text?],
+) {
+  require are_skills_of(players, squad), are_distinct(players)
+  require matching.is_playable(squad, lineup), is_named(players, lineup, placing)
+  claim can_field(players, placing) and count_filled(placing) == matching.filled(lineup)
+
+  fill_as_many(players, lineup, placing)
+}
+
+proof fn lineup_gives_placing(
+  players: [(Text, Player)],
+  squad: [Skills],
+  lineup: Lineup,
+  count: Int,
+) {
+  require are_skills_of(players, squad), are_distinct(players), is_within_limits(players)
+  require matching.is_playable(squad, lineup), matching.filled(lineup) > count
+  claim can_fill_more(players, count)
+
+  placing = placing_of(players, lineup)
+  lineup_is_fielded(players, squad, lineup, placing)
+}
+
+proof fn placing_gives_lineup(
+  players: [(Text, Player)],
+  squad: [Skills],
+  placing: Placing,
+  count: Int,
+) {
+  require are_skills_of(players, squad), is_within_limits(players)
+  require can_field(players, placing), count_filled(placing) > count
+  claim matching.can_beat(squad, count)
+
+  lineup = range_list(0, 9).map(at => number_of(players, placing[at], Position.all[at]))
+  prove is_named(players, lineup, placing)
+  fill_as_many(players, lineup, placing)
+  prove matching.is_playable(squad, lineup)
+}
+
+spec fn number_of(players: [(Text, Player)], id: Text?, position: Position) -> Int? {
+  i = try players.find_where(it => id == it.0 and can_play(it.1, position))
+  Int(i)
+}
+
+proof fn fill_more_alike(players: [(Text, Player)], squad: [Skills], count: Int) {
+  require are_skills_of(players, squad), are_distinct(players), is_within_limits(players)
+  claim can_fill_more(players, count) == matching.can_beat(squad, count)
+
+  prove every lineup: Lineup {
+    if matching.is_playable(squad, lineup) and matching.filled(lineup) > count {
+      can_fill_more(players, count)
+    }
+  } by {
+    lineup_gives_placing(players, squad, lineup, count)
+  }
+
+  prove every placing: Placing {
+    if can_field(players, placing) and count_filled(placing) > count {
+      matching.can_beat(squad, count)
+    }
+  } by {
+    placing_gives_lineup(players, squad, placing, count)
+  }
+}
+
+proof fn fill_more_alike_with(
+  current: Squad,
+  id: Str,
+  player: Player,
+  newcomer: Skills,
+  count: Int,
+) {
+  require not current.members.any(it => it.0 == id)
+  require every at in 0..9 { newcomer.has(at) == can_play(player, Position.all[at]) }
+  claim can_fill_more(current.members + [(id, player)], count)
+    == matching.can_beat(current.team.squad + [newcomer], count)
+
+  prove are_distinct(current.members + [(id, player)])
+  prove are_skills_of(current.members + [(id, player)], current.team.squad + [newcomer])
+
+  fill_more_alike(current.members + [(id, player)], current.team.squad + [newcomer], count)
+}
