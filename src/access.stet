@@ -77,7 +77,11 @@ pub fn players(db: State, _user: User) -> List<(Text, Player)> {
   db.players.all().to_list()
 }
 
-pub fn current_squad(db: State, user: User) -> Squad { Squad(squad.signed(players(db, user))) }
+pub fn current_squad(db: State, user: User) -> Squad {
+  claim result.has_signed_of(db.players.entries())
+
+  Squad(squad.signed(players(db, user)))
+}
 
 // A player's events with their ids, oldest first.
 pub fn history(db: State, user: User, id: Str) -> List<(Text, Event)> {

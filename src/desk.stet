@@ -9,6 +9,10 @@ import ./state { State }
 pub data Desk { due: List<Card>, later: List<Card>, unplanned: List<Card>, unclaimed: List<Card> }
 
 export query mine(user: User, now: Now, db: State) -> Desk {
+  claim succeeds and every card in result.due + result.later + result.unplanned + result.unclaimed {
+    card.is_true_of(db)
+  }
+
   today = calendar.date_at(now)
   own = prospects_of(db, user, user.id).sorted_by(card => card.follow_up else today)
   Desk {
@@ -21,6 +25,8 @@ export query mine(user: User, now: Now, db: State) -> Desk {
 
 // Gives those who are needed first.
 fn prospects_of(db: State, user: User, scout_id: Text?) -> List<Card> {
+  claim every card in result { card.is_true_of(db) }
+
   found =
     access.players(db, user).filter(((_, it)) => it.standing.is_open() and it.scout_id == scout_id)
   cards.of(db, access.current_squad(db, user), found).sorted_by(card => card.fit is not :needed(_))

@@ -32,8 +32,27 @@ pub spec fn can_fill_more(players: [(Text, Player)], count: Int) -> Bool {
   }
 }
 
+pub spec fn signed_among(players: [(Text, Player)]) -> [(Text, Player)] {
+  players.filter(it => it.1.standing is :signed)
+}
+
+// They're a prospect, and with them the signed players could fill more than they can without.
+pub spec fn is_needed(players: [(Text, Player)], id: Str, player: Player) -> Bool {
+  player.standing is :prospect | :offered and any count in 0..9 {
+    can_fill_more(signed_among(players) + [(id, player)], count)
+      and not can_fill_more(signed_among(players), count)
+  }
+}
+
 pub spec fn are_distinct(players: [(Text, Player)]) -> Bool {
   every a in 0..players.size {
     every b in 0..a { players[a].0 != players[b].0 }
   }
+}
+
+pub proof fn order_is_ignored(a: [(Text, Player)], b: [(Text, Player)]) {
+  require every it in a { b.has(it) }
+  require every it in b { a.has(it) }
+  claim every placing: Placing { can_field(a, placing) == can_field(b, placing) }
+  claim every count: Int { can_fill_more(a, count) == can_fill_more(b, count) }
 }

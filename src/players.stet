@@ -12,6 +12,9 @@ import ./scouts { Assignment }
 import ./state { State }
 
 export query list(user: User, db: State) -> List<Card> {
+  claim succeeds and result.map(card => card.id) == db.players.entries().map(it => it.0)
+  claim succeeds and every card in result { card.is_true_of(db) }
+
   cards.of(db, access.current_squad(db, user), access.players(db, user))
 }
 
@@ -25,6 +28,9 @@ pub data PlayerFile {
 }
 
 export query get(user: User, db: State, id: Text) -> PlayerFile {
+  claim succeeds == db.players.has(id)
+  claim if succeeds { result.card.id == id and result.card.is_true_of(db) }
+
   player = access.player(db, user, id, :read)
   current = access.current_squad(db, user)
   PlayerFile {

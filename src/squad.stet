@@ -3,7 +3,9 @@ part squad_proofs
 
 import ../share/positions { Position }
 import ../share/profile { Profile }
-import ./fielding { are_distinct, can_field, can_fill_more, can_play, count_filled, Placing }
+import ./fielding {
+  are_distinct, can_field, can_fill_more, can_play, count_filled, is_needed, Placing, signed_among,
+}
 import ./matching { Lineup, Skills, Team }
 import ./rows { Player }
 
@@ -24,6 +26,18 @@ pub spec fn placing_in(spots: [Spot]) -> Placing { spots.map(spot => spot.player
 
 pub type Squad { pub readonly members: List<(Text, Player)>, team: Team }
   claim are_skills_of(@members, @team.squad) and are_distinct(@members)
+
+pub spec fn Squad.has_signed_of(self, players: [(Text, Player)]) -> Bool {
+  players.size <= Size.max_items() and is_permutation(@members, signed_among(players))
+}
+
+pub spec fn Squad.placing(self) -> Placing { placing_of(@members, @team.lineup) }
+
+pub spec fn Squad.would_gain(self, id: Str, player: Player) -> Bool {
+  player.standing is :prospect | :offered
+    and not @members.any(it => it.0 == id)
+    and can_fill_more(@members + [(id, player)], @filled())
+}
 
 // The signed players, in the order that they signed.
 pub fn signed(players: [(Text, Player)]) -> List<(Text, Player)> {
@@ -57,14 +71,15 @@ fn skills(profile: Profile) -> Skills {
 }
 
 pub fn Squad.filled(self) -> Int {
-  claim not can_fill_more(@members, result)
+  claim can_fill_more(@members, result - 1) and not can_fill_more(@members, result)
 
+  proof lineup_gives_placing(@members, @team.squad, @team.lineup, matching.filled(@team.lineup) - 1)
   proof fill_more_alike(@members, @team.squad, matching.filled(@team.lineup))
   matching.filled(@team.lineup)
 }
 
 pub fn Squad.spots(self) -> List<Spot> {
-  claim result.map(spot => spot.position) == Position.all
+  claim result.map(spot => spot.position) == Position.all and placing_in(result) == @placing()
   claim can_field(@members, placing_in(result)) and count_filled(placing_in(result)) == @filled()
   claim every spot in result {
     if spot.player is some(named) {
@@ -96,10 +111,13 @@ pub fn Squad.fit(self, id: Str, player: Player) -> Fit {
     == (player.standing.is_open()
       and not @members.any(it => it.0 == id)
       and matching.can_beat(@team.squad + [skills(player.profile)], @filled()))
-  claim (result is :needed(_))
-    == (player.standing is :prospect | :offered
-      and not @members.any(it => it.0 == id)
-      and can_fill_more(@members + [(id, player)], @filled()))
+  claim (result is :needed(_)) == @would_gain(id, player)
+  claim (result is :plays(_) | :reserve) == @members.any(it => it.0 == id)
+  claim (result is :out_of_talks)
+    == (player.standing is not :prospect | :offered and not @members.any(it => it.0 == id))
+  claim every position: Position {
+    (result == :plays(position)) == (@placing()[Int(position)] == id)
+  }
 
   if @members.any(it => it.0 == id) {
     position = @position_of(id) else return :reserve

@@ -123,3 +123,17 @@ proof fn fill_more_alike_with(
 
   fill_more_alike(current.members + [(id, player)], current.team.squad + [newcomer], count)
 }
+
+// For the squad of just the signed players, `Squad.fit`'s test is the brief's.
+pub proof fn tests_for_need(current: Squad, players: [(Text, Player)], id: Str, player: Player) {
+  require current.has_signed_of(players), are_distinct(players), players.has((id, player))
+  claim is_needed(players, id, player) == current.would_gain(id, player)
+
+  signed = signed_among(players)
+  fielding.order_is_ignored(current.members, signed)
+  fielding.order_is_ignored(current.members + [(id, player)], signed + [(id, player)])
+  prove 0 <= current.filled() <= 9
+  prove not can_fill_more(signed, current.filled())
+  prove every count in 0..current.filled() { can_fill_more(signed, count) }
+  prove current.members.any(it => it.0 == id) == (player.standing is :signed)
+}
