@@ -34,6 +34,12 @@ export query overview(user: User, db: State) -> Overview {
     }
   }
 
+  // signing.stet compares two replies by way of their squads.
+  claim succeeds and every card in result.players {
+    db.players.row(card.id) is some(player)
+      and card.fit == access.current_squad(db, user).fit(card.id, player)
+  }
+
   players = access.players(db, user)
   current = Squad(squad.signed(players))
   proof fielding.order_is_ignored(current.members, signed)

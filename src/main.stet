@@ -16,6 +16,7 @@ import server/saved_state
 import ./access
 import ./people
 import ./routes
+import ./signing
 import ./state { database }
 
 // Nothing else can look inside a private row.

@@ -6,7 +6,7 @@ import ../share/profile { Profile }
 import ./fielding {
   are_distinct, can_field, can_fill_more, can_play, count_filled, is_needed, Placing, signed_among,
 }
-import ./matching { Lineup, Skills, Team }
+import ./matching { Lineup, Room, Skills, Team }
 import ./rows { Player }
 
 pub data Named { key id: Text, name: Text }
@@ -20,7 +20,34 @@ pub data Move { player: Named, from: Position, to: Position }
 // before it, and `fills` is the position that's no longer empty.
 pub data Reshuffle { takes: Position, moves: List<Move>, fills: Position }
 
+// Signing `id` and making these moves, and no others, turns `before` into `after`.
+pub spec fn Reshuffle.turns(self, id: Str, before: [Text?], after: [Text?]) -> Bool {
+  before.size == 9
+    and after.size == 9
+    and after[Int(@takes)] == id
+    and (every i, move in @moves {
+      move.from == (if i == 0 { @takes } else { @moves[i - 1].to })
+        and move.from != move.to
+        and before[Int(move.from)] == move.player.id
+        and after[Int(move.to)] == move.player.id
+    })
+    and @fills == (@moves.last()?.to else @takes)
+    and before[Int(@fills)] is none
+    and every at in 0..9 {
+      at == Int(@takes) or @moves.any(move => Int(move.to) == at) or after[at] == before[at]
+    }
+}
+
 pub type Fit = plays(Position) | reserve | needed(Reshuffle) | not_needed | out_of_talks
+
+// If a prospect with this fit signs, the field goes from `before` to `after`.
+pub spec fn Fit.foresees(self, id: Str, before: [Text?], after: [Text?]) -> Bool {
+  match self {
+    :needed(shown) => shown.turns(id, before, after)
+    :not_needed => after == before
+    else => false
+  }
+}
 
 pub spec fn placing_in(spots: [Spot]) -> Placing { spots.map(spot => spot.player?.id) }
 
@@ -51,10 +78,13 @@ pub fn signed(players: [(Text, Player)]) -> List<(Text, Player)> {
 pub fn Squad.new(members: [(Text, Player)]) -> Squad {
   proved require are_distinct(members)
   claim identical(result.members, members)
+  claim result.is_signed_in_turn()
   claim result.team.squad == members.map(it => skills(it.1.profile))
 
-  Squad { members, team: Team(members.map(it => skills(it.1.profile))) }
+  Squad { members, team: Team(skills_of(members)) }
 }
+
+fn skills_of(members: [(Text, Player)]) -> List<Skills> { members.map(it => skills(it.1.profile)) }
 
 fn skills(profile: Profile) -> Skills {
   claim every position: Position {
@@ -119,6 +149,13 @@ pub fn Squad.fit(self, id: Str, player: Player) -> Fit {
     (result == :plays(position)) == (@placing()[Int(position)] == id)
   }
 
+  claim match result {
+    :needed(shown) => @team.room_for(skills(player.profile)) is some(room)
+      and shown.turns(id, @placing(), placing_of(@members + [(id, player)], room.lineup))
+    :not_needed => @team.room_for(skills(player.profile)) is none
+    else => true
+  }
+
   if @members.any(it => it.0 == id) {
     position = @position_of(id) else return :reserve
     return :plays(position)
@@ -127,12 +164,17 @@ pub fn Squad.fit(self, id: Str, player: Player) -> Fit {
   if not player.standing.is_open() { return :out_of_talks }
   proof fill_more_alike_with(self, id, player, skills(player.profile), @filled())
   room = @team.room_for(skills(player.profile)) else return :not_needed
-  :needed(@reshuffle(room.path.map(at => Position.all[at])))
+  path = room.path.map(at => Position.all[at])
+  shown = @reshuffle(path)
+  proof shows_the_room(self, id, player, room, path, shown)
+  :needed(shown)
 }
 
 pub fn Squad.needs(self, id: Str, player: Player) -> Bool { @fit(id, player) is :needed(_) }
 
 fn Squad.reshuffle(self, path: [Position]) -> Reshuffle {
+  claim follows(self, path, result)
+
   moves = List.filled_by(path.size - 1, step => Move {
     player: @player_at(path[step]) else panic("only the end of a path is empty"),
     from: path[step],

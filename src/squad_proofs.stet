@@ -137,3 +137,69 @@ pub proof fn tests_for_need(current: Squad, players: [(Text, Player)], id: Str, 
   prove every count in 0..current.filled() { can_fill_more(signed, count) }
   prove current.members.any(it => it.0 == id) == (player.standing is :signed)
 }
+
+// ## The moves
+
+spec fn follows(current: Squad, path: [Position], shown: Reshuffle) -> Bool {
+  path.size == shown.moves.size + 1
+    and shown.takes == path[0]
+    and shown.fills == path[path.size - 1]
+    and every i, move in shown.moves {
+      move.from == path[i] and move.to == path[i + 1] and current.player_at(path[i]) == move.player
+    }
+}
+
+proof fn shows_the_room(
+  current: Squad,
+  id: Str,
+  player: Player,
+  room: Room,
+  path: List<Position>,
+  shown: Reshuffle,
+) {
+  require matching.moves_along(room.path, current.team.squad.size, current.team.lineup, room.lineup)
+  require path.size == room.path.size, every i in 0..path.size { Int(path[i]) == room.path[i] }
+  require follows(current, path, shown)
+  claim shown.turns(
+    id,
+    current.placing(),
+    placing_of(current.members + [(id, player)], room.lineup),
+  )
+
+  prove every i in 1..path.size { Int(shown.moves[i - 1].to) == room.path[i] }
+  prove every at in room.path {
+    at == Int(shown.takes) or shown.moves.any(move => Int(move.to) == at)
+  }
+}
+
+// Its team was made by signing its members in turn, as `Squad.new` does.
+pub spec fn Squad.is_signed_in_turn(self) -> Bool {
+  skills_of(@members) returns _
+    and Team(skills_of(@members)) returns _
+    and identical(@team, Team(skills_of(@members)))
+}
+
+pub proof fn moves_as_shown(before: Squad, after: Squad, id: Text, player: Player, signed: Player) {
+  require before.is_signed_in_turn(), after.is_signed_in_turn()
+  require identical(after.members, before.members + [(id, signed)]),
+    identical(signed.profile, player.profile)
+  require player.standing.is_open(), before.fit(id, player) returns _
+  claim before.fit(id, player).foresees(id, before.placing(), after.placing())
+
+  (members, larger, newcomer) = (before.members, after.members, skills(player.profile))
+  prove larger[members.size].0 == id and not members.any(it => it.0 == id)
+  prove before.team.room_for(newcomer) returns _
+  prove skills_of(larger) == skills_of(members) + [newcomer]
+  matching.signing_gives_the_room(skills_of(members), newcomer, skills_of(larger))
+  prove after.team.lineup == (before.team.room_for(newcomer)?.lineup else before.team.lineup)
+  if before.team.room_for(newcomer) is some(room) {
+    prove identical(after.placing(), placing_of(members + [(id, player)], room.lineup))
+  } else {
+    prove after.team.lineup == before.team.lineup
+    prove every at in 0..9 {
+      id_of(larger, after.team.lineup[at]) == id_of(members, before.team.lineup[at])
+    }
+
+    prove after.placing() == before.placing()
+  }
+}
