@@ -94,6 +94,7 @@ pub fn conversations(db: State, user: User, id: Str) -> List<(Text, Conversation
   claim succeeds
     == (db.players.get(id) is some(saved)
       and (can_manage(user) or (can_scout(user) and saved.scout_id == user.id)))
+  claim if succeeds { are_rows_under(db.conversations, id, result) }
 
   _ = player(db, user, id, :read_talks)
   open_rows(db.conversations, private_rows.read_as(id))
@@ -102,15 +103,28 @@ pub fn conversations(db: State, user: User, id: Str) -> List<(Text, Conversation
 // The offers to a player with their ids, oldest first.
 pub fn offers(db: State, user: User, id: Str) -> List<(Text, Offer)> {
   claim succeeds == (db.players.has(id) and can_manage(user))
+  claim if succeeds { are_rows_under(db.offers, id, result) }
 
   _ = player(db, user, id, :decide)
   open_rows(db.offers, private_rows.read_as(id))
+}
+
+// `found` has all of this player's rows, and no others.
+spec fn are_rows_under<T: Copy + Owned>(
+  table: store.Table<(Text, Text), Private<T>>,
+  id: Text,
+  found: [(Text, T)],
+) -> Bool {
+  (every it in found { identical(table.row((id, it.0)), some(Private(id, it.1))) })
+    and found.size == table.count_in(:under(id))
 }
 
 fn open_rows<T: Copy + Owned>(
   table: store.Table<(Text, Text), Private<T>>,
   reader: Reader,
 ) -> List<(Text, T)> {
+  claim are_rows_under(table, reader.owner, result)
+
   table.all().under(reader.owner).to_list().map(((key, stored)) => {
     (key.1, copy (stored.read(reader) else panic("a row belongs to the player that it's under")))
   })
