@@ -28,6 +28,12 @@ pub fn Profile.positions(self) -> List<Position> {
 
 // The profile as it's saved, with no stray spaces and no position given twice.
 pub fn Profile.tidied(self) -> Profile {
+  claim result.best_position == @best_position
+  claim every position: Position {
+    result.other_positions.has(position)
+      == (position != @best_position and @other_positions.has(position))
+  }
+
   Profile {
     name: unicode.trim(@name),
     club: unicode.trim(@club),

@@ -46,9 +46,25 @@ table player_rules(action: Action, role: Role, tie: Tie, standing: Standing) -> 
   _        | _        | _                   | _                     => "You aren't this player's scout."
 }
 
+// The table in NOTES.md, which `player_rules` has to match.
+spec fn may(user: User, saved: Player, action: Action) -> Bool {
+  is_manager = user.role >= Role.manager.rank()
+  is_scout = user.role >= Role.scout.rank()
+  is_their_scout = is_scout and saved.scout_id == user.id
+  match action {
+    :read => true
+    :take_on => is_scout and saved.scout_id is none and saved.standing is :prospect | :offered
+    :update => is_manager or (is_their_scout and saved.standing is not :signed)
+    :hand_over | :read_talks => is_manager or is_their_scout
+    :talk => is_their_scout
+    :decide => is_manager
+  }
+}
+
 // Returns why `user` may not do `action` to this player, or none if they may.
 fn refusal(user: User, saved: Player, action: Action) -> Str? {
   claim if action is :decide { (result is none) == can_manage(user) }
+  claim (result is none) == may(user, saved, action)
 
   tie: Tie = match saved.scout_id {
     some(id) => if id == user.id { :mine } else { :theirs }
@@ -60,11 +76,15 @@ fn refusal(user: User, saved: Player, action: Action) -> Str? {
 
 // The page offers just these, so it has no rules of its own.
 pub fn allowed(user: User, saved: Player) -> List<Action> {
+  claim every action: Action { result.has(action) == may(user, saved, action) }
+
   Action.all.filter(action => refusal(user, saved, action) is none)
 }
 
 // Returns the player if `user` may do `action` to them. Otherwise the page shows why they may not.
 pub fn player(db: State, user: User, id: Str, action: Action) -> Player {
+  claim succeeds == (db.players.row(id) is some(row) and may(user, row, action))
+
   saved = db.players.get(id) else fail calls.not_found("That player isn't on the list.")
   if refusal(user, saved, action) is some(reason) { fail calls.forbidden(reason) }
   saved

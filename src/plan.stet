@@ -3,9 +3,9 @@
 import server/backend { User }
 import ./access
 import ./cards { Card }
-import ./fielding { are_distinct }
+import ./fielding { are_distinct, can_field, can_fill_more, count_filled, signed_among }
 import ./rows { Player }
-import ./squad { Move, Spot, Squad }
+import ./squad { Move, placing_in, Spot, Squad }
 import ./state { State }
 
 // `moves` has the signed players who would change position, and each prospect's fit is to the
@@ -21,6 +21,15 @@ pub data Plan {
 
 // `picks` may come from an old link, so any who are no longer prospects are left out.
 export query outcome(user: User, db: State, picks: List<Text>) -> Plan {
+  spec everyone = db.players.entries()
+  spec tried = signed_among(everyone)
+    + everyone.filter(it => it.1.standing is :prospect | :offered and picks.has(it.0))
+
+  // The planned field keeps the real one's rules, for the signed players and the picked prospects.
+  claim succeeds and can_field(tried, placing_in(result.spots))
+  claim succeeds and result.filled == count_filled(placing_in(result.spots))
+  claim succeeds and not can_fill_more(tried, result.filled)
+
   players = access.players(db, user)
   signed = squad.signed(players)
   prospects = most_hopeful_first(players.filter(it => it.1.standing.is_open()))
@@ -33,7 +42,17 @@ export query outcome(user: User, db: State, picks: List<Text>) -> Plan {
     every b in picked { a.0 != b.0 }
   }
 
+  prove every it in players {
+    if it.1.standing.is_open() { prospects.has(it) }
+  }
+
+  prove every it in prospects {
+    if picks.has(it.0) { picked.has(it) }
+  }
+
+  prove every it in tried { signed.has(it) or picked.has(it) }
   (current, planned) = (Squad(signed), Squad(signed + picked))
+  proof fielding.order_is_ignored(planned.members, tried)
   Plan {
     filled_now: current.filled(),
     filled: planned.filled(),
