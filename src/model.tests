@@ -1,0 +1,267 @@
+// Runs generated seasons on the server and on a plain model of NOTES.md, and compares them after
+// each step. A rule would also be kept by a server that refused everything, and this wouldn't.
+import calls { Edit, Seen }
+import server/scenarios { TestClient, kill, move_clock, start }
+import ../share/positions { Position }
+import ../share/profile { Profile }
+import ../share/standing { Decision, Standing }
+import ./account { manager, signed_in }
+import ./club { file_of }
+import ./conversations
+import ./decisions
+import ./field
+import ./history
+import ./main { play }
+import ./offers
+import ./people { invited }
+import ./players
+import ./scouts
+import ./squad { Fit }
+
+type Who = Int where 0 <= it < 3  // The manager is first.
+const names = ["Manager", "sari", "timo"]
+
+// Five players compete for four positions, so that signings often make others move.
+type Slot = Int where 0 <= it < 5
+type Base = Int where 0 <= it < 4
+
+type Deed =
+  | retrain(Base, Base)
+  | take_on
+  | hand_over(Who?)
+  | talk
+  | offer(u8)
+  | decide(Decision)
+  | delete
+
+type Step =
+  | act(Who, Slot, Deed)
+  | decide(Slot, Decision)
+  | sign(Slot)
+  | set_scouting(is_sari: Bool, is_scout: Bool)
+  | suspend(is_sari: Bool)
+  | restart_with_clock_behind
+
+type Steps = List<Step> where 15 <= it.size <= 30
+
+data Listed {
+  id: Text,
+  name: Text,
+  positions: List<Position>,
+  scout: Who?,
+  standing: Standing = :prospect,
+  talked_by: List<Text> = [],
+  offers: List<Int> = [],
+  has_offer: Bool = false,
+}
+
+data Model {
+  clients: List<TestClient>,
+  ids: List<Text>,
+  is_scouting: [Bool; 3] = [true; 3],
+  listed: List<Listed> = [],
+}
+
+test "the server agrees with a plain model of the club" (steps: Steps) with scenarios {
+  set_time_limit(5m)
+  play(() => {
+    clients: List<TestClient> = [manager(), invited("sari").0, invited("timo").0]
+    var model = Model { ids: clients.map(it => it.send(Server.account.me()).id), clients }
+    for slot in 0..5 { model.listed.push(model.enter(slot, slot % 3)) }
+    for step in steps {
+      model.take_step(step)
+      model.compare_players()
+      model.compare_field()
+    }
+  })
+}
+
+table first_positions(slot: Slot) -> List<Position> {
+  0    => [:pitcher, :catcher]
+  1    => [:catcher, :first_base]
+  2    => [:pitcher]
+  3    => [:first_base, :second_base]
+  else => [:catcher]
+}
+
+fn Model.enter(self, slot: Slot, who: Who) -> Listed {
+  (name, positions) = ("Player {slot}", first_positions(slot))
+  Listed { id: club.enter(@clients[who], name, positions), name, positions, scout: who }
+}
+
+fn Model.take_step(edit self, step: Step) {
+  match step {
+    :act(who, slot, deed) => @act(who, slot, deed)
+    :decide(slot, decision) => @act(0, slot, :decide(decision))
+    :sign(slot) => {
+      expected = @field_with(@listed[slot])
+      @act(0, slot, :decide(:sign))
+      expect @field() == expected
+    }
+    :set_scouting(is_sari, is_scout) => {
+      who = if is_sari { 1 } else { 2 }
+      @clients[0].send(Server.people.set_role(@ids[who], if is_scout { :scout } else { :coach }))
+      @is_scouting[who] = is_scout
+      if not is_scout { @free_players_of(who) }
+    }
+    :suspend(is_sari) => {
+      who = if is_sari { 1 } else { 2 }
+      @clients[0].send(Server.people.set_disabled(@ids[who], true))
+      @clients[0].send(Server.people.set_disabled(@ids[who], false))
+      @clients[who] = signed_in(names[who])
+      @free_players_of(who)
+    }
+    :restart_with_clock_behind => {
+      kill()
+      move_clock(-1h)
+      start([])
+    }
+  }
+}
+
+fn Model.free_players_of(edit self, who: Who) {
+  for edit player in @listed {
+    if player.scout == who { player.scout = none }
+  }
+}
+
+fn Model.act(edit self, who: Who, slot: Slot, deed: Deed) {
+  if not @allows(who, @listed[slot], deed) {
+    expect @send(who, @listed[slot].id, deed) fails e and e.kind is :forbidden | :invalid
+    return
+  }
+
+  @send(who, @listed[slot].id, deed)
+  if deed is :delete { @listed[slot] = @enter(slot, who) }
+  edit player = @listed[slot]
+  match deed {
+    :retrain(best, other) => player.positions = [Position.all[best], Position.all[other]]
+    :take_on => player.scout = who
+    :hand_over(to) => player.scout = to
+    :talk => player.talked_by.insert(0, names[who])
+    :offer(pay) => {
+      player.offers.insert(0, pay)
+      (player.standing, player.has_offer) = (:offered, true)
+    }
+    :decide(decision) => {
+      player.standing = standing_after(decision, player.standing) else never
+      if decision is not :sign { player.has_offer = false }
+    }
+    :delete => {}
+  }
+}
+
+table standing_after(decision: Decision, standing: Standing) -> Standing? {
+  :sign     | :prospect or :offered => :signed
+  :refuse   | :prospect or :offered => :refused
+  :withdraw | :offered              => :prospect
+  :drop     | :prospect             => :dropped
+  :release  | :signed               => :dropped
+  :reopen   | :refused or :dropped  => :prospect
+  _         | _                     => none
+}
+
+fn Model.allows(self, who: Who, player: Listed, deed: Deed) -> Bool {
+  (is_manager, is_theirs) = (who == 0, player.scout == who)
+  is_prospect = player.standing is :prospect | :offered
+  match deed {
+    :retrain(_, _) => is_manager or (is_theirs and player.standing is not :signed)
+    :take_on => @is_scouting[who] and player.scout is none and is_prospect
+    :hand_over(none) => is_manager or is_theirs
+    :hand_over(some(to)) => (is_manager or is_theirs) and @is_scouting[to]
+    :talk => is_theirs
+    :offer(_) => is_manager and is_prospect
+    :decide(decision) => is_manager and standing_after(decision, player.standing) is not none
+    :delete => is_manager and player.standing is :refused | :dropped
+  }
+}
+
+fn Model.send(self, who: Who, id: Text, deed: Deed) {
+  client = @clients[who]
+  match deed {
+    :retrain(best, other) => {
+      was = file_of(client, id).card.profile
+      now = Profile {
+        ..was,
+        best_position: Position.all[best],
+        other_positions: [Position.all[other]],
+      }
+
+      _ = client.send(Server.players.update(id, Edit.of(was, now)))
+    }
+    :take_on => client.send(Server.scouts.take_on(id))
+    :hand_over(to) => club.hand_over(client, id, to.map(it => copy @ids[it]))
+    :talk => client.send(club.talk(id, "Hello"))
+    :offer(pay) => client.send(club.offer(client, id, pay))
+    :decide(decision) => club.decide(client, id, decision)
+    :delete => client.send(Server.decisions.delete(Seen.of(file_of(client, id).status)))
+  }
+}
+
+fn Model.compare_players(self) {
+  cards = @clients[0].send(Server.players.list())
+  expect cards.size == @listed.size
+  for player in @listed {
+    card = cards.first_where(it => it.id == player.id) else panic("a player is missing")
+    expect card.standing == player.standing
+      and card.scout == player.scout.map(who => Text(names[who]))
+
+    offered = @clients[0].send(Server.offers.to_player(player.id))
+    expect offered.map(it => Int(it.terms.pay)) == player.offers
+    for i, offer in offered {
+      expect (offer.outcome is not :closed) == (i == 0 and player.has_offer)
+    }
+
+    if player.talked_by.is_empty() { continue }
+    for who, client in @clients {
+      reading = Server.conversations.list(player.id)
+      if who == 0 or player.scout == who {
+        expect client.send(reading).map(it => it.author) == player.talked_by
+      } else {
+        expect client.send(reading) fails e and e.kind is :forbidden
+      }
+    }
+  }
+}
+
+fn Model.compare_field(self) {
+  overview = @clients[0].send(Server.field.overview())
+  signed = @listed.filter(it => it.standing is :signed).map(it => it.positions)
+  expect overview.filled == most_filled(signed, [])
+  for spot in overview.spots {
+    expect spot.is_wanted == (most_filled(signed + [[spot.position]], []) > overview.filled)
+  }
+
+  for player in @listed {
+    is_marked = overview.players.any(card => card.id == player.id and card.fit is :needed(_))
+    adds_one = most_filled(signed + [player.positions], []) > overview.filled
+    expect is_marked == (player.standing is :prospect | :offered and adds_one)
+  }
+}
+
+// Tries the first player on the bench and at each free position, and then the rest.
+fn most_filled(squad: [List<Position>], taken: List<Position>) -> Int {
+  first = squad.first() else return 0
+  var most = most_filled(squad[1..], taken)
+  for position in first {
+    if not taken.has(position) {
+      most = max(most, 1 + most_filled(squad[1..], taken + [position]))
+    }
+  }
+
+  most
+}
+
+// The name at each position.
+fn Model.field(self) -> List<Text?> {
+  @clients[0].send(Server.field.overview()).spots.map(spot => spot.player?.name)
+}
+
+// Today's field, after the moves that are shown on this player's screen.
+fn Model.field_with(self, player: Listed) -> List<Text?> {
+  var expected = @field()
+  :needed(shown) = file_of(@clients[0], player.id).card.fit else return expected
+  expected[Int(shown.takes)] = player.name
+  for move in shown.moves { expected[Int(move.to)] = move.player.name }
+  expected
+}
