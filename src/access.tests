@@ -4,7 +4,7 @@ import server/request_search
 import server/scenarios { anonymous }
 import server/two_worlds
 import ../share/standing { Decision }
-import ./account { manager }
+import ./account { address_of, manager }
 import ./club
 import ./conversations
 import ./decisions
@@ -42,6 +42,8 @@ fn set_up_users(name: Str) -> Customer {
   (boss, scout, coach) = (manager(), invited(name).0, invited("coach-{name}", :coach).0)
   (leaver, leaver_id) = invited("left-{name}", :manager)
   boss.send(Server.people.set_disabled(leaver_id, true))
+  boss.send(Server.people.invite("unwanted", address_of("unwanted-{name}"), :scout))
+  boss.send(Server.people.withdraw(people.id_of(boss, "unwanted-{name}")))
   player = club.enter(scout, "Player of {name}", [:pitcher])
   club.hand_over(scout, player, none)
   scout.send(Server.scouts.take_on(player))
@@ -49,6 +51,9 @@ fn set_up_users(name: Str) -> Customer {
   slip = scout.send(Server.conversations.list(player))[0].id
   scout.send(Server.conversations.delete(player, slip))
   scout.send(club.talk(player, "A talk with {name}"))
+
+  // The search moves the clock, so it needs an offer that has no deadline to go out of date.
+  boss.send(club.offer(boss, player, 800))
   boss.send(club.offer(boss, player, 900, answer_by: club.march(20)))
   career: List<Decision> = [:withdraw, :refuse, :reopen, :sign, :release, :reopen]
   for decision in career { club.decide(boss, player, decision) }

@@ -1,7 +1,7 @@
 import test_tabs { css, wait }
 import server/scenarios
 import ./account { manager }
-import ./club { decide, enter, file_of, hand_over, march, talk }
+import ./club { decide, enter, file_of, hand_over, march, offer, talk }
 import ./main { play }
 import ./people { invited }
 
@@ -68,6 +68,22 @@ test "a conversation with no new date settles only a follow-up that was due" {
     expect file_of(boss, aho).card.follow_up == march(2)
 
     decide(boss, aho, :sign)
+    expect file_of(boss, aho).card.follow_up is none
+  })
+}
+
+test "only a prospect has a follow-up" {
+  play(() => {
+    boss = manager()
+    aho = enter(boss, "Aho", [:pitcher])
+    boss.send(talk(aho, "Call back", follow_up: march(5)))
+    boss.send(offer(boss, aho, 900))
+    decide(boss, aho, :withdraw)
+    expect file_of(boss, aho).card.follow_up == march(5)
+
+    decide(boss, aho, each(:sign, :refuse, :drop))
+    expect file_of(boss, aho).card.follow_up is none
+    boss.send(talk(aho, "Call again", follow_up: march(6)))
     expect file_of(boss, aho).card.follow_up is none
   })
 }

@@ -3,6 +3,7 @@ import tasks
 import test_tabs
 import server/scenarios
 import ../share/profile { Profile }
+import ../share/standing { Standing }
 import ./account { manager }
 import ./club { decide, enter, file_of, offer, talk }
 import ./conversations
@@ -57,6 +58,33 @@ test "a decision is refused if the gap has been filled, or the standing has chan
 
     expect boss.send(late) fails e and e.code == "changed_elsewhere"
   })
+}
+
+test "a decision is refused if the player's positions have changed" {
+  play(() => {
+    (boss, (sari, _)) = (manager(), invited("sari"))
+    aho = enter(sari, "Aho", [:pitcher])
+    shown = file_of(boss, aho)
+    moved = Profile { ..shown.card.profile, best_position: :catcher }
+    _ = sari.send(Server.players.update(aho, Edit.of(shown.card.profile, moved)))
+    expect boss.send(Server.decisions.record(Seen.of(shown.status), :sign)) fails e
+      and e.code == "changed_elsewhere"
+  })
+}
+
+fn choices_for(standing: Standing) -> Text {
+  Decision.all
+    .filter(it => it.applies_to(standing))
+    .map(it => "{it.name}: {it.outcome.name}")
+    .join(", ")
+}
+
+test choices_for {
+  :prospect => "sign: signed, refuse: refused, drop: dropped"
+  :offered  => "sign: signed, refuse: refused, withdraw: prospect"
+  :signed   => "release: dropped"
+  :refused  => "reopen: prospect"
+  :dropped  => "reopen: prospect"
 }
 
 test "if a signing and a refusal are recorded at once, only one is saved" {

@@ -2,6 +2,7 @@ import calls { Edit }
 import test_tabs { css }
 import server/scenarios
 import ../share/profile { Profile }
+import ../share/standing { Decision }
 import ./account { manager }
 import ./club { decide, enter, file_of, hand_over, offer, talk }
 import ./conversations
@@ -41,5 +42,27 @@ test "a coach reads who did what about a player, and nothing about another"
       "Sari set their positions to L, 3K",
       "Sari entered them",
     ]
+  })
+}
+
+test "the history tells the manager's decisions apart" with scenarios {
+  play(() => {
+    boss = manager()
+    aho = enter(boss, "Aho", [:pitcher])
+    boss.send(offer(boss, aho, 900))
+    career: List<(Decision, Text)> = [
+      (:withdraw, "withdrew the offer"),
+      (:refuse, "recorded their refusal"),
+      (:reopen, "reopened talks"),
+      (:sign, "recorded their signing"),
+      (:release, "released them"),
+      (:reopen, "reopened talks"),
+      (:drop, "stopped pursuing them"),
+    ]
+
+    for (decision, words) in career {
+      decide(boss, aho, decision)
+      expect boss.send(Server.history.of_player(aho))[0].text == "Manager {words}"
+    }
   })
 }

@@ -10,13 +10,11 @@ import ./club { file_of }
 import ./conversations
 import ./decisions
 import ./field
-import ./history
 import ./main { play }
 import ./offers
 import ./people { invited }
 import ./players
 import ./scouts
-import ./squad { Fit }
 
 type Who = Int where 0 <= it < 3  // The manager is first.
 const names = ["Manager", "sari", "timo"]

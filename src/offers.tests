@@ -123,3 +123,17 @@ test "an offer whose day has passed is overdue, and can still be accepted" {
     expect boss.send(Server.offers.book()).lines.map(it => it.outcome) == [:accepted]
   })
 }
+
+test "an offer is overdue from midnight in Finland" {
+  play(() => {
+    boss = manager()
+    aho = enter(boss, "Aho", [:pitcher])
+    boss.send(offer(boss, aho, 900, answer_by: march(1)))
+
+    // It's then 23:30 in Helsinki.
+    scenarios.wait(12h + 30m)
+    expect boss.send(Server.offers.to_player(aho))[0].outcome is :waiting
+    scenarios.wait(1h)
+    expect boss.send(Server.offers.to_player(aho))[0].outcome is :overdue
+  })
+}

@@ -13,7 +13,7 @@ pub fn invited(name: Str, role: Role = :scout) -> (TestClient, Text) {
   (signed_in(name), id_of(boss, name))
 }
 
-fn id_of(staff: TestClient, name: Str) -> Text {
+pub fn id_of(staff: TestClient, name: Str) -> Text {
   everyone = staff.send(Server.people.list())
   copy (everyone.first_where(it => it.email == address_of(name)) else panic("not listed")).id
 }
@@ -59,5 +59,20 @@ test "a manager can disable another, even the first, but not themselves" with sc
     ann.send(Server.people.set_disabled(id_of(ann, "manager"), true))
     expect first.send(Server.people.list()) fails e and e.kind is :signed_out
     expect ann.send(Server.people.set_disabled(ann_id, true)) fails e and e.kind is :forbidden
+  })
+}
+
+test "an invitation is withdrawn only until it's accepted, and its link then stops working"
+    with scenarios {
+  play(() => {
+    (boss, (ann, ann_id), since) = (manager(), invited("ann"), checkpoint())
+    expect boss.send(Server.people.withdraw(ann_id)) fails e and e.status == 409
+    expect ann.send(Server.account.me()).name == "ann"
+
+    boss.send(Server.people.invite("bo", address_of("bo"), :scout))
+    code = mailed_code("bo", since)
+    boss.send(Server.people.withdraw(id_of(boss, "bo")))
+    expect boss.send(Server.people.list()).map(it => it.name) == ["Manager", "ann"]
+    expect anonymous().send(Server.reset.set_password(code, "a-password")) fails _
   })
 }

@@ -74,3 +74,13 @@ test "the gaps are filled by offers that are out, and then by the warmest talks"
     expect tab.texts(css(".spot.new")) == ["S Veeti Niemi", "3P Elias Korhonen", "2K Samu Lehtonen"]
   })
 }
+
+test "prospects are tried once each, in the order that they were picked" with scenarios {
+  play(() => {
+    sample = sample_club()
+    picks = ["Virtanen", "Niemi", "Virtanen", "Salo"].map(name => sample.id_of(name))
+    planned = sample.timo.send(Server.plan.outcome(picks + ["made-up"]))
+    expect planned.filled == 7 and planned.moves.is_empty()
+    expect planned.spots[Int(Position.third_base)].player?.name == "Joonas Virtanen"
+  })
+}
