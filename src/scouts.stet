@@ -47,7 +47,16 @@ export mutation hand_over(
 pub fn free_players_of(edit db: State, edit tx: Tx, scout_id: Str) {
   claim db.has_no_players_of(scout_id)
 
-  for id in db.players.all_with_key(it => it.scout, scout_id).keys() {
+  theirs = db.players.all_with_key(it => it.scout, scout_id).keys()
+  for done, id in theirs {
+    // Any player who is still theirs is yet to come.
+    invariant every other: Text {
+      if db.players.row(other)?.scout_id == scout_id {
+        any i in done..theirs.size { theirs[i] == other }
+      }
+    }
+
+    // The history only gains rows about listed players.
     invariant every other: Text { db.players.has(other) == (old db).players.has(other) }
     invariant every key: (Text, Text) {
       db.players.has(key.0) or db.history.row(key) == (old db).history.row(key)
