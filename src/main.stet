@@ -15,9 +15,9 @@ import server/private_rows
 import server/saved_state
 import ./access
 import ./people
-import ./privacy
+import ./privacy  // for its proofs
 import ./routes
-import ./signing
+import ./signing  // for its proofs
 import ./state { database }
 
 // Nothing else can look inside a private row.

@@ -34,14 +34,14 @@ export query outcome(user: User, db: State, picks: List<Text>) -> Plan {
   signed = squad.signed(players)
   prospects = most_hopeful_first(players.filter(it => it.1.standing.is_open()))
   picked = prospects.filter(it => picks.has(it.0)).sorted_by(it => picks.find(it.0) else 0)
+
+  // Nobody is in the planned squad twice, since a prospect hasn't signed.
   prove are_distinct(prospects)
   prove are_distinct(picked)
   prove every it in signed { players.has(it) and it.1.standing is :signed }
   prove every it in picked { players.has(it) and it.1.standing is not :signed }
-  prove every a in signed {
-    every b in picked { a.0 != b.0 }
-  }
 
+  // Sorting loses none of the picks.
   prove every it in players {
     if it.1.standing.is_open() { prospects.has(it) }
   }

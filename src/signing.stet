@@ -64,6 +64,8 @@ fn look_at_both(user: User, before: State, after: State, id: Text) -> (Overview,
   }
 
   (shown, outcome) = (field.overview(user, before), field.overview(user, after))
+
+  // The rest works out the squads behind those replies, for the lemmas.
   (old_squad, new_squad) = (access.current_squad(before, user), access.current_squad(after, user))
   (old_list, new_list) = (access.players(before, user), access.players(after, user))
   at = old_list.find_where(it => it.0 == id) else return (shown, outcome)

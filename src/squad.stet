@@ -54,6 +54,7 @@ pub spec fn placing_in(spots: [Spot]) -> Placing { spots.map(spot => spot.player
 pub type Squad { pub readonly members: List<(Text, Player)>, team: Team }
   claim are_skills_of(@members, @team.squad) and are_distinct(@members)
 
+// Its members are just the signed players of this list. Every real list is within the limit.
 pub spec fn Squad.has_signed_of(self, players: [(Text, Player)]) -> Bool {
   players.size <= Size.max_items() and is_permutation(@members, signed_among(players))
 }
@@ -103,7 +104,6 @@ fn skills(profile: Profile) -> Skills {
 pub fn Squad.filled(self) -> Int {
   claim can_fill_more(@members, result - 1) and not can_fill_more(@members, result)
 
-  proof lineup_gives_placing(@members, @team.squad, @team.lineup, matching.filled(@team.lineup) - 1)
   proof fill_more_alike(@members, @team.squad, matching.filled(@team.lineup))
   matching.filled(@team.lineup)
 }
@@ -149,6 +149,7 @@ pub fn Squad.fit(self, id: Str, player: Player) -> Fit {
     (result == :plays(position)) == (@placing()[Int(position)] == id)
   }
 
+  // The moves that are shown lead to the lineup that the matching found.
   claim match result {
     :needed(shown) => @team.room_for(skills(player.profile)) is some(room)
       and shown.turns(id, @placing(), placing_of(@members + [(id, player)], room.lineup))

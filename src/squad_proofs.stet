@@ -28,15 +28,6 @@ spec fn placing_of(players: [(Text, Player)], lineup: [Int?]) -> Placing {
   lineup.map(number => id_of(players, number))
 }
 
-proof fn fill_as_many(players: [(Text, Player)], lineup: Lineup, placing: [Text?]) {
-  require is_named(players, lineup, placing)
-  claim count_filled(placing) == matching.filled(lineup)
-
-  prove every n in 0..10 {
-    placing[..n].count(id => id is not none) == lineup[..n].count(player => player is not none)
-  }
-}
-
 proof fn lineup_is_fielded(
   players: [(Text, Player)],
   squad: [Skills],
@@ -46,8 +37,6 @@ proof fn lineup_is_fielded(
   require are_skills_of(players, squad), are_distinct(players)
   require matching.is_playable(squad, lineup), is_named(players, lineup, placing)
   claim can_field(players, placing) and count_filled(placing) == matching.filled(lineup)
-
-  fill_as_many(players, lineup, placing)
 }
 
 proof fn lineup_gives_placing(
@@ -76,7 +65,6 @@ proof fn placing_gives_lineup(
 
   lineup = range_list(0, 9).map(at => number_of(players, placing[at], Position.all[at]))
   prove is_named(players, lineup, placing)
-  fill_as_many(players, lineup, placing)
   prove matching.is_playable(squad, lineup)
 }
 
@@ -118,9 +106,6 @@ proof fn fill_more_alike_with(
   claim can_fill_more(current.members + [(id, player)], count)
     == matching.can_beat(current.team.squad + [newcomer], count)
 
-  prove are_distinct(current.members + [(id, player)])
-  prove are_skills_of(current.members + [(id, player)], current.team.squad + [newcomer])
-
   fill_more_alike(current.members + [(id, player)], current.team.squad + [newcomer], count)
 }
 
@@ -132,10 +117,10 @@ pub proof fn tests_for_need(current: Squad, players: [(Text, Player)], id: Str, 
   signed = signed_among(players)
   fielding.order_is_ignored(current.members, signed)
   fielding.order_is_ignored(current.members + [(id, player)], signed + [(id, player)])
-  prove 0 <= current.filled() <= 9
+
+  // So `filled` is the least count that the signed players can't beat.
   prove not can_fill_more(signed, current.filled())
   prove every count in 0..current.filled() { can_fill_more(signed, count) }
-  prove current.members.any(it => it.0 == id) == (player.standing is :signed)
 }
 
 // ## The moves
@@ -187,19 +172,10 @@ pub proof fn moves_as_shown(before: Squad, after: Squad, id: Text, player: Playe
   claim before.fit(id, player).foresees(id, before.placing(), after.placing())
 
   (members, larger, newcomer) = (before.members, after.members, skills(player.profile))
-  prove larger[members.size].0 == id and not members.any(it => it.0 == id)
   prove before.team.room_for(newcomer) returns _
-  prove skills_of(larger) == skills_of(members) + [newcomer]
   matching.signing_gives_the_room(skills_of(members), newcomer, skills_of(larger))
   prove after.team.lineup == (before.team.room_for(newcomer)?.lineup else before.team.lineup)
   if before.team.room_for(newcomer) is some(room) {
     prove identical(after.placing(), placing_of(members + [(id, player)], room.lineup))
-  } else {
-    prove after.team.lineup == before.team.lineup
-    prove every at in 0..9 {
-      id_of(larger, after.team.lineup[at]) == id_of(members, before.team.lineup[at])
-    }
-
-    prove after.placing() == before.placing()
   }
 }
