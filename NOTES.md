@@ -32,6 +32,7 @@ Someone who isn't signed in sees nothing, and nobody joins without an invitation
 - A prospect is marked as needed exactly when signing them would increase the positions filled.
 - The position changes that are shown for a prospect are the ones that happen if they sign next.
 - A signing never costs a player on the field their place on it.
+- The latest signing comes last in the order of signing, and the rest of that order never changes.
 
 ### Recruiting
 - Only the manager makes offers, and records signings and refusals.
@@ -40,7 +41,7 @@ Someone who isn't signed in sees nothing, and nobody joins without an invitation
 - A prospect's scout is always someone who can sign in and scout.
 - Nobody but the manager learns what a player has been offered.
 - Nobody is on the list twice under one name.
-- An offer's terms, and the history, are never rewritten.
+- A conversation, an offer's terms and the history are never rewritten.
 - When a player is deleted, their conversations, offers and history go too.
 
 ## Other rules

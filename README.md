@@ -23,32 +23,56 @@ Open http://127.0.0.1:8081 and sign in with those details, as the manager. Invit
 To read the code, start with src/matching.stet for the lineup, src/state.stet for the saved data and its rules, and src/access.stet for who may do what. The page is in site/, and share/ has what both sides use.
 
 ## What's proved
-These are about calls that return, and take Stet's store and sign-in on trust.
+These are about calls that return, so they don't rule out a panic. They take Stet's store and sign-in on trust, and they stop at the server's reply.
 
-For any squad (src/matching.stet, src/openings.stet and src/squad.stet):
-- No player covers two positions, or one that they can't play.
-- No other lineup of the same players fills more positions.
-- A prospect is marked as needed exactly when some lineup with them fills more.
-- Adding a player to a lineup never puts anyone on the bench.
+### The field
+For any saved list (src/field.stet and src/cards.stet, in the terms of src/fielding.stet):
+- Only signed players are on the field, under their own names. None covers two positions, or one that they can't play.
+- No other lineup of the signed players fills more positions, and the count of those filled is right.
+- A prospect is marked as needed exactly when signing them would fill more. That covers the replies for Field, Players, My talks and a player's own screen.
+- Field's reply leaves out nobody who is signed or in talks, and the reply for Players has everyone.
+- What if's lineup is valid and as full as it can be, for the signed players and the picked prospects (src/plan.stet).
 
-For every mutation (`State.rules`):
-- Only the manager makes an offer, records a signing or a refusal, or deletes a player.
-- A scout changes only their own players, or takes on one who has no scout.
-- Only a player's one scout adds to their conversations, or changes how talks are going.
-- Offers and history are never rewritten, and are only removed with their player.
+For any signing (src/signing.stet):
+- Recording it makes just the position changes that Field showed for that prospect, and none if they weren't needed.
+- It costs nobody on the field their place on it.
 
-For reading (src/access.stet and src/main.stet):
-- Only two functions can open a private row. The one for conversations answers just the player's scout and the manager, and the one for offers just the manager.
+Those two suppose that the signings' ids are all different, and that the new one sorts last. That it sorts last is checked at each signing, and isn't proved.
+
+### Changes
+For every mutation (`State.rules` and `State.invariants`, in src/state.stet):
+- Only the manager makes an offer, changes which one is out, records a signing or a refusal, or edits a signed player's details.
+- Only the manager deletes a player, and only one who has refused or been dropped. Their conversations, offers and history all go too.
+- A scout changes only their own players, or takes on a prospect who has no scout.
+- Only a player's one scout logs or deletes a conversation with them, or changes how talks are going.
+- Conversations, offers and history are never rewritten. Offers and history are only removed with their player.
+- The history names whoever acted.
+- A player keeps their place in the order of signing while they stay signed.
+
+Making a scout a coach, or disabling them, leaves them with no players (src/people.stet).
+
+### Access and secrets
+- The check on an action about a listed player allows exactly what the table in NOTES.md does (src/access.stet). That each export asks it about the right action is only tested.
+- Only two functions can open a private row (src/main.stet). The one for conversations answers just the player's scout and the manager, and the one for offers just the manager. Each gives only the rows of the player who was asked for.
+- No query's reply or refusal depends on a saved offer, for anyone but the manager. None depends on a saved conversation, for anyone but the manager and that player's scout (src/privacy.stet).
+
+That last proof covers the ten queries in its type `Query`. It leaves out the lists of people and of scouts, a scout's list of conversations with a player of their own, what mutations reply, and timing. The whole club is meant to see that an offer or a conversation took place.
+
+## What's checked at run time
+A change that would break one of these isn't saved. They're tested, and not proved:
+- Every player's scout can sign in and scout. That's checked whether a player or an account changes.
+- The latest signing comes last in the order of signing.
+- No name is listed twice.
+- Only the manager sets someone else's name.
 
 ## What's only tested
-- That the queries give the matching the signed players in the order of signing, and put the right names on its answer.
-- That the moves shown lead to the proved lineup, and are as few as can be. They're compared with a slow search, on generated squads.
-- The suggestions in What if, the totals, the dates, and all that the page shows.
-- That those two functions fetch the right player's rows, and that no other reply gives away a conversation or an offer's terms.
+- That a valid change is accepted and saves what was asked for, including a conversation's author. src/model.tests compares the server with a plain model, on generated seasons that have restarts and a clock that goes back.
+- That the moves are as few as can be, which is compared with a slow search on generated squads, and that a tie goes to the player's best position.
+- The names on the moves, and the positions that are marked as able to make room.
+- What if's marks, moves and suggestions, the marks and totals in Offers, the before and after on a player's screen, and the dates.
+- All that the page shows, including the field that it draws for a prospect.
+- That the replies which src/privacy.stet leaves out give away no conversation or offer's terms, and that only the manager sees email addresses.
 - Screens that are out of date, people acting at once, lost replies, restarts and a list of 900 players.
-- That a scout's players are freed when they stop scouting.
-
-Three more rules are tested, and checked on every write: no name is listed twice, a player is only given to someone who is scouting, and a deleted player's rows all go with them.
 
 ## Stet's parts
 The page uses the starter's look, data_table, dialog, menus, toasts, tooltips, relative_time, avatar and icons. It leaves out these:
