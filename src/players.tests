@@ -43,6 +43,15 @@ test "nobody is entered twice, however their name is typed" {
   })
 }
 
+test "a second scout can't get a prospect by pasting their name with a no-break space" {
+  play(() => {
+    (sari, timo) = (invited("sari").0, invited("timo").0)
+    _ = sari.send(Server.players.add(Profile { ..aho, name: "Eetu Mäki" }))
+    expect timo.send(Server.players.add(Profile { ..aho, name: "Eetu\u{a0}Mäki" })) fails e
+      and e.message.starts_with("Eetu Mäki is already on the list.")
+  })
+}
+
 test "a player is entered once, even if the call is sent again after the server is killed" {
   play(() => {
     same_call = manager().with_header("idempotency-key", "k1")
