@@ -1,3 +1,4 @@
+import unicode
 import server/scenarios { anonymous, kill, start }
 import ./account { manager }
 import ./main { play }
@@ -49,6 +50,57 @@ test "a second scout can't get a prospect by pasting their name with a no-break 
     _ = sari.send(Server.players.add(Profile { ..aho, name: "Eetu Mäki" }))
     expect timo.send(Server.players.add(Profile { ..aho, name: "Eetu\u{a0}Mäki" })) fails e
       and e.message.starts_with("Eetu Mäki is already on the list.")
+  })
+}
+
+// The ranges of Unicode's spaces, controls, and characters that aren't drawn.
+const blank_ranges = [
+  (0x0, 0x20), (0x7f, 0xa0), (0xad, 0xad), (0x34f, 0x34f), (0x115f, 0x1160), (0x2000, 0x200f),
+  (0x2028, 0x202f), (0x205f, 0x206f), (0x3000, 0x3000), (0x3164, 0x3164), (0xfe00, 0xfe0f),
+  (0xfeff, 0xfeff),
+]
+
+data Blank { range: u8, offset: u8 }
+
+fn Blank.text(self) -> Text {
+  (first, last) = blank_ranges[Int(@range) % blank_ranges.size]
+  "{Char(first + Int(@offset) % (last - first + 1))}"
+}
+
+type Insertions = List<(u8, Blank)> where it.size <= 20
+
+test "a name that reads like a listed one is refused, and one that doesn't is accepted" (
+  insertions: Insertions,
+  hyphen: u8,
+  is_upper: Bool,
+  is_decomposed: Bool,
+) {
+  var typed: Text = "Juha{["-", "\u{2010}", "\u{2011}", "\u{2013}"][hyphen % 4]}Matti Mäki"
+  if is_upper { typed = unicode.upper(typed) }
+  if is_decomposed { typed = unicode.nfd(typed) }
+  var letters = List<Text>()
+  for letter in typed.chars { letters.push("{letter}") }
+  for (at, blank) in insertions { letters.insert(Int(at) % (letters.size + 1), blank.text()) }
+  twin = Profile { ..aho, name: letters.join("") }
+
+  play(() => {
+    boss = manager()
+    _ = boss.send(Server.players.add(Profile { ..aho, name: "Juha-Matti Mäki" }))
+    other = boss.send(Server.players.add(aho))
+    expect boss.send(Server.players.add(twin)) fails e
+      and e.message.starts_with("Juha-Matti Mäki is already on the list.")
+    expect boss.send(Server.players.update(other, Edit.of(aho, twin))) fails e
+      and e.message.starts_with("Juha-Matti Mäki is already on the list.")
+
+    _ = boss.send(Server.players.add(Profile { ..aho, name: "{twin.name}nen" }))
+    _ = boss.send(Server.players.add(Profile { ..aho, name: "Juha-Matti Maki" }))
+  })
+}
+
+test "a name with nothing to see is refused" (blank: Blank) {
+  play(() => {
+    unseen = Profile { ..aho, name: "\u{200b}{blank.text()}" }
+    expect manager().send(Server.players.add(unseen)) fails e and e.message == "Enter a name."
   })
 }
 
