@@ -40,7 +40,7 @@ Someone who isn't signed in sees nothing, and nobody joins without an invitation
 - Nobody takes a prospect from their scout, except the manager.
 - A prospect's scout is always someone who can sign in and scout.
 - Nobody but the manager learns what a player has been offered.
-- Nobody is on the list twice under one name.
+- No player is entered under a name that's on the list, or renamed to one.
 - A conversation, an offer's terms and the history are never rewritten.
 - When a player is deleted, their conversations, offers and history go too.
 
@@ -52,7 +52,7 @@ Someone who isn't signed in sees nothing, and nobody joins without an invitation
 - Whoever enters a player is their first scout. A scout keeps a player after a signing or a refusal.
 - Any scout may take on a prospect who has none, and can then read the earlier conversations.
 - Disabling a scout, or making them a coach, leaves their players with no scout.
-- Names that differ only in case or spaces are the same name. A namesake needs a middle name.
+- Names that differ only in case, spaces, unseen characters or the kind of hyphen are the same name. A namesake needs a middle name. Two entries that already share a name stay until someone renames or deletes one.
 - How talks are going, the follow-up date and the scouting report are open to the whole club.
 - A scout can delete any of their player's conversations, and the history says that they did.
 - A conversation with no new follow-up date clears one that was due, and keeps one that's ahead. Signing, refusing or dropping clears it too.

@@ -62,7 +62,7 @@ That last proof covers the ten queries in its type `Query`. It leaves out the li
 A change that would break one of these isn't saved. They're tested, and not proved:
 - Every player's scout can sign in and scout. That's checked whether a player or an account changes.
 - The latest signing comes last in the order of signing.
-- No name is listed twice.
+- No player is given a name that's already listed.
 - Only the manager sets someone else's name.
 
 ## What's only tested

@@ -9,7 +9,7 @@ import ./history
 import ./impact { Impact }
 import ./rows { Deed, Player }
 import ./scouts { Assignment }
-import ./state { State }
+import ./state { name_key, State }
 
 export query list(user: User, db: State) -> List<Card> {
   claim succeeds and result.map(card => card.id) == db.players.entries().map(it => it.0)
@@ -45,8 +45,8 @@ export query get(user: User, db: State, id: Text) -> PlayerFile {
 // Whoever enters a player is their first scout. Returns the player's id.
 export mutation add(user: User, edit db: State, edit tx: Tx, profile: Profile) -> Text {
   access.check_can_add(user)
+  check_new_name(db, profile.name)
   id = tx.new_id()
-  check_name_is_free(db, id, profile.name)
   db.players.insert(id, Player { profile: profile.tidied(), scout_id: tx.user_id, revision: id })
   history.record(edit db, edit tx, id, :entered)
   id
@@ -62,7 +62,7 @@ export mutation update(
   player = access.player(db, user, id, :update)
   profile = change.over(player.profile).tidied()
   if profile == player.profile { return profile }
-  check_name_is_free(db, id, profile.name)
+  if name_key(profile.name) != name_key(player.profile.name) { check_new_name(db, profile.name) }
   db.players.put(id, Player { ..player, profile })
 
   positions = profile.positions()
@@ -77,9 +77,9 @@ export mutation update(
 }
 
 // If a player could be entered twice, two scouts could be talking to them.
-fn check_name_is_free(db: State, id: Str, name: Str) {
-  (other_id, other) = db.player_named(name) else return
-  if other_id == id { return }
+fn check_new_name(db: State, name: Str) {
+  if name_key(name).is_empty() { fail calls.invalid("Enter a name.", field: "name") }
+  other = db.player_named(name) else return
   fail calls.invalid(
     "{other.profile.name} is already on the list. If this is someone else, add a middle name.",
     field: "name",

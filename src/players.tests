@@ -44,6 +44,14 @@ test "nobody is entered twice, however their name is typed" {
   })
 }
 
+test "a player's own name doesn't keep its spelling from being mended" {
+  play(() => {
+    (boss, typed) = (manager(), Profile { ..aho, name: "a ho" })
+    id = boss.send(Server.players.add(typed))
+    expect boss.send(Server.players.update(id, Edit.of(typed, aho))) == aho
+  })
+}
+
 test "a second scout can't get a prospect by pasting their name with a no-break space" {
   play(() => {
     (sari, timo) = (invited("sari").0, invited("timo").0)

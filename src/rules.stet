@@ -13,6 +13,14 @@ pub fn can_be_scout(tx: Tx, scout_id: Text?) -> Bool {
   tx.members.get(id) is some(member) and is_active_scout(member)
 }
 
+fn gives_free_names(before: State, after: State) -> Bool {
+  after.players.all_new_values(
+    before.players,
+    player => name_key(player.profile.name),
+    key => after.players.count_by(it => it.name, key) == 1,
+  )
+}
+
 // Taking on a prospect who has no scout counts, and so does entering one.
 fn changes_own_players(before: State, after: State, tx: Tx) -> Bool {
   me = some(tx.user_id)

@@ -13,14 +13,25 @@ import ./rows { Conversation, Event, Offer, Player }
 pub type UserName = Text
   where not it.is_blank() and it.char_count() <= 100, "Enter a name of up to 100 characters."
 
-// Case and spacing make no difference to a name.
-fn name_key(name: Str) -> Text { unicode.name_key(name).replace(" ", "") }
+// Case, spacing and the kind of hyphen make no difference to a name. Nor do the unseen characters
+// that come along when it's pasted.
+pub fn name_key(name: Str) -> Text {
+  var seen = ""
+  for char in name.chars {
+    kind = unicode.category(char)
+    if char.is_space() or kind is :control or unicode.is_default_ignorable(char) { continue }
+    seen.push_char(if kind is :dash_punctuation { '-' } else { char })
+  }
+
+  unicode.name_key(seen)
+}
 
 pub data PlayerIndexes { name: store.Index<Text>, scout: store.Index<Text> }
 
 pub PlayerIndexes is store.Indexes<Text, Player> {
   fn add_keys(edit self, _id: Text, player: Player) {
-    @name.add_unique(name_key(player.profile.name))
+    // A unique index would keep the server from starting on a list that already has a name twice.
+    @name.add(name_key(player.profile.name))
     if player.scout_id is some(id) { @scout.add(id) }
   }
 }
@@ -63,6 +74,8 @@ pub State is saved_state.Stored {
 
     only_own_name = names.all_changes(before.names, (id, _, _) => id == tx.user_id)
     tx.guard_rule("only the manager sets someone else's name", is_manager(tx) or only_own_name)
+
+    tx.guard_rule("no player is given a name that's taken", gives_free_names(before, after))
 
     kept_standings = tx.keeps_rule(
       "only the manager records offers, signings and refusals, or deletes a player",
@@ -145,6 +158,6 @@ pub spec fn State.has_no_players_of(self, scout_id: Str) -> Bool {
   every id: Text { @players.row(id)?.scout_id != scout_id }
 }
 
-pub fn State.player_named(self, name: Str) -> (Text, Player)? {
-  @players.find(it => it.name, name_key(name))
+pub fn State.player_named(self, name: Str) -> Player? {
+  @players.all_with_key(it => it.name, name_key(name)).values().first()
 }

@@ -67,6 +67,22 @@ test "only the manager sets someone else's name" {
   expect not club.allows("timo", db => db.names.put(club.id_of("sari"), "Sari"))
 }
 
+test "no player is given a name that's taken" {
+  club = Club()
+  name = each("Berg", "A\u{ad}ho")
+  entered = Player { ..club.aho, profile: Profile { ..club.aho.profile, name } }
+  expect club.allows("sari", db => db.players.put("2", entered)) == (name == "Berg")
+}
+
+test "a player who is already listed twice can still be dropped" {
+  club = Club()
+  var before = State {}
+  for id in ["1", "2"] { before.players.insert(id, club.aho) }
+  var after = copy before
+  after.players.put("2", Player { ..club.aho, standing: :dropped })
+  expect gives_free_names(before, after)
+}
+
 test "a scout changes only their own players" {
   club = Club()
   given_up = Player { ..club.aho, scout_id: none }
