@@ -1,5 +1,5 @@
 // Helpers that set up a club for a scene.
-import calls { ExportCall, Seen }
+import calls { Edit, ExportCall, Seen }
 import time { Date }
 import server/scenarios { TestClient }
 import ../share/positions { Position }
@@ -22,6 +22,11 @@ pub fn enter(scout: TestClient, name: Str, positions: List<Position>, club: Str 
 }
 
 pub fn file_of(client: TestClient, id: Str) -> PlayerFile { client.send(Server.players.get(id)) }
+
+pub fn rename(client: TestClient, id: Str, name: Str) {
+  profile = file_of(client, id).card.profile
+  _ = client.send(Server.players.update(id, Edit.of(profile, Profile { ..profile, name })))
+}
 
 pub fn hand_over(client: TestClient, id: Str, scout_id: Text?) {
   client.send(Server.scouts.hand_over(Seen.of(file_of(client, id).assignment), scout_id))

@@ -68,6 +68,36 @@ test "the manager is stopped if the gap is filled while they're being asked" {
   })
 }
 
+test "the manager is stopped from releasing a player whose cover goes while they're being asked" {
+  play(() => {
+    sample = sample_club()
+    rantanen = sample.id_of("Rantanen")
+    tab = sample.boss.open_tab("/players/{rantanen}")
+    tab.click("More decisions")
+    tab.click("Release")
+    expect tab.has_text(css("dialog"), "Without them, the field would stay at 6 of 9.")
+    decide(sample.boss, sample.id_of("Kinnunen"), :release)
+    wait(3s)
+    tab.click("Confirm")
+    expect file_of(sample.boss, rantanen).card.standing is :signed
+    expect tab.has_text(css("body"), "has changed since")
+  })
+}
+
+test "the manager is stopped from signing a prospect who is renamed while they're being asked" {
+  play(() => {
+    sample = sample_club()
+    niemi = sample.id_of("Niemi")
+    tab = sample.boss.open_tab("/players/{niemi}")
+    tab.click("Record signing")
+    club.rename(sample.sari, niemi, "Ville Niemi")
+    wait(3s)
+    tab.click("Confirm")
+    expect file_of(sample.boss, niemi).card.standing is :prospect
+    expect tab.has_text(css("body"), "has changed since")
+  })
+}
+
 test "a scout takes on a prospect, hands them to another, and that one gives them up" {
   play(() => {
     sample = sample_club()
