@@ -8,7 +8,7 @@ import ../share/standing { Decision, Standing }
 import ./account { manager, signed_in }
 import ./club { file_of }
 import ./conversations
-import ./decisions
+import ./decisions { Status }
 import ./field
 import ./main { play }
 import ./offers
@@ -25,6 +25,7 @@ type Base = Int where 0 <= it < 4
 
 type Deed =
   | retrain(Base, Base)
+  | rename
   | take_on
   | hand_over(Who?)
   | talk
@@ -66,8 +67,12 @@ test "the server agrees with a plain model of the club" (steps: Steps) with scen
     clients: List<TestClient> = [manager(), invited("sari").0, invited("timo").0]
     var model = Model { ids: clients.map(it => it.send(Server.account.me()).id), clients }
     for slot in 0..5 { model.listed.push(model.enter(slot, slot % 3)) }
+    var earlier = model.questions()
     for step in steps {
       model.take_step(step)
+      latest = model.questions()
+      compare_questions(earlier, latest)
+      earlier = latest
       model.compare_players()
       model.compare_field()
     }
@@ -134,6 +139,7 @@ fn Model.act(edit self, who: Who, slot: Slot, deed: Deed) {
   edit player = @listed[slot]
   match deed {
     :retrain(best, other) => player.positions = [Position.all[best], Position.all[other]]
+    :rename => player.name.add("x")
     :take_on => player.scout = who
     :hand_over(to) => player.scout = to
     :talk => player.talked_by.insert(0, names[who])
@@ -163,7 +169,7 @@ fn Model.allows(self, who: Who, player: Listed, deed: Deed) -> Bool {
   (is_manager, is_theirs) = (who == 0, player.scout == who)
   is_prospect = player.standing is :prospect | :offered
   match deed {
-    :retrain(_, _) => is_manager or (is_theirs and player.standing is not :signed)
+    :retrain(_, _) | :rename => is_manager or (is_theirs and player.standing is not :signed)
     :take_on => @is_scouting[who] and player.scout is none and is_prospect
     :hand_over(none) => is_manager or is_theirs
     :hand_over(some(to)) => (is_manager or is_theirs) and @is_scouting[to]
@@ -187,6 +193,7 @@ fn Model.send(self, who: Who, id: Text, deed: Deed) {
 
       _ = client.send(Server.players.update(id, Edit.of(was, now)))
     }
+    :rename => club.rename(client, id, "{file_of(client, id).card.profile.name}x")
     :take_on => client.send(Server.scouts.take_on(id))
     :hand_over(to) => club.hand_over(client, id, to.map(it => copy @ids[it]))
     :talk => client.send(club.talk(id, "Hello"))
@@ -234,6 +241,43 @@ fn Model.compare_field(self) {
     is_marked = overview.players.any(card => card.id == player.id and card.fit is :needed(_))
     adds_one = most_filled(signed + [player.positions], []) > overview.filled
     expect is_marked == (player.standing is :prospect | :offered and adds_one)
+  }
+}
+
+// What the manager weighs in a decision about a player.
+data Grounds {
+  id: Text,
+  name: Text,
+  standing: Standing,
+  offers: List<Int>,
+  best_position: Position,
+  can_play: List<Position>,
+  adds_a_position: Bool,
+}
+
+// For each player, the model's grounds, and what a decision would send to show that it saw them.
+fn Model.questions(self) -> List<(Grounds, Status)> {
+  @listed.map(player => {
+    others =
+      @listed.filter(it => it.standing is :signed and it.id != player.id).map(it => it.positions)
+    grounds = Grounds {
+      id: player.id,
+      name: player.name,
+      standing: player.standing,
+      offers: player.offers,
+      best_position: player.positions[0],
+      can_play: Position.all.filter(it => player.positions.has(it)),
+      adds_a_position: most_filled(others + [player.positions], []) > most_filled(others, []),
+    }
+
+    (grounds, file_of(@clients[0], player.id).status)
+  })
+}
+
+// A step makes a decision out of date exactly when it changes that decision's grounds.
+fn compare_questions(before: [(Grounds, Status)], after: [(Grounds, Status)]) {
+  for slot, (grounds, status) in before {
+    expect (status == after[slot].1) == (grounds == after[slot].0)
   }
 }
 
