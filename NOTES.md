@@ -60,6 +60,6 @@ Someone who isn't signed in sees nothing, and nobody joins without an invitation
 - An offer stays out after its deadline, marked as overdue, and can still be accepted.
 - A new offer closes the one that's out. So does a refusal or a withdrawal, and releasing a player closes the one that they accepted.
 - Pay is in whole euros for the season. A player who signed with no offer adds nothing to the totals.
-- A decision is refused if the player's standing, offer or positions, or whether they're needed, changed since the manager saw them.
+- A decision is refused if the player's name, standing, offer or positions changed since the manager saw them, or whether the field is fuller with them than without.
 - Only a player who has refused or been dropped can be deleted. Copies may remain in the store's log and in backups.
 - The app only records offers. It sends nothing to players.

@@ -5,20 +5,28 @@ import ../share/positions { Position }
 import ../share/standing { Decision }
 import ./access
 import ./history
+import ./impact { Impact }
 import ./rows { Player }
-import ./squad { Squad }
 import ./state { State }
 
 // All that a decision about a player rests on. If any of it has changed since the manager saw it,
-// as when another signing has filled the gap, the decision is refused.
-pub data Status { player_id: Text, revision: Text, positions: List<Position>, is_needed: Bool }
+// as when another signing has filled the gap, the decision is refused. `adds_a_position` says that
+// the field is fuller with them than without, whether or not they've signed.
+pub data Status {
+  player_id: Text,
+  revision: Text,
+  name: Text,
+  positions: List<Position>,
+  adds_a_position: Bool,
+}
 
-pub fn Status.new(current: Squad, id: Str, player: Player) -> Status {
+pub fn Status.new(id: Str, player: Player, impact: Impact) -> Status {
   Status {
     player_id: id,
     revision: player.revision,
+    name: player.profile.name,
     positions: player.profile.positions(),
-    is_needed: current.needs(id, player),
+    adds_a_position: impact.before != impact.after,
   }
 }
 
@@ -26,7 +34,7 @@ pub fn Status.new(current: Squad, id: Str, player: Player) -> Status {
 pub fn player_as_seen(db: State, user: User, seen: Seen<Status>) -> Player {
   id = seen.value.player_id
   player = access.player(db, user, id, :decide)
-  seen.check_unchanged(Status(access.current_squad(db, user), id, player))
+  seen.check_unchanged(Status(id, player, Impact(access.players(db, user), id, player)))
   player
 }
 

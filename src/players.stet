@@ -32,11 +32,11 @@ export query get(user: User, db: State, id: Text) -> PlayerFile {
   claim if succeeds { result.card.id == id and result.card.is_true_of(db) }
 
   player = access.player(db, user, id, :read)
-  current = access.current_squad(db, user)
+  effect = Impact(access.players(db, user), id, player)
   PlayerFile {
-    card: Card(db, current, id, player),
-    impact: Impact(access.players(db, user), id, player),
-    status: Status(current, id, player),
+    card: Card(db, access.current_squad(db, user), id, player),
+    status: Status(id, player, effect),
+    impact: effect,
     assignment: Assignment { player_id: id, scout_id: player.scout_id },
     may: access.allowed(user, player),
   }
