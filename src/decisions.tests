@@ -44,6 +44,16 @@ test "someone who has refused isn't needed, and can't be signed, until talks are
   })
 }
 
+test "a scout can't undo a refusal, by renaming the player and entering them afresh" {
+  play(() => {
+    (sari, _) = invited("sari")
+    aho = enter(sari, "Aho", [:pitcher])
+    decide(manager(), aho, :refuse)
+    expect club.rename(sari, aho, "Berg") fails e and e.kind is :forbidden
+    expect enter(sari, "Aho", [:pitcher]) fails e and e.kind is :invalid
+  })
+}
+
 test "a decision is refused if the gap has been filled, or the standing has changed and come back" {
   play(() => {
     boss = manager()

@@ -18,6 +18,16 @@ test "not even a player's own scout can make them an offer, or read one" {
   })
 }
 
+test "a scout can't turn an offer into one to someone else, by renaming their player" {
+  play(() => {
+    (boss, (sari, _)) = (manager(), invited("sari"))
+    aho = enter(sari, "Aho", [:pitcher])
+    boss.send(offer(boss, aho, 9_000))
+    expect club.rename(sari, aho, "Berg") fails e and e.kind is :forbidden
+    expect boss.send(Server.offers.book()).lines.map(it => it.name) == ["Aho"]
+  })
+}
+
 test "an offer isn't made to someone who isn't a prospect, or with a day that has passed" {
   play(() => {
     boss = manager()
