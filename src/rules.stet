@@ -36,6 +36,13 @@ fn keeps_signed_profiles(before: State, after: State) -> Bool {
   })
 }
 
+// Otherwise a scout could turn the manager's offer or decision into one about another person.
+fn renames_only_prospects(before: State, after: State) -> Bool {
+  after.players.all_changes(before.players, (_, was, now) => {
+    was is none or was?.standing == :prospect or was?.profile.name == now?.profile.name
+  })
+}
+
 // A change to an account can break this without touching a player, so it covers them all. It counts
 // them in the index, without reading their rows.
 fn has_only_active_scouts(after: State, tx: Tx) -> Bool {

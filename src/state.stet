@@ -114,6 +114,12 @@ pub State is saved_state.Stored {
     )
     proved require kept_signed_profiles
 
+    kept_decided_names = tx.keeps_rule(
+      "only the manager changes whom an offer or a decision is about",
+      is_manager(tx) or renames_only_prospects(before, after),
+    )
+    proved require kept_decided_names
+
     kept_own_talks = tx.keeps_rule(
       "only a player's scout logs their conversations, or says how talks are going",
       changes_own_talks(before, after, tx),

@@ -132,6 +132,20 @@ test "only the manager edits a signed player, though their scout may still give 
   }))
 }
 
+test "only the manager changes whom an offer or a decision is about" {
+  club = Club()
+  (name, standing) = (each("boss", "sari"), each(Standing.all))
+  listed = Player {
+    ..club.aho,
+    standing,
+    offer_id: if standing is :offered { "old" } else { none },
+  }
+
+  renamed = Player { ..listed, profile: Profile { ..listed.profile, name: "Berg" } }
+  expect club.allows(name, listed: listed, db => db.players.put("1", renamed))
+    == (name == "boss" or standing is :prospect)
+}
+
 test "only the manager changes which offer is out, or which was accepted" {
   club = Club()
   listed = Player { ..club.aho, standing: each(:offered, :signed), offer_id: "old" }
