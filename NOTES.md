@@ -17,6 +17,7 @@
 | See the field, the players, how talks are going and the history | yes | yes | yes |
 | Enter a player, or take on a prospect who has no scout | | yes | yes |
 | Edit a player | | their own, unless signed | any |
+| Rename a player | | their own prospects, unless an offer is out | any |
 | Hand a player to another scout, or give them up | | their own | any |
 | Read a player's conversations | | their own | any |
 | Log a conversation, and say how talks are going | | their own | their own |
@@ -36,6 +37,7 @@ Someone who isn't signed in sees nothing, and nobody joins without an invitation
 
 ### Recruiting
 - Only the manager makes offers, and records signings and refusals.
+- Only the manager changes the name of a player who has an offer out, or has signed, refused or been dropped.
 - Each prospect's conversations belong to one scout at a time. Nobody else adds to them.
 - Nobody takes a prospect from their scout, except the manager.
 - A prospect's scout is always someone who can sign in and scout.

@@ -42,6 +42,7 @@ Those two suppose that the signings' ids are all different, and that the new one
 ### Changes
 For every mutation (`State.rules` and `State.invariants`, in src/state.stet):
 - Only the manager makes an offer, changes which one is out, records a signing or a refusal, or edits a signed player's details.
+- Only the manager renames a player who has an offer out, or has refused or been dropped.
 - Only the manager deletes a player, and only one who has refused or been dropped. Their conversations, offers and history all go too.
 - A scout changes only their own players, or takes on a prospect who has no scout.
 - Only a player's one scout logs or deletes a conversation with them, or changes how talks are going.

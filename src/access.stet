@@ -24,7 +24,7 @@ pub fn check_can_manage(user: User) {
   if not can_manage(user) { fail calls.forbidden("Only the manager can see that.") }
 }
 
-pub type Action = read | update | take_on | hand_over | read_talks | talk | decide
+pub type Action = read | update | rename | take_on | hand_over | read_talks | talk | decide
 
 // Whose player this is, from the user's side.
 type Tie = mine | theirs | nobodys
@@ -42,6 +42,8 @@ table player_rules(action: Action, role: Role, tie: Tie, standing: Standing) -> 
   :talk    | _        | :theirs or :nobodys | _                     => "You aren't this player's scout."
   _        | :manager | _                   | _                     => none
   :update  | _        | _                   | :signed               => "Only the manager edits a signed player."
+  :rename  | _        | :mine               | :prospect             => none
+  :rename  | _        | :mine               | _                     => "Only the manager renames a player after an offer or a decision."
   _        | _        | :mine               | _                     => none
   _        | _        | _                   | _                     => "You aren't this player's scout."
 }
@@ -55,6 +57,7 @@ spec fn may(user: User, saved: Player, action: Action) -> Bool {
     :read => true
     :take_on => is_scout and saved.scout_id is none and saved.standing is :prospect | :offered
     :update => is_manager or (is_their_scout and saved.standing is not :signed)
+    :rename => is_manager or (is_their_scout and saved.standing is :prospect)
     :hand_over | :read_talks => is_manager or is_their_scout
     :talk => is_their_scout
     :decide => is_manager

@@ -169,7 +169,8 @@ fn Model.allows(self, who: Who, player: Listed, deed: Deed) -> Bool {
   (is_manager, is_theirs) = (who == 0, player.scout == who)
   is_prospect = player.standing is :prospect | :offered
   match deed {
-    :retrain(_, _) | :rename => is_manager or (is_theirs and player.standing is not :signed)
+    :retrain(_, _) => is_manager or (is_theirs and player.standing is not :signed)
+    :rename => is_manager or (is_theirs and player.standing is :prospect)
     :take_on => @is_scouting[who] and player.scout is none and is_prospect
     :hand_over(none) => is_manager or is_theirs
     :hand_over(some(to)) => (is_manager or is_theirs) and @is_scouting[to]

@@ -62,6 +62,7 @@ export mutation update(
   player = access.player(db, user, id, :update)
   profile = change.over(player.profile).tidied()
   if profile == player.profile { return profile }
+  if profile.name != player.profile.name { _ = access.player(db, user, id, :rename) }
   if name_key(profile.name) != name_key(player.profile.name) { check_new_name(db, profile.name) }
   db.players.put(id, Player { ..player, profile })
 

@@ -1,7 +1,7 @@
 import test_tabs { css, wait }
 import server/scenarios
 import ./account { manager }
-import ./club { enter, file_of, sample_club }
+import ./club { enter, file_of, offer, sample_club }
 import ./main { play }
 import ./people { invited }
 
@@ -51,6 +51,23 @@ test "a scout enters a player, after being told that the first name they tried i
     tab.click("Add player")
     expect tab.texts(css("h1")) == ["Berg"] and tab.texts(css(".code")) == ["S", "L"]
     expect tab.is_visible("Needed: fills catcher") and tab.is_visible("These belong to sari.")
+  })
+}
+
+test "a scout is told that an offer has fixed their player's name, and can still edit the rest" {
+  play(() => {
+    (boss, (sari, _)) = (manager(), invited("sari"))
+    aho = enter(sari, "Aho", [:pitcher])
+    boss.send(offer(boss, aho, 900))
+    tab = sari.open_tab("/players/{aho}/edit")
+    tab.type("Name", "Berg")
+    tab.type("Current club", "Harjun Maila")
+    tab.click("Save")
+    expect tab.is_visible("Only the manager renames a player after an offer or a decision.")
+
+    tab.type("Name", "Aho")
+    tab.click("Save")
+    expect tab.texts(css("h1")) == ["Aho"] and tab.is_visible("Harjun Maila")
   })
 }
 
