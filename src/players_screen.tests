@@ -71,6 +71,16 @@ test "a scout is told that an offer has fixed their player's name, and can still
   })
 }
 
+test "making a player's second position their best doesn't lose their first" {
+  play(() => {
+    boss = manager()
+    tab = boss.open_tab("/players/{enter(boss, "Aho", [:pitcher, :catcher])}/edit")
+    tab.type("Best position", "Catcher (Sieppari)")
+    tab.click("Save")
+    expect tab.texts(css(".code")) == ["S", "L"]
+  })
+}
+
 test "two people who edit a player at once both keep their changes" {
   play(() => {
     (sari, _) = invited("sari")
