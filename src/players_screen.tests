@@ -1,5 +1,6 @@
 import test_tabs { css, wait }
 import server/scenarios
+import ../share/positions { Position }
 import ./account { manager }
 import ./club { enter, file_of, offer, sample_club }
 import ./main { play }
@@ -78,6 +79,31 @@ test "making a player's second position their best doesn't lose their first" {
     tab.type("Best position", "Catcher (Sieppari)")
     tab.click("Save")
     expect tab.texts(css(".code")) == ["S", "L"]
+  })
+}
+
+type Positions = List<Position> where 1 <= it.size <= 4
+
+// The arrow keys choose each position that they pass on the way.
+test "choosing a player's best among their positions doesn't change which they can play" (
+  theirs: Positions,
+  passed: Positions,
+  choice: u8,
+) {
+  play(() => {
+    (boss, best) = (manager(), theirs[Int(choice) % theirs.size])
+    aho = enter(boss, "Aho", theirs)
+    tab = boss.open_tab("/players/{aho}/edit")
+    for position in passed + [best] {
+      tab.type("Best position", "{position.label} ({position.finnish})")
+    }
+
+    tab.click("Save")
+    saved = file_of(boss, aho).card.profile
+    expect saved.best_position == best
+    for position in Position.all {
+      expect saved.positions().has(position) == theirs.has(position)
+    }
   })
 }
 
