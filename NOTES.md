@@ -50,6 +50,7 @@ Someone who isn't signed in sees nothing, and nobody joins without an invitation
 - Players are placed in the order that they signed. Each takes the position that needs the fewest moves, and their best one if that's a tie.
 - A signed player who fills no extra position is a reserve. The manager may still make such an offer or signing, and is told that it fills nothing.
 - Releasing a signed player, or changing their positions, places everyone again.
+- Making another of a player's saved positions their best keeps the old best ticked. Choosing a new position replaces it.
 - A prospect who has an offer out is still a prospect, and isn't on the field.
 - Whoever enters a player is their first scout. A scout keeps a player after a signing or a refusal.
 - Any scout may take on a prospect who has none, and can then read the earlier conversations.

@@ -53,7 +53,7 @@ view EditPlayerScreen(id: Text) at "/players/{id}/edit" in Shell {
         router.return_to("/players/{id}")
       }
     >
-      <ProfileFields profile={edit @draft}/>
+      <ProfileFields profile={edit @draft} saved={@file.card.profile}/>
       <footer>
         <button type="button" on.click={router.return_to("/players/{id}")}>"Cancel"</button>
         <button class="primary">"Save"</button>
@@ -62,14 +62,24 @@ view EditPlayerScreen(id: Text) at "/players/{id}/edit" in Shell {
   </main>
 }
 
-view ProfileFields(edit profile: Draft<Profile>) {
+view ProfileFields(edit profile: Draft<Profile>, saved: Profile? = none) {
+  // Choosing another of their positions as the best only changes the order.
+  fn keep_old_best() {
+    was = saved else return
+    best = @profile.best_position.value() else return
+    others = @profile.other_positions.value() else return
+    if was.other_positions.has(best) and not others.has(was.best_position) {
+      @profile.other_positions.set(others + [was.best_position])
+    }
+  }
+
   <div class="field-pair">
     <Field label="Name" name="name" value={edit @profile.name} required autocomplete="off"/>
     <Field label="Current club" value={edit @profile.club}/>
   </div>
   <label>
     "Best position"
-    <select value={edit @profile.best_position} required>
+    <select value={edit @profile.best_position} required on.change={keep_old_best()}>
       <option value="">"Choose one"</option>
       for position in Position.all {
         <option value={position.name}>"{position.label} ({position.finnish})"</option>
