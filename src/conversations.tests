@@ -112,6 +112,21 @@ test "a scout logs a conversation once, whatever the network does, and deletes i
   })
 }
 
+test "a follow-up that has left the screen doesn't keep a conversation from being logged"
+    with test_tabs {
+  play(() => {
+    (sari, _) = invited("sari")
+    aho = enter(sari, "Aho", [:pitcher])
+    tab = sari.open_tab("/players/{aho}")
+    tab.type("What came up?", "Wants a flat")
+    tab.type("Follow up on", "2027-02-28")
+    decide(manager(), aho, :sign)
+    wait(3s)
+    tab.click("Log conversation")
+    expect tab.texts(css(".conversation p")) == ["Wants a flat"]
+  })
+}
+
 test "a conversation that's overtaken by a handover is refused, and its scout is told"
     with test_tabs {
   play(() => {
