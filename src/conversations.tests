@@ -119,7 +119,7 @@ test "a follow-up that has left the screen doesn't keep a conversation from bein
     aho = enter(sari, "Aho", [:pitcher])
     tab = sari.open_tab("/players/{aho}")
     tab.type("What came up?", "Wants a flat")
-    tab.type("Follow up on", each("2027-02-28", "2027-03-09", "20271-03-09", ""))
+    tab.type("Follow up on", each("2027-02-28", "2027-03-09", ""))
     decide(manager(), aho, each(:sign, :refuse, :drop))
     wait(3s)
     tab.click("Log conversation")

@@ -50,8 +50,9 @@ view ConversationForm(card: Card) {
           for interest in Interest.all { <option value={interest.name}>{interest.label}</option> }
         </select>
       </label>
+      // A hidden field is still sent, unless it's disabled too.
       <div hidden={not card.standing.is_open()}>
-        <Field label="Follow up on" name="follow_up" type="date"/>
+        <Field label="Follow up on" name="follow_up" type="date" disabled={not card.standing.is_open()}/>
       </div>
     </div>
     <div class="row">
