@@ -26,6 +26,16 @@ test "the field shows who plays where, and who would fill one more" {
   })
 }
 
+test "the keyboard can find out what a position's code stands for" {
+  play(() => {
+    tab = manager().open_tab("/")
+    tab.focus("Add a player")
+    tab.press("tab")
+    wait(1s)
+    expect tab.is_visible("Pitcher (Lukkari)")
+  })
+}
+
 test "the most hopeful talks come first" {
   play(() => {
     sample = sample_club()
