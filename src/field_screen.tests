@@ -36,6 +36,25 @@ test "the keyboard can find out what a position's code stands for" {
   })
 }
 
+test "every tooltip on every screen can be had from the keyboard" {
+  play(() => {
+    sample = sample_club()
+    tab = sample.boss.open_tab("/")
+
+    // The field has all that a player's codes say, so those needn't each be a stop for Tab.
+    for position in Position.all {
+      tip = "{position.label} ({position.finnish})"
+      expect tab.texts(css("[tabindex='0'][data-tip='{tip}']")) == [position.code]
+    }
+
+    niemi: Text = "/players/{sample.id_of("Niemi")}"
+    for path in ["/", "/plan", "/players", niemi, "/talks", "/offers", "/people", "/account"] {
+      tab.visit(path)
+      expect tab.count(css("[data-tip]:not(a):not(button):not([tabindex='0']):not(.code)")) == 0
+    }
+  })
+}
+
 test "the most hopeful talks come first" {
   play(() => {
     sample = sample_club()
