@@ -77,6 +77,7 @@ view Marker(position: Position, player: Named?, look: Look) {
     <span
       class="disc"
       role="img"
+      tabindex="0"
       aria-label={position.label}
       data-tip="{position.label} ({position.finnish})"
     >
