@@ -1,6 +1,15 @@
 # Notes
 
 ## Open questions
+These four let someone in the club do harm, so settle them before a release:
+- **Should a scout be able to delete what someone else wrote?** Here any scout can take on a prospect who has none, and delete all their conversations for good, even the manager's. They could be held to their own.
+- **Should people choose their own names?** Here a scout can call themselves "Manager", or take another scout's name. The history and Change scout then can't tell the two apart, so a prospect's conversations could be handed to the wrong one. Names could be unique, or set by the manager alone.
+- **Should a manager's invitations end when they're disabled or demoted?** Here they work for the rest of their week, so a manager who has invited a second address of their own can come back as a manager. People lists the invitation, but not who sent it. They could be withdrawn along with the sender's role.
+- **Should Disable and Make coach ask first?** Here one press frees all that scout's players, any scout can then read the prospects' conversations, and undoing it doesn't give them back. It could ask, or give them to the manager.
+
+These are choices that the brief leaves open:
+- **May a scout mend a name after an offer or a decision?** Here only the manager may, since a new name would make it one about someone else. Once the offer is withdrawn or talks are reopened the scout may again, and the closed offers and the history go with the new name.
+- **Is "Mäki Eetu" the same player as "Eetu Mäki"?** Here he isn't, and nor is a misspelling or a lookalike letter from another alphabet, so each could have a scout. The form could warn of near matches.
 - **Is there ever more than one manager?** The brief says "the manager". Here that's a role, which a manager can give to someone else, so that the job can be handed on.
 - **Does "belong to one scout" cover reading too?** Here it does, except that the manager can read every conversation. A new scout reads what the earlier ones wrote.
 - **May the manager scout?** Here they may, but only by becoming that prospect's one scout.
@@ -65,4 +74,5 @@ Someone who isn't signed in sees nothing, and nobody joins without an invitation
 - Pay is in whole euros for the season. A player who signed with no offer adds nothing to the totals.
 - A decision is refused if the player's name, standing, offer or positions changed since the manager saw them, or whether the field is fuller with them than without.
 - Only a player who has refused or been dropped can be deleted. Copies may remain in the store's log and in backups.
+- An offer's terms aren't kept on the device, so Escape, Cancel or a reload discards those that weren't recorded.
 - The app only records offers. It sends nothing to players.

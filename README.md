@@ -47,7 +47,7 @@ For every mutation (`State.rules` and `State.invariants`, in src/state.stet):
 - A scout changes only their own players, or takes on a prospect who has no scout.
 - Only a player's one scout logs or deletes a conversation with them, or changes how talks are going.
 - Conversations, offers and history are never rewritten. Offers and history are only removed with their player.
-- The history names whoever acted.
+- Each entry in the history is saved under the account that acted. The name that's shown is whatever that account is called today.
 - A player keeps their place in the order of signing while they stay signed.
 
 Making a scout a coach, or disabling them, leaves them with no players (src/people.stet).
@@ -63,12 +63,15 @@ That last proof covers the ten queries in its type `Query`. It leaves out the li
 A change that would break one of these isn't saved. They're tested, and not proved:
 - Every player's scout can sign in and scout. That's checked whether a player or an account changes.
 - The latest signing comes last in the order of signing.
-- No player is given a name that's already listed.
+- No player is given a name that's already listed. NOTES.md says which names count as the same.
 - Only the manager sets someone else's name.
 
 ## What's only tested
 - That a valid change is accepted and saves what was asked for, including a conversation's author. src/model.tests compares the server with a plain model, on generated seasons that have restarts and a clock that goes back.
 - That the moves are as few as can be, which is compared with a slow search on generated squads, and that a tie goes to the player's best position.
+- That each change gets an entry in the history, and the right one.
+- That a decision is refused just when what it rests on has changed.
+- Which prospects are in My talks, and in which column.
 - The names on the moves, and the positions that are marked as able to make room.
 - What if's marks, moves and suggestions, the marks and totals in Offers, the before and after on a player's screen, and the dates.
 - All that the page shows, including the field that it draws for a prospect.
