@@ -52,7 +52,12 @@ view ConversationForm(card: Card) {
       </label>
       // A hidden field is still sent, unless it's disabled too.
       <div hidden={not card.standing.is_open()}>
-        <Field label="Follow up on" name="follow_up" type="date" disabled={not card.standing.is_open()}/>
+        <Field
+          label="Follow up on"
+          name="follow_up"
+          type="date"
+          disabled={not card.standing.is_open()}
+        />
       </div>
     </div>
     <div class="row">
