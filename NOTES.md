@@ -1,10 +1,9 @@
 # Notes
 
 ## Open questions
-These four let someone in the club do harm, so settle them before a release:
+These let someone in the club do harm, so settle them before a release:
 - **Should a scout be able to delete what someone else wrote?** Here any scout can take on a prospect who has none, and delete all their conversations for good, even the manager's. They could be held to their own.
 - **Should people choose their own names?** Here a scout can call themselves "Manager", or take another scout's name. The history and Change scout then can't tell the two apart, so a prospect's conversations could be handed to the wrong one. Names could be unique, or set by the manager alone.
-- **Should a manager's invitations end when they're disabled or demoted?** Here they work for the rest of their week, so a manager who has invited a second address of their own can come back as a manager. People lists the invitation, but not who sent it. They could be withdrawn along with the sender's role.
 - **Should Disable and Make coach ask first?** Here one press frees all that scout's players, any scout can then read the prospects' conversations, and undoing it doesn't give them back. It could ask, or give them to the manager.
 
 These are choices that the brief leaves open:
@@ -35,6 +34,9 @@ These are choices that the brief leaves open:
 
 Someone who isn't signed in sees nothing, and nobody joins without an invitation.
 
+### Accounts
+- Once a manager is disabled or demoted, nobody joins on an invitation that they had sent.
+
 ### The field
 - No player covers two positions at once.
 - Only signed players are on the field, each at a position that they can play.
@@ -64,6 +66,8 @@ Someone who isn't signed in sees nothing, and nobody joins without an invitation
 - Whoever enters a player is their first scout. A scout keeps a player after a signing or a refusal.
 - Any scout may take on a prospect who has none, and can then read the earlier conversations.
 - Disabling a scout, or making them a coach, leaves their players with no scout.
+- Disabling or demoting a manager withdraws every unaccepted invitation that they sent, whatever its role. Restoring the manager doesn't restore those, and people who have accepted stay.
+- An invitation's sender is whoever last invited that address. One from before senders were saved is withdrawn when any manager is disabled or demoted. Someone who has only been invited as a manager doesn't count as one.
 - Names that differ only in case, spaces, unseen characters or the kind of hyphen are the same name. A namesake needs a middle name. Two entries that already share a name stay until someone renames or deletes one.
 - How talks are going, the follow-up date and the scouting report are open to the whole club.
 - A scout can delete any of their player's conversations, and the history says that they did.

@@ -1,6 +1,10 @@
-import server/scenarios { TestClient, anonymous, checkpoint, kill, start }
+import calls { ExportCall }
+import tasks
+import server/scenarios { wait, TestClient, anonymous, checkpoint, kill, start }
 import ../share/roles { Role }
 import ./account { address_of, mailed_code, manager, signed_in }
+import ./club { sample_club }
+import ./earlier_release { Invitee, play_after_upgrade }
 import ./main { play }
 import ./people { id_of, invited }
 import ./reset
@@ -23,10 +27,122 @@ test "a manager who has been removed can't come back under another address" {
   play(() => {
     (boss, (mia, mia_id)) = (manager(), invited("Mia", :manager))
     spare = invite(mia, "Spare", :manager)
-    boss.send(
-      each(Server.people.set_disabled(mia_id, true), Server.people.set_role(mia_id, :scout))
-    )
+    boss.send(each_removal(mia_id))
     expect not can_join_by(spare)
+  })
+}
+
+fn names_listed(boss: TestClient) -> List<Text> {
+  boss.send(Server.people.list()).map(it => it.name)
+}
+
+// The ways that a manager stops being one.
+fn each_removal(id: Str) -> ExportCall<()> {
+  each(
+    Server.people.set_disabled(id, true),
+    Server.people.set_role(id, :scout),
+    Server.people.set_role(id, :coach),
+  )
+}
+
+test "a removed manager's invitations end for good, and nobody else is touched" {
+  play(() => {
+    (boss, (mia, mia_id)) = (sample_club().boss, invited("Mia", :manager))
+    expect can_join_by(invite(mia, "Olli"))
+    ended = [invite(mia, "Spare", :manager), invite(mia, "Kai", :coach)]
+    leena = invite(boss, "Leena")
+    boss.send(each_removal(mia_id))
+    if each(false, true) {
+      boss.send(Server.people.set_disabled(mia_id, false))
+      boss.send(Server.people.set_role(mia_id, :manager))
+    }
+
+    expect names_listed(boss) == ["Manager", "Sari", "Timo", "Mia", "Olli", "Leena"]
+    expect not ended.any(code => can_join_by(code))
+
+    // A second link is only sent ten minutes after the first.
+    wait(11m)
+    since = checkpoint()
+    for name in ["Spare", "Kai"] { anonymous().send(Server.reset.send_link(address_of(name))) }
+    wait(1m)
+    expect since.outgoing_calls("MAIL").is_empty()
+    expect can_join_by(leena) and signed_in("Olli").send(Server.account.me()).name == "Olli"
+  })
+}
+
+test "an invitation belongs to whoever sent it last" {
+  play(() => {
+    (boss, (mia, mia_id)) = (sample_club().boss, invited("Mia", :manager))
+    _ = invite(mia, "Kai")
+    newest = invite(boss, "Kai")
+    boss.send(Server.people.set_role(mia_id, :coach))
+    expect can_join_by(newest)
+  })
+}
+
+test "an invitation ends with its sender even if it's disabled just then" {
+  play(() => {
+    (boss, (mia, mia_id)) = (manager(), invited("Mia", :manager))
+    _ = invite(mia, "Spare", :manager)
+    mia.send(Server.people.set_disabled(id_of(mia, "Spare"), true))
+    boss.send(each_removal(mia_id))
+    expect names_listed(boss) == ["Manager", "Mia"]
+  })
+}
+
+test "a manager who is refused their own removal keeps their invitations" {
+  play(() => {
+    boss = manager()
+    kai = invite(boss, "Kai")
+    expect boss.send(each_removal(id_of(boss, "Manager"))) fails e and e.kind is :forbidden
+    expect can_join_by(kai)
+  })
+}
+
+test "an invitation with no known sender lasts until any manager is removed" {
+  play_after_upgrade([Invitee { login: "Spare", name: "Spare", role: :manager }], codes => {
+    boss = manager()
+    ((_, mia_id), (_, sari_id)) = (invited("Mia", :manager), invited("Sari"))
+
+    // Neither a scout nor someone who hasn't accepted can have sent it.
+    _ = invite(boss, "Noa", :manager)
+    boss.send(Server.people.set_role(id_of(boss, "Noa"), :coach))
+    boss.send(Server.people.set_disabled(sari_id, true))
+    boss.send(Server.people.set_role(mia_id, :manager))
+    is_removed = each(false, true)
+    if is_removed { boss.send(each_removal(mia_id)) }
+    expect can_join_by(codes[0]) == not is_removed
+    expect names_listed(boss).has("Spare") == not is_removed and names_listed(boss).has("Noa")
+  })
+}
+
+test "an invitation that's sent just as its sender is removed doesn't outlast them" {
+  play(() => {
+    (boss, (mia, mia_id)) = (manager(), invited("Mia", :manager))
+    racers = [
+      (mia, Server.people.invite("Spare", address_of("Spare"), :manager)),
+      (copy boss, each_removal(mia_id)),
+    ]
+    simulate(only: [], () => {
+      replies = tasks.map_index(2, i => racers[i].0.post_call(racers[i].1).status())
+      expect replies[0] is 200 | 401 | 403 and replies[1] == 200
+      expect names_listed(boss) == ["Manager", "Mia"]
+    })
+  })
+}
+
+test "a link that's used just as its sender is removed either works or leaves no account" {
+  play(() => {
+    (boss, (mia, mia_id)) = (manager(), invited("Mia", :manager))
+    racers = [
+      (anonymous(), Server.reset.set_password(invite(mia, "Olli"), "a-password")),
+      (copy boss, each_removal(mia_id)),
+    ]
+    simulate(only: [], () => {
+      replies = tasks.map_index(2, i => racers[i].0.post_call(racers[i].1).status())
+      expect replies[1] == 200 and names_listed(boss).has("Olli") == (replies[0] == 200)
+      expect not boss.send(Server.people.list()).any(it => it.is_invited)
+    })
   })
 }
 

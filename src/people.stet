@@ -61,6 +61,7 @@ Invitation is backend.Change {
     member = password_reset.invite(edit tx, @email, members.as_staff(staff), database)
     members.set_role(edit tx, member.id, @role.rank(), members.as_staff(staff), database)
     db.names.put(member.id, @name)
+    db.senders.put(member.id, tx.user_id)
   }
 }
 
@@ -68,11 +69,27 @@ Invitation is backend.Change {
 export mutation withdraw(staff: Staff, edit db: State, edit tx: Tx, id: Text) {
   members.withdraw_invitation(edit tx, id, members.as_staff(staff), database)
   db.names.remove(id)
+  db.senders.remove(id)
+}
+
+// Otherwise a manager who is removed could come back under another address.
+fn withdraw_invitations_of(staff: Staff, edit db: State, edit tx: Tx, id: Str) {
+  for invitee in invitees_of(db, tx.members, id) { withdraw(staff, edit db, edit tx, invitee) }
+}
+
+// Those whose invitations end if this account is disabled or demoted. One with no known sender may
+// be from any manager, though not from one who has yet to accept their own.
+fn invitees_of(db: State, accounts: members.Members, id: Str) -> List<Text> {
+  sender = accounts.get(id) else return []
+  if sender.role < Role.manager.rank() or sender.invited { return [] }
+  invitees = accounts.list().items.filter(it => it.invited).map(it => it.id)
+  invitees.filter(invitee => not db.senders.has(invitee) or db.senders.get(invitee) == id)
 }
 
 export mutation set_role(staff: Staff, edit db: State, edit tx: Tx, id: Text, role: Role) {
   claim if succeeds and role.rank() < Role.scout.rank() { db.has_no_players_of(id) }
 
+  if role is not :manager { withdraw_invitations_of(staff, edit db, edit tx, id) }
   members.set_role(edit tx, id, role.rank(), members.as_staff(staff), database)
   if role is :coach { scouts.free_players_of(edit db, edit tx, id) }
 }
@@ -88,6 +105,7 @@ export mutation set_disabled(
   claim if succeeds and is_disabled { db.has_no_players_of(id) }
 
   if is_disabled {
+    withdraw_invitations_of(staff, edit db, edit tx, id)
     members.disable(edit tx, id, members.as_staff(staff), database)
     scouts.free_players_of(edit db, edit tx, id)
   } else {

@@ -13,6 +13,16 @@ pub fn can_be_scout(tx: Tx, scout_id: Text?) -> Bool {
   tx.members.get(id) is some(member) and is_active_scout(member)
 }
 
+// A change to the sender's account can break this without touching a row, so it covers them all.
+fn has_only_active_senders(after: State, tx: Tx) -> Bool {
+  tx.members.list().items.filter(it => it.invited).all(invitee => {
+    id = after.senders.get(invitee.id) else return true
+    tx.members.get(id) is some(sender)
+      and sender.role >= Role.manager.rank()
+      and not sender.disabled
+  })
+}
+
 fn gives_free_names(before: State, after: State) -> Bool {
   after.players.all_new_values(
     before.players,

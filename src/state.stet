@@ -39,6 +39,9 @@ pub PlayerIndexes is store.Indexes<Text, Player> {
 pub type State {
   // By user id. Others are shown these, and not email addresses.
   pub names: store.Table<Text, UserName> = store.Table(),
+
+  // The id of whoever last invited each account, by its own. The oldest accounts have no row.
+  pub senders: store.Table<Text, Text> = store.Table(),
   pub players: store.Table<Text, Player, store.InMemory, PlayerIndexes> = store.Table(),  // by id
 
   // By the player's id and then the row's own. The player is a private row's owner.
@@ -70,10 +73,20 @@ pub State is saved_state.Stored {
   // nothing is saved. A `proved require` also shows that no mutation ever tries to break it.
   fn rules(before: State, after: State, edit tx: Tx) {
     // A new table won't compile until it's listed here, as a reminder to give it a rule.
-    State { names, players: _, conversations: _, offers: _, history: _ } = after
+    State { names, senders, players: _, conversations: _, offers: _, history: _ } = after
 
     only_own_name = names.all_changes(before.names, (id, _, _) => id == tx.user_id)
     tx.guard_rule("only the manager sets someone else's name", is_manager(tx) or only_own_name)
+
+    own_invitations =
+      senders.all_changes(before.senders, (_, _, now) => now is none or now == tx.user_id)
+    kept_senders = tx.keeps_rule("an invitation is saved under whoever sent it", own_invitations)
+    proved require kept_senders
+
+    tx.guard_rule(
+      "an invitation's sender is always a manager who can sign in",
+      has_only_active_senders(after, tx),
+    )
 
     tx.guard_rule("no player is given a name that's taken", gives_free_names(before, after))
 

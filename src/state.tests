@@ -67,6 +67,31 @@ test "only the manager sets someone else's name" {
   expect not club.allows("timo", db => db.names.put(club.id_of("sari"), "Sari"))
 }
 
+test "an invitation is saved under whoever sent it" {
+  club = Club()
+  name = each("boss", "sari")
+  expect club.allows("boss", db => db.senders.put("new", club.id_of(name))) == (name == "boss")
+}
+
+test "a manager who has an invitation out can't stop being one" {
+  club = Club()
+  (id, allowed) = (club.id_of("boss"), members.allowed_by_app())
+  var tx = saved_state.fake_tx("", Moment.epoch())
+  tx.members = club.accounts
+  var db = State {}
+  db.senders.put(members.add_account(edit tx, "new", members.no_password(), database).id, id)
+  expect has_only_active_senders(db, tx)
+
+  match each(Leaving.demoted, :disabled, :removed) {
+    :demoted => members.set_role(edit tx, id, Role.scout.rank(), allowed, database)
+    :disabled => members.disable(edit tx, id, allowed, database)
+    else => members.remove_account(edit tx, id, allowed, database)
+  }
+
+  saved_state.run_rules(db, db, edit tx)
+  expect tx.broken_rule?.text() == "an invitation's sender is always a manager who can sign in"
+}
+
 test "no player is given a name that's taken" {
   club = Club()
   name = each("Berg", "A\u{ad}ho")

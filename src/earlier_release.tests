@@ -1,0 +1,51 @@
+// Saves accounts as an earlier release could, for a scene to start today's server on.
+import server/members
+import server/password_reset
+import server/rules
+import server/saved_state { Tx }
+import server/scenarios { checkpoint, main_host, start }
+import server/store
+import ../share/roles { Role }
+import ./account { address_of, mailed_code }
+import ./main { play }
+import ./state
+
+// It had no rule about names, and didn't save who sent an invitation.
+type Earlier { names: store.Table<Text, Text> = store.Table() }
+
+Earlier is store.Tables
+
+Earlier is saved_state.Stored {
+  keeps_members = true
+  keeps_jobs = true
+
+  fn rules(_before: Earlier, _after: Earlier, edit _tx: Tx) {}
+}
+
+const earlier = saved_state.Database<Earlier>.new()
+
+pub data Invitee { login: Text, name: Text, role: Role = :scout }
+
+// Runs a scene on data that has just these invitations. It's given the code in each one's link.
+pub fn play_after_upgrade(invitees: [Invitee], scene: fn([Text])) {
+  play(autostart: false, () => {
+    main_host().run_function(() => {
+      with saved_state.Store = earlier.open_in("data", state.store_options) {
+        for invitee in invitees { invite(invitee) }
+      }
+    })
+
+    since = checkpoint()
+    start([])
+    scene(invitees.map(it => mailed_code(it.login, since)))
+  })
+}
+
+fn invite(invitee: Invitee) {
+  earlier.change(rules.no_caller(), (db, tx) => {
+    allowed = members.allowed_by_app()
+    member = password_reset.invite(edit tx, address_of(invitee.login), allowed, earlier)
+    members.set_role(edit tx, member.id, invitee.role.rank(), allowed, earlier)
+    db.names.put(member.id, invitee.name)
+  })
+}
