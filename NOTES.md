@@ -67,7 +67,7 @@ Someone who isn't signed in sees nothing, and nobody joins without an invitation
 - Any scout may take on a prospect who has none, and can then read the earlier conversations.
 - Disabling a scout, or making them a coach, leaves their players with no scout.
 - Disabling or demoting a manager withdraws every unaccepted invitation that they sent, whatever its role. Restoring the manager doesn't restore those, and people who have accepted stay.
-- An invitation's sender is whoever last invited that address. One from before senders were saved is withdrawn when any manager is disabled or demoted. Someone who has only been invited as a manager doesn't count as one.
+- An invitation's sender is whoever last invited that address, and People shows their name. One from before senders were saved is withdrawn when any manager is disabled or demoted. Someone who has only been invited as a manager doesn't count as one.
 - Names that differ only in case, spaces, unseen characters or the kind of hyphen are the same name. A namesake needs a middle name. Two entries that already share a name stay until someone renames or deletes one.
 - How talks are going, the follow-up date and the scouting report are open to the whole club.
 - A scout can delete any of their player's conversations, and the history says that they did.

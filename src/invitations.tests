@@ -1,5 +1,6 @@
 import calls { ExportCall }
 import tasks
+import test_tabs { css }
 import server/scenarios { wait, TestClient, anonymous, checkpoint, kill, start }
 import ../share/roles { Role }
 import ./account { address_of, mailed_code, manager, signed_in }
@@ -77,6 +78,20 @@ test "an invitation belongs to whoever sent it last" {
     newest = invite(boss, "Kai")
     boss.send(Server.people.set_role(mia_id, :coach))
     expect can_join_by(newest)
+  })
+}
+
+test "People says who sent each invitation that's still out" with test_tabs {
+  play_after_upgrade([Invitee { login: "Ulla", name: "Ulla" }], _ => {
+    (boss, (mia, _)) = (manager(), invited("Mia", :manager))
+    expect can_join_by(invite(mia, "Olli"))
+    _ = (invite(mia, "Spare", :manager), invite(mia, "Kai", :coach), invite(boss, "Leena"))
+    expect boss.open_tab("/people").texts(css(".list li > div:has(.sender)")) == [
+      "Ulla ulla@example.com Sender not known",
+      "Spare spare@example.com Invited by Mia",
+      "Kai kai@example.com Invited by Mia",
+      "Leena leena@example.com Invited by Manager",
+    ]
   })
 }
 
@@ -252,7 +267,7 @@ fn Model.compare_people(self) {
     listed = everyone.first_where(it => it.name == guest_name(guest))
     match stage {
       :absent => expect listed is none
-      :invited(_) => expect listed?.is_invited == true
+      :invited(who) => expect listed?.is_invited == true and listed?.invited_by == senders[who]
       :joined => expect listed?.is_invited == false
     }
   }
