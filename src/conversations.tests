@@ -1,9 +1,11 @@
 import test_tabs { css, wait }
-import server/scenarios
+import server/scenarios { TestClient }
 import ./account { manager }
-import ./club { decide, enter, file_of, hand_over, march, offer, talk }
+import ./club { decide, enter, file_of, hand_over, march, offer, sample_club, talk }
+import ./history
 import ./main { play }
-import ./people { invited }
+import ./people { id_of, invited }
+import ./scouts
 
 with scenarios
 
@@ -39,6 +41,46 @@ test "a handover gives the conversations to the new scout, and takes them from t
     timo.send(talk(aho, "Second"))
     expect timo.send(Server.conversations.list(aho)).map(it => it.summary) == ["Second", "First"]
     expect sari.send(Server.conversations.list(aho)) fails e and e.kind is :forbidden
+  })
+}
+
+fn is_kept_from(client: TestClient, player_id: Str, logged: Logged) -> Bool {
+  client.send(Server.conversations.delete(player_id, logged.id)) catch e {
+    return e.kind is :forbidden
+  }
+
+  false
+}
+
+test "a scout who takes on a prospect can't delete what the manager wrote" with test_tabs {
+  play(() => {
+    sample = sample_club()
+    (boss, timo, niko) = (sample.boss, sample.timo, sample.id_of("Järvinen"))
+    boss.send(Server.scouts.take_on(niko))
+    boss.send(talk(niko, "First call"))
+    hand_over(boss, niko, none)
+    timo.send(Server.scouts.take_on(niko))
+    timo.send(talk(niko, "Second call"))
+    [second, first] = timo.send(Server.conversations.list(niko)) else panic("not logged twice")
+
+    events = boss.send(Server.history.of_player(niko))
+    expect is_kept_from(timo, niko, first)
+    expect is_kept_from(boss, niko, first) and is_kept_from(boss, niko, second)
+    expect boss.send(Server.history.of_player(niko)) == events
+    (his, bosses) = (timo.open_tab("/players/{niko}"), boss.open_tab("/players/{niko}"))
+    deletable = css(".conversation:has(button) p")
+    expect his.texts(css(".conversation p")) == ["Second call", "First call"]
+    expect his.texts(deletable) == ["Second call"] and bosses.count(deletable) == 0
+
+    hand_over(timo, niko, id_of(boss, "Manager"))
+    wait(3s)
+    expect bosses.texts(deletable) == ["First call"] and his.count(deletable) == 0
+    expect is_kept_from(timo, niko, first) and is_kept_from(timo, niko, second)
+    expect is_kept_from(boss, niko, second)
+
+    bosses.click("Delete this conversation")
+    bosses.click("Delete")
+    expect bosses.texts(css(".conversation p")) == ["Second call"]
   })
 }
 
