@@ -29,6 +29,7 @@ type Deed =
   | take_on
   | hand_over(Who?)
   | talk
+  | delete_talk(u8)
   | offer(u8)
   | decide(Decision)
   | delete
@@ -37,6 +38,7 @@ type Step =
   | act(Who, Slot, Deed)
   | decide(Slot, Decision)
   | sign(Slot)
+  | delete_talk(Slot, u8)
   | set_scouting(is_sari: Bool, is_scout: Bool)
   | suspend(is_sari: Bool)
   | restart_with_clock_behind
@@ -67,6 +69,14 @@ test "the server agrees with a plain model of the club" (steps: Steps) with scen
     clients: List<TestClient> = [manager(), invited("sari").0, invited("timo").0]
     var model = Model { ids: clients.map(it => it.send(Server.account.me()).id), clients }
     for slot in 0..5 { model.listed.push(model.enter(slot, slot % 3)) }
+
+    // Two players start with a conversation by each of two scouts, which steps seldom get to.
+    for slot in 0..2 {
+      model.act(slot, slot, :talk)
+      model.act(slot, slot, :hand_over(slot + 1))
+      model.act(slot + 1, slot, :talk)
+    }
+
     var earlier = model.questions()
     for step in steps {
       model.take_step(step)
@@ -96,6 +106,7 @@ fn Model.take_step(edit self, step: Step) {
   match step {
     :act(who, slot, deed) => @act(who, slot, deed)
     :decide(slot, decision) => @act(0, slot, :decide(decision))
+    :delete_talk(slot, choice) => @act(@listed[slot].scout else 0, slot, :delete_talk(choice))
     :sign(slot) => {
       expected = @field_with(@listed[slot])
       @act(0, slot, :decide(:sign))
@@ -129,6 +140,7 @@ fn Model.free_players_of(edit self, who: Who) {
 }
 
 fn Model.act(edit self, who: Who, slot: Slot, deed: Deed) {
+  if deed is :delete_talk(_) and @listed[slot].talked_by.is_empty() { return }
   if not @allows(who, @listed[slot], deed) {
     expect @send(who, @listed[slot].id, deed) fails e and e.kind is :forbidden | :invalid
     return
@@ -143,6 +155,7 @@ fn Model.act(edit self, who: Who, slot: Slot, deed: Deed) {
     :take_on => player.scout = who
     :hand_over(to) => player.scout = to
     :talk => player.talked_by.insert(0, names[who])
+    :delete_talk(choice) => _ = player.talked_by.remove(Int(choice) % player.talked_by.size)
     :offer(pay) => {
       player.offers.insert(0, pay)
       (player.standing, player.has_offer) = (:offered, true)
@@ -175,6 +188,8 @@ fn Model.allows(self, who: Who, player: Listed, deed: Deed) -> Bool {
     :hand_over(none) => is_manager or is_theirs
     :hand_over(some(to)) => (is_manager or is_theirs) and @is_scouting[to]
     :talk => is_theirs
+    :delete_talk(choice) =>
+      is_theirs and player.talked_by[Int(choice) % player.talked_by.size] == names[who]
     :offer(_) => is_manager and is_prospect
     :decide(decision) => is_manager and standing_after(decision, player.standing) is not none
     :delete => is_manager and player.standing is :refused | :dropped
@@ -198,6 +213,10 @@ fn Model.send(self, who: Who, id: Text, deed: Deed) {
     :take_on => client.send(Server.scouts.take_on(id))
     :hand_over(to) => club.hand_over(client, id, to.map(it => copy @ids[it]))
     :talk => client.send(club.talk(id, "Hello"))
+    :delete_talk(choice) => {
+      logged = @clients[0].send(Server.conversations.list(id))
+      client.send(Server.conversations.delete(id, logged[Int(choice) % logged.size].id))
+    }
     :offer(pay) => client.send(club.offer(client, id, pay))
     :decide(decision) => club.decide(client, id, decision)
     :delete => client.send(Server.decisions.delete(Seen.of(file_of(client, id).status)))

@@ -98,7 +98,7 @@ fn rewrites_no_conversation(before: State, after: State) -> Bool {
   after.conversations.all_changes(before.conversations, (_, was, now) => was is none or now is none)
 }
 
-// This rule and the next two let rows go when their player is deleted.
+// This rule and the next three let rows go when their player is deleted.
 fn changes_own_talks(before: State, after: State, tx: Tx) -> Bool {
   me = some(tx.user_id)
   own_conversations = after.conversations.all_changes(before.conversations, (key, _, now) => {
@@ -110,6 +110,17 @@ fn changes_own_talks(before: State, after: State, tx: Tx) -> Bool {
   })
 
   own_conversations and own_interest
+}
+
+fn changes_own_conversations(before: State, after: State, tx: Tx) -> Bool {
+  after.conversations.all_changes(before.conversations, (key, was, now) => {
+    if now is some(added) { return is_written_by(added, tx.user_id) }
+    not after.players.has(key.0) or (was is some(removed) and is_written_by(removed, tx.user_id))
+  })
+}
+
+fn is_written_by(stored: Private<Conversation>, user_id: Str) -> Bool {
+  stored.read(private_rows.read_as(stored.owner))?.author_id == user_id
 }
 
 fn only_adds_offers(before: State, after: State, tx: Tx) -> Bool {

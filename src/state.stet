@@ -139,6 +139,12 @@ pub State is saved_state.Stored {
     )
     proved require kept_own_talks
 
+    kept_authors = tx.keeps_rule(
+      "only its author logs a conversation, or deletes it while its player is listed",
+      changes_own_conversations(before, after, tx),
+    )
+    proved require kept_authors
+
     kept_conversations =
       tx.keeps_rule("a conversation is never rewritten", rewrites_no_conversation(before, after))
     proved require kept_conversations

@@ -33,8 +33,14 @@ fn offer_of(pay: Int) -> Private<Offer> {
   Private("1", Offer { made_at: Moment.epoch(), terms: Terms { pay } })
 }
 
-fn said(summary: Str, about: Str = "1") -> Private<Conversation> {
-  Private(about, Conversation { author_id: "sari", at: Moment.epoch(), channel: :call, summary })
+fn Club.said(
+  self,
+  summary: Str,
+  author_id: Text? = none,
+  about: Str = "1",
+) -> Private<Conversation> {
+  author = author_id else @aho.scout_id else panic("Aho has a scout")
+  Private(about, Conversation { author_id: author, at: Moment.epoch(), channel: :call, summary })
 }
 
 fn event_by(user_id: Str) -> Event { Event { at: Moment.epoch(), user_id, deed: :entered } }
@@ -50,7 +56,7 @@ table role_of(name: Str) -> Role {
 fn Club.allows(self, name: Str, listed: Player? = none, make_edit: fn(edit State)) -> Bool {
   var before = State {}
   before.players.insert("1", listed else @aho)
-  before.conversations.insert(("1", "old"), said("Wants a flat"))
+  before.conversations.insert(("1", "old"), @said("Wants a flat"))
   before.offers.insert(("1", "old"), offer_of(500))
   before.history.insert(("1", "old"), event_by("someone"))
   var after = copy before
@@ -251,7 +257,10 @@ test "only a player's scout logs their conversations, or says how talks are goin
   club = Club()
   name = each("sari", "timo", "kai", "boss")
   is_theirs = name == "sari"
-  expect club.allows(name, db => db.conversations.put(("1", "2"), said("Hello"))) == is_theirs
+  expect club.allows(
+    name,
+    db => db.conversations.put(("1", "2"), club.said("Hello", author_id: club.id_of(name))),
+  ) == is_theirs
   expect club.allows(name, db => db.players.put("1", Player { ..club.aho, interest: :keen }))
     == is_theirs
 }
@@ -259,8 +268,21 @@ test "only a player's scout logs their conversations, or says how talks are goin
 test "a conversation is never rewritten, and only its player's scout deletes it" {
   club = Club()
   name = each("sari", "timo", "kai", "boss")
-  expect not club.allows(name, db => db.conversations.put(("1", "old"), said("Wants a car")))
+  expect not club.allows(name, db => db.conversations.put(("1", "old"), club.said("Wants a car")))
   expect club.allows(name, db => db.conversations.remove(("1", "old"))) == (name == "sari")
+}
+
+test "only its author logs a conversation, or deletes it while its player is listed" {
+  club = Club()
+  name = each("sari", "timo", "boss")
+  theirs = Player { ..club.aho, scout_id: club.id_of(name) }
+  expect club.allows(name, listed: theirs, db => db.conversations.remove(("1", "old")))
+    == (name == "sari")
+  expect club.allows(
+    name,
+    listed: theirs,
+    db => db.conversations.put(("1", "new"), club.said("Hello")),
+  ) == (name == "sari")
 }
 
 test "only the manager makes an offer, and nobody rewrites one" {
@@ -308,6 +330,6 @@ test "a private row belongs to the player that it's under" {
   expect is_offered == (under == "1")
   expect not club.allows(
     "sari",
-    db => db.conversations.put(("1", "new"), said("Hello", about: "2")),
+    db => db.conversations.put(("1", "new"), club.said("Hello", about: "2")),
   )
 }
