@@ -2,7 +2,6 @@
 
 ## Open questions
 These let someone in the club do harm, so settle them before a release:
-- **Should a scout be able to delete what someone else wrote?** Here any scout can take on a prospect who has none, and delete all their conversations for good, even the manager's. They could be held to their own.
 - **Should people choose their own names?** Here a scout can call themselves "Manager", or take another scout's name. The history and Change scout then can't tell the two apart, so a prospect's conversations could be handed to the wrong one. Names could be unique, or set by the manager alone.
 - **Should Disable and Make coach ask first?** Here one press frees all that scout's players, any scout can then read the prospects' conversations, and undoing it doesn't give them back. It could ask, or give them to the manager.
 
@@ -29,6 +28,7 @@ These are choices that the brief leaves open:
 | Hand a player to another scout, or give them up | | their own | any |
 | Read a player's conversations | | their own | any |
 | Log a conversation, and say how talks are going | | their own | their own |
+| Delete a conversation that they wrote | | with their own player | with their own player |
 | Make offers, see their terms, and record signings and refusals | | | yes |
 | Delete a player, invite people and give roles | | | yes |
 
@@ -50,6 +50,7 @@ Someone who isn't signed in sees nothing, and nobody joins without an invitation
 - Only the manager makes offers, and records signings and refusals.
 - Only the manager changes the name of a player who has an offer out, or has signed, refused or been dropped.
 - Each prospect's conversations belong to one scout at a time. Nobody else adds to them.
+- While a player is listed, nobody but its author removes a conversation with them.
 - Nobody takes a prospect from their scout, except the manager.
 - A prospect's scout is always someone who can sign in and scout.
 - Nobody but the manager learns what a player has been offered.
@@ -70,7 +71,7 @@ Someone who isn't signed in sees nothing, and nobody joins without an invitation
 - An invitation's sender is whoever last invited that address, and People shows their name. One from before senders were saved is withdrawn when any manager is disabled or demoted. Someone who has only been invited as a manager doesn't count as one.
 - Names that differ only in case, spaces, unseen characters or the kind of hyphen are the same name. A namesake needs a middle name. Two entries that already share a name stay until someone renames or deletes one.
 - How talks are going, the follow-up date and the scouting report are open to the whole club.
-- A scout can delete any of their player's conversations, and the history says that they did.
+- The history says who deleted a conversation. Deleting one that has already gone is refused.
 - A conversation with no new follow-up date clears one that was due, and keeps one that's ahead. Signing, refusing or dropping clears it too.
 - Days are Finland's. A follow-up or an offer's deadline can't be set in the past.
 - An offer stays out after its deadline, marked as overdue, and can still be accepted.

@@ -123,6 +123,21 @@ pub fn conversations(db: State, user: User, id: Str) -> List<(Text, Conversation
   open_rows(db.conversations, private_rows.read_as(id))
 }
 
+pub fn may_delete(user: User, saved: Player, said: Conversation) -> Bool {
+  claim result == (can_scout(user) and saved.scout_id == user.id and said.author_id == user.id)
+
+  refusal(user, saved, :talk) is none and said.author_id == user.id
+}
+
+pub fn check_can_delete(db: State, user: User, id: Str, conversation_id: Str) {
+  saved = player(db, user, id, :talk)
+  (_, said) = conversations(db, user, id).first_where(it => it.0 == conversation_id)
+    else fail calls.not_found("That conversation is no longer there.")
+  if not may_delete(user, saved, said) {
+    fail calls.forbidden("Only its author can delete a conversation.")
+  }
+}
+
 // The offers to a player with their ids, oldest first.
 pub fn offers(db: State, user: User, id: Str) -> List<(Text, Offer)> {
   claim succeeds == (db.players.has(id) and can_manage(user))

@@ -9,16 +9,25 @@ import ./history
 import ./rows { Conversation, Player }
 import ./state { State }
 
-pub data Logged { key id: Text, author: Text, at: Moment, channel: Channel, summary: Text }
+pub data Logged {
+  key id: Text,
+  author: Text,
+  at: Moment,
+  channel: Channel,
+  summary: Text,
+  may_delete: Bool,
+}
 
 // Gives the newest first.
 export query list(user: User, db: State, id: Text) -> List<Logged> {
+  player = access.player(db, user, id, :read_talks)
   access.conversations(db, user, id).reversed().map(((conversation_id, saved)) => Logged {
     id: conversation_id,
     author: db.name_of(saved.author_id),
     at: saved.at,
     channel: saved.channel,
     summary: saved.summary,
+    may_delete: access.may_delete(user, player, saved),
   })
 }
 
@@ -53,8 +62,7 @@ fn next_follow_up(player: Player, entry: Entry, today: Date) -> Date? {
 
 // For one that was logged by mistake.
 export mutation delete(user: User, edit db: State, edit tx: Tx, id: Text, conversation_id: Text) {
-  _ = access.player(db, user, id, :talk)
-  if not db.conversations.has((id, conversation_id)) { return }
+  access.check_can_delete(db, user, id, conversation_id)
   db.conversations.remove((id, conversation_id))
   history.record(edit db, edit tx, id, :deleted_conversation)
 }

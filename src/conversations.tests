@@ -81,6 +81,8 @@ test "a scout who takes on a prospect can't delete what the manager wrote" with 
     bosses.click("Delete this conversation")
     bosses.click("Delete")
     expect bosses.texts(css(".conversation p")) == ["Second call"]
+    expect boss.send(Server.conversations.delete(niko, first.id)) fails e and e.kind is :not_found
+    expect boss.send(Server.history.of_player(niko)).size == events.size + 2
   })
 }
 

@@ -241,7 +241,11 @@ fn Model.compare_players(self) {
     for who, client in @clients {
       reading = Server.conversations.list(player.id)
       if who == 0 or player.scout == who {
-        expect client.send(reading).map(it => it.author) == player.talked_by
+        logged = client.send(reading)
+        expect logged.map(it => it.author) == player.talked_by
+        for it in logged {
+          expect it.may_delete == (player.scout == who and it.author == names[who])
+        }
       } else {
         expect client.send(reading) fails e and e.kind is :forbidden
       }

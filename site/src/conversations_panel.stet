@@ -15,7 +15,7 @@ pub view ConversationsPanel(file: PlayerFile) {
     <ScoutPanel file={file}/>
     if file.may.has(:talk) { <ConversationForm card={file.card}/> }
     if file.may.has(:read_talks) {
-      <ConversationList player_id={file.card.id} may_delete={file.may.has(:talk)}/>
+      <ConversationList player_id={file.card.id}/>
     } else {
       <p class="row muted">
         <Icon name={icons.lock}/>"Only their scout and the manager can read these."
@@ -67,18 +67,18 @@ view ConversationForm(card: Card) {
   </form>
 }
 
-view ConversationList(player_id: Str, may_delete: Bool) {
+view ConversationList(player_id: Str) {
   live loaded = Server.conversations.list(player_id)
 
   all = @loaded else return
 
   if all.is_empty() { <p class="muted">"No conversations have been logged."</p> }
   for logged in all {
-    <ConversationRow logged={logged} player_id={player_id} may_delete={may_delete}/>
+    <ConversationRow logged={logged} player_id={player_id}/>
   }
 }
 
-view ConversationRow(logged: Logged, player_id: Str, may_delete: Bool) {
+view ConversationRow(logged: Logged, player_id: Str) {
   <article class="conversation">
     <Avatar name={logged.author}/>
     <div>
@@ -88,7 +88,7 @@ view ConversationRow(logged: Logged, player_id: Str, may_delete: Bool) {
       </small>
       <p class="written">{logged.summary}</p>
     </div>
-    if may_delete {
+    if logged.may_delete {
       <button
         class="ghost icon small"
         aria-label="Delete this conversation"
