@@ -1,10 +1,11 @@
 // The names of accounts.
 import calls { Edit, ExportCall }
-import server/scenarios { TestClient, checkpoint, wait }
-import ./account { UserName, address_of }
+import unicode
+import server/scenarios { Reply, TestClient, checkpoint, start, wait }
+import ./account { UserName, address_of, manager }
 import ./club { sample_club }
 import ./main { play }
-import ./people { id_of }
+import ./people { id_of, invited }
 
 with scenarios
 
@@ -39,4 +40,83 @@ test "nobody is invited under another account's name, even a disabled one's" {
     boss.send(Server.people.invite("Sari K", address_of("new"), :scout))
     expect boss.send(Server.people.list()).last()?.name == "Sari K"
   })
+}
+
+const names = ["Manager", "Manager 2", "Manager 3", "Aino-Maija", "Äijälä", "Aijala"]
+
+type NameIndex = Int where 0 <= it < 6
+type Spelling = plain | upper | spaced | unseen | en_dash | decomposed
+
+// Two of these are the same name exactly when they have the same `index`.
+data Name { index: NameIndex, spelling: Spelling }
+
+fn Name.text(self) -> Text {
+  name = names[@index]
+  match @spelling {
+    :plain => name
+    :upper => unicode.upper(name)
+    :spaced => " {name.replace("a", "a\u{a0}")}"
+    :unseen => name.replace("a", "\u{ad}a")
+    :en_dash => name.replace("-", "\u{2013}")
+    :decomposed => unicode.nfd(name)
+  }
+}
+
+type Guest = Int where 0 <= it < 3
+
+type Step = rename(is_manager: Bool, Name) | invite(Guest, Name) | withdraw(Guest) | add_admin
+
+type Steps = List<Step> where 10 <= it.size <= 25
+
+// Each account's name, by its login.
+data Model { boss: TestClient, scout: TestClient, named: Map<Text, Name> }
+
+test "every way of giving an account a name gives a free one, and refuses no other" (steps: Steps) {
+  set_time_limit(5m)
+  play(() => {
+    var model = Model { boss: manager(), scout: invited("Aijala").0, named: Map() }
+    model.named["manager"] = Name { index: 0, spelling: :plain }
+    model.named["aijala"] = Name { index: 5, spelling: :plain }
+    for step in steps {
+      model.take_step(step)
+      expect model.boss.send(Server.people.list()).map(it => (it.email, it.name)).sorted()
+        == model.named.map((login, name) => (address_of(login), name.text())).sorted()
+    }
+  })
+}
+
+fn Model.is_free(self, index: Int, login: Str) -> Bool {
+  not @named.any((other, name) => other != login and name.index == index)
+}
+
+fn Model.take_step(edit self, step: Step) {
+  match step {
+    :rename(is_manager, name) => {
+      (client, login) = if is_manager { (copy @boss, "manager") } else { (copy @scout, "aijala") }
+      @give(login, name, client.post_call(renaming(client, name.text())))
+    }
+    :invite(guest, name) => {
+      login = "guest{guest}"
+      @give(
+        login,
+        name,
+        @boss.post_call(Server.people.invite(name.text(), address_of(login), :scout)),
+      )
+    }
+    :withdraw(guest) => if @named.swap_remove("guest{guest}") is not none {
+      @boss.send(Server.people.withdraw(id_of(@boss, "guest{guest}")))
+    }
+    :add_admin => {
+      index = [0, 1, 2].first_where(it => @is_free(it, "")) else return
+      login = "admin{index}"
+      @named[login] = Name { index, spelling: :plain }
+      start(["ADMIN_EMAIL={address_of(login)}"])
+    }
+  }
+}
+
+fn Model.give(edit self, login: Str, name: Name, reply: Reply) {
+  is_free = @is_free(name.index, login)
+  expect reply.status() == if is_free { 200 } else { 400 }
+  if is_free { @named[login] = name }
 }

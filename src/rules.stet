@@ -23,6 +23,14 @@ fn has_only_active_senders(after: State, tx: Tx) -> Bool {
   })
 }
 
+fn gives_accounts_free_names(before: State, after: State) -> Bool {
+  after.names.all_new_values(
+    before.names,
+    name => name_key(name),
+    key => after.names.count_by(it => it.name, key) == 1,
+  )
+}
+
 fn gives_free_names(before: State, after: State) -> Bool {
   after.players.all_new_values(
     before.players,

@@ -26,6 +26,13 @@ pub fn name_key(name: Str) -> Text {
   unicode.name_key(seen)
 }
 
+pub data NameIndexes { name: store.Index<Text> }
+
+// This isn't unique, since some accounts shared a name before there was a rule.
+pub NameIndexes is store.Indexes<Text, UserName> {
+  fn add_keys(edit self, _id: Text, name: UserName) { @name.add(name_key(name)) }
+}
+
 pub data PlayerIndexes { name: store.Index<Text>, scout: store.Index<Text> }
 
 pub PlayerIndexes is store.Indexes<Text, Player> {
@@ -38,7 +45,7 @@ pub PlayerIndexes is store.Indexes<Text, Player> {
 
 pub type State {
   // By user id. Others are shown these, and not email addresses.
-  pub names: store.Table<Text, UserName> = store.Table(),
+  pub names: store.Table<Text, UserName, store.InMemory, NameIndexes> = store.Table(),
 
   // The id of whoever last invited each account, by its own. The oldest accounts have no row.
   pub senders: store.Table<Text, Text> = store.Table(),
@@ -77,6 +84,12 @@ pub State is saved_state.Stored {
 
     only_own_name = names.all_changes(before.names, (id, _, _) => id == tx.user_id)
     tx.guard_rule("only the manager sets someone else's name", is_manager(tx) or only_own_name)
+
+    kept_names = tx.keeps_rule(
+      "no account is given a name that another has",
+      gives_accounts_free_names(before, after),
+    )
+    proved require kept_names
 
     own_invitations =
       senders.all_changes(before.senders, (_, _, now) => now is none or now == tx.user_id)

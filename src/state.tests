@@ -73,6 +73,17 @@ test "only the manager sets someone else's name" {
   expect not club.allows("timo", db => db.names.put(club.id_of("sari"), "Sari"))
 }
 
+test "no account is given a name that another has" {
+  club = Club()
+  name = each("Timo", "SA\u{ad}RI")
+  is_allowed = club.allows("boss", db => {
+    db.names.put(club.id_of("sari"), "Sari")
+    db.names.put(club.id_of("timo"), name)
+  })
+
+  expect is_allowed == (name == "Timo")
+}
+
 test "an invitation is saved under whoever sent it" {
   club = Club()
   name = each("boss", "sari")
