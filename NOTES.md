@@ -2,7 +2,6 @@
 
 ## Open questions
 These let someone in the club do harm, so settle them before a release:
-- **Should people choose their own names?** Here a scout can call themselves "Manager", or take another scout's name. The history and Change scout then can't tell the two apart, so a prospect's conversations could be handed to the wrong one. Names could be unique, or set by the manager alone.
 - **Should Disable and Make coach ask first?** Here one press frees all that scout's players, any scout can then read the prospects' conversations, and undoing it doesn't give them back. It could ask, or give them to the manager.
 
 These are choices that the brief leaves open:
@@ -36,6 +35,7 @@ Someone who isn't signed in sees nothing, and nobody joins without an invitation
 
 ### Accounts
 - Once a manager is disabled or demoted, nobody joins on an invitation that they had sent.
+- No account is given a name that another account has.
 
 ### The field
 - No player covers two positions at once.
@@ -70,6 +70,8 @@ Someone who isn't signed in sees nothing, and nobody joins without an invitation
 - Disabling or demoting a manager withdraws every unaccepted invitation that they sent, whatever its role. Restoring the manager doesn't restore those, and people who have accepted stay.
 - An invitation's sender is whoever last invited that address, and People shows their name. One from before senders were saved is withdrawn when any manager is disabled or demoted. Someone who has only been invited as a manager doesn't count as one.
 - Names that differ only in case, spaces, unseen characters or the kind of hyphen are the same name. A namesake needs a middle name. Two entries that already share a name stay until someone renames or deletes one.
+- Accounts' names compare in the same way, and an invited or disabled account holds its name too. People may change their own name's case or spacing, and an address may be invited again under its own name. Accounts that already share a name keep working.
+- A manager who is added by ADMIN_EMAIL gets the first free name of "Manager", "Manager 2", "Manager 3" and so on.
 - How talks are going, the follow-up date and the scouting report are open to the whole club.
 - The history says who deleted a conversation. Deleting one that has already gone is refused.
 - A conversation with no new follow-up date clears one that was due, and keeps one that's ahead. Signing, refusing or dropping clears it too.

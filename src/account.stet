@@ -3,7 +3,7 @@ import calls { Edit }
 import server/backend { Password, Session, User }
 import ../share/roles { Role }
 import ./access
-import ./state { database, State }
+import ./state { database, name_key, State }
 
 pub type UserName = state.UserName
 
@@ -21,8 +21,18 @@ export query me(user: User, db: State) -> Me {
 
 export mutation rename(user: User, edit db: State, change: Edit<UserName>) -> UserName {
   name = change.over(db.names.get(user.id) else panic("every account is saved with a name"))
-  db.names.put(user.id, name)
+  set_name(edit db, user.id, name)
   name
+}
+
+// The history and Change scout tell people apart only by their names.
+pub fn set_name(edit db: State, id: Str, name: UserName) {
+  is_their_own = db.names.get(id) is some(own) and name_key(own) == name_key(name)
+  if not is_their_own and db.has_account_named(name) {
+    fail calls.invalid("Someone else has that name. Add a surname or an initial.", field: "name")
+  }
+
+  db.names.put(id, name)
 }
 
 export mutation sign_in(edit session: Session, email: Text, password: Password) by anyone {

@@ -1,11 +1,15 @@
 // The names of accounts.
 import calls { Edit, ExportCall }
+import tasks
+import test_tabs { css }
 import unicode
-import server/scenarios { Reply, TestClient, checkpoint, start, wait }
-import ./account { UserName, address_of, manager }
-import ./club { sample_club }
+import server/scenarios { Reply, TestClient, anonymous, checkpoint, start, wait }
+import ./account { UserName, address_of, manager, signed_in }
+import ./club { Club, sample_club }
+import ./earlier_release { Invitee, play_after_upgrade }
 import ./main { play }
 import ./people { id_of, invited }
+import ./reset
 
 with scenarios
 
@@ -39,6 +43,70 @@ test "nobody is invited under another account's name, even a disabled one's" {
 
     boss.send(Server.people.invite("Sari K", address_of("new"), :scout))
     expect boss.send(Server.people.list()).last()?.name == "Sari K"
+  })
+}
+
+test "each form says beside the name that it's taken" with test_tabs {
+  play(() => {
+    tab = sample_club().boss.open_tab("/account")
+    refusal = "Someone else has that name. Add a surname or an initial."
+    tab.type("Your name", "sari")
+    tab.click("Change name")
+    expect tab.texts(css("fieldset[name=name] .field-error, fieldset[name=name] + .field-error"))
+      == [refusal]
+    tab.type("Your name", "Marja")
+    tab.click("Change name")
+    expect tab.is_visible("Your name has been changed.") and not tab.is_visible(refusal)
+
+    tab.visit("/people")
+    tab.type("Their name", "sari")
+    tab.type("Their email", "new@example.com")
+    tab.click(css("input[value=scout]"))
+    tab.click("Invite")
+    expect tab.texts(css("label:has(input[name=name]) + .field-error")) == [refusal]
+  })
+}
+
+test "of three people who reach for a name at once, just one gets it" {
+  play(() => {
+    Club { boss, sari, timo } = sample_club()
+    requests = [
+      sari.new_call(renaming(sari, "Aino")),
+      timo.new_call(renaming(timo, "Aino")),
+      boss.new_call(Server.people.invite("Aino", address_of("Aino"), :coach)),
+    ]
+    simulate(only: [], () => {
+      expect tasks.map_index(3, i => requests[i].send().status()).sorted() == [200, 400, 400]
+      expect boss.send(Server.people.list()).count(it => it.name == "Aino") == 1
+    })
+  })
+}
+
+test "a manager who is added by ADMIN_EMAIL gets the first free name" {
+  taken = [Invitee { login: "ann", name: "Manager" }, Invitee { login: "bo", name: "manager3" }]
+  play_after_upgrade(taken, _ => {
+    expect my_name(manager()) == "Manager 2"
+    start(["ADMIN_EMAIL=next@example.com"])
+    expect my_name(signed_in("next")) == "Manager 4"
+  })
+}
+
+test "two accounts that already share a name keep working, and either can take a free one" {
+  twins = [Invitee { login: "sari1", name: "Sari" }, Invitee { login: "sari2", name: "Sari" }]
+  play_after_upgrade(twins, codes => {
+    for code in codes {
+      anonymous().send(Server.reset.set_password(code, "a-password"))
+    }
+
+    both = twins.map(it => signed_in(it.login))
+    for i, sari in both {
+      sari.send(club.talk(club.enter(sari, "Player {i}", [:pitcher]), "Hello"))
+      expect sari.send(renaming(sari, "SARI")) == "SARI"
+    }
+
+    leaver = both[each(0, 1)]
+    expect leaver.send(renaming(leaver, "Sari K")) == "Sari K"
+    expect leaver.send(renaming(leaver, "Sari")) fails e and e.kind is :invalid
   })
 }
 

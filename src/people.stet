@@ -20,8 +20,20 @@ pub fn add_first_manager() {
     "ADMIN_PASSWORD",
     database,
     Role.manager.rank(),
-    (draft, manager) => { draft.state.names.insert(manager.id, "Manager") },
+    (draft, manager) => { draft.state.names.insert(manager.id, free_manager_name(draft.state)) },
   )
+}
+
+fn free_manager_name(db: State) -> UserName {
+  claim not db.has_account_named(result)
+
+  var name: UserName = "Manager", number = 1
+  while db.has_account_named(name) {
+    number += 1
+    name = "Manager {number}"
+  }
+
+  name
 }
 
 pub data Person {
@@ -63,7 +75,7 @@ Invitation is backend.Change {
   fn save(self, staff: Staff, edit db: State, edit tx: Tx) {
     member = password_reset.invite(edit tx, @email, members.as_staff(staff), database)
     members.set_role(edit tx, member.id, @role.rank(), members.as_staff(staff), database)
-    db.names.put(member.id, @name)
+    account.set_name(edit db, member.id, @name)
     db.senders.put(member.id, tx.user_id)
   }
 }
@@ -77,7 +89,12 @@ export mutation withdraw(staff: Staff, edit db: State, edit tx: Tx, id: Text) {
 
 // Otherwise a manager who is removed could come back under another address.
 fn withdraw_invitations_of(staff: Staff, edit db: State, edit tx: Tx, id: Str) {
-  for invitee in invitees_of(db, tx.members, id) { withdraw(staff, edit db, edit tx, invitee) }
+  for invitee in invitees_of(db, tx.members, id) {
+    // Names are only removed.
+    invariant every other: Text { db.names.row(other) is none or db.names.row(other) == (old db).names.row(other) }
+
+    withdraw(staff, edit db, edit tx, invitee)
+  }
 }
 
 // Those whose invitations end if this account is disabled or demoted. One with no known sender may

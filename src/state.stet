@@ -192,6 +192,10 @@ pub State is saved_state.Stored {
 
 pub fn State.name_of(self, user_id: Str) -> Text { @names.get(user_id) else "" }
 
+pub fn State.has_account_named(self, name: Str) -> Bool {
+  @names.count_by(it => it.name, name_key(name)) > 0
+}
+
 pub spec fn State.has_no_players_of(self, scout_id: Str) -> Bool {
   every id: Text { @players.row(id)?.scout_id != scout_id }
 }

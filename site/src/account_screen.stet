@@ -29,7 +29,10 @@ view NameForm(name: UserName) {
       toasts.show("Your name has been changed.", kind: :success)
     }
   >
-    <Field label="Your name" value={edit @draft} required autocomplete="name"/>
+    // The draft is one text, so its field has no name. This gives the server's refusal a place.
+    <fieldset name="name">
+      <Field label="Your name" value={edit @draft} required autocomplete="name"/>
+    </fieldset>
     <button>"Change name"</button>
   </form>
 }
