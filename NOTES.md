@@ -1,9 +1,6 @@
 # Notes
 
 ## Open questions
-These let someone in the club do harm, so settle them before a release:
-- **Should Disable and Make coach ask first?** Here one press frees all that scout's players, any scout can then read the prospects' conversations, and undoing it doesn't give them back. It could ask, or give them to the manager.
-
 These are choices that the brief leaves open:
 - **May a scout mend a name after an offer or a decision?** Here only the manager may, since a new name would make it one about someone else. Once the offer is withdrawn or talks are reopened the scout may again, and the closed offers and the history go with the new name.
 - **Is "Mäki Eetu" the same player as "Eetu Mäki"?** Here he isn't, and nor is a misspelling or a lookalike letter from another alphabet, so each could have a scout. The form could warn of near matches.
@@ -67,6 +64,7 @@ Someone who isn't signed in sees nothing, and nobody joins without an invitation
 - Whoever enters a player is their first scout. A scout keeps a player after a signing or a refusal.
 - Any scout may take on a prospect who has none, and can then read the earlier conversations.
 - Disabling a scout, or making them a coach, leaves their players with no scout.
+- Disabling or demoting someone asks first, and says what becomes of their players and invitations. The numbers keep up while the question is open, and confirming takes whatever they have by then.
 - Disabling or demoting a manager withdraws every unaccepted invitation that they sent, whatever its role. Restoring the manager doesn't restore those, and people who have accepted stay.
 - An invitation's sender is whoever last invited that address, and People shows their name. One from before senders were saved is withdrawn when any manager is disabled or demoted. Someone who has only been invited as a manager doesn't count as one.
 - Names that differ only in case, spaces, unseen characters or the kind of hyphen are the same name. A namesake needs a middle name. Two entries that already share a name stay until someone renames or deletes one.

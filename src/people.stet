@@ -20,7 +20,9 @@ pub fn add_first_manager() {
     "ADMIN_PASSWORD",
     database,
     Role.manager.rank(),
-    (draft, manager) => { draft.state.names.insert(manager.id, free_manager_name(draft.state)) },
+    (draft, manager) => {
+      draft.state.names.insert(manager.id, free_manager_name(draft.state))
+    },
   )
 }
 
@@ -45,19 +47,28 @@ pub data Person {
   invited_by: Text?,  // The sender's name, if that's known.
   is_disabled: Bool,
   may_change: Bool,
+  players: Int,  // How many they're the scout of.
+  has_prospects: Bool,
+  invitations: Int,  // How many would end with their being a manager.
 }
 
 export query list(staff: Staff) -> List<Person> {
-  db = database.state()
-  database.members().list().items.map(member => Person {
-    id: member.id,
-    name: db.name_of(member.id),
-    email: member.name,
-    role: roles.with_rank(member.role),
-    is_invited: member.invited,
-    invited_by: db.senders.get(member.id).map(id => db.name_of(id)),
-    is_disabled: member.disabled,
-    may_change: member.id != staff.id,
+  (db, accounts) = (database.state(), database.members())
+  accounts.list().items.map(member => {
+    theirs = db.players.all_with_key(it => it.scout, member.id).values()
+    Person {
+      id: member.id,
+      name: db.name_of(member.id),
+      email: member.name,
+      role: roles.with_rank(member.role),
+      is_invited: member.invited,
+      invited_by: db.senders.get(member.id).map(id => db.name_of(id)),
+      is_disabled: member.disabled,
+      may_change: member.id != staff.id,
+      players: theirs.size,
+      has_prospects: theirs.any(it => it.standing.is_open()),
+      invitations: invitees_of(db, accounts, member.id).size,
+    }
   })
 }
 
@@ -91,7 +102,9 @@ export mutation withdraw(staff: Staff, edit db: State, edit tx: Tx, id: Text) {
 fn withdraw_invitations_of(staff: Staff, edit db: State, edit tx: Tx, id: Str) {
   for invitee in invitees_of(db, tx.members, id) {
     // Names are only removed.
-    invariant every other: Text { db.names.row(other) is none or db.names.row(other) == (old db).names.row(other) }
+    invariant every other: Text {
+      db.names.row(other) is none or db.names.row(other) == (old db).names.row(other)
+    }
 
     withdraw(staff, edit db, edit tx, invitee)
   }

@@ -34,9 +34,11 @@ test "the manager invites another, demotes them, and disables them" with scenari
     wait(3s)
     office.click("Change ann@example.com")
     office.click("Make scout")
+    office.click("Make them a scout")
     expect ann.send(Server.people.list()) fails e and e.kind is :forbidden
     office.click("Change ann@example.com")
     office.click("Disable")
+    office.click("Disable them")
     expect ann.send(Server.people.list()) fails e and e.kind is :signed_out
   })
 }

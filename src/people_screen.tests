@@ -1,8 +1,9 @@
-import test_tabs { css }
+import test_tabs { css, wait }
 import server/scenarios { TestClient }
 import ../share/roles { Role }
 import ./account { address_of, manager }
-import ./club { decide, enter, sample_club }
+import ./club { decide, enter, sample_club, sign }
+import ./earlier_release { Invitee, play_after_upgrade }
 import ./main { play }
 import ./people { invited }
 import ./players
@@ -40,6 +41,45 @@ test "a scout keeps her players until the manager confirms that she's to lose th
     expect (sari.role, sari.is_disabled)
       == if choice == "Disable" { (:scout, true) } else { (:coach, false) }
     expect players_of(boss, none) == hers + ["Niko Järvinen"]
+  })
+}
+
+test "the question counts a manager's invitations, and keeps up while it's open" {
+  play(() => {
+    (boss, (mia, _)) = (sample_club().boss, invited("Mia", :manager))
+    mia.send(Server.people.invite("Spare", address_of("Spare"), :manager))
+    boss.send(Server.people.invite("Leena", address_of("Leena"), :scout))
+    tab = boss.open_tab("/people")
+    tab.click("Change mia@example.com")
+    tab.click("Disable")
+    expect tab.texts(css("dialog p")) == ["1 invitation would be withdrawn."]
+    expect tab.is_focused("Cancel")
+
+    mia.send(Server.people.invite("Kai", address_of("Kai"), :coach))
+    _ = sign(mia, "Aho", [:pitcher])
+    wait(3s)
+    expect tab.texts(css("dialog p")) == [
+      "1 player would be left with no scout. Undoing this won't give the players back.",
+      "2 invitations would be withdrawn.",
+    ]
+
+    tab.click("Disable them")
+    expect tab.count(question) == 0 and tab.texts(css(".sender")) == ["Invited by Manager"]
+    tab.click("Change mia@example.com")
+    tab.click("Enable")
+    expect not boss.send(Server.people.list()).any(it => it.is_disabled)
+  })
+}
+
+test "the question counts an invitation that has no known sender" {
+  play_after_upgrade([Invitee { login: "Ulla", name: "Ulla" }], _ => {
+    _ = invited("Mia", :manager)
+    tab = manager().open_tab("/people")
+    tab.click("Change mia@example.com")
+    tab.click("Make scout")
+    expect tab.texts(css("dialog p")) == ["1 invitation would be withdrawn."]
+    tab.press("escape")
+    expect tab.count(question) == 0 and tab.is_visible("Sender not known")
   })
 }
 

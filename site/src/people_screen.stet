@@ -74,8 +74,15 @@ view PersonRow(person: Person) {
 }
 
 view PersonMenu(person: Person) {
+  var asking: Loss? = none
+
   action set_role(role: Role) {
     skip if running
+
+    if role.rank() < person.role.rank() {
+      @asking = :demotion(role)
+      return
+    }
 
     if role is :manager {
       is_sure = await dialog.confirm(
@@ -99,13 +106,58 @@ view PersonMenu(person: Person) {
     for role in Role.all if role != person.role {
       <menus.MenuItem on.click={set_role(role)}>"Make {role.name}"</menus.MenuItem>
     }
-    <menus.MenuItem on.click={Server.people.set_disabled(person.id, not person.is_disabled)}>
-      if person.is_disabled { "Enable" } else { "Disable" }
-    </menus.MenuItem>
+    if person.is_disabled {
+      <menus.MenuItem on.click={Server.people.set_disabled(person.id, false)}>"Enable"</menus.MenuItem>
+    } else {
+      <menus.MenuItem on.click={@asking = :disabling}>"Disable"</menus.MenuItem>
+    }
     if person.is_invited {
       <menus.MenuItem on.click={Server.people.withdraw(person.id)}>
         "Withdraw the invitation"
       </menus.MenuItem>
     }
   </menus.Menu>
+  if @asking is some(loss) { <LossDialog person={person} loss={loss} on.close={@asking = none}/> }
+}
+
+type Loss = disabling | demotion(Role)
+
+// Unlike with `dialog.confirm`, its numbers follow other people's changes. It doesn't refuse when
+// they change, or someone could hold off their own removal by sending invitations.
+view LossDialog(person: Person, loss: Loss, on.close) {
+  (title, accept) = match loss {
+    :disabling => ("Disable {person.name}?", Text("Disable them"))
+    :demotion(role) => ("Make {person.name} a {role.name}?", "Make them a {role.name}")
+  }
+
+  fn confirm() {
+    match loss {
+      :disabling => await Server.people.set_disabled(person.id, true)
+      :demotion(role) => await Server.people.set_role(person.id, role)
+    }
+
+    await on.close()
+  }
+
+  <dialog.AlertDialog aria-label={title} on.close={on.close()}>
+    <h2>{title}</h2>
+    <form on.submit={await confirm()}>
+      if person.players > 0 and loss is not :demotion(:scout) {
+        <p>
+          "{person.players.with_noun("player", "players")} would be left with no scout. "
+          if person.has_prospects {
+            "Any scout could then take on the prospects and read their conversations. "
+          }
+          "Undoing this won't give the players back."
+        </p>
+      }
+      if person.invitations > 0 {
+        <p>"{person.invitations.with_noun("invitation", "invitations")} would be withdrawn."</p>
+      }
+      <footer>
+        <button type="button" on.click={on.close()}>"Cancel"</button>
+        <button class="danger">{accept}</button>
+      </footer>
+    </form>
+  </dialog.AlertDialog>
 }
