@@ -1,4 +1,4 @@
-import test_tabs { css, wait }
+import test_tabs { BrowserTab, css, wait }
 import server/scenarios
 import ../share/positions { Position }
 import ./account { manager }
@@ -28,6 +28,24 @@ test "the table starts with those who are needed, and can be filtered and search
     tab.visit("/players?search=harjun")
     expect tab.texts(css(".player-name")) == ["Samu Lehtonen", "Joonas Virtanen"]
   })
+}
+
+test "a position is found by its code, or its name in either language" {
+  play(() => {
+    tab = sample_club().sari.open_tab("/players")
+    for typed in ["left field", "3K", "3k", "kolmoskoppari"] {
+      expect search(tab, typed) == ["Onni Hämäläinen", "Arttu Peltola"]
+    }
+
+    expect search(tab, "2V") == ["Niko Järvinen", "Lauri Heikkinen", "Miika Salo"]
+    expect search(tab, "harjun") == ["Samu Lehtonen", "Joonas Virtanen"]
+  })
+}
+
+fn search(tab: BrowserTab, typed: Str) -> List<Text> {
+  tab.type(css("input[type=search]"), typed)
+  wait(1s)
+  tab.texts(css(".player-name"))
 }
 
 test "a coach sees an empty list, and no way to add to it" {
