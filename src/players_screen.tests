@@ -1,4 +1,5 @@
 import test_tabs { BrowserTab, css, wait }
+import unicode
 import server/scenarios
 import ../share/positions { Position }
 import ./account { manager }
@@ -39,6 +40,38 @@ test "a position is found by its code, or its name in either language" {
 
     expect search(tab, "2V") == ["Niko Järvinen", "Lauri Heikkinen", "Miika Salo"]
     expect search(tab, "harjun") == ["Samu Lehtonen", "Joonas Virtanen"]
+  })
+}
+
+test "whatever a row of the table shows finds that player" {
+  play(() => {
+    tab = sample_club().sari.open_tab("/players")
+    for cells in tab.texts(css("td")).chunks(7) {
+      for cell in cells { expect search(tab, cell).has(cells[0]) }
+    }
+  })
+}
+
+test "each way of writing a position finds all who can play there, in any case" {
+  play(() => {
+    boss = manager()
+    for i in 0..9 {
+      _ = enter(boss, "No. {i}", [Position.all[i], Position.all[(i + 1) % 9]])
+    }
+
+    tab = boss.open_tab("/players")
+    for i, position in Position.all {
+      able: List<Text> = ["No. {i}", "No. {(i + 8) % 9}"]
+      for word in [position.code, position.finnish, position.label] {
+        for typed in [unicode.lower(word), unicode.upper(word)] {
+          found = search(tab, typed)
+          expect able.all(name => found.has(name))
+
+          // One letter is in other words too, and an English name's words are in other positions'.
+          if word.size > 1 and word != position.label { expect found.size == 2 }
+        }
+      }
+    }
   })
 }
 
