@@ -73,6 +73,7 @@ Someone who isn't signed in sees nothing, and nobody joins without an invitation
 - How talks are going, the follow-up date and the scouting report are open to the whole club.
 - The history says who deleted a conversation. Deleting one that has already gone is refused.
 - A conversation with no new follow-up date clears one that was due, and keeps one that's ahead. Signing, refusing or dropping clears it too.
+- Searching Players finds a position by its code, or its Finnish or English name, in any case. A search matches parts of words, so "L" and "S" find others too.
 - Days are Finland's. A follow-up or an offer's deadline can't be set in the past.
 - An offer stays out after its deadline, marked as overdue, and can still be accepted.
 - A new offer closes the one that's out. So does a refusal or a withdrawal, and releasing a player closes the one that they accepted.

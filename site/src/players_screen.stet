@@ -34,6 +34,7 @@ data Row {
   id: Text,
   profile: Profile,
   positions: List<Position>,
+  position_words: List<Text>,  // For the search, which only knows a position by its English name.
   verdict: Verdict,
   standing: Standing,
   interest: Interest?,
@@ -47,6 +48,7 @@ fn Row.new(card: Card) -> Row {
     id: card.id,
     profile: card.profile,
     positions: card.profile.positions(),
+    position_words: card.profile.positions().map(it => "{it.code} {it.finnish}"),
     verdict: verdict(card.fit),
     standing: card.standing,
     interest: if card.standing.is_open() { card.interest } else { none },
@@ -66,6 +68,7 @@ fn columns() -> List<data_table.Column> {
       sortable: false,
       options: Position.all.map(it => option(it.name, it.label)),
       cell_class: "card-top",
+      also_shows: ["position_words"],
     ),
     data_table.column("verdict", "Fit", options: Verdict.all.map(it => option(it.name, it.label))),
     data_table.column(
