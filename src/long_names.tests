@@ -1,8 +1,11 @@
 // These need layout, so they run in Chromium.
+import calls { Edit }
 import test_tabs { BrowserTab, css }
-import server/scenarios
-import ./club { decide, enter, sample_club }
+import server/scenarios { TestClient }
+import ./account { address_of, manager, UserName }
+import ./club { decide, enter, hand_over, offer, sample_club, sign, talk }
 import ./main { play }
+import ./people { invited }
 
 with scenarios, test_tabs
 
@@ -18,10 +21,69 @@ test "a name of 60 W's fits a phone, on Field and on the player's own screen" {
       for path in [Text("/"), "/?show={id}", "/players/{id}"] {
         tab.visit(path)
         expect tab.has_text(css("main"), "W".repeat(60))
-        expect not tab.overflows_horizontally(
-          css("html, h1, .card, .steps li, .tag, [role=status]")
-        )
+        expect not tab.overflows_horizontally(boxes)
       }
     }
+  })
+}
+
+fn longest(size: Int, last: Str) -> Text { "W".repeat(size - 1) + last }
+
+// Every name is as long and as wide as it may be, and each place that shows one has one to show.
+// Returns the manager, and the id of a prospect who makes another player move.
+fn club_of_long_names() -> (TestClient, Text) {
+  (boss, (sari, _)) = (manager(), invited("sari"))
+  _ = boss.send(Server.account.rename(Edit<UserName>.of("Manager", longest(100, "M"))))
+  _ = sari.send(Server.account.rename(Edit<UserName>.of("sari", longest(100, "S"))))
+  boss.send(Server.people.invite(longest(100, "G"), address_of("guest"), :manager))
+  for last in ["1", "2"] { _ = sign(boss, longest(60, last), [:pitcher]) }
+  _ = sign(boss, longest(60, "3"), [:catcher, :first_base])
+  hand_over(boss, enter(boss, longest(60, "4"), [:pitcher], club: longest(60, "C")), none)
+  _ = enter(boss, longest(60, "5"), [:first_base], club: longest(60, "C"))
+  id = enter(sari, longest(60, "6"), [:catcher], club: longest(60, "C"))
+  sari.send(talk(id, "Hello"))
+  boss.send(offer(boss, id, 900))
+  (boss, id)
+}
+
+const boxes =
+  css("html, header, main, section, article, form, dialog, h1, h2, p, li, td, small, .row, .tag")
+
+test "the longest names stay within their boxes, on every screen and in every dialog" {
+  set_time_limit(5m)
+  play(() => {
+    (boss, id) = club_of_long_names()
+    tab = boss.open_tab("/")
+    tab.resize(each(390, 700, 1280), 800)
+    player: Text = "/players/{id}"
+    screens: List<Text> = [
+      "/?show={id}",
+      "/plan?picks={id}",
+      "/players",
+      "/talks",
+      "/offers",
+      "/account",
+      player,
+    ]
+    for path in screens {
+      tab.visit(path)
+      expect not tab.overflows_horizontally(boxes)
+    }
+
+    for button in ["Record signing", "Revise the offer", "Change scout"] {
+      tab.click(button)
+      expect not tab.overflows_horizontally(boxes)
+      tab.click("Cancel")
+    }
+
+    tab.click("Edit")
+    tab.type("Name", longest(60, "1"))
+    tab.click("Save")
+    expect tab.count(css(".field-error")) == 1 and not tab.overflows_horizontally(boxes)
+
+    tab.visit("/people")
+    tab.click("Change sari@example.com")
+    tab.click("Disable")
+    expect not tab.overflows_horizontally(boxes)
   })
 }
