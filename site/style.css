@@ -4,6 +4,9 @@
 
 :root { --ball: #ffd83d }
 
+/* A name may be one long word, and may turn up in any sentence. */
+body { overflow-wrap: anywhere }
+
 .ball { display: inline-block; flex: none; width: 1.25em; height: 1.25em; border-radius: 50%; background: radial-gradient(circle at 35% 30%, #fff3ad, var(--ball) 45%, #d9a400) }
 .club-bar, .club-bar > nav { background: #11305f }
 .club-bar { border-color: transparent; color: #fff }
@@ -11,6 +14,7 @@
 .club-bar > nav a[aria-current], .club-bar > nav a:hover { background: #ffffff24; color: #fff }
 .club-bar > nav a[aria-current] svg { color: var(--ball) }
 .club-bar .avatar { background: #fff; color: #11305f }
+.account-name { max-width: 16vw; overflow: hidden; text-overflow: ellipsis }
 @media (40rem < width < 62rem) {
   .brand-name { display: none }
 }
@@ -39,7 +43,8 @@ main > .sign-in { margin-top: 8vh }
 .panels { gap: 1.75rem }
 .panels > section { gap: .7rem }
 .panels > section > * { margin-block: 0 }
-.written { white-space: pre-wrap; overflow-wrap: anywhere }
+.written { white-space: pre-wrap }
+.list .sender { white-space: normal }
 .subheading { margin-top: 1.25rem }
 
 .badge.needed { border-color: transparent; background: var(--ball); color: #14213a }
@@ -57,7 +62,7 @@ main > .sign-in { margin-top: 8vh }
 }
 
 .player-heading .row { --gap: .15rem .6rem }
-.player-name { color: inherit; font-weight: 600; text-decoration: none; overflow-wrap: anywhere }
+.player-name { color: inherit; font-weight: 600; text-decoration: none }
 .player-name:hover { text-decoration: underline }
 .codes { display: inline-flex; flex-wrap: wrap; gap: .25rem }
 .code { min-width: 1.8rem; padding: 0 .3rem; border: 1px solid var(--input); border-radius: 1rem; font-size: .72rem; font-weight: 600; line-height: 1.6; text-align: center }

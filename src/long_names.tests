@@ -46,20 +46,23 @@ fn club_of_long_names() -> (TestClient, Text) {
   (boss, id)
 }
 
-const boxes =
-  css("html, header, main, section, article, form, dialog, h1, h2, p, li, td, small, .row, .tag")
+// The look ends a list's other small lines with "…", so their text is wider than they are.
+const boxes = css(
+  "html, header, nav, main, section, article, form, dialog, h1, h2, p, li, td, .row, .tag, .sender, small:not(.list small)"
+)
 
 test "the longest names stay within their boxes, on every screen and in every dialog" {
   set_time_limit(5m)
   play(() => {
     (boss, id) = club_of_long_names()
     tab = boss.open_tab("/")
-    tab.resize(each(390, 700, 1280), 800)
+    tab.resize(each(390, 700, 780, 1280), 800)
     player: Text = "/players/{id}"
     screens: List<Text> = [
       "/?show={id}",
       "/plan?picks={id}",
       "/players",
+      "/players?filter=scout:{longest(100, "S")}",
       "/talks",
       "/offers",
       "/account",

@@ -53,7 +53,7 @@ pub view Shell(children: view()) in Layout {
       <div class="row">
         <menus.Menu class="ghost" aria-label="Account menu">
           view label() {
-            <Avatar name={@me.name}/><span class="wide-only">{@me.name}</span>
+            <Avatar name={@me.name}/><span class="wide-only account-name">{@me.name}</span>
           }
           <menus.MenuLink href="/account">"Your account"</menus.MenuLink>
           if @me.can_manage { <menus.MenuLink href="/people">"People"</menus.MenuLink> }
