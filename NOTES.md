@@ -1,16 +1,7 @@
 # Notes
 
 ## Open questions
-These are choices that the brief leaves open:
-- **May a scout mend a name after an offer or a decision?** Here only the manager may, since a new name would make it one about someone else. Once the offer is withdrawn or talks are reopened the scout may again, and the closed offers and the history go with the new name.
-- **Is "Mäki Eetu" the same player as "Eetu Mäki"?** Here he isn't, and nor is a misspelling or a lookalike letter from another alphabet, so each could have a scout. The form could warn of near matches.
-- **Is there ever more than one manager?** The brief says "the manager". Here that's a role, which a manager can give to someone else, so that the job can be handed on.
-- **Does "belong to one scout" cover reading too?** Here it does, except that the manager can read every conversation. A new scout reads what the earlier ones wrote.
-- **May the manager scout?** Here they may, but only by becoming that prospect's one scout.
-- **Is someone who has refused still a prospect?** Here they aren't, so they're never marked as needed. The manager can reopen talks.
-- **Does a signing need an offer?** Here it doesn't, since current players have contracts from before the app.
-- **Should the manager choose between equally full lineups?** Here the app does, by the order of signing.
-- **What happens after next season?** There's one list, and no rollover. The manager releases those who leave.
+- **Should an invitation with no known sender end if a manager was removed before senders were saved?** Here it lasts its week, or until the next removal, since an earlier demotion left no trace. If a manager was removed in the week before that upgrade, withdraw those that People marks "Sender not known".
 
 ## Rules that must always hold
 
@@ -56,18 +47,24 @@ Someone who isn't signed in sees nothing, and nobody joins without an invitation
 - When a player is deleted, their conversations, offers and history go too.
 
 ## Other rules
-- Players are placed in the order that they signed. Each takes the position that needs the fewest moves, and their best one if that's a tie.
+- There's one list, and no rollover to a new season. The manager releases those who leave.
+- "The manager" is a role, which a manager can give to others too.
+- The manager may scout, but only by becoming that prospect's one scout.
+- Players are placed in the order that they signed. Each takes the position that needs the fewest moves, and their best one if that's a tie. The manager doesn't choose between equally full lineups.
+- A signing needs no offer, since current players have contracts from before the app.
 - A signed player who fills no extra position is a reserve. The manager may still make such an offer or signing, and is told that it fills nothing.
 - Releasing a signed player, or changing their positions, places everyone again.
 - Making another of a player's saved positions their best keeps the old best ticked. Choosing a new position replaces it.
 - A prospect who has an offer out is still a prospect, and isn't on the field.
+- Someone who has refused isn't a prospect, so is never marked as needed. The manager can reopen talks.
+- Once an offer is withdrawn or talks are reopened, the scout may rename the player again. The closed offers and the history go with the new name.
 - Whoever enters a player is their first scout. A scout keeps a player after a signing or a refusal.
-- Any scout may take on a prospect who has none, and can then read the earlier conversations.
+- Any scout may take on a prospect who has none. A player's new scout can read the earlier conversations.
 - Disabling a scout, or making them a coach, leaves their players with no scout.
 - Disabling or demoting someone asks first, and says what becomes of their players and invitations. The numbers keep up while the question is open, and confirming takes whatever they have by then.
 - Disabling or demoting a manager withdraws every unaccepted invitation that they sent, whatever its role. Restoring the manager doesn't restore those, and people who have accepted stay.
 - An invitation's sender is whoever last invited that address, and People shows their name. One from before senders were saved is withdrawn when any manager is disabled or demoted. Someone who has only been invited as a manager doesn't count as one.
-- Names that differ only in case, spaces, unseen characters or the kind of hyphen are the same name. A namesake needs a middle name. Two entries that already share a name stay until someone renames or deletes one.
+- Names that differ only in case, spaces, unseen characters or the kind of hyphen are the same name. A namesake needs a middle name. Another order of the words, a misspelling or a lookalike letter makes a different name. Two entries that already share a name stay until someone renames or deletes one.
 - Accounts' names compare in the same way, and an invited or disabled account holds its name too. People may change their own name's case or spacing, and an address may be invited again under its own name. Accounts that already share a name keep working.
 - A manager who is added by ADMIN_EMAIL gets the first free name of "Manager", "Manager 2", "Manager 3" and so on.
 - How talks are going, the follow-up date and the scouting report are open to the whole club.

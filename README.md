@@ -10,8 +10,10 @@ A pesäpallo club's recruiting list. It matches the signed players to the nine f
 
 [NOTES.md](NOTES.md) has the rules, and what coaches, scouts and the manager may do.
 
+No account can take another's name, but lookalike letters and misleading titles aren't caught. "Sari" with a Cyrillic "а" is accepted, and so is a scout who calls themselves "Head manager". People shows the manager each account's address and role.
+
 ## Starting it
-It's written in Stet. The tests and `stet run --watch` need Node 22.15 or later.
+It's written in Stet. The tests and `stet run --watch` need Node 22.15 or later, and the tests of layout need Chromium.
 
     ADMIN_EMAIL=you@example.com ADMIN_PASSWORD=a-long-password stet run --watch
 
@@ -46,6 +48,9 @@ For every mutation (`State.rules` and `State.invariants`, in src/state.stet):
 - Only the manager deletes a player, and only one who has refused or been dropped. Their conversations, offers and history all go too.
 - A scout changes only their own players, or takes on a prospect who has no scout.
 - Only a player's one scout logs or deletes a conversation with them, or changes how talks are going.
+- A conversation is saved under the account that logged it. While its player is listed, no other account removes it.
+- No account is given a name that another has. Which names count as the same is only tested.
+- An invitation's sender is only ever saved as the account that acted.
 - Conversations, offers and history are never rewritten. Offers and history are only removed with their player.
 - Each entry in the history is saved under the account that acted. The name that's shown is whatever that account is called today.
 - A player keeps their place in the order of signing while they stay signed.
@@ -54,7 +59,7 @@ Making a scout a coach, or disabling them, leaves them with no players (src/peop
 
 ### Access and secrets
 - The check on an action about a listed player allows exactly what the table in NOTES.md does (src/access.stet). That each export asks it about the right action is only tested.
-- Only two functions can open a private row (src/main.stet). The one for conversations answers just the player's scout and the manager, and the one for offers just the manager. Each gives only the rows of the player who was asked for.
+- Apart from `State.rules`, which looks at a conversation's author, only two functions can open a private row (src/main.stet). The one for conversations answers just the player's scout and the manager, and the one for offers just the manager. Each gives only the rows of the player who was asked for.
 - No query's reply or refusal depends on a saved offer, for anyone but the manager. None depends on a saved conversation, for anyone but the manager and that player's scout (src/privacy.stet).
 
 That last proof covers the ten queries in its type `Query`. It leaves out the lists of people and of scouts, a scout's list of conversations with a player of their own, what mutations reply, and timing. The whole club is meant to see that an offer or a conversation took place.
@@ -62,19 +67,23 @@ That last proof covers the ten queries in its type `Query`. It leaves out the li
 ## What's checked at run time
 A change that would break one of these isn't saved. They're tested, and not proved:
 - Every player's scout can sign in and scout. That's checked whether a player or an account changes.
+- An unaccepted invitation's sender, if that's known, is a manager who isn't disabled. That's checked whether an invitation or an account changes.
 - The latest signing comes last in the order of signing.
 - No player is given a name that's already listed. NOTES.md says which names count as the same.
 - Only the manager sets someone else's name.
 
 ## What's only tested
-- That a valid change is accepted and saves what was asked for, including a conversation's author. src/model.tests compares the server with a plain model, on generated seasons that have restarts and a clock that goes back.
+- That a valid change is accepted and saves what was asked for. src/model.tests compares the server with a plain model, on generated seasons that have restarts and a clock that goes back.
+- That each invitation is saved with a sender, that one with no known sender ends when any manager is removed, and that a withdrawn link lets nobody in. src/invitations.tests has a model too.
+- What the question before disabling or demoting someone says, which is compared with what then happens.
+- That data from before senders were saved, or with two accounts of one name, still opens.
 - That the moves are as few as can be, which is compared with a slow search on generated squads, and that a tie goes to the player's best position.
 - That each change gets an entry in the history, and the right one.
 - That a decision is refused just when what it rests on has changed.
 - Which prospects are in My talks, and in which column.
 - The names on the moves, and the positions that are marked as able to make room.
 - What if's marks, moves and suggestions, the marks and totals in Offers, the before and after on a player's screen, and the dates.
-- All that the page shows, including the field that it draws for a prospect.
+- All that the page shows, including the field that it draws for a prospect, and that the longest names fit.
 - That the replies which src/privacy.stet leaves out give away no conversation or offer's terms, and that only the manager sees email addresses.
 - Screens that are out of date, people acting at once, lost replies, restarts and a list of 900 players.
 
