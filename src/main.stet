@@ -21,7 +21,11 @@ import ./signing  // for its proofs
 import ./state { database }
 
 // Nothing else can look inside a private row. The rules only look at a conversation's author.
-claim never uses private_rows.read_as except [access.conversations, access.offers, state.State.rules]
+claim never uses private_rows.read_as except [
+  access.conversations,
+  access.offers,
+  state.State.rules,
+]
 
 // This would remove an account in a change of the library's own, which can't free a scout's
 // players.

@@ -107,7 +107,9 @@ view PersonMenu(person: Person) {
       <menus.MenuItem on.click={set_role(role)}>"Make {role.name}"</menus.MenuItem>
     }
     if person.is_disabled {
-      <menus.MenuItem on.click={Server.people.set_disabled(person.id, false)}>"Enable"</menus.MenuItem>
+      <menus.MenuItem on.click={Server.people.set_disabled(person.id, false)}>
+        "Enable"
+      </menus.MenuItem>
     } else {
       <menus.MenuItem on.click={@asking = :disabling}>"Disable"</menus.MenuItem>
     }
@@ -117,7 +119,9 @@ view PersonMenu(person: Person) {
       </menus.MenuItem>
     }
   </menus.Menu>
-  if @asking is some(loss) { <LossDialog person={person} loss={loss} on.close={@asking = none}/> }
+  if @asking is some(loss) {
+    <LossDialog person={person} loss={loss} on.close={@asking = none}/>
+  }
 }
 
 type Loss = disabling | demotion(Role)
