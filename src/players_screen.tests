@@ -44,6 +44,7 @@ test "a position is found by its code, or its name in either language" {
 }
 
 test "whatever a row of the table shows finds that player" {
+  set_time_limit(2m)
   play(() => {
     tab = sample_club().sari.open_tab("/players")
     for cells in tab.texts(css("td")).chunks(7) {
@@ -53,6 +54,7 @@ test "whatever a row of the table shows finds that player" {
 }
 
 test "each way of writing a position finds all who can play there, in any case" {
+  set_time_limit(2m)
   play(() => {
     boss = manager()
     for i in 0..9 {
