@@ -39,11 +39,17 @@ const for_scouts = """
 
 // This also sends one of each call that the tests can't make up for themselves.
 fn set_up_users(name: Str) -> Customer {
-  (boss, scout, coach) = (manager(), invited(name).0, invited("coach-{name}", :coach).0)
-  (leaver, leaver_id) = invited("left-{name}", :manager)
-  boss.send(Server.people.set_disabled(leaver_id, true))
+  boss = manager()
+
+  // The search finds this id by its place near the top of the list, so another takes that place.
   boss.send(Server.people.invite("unwanted", address_of("unwanted-{name}"), :scout))
   boss.send(Server.people.withdraw(people.id_of(boss, "unwanted-{name}")))
+  boss.send(Server.people.invite("waiting-{name}", address_of("waiting-{name}"), :scout))
+
+  (scout, coach) = (invited(name).0, invited("coach-{name}", :coach).0)
+  (leaver, leaver_id) = invited("left-{name}", :manager)
+  leaver.send(Server.people.invite("spare-{name}", address_of("spare-{name}"), :manager))
+  boss.send(Server.people.set_disabled(leaver_id, true))
   player = club.enter(scout, "Player of {name}", [:pitcher])
   club.hand_over(scout, player, none)
   scout.send(Server.scouts.take_on(player))
