@@ -1,7 +1,7 @@
 # Notes
 
 ## Open questions
-- **Should an invitation with no known sender end if a manager was removed before senders were saved?** Here it lasts its week, or until the next removal, since an earlier demotion left no trace. If a manager was removed in the week before that upgrade, withdraw those that People marks "Sender not known".
+None.
 
 ## Rules that must always hold
 
@@ -17,6 +17,7 @@
 | Log a conversation, and say how talks are going | | their own | their own |
 | Delete a conversation that they wrote | | with their own player | with their own player |
 | Make offers, see their terms, and record signings and refusals | | | yes |
+| Choose the lineup | | | yes |
 | Delete a player, invite people and give roles | | | yes |
 
 Someone who isn't signed in sees nothing, and nobody joins without an invitation.
@@ -32,6 +33,9 @@ Someone who isn't signed in sees nothing, and nobody joins without an invitation
 - A prospect is marked as needed exactly when signing them would increase the positions filled.
 - The position changes that are shown for a prospect are the ones that happen if they sign next.
 - A signing never costs a player on the field their place on it.
+- Choosing a lineup never leaves the field less full, and makes just the changes that were shown.
+- Only the manager chooses the lineup.
+- Nobody's place changes except by that choice, a signing, a release or a change to a signed player's positions.
 - The latest signing comes last in the order of signing, and the rest of that order never changes.
 
 ### Recruiting
@@ -42,6 +46,7 @@ Someone who isn't signed in sees nothing, and nobody joins without an invitation
 - Nobody takes a prospect from their scout, except the manager.
 - A prospect's scout is always someone who can sign in and scout.
 - Nobody but the manager learns what a player has been offered.
+- The checks on saving never depend on an offer's terms or a conversation's words.
 - No player is entered under a name that's on the list, or renamed to one.
 - A conversation, an offer's terms and the history are never rewritten.
 - When a player is deleted, their conversations, offers and history go too.
@@ -50,10 +55,18 @@ Someone who isn't signed in sees nothing, and nobody joins without an invitation
 - There's one list, and no rollover to a new season. The manager releases those who leave.
 - "The manager" is a role, which a manager can give to others too.
 - The manager may scout, but only by becoming that prospect's one scout.
-- Players are placed in the order that they signed. Each takes the position that needs the fewest moves, and their best one if that's a tie. The manager doesn't choose between equally full lineups.
+- A player's *place* is a position or the reserve. A *change* is one player getting another place.
+- The lineup is saved, and a prospect's moves, What if and the positions that could make room all start from it. Data from before it was saved has the lineup that signing its players in turn gives.
+- A signing takes the position that needs the fewest moves, and their best one if that's a tie. It may move a player whom the manager placed.
+- The manager can place a signed player at any position that they can play, unless fewer positions could then be filled. The others make room with the fewest changes, and other positions may end up empty. Placing someone where they play changes nothing.
+- Use best positions gives an equally full lineup with the most players at their best position, and of those, one with the fewest changes. If it would gain nothing, it changes nothing.
+- Releasing a signed player, or changing their positions, makes the fewest changes that fill as many positions as the signed players allow.
+- When placing, releasing or changing positions, a tie goes to the lineup with the most players at their best position.
+- Any tie that's left, there or in Use best positions, is settled by the earliest signed player whose place differs. They get their best position if they can, or else the first in this order: L, S, 1V, 2V, 3V, 2P, 3P, 2K, 3K, the reserve.
+- Placing a player and Use best positions ask first. Confirming is refused if the changes, or the names in them, are no longer the ones shown. A change elsewhere on the field doesn't stop it.
+- Each player whose place those two change gets an entry in their history. Those who are moved by a signing, a release or a change of positions don't.
 - A signing needs no offer, since current players have contracts from before the app.
 - A signed player who fills no extra position is a reserve. The manager may still make such an offer or signing, and is told that it fills nothing.
-- Releasing a signed player, or changing their positions, places everyone again.
 - Making another of a player's saved positions their best keeps the old best ticked. Choosing a new position replaces it.
 - A prospect who has an offer out is still a prospect, and isn't on the field.
 - Someone who has refused isn't a prospect, so is never marked as needed. The manager can reopen talks.
@@ -63,7 +76,7 @@ Someone who isn't signed in sees nothing, and nobody joins without an invitation
 - Disabling a scout, or making them a coach, leaves their players with no scout.
 - Disabling or demoting someone asks first, and says what becomes of their players and invitations. The numbers keep up while the question is open, and confirming takes whatever they have by then.
 - Disabling or demoting a manager withdraws every unaccepted invitation that they sent, whatever its role. Restoring the manager doesn't restore those, and people who have accepted stay.
-- An invitation's sender is whoever last invited that address, and People shows their name. One from before senders were saved is withdrawn when any manager is disabled or demoted. Someone who has only been invited as a manager doesn't count as one.
+- An invitation's sender is whoever last invited that address, and People shows their name. One from before senders were saved is withdrawn when any manager is disabled or demoted, though not for a removal from before senders were saved. Someone who has only been invited as a manager doesn't count as one.
 - Names that differ only in case, spaces, unseen characters or the kind of hyphen are the same name. A namesake needs a middle name. Another order of the words, a misspelling or a lookalike letter makes a different name. Two entries that already share a name stay until someone renames or deletes one.
 - Accounts' names compare in the same way, and an invited or disabled account holds its name too. People may change their own name's case or spacing, and an address may be invited again under its own name. Accounts that already share a name keep working.
 - A manager who is added by ADMIN_EMAIL gets the first free name of "Manager", "Manager 2", "Manager 3" and so on.
@@ -75,7 +88,7 @@ Someone who isn't signed in sees nothing, and nobody joins without an invitation
 - An offer stays out after its deadline, marked as overdue, and can still be accepted.
 - A new offer closes the one that's out. So does a refusal or a withdrawal, and releasing a player closes the one that they accepted.
 - Pay is in whole euros for the season. A player who signed with no offer adds nothing to the totals.
-- A decision is refused if the player's name, standing, offer or positions changed since the manager saw them, or whether the field is fuller with them than without.
+- A decision is refused if the player's name, standing, offer or positions changed since the manager saw them, or whether the field is fuller with them than without. A release is also refused if it would no longer make the changes that were shown.
 - Only a player who has refused or been dropped can be deleted. Copies may remain in the store's log and in backups.
 - An offer's terms aren't kept on the device, so Escape, Cancel or a reload discards those that weren't recorded.
 - The app only records offers. It sends nothing to players.
