@@ -59,7 +59,8 @@ Making a scout a coach, or disabling them, leaves them with no players (src/peop
 
 ### Access and secrets
 - The check on an action about a listed player allows exactly what the table in NOTES.md does (src/access.stet). That each export asks it about the right action is only tested.
-- Apart from `State.rules`, which looks at a conversation's author, only two functions can open a private row (src/main.stet). The one for conversations answers just the player's scout and the manager, and the one for offers just the manager. Each gives only the rows of the player who was asked for.
+- Only three functions can open a private row (src/main.stet). The one for conversations answers just the player's scout and the manager, and the one for offers just the manager. Each gives only the rows of the player who was asked for.
+- The third only says whether an account wrote a conversation, and only the checks on saving can call it. So those checks can't read an offer's terms or a conversation's words. They do see that a row has been rewritten, and that they compare none with a guess is only tested.
 - No query's reply or refusal depends on a saved offer, for anyone but the manager. None depends on a saved conversation, for anyone but the manager and that player's scout (src/privacy.stet).
 
 That last proof covers the ten queries in its type `Query`. It leaves out the lists of people and of scouts, a scout's list of conversations with a player of their own, what mutations reply, and timing. The whole club is meant to see that an offer or a conversation took place.

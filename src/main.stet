@@ -20,12 +20,15 @@ import ./routes
 import ./signing  // for its proofs
 import ./state { database }
 
-// Nothing else can look inside a private row. The rules only look at a conversation's author.
+// Nothing else can look inside a private row. So all that the rules can learn of one is who wrote a
+// conversation, and only they can ask that.
 claim never uses private_rows.read_as except [
   access.conversations,
   access.offers,
-  state.State.rules,
+  state.is_written_by,
 ]
+
+claim never uses state.is_written_by except [state.State.rules]
 
 // This would remove an account in a change of the library's own, which can't free a scout's
 // players.

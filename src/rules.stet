@@ -127,7 +127,13 @@ fn changes_own_conversations(before: State, after: State, tx: Tx) -> Bool {
   })
 }
 
-fn is_written_by(stored: Private<Conversation>, user_id: Str) -> Bool {
+// This is the rules' one look inside a private row. Its claim leaves no room for the words to
+// count.
+pub fn is_written_by(stored: Private<Conversation>, user_id: Str) -> Bool {
+  claim every said: Conversation {
+    if identical(stored, Private(stored.owner, said)) { result == (said.author_id == user_id) }
+  }
+
   stored.read(private_rows.read_as(stored.owner))?.author_id == user_id
 }
 

@@ -3,6 +3,7 @@
 import system
 import ../share/profile { Profile }
 import ../share/standing { Standing }
+import ../share/talks { Summary }
 import ../share/terms { Terms }
 
 with Fs, Disk, FileInfo, FileControl = system.FakeDisk(), Env = system.FakeEnv()
@@ -343,4 +344,21 @@ test "a private row belongs to the player that it's under" {
     "sari",
     db => db.conversations.put(("1", "new"), club.said("Hello", about: "2")),
   )
+}
+
+// The claims in main.stet stop a rule from reading these. This would also notice one that used
+// `==`.
+test "the rules' verdict doesn't depend on an offer's terms or a conversation's words" (
+  pay: u16,
+  words: Summary,
+) {
+  club = Club()
+  for name in ["boss", "sari", "timo", "kai"] {
+    for key in [(Text("1"), Text("new")), ("1", "old")] {
+      expect club.allows(name, db => db.offers.put(key, offer_of(Int(pay) + 1_000)))
+        == (name == "boss" and key.1 == "new")
+      expect club.allows(name, db => db.conversations.put(key, club.said(words)))
+        == (name == "sari" and key.1 == "new")
+    }
+  }
 }
