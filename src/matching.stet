@@ -8,7 +8,7 @@ pub type Skills = List<Int>
 // The player at each position, if there is one.
 pub type Lineup = List<Int?>
 
-const position_count = 9
+pub const position_count = 9
 
 pub fn filled(lineup: [Int?]) -> Int { lineup.count(player => player is not none) }
 
