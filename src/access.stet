@@ -103,7 +103,7 @@ pub fn players(db: State, _user: User) -> List<(Text, Player)> {
 pub fn current_squad(db: State, user: User) -> Squad {
   claim result.has_signed_of(db.players.entries())
 
-  Squad(squad.signed(players(db, user)))
+  squad.current(players(db, user), db.lineup)
 }
 
 // A player's events with their ids, oldest first.

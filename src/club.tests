@@ -10,6 +10,7 @@ import ../share/terms { Terms }
 import ./account { manager }
 import ./conversations { Entry }
 import ./decisions
+import ./field
 import ./offers
 import ./people { invited }
 import ./players { PlayerFile }
@@ -26,6 +27,20 @@ pub fn file_of(client: TestClient, id: Str) -> PlayerFile { client.send(Server.p
 pub fn rename(client: TestClient, id: Str, name: Str) {
   profile = file_of(client, id).card.profile
   _ = client.send(Server.players.update(id, Edit.of(profile, Profile { ..profile, name })))
+}
+
+// Their best position is the first.
+pub fn set_positions(client: TestClient, id: Str, positions: List<Position>) {
+  was = file_of(client, id).card.profile
+  now = Profile { ..was, best_position: positions[0], other_positions: positions[1..] }
+  _ = client.send(Server.players.update(id, Edit.of(was, now)))
+}
+
+// The filled positions, such as "L Juha, S Aleksi".
+pub fn on_field(client: TestClient) -> Text {
+  client.send(Server.field.overview()).spots
+    .filter_map(spot => spot.player.map(it => "{spot.position.code} {it.name.cut(' ').0}"))
+    .join(", ")
 }
 
 pub fn hand_over(client: TestClient, id: Str, scout_id: Text?) {

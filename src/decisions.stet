@@ -6,6 +6,7 @@ import ../share/standing { Decision }
 import ./access
 import ./history
 import ./impact { Impact }
+import ./lineup
 import ./rows { Player }
 import ./state { State }
 
@@ -54,7 +55,7 @@ export mutation record(
   }
 
   standing = decision.outcome
-  db.players.put(id, Player {
+  lineup.put_player(edit db, user, id, player, Player {
     ..player,
     standing,
     offer_id: if standing is :signed { player.offer_id } else { none },

@@ -1,17 +1,23 @@
-// Saves accounts as an earlier release could, for a scene to start today's server on.
+// Saves data as an earlier release could, for a scene to start today's server on.
 import server/members
 import server/password_reset
 import server/rules
 import server/saved_state { Tx }
 import server/scenarios { checkpoint, main_host, start }
 import server/store
+import ../share/positions { Position }
+import ../share/profile { Profile }
 import ../share/roles { Role }
 import ./account { address_of, mailed_code }
 import ./main { play }
+import ./rows { Player }
 import ./state
 
-// It had no rule about names, and didn't save who sent an invitation.
-type Earlier { names: store.Table<Text, Text> = store.Table() }
+// It had no rule about names, and didn't save who sent an invitation, or the lineup.
+type Earlier {
+  names: store.Table<Text, Text> = store.Table(),
+  players: store.Table<Text, Player> = store.Table(),
+}
 
 Earlier is store.Tables
 
@@ -47,5 +53,26 @@ fn invite(invitee: Invitee) {
     member = password_reset.invite(edit tx, address_of(invitee.login), allowed, earlier)
     members.set_role(edit tx, member.id, invitee.role.rank(), allowed, earlier)
     db.names.put(member.id, invitee.name)
+  })
+}
+
+// Runs a scene on data that has just these players, who signed in this order. Each one's id is
+// their name.
+pub fn play_with_signed(signed: [(Text, List<Position>)], scene: fn()) {
+  play(autostart: false, () => {
+    main_host().run_function(() => {
+      with saved_state.Store = earlier.open_in("data", state.store_options) {
+        for (name, positions) in signed {
+          profile = Profile { name, best_position: positions[0], other_positions: positions[1..] }
+          earlier.change(rules.no_caller(), (db, tx) => {
+            revision = tx.new_id()
+            db.players.put(name, Player { profile, scout_id: none, standing: :signed, revision })
+          })
+        }
+      }
+    })
+
+    start([])
+    scene()
   })
 }

@@ -4,7 +4,7 @@ import ../share/positions { Position }
 import ./access
 import ./cards { Card }
 import ./fielding { can_field, can_fill_more, count_filled, signed_among }
-import ./squad { placing_in, Spot, Squad }
+import ./squad { placing_in, Spot }
 import ./state { State }
 
 // `players` leaves out those who have refused or been dropped.
@@ -41,7 +41,7 @@ export query overview(user: User, db: State) -> Overview {
   }
 
   players = access.players(db, user)
-  current = Squad(squad.signed(players))
+  current = squad.current(players, db.lineup)
   proof fielding.order_is_ignored(current.members, signed)
   Overview {
     filled: current.filled(),

@@ -32,6 +32,11 @@ pub spec fn can_fill_more(players: [(Text, Player)], count: Int) -> Bool {
   }
 }
 
+// These players can field it, and no other way of placing them is fuller.
+pub spec fn is_full_lineup(players: [(Text, Player)], placing: [Text?]) -> Bool {
+  can_field(players, placing) and not can_fill_more(players, count_filled(placing))
+}
+
 pub spec fn signed_among(players: [(Text, Player)]) -> [(Text, Player)] {
   players.filter(it => it.1.standing is :signed)
 }

@@ -53,7 +53,7 @@ pub type Team {
   claim is_playable(@squad, @lineup)
   claim not can_beat(@squad, filled(@lineup))
 
-// Signs the players in turn. So one more signing gives just the lineup that `room_for` foresaw.
+// Signs the players in turn.
 pub fn Team.new(squad: [Skills]) -> Team {
   claim result.squad == squad
 
@@ -62,15 +62,23 @@ pub fn Team.new(squad: [Skills]) -> Team {
   team
 }
 
-// The lineup isn't saved, so this compares two teams that are each worked out from nothing.
-pub proof fn signing_gives_the_room(squad: [Skills], newcomer: Skills, larger: [Skills]) {
-  require larger == squad + [newcomer]
-  claim Team(larger).lineup == (Team(squad).room_for(newcomer)?.lineup else Team(squad).lineup)
+// The same squad in another lineup, or none if that isn't playable or isn't as full.
+pub fn Team.lined_up(self, lineup: Lineup) -> Team? {
+  claim (result is not none) == (is_playable(@squad, lineup) and filled(lineup) == filled(@lineup))
+  claim if result is some(team) { identical(team.squad, @squad) and team.lineup == lineup }
 
-  signs_in_turn(squad, newcomer, larger)
+  if lineup.size != position_count or filled(lineup) != filled(@lineup) { return none }
+  for position in 0..position_count {
+    player = lineup[position] else continue
+    if not (try @squad.get(player)).has(position) or lineup[..position].has(some(player)) {
+      return none
+    }
+  }
+
+  Team { squad: @squad, lineup }
 }
 
-fn Team.sign(edit self, newcomer: Skills) {
+pub fn Team.sign(edit self, newcomer: Skills) {
   claim @squad == old @squad + [newcomer]
   claim @lineup == ((old self).room_for(newcomer)?.lineup else old @lineup)
 

@@ -173,20 +173,3 @@ proof fn without_newcomer(team: Team, newcomer: Skills, other: Lineup) {
     prove is_playable(team.squad, rest) and filled(rest) == filled(other) - 1
   }
 }
-
-proof fn signs_in_turn(squad: [Skills], newcomer: Skills, larger: [Skills]) {
-  require larger == squad + [newcomer]
-  claim Team(larger).lineup == (Team(squad).room_for(newcomer)?.lineup else Team(squad).lineup)
-
-  prove every count in 0..squad.size + 1 {
-    identical(Team.new.given(larger).after(count).team, Team.new.given(squad).after(count).team)
-  }
-
-  prove identical(Team(squad), Team.new.given(squad).after(squad.size).team)
-  prove identical(Team(larger), Team.new.given(larger).after(squad.size + 1).team)
-
-  earlier = Team.new.given(larger).after(squad.size).team
-  prove identical(earlier, Team(squad))
-  prove identical(larger[squad.size], newcomer)
-  prove Team(larger).lineup == (earlier.room_for(larger[squad.size])?.lineup else earlier.lineup)
-}

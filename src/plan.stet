@@ -31,7 +31,8 @@ export query outcome(user: User, db: State, picks: List<Text>) -> Plan {
   claim succeeds and not can_fill_more(tried, result.filled)
 
   players = access.players(db, user)
-  signed = squad.signed(players)
+  current = squad.current(players, db.lineup)
+  spec signed = current.members
   prospects = most_hopeful_first(players.filter(it => it.1.standing.is_open()))
   picked = prospects.filter(it => picks.has(it.0)).sorted_by(it => picks.find(it.0) else 0)
 
@@ -51,7 +52,13 @@ export query outcome(user: User, db: State, picks: List<Text>) -> Plan {
   }
 
   prove every it in tried { signed.has(it) or picked.has(it) }
-  (current, planned) = (Squad(signed), Squad(signed + picked))
+  var planned = copy current
+  for done, (id, prospect) in picked {
+    invariant identical(planned.members, signed + picked[..done])
+
+    planned.sign(id, prospect)
+  }
+
   proof fielding.order_is_ignored(planned.members, tried)
   Plan {
     filled_now: current.filled(),
@@ -59,7 +66,7 @@ export query outcome(user: User, db: State, picks: List<Text>) -> Plan {
     spots: planned.spots(),
     moves: moves_between(current, planned),
     prospects: cards.of(db, planned, prospects),
-    suggested: suggest(signed + picked, prospects),
+    suggested: suggest(planned, prospects),
   }
 }
 
@@ -76,17 +83,12 @@ fn moves_between(current: Squad, planned: Squad) -> List<Move> {
 }
 
 // One pass is enough, since another signing never makes someone needed who wasn't.
-fn suggest(take members: List<(Text, Player)>, prospects: [(Text, Player)]) -> List<Text> {
-  proved require are_distinct(members)
-
-  var suggested = List<Text>(), planned = Squad(members)
+fn suggest(take planned: Squad, prospects: [(Text, Player)]) -> List<Text> {
+  var suggested = List<Text>()
   for (id, prospect) in prospects {
-    invariant identical(planned.members, members)
-
     if not planned.needs(id, prospect) { continue }
     suggested.push(id)
-    members.push((id, prospect))
-    planned = Squad(members)
+    planned.sign(id, prospect)
   }
 
   suggested

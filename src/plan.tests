@@ -24,7 +24,7 @@ test "the suggestion fills all that the whole list could, with no spare signing"
   })
 
   signed = squad.signed(players)
-  suggested = suggest(signed, players.filter(it => it.1.standing.is_open()))
+  suggested = suggest(Squad(signed), players.filter(it => it.1.standing.is_open()))
   planned = Squad(signed + players.filter(it => suggested.has(it.0)))
   expect planned.filled() == Squad(players).filled()
   expect planned.filled() == Squad(signed).filled() + suggested.size

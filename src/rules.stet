@@ -85,7 +85,7 @@ fn keeps_signing_order(before: State, after: State) -> Bool {
   })
 }
 
-// Otherwise a signing could make other moves than those that were shown.
+// The order of signing settles ties between lineups.
 fn signs_last(before: State, after: State) -> Bool {
   after.players.all_changes(before.players, (_, was, now) => {
     player = now else return true
@@ -94,6 +94,20 @@ fn signs_last(before: State, after: State) -> Bool {
       .values()
       .all(it => it.standing is not :signed or it.revision < player.revision)
   })
+}
+
+// Nobody signs or is released, and no signed player's positions change.
+fn keeps_squad(before: State, after: State) -> Bool {
+  after.players.all_changes(before.players, (_, was, now) => {
+    (was?.standing != :signed and now?.standing != :signed)
+      or (was?.standing == now?.standing and was?.profile.positions() == now?.profile.positions())
+  })
+}
+
+// Otherwise everyone would be placed afresh, as they are in data that has no lineup yet.
+fn saves_full_lineup(before: State, after: State) -> Bool {
+  if after.lineup == before.lineup and keeps_squad(before, after) { return true }
+  Squad(squad.signed(after.players.all().to_list())).lined_up(after.lineup) is not none
 }
 
 fn deletes_only_after_talks(before: State, after: State) -> Bool {

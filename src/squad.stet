@@ -3,8 +3,10 @@ part squad_proofs
 
 import ../share/positions { Position }
 import ../share/profile { Profile }
+import ./arranging { Aim }
 import ./fielding {
-  are_distinct, can_field, can_fill_more, can_play, count_filled, is_needed, Placing, signed_among,
+  are_distinct, can_field, can_fill_more, can_play, count_filled, is_full_lineup, is_needed,
+  Placing, signed_among,
 }
 import ./matching { Lineup, Room, Skills, Team }
 import ./rows { Player }
@@ -76,13 +78,69 @@ pub fn signed(players: [(Text, Player)]) -> List<(Text, Player)> {
   players.filter(it => it.1.standing is :signed).sorted_by(it => it.1.revision[..])
 }
 
+// The signed players in the saved lineup. Data from before one was saved has the lineup that
+// signing them in turn gives.
+pub fn current(players: [(Text, Player)], saved: [Text?]) -> Squad {
+  proved require are_distinct(players)
+  claim identical(result.members, signed(players))
+  claim if is_full_lineup(result.members, saved) { result.placing() == saved }
+
+  in_turn = Squad(signed(players))
+  in_turn.lined_up(saved) else in_turn
+}
+
+// Signs them in turn.
 pub fn Squad.new(members: [(Text, Player)]) -> Squad {
   proved require are_distinct(members)
   claim identical(result.members, members)
-  claim result.is_signed_in_turn()
   claim result.team.squad == members.map(it => skills(it.1.profile))
 
   Squad { members, team: Team(skills_of(members)) }
+}
+
+// The same members in these places, or none if they can't play there or could fill more.
+pub fn Squad.lined_up(self, placing: [Text?]) -> Squad? {
+  claim (result is not none) == is_full_lineup(@members, placing)
+  claim if result is some(squad) {
+    identical(squad.members, @members) and squad.placing() == placing
+  }
+
+  squad = Squad { members: @members, team: try @team.lined_up(@numbered(placing)) }
+  if squad.ids() == placing { squad } else { none }
+}
+
+// Anyone who isn't a member leaves their position empty.
+fn Squad.numbered(self, placing: [Text?]) -> Lineup { placing.map(id => @number(try id)) }
+
+fn Squad.number(self, id: Str) -> Int? { Int(try @members.find_where(it => it.0 == id)) }
+
+// Makes the moves that `fit` shows.
+pub fn Squad.sign(edit self, id: Str, player: Player) {
+  proved require not @members.any(it => it.0 == id)
+  claim identical(@members, old @members + [(id, player)])
+
+  @team.sign(skills(player.profile))
+  @members.push((id, player))
+}
+
+// The members in the best lineup to go to from `today`.
+fn Squad.arranged(self, today: [Text?], aim: Aim) -> Squad? {
+  lineup = arranging.best_lineup(@team.squad, @numbered(today), aim)
+  Squad { members: @members, team: try @team.lined_up(lineup) }
+}
+
+// Fills all that the members can, with the fewest changes from a lineup that no longer fits them.
+pub fn Squad.mended(self, today: [Text?]) -> Squad {
+  claim identical(result.members, @members)
+
+  @arranged(today, :fewest_changes) else panic("the search fills all that the squad can")
+}
+
+// The lineup as it's saved.
+pub fn Squad.ids(self) -> Placing {
+  claim result == @placing()
+
+  @team.lineup.map(number => some(copy @members[try number].0))
 }
 
 fn skills_of(members: [(Text, Player)]) -> List<Skills> { members.map(it => skills(it.1.profile)) }

@@ -156,26 +156,3 @@ proof fn shows_the_room(
     at == Int(shown.takes) or shown.moves.any(move => Int(move.to) == at)
   }
 }
-
-// Its team was made by signing its members in turn, as `Squad.new` does.
-pub spec fn Squad.is_signed_in_turn(self) -> Bool {
-  skills_of(@members) returns _
-    and Team(skills_of(@members)) returns _
-    and identical(@team, Team(skills_of(@members)))
-}
-
-pub proof fn moves_as_shown(before: Squad, after: Squad, id: Text, player: Player, signed: Player) {
-  require before.is_signed_in_turn(), after.is_signed_in_turn()
-  require identical(after.members, before.members + [(id, signed)]),
-    identical(signed.profile, player.profile)
-  require player.standing.is_open(), before.fit(id, player) returns _
-  claim before.fit(id, player).foresees(id, before.placing(), after.placing())
-
-  (members, larger, newcomer) = (before.members, after.members, skills(player.profile))
-  prove before.team.room_for(newcomer) returns _
-  matching.signing_gives_the_room(skills_of(members), newcomer, skills_of(larger))
-  prove after.team.lineup == (before.team.room_for(newcomer)?.lineup else before.team.lineup)
-  if before.team.room_for(newcomer) is some(room) {
-    prove identical(after.placing(), placing_of(members + [(id, player)], room.lineup))
-  }
-}

@@ -9,6 +9,7 @@ import server/saved_state { Tx }
 import server/store
 import ../share/roles { Role }
 import ./rows { Conversation, Event, Offer, Player }
+import ./squad { Squad }
 
 pub type UserName = Text
   where not it.is_blank() and it.char_count() <= 100, "Enter a name of up to 100 characters."
@@ -51,6 +52,9 @@ pub type State {
   pub senders: store.Table<Text, Text> = store.Table(),
   pub players: store.Table<Text, Player, store.InMemory, PlayerIndexes> = store.Table(),  // by id
 
+  // The id of the player at each position. It's empty until it's first saved.
+  pub lineup: List<Text?> = [],
+
   // By the player's id and then the row's own. The player is a private row's owner.
   pub conversations: store.Table<(Text, Text), Private<Conversation>> = store.Table(),
   pub offers: store.Table<(Text, Text), Private<Offer>> = store.Table(),
@@ -80,7 +84,7 @@ pub State is saved_state.Stored {
   // nothing is saved. A `proved require` also shows that no mutation ever tries to break it.
   fn rules(before: State, after: State, edit tx: Tx) {
     // A new table won't compile until it's listed here, as a reminder to give it a rule.
-    State { names, senders, players: _, conversations: _, offers: _, history: _ } = after
+    State { names, senders, players: _, lineup: _, conversations: _, offers: _, history: _ } = after
 
     only_own_name = names.all_changes(before.names, (id, _, _) => id == tx.user_id)
     tx.guard_rule("only the manager sets someone else's name", is_manager(tx) or only_own_name)
@@ -115,6 +119,23 @@ pub State is saved_state.Stored {
 
     // This rests on `tx.new_id` sorting after earlier ids, which a proof doesn't know.
     tx.guard_rule("the latest signing comes last", signs_last(before, after))
+
+    kept_chooser = tx.keeps_rule(
+      "only the manager changes the lineup",
+      is_manager(tx) or after.lineup == before.lineup,
+    )
+    proved require kept_chooser
+
+    kept_places = tx.keeps_rule(
+      "the lineup only changes along with the signed players",
+      after.lineup == before.lineup or not keeps_squad(before, after),
+    )
+    proved require kept_places
+
+    tx.guard_rule(
+      "the lineup that's saved is playable, and as full as it can be",
+      saves_full_lineup(before, after),
+    )
 
     kept_players = tx.keeps_rule(
       "only a player who has refused or been dropped is deleted",

@@ -68,6 +68,15 @@ fn Club.allows(self, name: Str, listed: Player? = none, make_edit: fn(edit State
   tx.broken_rule is none
 }
 
+// A change to the signed players has to save a lineup too.
+fn put_and_line_up(edit db: State, id: Str, player: Player) {
+  was = db.players.get(id)
+  db.players.put(id, player)
+  if player.standing is not :signed { return }
+  if was?.standing == :signed and was?.profile.positions() == player.profile.positions() { return }
+  db.lineup = Squad(squad.signed(db.players.all().to_list())).ids()
+}
+
 test "only the manager sets someone else's name" {
   club = Club()
   expect club.allows(each("sari", "boss"), db => db.names.put(club.id_of("sari"), "Sari"))
@@ -159,15 +168,10 @@ test "only the manager edits a signed player, though their scout may still give 
     Profile { ..club.aho.profile, other_positions: [:catcher] },
     Profile { ..club.aho.profile, name: "Ahonen" },
   )
-  expect club.allows("boss", listed: signed, db => db.players.put("1", Player {
-    ..signed,
-    profile,
-  }))
-
-  expect not club.allows("sari", listed: signed, db => db.players.put("1", Player {
-    ..signed,
-    profile,
-  }))
+  edited = Player { ..signed, profile }
+  expect club.allows("boss", listed: signed, db => put_and_line_up(edit db, "1", edited))
+  expect not club.allows("sari", listed: signed, db => put_and_line_up(edit db, "1", edited))
+  expect not club.allows("sari", listed: signed, db => db.players.put("1", edited))
 
   expect club.allows("sari", listed: signed, db => db.players.put("1", Player {
     ..signed,
@@ -236,7 +240,8 @@ test "only the manager records offers, signings and refusals, or deletes a playe
     Player { ..club.aho, standing: :refused },
     Player { ..club.aho, revision: "0" },
   )
-  expect club.allows("boss", db => db.players.put("1", changed))
+  expect club.allows("boss", db => put_and_line_up(edit db, "1", changed))
+  expect not club.allows("sari", db => put_and_line_up(edit db, "1", changed))
   expect not club.allows("sari", db => db.players.put("1", changed))
   expect not club.allows("sari", db => db.players.remove("1"))
 }
@@ -249,7 +254,51 @@ test "the order of signing never changes, and the latest signing comes last" {
   expect club.allows("boss", listed: first, db => db.players.put("1", moved)) == (revision == "5")
 
   next = Player { ..moved, profile: Profile { ..first.profile, name: "Berg" } }
-  expect club.allows("boss", listed: first, db => db.players.put("2", next)) == (revision == "6")
+  expect club.allows("boss", listed: first, db => put_and_line_up(edit db, "2", next))
+    == (revision == "6")
+}
+
+// Aho can pitch or catch.
+fn Club.utility(self, standing: Standing) -> Player {
+  Player { ..@aho, standing, profile: Profile { ..@aho.profile, other_positions: [:catcher] } }
+}
+
+fn lineup_of(ids: [Text?]) -> List<Text?> { List.filled_by(9, at => ids.get(at) else none) }
+
+test "the lineup that's saved is playable, and as full as it can be" {
+  club = Club()
+  (lineup, is_right) = each<(List<Text?>, Bool)>(
+    (lineup_of(["1"]), true),
+    (lineup_of([none, "1"]), true),
+    (lineup_of([none, none, "1"]), false),
+    (lineup_of(["1", "1"]), false),
+    (lineup_of(["1", "2"]), false),
+    (lineup_of([]), false),
+    (["1"], false),
+    ([], false),
+  )
+  is_allowed = club.allows("boss", db => {
+    db.players.put("1", club.utility(:signed))
+    db.lineup = lineup
+  })
+
+  expect is_allowed == is_right
+}
+
+test "the lineup only changes along with the signed players" {
+  club = Club()
+  signed = club.utility(:signed)
+  (edited, is_reason) = each(
+    (signed, false),
+    (Player { ..signed, profile: Profile { ..signed.profile, name: "Berg" } }, false),
+    (Player { ..signed, profile: Profile { name: "Aho", best_position: :catcher } }, true),
+  )
+  is_allowed = club.allows("boss", listed: signed, db => {
+    db.players.put("1", edited)
+    db.lineup = lineup_of([none, "1"])
+  })
+
+  expect is_allowed == is_reason
 }
 
 test "only a player who has refused or been dropped is deleted, and only by the manager" {
