@@ -8,6 +8,7 @@ import ./history
 import ./impact { Impact }
 import ./lineup
 import ./rows { Player }
+import ./squad { Change }
 import ./state { State }
 
 // All that a decision about a player rests on. If any of it has changed since the manager saw it,
@@ -19,6 +20,7 @@ pub data Status {
   name: Text,
   positions: List<Position>,
   adds_a_position: Bool,
+  release_changes: List<Change>,
 }
 
 pub fn Status.new(id: Str, player: Player, impact: Impact) -> Status {
@@ -28,6 +30,7 @@ pub fn Status.new(id: Str, player: Player, impact: Impact) -> Status {
     name: player.profile.name,
     positions: player.profile.positions(),
     adds_a_position: impact.before != impact.after,
+    release_changes: impact.changes,
   }
 }
 
@@ -35,7 +38,7 @@ pub fn Status.new(id: Str, player: Player, impact: Impact) -> Status {
 pub fn player_as_seen(db: State, user: User, seen: Seen<Status>) -> Player {
   id = seen.value.player_id
   player = access.player(db, user, id, :decide)
-  seen.check_unchanged(Status(id, player, Impact(access.players(db, user), id, player)))
+  seen.check_unchanged(Status(id, player, Impact(access.players(db, user), db.lineup, id, player)))
   player
 }
 

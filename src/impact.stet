@@ -1,20 +1,23 @@
 // What it would do to the field to sign a player, or to release one who has signed.
 import ./fielding { are_distinct }
 import ./rows { Player }
-import ./squad { Squad }
+import ./squad { Change, Squad }
 
 // `before` and `after` count the positions filled. `rivals` names the prospects who are needed now,
-// and then wouldn't be.
-pub data Impact { before: Int, after: Int, rivals: List<Text> }
+// and then wouldn't be. `changes` has what a release would do to the other players.
+pub data Impact { before: Int, after: Int, rivals: List<Text>, changes: List<Change> }
 
-pub fn Impact.new(players: [(Text, Player)], id: Str, player: Player) -> Impact {
+pub fn Impact.new(players: [(Text, Player)], lineup: [Text?], id: Str, player: Player) -> Impact {
   proved require are_distinct(players)
 
-  signed = squad.signed(players)
-  var changed = signed.filter(it => it.0 != id)
-  if player.standing is not :signed { changed.push((id, player)) }
+  before = squad.current(players, lineup)
+  is_release = player.standing is :signed
+  after = if is_release {
+    Squad(before.members.filter(it => it.0 != id)).mended(before.ids())
+  } else {
+    Squad(before.members.filter(it => it.0 != id) + [(Text(id), copy player)])
+  }
 
-  (before, after) = (Squad(signed), Squad(changed))
   rivals = players.filter(((other_id, other)) => {
     other_id != id and before.needs(other_id, other) and not after.needs(other_id, other)
   })
@@ -23,5 +26,6 @@ pub fn Impact.new(players: [(Text, Player)], id: Str, player: Player) -> Impact 
     before: before.filled(),
     after: after.filled(),
     rivals: rivals.map(it => it.1.profile.name),
+    changes: if is_release { before.changes_to(after) } else { [] },
   }
 }

@@ -15,6 +15,7 @@ import ./offers
 import ./people { invited }
 import ./players
 import ./scouts
+import ./squad { Change, Named }
 
 type Who = Int where 0 <= it < 3  // The manager is first.
 const names = ["Manager", "sari", "timo"]
@@ -54,6 +55,7 @@ data Listed {
   talked_by: List<Text> = [],
   offers: List<Int> = [],
   has_offer: Bool = false,
+  place: Position? = none,
 }
 
 data Model {
@@ -61,6 +63,7 @@ data Model {
   ids: List<Text>,
   is_scouting: [Bool; 3] = [true; 3],
   listed: List<Listed> = [],
+  signed: List<Slot> = [],  // in the order of signing
 }
 
 test "the server agrees with a plain model of the club" (steps: Steps) with scenarios {
@@ -107,11 +110,7 @@ fn Model.take_step(edit self, step: Step) {
     :act(who, slot, deed) => @act(who, slot, deed)
     :decide(slot, decision) => @act(0, slot, :decide(decision))
     :delete_talk(slot, choice) => @act(@listed[slot].scout else 0, slot, :delete_talk(choice))
-    :sign(slot) => {
-      expected = @field_with(@listed[slot])
-      @act(0, slot, :decide(:sign))
-      expect @field() == expected
-    }
+    :sign(slot) => @act(0, slot, :decide(:sign))
     :set_scouting(is_sari, is_scout) => {
       who = if is_sari { 1 } else { 2 }
       @clients[0].send(Server.people.set_role(@ids[who], if is_scout { :scout } else { :coach }))
@@ -146,6 +145,7 @@ fn Model.act(edit self, who: Who, slot: Slot, deed: Deed) {
     return
   }
 
+  if deed is :decide(:sign) { @make_shown_moves(slot) }
   @send(who, @listed[slot].id, deed)
   if deed is :delete { @listed[slot] = @enter(slot, who) }
   edit player = @listed[slot]
@@ -166,6 +166,9 @@ fn Model.act(edit self, who: Who, slot: Slot, deed: Deed) {
     }
     :delete => {}
   }
+
+  if deed is :decide(:release) { @signed.retain(it => it != slot) }
+  if deed is :decide(:release) | :retrain(_, _) { @go_to(@mended(@signed)) }
 }
 
 table standing_after(decision: Decision, standing: Standing) -> Standing? {
@@ -257,6 +260,8 @@ fn Model.compare_field(self) {
   overview = @clients[0].send(Server.field.overview())
   signed = @listed.filter(it => it.standing is :signed).map(it => it.positions)
   expect overview.filled == most_filled(signed, [])
+  expect overview.spots.map(spot => spot.player?.name)
+    == Position.all.map(position => @listed.first_where(it => it.place == position)?.name)
   for spot in overview.spots {
     expect spot.is_wanted == (most_filled(signed + [[spot.position]], []) > overview.filled)
   }
@@ -277,11 +282,14 @@ data Grounds {
   best_position: Position,
   can_play: List<Position>,
   adds_a_position: Bool,
+  release_changes: List<Change>,
 }
 
 // For each player, the model's grounds, and what a decision would send to show that it saw them.
 fn Model.questions(self) -> List<(Grounds, Status)> {
-  @listed.map(player => {
+  List.filled_by(@listed.size, slot => {
+    player = @listed[slot]
+    after_release = @mended(@signed.filter(it => it != slot))
     others =
       @listed.filter(it => it.standing is :signed and it.id != player.id).map(it => it.positions)
     grounds = Grounds {
@@ -292,9 +300,12 @@ fn Model.questions(self) -> List<(Grounds, Status)> {
       best_position: player.positions[0],
       can_play: Position.all.filter(it => player.positions.has(it)),
       adds_a_position: most_filled(others + [player.positions], []) > most_filled(others, []),
+      release_changes: @changes_to(after_release).filter(it => it.player.id != player.id),
     }
 
-    (grounds, file_of(@clients[0], player.id).status)
+    file = file_of(@clients[0], player.id)
+    expect in_order(file.impact.changes) == grounds.release_changes
+    (grounds, file.status)
   })
 }
 
@@ -318,16 +329,74 @@ fn most_filled(squad: [List<Position>], taken: List<Position>) -> Int {
   most
 }
 
-// The name at each position.
-fn Model.field(self) -> List<Text?> {
-  @clients[0].send(Server.field.overview()).spots.map(spot => spot.player?.name)
+// A signing makes the moves that are shown on the player's screen, and no others.
+fn Model.make_shown_moves(edit self, slot: Slot) {
+  @signed.push(slot)
+  :needed(shown) = file_of(@clients[0], @listed[slot].id).card.fit else return
+  @listed[slot].place = shown.takes
+  for move in shown.moves {
+    for edit player in @listed {
+      if player.id != move.player.id { continue }
+      expect player.place == move.from
+      player.place = move.to
+    }
+  }
 }
 
-// Today's field, after the moves that are shown on this player's screen.
-fn Model.field_with(self, player: Listed) -> List<Text?> {
-  var expected = @field()
-  :needed(shown) = file_of(@clients[0], player.id).card.fit else return expected
-  expected[Int(shown.takes)] = player.name
-  for move in shown.moves { expected[Int(move.to)] = move.player.name }
-  expected
+// Each slot's position, or none.
+type Places = List<Position?>
+
+fn Model.go_to(edit self, places: Places) {
+  for slot, place in places { @listed[slot].place = place }
+}
+
+fn Model.changes_to(self, places: Places) -> List<Change> {
+  var changes = List<Change>()
+  for slot, it in @listed {
+    player = Named { id: it.id, name: it.name }
+    if it.place != places[slot] {
+      changes.push(Change { player, from: it.place, to: places[slot] })
+    }
+  }
+
+  in_order(changes)
+}
+
+fn in_order(changes: [Change]) -> List<Change> { changes.sorted_by(it => it.player.id[..]) }
+
+fn Model.at_best(self, places: Places) -> Int {
+  @signed.count(slot => places[slot] == @listed[slot].positions[0])
+}
+
+// Every way for these players to fill all that they can, in the order that settles the last tie.
+fn Model.full_lineups(self, slots: [Slot]) -> List<Places> {
+  var found: List<Places> = [List.filled(@listed.size, none)]
+  for slot in slots {
+    positions = @listed[slot].positions
+    others = Position.all.filter(it => it != positions[0] and positions.has(it))
+    var longer = List<Places>()
+    for places in found {
+      for position in [positions[0]] + others {
+        if places.has(some(position)) { continue }
+        var next = copy places
+        next[slot] = position
+        longer.push(next)
+      }
+
+      longer.push(places)
+    }
+
+    found = longer
+  }
+
+  most = most_filled(slots.map(slot => @listed[slot].positions), [])
+  found.filter(places => places.count(it => it is not none) == most)
+}
+
+fn Model.nearest(self, lineups: [Places]) -> Places? {
+  lineups.min_by(places => (@changes_to(places).size, -@at_best(places)))
+}
+
+fn Model.mended(self, slots: [Slot]) -> Places {
+  @nearest(@full_lineups(slots)) else panic("some lineup is the fullest")
 }

@@ -1,6 +1,6 @@
 import test_tabs { BrowserTab, css, wait }
 import server/scenarios
-import ./club { decide, file_of, sample_club }
+import ./club { decide, file_of, on_field, sample_club, sign }
 import ./main { play }
 
 with scenarios, test_tabs
@@ -50,7 +50,8 @@ test "the manager records a signing, even if the reply is lost, and then release
     tab.click("More decisions")
     tab.click("Release")
     tab.click("Confirm")
-    expect tab.is_visible("Out of talks") and tab.texts(css(".spot"))[4] == "3V Empty"
+    expect tab.is_visible("Out of talks") and tab.texts(css(".spot"))[1] == "S Empty"
+    expect tab.texts(css(".spot"))[4] == "3V Eetu Mäkelä"
   })
 }
 
@@ -81,6 +82,52 @@ test "the manager is stopped from releasing a player whose cover goes while they
     tab.click("Confirm")
     expect file_of(sample.boss, rantanen).card.standing is :signed
     expect tab.has_text(css("body"), "has changed since")
+  })
+}
+
+test "a signed player's screen, and the question, show the changes that a release makes" {
+  play(() => {
+    sample = sample_club()
+    joonas = sample.id_of("Virtanen")
+    decide(sample.boss, joonas, :sign)
+    _ = sign(sample.boss, "Pekka Aho", [:first_base])
+    changes: List<Text> = [
+      "Pekka Aho comes on at first base",
+      "Eetu Mäkelä moves from first base to third base",
+    ]
+    expect sample.sari.open_tab("/players/{joonas}").texts(css(".changes li")) == changes
+
+    tab = sample.boss.open_tab("/players/{joonas}")
+    tab.click("More decisions")
+    tab.click("Release")
+    expect tab.has_text(css("dialog"), "would stay at 7 of 9. {changes[0]}. {changes[1]}.")
+    tab.click("Confirm")
+    expect on_field(sample.boss)
+      == "L Juha, S Aleksi, 1V Pekka, 2V Lauri, 3V Eetu, 2P Miika, 2K Onni"
+    expect not tab.has_text(css(".fit"), "eleas")
+
+    tab.visit("/players/{sample.id_of("Kinnunen")}")
+    expect tab.is_visible("Releasing them would move nobody.")
+    tab.click("More decisions")
+    tab.click("Release")
+    expect tab.has_text(css("dialog"), "would stay at 7 of 9. Nobody would move.")
+  })
+}
+
+test "the manager is stopped from a release that would no longer make the changes shown" {
+  play(() => {
+    sample = sample_club()
+    _ = sign(sample.boss, "Pekka Aho", [:pitcher])
+    rantanen = sample.id_of("Rantanen")
+    tab = sample.boss.open_tab("/players/{rantanen}")
+    tab.click("More decisions")
+    tab.click("Release")
+    expect tab.has_text(css("dialog"), "Topi Kinnunen comes on at pitcher.")
+    decide(sample.boss, sample.id_of("Kinnunen"), :release)
+    wait(each(0s, 3s))
+    tab.click("Confirm")
+    expect file_of(sample.boss, rantanen).card.standing is :signed
+    expect tab.texts(css(".changes li")) == ["Pekka Aho comes on at pitcher"]
   })
 }
 

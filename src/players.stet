@@ -33,7 +33,7 @@ export query get(user: User, db: State, id: Text) -> PlayerFile {
   claim if succeeds { result.card.id == id and result.card.is_true_of(db) }
 
   player = access.player(db, user, id, :read)
-  effect = Impact(access.players(db, user), id, player)
+  effect = Impact(access.players(db, user), db.lineup, id, player)
   PlayerFile {
     card: Card(db, access.current_squad(db, user), id, player),
     status: Status(id, player, effect),

@@ -18,6 +18,9 @@ pub data Spot { key position: Position, player: Named?, is_wanted: Bool }
 
 pub data Move { player: Named, from: Position, to: Position }
 
+// One player getting another place. None is the reserve.
+pub data Change { player: Named, from: Position?, to: Position? }
+
 // How room is made for a prospect. They take the position `takes`, each move makes way for the one
 // before it, and `fills` is the position that's no longer empty.
 pub data Reshuffle { takes: Position, moves: List<Move>, fills: Position }
@@ -192,6 +195,22 @@ fn Squad.player_at(self, position: Position) -> Named? {
 
 pub fn Squad.position_of(self, id: Str) -> Position? {
   Position.all.first_where(position => @player_at(position)?.id == id)
+}
+
+// What becomes of the members of `after`, by their new positions, and then the reserve.
+pub fn Squad.changes_to(self, after: Squad) -> List<Change> {
+  (was, now) = (@ids(), after.ids())
+  changes = after.members.filter_map(((id, player)) => {
+    (from, to) = (place_in(was, id), place_in(now, id))
+    if from == to { return none }
+    some(Change { player: Named { id, name: player.profile.name }, from, to })
+  })
+
+  changes.sorted_by(change => change.to.map(it => Int(it)) else 9)
+}
+
+fn place_in(placing: [Text?], id: Str) -> Position? {
+  Position.all.first_where(position => placing[Int(position)] == id)
 }
 
 pub fn Squad.fit(self, id: Str, player: Player) -> Fit {

@@ -9,6 +9,7 @@ import ../../src/decisions
 import ../../src/offers
 import ../../src/players { PlayerFile }
 import ./offer_dialog { OfferDialog }
+import ./player_parts { describe_change }
 import ./player_screen { describe_impact }
 
 pub view DecisionButtons(file: PlayerFile) {
@@ -78,7 +79,12 @@ fn question(file: PlayerFile, decision: Decision) -> (Text, Text) {
     :refuse => ("Has {name} refused?", "You can reopen talks if they change their mind.")
     :withdraw => ("Withdraw the offer to {name}?", "They'll stay on the list as a prospect.")
     :drop => ("Stop pursuing {name}?", "You can reopen talks later.")
-    :release => ("Release {name}?", describe_impact(file))
+    :release => ("Release {name}?", "{describe_impact(file)} {describe_release(file)}")
     :reopen => ("Reopen talks with {name}?", describe_impact(file))
   }
+}
+
+fn describe_release(file: PlayerFile) -> Text {
+  if file.impact.changes.is_empty() { return "Nobody would move." }
+  file.impact.changes.map(change => "{describe_change(change)}.").join(" ")
 }

@@ -3,7 +3,7 @@ import ../../share/profile { Profile }
 import ../../share/standing { Standing }
 import ../../share/talks { Interest }
 import ../../src/cards { Card }
-import ../../src/squad { Move, Named }
+import ../../src/squad { Change, Move, Named }
 import ./field_drawing { Preview }
 
 // This is none unless they're needed.
@@ -86,4 +86,17 @@ pub view MoveStep(move: Move) {
     "{move.player.name} moves from {move.from.label.lower_ascii()} to "
     <b>{move.to.label.lower_ascii()}</b>
   </li>
+}
+
+pub fn describe_change(change: Change) -> Text {
+  name = change.player.name
+  to = change.to?.label.lower_ascii() else return "{name} goes to the reserve"
+  from = change.from?.label.lower_ascii() else return "{name} comes on at {to}"
+  "{name} moves from {from} to {to}"
+}
+
+pub view Changes(changes: [Change]) {
+  <ul class="steps changes">
+    for change in changes key change.player.id { <li>{describe_change(change)}</li> }
+  </ul>
 }

@@ -9,7 +9,7 @@ import ./field_drawing { FieldWith }
 import ./history_panel { HistoryPanel }
 import ./layout { Shell }
 import ./offers_panel { OffersPanel }
-import ./player_parts { InterestStatus, PositionChips, preview_of, StandingBadge, Steps }
+import ./player_parts { Changes, InterestStatus, PositionChips, preview_of, StandingBadge, Steps }
 
 view PlayerScreen(id: Text) at "/players/{id}" in Shell {
   live file = await Server.players.get(id)
@@ -68,12 +68,20 @@ view FitPanel(file: PlayerFile) {
     </h2>
     if preview_of(file.card) is some(preview) { <Steps preview={preview}/> }
     <p class="impact">{describe_impact(file)}</p>
+    if file.card.standing is :signed {
+      if file.impact.changes.is_empty() {
+        <p>"Releasing them would move nobody."</p>
+      } else {
+        <p>"If they're released:"</p>
+        <Changes changes={file.impact.changes}/>
+      }
+    }
   </section>
 }
 
 // Says what signing this player would do to the field, or releasing them if they've signed.
 pub fn describe_impact(file: PlayerFile) -> Text {
-  Impact { before, after, rivals } = file.impact
+  Impact { before, after, rivals, .. } = file.impact
   cause = if file.card.standing is :signed { "Without them" } else { "With them" }
   if before == after { return "{cause}, the field would stay at {before} of 9." }
   change = "{cause}, the field would go from {before} to {after} of 9."
