@@ -106,6 +106,14 @@ pub fn current_squad(db: State, user: User) -> Squad {
   squad.current(players(db, user), db.lineup)
 }
 
+pub fn squad_to_line_up(db: State, user: User) -> Squad {
+  claim succeeds == can_manage(user)
+  claim if succeeds { identical(result, current_squad(db, user)) }
+
+  if not can_manage(user) { fail calls.forbidden("Only the manager chooses the lineup.") }
+  current_squad(db, user)
+}
+
 // A player's events with their ids, oldest first.
 pub fn history(db: State, user: User, id: Str) -> List<(Text, Event)> {
   _ = player(db, user, id, :read)

@@ -1,13 +1,14 @@
 import calls { Seen }
 import server/access_test { Customer }
 import server/request_search
-import server/scenarios { anonymous }
+import server/scenarios { anonymous, TestClient }
 import server/two_worlds
 import ../share/standing { Decision }
 import ./account { address_of, manager }
 import ./club
 import ./conversations
 import ./decisions
+import ./lineup
 import ./main { play }
 import ./people { invited }
 import ./scouts
@@ -64,6 +65,10 @@ fn set_up_users(name: Str) -> Customer {
   career: List<Decision> = [:withdraw, :refuse, :reopen, :sign, :release, :reopen]
   for decision in career { club.decide(boss, player, decision) }
 
+  // These two can take each other's place at any time.
+  _ = club.sign(boss, "Starter of {name}", [:left_field])
+  club.place(boss, club.sign(boss, "Reserve of {name}", [:left_field]), :left_field)
+
   mistake = club.enter(scout, "Mistake of {name}", [:catcher])
   club.decide(boss, mistake, :drop)
   boss.send(Server.decisions.delete(Seen.of(club.file_of(boss, mistake).status)))
@@ -80,12 +85,18 @@ fn set_up_users(name: Str) -> Customer {
   }
 }
 
+// two_worlds can't make up this call by itself.
+fn try_to_choose(outsider: TestClient) {
+  _ = outsider.post_call(Server.lineup.choose(:best_positions, Seen.of([])))
+}
+
 // This plays a scene twice, changing only a secret, and fails if any route then sends an outsider
 // something different.
 test "only the manager can tell what someone's email address is" {
   set_time_limit(5m)
   two_worlds.run(play, worlds => {
     (boss, (bo, _)) = (manager(), invited("bo"))
+    try_to_choose(bo)
     _ = worlds.secretly_either(
       owner: boss,
       outsiders: [bo, anonymous()],
@@ -112,11 +123,13 @@ test "nobody else can tell what a player said to their scout" {
 test "nobody but the manager can tell what a player has been offered" {
   set_time_limit(5m)
   two_worlds.run(play, worlds => {
-    (boss, (sari, _)) = (manager(), invited("sari"))
+    (boss, (sari, _), (kai, _)) = (manager(), invited("sari"), invited("kai", :coach))
+    try_to_choose(sari)
+    try_to_choose(kai)
     aho = club.enter(sari, "Aho", [:pitcher])
     _ = worlds.secretly_either(
       owner: boss,
-      outsiders: [sari, invited("kai", :coach).0, anonymous()],
+      outsiders: [sari, kai, anonymous()],
       () => boss.post_call(club.offer(boss, aho, 900)),
       () => boss.post_call(club.offer(boss, aho, 7_000, answer_by: club.march(9))),
     )

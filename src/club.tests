@@ -11,6 +11,7 @@ import ./account { manager }
 import ./conversations { Entry }
 import ./decisions
 import ./field
+import ./lineup { Choice }
 import ./offers
 import ./people { invited }
 import ./players { PlayerFile }
@@ -49,6 +50,15 @@ pub fn hand_over(client: TestClient, id: Str, scout_id: Text?) {
 
 pub fn decide(client: TestClient, id: Str, decision: Decision) {
   client.send(Server.decisions.record(Seen.of(file_of(client, id).status), decision))
+}
+
+// The call that confirms a choice, given the changes that it would make now.
+pub fn choice_as_shown(boss: TestClient, choice: Choice) -> ExportCall<()> {
+  Server.lineup.choose(choice, Seen.of(boss.send(Server.lineup.preview(choice)).changes))
+}
+
+pub fn place(boss: TestClient, id: Str, position: Position) {
+  boss.send(choice_as_shown(boss, :place(id, position)))
 }
 
 // Enters a player and signs them.

@@ -1,6 +1,7 @@
 // Who did what about a player. The whole club reads this, so it has no terms and nothing that was
 // said.
 import server/backend { Tx, User }
+import ../share/positions { Position }
 import ./access
 import ./rows { Deed, Event }
 import ./state { State }
@@ -37,5 +38,8 @@ fn describe(db: State, deed: Deed) -> Text {
     :decided(:drop) => "stopped pursuing them"
     :decided(:release) => "released them"
     :decided(:reopen) => "reopened talks"
+    :placed(from, to) => "moved them from {describe_place(from)} to {describe_place(to)}"
   }
 }
+
+fn describe_place(place: Position?) -> Text { place?.label.lower_ascii() else "the reserve" }

@@ -12,6 +12,7 @@ import ./conversations { Logged }
 import ./desk { Desk }
 import ./field { Overview }
 import ./history { Line }
+import ./lineup { Choice, Proposal }
 import ./offers { Book, MadeOffer }
 import ./plan { Plan }
 import ./players { PlayerFile }
@@ -69,6 +70,7 @@ pub type Query =
   | desk
   | field
   | history(id: Text)
+  | lineup(Choice)
   | offers(id: Text)
   | book
   | plan(picks: List<Text>)
@@ -81,6 +83,7 @@ type Outcome =
   | desk(Desk)
   | field(Overview)
   | history(List<Line>)
+  | lineup(Proposal)
   | offers(List<MadeOffer>)
   | book(Book)
   | plan(Plan)
@@ -105,6 +108,7 @@ fn reply_to(db: State, user: User, now: Now, asked: Query) -> Outcome {
     :desk => :desk(desk.mine(user, now, db))
     :field => :field(field.overview(user, db))
     :history(id) => :history(history.of_player(user, db, id))
+    :lineup(choice) => :lineup(lineup.preview(user, db, choice))
     :offers(id) => :offers(offers.to_player(user, now, db, id))
     :book => :book(offers.book(user, now, db))
     :plan(picks) => :plan(plan.outcome(user, db, picks))

@@ -34,5 +34,6 @@ pub type Deed =
   | deleted_conversation
   | offered
   | decided(Decision)
+  | placed(from: Position?, to: Position?)  // None is the reserve.
 
 pub data Event { at: Moment, user_id: Text, deed: Deed }

@@ -104,6 +104,10 @@ fn keeps_squad(before: State, after: State) -> Bool {
   })
 }
 
+fn records_a_choice(before: State, after: State) -> Bool {
+  not after.history.all_changes(before.history, (_, _, now) => now?.deed is not some(:placed(_, _)))
+}
+
 // Otherwise everyone would be placed afresh, as they are in data that has no lineup yet.
 fn saves_full_lineup(before: State, after: State) -> Bool {
   if after.lineup == before.lineup and keeps_squad(before, after) { return true }

@@ -126,17 +126,50 @@ pub fn Squad.sign(edit self, id: Str, player: Player) {
   @members.push((id, player))
 }
 
+// What was asked for would leave only this many positions filled.
+pub data LessFull { filled: Int }
+
 // The members in the best lineup to go to from `today`.
-fn Squad.arranged(self, today: [Text?], aim: Aim) -> Squad? {
+fn Squad.arranged(self, today: [Text?], aim: Aim) -> Squad {
+  claim if succeeds {
+    identical(result.members, @members) and result.filled() == @filled()
+  }
+
   lineup = arranging.best_lineup(@team.squad, @numbered(today), aim)
-  Squad { members: @members, team: try @team.lined_up(lineup) }
+  filled = matching.filled(lineup)
+  if filled < @filled() { fail LessFull { filled } }
+  team = @team.lined_up(lineup) else panic("the search gives a playable lineup")
+  Squad { members: @members, team }
 }
 
 // Fills all that the members can, with the fewest changes from a lineup that no longer fits them.
 pub fn Squad.mended(self, today: [Text?]) -> Squad {
   claim identical(result.members, @members)
 
-  @arranged(today, :fewest_changes) else panic("the search fills all that the squad can")
+  @arranged(today, :fewest_changes) catch _ { panic("the search fills all that the squad can") }
+}
+
+pub fn Squad.at_best_positions(self) -> Squad {
+  claim identical(result.members, @members) and result.filled() == @filled()
+
+  @arranged(@ids(), :best_positions) catch _ { panic("today's lineup is as full") }
+}
+
+// `id` is a member who can play there.
+pub fn Squad.with_player_at(self, id: Str, position: Position) -> Squad {
+  claim if succeeds {
+    identical(result.members, @members) and result.filled() == @filled()
+  }
+
+  player = @number(id) else panic("only a member is placed")
+  @arranged(@ids(), :placing(player, Int(position)))
+}
+
+pub fn Squad.count_at_best(self) -> Int {
+  Position.all.count(position => {
+    @team.lineup[Int(position)] is some(player)
+      and @members[player].1.profile.best_position == position
+  })
 }
 
 // The lineup as it's saved.

@@ -121,14 +121,16 @@ pub State is saved_state.Stored {
     tx.guard_rule("the latest signing comes last", signs_last(before, after))
 
     kept_chooser = tx.keeps_rule(
-      "only the manager changes the lineup",
+      "only the manager chooses the lineup",
       is_manager(tx) or after.lineup == before.lineup,
     )
     proved require kept_chooser
 
     kept_places = tx.keeps_rule(
-      "the lineup only changes along with the signed players",
-      after.lineup == before.lineup or not keeps_squad(before, after),
+      "the lineup only changes by a choice, or along with the signed players",
+      after.lineup == before.lineup
+        or records_a_choice(before, after)
+        or not keeps_squad(before, after),
     )
     proved require kept_places
 

@@ -5,6 +5,7 @@ import ../share/profile { Profile }
 import ../share/standing { Standing }
 import ../share/talks { Summary }
 import ../share/terms { Terms }
+import ./rows { Deed }
 
 with Fs, Disk, FileInfo, FileControl = system.FakeDisk(), Env = system.FakeEnv()
 
@@ -285,7 +286,19 @@ test "the lineup that's saved is playable, and as full as it can be" {
   expect is_allowed == is_right
 }
 
-test "the lineup only changes along with the signed players" {
+test "only the manager chooses the lineup, and the history has to say so" {
+  club = Club()
+  name = each("boss", "sari", "kai")
+  deed: Deed = each(:placed(:pitcher, :catcher), :edited)
+  is_allowed = club.allows(name, listed: club.utility(:signed), db => {
+    db.lineup = lineup_of([none, "1"])
+    db.history.put(("1", "new"), Event { ..event_by(club.id_of(name)), deed })
+  })
+
+  expect is_allowed == (name == "boss" and deed is not :edited)
+}
+
+test "with no choice, the lineup only changes along with the signed players" {
   club = Club()
   signed = club.utility(:signed)
   (edited, is_reason) = each(
