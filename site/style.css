@@ -73,6 +73,17 @@ main > .sign-in { margin-top: 8vh }
 .steps li::before { content: ""; position: absolute; inset-inline-start: 0; top: .45em; width: .6rem; height: .6rem; border-radius: 50%; background: #c8471d }
 .steps .arrival::before { background: var(--ball); box-shadow: inset 0 0 0 1px #0005 }
 
+.lineup { gap: .75rem }
+.lineup > *, .lineup p, .lineup-question .outcome p { margin: 0 }
+.lineup select { min-width: 0 }
+
+/* The buttons stay in view, and only the changes and the field scroll. */
+.lineup-question[open] { display: flex; flex-direction: column; margin: auto }
+.lineup-question .outcome { overflow-y: auto }
+.lineup-question .outcome .stack { gap: .4rem }
+.lineup-question .new-field { width: 100%; max-width: 21rem; margin-inline: auto }
+.emptied { font-weight: 600 }
+
 .field-pair { display: grid; grid-template-columns: repeat(auto-fit, minmax(10rem, 1fr)); gap: 1rem; align-items: start }
 .position-choices { display: grid; grid-template-columns: repeat(auto-fill, minmax(9.5rem, 1fr)); gap: .6rem }
 

@@ -11,7 +11,7 @@ import ./account { manager }
 import ./conversations { Entry }
 import ./decisions
 import ./field
-import ./lineup { Choice }
+import ./lineup { Choice, Proposal }
 import ./offers
 import ./people { invited }
 import ./players { PlayerFile }
@@ -52,9 +52,15 @@ pub fn decide(client: TestClient, id: Str, decision: Decision) {
   client.send(Server.decisions.record(Seen.of(file_of(client, id).status), decision))
 }
 
+// This is none if the choice would be refused.
+pub fn proposal_for(boss: TestClient, choice: Choice) -> Proposal? {
+  :possible(proposal) = boss.send(Server.lineup.preview(choice)) else return none
+  proposal
+}
+
 // The call that confirms a choice, given the changes that it would make now.
 pub fn choice_as_shown(boss: TestClient, choice: Choice) -> ExportCall<()> {
-  Server.lineup.choose(choice, Seen.of(boss.send(Server.lineup.preview(choice)).changes))
+  Server.lineup.choose(choice, Seen.of(proposal_for(boss, choice)?.changes else []))
 }
 
 pub fn place(boss: TestClient, id: Str, position: Position) {

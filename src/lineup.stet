@@ -13,14 +13,21 @@ pub type Choice = place(player_id: Text, position: Position) | best_positions
 // `spots` is the field after `changes`, on which `gain` more players are at their best position.
 pub data Proposal { spots: List<Spot>, changes: List<Change>, gain: Int }
 
-// What `choose` would do, or why it would be refused.
-export query preview(user: User, db: State, choice: Choice) -> Proposal {
-  (before, after) = before_and_after(db, user, choice)
-  Proposal {
+// A refusal is a reply here, so that it replaces what an open question was showing.
+pub type Preview = possible(Proposal) | refused(reason: Text)
+
+data Refusal { reason: Text }
+
+export query preview(user: User, db: State, choice: Choice) -> Preview {
+  (before, after) = before_and_after(db, user, choice) catch Refusal(it) {
+    return :refused(it.reason)
+  }
+
+  :possible(Proposal {
     spots: after.spots(),
     changes: before.changes_to(after),
     gain: after.count_at_best() - before.count_at_best(),
-  }
+  })
 }
 
 export mutation choose(
@@ -30,7 +37,10 @@ export mutation choose(
   choice: Choice,
   seen: Seen<List<Change>>,
 ) {
-  (before, after) = before_and_after(db, user, choice)
+  (before, after) = before_and_after(db, user, choice) catch Refusal(it) {
+    fail calls.invalid(it.reason)
+  }
+
   changes = before.changes_to(after)
   seen.check_unchanged(changes)
   if changes.is_empty() { return }
@@ -52,15 +62,16 @@ fn before_and_after(db: State, user: User, choice: Choice) -> (Squad, Squad) {
 
 fn placed(before: Squad, id: Str, player: Player, position: Position) -> Squad {
   (name, label) = (player.profile.name, position.label.lower_ascii())
-  if player.standing is not :signed { fail calls.invalid("{name} isn't signed.") }
+  if player.standing is not :signed { fail Refusal { reason: "{name} isn't signed." } }
   if not player.profile.positions().has(position) {
-    fail calls.invalid("{name} doesn't play {label}.")
+    fail Refusal { reason: "{name} doesn't play {label}." }
   }
 
   before.with_player_at(id, position) catch less {
-    fail calls.invalid(
-      "With {name} at {label}, only {less.filled.with_noun("position", "positions")} could be filled, and {before.filled()} are now."
-    )
+    most = less.filled.with_noun("position", "positions")
+    fail Refusal {
+      reason: "With {name} at {label}, only {most} could be filled, and {before.filled()} are now.",
+    }
   }
 }
 

@@ -24,7 +24,7 @@ fn needed(client: TestClient) -> List<Text> {
   cards.filter(card => card.fit is :needed(_)).map(card => Text(card.profile.name.cut(' ').0))
 }
 
-fn gain(boss: TestClient) -> Int { boss.send(Server.lineup.preview(:best_positions)).gain }
+fn gain(boss: TestClient) -> Int? { club.proposal_for(boss, :best_positions)?.gain }
 
 const at_first = "L Juha, S Aleksi, 1V Eetu, 2V Lauri, 2P Miika, 2K Onni"
 
@@ -74,7 +74,7 @@ test "a place is refused if the field would be less full, or the player can't ha
 
     for (surname, position, reason) in refusals {
       choice = Choice.place(sample.id_of(surname), position)
-      expect boss.send(Server.lineup.preview(choice)) fails e and e.message == reason
+      expect boss.send(Server.lineup.preview(choice)) == :refused(reason)
       expect boss.send(Server.lineup.choose(choice, Seen.of([]))) fails e and e.message == reason
     }
 

@@ -27,6 +27,20 @@ test "a name of 60 W's fits a phone, on Field and on the player's own screen" {
   })
 }
 
+test "the question about the lineup fits a phone, with its buttons in view" {
+  set_time_limit(2m)
+  play(() => {
+    sample = sample_club()
+    tab = sample.boss.open_tab("/players/{sample.id_of("Koskela")}")
+    height = each(800, 560)
+    tab.resize(390, height)
+    tab.click("Place at first base")
+    expect not tab.overflows_horizontally(boxes)
+    button = tab.bounding_box("Confirm")
+    expect button.y + button.height <= F64(height)
+  })
+}
+
 fn longest(size: Int, last: Str) -> Text { "W".repeat(size - 1) + last }
 
 // Every name is as long and as wide as it may be, and each place that shows one has one to show.
@@ -48,7 +62,7 @@ fn club_of_long_names() -> (TestClient, Text) {
 
 // The look ends a list's other small lines with "…", so their text is wider than they are.
 const boxes = css(
-  "html, header, nav, main, section, article, form, dialog, h1, h2, p, li, td, .row, .tag, .sender, small:not(.list small)"
+  "html, header, nav, main, section, article, form, dialog, h1, h2, p, li, td, .outcome, .row, .tag, .sender, small:not(.list small)"
 )
 
 test "the longest names stay within their boxes, on every screen and in every dialog" {
@@ -83,6 +97,19 @@ test "the longest names stay within their boxes, on every screen and in every di
     tab.type("Name", longest(60, "1"))
     tab.click("Save")
     expect tab.count(css(".field-error")) == 1 and not tab.overflows_horizontally(boxes)
+
+    tab.visit("/")
+    tab.type("Place a player", "{longest(60, "2")} (reserve)")
+    tab.click("Place at pitcher")
+    expect tab.count(css("dialog .changes li")) == 2 and not tab.overflows_horizontally(boxes)
+    tab.click("Confirm")
+    tab.click(css(".reserves a"))
+    expect not tab.overflows_horizontally(boxes)
+    tab.visit("/")
+    tab.click(css(".spot a", text: longest(60, "2")))
+    tab.click("More decisions")
+    tab.click("Release")
+    expect tab.has_text(css("dialog"), "comes on") and not tab.overflows_horizontally(boxes)
 
     tab.visit("/people")
     tab.click("Change sari@example.com")

@@ -12,7 +12,7 @@ import ./conversations { Logged }
 import ./desk { Desk }
 import ./field { Overview }
 import ./history { Line }
-import ./lineup { Choice, Proposal }
+import ./lineup { Choice, Preview }
 import ./offers { Book, MadeOffer }
 import ./plan { Plan }
 import ./players { PlayerFile }
@@ -83,7 +83,7 @@ type Outcome =
   | desk(Desk)
   | field(Overview)
   | history(List<Line>)
-  | lineup(Proposal)
+  | lineup(Preview)
   | offers(List<MadeOffer>)
   | book(Book)
   | plan(Plan)

@@ -41,8 +41,13 @@ fn Preview.applied_to(self, spot: Spot) -> Spot {
   Spot { ..spot, player: move.player }
 }
 
-// `spots` is the field after `moves`. Any players in `newcomers` are drawn as yet to sign.
-pub view FieldDrawing(spots: [Spot], moves: [Move], newcomers: [Text]) {
+// `spots` is the field after `moves`. Any players in `newcomers` are drawn as new to it.
+pub view FieldDrawing(
+  spots: [Spot],
+  moves: [Move],
+  newcomers: [Text],
+  newcomers_are: Str = "New signing",
+) {
   <div class="field">
     <svg viewBox="0 0 460 580" aria-hidden="true">
       <Ground/>
@@ -58,8 +63,10 @@ pub view FieldDrawing(spots: [Spot], moves: [Move], newcomers: [Text]) {
       }
     </ul>
   </div>
-  <Legend is_preview={not newcomers.is_empty()}/>
+  <Legend shows_changes={is_preview(moves, newcomers)} newcomers_are={newcomers_are}/>
 }
+
+fn is_preview(moves: [Move], newcomers: [Text]) -> Bool { moves.size + newcomers.size > 0 }
 
 type Look = held | movable | vacant | moved | new
 
@@ -67,7 +74,7 @@ fn look_of(spot: Spot, moves: [Move], newcomers: [Text]) -> Look {
   player = spot.player else return :vacant
   if newcomers.has(player.id) { return :new }
   if moves.any(move => move.to == spot.position) { return :moved }
-  if spot.is_wanted and newcomers.is_empty() { :movable } else { :held }
+  if spot.is_wanted and not is_preview(moves, newcomers) { :movable } else { :held }
 }
 
 view Marker(position: Position, player: Named?, look: Look) {
@@ -116,10 +123,10 @@ view Ground() {
   </g>
 }
 
-view Legend(is_preview: Bool) {
+view Legend(shows_changes: Bool, newcomers_are: Str) {
   <ul class="legend">
-    if is_preview {
-      <li class="new"><span class="disc"></span>"New signing"</li>
+    if shows_changes {
+      <li class="new"><span class="disc"></span>{newcomers_are}</li>
       <li class="moved"><span class="disc"></span>"Changes position"</li>
     } else {
       <li class="held"><span class="disc"></span>"Covered"</li>

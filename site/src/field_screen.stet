@@ -6,6 +6,7 @@ import ../../src/field { Overview }
 import ../../src/squad { Spot }
 import ./field_drawing { FieldWith, Preview }
 import ./layout { Shell }
+import ./lineup_controls { LineupPanel }
 import ./player_forms { AddPlayerLink }
 import ./player_parts { PlayerHeading, preview_of, Progress, Steps }
 
@@ -40,6 +41,7 @@ view FieldScreen(edit show: Text = "") at "/" in Shell {
         <Reserves players={@overview.players.filter(card => card.fit is :reserve)}/>
       </div>
       <div class="stack">
+        if @me.can_manage { <LineupPanel players={@overview.players}/> }
         <h2>"Would fill one more"</h2>
         if @needed.is_empty() { <p class="empty">{why_nobody_is_needed(@overview)}</p> }
         for card in @needed {

@@ -8,6 +8,7 @@ import ./decision_buttons { DecisionButtons }
 import ./field_drawing { FieldWith }
 import ./history_panel { HistoryPanel }
 import ./layout { Shell }
+import ./lineup_controls { PlaceButtons }
 import ./offers_panel { OffersPanel }
 import ./player_parts { Changes, InterestStatus, PositionChips, preview_of, StandingBadge, Steps }
 
@@ -67,6 +68,7 @@ view FitPanel(file: PlayerFile) {
       }
     </h2>
     if preview_of(file.card) is some(preview) { <Steps preview={preview}/> }
+    if file.card.standing is :signed and file.may.has(:decide) { <PlaceButtons card={file.card}/> }
     <p class="impact">{describe_impact(file)}</p>
     if file.card.standing is :signed {
       if file.impact.changes.is_empty() {
