@@ -10,6 +10,8 @@ import ./club { file_of }
 import ./conversations
 import ./decisions { Status }
 import ./field
+import ./history
+import ./lineup { Choice }
 import ./main { play }
 import ./offers
 import ./people { invited }
@@ -39,12 +41,17 @@ type Step =
   | act(Who, Slot, Deed)
   | decide(Slot, Decision)
   | sign(Slot)
+  | place(Slot, choice: u8)
+  | try_to_place(Who, Slot, Base)
+  | use_best_positions
   | delete_talk(Slot, u8)
   | set_scouting(is_sari: Bool, is_scout: Bool)
   | suspend(is_sari: Bool)
   | restart_with_clock_behind
 
 type Steps = List<Step> where 15 <= it.size <= 30
+
+type Signings = List<Slot> where it.size <= 8
 
 data Listed {
   id: Text,
@@ -56,6 +63,7 @@ data Listed {
   offers: List<Int> = [],
   has_offer: Bool = false,
   place: Position? = none,
+  placed: List<Text> = [],  // the history's entries about the lineup, newest first
 }
 
 data Model {
@@ -66,7 +74,8 @@ data Model {
   signed: List<Slot> = [],  // in the order of signing
 }
 
-test "the server agrees with a plain model of the club" (steps: Steps) with scenarios {
+test "the server agrees with a plain model of the club" (steps: Steps, signed_first: Signings)
+    with scenarios {
   set_time_limit(5m)
   play(() => {
     clients: List<TestClient> = [manager(), invited("sari").0, invited("timo").0]
@@ -79,6 +88,9 @@ test "the server agrees with a plain model of the club" (steps: Steps) with scen
       model.act(slot, slot, :hand_over(slot + 1))
       model.act(slot + 1, slot, :talk)
     }
+
+    // Some start signed, so that there's a lineup to choose.
+    for slot in signed_first { model.act(0, slot, :decide(:sign)) }
 
     var earlier = model.questions()
     for step in steps {
@@ -111,6 +123,15 @@ fn Model.take_step(edit self, step: Step) {
     :decide(slot, decision) => @act(0, slot, :decide(decision))
     :delete_talk(slot, choice) => @act(@listed[slot].scout else 0, slot, :delete_talk(choice))
     :sign(slot) => @act(0, slot, :decide(:sign))
+    :place(slot, choice) => {
+      positions = @listed[slot].positions
+      @place(0, slot, positions[Int(choice) % positions.size])
+    }
+    :try_to_place(who, slot, base) => @place(who, slot, Position.all[base])
+    :use_best_positions => {
+      lineups = @full_lineups(@signed)
+      @choose(:best_positions, lineups.min_by(it => (-@at_best(it), @changes_to(it).size)))
+    }
     :set_scouting(is_sari, is_scout) => {
       who = if is_sari { 1 } else { 2 }
       @clients[0].send(Server.people.set_role(@ids[who], if is_scout { :scout } else { :coach }))
@@ -234,6 +255,9 @@ fn Model.compare_players(self) {
     expect card.standing == player.standing
       and card.scout == player.scout.map(who => Text(names[who]))
 
+    history = @clients[0].send(Server.history.of_player(player.id)).map(it => it.text)
+    expect history.filter(it => it.contains(" moved ")) == player.placed
+
     offered = @clients[0].send(Server.offers.to_player(player.id))
     expect offered.map(it => Int(it.terms.pay)) == player.offers
     for i, offer in offered {
@@ -349,6 +373,41 @@ type Places = List<Position?>
 fn Model.go_to(edit self, places: Places) {
   for slot, place in places { @listed[slot].place = place }
 }
+
+fn Model.place(edit self, who: Who, slot: Slot, position: Position) {
+  choice = Choice.place(@listed[slot].id, position)
+  if who != 0 {
+    expect @clients[who].send(club.choice_as_shown(@clients[0], choice)) fails e
+      and e.kind is :forbidden
+    return
+  }
+
+  @choose(choice, @nearest(@full_lineups(@signed).filter(places => places[slot] == position)))
+}
+
+// `expected` is none if the choice should be refused.
+fn Model.choose(edit self, choice: Choice, expected: Places?) {
+  boss = copy @clients[0]
+  shown = club.proposal_for(boss, choice)
+  places = expected else {
+    expect shown is none
+    expect boss.send(club.choice_as_shown(boss, choice)) fails e and e.kind is :invalid
+    return
+  }
+
+  expect in_order(shown?.changes else []) == @changes_to(places)
+  expect shown?.gain == @at_best(places) - @at_best(@listed.map(it => it.place))
+  boss.send(club.choice_as_shown(boss, choice))
+  expect shown?.spots == boss.send(Server.field.overview()).spots
+  for slot, place in places {
+    edit player = @listed[slot]
+    if player.place == place { continue }
+    player.placed.insert(0, "Manager moved them from {words(player.place)} to {words(place)}")
+    player.place = place
+  }
+}
+
+fn words(place: Position?) -> Text { place?.name.replace("_", " ") else "the reserve" }
 
 fn Model.changes_to(self, places: Places) -> List<Change> {
   var changes = List<Change>()

@@ -1,5 +1,5 @@
 #!/usr/bin/env python3
-"""Enters 900 players into the built server, kills it, and reads the field back."""
+"""Enters 900 players into the built server, chooses a pitcher, kills it, and reads the field back."""
 import contextlib
 import http.cookiejar
 import json
@@ -58,6 +58,11 @@ with tempfile.TemporaryDirectory() as folder:
             player = call("players/add", profile={"name": f"Player {number}", "best_position": position})
             if number < 45 and position != "left_field":
                 call("decisions/record", seen=call("players/get", id=player)["status"], decision="sign")
+            if number == 36:
+                pitcher = player
+
+        choice = {"place": [pitcher, "pitcher"]}
+        call("lineup/choose", choice=choice, seen=call("lineup/preview", choice=choice)["possible"]["changes"])
 
     with server(folder):
         started = time.monotonic()
@@ -66,4 +71,6 @@ with tempfile.TemporaryDirectory() as folder:
         needed = [card for card in overview["players"] if "fills" in str(card["fit"])]
         assert overview["filled"] == 8 and len(overview["players"]) == PLAYERS
         assert [card["profile"]["best_position"] for card in needed] == ["left_field"] * 100
+        assert overview["spots"][0]["player"]["id"] == pitcher
+        assert call("lineup/preview", choice="best_positions")["possible"]["changes"] == []
         assert len(call("plan/outcome", picks=[])["suggested"]) == 1
