@@ -6,7 +6,7 @@ import server/private_rows { Private, Reader }
 import server/store
 import ../share/roles { Role }
 import ../share/standing { Standing }
-import ./fielding { are_distinct }
+import ./fielding { are_distinct, is_full_lineup, signed_among }
 import ./rows { Conversation, Event, Offer, Player }
 import ./squad { Squad }
 import ./state { State }
@@ -101,7 +101,11 @@ pub fn players(db: State, _user: User) -> List<(Text, Player)> {
 }
 
 pub fn current_squad(db: State, user: User) -> Squad {
+  spec signed = signed_among(db.players.entries())
   claim result.has_signed_of(db.players.entries())
+  claim if is_full_lineup(signed, db.lineup) { result.placing() == db.lineup } by {
+    fielding.order_is_ignored(result.members, signed)
+  }
 
   squad.current(players(db, user), db.lineup)
 }

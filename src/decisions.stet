@@ -58,7 +58,7 @@ export mutation record(
   }
 
   standing = decision.outcome
-  lineup.put_player(edit db, user, id, player, Player {
+  lineup.put_player(edit db, user, id, Player {
     ..player,
     standing,
     offer_id: if standing is :signed { player.offer_id } else { none },

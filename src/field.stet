@@ -3,7 +3,7 @@ import server/backend { User }
 import ../share/positions { Position }
 import ./access
 import ./cards { Card }
-import ./fielding { can_field, can_fill_more, count_filled, signed_among }
+import ./fielding { can_field, can_fill_more, count_filled, is_full_lineup, signed_among }
 import ./squad { placing_in, Spot }
 import ./state { State }
 
@@ -34,7 +34,11 @@ export query overview(user: User, db: State) -> Overview {
     }
   }
 
-  // signing.stet compares two replies by way of their squads.
+  // It's the lineup that was saved.
+  claim succeeds and if is_full_lineup(signed, db.lineup) { placing_in(result.spots) == db.lineup }
+
+  // signing.stet and lineup.stet compare two replies by way of their squads.
+  claim succeeds and placing_in(result.spots) == access.current_squad(db, user).placing()
   claim succeeds and every card in result.players {
     db.players.row(card.id) is some(player)
       and card.fit == access.current_squad(db, user).fit(card.id, player)

@@ -20,9 +20,18 @@ pub spec fn can_field(players: [(Text, Player)], placing: [Text?]) -> Bool {
         any it in players { it.0 == id and can_play(it.1, Position.all[at]) }
       }
     })
-    and every a in 0..9 {
-      every b in 0..9 { a == b or placing[a] is none or placing[a] != placing[b] }
-    }
+    and has_nobody_twice(placing)
+}
+
+pub spec fn has_nobody_twice(placing: [Text?]) -> Bool {
+  placing.size == 9 and every a in 0..9 {
+    every b in 0..9 { a == b or placing[a] is none or placing[a] != placing[b] }
+  }
+}
+
+// This is the player's place, where none is the reserve.
+pub spec fn is_at(placing: [Text?], id: Str, place: Position?) -> Bool {
+  placing.size == 9 and every at in 0..9 { (placing[at] == id) == (place == Position.all[at]) }
 }
 
 // There's some way for these players to fill more than `count` positions.

@@ -7,7 +7,13 @@ import ./rows { Deed, Event }
 import ./state { State }
 
 pub fn record(edit db: State, edit tx: Tx, player_id: Str, deed: Deed) {
-  db.history.insert((player_id, tx.new_id()), Event { at: tx.now, user_id: tx.user_id, deed })
+  claim any key: (Text, Text) {
+    (old db).history.row(key) is none and db.history.row(key) is not none
+  }
+
+  added: (Text, Text) = (player_id, tx.new_id())
+  db.history.insert(added, Event { at: tx.now, user_id: tx.user_id, deed })
+  prove (old db).history.row(added) is none and db.history.row(added) is not none
 }
 
 pub data Line { key id: Text, at: Moment, text: Text }

@@ -3,9 +3,10 @@ import calls { Seen }
 import server/backend { Tx, User }
 import ../share/positions { Position }
 import ./access
+import ./fielding { count_filled, is_full_lineup, Placing, signed_among }
 import ./history
 import ./rows { Player }
-import ./squad { Change, Spot, Squad }
+import ./squad { are_all_changes, Change, placing_in, Spot, Squad }
 import ./state { State }
 
 pub type Choice = place(player_id: Text, position: Position) | best_positions
@@ -19,6 +20,11 @@ pub type Preview = possible(Proposal) | refused(reason: Text)
 data Refusal { reason: Text }
 
 export query preview(user: User, db: State, choice: Choice) -> Preview {
+  // The field that's drawn is today's, after just the changes that are listed.
+  claim if succeeds and result is :possible(it) {
+    are_all_changes(it.changes, shown_in(db, user), placing_in(it.spots))
+  }
+
   (before, after) = before_and_after(db, user, choice) catch Refusal(it) {
     return :refused(it.reason)
   }
@@ -37,6 +43,18 @@ export mutation choose(
   choice: Choice,
   seen: Seen<List<Change>>,
 ) {
+  claim if succeeds {
+    access.can_manage(user) and identical(db.players, old db.players)
+  }
+
+  claim if succeeds {
+    are_all_changes(seen.value, shown_in(old db, user), shown_in(db, user))
+  }
+
+  claim if succeeds {
+    count_filled(shown_in(db, user)) == count_filled(shown_in(old db, user))
+  }
+
   (before, after) = before_and_after(db, user, choice) catch Refusal(it) {
     fail calls.invalid(it.reason)
   }
@@ -44,13 +62,43 @@ export mutation choose(
   changes = before.changes_to(after)
   seen.check_unchanged(changes)
   if changes.is_empty() { return }
+  proof squad.has_full_lineup(before, signed_in(db))
+  proof squad.has_full_lineup(after, signed_in(db))
   db.lineup = after.ids()
-  for change in changes {
+  prove every change in changes { db.players.has(change.player.id) }
+  record_changes(edit db, edit tx, changes)
+}
+
+fn record_changes(edit db: State, edit tx: Tx, changes: [Change]) {
+  proved require every change in changes { db.players.has(change.player.id) }
+
+  for done, change in changes {
+    // The history only gains rows, by this user and about listed players.
+    invariant identical(db, State { ..old db, history: db.history })
+    invariant every key: (Text, Text) {
+      identical(db.history.row(key), (old db).history.row(key))
+        or ((old db).history.row(key) is none
+          and db.players.has(key.0)
+          and db.history.row(key)?.user_id == tx.user_id
+          and db.history.row(key)?.deed is some(:placed(_, _)))
+    }
+
+    invariant done == 0 or any key: (Text, Text) {
+      (old db).history.row(key) is none and db.history.row(key) is not none
+    }
+
     history.record(edit db, edit tx, change.player.id, :placed(change.from, change.to))
   }
 }
 
 fn before_and_after(db: State, user: User, choice: Choice) -> (Squad, Squad) {
+  claim if succeeds {
+    access.can_manage(user)
+      and identical(result.0, access.current_squad(db, user))
+      and identical(result.1.members, result.0.members)
+      and result.1.filled() == result.0.filled()
+  }
+
   before = access.squad_to_line_up(db, user)
   after = match choice {
     :place(id, position) => placed(before, id, access.player(db, user, id, :decide), position)
@@ -76,7 +124,14 @@ fn placed(before: Squad, id: Str, player: Player, position: Position) -> Squad {
 }
 
 // Replaces a player's row, and makes the changes on the field that follow from that.
-pub fn put_player(edit db: State, user: User, id: Str, was: Player, now: Player) {
+pub fn put_player(edit db: State, user: User, id: Str, now: Player) {
+  claim identical(db.lineup, old db.lineup) or is_full_lineup(signed_in(db), db.lineup)
+  claim if (old db).players.row(id)?.standing != :signed and now.standing is :signed {
+    db.lineup == access.current_squad(old db, user).placing_with(id, now)
+      and is_full_lineup(signed_in(db), db.lineup)
+  }
+
+  was = db.players.get(id) else panic("only a listed player is replaced")
   if signed_positions(was) == signed_positions(now) {
     db.players.put(id, now)
     return
@@ -85,12 +140,22 @@ pub fn put_player(edit db: State, user: User, id: Str, was: Player, now: Player)
   var before = access.current_squad(db, user)
   db.players.put(id, now)
   if was.standing is :signed {
-    db.lineup = Squad(squad.signed(access.players(db, user))).mended(before.ids()).ids()
+    after = Squad(squad.signed(access.players(db, user))).mended(before.ids())
+    proof squad.has_full_lineup(after, signed_in(db))
+    db.lineup = after.ids()
   } else {
     before.sign(id, now)
+    prove every it in before.members { signed_in(db).has(it) }
+    prove every it in signed_in(db) { before.members.has(it) }
+    proof squad.has_full_lineup(before, signed_in(db))
     db.lineup = before.ids()
   }
 }
+
+// `field.overview` claims to show this.
+spec fn shown_in(db: State, user: User) -> Placing { access.current_squad(db, user).placing() }
+
+spec fn signed_in(db: State) -> [(Text, Player)] { signed_among(db.players.entries()) }
 
 fn signed_positions(player: Player) -> List<Position>? {
   if player.standing is :signed { player.profile.positions() } else { none }

@@ -65,7 +65,7 @@ export mutation update(
   if profile == player.profile { return profile }
   if profile.name != player.profile.name { _ = access.player(db, user, id, :rename) }
   if name_key(profile.name) != name_key(player.profile.name) { check_new_name(db, profile.name) }
-  lineup.put_player(edit db, user, id, player, Player { ..player, profile })
+  lineup.put_player(edit db, user, id, Player { ..player, profile })
 
   positions = profile.positions()
   deed: Deed = if positions == player.profile.positions() {

@@ -96,21 +96,43 @@ fn signs_last(before: State, after: State) -> Bool {
   })
 }
 
-// Nobody signs or is released, and no signed player's positions change.
-fn keeps_squad(before: State, after: State) -> Bool {
-  after.players.all_changes(before.players, (_, was, now) => {
-    (was?.standing != :signed and now?.standing != :signed)
-      or (was?.standing == now?.standing and was?.profile.positions() == now?.profile.positions())
-  })
+// It's neither a signing, a release nor a change to a signed player's positions.
+fn keeps_squad(was: Player?, now: Player?) -> Bool {
+  (was?.standing != :signed and now?.standing != :signed)
+    or (was?.standing == now?.standing and was?.profile.positions() == now?.profile.positions())
+}
+
+// These two read whole tables, since a proof can't tell that `all_changes` will find a row. They
+// only run when the lineup changes.
+fn changes_squad(before: State, after: State) -> Bool {
+  claim every id: Text {
+    if after.players.row(id) is not none
+        and not keeps_squad(before.players.row(id), after.players.row(id)) {
+      result
+    }
+  }
+
+  after.players.all()
+    .keys()
+    .any(id => not keeps_squad(before.players.get(id), after.players.get(id)))
 }
 
 fn records_a_choice(before: State, after: State) -> Bool {
-  not after.history.all_changes(before.history, (_, _, now) => now?.deed is not some(:placed(_, _)))
+  claim every key: (Text, Text) {
+    if before.history.row(key) is none and after.history.row(key)?.deed is some(:placed(_, _)) {
+      result
+    }
+  }
+
+  after.history.all().keys().any(key => {
+    not before.history.has(key) and after.history.get(key)?.deed is some(:placed(_, _))
+  })
 }
 
 // Otherwise everyone would be placed afresh, as they are in data that has no lineup yet.
 fn saves_full_lineup(before: State, after: State) -> Bool {
-  if after.lineup == before.lineup and keeps_squad(before, after) { return true }
+  is_same_squad = after.players.all_changes(before.players, (_, was, now) => keeps_squad(was, now))
+  if is_same_squad and after.lineup == before.lineup { return true }
   Squad(squad.signed(after.players.all().to_list())).lined_up(after.lineup) is not none
 }
 

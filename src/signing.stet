@@ -5,7 +5,7 @@ import server/backend { Tx, User }
 import ./access
 import ./decisions { Status }
 import ./field { Overview }
-import ./fielding { are_distinct, signed_among }
+import ./fielding { is_full_lineup, signed_among }
 import ./squad { Fit, placing_in }
 import ./state { State }
 
@@ -23,7 +23,7 @@ pub fn watch_signing(
 
   before = copy db
   decisions.record(user, edit db, edit tx, seen, :sign)
-  (field.overview(user, before), field.overview(user, db))
+  look_at_both(user, before, db, seen.value.player_id)
 }
 
 spec fn goes_as_shown(id: Str, shown: Overview, outcome: Overview) -> Bool {
@@ -35,8 +35,43 @@ spec fn benches_nobody(before: [Text?], after: [Text?]) -> Bool {
   every id in before { id is none or after.has(id) }
 }
 
+// ## The proof
+
+spec fn has_signed(user: User, before: State, after: State, id: Str) -> Bool {
+  before.players.row(id) is some(was)
+    and after.players.row(id) is some(now)
+    and was.standing.is_open()
+    and identical(was.profile, now.profile)
+    and after.lineup == access.current_squad(before, user).placing_with(id, now)
+    and is_full_lineup(signed_among(after.players.entries()), after.lineup)
+}
+
+fn look_at_both(user: User, before: State, after: State, id: Text) -> (Overview, Overview) {
+  proved require has_signed(user, before, after, id)
+  claim if succeeds {
+    goes_as_shown(id, result.0, result.1)
+      and benches_nobody(placing_in(result.0.spots), placing_in(result.1.spots))
+  }
+
+  (shown, outcome) = (field.overview(user, before), field.overview(user, after))
+
+  // The rest works out the squad behind the first reply, for the lemmas.
+  old_squad = access.current_squad(before, user)
+  was = before.players.get(id) else return (shown, outcome)
+  now = after.players.get(id) else return (shown, outcome)
+  prove identical(placing_in(shown.spots), old_squad.placing())
+  prove identical(placing_in(outcome.spots), old_squad.placing_with(id, now))
+  prove not old_squad.members.any(it => it.0 == id)
+
+  fit = old_squad.fit(id, was)
+  prove shown.players.first_where(it => it.id == id) is some(card) and identical(card.fit, fit)
+  proof squad.moves_as_shown(old_squad, id, was, now)
+  proof keeps_everyone(fit, id, old_squad.placing(), old_squad.placing_with(id, now))
+  (shown, outcome)
+}
+
 // Whoever gives up a position makes the next move.
-pub proof fn keeps_everyone(fit: Fit, id: Str, before: [Text?], after: [Text?]) {
+proof fn keeps_everyone(fit: Fit, id: Str, before: [Text?], after: [Text?]) {
   require fit.foresees(id, before, after)
   claim benches_nobody(before, after)
 

@@ -5,8 +5,8 @@ import ../share/positions { Position }
 import ../share/profile { Profile }
 import ./arranging { Aim }
 import ./fielding {
-  are_distinct, can_field, can_fill_more, can_play, count_filled, is_full_lineup, is_needed,
-  Placing, signed_among,
+  are_distinct, can_field, can_fill_more, can_play, count_filled, has_nobody_twice, is_at,
+  is_full_lineup, is_needed, Placing, signed_among,
 }
 import ./matching { Lineup, Room, Skills, Team }
 import ./rows { Player }
@@ -20,6 +20,24 @@ pub data Move { player: Named, from: Position, to: Position }
 
 // One player getting another place. None is the reserve.
 pub data Change { player: Named, from: Position?, to: Position? }
+
+// Each of these changes happens between `before` and `after`, and nobody else's place changes.
+pub spec fn are_all_changes(changes: [Change], before: [Text?], after: [Text?]) -> Bool {
+  before.size == 9
+    and after.size == 9
+    and (every change in changes {
+      change.from != change.to
+        and is_at(before, change.player.id, change.from)
+        and is_at(after, change.player.id, change.to)
+    })
+    and every at in 0..9 {
+      before[at] == after[at] or (is_among(changes, before[at]) and is_among(changes, after[at]))
+    }
+}
+
+spec fn is_among(changes: [Change], id: Text?) -> Bool {
+  id is none or any change in changes { id == change.player.id }
+}
 
 // How room is made for a prospect. They take the position `takes`, each move makes way for the one
 // before it, and `fills` is the position that's no longer empty.
@@ -66,6 +84,12 @@ pub spec fn Squad.has_signed_of(self, players: [(Text, Player)]) -> Bool {
 
 pub spec fn Squad.placing(self) -> Placing { placing_of(@members, @team.lineup) }
 
+// The field once this player has signed.
+pub spec fn Squad.placing_with(self, id: Str, player: Player) -> Placing {
+  lineup = @team.room_for(skills(player.profile))?.lineup else @team.lineup
+  placing_of(@members + [(id, player)], lineup)
+}
+
 pub spec fn Squad.would_gain(self, id: Str, player: Player) -> Bool {
   player.standing is :prospect | :offered
     and not @members.any(it => it.0 == id)
@@ -108,12 +132,19 @@ pub fn Squad.lined_up(self, placing: [Text?]) -> Squad? {
     identical(squad.members, @members) and squad.placing() == placing
   }
 
-  squad = Squad { members: @members, team: try @team.lined_up(@numbered(placing)) }
+  lineup = @numbered(placing)
+  proof is_full_alike(self, lineup, placing)
+  squad = Squad { members: @members, team: try @team.lined_up(lineup) }
+  proof has_full_lineup(squad, @members)
   if squad.ids() == placing { squad } else { none }
 }
 
 // Anyone who isn't a member leaves their position empty.
-fn Squad.numbered(self, placing: [Text?]) -> Lineup { placing.map(id => @number(try id)) }
+fn Squad.numbered(self, placing: [Text?]) -> Lineup {
+  claim if can_field(@members, placing) { is_named(@members, result, placing) }
+
+  placing.map(id => @number(try id))
+}
 
 fn Squad.number(self, id: Str) -> Int? { Int(try @members.find_where(it => it.0 == id)) }
 
@@ -121,6 +152,7 @@ fn Squad.number(self, id: Str) -> Int? { Int(try @members.find_where(it => it.0 
 pub fn Squad.sign(edit self, id: Str, player: Player) {
   proved require not @members.any(it => it.0 == id)
   claim identical(@members, old @members + [(id, player)])
+  claim @placing() == (old self).placing_with(id, player)
 
   @team.sign(skills(player.profile))
   @members.push((id, player))
@@ -232,7 +264,17 @@ pub fn Squad.position_of(self, id: Str) -> Position? {
 
 // What becomes of the members of `after`, by their new positions, and then the reserve.
 pub fn Squad.changes_to(self, after: Squad) -> List<Change> {
+  claim every change in result {
+    any it in after.members { it.0 == change.player.id }
+  }
+
+  claim if identical(after.members, @members) {
+    are_all_changes(result, @placing(), after.placing())
+  }
+
   (was, now) = (@ids(), after.ids())
+  proof has_full_lineup(self, @members)
+  proof has_full_lineup(after, after.members)
   changes = after.members.filter_map(((id, player)) => {
     (from, to) = (place_in(was, id), place_in(now, id))
     if from == to { return none }
@@ -243,6 +285,8 @@ pub fn Squad.changes_to(self, after: Squad) -> List<Change> {
 }
 
 fn place_in(placing: [Text?], id: Str) -> Position? {
+  claim if has_nobody_twice(placing) { is_at(placing, id, result) }
+
   Position.all.first_where(position => placing[Int(position)] == id)
 }
 

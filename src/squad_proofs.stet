@@ -109,6 +109,33 @@ proof fn fill_more_alike_with(
   fill_more_alike(current.members + [(id, player)], current.team.squad + [newcomer], count)
 }
 
+// A squad's own lineup is a full one, whatever the order of its members.
+pub proof fn has_full_lineup(current: Squad, players: [(Text, Player)]) {
+  require every it in current.members { players.has(it) }
+  require every it in players { current.members.has(it) }
+  claim is_full_lineup(players, current.placing())
+  claim count_filled(current.placing()) == matching.filled(current.team.lineup)
+
+  lineup_is_fielded(current.members, current.team.squad, current.team.lineup, current.placing())
+  fill_more_alike(current.members, current.team.squad, matching.filled(current.team.lineup))
+  fielding.order_is_ignored(current.members, players)
+}
+
+proof fn is_full_alike(current: Squad, lineup: Lineup, placing: [Text?]) {
+  require if can_field(current.members, placing) { is_named(current.members, lineup, placing) }
+  claim if is_full_lineup(current.members, placing) {
+    matching.is_playable(current.team.squad, lineup)
+      and matching.filled(lineup) == matching.filled(current.team.lineup)
+      and placing_of(current.members, lineup) == placing
+  }
+
+  has_full_lineup(current, current.members)
+  if is_full_lineup(current.members, placing) {
+    prove matching.is_playable(current.team.squad, lineup)
+    lineup_is_fielded(current.members, current.team.squad, lineup, placing)
+  }
+}
+
 // For the squad of just the signed players, `Squad.fit`'s test is the brief's.
 pub proof fn tests_for_need(current: Squad, players: [(Text, Player)], id: Str, player: Player) {
   require current.has_signed_of(players), are_distinct(players), players.has((id, player))
@@ -155,4 +182,13 @@ proof fn shows_the_room(
   prove every at in room.path {
     at == Int(shown.takes) or shown.moves.any(move => Int(move.to) == at)
   }
+}
+
+pub proof fn moves_as_shown(before: Squad, id: Text, player: Player, signed: Player) {
+  require identical(signed.profile, player.profile), not before.members.any(it => it.0 == id)
+  require player.standing.is_open(), before.fit(id, player) returns _
+  claim before.fit(id, player).foresees(id, before.placing(), before.placing_with(id, signed))
+
+  prove before.team.room_for(skills(player.profile)) returns _
+  prove identical(before.placing_with(id, signed), before.placing_with(id, player))
 }

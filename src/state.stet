@@ -129,8 +129,8 @@ pub State is saved_state.Stored {
     kept_places = tx.keeps_rule(
       "the lineup only changes by a choice, or along with the signed players",
       after.lineup == before.lineup
-        or records_a_choice(before, after)
-        or not keeps_squad(before, after),
+        or changes_squad(before, after)
+        or records_a_choice(before, after),
     )
     proved require kept_places
 
