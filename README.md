@@ -2,7 +2,7 @@
 
 A pesäpallo club's recruiting list. It matches the signed players to the nine fielding positions, marks the prospects who would fill one more, and draws the position changes that would make room for them.
 
-- **Field** shows next season's lineup, and who is needed.
+- **Field** shows next season's lineup, and who is needed. The manager can place a player, or put as many as possible at their best positions.
 - **What if** tries several signings together, and suggests a set that fills the gaps.
 - **Players** lists everyone. A player's own screen has their conversations, offers and history.
 - **My talks** has a scout's follow-ups, and the prospects who have no scout.
@@ -22,7 +22,7 @@ Open http://127.0.0.1:8081 and sign in with those details, as the manager. Invit
     stet prove             # proves the claims
     stet test --scripts    # runs the tests, and tries the built server
 
-To read the code, start with src/matching.stet for the lineup, src/state.stet for the saved data and its rules, and src/access.stet for who may do what. The page is in site/, and share/ has what both sides use.
+To read the code, start with src/matching.stet for who is needed, src/lineup.stet and src/arranging.stet for choosing the lineup, src/state.stet for the saved data and its rules, and src/access.stet for who may do what. The page is in site/, and share/ has what both sides use.
 
 ## What's proved
 These are about calls that return, so they don't rule out a panic. They take Stet's store and sign-in on trust, and they stop at the server's reply.
@@ -31,6 +31,7 @@ These are about calls that return, so they don't rule out a panic. They take Ste
 For any saved list (src/field.stet and src/cards.stet, in the terms of src/fielding.stet):
 - Only signed players are on the field, under their own names. None covers two positions, or one that they can't play.
 - No other lineup of the signed players fills more positions, and the count of those filled is right.
+- Field shows the saved lineup, whenever that's playable and as full as it can be.
 - A prospect is marked as needed exactly when signing them would fill more. That covers the replies for Field, Players, My talks and a player's own screen.
 - Field's reply leaves out nobody who is signed or in talks, and the reply for Players has everyone.
 - What if's lineup is valid and as full as it can be, for the signed players and the picked prospects (src/plan.stet).
@@ -39,7 +40,11 @@ For any signing (src/signing.stet):
 - Recording it makes just the position changes that Field showed for that prospect, and none if they weren't needed.
 - It costs nobody on the field their place on it.
 
-Those two suppose that the signings' ids are all different, and that the new one sorts last. That it sorts last is checked at each signing, and isn't proved.
+For any choice of lineup (src/lineup.stet):
+- It's only accepted from the manager.
+- Each change that was confirmed happens, and nobody else's place changes. The field in the question's reply is today's, after just the changes that it lists.
+- It edits no player, so the same prospects are needed.
+- The field stays as full. That holds because the search's answer is checked on every call, and finding that answer is only tested.
 
 ### Changes
 For every mutation (`State.rules` and `State.invariants`, in src/state.stet):
@@ -54,6 +59,7 @@ For every mutation (`State.rules` and `State.invariants`, in src/state.stet):
 - Conversations, offers and history are never rewritten. Offers and history are only removed with their player.
 - Each entry in the history is saved under the account that acted. The name that's shown is whatever that account is called today.
 - A player keeps their place in the order of signing while they stay signed.
+- Only the manager changes the saved lineup. It only changes with a signing, a release, a change to a signed player's positions, or a new entry in the history that records a choice.
 
 Making a scout a coach, or disabling them, leaves them with no players (src/people.stet).
 
@@ -63,13 +69,14 @@ Making a scout a coach, or disabling them, leaves them with no players (src/peop
 - The third only says whether an account wrote a conversation, and only the checks on saving can call it. So those checks can't read an offer's terms or a conversation's words. They do see that a row has been rewritten, and that they compare none with a guess is only tested.
 - No query's reply or refusal depends on a saved offer, for anyone but the manager. None depends on a saved conversation, for anyone but the manager and that player's scout (src/privacy.stet).
 
-That last proof covers the ten queries in its type `Query`. It leaves out the lists of people and of scouts, a scout's list of conversations with a player of their own, what mutations reply, and timing. The whole club is meant to see that an offer or a conversation took place.
+That last proof covers the eleven queries in its type `Query`. It leaves out the lists of people and of scouts, a scout's list of conversations with a player of their own, what mutations reply, and timing. The whole club is meant to see that an offer or a conversation took place.
 
 ## What's checked at run time
 A change that would break one of these isn't saved. They're tested, and not proved:
 - Every player's scout can sign in and scout. That's checked whether a player or an account changes.
 - An unaccepted invitation's sender, if that's known, is a manager who isn't disabled. That's checked whether an invitation or an account changes.
 - The latest signing comes last in the order of signing.
+- The saved lineup is playable and as full as it can be. That's checked whether the lineup or the signed players change.
 - No player is given a name that's already listed. NOTES.md says which names count as the same.
 - Only the manager sets someone else's name.
 
@@ -79,6 +86,10 @@ A change that would break one of these isn't saved. They're tested, and not prov
 - What the question before disabling or demoting someone says, which is compared with what then happens.
 - That data from before senders were saved, or with two accounts of one name, still opens.
 - That the moves are as few as can be, which is compared with a slow search on generated squads, and that a tie goes to the player's best position.
+- That placing a player puts them there, and is refused only when it has to be. That placing, Use best positions, a release and a change of positions each give the lineup that NOTES.md says, ties included. src/arranging.tests and src/model.tests compare those with trying every lineup.
+- That a release makes the changes that were shown, and how many more could be at their best.
+- That What if starts from the saved lineup.
+- That data from before the lineup was saved opens with the one that it showed, and that other edits move nobody in it.
 - That each change gets an entry in the history, and the right one.
 - That a decision is refused just when what it rests on has changed.
 - Which prospects are in My talks, and in which column.
@@ -90,13 +101,13 @@ A change that would break one of these isn't saved. They're tested, and not prov
 
 ## Stet's parts
 The page uses the starter's look, data_table, dialog, menus, toasts, tooltips, relative_time, avatar and icons. It leaves out these:
-- combobox and its MultiSelect, since nine positions and a few scouts are quicker to see whole than to search.
-- sortable, since the lineup and the columns of My talks are worked out, and not arranged by hand.
+- combobox and its MultiSelect, since nine positions, a squad and a few scouts are quicker to see whole than to search.
+- sortable, since the lineup isn't a list to put in order, and the columns of My talks are worked out. The manager names one player's position, and the app moves the rest.
 - tabs, so that a player's offers and conversations can be read together.
 - shortcuts, since no action is repeated often enough to need a key.
 
 ## Putting it online
-Stet's pages are experimental. After changing a saved type, run `stet accept`.
+Stet's pages are experimental. After changing a saved type, run `stet accept`. Going back to a release from before the lineup was saved takes a backup.
 
 For a hosting service, run `stet release --verify --target x86_64-linux-gnu` and then `stet deploy docker`, which adds a Dockerfile and out/backup. Ship everything in out/, and give it these settings. `stet doc DEPLOY BACKUPS` has the rest.
 - HOST=0.0.0.0 serves other machines, and PORT is 8080 by default. HOSTS lists the names that people call it by, separated by commas, such as notes.example.com or a router's nas.lan or nas.fritz.box. The server refuses any other, apart from an address or a local name such as localhost.
