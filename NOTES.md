@@ -1,7 +1,7 @@
 # Notes
 
 ## Open questions
-None.
+**Should a kept player stay put even if that leaves a position empty?** The ticket has the app make room around kept players, but sometimes there's no way round. If Onni (right field, left field) is kept in right field, Samu (right field) only fills one more if Onni moves. Leaving Onni there would break the rule that the field is as full as the signed players allow, which the ticket doesn't name, so that rule wins. Samu is still needed, and signing him moves Onni and ends the keeping. A release or a change of positions can do the same. A prospect's moves, What if and the questions before a signing or a release all say so, but a change of positions asks nothing first. If the promise should win, "as full as the signed players allow" and "needed" both have to be reworded.
 
 ## Rules that must always hold
 
@@ -17,7 +17,7 @@ None.
 | Log a conversation, and say how talks are going | | their own | their own |
 | Delete a conversation that they wrote | | with their own player | with their own player |
 | Make offers, see their terms, and record signings and refusals | | | yes |
-| Choose the lineup | | | yes |
+| Choose the lineup, keep a player and stop keeping them | | | yes |
 | Delete a player, invite people and give roles | | | yes |
 
 Someone who isn't signed in sees nothing, and nobody joins without an invitation.
@@ -37,6 +37,9 @@ Someone who isn't signed in sees nothing, and nobody joins without an invitation
 - Only the manager chooses the lineup.
 - Nobody's place changes except by that choice, a signing, a release or a change to a signed player's positions.
 - The latest signing comes last in the order of signing, and the rest of that order never changes.
+- Only the manager keeps a player or uses Stop keeping, and doing so moves nobody.
+- A kept player is always on the field, at the position where they were kept.
+- While nobody is kept, every lineup and every prospect's moves are as they were before players could be kept.
 
 ### Recruiting
 - Only the manager makes offers, and records signings and refusals.
@@ -57,13 +60,20 @@ Someone who isn't signed in sees nothing, and nobody joins without an invitation
 - The manager may scout, but only by becoming that prospect's one scout.
 - A player's *place* is a position or the reserve. A *change* is one player getting another place.
 - The lineup is saved, and a prospect's moves, What if and the positions that could make room all start from it. Data from before it was saved has the lineup that signing its players in turn gives.
+- The manager can keep any number of the players who are on the field. Keep here and Stop keeping don't ask first, and each adds an entry to that player's history.
+- Both are refused if the player is no longer at the position that the manager saw. If another manager has just done the same, nothing changes and there's no second entry.
+- The app makes room around kept players, even if that takes more changes. The rules and ties below choose among the lineups that leave them alone.
+- If every fullest lineup moves a kept player, a signing, a release or a change of positions moves as few of them as it can.
+- What if and Fill the gaps try a prospect last if they'd move a kept player, so they only move one when the plan would otherwise be less full. Real signings are made one at a time, so their order can matter.
+- Placing someone is refused if it would have to move another player who is kept, and the refusal names them. If the field would be less full whoever moved, it says that instead.
+- A player stops being kept when they leave that position, with no entry in the history. A move or a change that's shown says if it ends a keeping.
 - A signing takes the position that needs the fewest moves, and their best one if that's a tie. It may move a player whom the manager placed.
 - The manager can place a signed player at any position that they can play, unless fewer positions could then be filled. The others make room with the fewest changes, and other positions may end up empty. Placing someone where they play changes nothing.
 - Use best positions gives an equally full lineup with the most players at their best position, and of those, one with the fewest changes. If it would gain nothing, it changes nothing.
 - Releasing a signed player, or changing their positions, makes the fewest changes that fill as many positions as the signed players allow.
 - When placing, releasing or changing positions, a tie goes to the lineup with the most players at their best position.
 - Any tie that's left, there or in Use best positions, is settled by the earliest signed player whose place differs. They get their best position if they can, or else the first in this order: L, S, 1V, 2V, 3V, 2P, 3P, 2K, 3K, the reserve.
-- Placing a player and Use best positions ask first. Confirming is refused if the changes, or the names in them, are no longer the ones shown. A change elsewhere on the field doesn't stop it.
+- Placing a player and Use best positions ask first. Confirming is refused if the changes, the names in them or the keepings that they end are no longer the ones shown. A change elsewhere on the field doesn't stop it.
 - Each player whose place those two change gets an entry in their history. Those who are moved by a signing, a release or a change of positions don't.
 - A signing needs no offer, since current players have contracts from before the app.
 - A signed player who fills no extra position is a reserve. The manager may still make such an offer or signing, and is told that it fills nothing.
