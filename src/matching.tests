@@ -41,6 +41,7 @@ test "making the moves gives the new lineup, and no shorter chain would do" (
 
     room = team.room_for(newcomer)
     expect room?.path.size == shortest_chain(team, newcomer, [])
+    expect room?.path == all_chains(team, newcomer, []).min_by(it => rank(newcomer, it))
 
     var expected = copy team.lineup, walking: Int? = team.squad.size
     for position in room?.path else [] { walking = replace(edit expected[position], walking) }
@@ -61,4 +62,18 @@ fn shortest_chain(team: Team, mover: Skills, visited: List<Int>) -> Size? {
   }
 
   lengths.min()
+}
+
+// The chain with the lowest rank wins. The last tie is in field order, from the empty position
+// back.
+fn rank(newcomer: Skills, chain: [Int]) -> (Int, Bool, List<Int>) {
+  (chain.size, chain[0] != newcomer[0], chain.reversed())
+}
+
+fn all_chains(team: Team, mover: Skills, so_far: List<Int>) -> List<List<Int>> {
+  mover.filter(position => not so_far.has(position)).flat_map(position => {
+    chain = so_far + [position]
+    displaced = team.lineup[position] else return List.filled(1, chain)
+    all_chains(team, team.squad[displaced], chain)
+  })
 }
