@@ -26,6 +26,22 @@ test "everyone moves to reach their best, or leaves it to fill one more" {
     == lineup_of([8, 0, 1, 2, 3, 4, 5, 6, 7])
 }
 
+test "room is made around a kept player, however many changes that takes" {
+  // Position 8 is filled by moving player 7, or else by moving the seven others.
+  chain: List<Skills> = List.filled_by(7, at => [at, if at == 6 { 8 } else { at + 1 }])
+  squad = chain + [[7, 8], [7, 0]]
+  today = lineup_of([0, 1, 2, 3, 4, 5, 6, 7])
+  aim = each(Aim.fewest_changes, :best_positions)
+  expect best_lineup(squad, today, aim) == lineup_of([0, 1, 2, 3, 4, 5, 6, 8, 7])
+  expect best_lineup(squad, today, aim, kept: [7]) == lineup_of([8, 0, 1, 2, 3, 4, 5, 7, 6])
+}
+
+test "eight kept players all move, if that's the only way to fill the ninth position" {
+  chain: List<Skills> = List.filled_by(8, at => [at, at + 1]) + [[0]]
+  expect best_lineup(chain, lineup_of([0, 1, 2, 3, 4, 5, 6, 7]), :fewest_changes, kept: range_of(8))
+    == lineup_of([8, 0, 1, 2, 3, 4, 5, 6, 7])
+}
+
 // Up to eight players compete for five positions, so that there are many ties.
 type Spot = Int where 0 <= it < 5
 type Drawn = List<(Spot, Spot, Spot)> where 1 <= it.size <= 8
@@ -34,6 +50,7 @@ test "it's the best of all the lineups that there are" (
   drawn: Drawn,
   places: List<Spot?>,
   pick: u8,
+  keeps: [Bool; 5],
 ) {
   squad: List<Skills> = drawn.map(((best, second, third)) => {
     [Int(best)] + range_of(5).filter(at => at != best and (at == second or at == third))
@@ -45,12 +62,16 @@ test "it's the best of all the lineups that there are" (
     if player < squad.size and place is some(position) { today[position] = player }
   }
 
+  kept = range_of(5).filter(at => keeps[at] and today[at] is not none)
   player = Int(pick) % squad.size
   lineups = all_lineups(squad, 0, lineup_of([]))
   aims: List<Aim> = [:fewest_changes, :best_positions]
   for aim in aims + squad[player].map(position => Aim.placing(player, position)) {
     allowed = lineups.filter(it => aim is not :placing(_, position) or it[position] == player)
     expect best_lineup(squad, today, aim) == allowed.min_by(it => rank(squad, today, aim, it))
+    expect best_lineup(squad, today, aim, kept: kept) == allowed.min_by(it => {
+      (-filled(it), kept.count(at => it[at] != today[at]), rank(squad, today, aim, it))
+    })
   }
 }
 

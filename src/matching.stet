@@ -49,6 +49,7 @@ pub spec fn moves_along(path: [Int], first: Int?, before: [Int?], after: [Int?])
 pub type Team {
   pub readonly squad: List<Skills> = [],
   pub readonly lineup: Lineup = List.filled(position_count, none),
+  pub readonly kept: List<Int> = [],  // the positions whose players are kept there
 }
   claim is_playable(@squad, @lineup)
   claim not can_beat(@squad, filled(@lineup))
@@ -62,7 +63,14 @@ pub fn Team.new(squad: [Skills]) -> Team {
   team
 }
 
-// The same squad in another lineup, or none if that isn't playable or isn't as full.
+pub fn Team.keep(edit self, positions: List<Int>) {
+  claim identical(self, Team { ..old self, kept: positions })
+
+  @kept = positions
+}
+
+// The same squad in another lineup, with nobody kept. It's none if that isn't playable or isn't as
+// full.
 pub fn Team.lined_up(self, lineup: Lineup) -> Team? {
   claim (result is not none) == (is_playable(@squad, lineup) and filled(lineup) == filled(@lineup))
   claim if result is some(team) { identical(team.squad, @squad) and team.lineup == lineup }
@@ -88,7 +96,11 @@ pub fn Team.sign(edit self, newcomer: Skills) {
   }
 
   proof adds_at_most_one(self, newcomer)
-  if @room_for(newcomer) is some(room) { @lineup = room.lineup }
+  if @room_for(newcomer) is some(room) {
+    @lineup = room.lineup
+    @kept.retain(position => not room.path.has(position))
+  }
+
   @squad.push(newcomer)
 }
 
@@ -96,7 +108,8 @@ pub fn Team.sign(edit self, newcomer: Skills) {
 // last was empty. `lineup` is the outcome.
 pub data Room { path: List<Int>, lineup: Lineup }
 
-// Finds room for a newcomer with the fewest moves, or none if they wouldn't fill one more position.
+// Finds room for a newcomer, or none if they wouldn't fill one more position. It moves as few kept
+// players as it can, and then makes the fewest moves.
 pub fn Team.room_for(self, newcomer: Skills) -> Room? {
   claim (result is not none) == can_beat(@squad + [newcomer], filled(@lineup))
   claim if result is some(room) {
@@ -109,9 +122,9 @@ pub fn Team.room_for(self, newcomer: Skills) -> Room? {
 
   claim if result is some(room) { moves_along(room.path, @squad.size, @lineup, room.lineup) }
 
-  found = openings(@squad, @lineup)
+  found = openings(@squad, @lineup, @kept)
   usable = found.filter(it => newcomer.has(it.position))
-  best = usable.min_by(it => (it.path.size, newcomer.first() != it.position)) else {
+  best = usable.min_by(it => (it.cost(), newcomer.first() != it.position)) else {
     prove every other: Lineup {
       if is_playable(@squad + [newcomer], other) { filled(other) <= filled(@lineup) }
     } by {

@@ -20,6 +20,17 @@ test "the fewest moves win, and then the newcomer's best position" {
   expect team.room_for([7, 5])?.path == [7]
 }
 
+test "room is made around a kept player, and through as few as can be if there's no way round" {
+  var team = Team([[0, 8], [1, 2], [2, 3], [3, 8]])
+  expect team.room_for([0, 1])?.path == [0, 8]
+  team.keep([0])
+  expect team.room_for([0, 1])?.path == [1, 2, 3, 8]
+  expect team.room_for([0])?.path == [0, 8]
+  team.keep([0, 1, 2])
+  team.sign([1, 0])
+  expect team.lineup[0] == 4 and team.kept == [1, 2]
+}
+
 test "a full field needs nobody" {
   anywhere: Skills = [0, 1, 2, 3, 4, 5, 6, 7, 8]
   team = Team(List.filled(each(9, 12), anywhere))
@@ -48,6 +59,36 @@ test "making the moves gives the new lineup, and no shorter chain would do" (
     team.sign(newcomer)
     expect team.lineup == expected
   }
+}
+
+// Everyone is on the field to begin with, and can play up to two other positions.
+test "with players kept, it takes the best of all the chains that there are" (
+  players: [(Spot, Spot, Bool); 7],
+  newcomers: [(Spot, Spot); 4],
+) {
+  start = Team(List.filled_by(7, at => [at, players[at].0, players[at].1]))
+  kept = List.filled_by(7, at => Int(at)).filter(at => players[at].2)
+  for (best, other) in newcomers {
+    newcomer: Skills = [best, other]
+    var team = copy start
+    team.keep(kept)
+    chains = all_chains(team, newcomer, [])
+    around = chains.filter(chain => not chain.any(at => kept.has(at)))
+    path = team.room_for(newcomer)?.path
+    if around.is_empty() {
+      costs = chains.map(it => cost_through(kept, newcomer, it))
+      expect path.map(it => cost_through(kept, newcomer, it)) == costs.min()
+    } else {
+      expect path == around.min_by(it => rank(newcomer, it))
+    }
+
+    team.sign(newcomer)
+    expect team.kept == kept.filter(at => team.lineup[at] == start.lineup[at])
+  }
+}
+
+fn cost_through(kept: [Int], newcomer: Skills, chain: [Int]) -> (Int, Int, Bool) {
+  (chain.count(at => kept.has(at)), chain.size, chain[0] != newcomer[0])
 }
 
 // A slow model, which works forward from the newcomer and tries every chain.

@@ -4,12 +4,16 @@
 part of matching
 
 // A way to open `position`. Each player on `path` has moved one step along it, to give `lineup`.
-data Opening { position: Int, path: List<Int>, lineup: Lineup }
+data Opening { position: Int, path: List<Int>, lineup: Lineup, kept_moved: Int = 0 }
+
+// Any number of other moves costs less than moving one kept player.
+fn Opening.cost(self) -> (Int, Int) { (@kept_moved, @path.size) }
 
 fn is_open(found: [Opening], position: Int) -> Bool { found.any(it => it.position == position) }
 
-// The search is breadth first, so each position is opened with as few moves as it can be.
-fn openings(squad: [Skills], lineup: [Int?]) -> List<Opening> {
+// The search follows the cheapest opening first, so each position is opened as cheaply as it can
+// be. While nobody is kept, that's breadth first.
+fn openings(squad: [Skills], lineup: [Int?], kept: [Int]) -> List<Opening> {
   proved require is_playable(squad, lineup)
   claim are_sound(squad, lineup, result) and are_followed(squad, lineup, result, result.size)
   claim have_true_paths(lineup, result)
@@ -38,7 +42,10 @@ fn openings(squad: [Skills], lineup: [Int?]) -> List<Opening> {
       if is_open(found, position) or not squad[player].has(gap.position) { continue }
       after_move = swapped(gap.lineup, position, gap.position)
       proof extends_path(lineup, gap, position, after_move)
-      found.push(Opening { position, path: [position] + gap.path, lineup: after_move })
+      kept_moved = gap.kept_moved + (if kept.has(position) { 1 } else { 0 })
+      opening = Opening { position, path: [position] + gap.path, lineup: after_move, kept_moved }
+      ahead = found[done + 1..].count(it => it.cost() <= opening.cost())
+      found.insert(done + 1 + ahead, opening)
     }
 
     done += 1
