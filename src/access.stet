@@ -107,7 +107,7 @@ pub fn current_squad(db: State, user: User) -> Squad {
     fielding.order_is_ignored(result.members, signed)
   }
 
-  squad.current(players(db, user), db.lineup)
+  squad.current(players(db, user), db.lineup, db.kept)
 }
 
 pub fn squad_to_line_up(db: State, user: User) -> Squad {

@@ -67,7 +67,10 @@ fn set_up_users(name: Str) -> Customer {
 
   // These two can take each other's place at any time.
   _ = club.sign(boss, "Starter of {name}", [:left_field])
-  club.place(boss, club.sign(boss, "Reserve of {name}", [:left_field]), :left_field)
+  reserve = club.sign(boss, "Reserve of {name}", [:left_field])
+  club.place(boss, reserve, :left_field)
+  boss.send(club.keep(reserve, :left_field))
+  boss.send(club.stop_keeping(reserve, :left_field))
 
   mistake = club.enter(scout, "Mistake of {name}", [:catcher])
   club.decide(boss, mistake, :drop)
@@ -85,9 +88,11 @@ fn set_up_users(name: Str) -> Customer {
   }
 }
 
-// two_worlds can't make up this call by itself.
+// two_worlds can't make up these calls by itself.
 fn try_to_choose(outsider: TestClient) {
   _ = outsider.post_call(Server.lineup.choose(:best_positions, Seen.of([])))
+  _ = outsider.post_call(club.keep("someone", :pitcher))
+  _ = outsider.post_call(club.stop_keeping("someone", :pitcher))
 }
 
 // This plays a scene twice, changing only a secret, and fails if any route then sends an outsider

@@ -11,11 +11,13 @@ import ./account { manager }
 import ./conversations { Entry }
 import ./decisions
 import ./field
+import ./keeping { Post }
 import ./lineup { Choice, Proposal }
 import ./offers
 import ./people { invited }
 import ./players { PlayerFile }
 import ./scouts
+import ./squad { Spot }
 
 // Enters a player whose best position is the first, and returns their id.
 pub fn enter(scout: TestClient, name: Str, positions: List<Position>, club: Str = "") -> Text {
@@ -39,7 +41,11 @@ pub fn set_positions(client: TestClient, id: Str, positions: List<Position>) {
 
 // The filled positions, such as "L Juha, S Aleksi".
 pub fn on_field(client: TestClient) -> Text {
-  client.send(Server.field.overview()).spots
+  describe(client.send(Server.field.overview()).spots)
+}
+
+pub fn describe(spots: [Spot]) -> Text {
+  spots
     .filter_map(spot => spot.player.map(it => "{spot.position.code} {it.name.cut(' ').0}"))
     .join(", ")
 }
@@ -65,6 +71,19 @@ pub fn choice_as_shown(boss: TestClient, choice: Choice) -> ExportCall<()> {
 
 pub fn place(boss: TestClient, id: Str, position: Position) {
   boss.send(choice_as_shown(boss, :place(id, position)))
+}
+
+pub fn keep(id: Str, position: Position) -> ExportCall<()> {
+  Server.keeping.start(Seen.of(Post { player_id: id, position }))
+}
+
+pub fn stop_keeping(id: Str, position: Position) -> ExportCall<()> {
+  Server.keeping.stop(Seen.of(Post { player_id: id, position }))
+}
+
+// The kept players, such as "L Juha, 2K Onni".
+pub fn kept_on_field(client: TestClient) -> Text {
+  describe(client.send(Server.field.overview()).spots.filter(spot => spot.is_kept))
 }
 
 // Enters a player and signs them.

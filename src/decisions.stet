@@ -38,7 +38,9 @@ pub fn Status.new(id: Str, player: Player, impact: Impact) -> Status {
 pub fn player_as_seen(db: State, user: User, seen: Seen<Status>) -> Player {
   id = seen.value.player_id
   player = access.player(db, user, id, :decide)
-  seen.check_unchanged(Status(id, player, Impact(access.players(db, user), db.lineup, id, player)))
+  players = access.players(db, user)
+  effect = Impact(players, squad.current(players, db.lineup, db.kept), id, player)
+  seen.check_unchanged(Status(id, player, effect))
   player
 }
 

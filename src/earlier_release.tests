@@ -30,6 +30,20 @@ Earlier is saved_state.Stored {
 
 const earlier = saved_state.Database<Earlier>.new()
 
+// The one after it saved the lineup, and couldn't keep a player.
+type WithLineup { players: store.Table<Text, Player> = store.Table(), lineup: List<Text?> = [] }
+
+WithLineup is store.Tables
+
+WithLineup is saved_state.Stored {
+  keeps_members = true
+  keeps_jobs = true
+
+  fn rules(_before: WithLineup, _after: WithLineup, edit _tx: Tx) {}
+}
+
+const with_lineup = saved_state.Database<WithLineup>.new()
+
 pub data Invitee { login: Text, name: Text, role: Role = :scout }
 
 // Runs a scene on data that has just these invitations. It's given the code in each one's link.
@@ -57,8 +71,8 @@ fn invite(invitee: Invitee) {
 }
 
 // Runs a scene on data that has just these players, who signed in this order. Each one's id is
-// their name.
-pub fn play_with_signed(signed: [(Text, List<Position>)], scene: fn()) {
+// their name. The data has a saved lineup only if one is given.
+pub fn play_with_signed(signed: [(Text, List<Position>)], lineup: [Text?] = [], scene: fn()) {
   play(autostart: false, () => {
     main_host().run_function(() => {
       with saved_state.Store = earlier.open_in("data", state.store_options) {
@@ -69,6 +83,11 @@ pub fn play_with_signed(signed: [(Text, List<Position>)], scene: fn()) {
             db.players.put(name, Player { profile, scout_id: none, standing: :signed, revision })
           })
         }
+      }
+
+      if lineup.is_empty() { return }
+      with saved_state.Store = with_lineup.open_in("data", state.store_options) {
+        with_lineup.change(rules.no_caller(), (db, _) => { db.lineup = lineup })
       }
     })
 

@@ -45,7 +45,7 @@ export query overview(user: User, db: State) -> Overview {
   }
 
   players = access.players(db, user)
-  current = squad.current(players, db.lineup)
+  current = squad.current(players, db.lineup, db.kept)
   proof fielding.order_is_ignored(current.members, signed)
   Overview {
     filled: current.filled(),

@@ -45,6 +45,8 @@ fn describe(db: State, deed: Deed) -> Text {
     :decided(:release) => "released them"
     :decided(:reopen) => "reopened talks"
     :placed(from, to) => "moved them from {describe_place(from)} to {describe_place(to)}"
+    :kept(position) => "kept them at {describe_place(position)}"
+    :stopped_keeping(position) => "stopped keeping them at {describe_place(position)}"
   }
 }
 

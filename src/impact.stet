@@ -1,5 +1,4 @@
 // What it would do to the field to sign a player, or to release one who has signed.
-import ./fielding { are_distinct }
 import ./rows { Player }
 import ./squad { Change, Squad }
 
@@ -7,13 +6,10 @@ import ./squad { Change, Squad }
 // and then wouldn't be. `changes` has what a release would do to the other players.
 pub data Impact { before: Int, after: Int, rivals: List<Text>, changes: List<Change> }
 
-pub fn Impact.new(players: [(Text, Player)], lineup: [Text?], id: Str, player: Player) -> Impact {
-  proved require are_distinct(players)
-
-  before = squad.current(players, lineup)
+pub fn Impact.new(players: [(Text, Player)], before: Squad, id: Str, player: Player) -> Impact {
   is_release = player.standing is :signed
   after = if is_release {
-    Squad(before.members.filter(it => it.0 != id)).mended(before.ids())
+    Squad(before.members.filter(it => it.0 != id)).mended(before)
   } else {
     Squad(before.members.filter(it => it.0 != id) + [(Text(id), copy player)])
   }

@@ -64,7 +64,7 @@ export mutation choose(
   if changes.is_empty() { return }
   proof squad.has_full_lineup(before, signed_in(db))
   proof squad.has_full_lineup(after, signed_in(db))
-  db.lineup = after.ids()
+  db.set_lineup(after.ids())
   prove every change in changes { db.players.has(change.player.id) }
   record_changes(edit db, edit tx, changes)
 }
@@ -140,15 +140,15 @@ pub fn put_player(edit db: State, user: User, id: Str, now: Player) {
   var before = access.current_squad(db, user)
   db.players.put(id, now)
   if was.standing is :signed {
-    after = Squad(squad.signed(access.players(db, user))).mended(before.ids())
+    after = Squad(squad.signed(access.players(db, user))).mended(before)
     proof squad.has_full_lineup(after, signed_in(db))
-    db.lineup = after.ids()
+    db.set_lineup(after.ids())
   } else {
     before.sign(id, now)
     prove every it in before.members { signed_in(db).has(it) }
     prove every it in signed_in(db) { before.members.has(it) }
     proof squad.has_full_lineup(before, signed_in(db))
-    db.lineup = before.ids()
+    db.set_lineup(before.ids())
   }
 }
 

@@ -31,7 +31,7 @@ export query outcome(user: User, db: State, picks: List<Text>) -> Plan {
   claim succeeds and not can_fill_more(tried, result.filled)
 
   players = access.players(db, user)
-  current = squad.current(players, db.lineup)
+  current = squad.current(players, db.lineup, db.kept)
   spec signed = current.members
   prospects = most_hopeful_first(players.filter(it => it.1.standing.is_open()))
   picked = prospects.filter(it => picks.has(it.0)).sorted_by(it => picks.find(it.0) else 0)

@@ -22,6 +22,7 @@ export query list(user: User, db: State) -> List<Card> {
 // What a player's own screen shows. `may` is what this user may do there.
 pub data PlayerFile {
   card: Card,
+  is_kept: Bool,
   impact: Impact,
   status: Status,
   assignment: Assignment,
@@ -33,9 +34,11 @@ export query get(user: User, db: State, id: Text) -> PlayerFile {
   claim if succeeds { result.card.id == id and result.card.is_true_of(db) }
 
   player = access.player(db, user, id, :read)
-  effect = Impact(access.players(db, user), db.lineup, id, player)
+  current = access.current_squad(db, user)
+  effect = Impact(access.players(db, user), current, id, player)
   PlayerFile {
-    card: Card(db, access.current_squad(db, user), id, player),
+    card: Card(db, current, id, player),
+    is_kept: current.position_of(id) is some(position) and current.is_kept_at(position),
     status: Status(id, player, effect),
     impact: effect,
     assignment: Assignment { player_id: id, scout_id: player.scout_id },

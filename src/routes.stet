@@ -8,6 +8,7 @@ import ./decisions
 import ./desk
 import ./field
 import ./history
+import ./keeping
 import ./lineup
 import ./offers
 import ./people
@@ -32,6 +33,7 @@ pub fn add(edit router: backend.Router) {
   desk.add_routes(edit router)
   field.add_routes(edit router)
   history.add_routes(edit router)
+  keeping.add_routes(edit router)
   lineup.add_routes(edit router)
   offers.add_routes(edit router)
   people.add_routes(edit router)

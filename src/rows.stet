@@ -20,6 +20,13 @@ pub data Player {
   revision: Text,
 } where standing is :signed or (standing is :offered) == (offer_id is not none)
 
+// The manager keeps this player at this position.
+pub data Keeping { player_id: Text, position: Position }
+
+pub fn Keeping.holds_in(self, lineup: [Text?]) -> Bool {
+  Int(@position) < lineup.size and lineup[Int(@position)] == @player_id
+}
+
 pub data Conversation { author_id: Text, at: Moment, channel: Channel, summary: Summary }
 pub data Offer { made_at: Moment, terms: Terms }
 
@@ -35,5 +42,7 @@ pub type Deed =
   | offered
   | decided(Decision)
   | placed(from: Position?, to: Position?)  // None is the reserve.
+  | kept(Position)
+  | stopped_keeping(Position)
 
 pub data Event { at: Moment, user_id: Text, deed: Deed }

@@ -129,6 +129,34 @@ fn records_a_choice(before: State, after: State) -> Bool {
   })
 }
 
+// Saving the lineup for the first time needn't move anybody.
+fn saves_what_was_shown(before: State, after: State) -> Bool {
+  after.lineup == squad.current(before.players.all().to_list(), before.lineup, before.kept).ids()
+}
+
+fn accounts_for_keepings(before: State, after: State) -> Bool {
+  starts_are_recorded = after.kept.all(it => {
+    before.kept.has(it) or records(before, after, it.player_id, :kept(it.position))
+  })
+
+  starts_are_recorded and before.kept.all(it => {
+    after.kept.has(it)
+      or not it.holds_in(after.lineup)
+      or records(before, after, it.player_id, :stopped_keeping(it.position))
+  })
+}
+
+fn records(before: State, after: State, player_id: Text, deed: Deed) -> Bool {
+  after.history.all().under(player_id).keys().any(key => {
+    not before.history.has(key) and after.history.get(key)?.deed == deed
+  })
+}
+
+fn leaves_kept_in_place(before: State, after: State) -> Bool {
+  (after.kept == before.kept and after.lineup == before.lineup)
+    or after.kept.all(it => it.holds_in(after.lineup))
+}
+
 // Otherwise everyone would be placed afresh, as they are in data that has no lineup yet.
 fn saves_full_lineup(before: State, after: State) -> Bool {
   is_same_squad = after.players.all_changes(before.players, (_, was, now) => keeps_squad(was, now))

@@ -9,12 +9,12 @@ import ./fielding {
   is_full_lineup, is_needed, Placing, signed_among,
 }
 import ./matching { Lineup, Room, Skills, Team }
-import ./rows { Player }
+import ./rows { Keeping, Player }
 
 pub data Named { key id: Text, name: Text }
 
 // `is_wanted` says that signing anyone who can play here would fill one more position.
-pub data Spot { key position: Position, player: Named?, is_wanted: Bool }
+pub data Spot { key position: Position, player: Named?, is_wanted: Bool, is_kept: Bool }
 
 pub data Move { player: Named, from: Position, to: Position }
 
@@ -107,13 +107,30 @@ pub fn signed(players: [(Text, Player)]) -> List<(Text, Player)> {
 
 // The signed players in the saved lineup. Data from before one was saved has the lineup that
 // signing them in turn gives.
-pub fn current(players: [(Text, Player)], saved: [Text?]) -> Squad {
+pub fn current(players: [(Text, Player)], saved: [Text?], kept: [Keeping]) -> Squad {
   proved require are_distinct(players)
   claim identical(result.members, signed(players))
   claim if is_full_lineup(result.members, saved) { result.placing() == saved }
 
   in_turn = Squad(signed(players))
-  in_turn.lined_up(saved) else in_turn
+  (in_turn.lined_up(saved) else in_turn).keeping(kept)
+}
+
+// Keeps those of `kept` who are still at their positions.
+fn Squad.keeping(take self, kept: [Keeping]) -> Squad {
+  claim identical(result.members, @members) and result.placing() == @placing()
+
+  ids = @ids()
+  @team.keep(kept.filter(it => it.holds_in(ids)).map(it => Int(it.position)))
+  self
+}
+
+pub fn Squad.is_kept_at(self, position: Position) -> Bool { @team.kept.has(Int(position)) }
+
+fn Squad.kept(self) -> List<Keeping> {
+  Position.all.filter(it => @is_kept_at(it)).filter_map(position => {
+    some(Keeping { player_id: (try @player_at(position)).id, position })
+  })
 }
 
 // Signs them in turn.
@@ -162,20 +179,20 @@ pub fn Squad.sign(edit self, id: Str, player: Player) {
 pub data LessFull { filled: Int }
 
 // The members in the best lineup to go to from `today`.
-fn Squad.arranged(self, today: [Text?], aim: Aim) -> Squad {
+fn Squad.arranged(self, today: Squad, aim: Aim) -> Squad {
   claim if succeeds {
     identical(result.members, @members) and result.filled() == @filled()
   }
 
-  lineup = arranging.best_lineup(@team.squad, @numbered(today), aim)
+  lineup = arranging.best_lineup(@team.squad, @numbered(today.ids()), aim, kept: today.team.kept)
   filled = matching.filled(lineup)
   if filled < @filled() { fail LessFull { filled } }
   team = @team.lined_up(lineup) else panic("the search gives a playable lineup")
-  Squad { members: @members, team }
+  Squad { members: @members, team }.keeping(today.kept())
 }
 
 // Fills all that the members can, with the fewest changes from a lineup that no longer fits them.
-pub fn Squad.mended(self, today: [Text?]) -> Squad {
+pub fn Squad.mended(self, today: Squad) -> Squad {
   claim identical(result.members, @members)
 
   @arranged(today, :fewest_changes) catch _ { panic("the search fills all that the squad can") }
@@ -184,7 +201,7 @@ pub fn Squad.mended(self, today: [Text?]) -> Squad {
 pub fn Squad.at_best_positions(self) -> Squad {
   claim identical(result.members, @members) and result.filled() == @filled()
 
-  @arranged(@ids(), :best_positions) catch _ { panic("today's lineup is as full") }
+  @arranged(self, :best_positions) catch _ { panic("today's lineup is as full") }
 }
 
 // `id` is a member who can play there.
@@ -194,7 +211,7 @@ pub fn Squad.with_player_at(self, id: Str, position: Position) -> Squad {
   }
 
   player = @number(id) else panic("only a member is placed")
-  @arranged(@ids(), :placing(player, Int(position)))
+  @arranged(self, :placing(player, Int(position)))
 }
 
 pub fn Squad.count_at_best(self) -> Int {
@@ -247,6 +264,7 @@ pub fn Squad.spots(self) -> List<Spot> {
     position,
     player: @player_at(position),
     is_wanted: @team.room_for([Int(position)]) is not none,
+    is_kept: @is_kept_at(position),
   })
 
   proof lineup_is_fielded(@members, @team.squad, @team.lineup, placing_in(spots))

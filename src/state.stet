@@ -8,7 +8,7 @@ import server/private_rows { Private }
 import server/saved_state { Tx }
 import server/store
 import ../share/roles { Role }
-import ./rows { Conversation, Event, Offer, Player }
+import ./rows { Conversation, Deed, Event, Keeping, Offer, Player }
 import ./squad { Squad }
 
 pub type UserName = Text
@@ -54,6 +54,7 @@ pub type State {
 
   // The id of the player at each position. It's empty until it's first saved.
   pub lineup: List<Text?> = [],
+  pub kept: List<Keeping> = [],
 
   // By the player's id and then the row's own. The player is a private row's owner.
   pub conversations: store.Table<(Text, Text), Private<Conversation>> = store.Table(),
@@ -84,7 +85,16 @@ pub State is saved_state.Stored {
   // nothing is saved. A `proved require` also shows that no mutation ever tries to break it.
   fn rules(before: State, after: State, edit tx: Tx) {
     // A new table won't compile until it's listed here, as a reminder to give it a rule.
-    State { names, senders, players: _, lineup: _, conversations: _, offers: _, history: _ } = after
+    State {
+      names,
+      senders,
+      players: _,
+      lineup: _,
+      kept: _,
+      conversations: _,
+      offers: _,
+      history: _,
+    } = after
 
     only_own_name = names.all_changes(before.names, (id, _, _) => id == tx.user_id)
     tx.guard_rule("only the manager sets someone else's name", is_manager(tx) or only_own_name)
@@ -130,7 +140,8 @@ pub State is saved_state.Stored {
       "the lineup only changes by a choice, or along with the signed players",
       after.lineup == before.lineup
         or changes_squad(before, after)
-        or records_a_choice(before, after),
+        or records_a_choice(before, after)
+        or saves_what_was_shown(before, after),
     )
     proved require kept_places
 
@@ -138,6 +149,18 @@ pub State is saved_state.Stored {
       "the lineup that's saved is playable, and as full as it can be",
       saves_full_lineup(before, after),
     )
+
+    kept_keeper = tx.keeps_rule(
+      "only the manager keeps a player, or stops keeping them",
+      is_manager(tx) or after.kept == before.kept,
+    )
+    proved require kept_keeper
+
+    kept_keepings = tx.keeps_rule(
+      "a keeping only starts or ends with an entry in the history, or ends when its player leaves",
+      accounts_for_keepings(before, after),
+    )
+    proved require kept_keepings
 
     kept_players = tx.keeps_rule(
       "only a player who has refused or been dropped is deleted",
@@ -210,7 +233,19 @@ pub State is saved_state.Stored {
       files_rows_by_owner(before, after),
     )
     proved require kept_owners
+
+    kept_in_place = checks.keeps_rule(
+      "a kept player is on the field, at the position where they were kept",
+      leaves_kept_in_place(before, after),
+    )
+    proved require kept_in_place
   }
+}
+
+// Whoever leaves their position stops being kept.
+pub fn State.set_lineup(edit self, lineup: List<Text?>) {
+  @lineup = lineup
+  @kept.retain(it => it.holds_in(lineup))
 }
 
 pub fn State.name_of(self, user_id: Str) -> Text { @names.get(user_id) else "" }

@@ -1,11 +1,11 @@
 // These tests break each rule in `State.rules` on purpose. The mutations never do, so nothing else
 // would notice if a rule were weakened or removed.
 import system
+import ../share/positions { Position }
 import ../share/profile { Profile }
 import ../share/standing { Standing }
 import ../share/talks { Summary }
 import ../share/terms { Terms }
-import ./rows { Deed }
 
 with Fs, Disk, FileInfo, FileControl = system.FakeDisk(), Env = system.FakeEnv()
 
@@ -312,6 +312,66 @@ test "with no choice, the lineup only changes along with the signed players" {
   })
 
   expect is_allowed == is_reason
+}
+
+const at_pitcher = Keeping { player_id: "1", position: :pitcher }
+
+// Returns the rule that this edit would break, starting with Aho at pitcher. The history gains
+// `deed` about him.
+fn Club.rule_against(
+  self,
+  name: Str,
+  is_kept: Bool,
+  deed: Deed,
+  make_edit: fn(edit State),
+) -> Text? {
+  var before = State { lineup: lineup_of(["1"]), kept: if is_kept { [at_pitcher] } else { [] } }
+  before.players.insert("1", @utility(:signed))
+  var after = copy before
+  var tx = saved_state.fake_tx(@id_of(name), Moment.epoch(), role_of(name).rank())
+  tx.members = copy @accounts
+  make_edit(edit after)
+  after.history.put(("1", "new"), Event { ..event_by(@id_of(name)), deed })
+  saved_state.run_rules(before, after, edit tx)
+  tx.broken_rule.map(rule => Text(rule.text()))
+}
+
+test "only the manager keeps a player or stops keeping them, and the history has to say so" {
+  club = Club()
+  name = each("boss", "sari", "kai")
+  deed: Deed = each(:kept(:pitcher), :kept(:catcher), :stopped_keeping(:pitcher), :edited)
+  against_start = club.rule_against(name, false, deed, db => db.kept.push(at_pitcher))
+  expect (against_start is none) == (name == "boss" and deed == :kept(:pitcher))
+  against_stop = club.rule_against(name, true, deed, db => db.kept.clear())
+  expect (against_stop is none) == (name == "boss" and deed == :stopped_keeping(:pitcher))
+}
+
+test "a kept player is at the position where they were kept, until they leave it" {
+  club = Club()
+  (in_place, moved) = (
+    "a kept player is on the field, at the position where they were kept",
+    Deed.placed(:pitcher, :catcher),
+  )
+  (at_catcher, catching) = (Keeping { ..at_pitcher, position: :catcher }, lineup_of([none, "1"]))
+  expect club.rule_against("boss", false, :kept(:catcher), db => db.kept.push(at_catcher))
+    == in_place
+  expect club.rule_against("boss", true, moved, db => { db.lineup = catching }) == in_place
+  expect club.rule_against("boss", true, moved, db => db.set_lineup(catching)) is none
+  expect club.rule_against("boss", true, moved, db => {
+    (db.lineup, db.kept) = (catching, [at_catcher])
+  }) is not none
+}
+
+test "keeping a player is no reason to move them, though it may save the lineup that was shown" {
+  club = Club()
+  position = each(Position.pitcher, :catcher)
+  is_allowed = club.allows("boss", listed: club.utility(:signed), db => {
+    db.lineup = lineup_of(if position is :pitcher { ["1"] } else { [none, "1"] })
+    db.kept.push(Keeping { player_id: "1", position })
+    db.history.put(("1", "new"), Event { ..event_by(club.id_of("boss")), deed: :kept(position) })
+  })
+
+  expect is_allowed == (position is :pitcher)
 }
 
 test "only a player who has refused or been dropped is deleted, and only by the manager" {

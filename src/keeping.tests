@@ -1,0 +1,171 @@
+import tasks
+import server/scenarios { TestClient, kill }
+import ../share/standing { Decision }
+import ./account { manager }
+import ./club {
+  decide, file_of, keep, kept_on_field, on_field, place, sample_club, set_positions, sign,
+  stop_keeping,
+}
+import ./earlier_release { play_with_signed }
+import ./main { play }
+import ./people { invited }
+import ./decisions
+
+with scenarios
+
+// Gives the newest first.
+fn history_of(client: TestClient, id: Str) -> List<Text> {
+  client.send(Server.history.of_player(id)).map(line => line.text)
+}
+
+fn restart() {
+  kill()
+  scenarios.start([])
+}
+
+const at_first = "L Juha, S Aleksi, 1V Eetu, 2V Lauri, 2P Miika, 2K Onni"
+
+test "keeping a player moves nobody, lasts through a restart, and is in their history" {
+  play(() => {
+    sample = sample_club()
+    (sari, juha) = (sample.sari, sample.id_of("Rantanen"))
+    earlier = history_of(sari, juha)
+    sample.boss.send(keep(juha, :pitcher))
+    restart()
+    expect on_field(sari) == at_first and kept_on_field(sari) == "L Juha"
+    expect file_of(sari, juha).is_kept and not file_of(sari, sample.id_of("Salo")).is_kept
+    expect history_of(sari, juha) == [Text("Manager kept them at pitcher")] + earlier
+
+    sample.boss.send(stop_keeping(juha, :pitcher))
+    restart()
+    expect on_field(sari) == at_first and kept_on_field(sari) == ""
+    expect history_of(sari, juha)
+      == [Text("Manager stopped keeping them at pitcher"), "Manager kept them at pitcher"] + earlier
+  })
+}
+
+test "a scout and a coach can neither keep a player nor stop keeping one" {
+  play(() => {
+    sample = sample_club()
+    (juha, onni) = (sample.id_of("Rantanen"), sample.id_of("Hämäläinen"))
+    sample.boss.send(keep(juha, :pitcher))
+    for client in [copy sample.sari, invited("Kai", :coach).0] {
+      for call in [keep(onni, :right_field), keep(juha, :pitcher), stop_keeping(juha, :pitcher)] {
+        expect client.send(call) fails e and e.kind is :forbidden
+      }
+    }
+
+    expect kept_on_field(sample.boss) == "L Juha"
+  })
+}
+
+test "a reserve and a prospect can't be kept" {
+  play(() => {
+    sample = sample_club()
+    boss = sample.boss
+    expect boss.send(keep(sample.id_of("Kinnunen"), :pitcher)) fails e
+      and e.message == "Topi Kinnunen isn't at pitcher now."
+    expect boss.send(keep(sample.id_of("Virtanen"), :third_base)) fails e and e.kind is :invalid
+    expect boss.send(keep("made-up", :pitcher)) fails e and e.kind is :not_found
+    expect kept_on_field(boss) == ""
+  })
+}
+
+test "a request is refused once the player has left the position that the manager saw" {
+  play(() => {
+    sample = sample_club()
+    (boss, onni) = (sample.boss, sample.id_of("Hämäläinen"))
+    place(boss, onni, :left_field)
+    expect boss.send(keep(onni, :right_field)) fails e and e.kind is :invalid
+    expect kept_on_field(boss) == ""
+    boss.send(keep(onni, :left_field))
+    expect boss.send(stop_keeping(onni, :right_field)) fails e and e.kind is :invalid
+    expect kept_on_field(boss) == "3K Onni"
+  })
+}
+
+test "a release makes room around a kept player, as their screen showed" {
+  play(() => {
+    sample = sample_club()
+    (boss, joonas, lauri) = (sample.boss, sample.id_of("Virtanen"), sample.id_of("Heikkinen"))
+    decide(boss, joonas, :sign)
+    _ = sign(boss, "Pekka Aho", [:first_base])
+    decide(boss, sample.id_of("Järvinen"), :sign)
+    set_positions(boss, lauri, [:second_base, :third_base])
+    shown = file_of(boss, joonas)
+    expect shown.impact.changes.map(it => (it.player.name, it.to))
+      == [("Niko Järvinen", :second_base), ("Lauri Heikkinen", :third_base)]
+
+    boss.send(keep(lauri, :second_base))
+    expect boss.send(Server.decisions.record(Seen.of(shown.status), :release)) fails _
+    expect file_of(boss, joonas).impact.changes.map(it => (it.player.name, it.to))
+      == [("Pekka Aho", :first_base), ("Eetu Mäkelä", :third_base)]
+    decide(boss, joonas, :release)
+    expect on_field(boss) == "L Juha, S Aleksi, 1V Pekka, 2V Lauri, 3V Eetu, 2P Miika, 2K Onni"
+    expect kept_on_field(boss) == "2V Lauri"
+  })
+}
+
+test "a keeping ends, with no entry, when its player can't play there or is released" {
+  play(() => {
+    sample = sample_club()
+    (boss, juha, lauri) = (sample.boss, sample.id_of("Rantanen"), sample.id_of("Heikkinen"))
+    boss.send(keep(juha, :pitcher))
+    boss.send(keep(lauri, :second_base))
+    set_positions(boss, juha, [:pitcher, :second_base])
+    expect on_field(boss) == at_first and kept_on_field(boss) == "L Juha, 2V Lauri"
+
+    set_positions(boss, juha, [:second_base])
+    expect on_field(boss) == "L Topi, S Aleksi, 1V Eetu, 2V Lauri, 2P Miika, 2K Onni"
+    expect kept_on_field(boss) == "2V Lauri" and file_of(boss, juha).card.fit is :reserve
+    expect history_of(boss, juha)[..3] == [
+      "Manager set their positions to 2V",
+      "Manager set their positions to L, 2V",
+      "Manager kept them at pitcher",
+    ]
+
+    for decision in [Decision.release, :reopen, :sign] { decide(boss, lauri, decision) }
+    expect kept_on_field(boss) == ""
+    place(boss, lauri, :second_base)
+    expect kept_on_field(boss) == "" and not file_of(boss, lauri).is_kept
+  })
+}
+
+test "if two managers keep a player at once, or stop, the history has one entry for it" {
+  play(() => {
+    bosses = [manager(), invited("Mia", :manager).0]
+    juha = sign(bosses[0], "Juha", [:pitcher])
+    simulate(only: [], () => {
+      for done, call in [keep(juha, :pitcher), stop_keeping(juha, :pitcher)] {
+        expect tasks.map_index(2, i => bosses[i].post_call(call).status()) == [200, 200]
+        expect history_of(bosses[0], juha).size == 3 + done
+        expect kept_on_field(bosses[0]) == ["L Juha", ""][done]
+      }
+    })
+  })
+}
+
+const two_pitchers: List<(Text, List<Position>)> = [
+  ("Juha", [:pitcher]),
+  ("Aleksi", [:catcher, :first_base]),
+  ("Topi", [:pitcher]),
+]
+
+test "data from before players were kept opens with its lineup, and nobody kept" {
+  lineup: List<Text?> = ["Topi", "Aleksi", none, none, none, none, none, none, none]
+  play_with_signed(two_pitchers, lineup: lineup, () => {
+    boss = manager()
+    expect on_field(boss) == "L Topi, S Aleksi" and kept_on_field(boss) == ""
+    boss.send(keep("Topi", :pitcher))
+    expect on_field(boss) == "L Topi, S Aleksi" and kept_on_field(boss) == "L Topi"
+  })
+}
+
+test "a player can be kept in data that has no lineup saved, and nobody moves" {
+  play_with_signed(two_pitchers + [("Veeti", [:catcher])], () => {
+    boss = manager()
+    boss.send(keep("Aleksi", :first_base))
+    restart()
+    expect on_field(boss) == "L Juha, S Veeti, 1V Aleksi" and kept_on_field(boss) == "1V Aleksi"
+  })
+}
