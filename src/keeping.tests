@@ -3,10 +3,11 @@ import server/scenarios { TestClient, kill }
 import ../share/standing { Decision }
 import ./account { manager }
 import ./club {
-  decide, file_of, keep, kept_on_field, on_field, place, sample_club, set_positions, sign,
-  stop_keeping,
+  choice_as_shown, decide, file_of, keep, kept_on_field, on_field, place, proposal_for, sample_club,
+  set_positions, sign, stop_keeping,
 }
 import ./earlier_release { play_with_signed }
+import ./lineup { Choice }
 import ./main { play }
 import ./people { invited }
 import ./decisions
@@ -81,6 +82,149 @@ test "a request is refused once the player has left the position that the manage
     boss.send(keep(onni, :left_field))
     expect boss.send(stop_keeping(onni, :right_field)) fails e and e.kind is :invalid
     expect kept_on_field(boss) == "3K Onni"
+  })
+}
+
+fn refusal_of(boss: TestClient, choice: Choice) -> Text? {
+  :refused(reason) = boss.send(Server.lineup.preview(choice)) else return none
+  reason
+}
+
+test "placing someone is refused while a kept player is in the way" {
+  play(() => {
+    sample = sample_club()
+    (boss, juha, topi) = (sample.boss, sample.id_of("Rantanen"), sample.id_of("Kinnunen"))
+    late = choice_as_shown(boss, :place(topi, :pitcher))
+    boss.send(keep(juha, :pitcher))
+    reason = "A kept player is in the way: Juha Rantanen would have to move."
+    expect refusal_of(boss, :place(topi, :pitcher)) == reason
+    expect boss.send(late) fails e and e.message == reason
+    place(boss, juha, :pitcher)
+    expect on_field(boss) == at_first and kept_on_field(boss) == "L Juha"
+
+    boss.send(stop_keeping(juha, :pitcher))
+    place(boss, topi, :pitcher)
+    expect on_field(boss).starts_with("L Topi") and file_of(boss, juha).card.fit is :reserve
+    expect boss.send(keep(juha, :pitcher)) fails e and e.kind is :invalid
+    expect kept_on_field(boss) == ""
+  })
+}
+
+test "a refusal names the kept players further down a chain, but only if they're the reason" {
+  play(() => {
+    sample = sample_club()
+    (boss, aleksi) = (sample.boss, sample.id_of("Koskela"))
+    boss.send(keep(aleksi, :catcher))
+    boss.send(keep(sample.id_of("Mäkelä"), :first_base))
+    boss.send(keep(sample.id_of("Heikkinen"), :second_base))
+    expect refusal_of(boss, :place(aleksi, :first_base))
+      == "A kept player is in the way: Eetu Mäkelä would have to move."
+    expect refusal_of(boss, :place(sample.id_of("Salo"), :second_base))
+      == "With Miika Salo at second base, only 5 positions could be filled, and 6 are now."
+
+    set_positions(boss, sample.id_of("Hämäläinen"), [:right_field, :catcher])
+    expect refusal_of(boss, :place(sample.id_of("Hämäläinen"), :catcher))
+      == "A kept player is in the way: Aleksi Koskela and Eetu Mäkelä would have to move."
+  })
+}
+
+test "best positions leave a kept player alone, and placing them elsewhere ends the keeping" {
+  play(() => {
+    sample = sample_club()
+    (boss, onni) = (sample.boss, sample.id_of("Hämäläinen"))
+    place(boss, sample.id_of("Koskela"), :first_base)
+    place(boss, onni, :left_field)
+    expect proposal_for(boss, :best_positions)?.gain == 3
+    unwarned = choice_as_shown(boss, :place(onni, :right_field))
+    boss.send(keep(onni, :left_field))
+    expect proposal_for(boss, :best_positions)?.gain == 2
+    boss.send(choice_as_shown(boss, :best_positions))
+    expect on_field(boss) == "L Juha, S Aleksi, 1V Eetu, 2V Lauri, 2P Miika, 3K Onni"
+    expect proposal_for(boss, :best_positions)?.gain == 0
+
+    expect boss.send(unwarned) fails _
+    expect kept_on_field(boss) == "3K Onni"
+    expect proposal_for(boss, :place(onni, :right_field))?.changes.map(it => it.ends_keeping)
+      == [true]
+    place(boss, onni, :right_field)
+    expect on_field(boss) == at_first and kept_on_field(boss) == ""
+  })
+}
+
+// Who takes what, and then the moves. A move that ends a keeping has a "!".
+fn moves_for(client: TestClient, id: Str) -> Text? {
+  :needed(shown) = file_of(client, id).card.fit else return none
+  moves = shown.moves.map(it => {
+    Text(", {it.to.code} {it.player.name.cut(' ').0}{if it.ends_keeping { "!" } else { "" }}")
+  })
+
+  "{shown.takes.code}{moves.join("")}"
+}
+
+test "a signing makes room around a kept player, even if that takes more moves" {
+  play(() => {
+    sample = sample_club()
+    (boss, samu) = (sample.boss, sample.id_of("Lehtonen"))
+    set_positions(boss, samu, [:right_field, :catcher])
+    expect moves_for(boss, samu) == "2K, 3K Onni"
+    boss.send(keep(sample.id_of("Hämäläinen"), :right_field))
+    expect moves_for(boss, samu) == "S, 1V Aleksi, 3V Eetu"
+    decide(boss, samu, :sign)
+    expect on_field(boss) == "L Juha, S Samu, 1V Aleksi, 2V Lauri, 3V Eetu, 2P Miika, 2K Onni"
+    expect kept_on_field(boss) == "2K Onni"
+  })
+}
+
+// NOTES.md's open question is about these three.
+test "a prospect who only fits if a kept player moves is still needed, and ends that keeping" {
+  play(() => {
+    sample = sample_club()
+    (boss, samu) = (sample.boss, sample.id_of("Lehtonen"))
+    boss.send(keep(sample.id_of("Rantanen"), :pitcher))
+    boss.send(keep(sample.id_of("Hämäläinen"), :right_field))
+    expect moves_for(boss, samu) == "2K, 3K Onni!"
+    decide(boss, samu, :sign)
+    expect on_field(boss) == "L Juha, S Aleksi, 1V Eetu, 2V Lauri, 2P Miika, 2K Samu, 3K Onni"
+    expect kept_on_field(boss) == "L Juha"
+  })
+}
+
+test "a release moves a kept player if the field would otherwise be less full, and shows that" {
+  play(() => {
+    sample = sample_club()
+    (boss, lauri) = (sample.boss, sample.id_of("Heikkinen"))
+    _ = sign(boss, "Pekka Aho", [:right_shortstop])
+    boss.send(keep(sample.id_of("Salo"), :right_shortstop))
+    expect file_of(boss, lauri).impact.changes.map(it => (it.player.name, it.ends_keeping))
+      == [("Miika Salo", true), ("Pekka Aho", false)]
+    decide(boss, lauri, :release)
+    expect on_field(boss) == "L Juha, S Aleksi, 1V Eetu, 2V Miika, 2P Pekka, 2K Onni"
+    expect kept_on_field(boss) == ""
+  })
+}
+
+test "new positions move a kept player if the field would otherwise be less full" {
+  play(() => {
+    sample = sample_club()
+    (boss, juha) = (sample.boss, sample.id_of("Rantanen"))
+    boss.send(keep(juha, :pitcher))
+    set_positions(boss, juha, [:pitcher, :left_shortstop])
+    expect on_field(boss) == "L Topi, S Aleksi, 1V Eetu, 2V Lauri, 2P Miika, 3P Juha, 2K Onni"
+    expect kept_on_field(boss) == ""
+  })
+}
+
+test "if one manager keeps a player as another replaces them, only one is saved" {
+  play(() => {
+    bosses = [manager(), invited("Mia", :manager).0]
+    (juha, topi) = (sign(bosses[0], "Juha", [:pitcher]), sign(bosses[0], "Topi", [:pitcher]))
+    requests = [keep(juha, :pitcher), choice_as_shown(bosses[1], :place(topi, :pitcher))]
+    simulate(only: [], () => {
+      saved = tasks.map_index(2, i => bosses[i].post_call(requests[i]).status() == 200)
+      expect saved[0] != saved[1]
+      expect (on_field(bosses[0]), kept_on_field(bosses[0]))
+        == (if saved[0] { ("L Juha", "L Juha") } else { ("L Topi", "") })
+    })
   })
 }
 

@@ -115,12 +115,21 @@ fn placed(before: Squad, id: Str, player: Player, position: Position) -> Squad {
     fail Refusal { reason: "{name} doesn't play {label}." }
   }
 
-  before.with_player_at(id, position) catch less {
+  after = before.with_player_at(id, position) catch less {
     most = less.filled.with_noun("position", "positions")
     fail Refusal {
       reason: "With {name} at {label}, only {most} could be filled, and {before.filled()} are now.",
     }
   }
+
+  // The search only moves a kept player if there's no other way.
+  in_the_way = before.changes_to(after).filter(it => it.ends_keeping and it.player.id != id)
+  if not in_the_way.is_empty() {
+    names = in_the_way.map(it => it.player.name).join(" and ")
+    fail Refusal { reason: "A kept player is in the way: {names} would have to move." }
+  }
+
+  after
 }
 
 // Replaces a player's row, and makes the changes on the field that follow from that.

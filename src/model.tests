@@ -414,7 +414,7 @@ fn Model.changes_to(self, places: Places) -> List<Change> {
   for slot, it in @listed {
     player = Named { id: it.id, name: it.name }
     if it.place != places[slot] {
-      changes.push(Change { player, from: it.place, to: places[slot] })
+      changes.push(Change { player, from: it.place, to: places[slot], ends_keeping: false })
     }
   }
 

@@ -78,7 +78,8 @@ fn moves_between(current: Squad, planned: Squad) -> List<Move> {
   current.spots().filter_map(spot => {
     player = try spot.player
     to = try planned.position_of(player.id)
-    if to == spot.position { none } else { some(Move { player, from: spot.position, to }) }
+    if to == spot.position { return none }
+    some(Move { player, from: spot.position, to, ends_keeping: spot.is_kept })
   })
 }
 

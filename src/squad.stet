@@ -16,10 +16,11 @@ pub data Named { key id: Text, name: Text }
 // `is_wanted` says that signing anyone who can play here would fill one more position.
 pub data Spot { key position: Position, player: Named?, is_wanted: Bool, is_kept: Bool }
 
-pub data Move { player: Named, from: Position, to: Position }
+// `ends_keeping` says that the player was kept at `from`.
+pub data Move { player: Named, from: Position, to: Position, ends_keeping: Bool }
 
 // One player getting another place. None is the reserve.
-pub data Change { player: Named, from: Position?, to: Position? }
+pub data Change { player: Named, from: Position?, to: Position?, ends_keeping: Bool }
 
 // Each of these changes happens between `before` and `after`, and nobody else's place changes.
 pub spec fn are_all_changes(changes: [Change], before: [Text?], after: [Text?]) -> Bool {
@@ -296,7 +297,8 @@ pub fn Squad.changes_to(self, after: Squad) -> List<Change> {
   changes = after.members.filter_map(((id, player)) => {
     (from, to) = (place_in(was, id), place_in(now, id))
     if from == to { return none }
-    some(Change { player: Named { id, name: player.profile.name }, from, to })
+    ends_keeping = from is some(position) and @is_kept_at(position)
+    some(Change { player: Named { id, name: player.profile.name }, from, to, ends_keeping })
   })
 
   changes.sorted_by(change => change.to.map(it => Int(it)) else 9)
@@ -352,6 +354,7 @@ fn Squad.reshuffle(self, path: [Position]) -> Reshuffle {
     player: @player_at(path[step]) else panic("only the end of a path is empty"),
     from: path[step],
     to: path[step + 1],
+    ends_keeping: @is_kept_at(path[step]),
   })
 
   Reshuffle { takes: path[0], moves, fills: path[path.size - 1] }

@@ -111,8 +111,10 @@ view LineupQuestion(title: Str, choice: Choice, if_unchanged: Str, on.close) {
 
 view Outcome(proposal: Proposal) {
   Proposal { spots, changes, .. } = proposal
-  moves =
-    changes.filter_map(it => some(Move { player: it.player, from: try it.from, to: try it.to }))
+  moves = changes.filter_map(it => {
+    some(Move { player: it.player, from: try it.from, to: try it.to, ends_keeping: it.ends_keeping })
+  })
+
   emptied =
     spots.filter(spot => spot.player is none and changes.any(it => it.from == spot.position))
 
