@@ -34,7 +34,8 @@ export query outcome(user: User, db: State, picks: List<Text>) -> Plan {
   current = squad.current(players, db.lineup, db.kept)
   spec signed = current.members
   prospects = most_hopeful_first(players.filter(it => it.1.standing.is_open()))
-  picked = prospects.filter(it => picks.has(it.0)).sorted_by(it => picks.find(it.0) else 0)
+  ticked = prospects.filter(it => picks.has(it.0)).sorted_by(it => picks.find(it.0) else 0)
+  picked = around_kept_first(current, ticked)
 
   // Nobody is in the planned squad twice, since a prospect hasn't signed.
   prove are_distinct(prospects)
@@ -66,12 +67,28 @@ export query outcome(user: User, db: State, picks: List<Text>) -> Plan {
     spots: planned.spots(),
     moves: moves_between(current, planned),
     prospects: cards.of(db, planned, prospects),
-    suggested: suggest(planned, prospects),
+    suggested: suggest(planned, around_kept_first(planned, prospects)),
   }
 }
 
 fn most_hopeful_first(prospects: [(Text, Player)]) -> List<(Text, Player)> {
   prospects.sorted_by(it => (it.1.standing is not :offered, Int(it.1.interest)))
+}
+
+// Puts off those who would move a kept player, since a later one may fill the same gap without.
+fn around_kept_first(current: Squad, prospects: [(Text, Player)]) -> List<(Text, Player)> {
+  claim is_permutation(result, prospects)
+  claim if are_distinct(prospects) { are_distinct(result) }
+
+  if current.kept().is_empty() { return prospects }
+  var tried = copy current, kept_moved = Map<Text, Int>()
+  for (id, prospect) in prospects {
+    :needed(shown) = tried.fit(id, prospect) else continue
+    count = shown.moves.count(move => move.ends_keeping)
+    if count == 0 { tried.sign(id, prospect) } else { kept_moved[id] = count }
+  }
+
+  prospects.sorted_by(it => kept_moved.get(it.0) else 0)
 }
 
 fn moves_between(current: Squad, planned: Squad) -> List<Move> {

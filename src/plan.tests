@@ -2,8 +2,10 @@ import test_tabs { css, wait }
 import server/scenarios
 import ../share/positions { Position }
 import ../share/profile { Profile }
-import ./club { decide, offer, sample_club, talk }
+import ../share/standing { Standing }
+import ./club { decide, describe, enter, keep, offer, sample_club, talk }
 import ./main { play }
+import ./rows { Keeping }
 
 test "the suggestion fills all that the whole list could, with no spare signing" (
   drawn: List<(Bool, Position, Position)>,
@@ -83,4 +85,58 @@ test "prospects are tried once each, in the order that they were picked" with sc
     expect planned.filled == 7 and planned.moves.is_empty()
     expect planned.spots[Int(Position.third_base)].player?.name == "Joonas Virtanen"
   })
+}
+
+test "a plan only moves a kept player if it would otherwise be less full" with scenarios {
+  play(() => {
+    sample = sample_club()
+    (samu, ville) = (sample.id_of("Lehtonen"), enter(sample.timo, "Ville Aho", [:left_field]))
+    both = Server.plan.outcome([samu, ville])
+    expect describe(sample.timo.send(both).spots).ends_with("2K Samu, 3K Onni")
+    expect sample.timo.send(Server.plan.outcome([])).suggested.has(samu)
+
+    sample.boss.send(keep(sample.id_of("Hämäläinen"), :right_field))
+    around = sample.timo.send(both)
+    expect describe(around.spots).ends_with("2K Onni, 3K Ville") and around.moves.is_empty()
+    expect describe(around.spots.filter(it => it.is_kept)) == "2K Onni"
+    suggested = sample.timo.send(Server.plan.outcome([])).suggested
+    expect suggested.has(ville) and not suggested.has(samu)
+
+    through = sample.timo.send(Server.plan.outcome([samu]))
+    expect through.filled == 7 and through.moves.map(it => it.ends_keeping) == [true]
+    expect not through.spots.any(it => it.is_kept)
+    expect club.kept_on_field(sample.timo) == "2K Onni"
+  })
+}
+
+// Four have signed and four are picked. They compete for six positions.
+type Base = Int where 0 <= it < 6
+
+test "a plan leaves the kept players alone whenever a lineup that's as full does" (
+  drawn: [(Base, Base); 8],
+  keeps: [Bool; 6],
+) {
+  players = List.filled_by(8, i => {
+    (best_position, other) = (Position.all[drawn[i].0], Position.all[drawn[i].1])
+    profile = Profile { name: "Someone", best_position, other_positions: [other] }
+    standing: Standing = if i < 4 { :signed } else { :prospect }
+    (Text("{i}"), Player { profile, scout_id: none, standing, revision: "{i}" })
+  })
+
+  ids = Squad(players[..4]).ids()
+  kept = Position.all[..6].filter(it => keeps[Int(it)]).filter_map(position => {
+    some(Keeping { player_id: try ids[Int(position)], position })
+  })
+
+  var planned = squad.current(players, ids, kept)
+  for (id, prospect) in around_kept_first(planned, players[4..]) { planned.sign(id, prospect) }
+
+  // This is how full it could be if the kept players could play nowhere else.
+  pinned = players.map(((id, player)) => {
+    post = kept.first_where(it => it.player_id == id) else return (id, player)
+    (id, Player { ..player, profile: Profile { name: "Kept", best_position: post.position } })
+  })
+
+  expect planned.filled() == Squad(players).filled()
+  expect (planned.kept() == kept) == (Squad(pinned).filled() == planned.filled())
 }

@@ -128,7 +128,7 @@ fn Squad.keeping(take self, kept: [Keeping]) -> Squad {
 
 pub fn Squad.is_kept_at(self, position: Position) -> Bool { @team.kept.has(Int(position)) }
 
-fn Squad.kept(self) -> List<Keeping> {
+pub fn Squad.kept(self) -> List<Keeping> {
   Position.all.filter(it => @is_kept_at(it)).filter_map(position => {
     some(Keeping { player_id: (try @player_at(position)).id, position })
   })
