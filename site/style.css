@@ -49,7 +49,7 @@ main > .sign-in { margin-top: 8vh }
 
 .badge.needed { border-color: transparent; background: var(--ball); color: #14213a }
 .fit { gap: .6rem }
-.fit > * { margin: 0 }
+.fit > *, .fit h2 { margin: 0 }
 .fit.is-needed { border-color: var(--ball); background: color-mix(in srgb, var(--ball) 13%, var(--background)) }
 .needed-card { display: grid; grid-template-columns: minmax(0, 1fr) auto; gap: .6rem 1rem; align-items: start; padding: .9rem 1.1rem }
 .needed-card > * { margin: 0 }

@@ -3,7 +3,7 @@ import calls { Edit }
 import test_tabs { BrowserTab, css }
 import server/scenarios { TestClient }
 import ./account { address_of, manager, UserName }
-import ./club { decide, enter, hand_over, offer, sample_club, sign, talk }
+import ./club { decide, enter, hand_over, keep, offer, sample_club, sign, talk }
 import ./main { play }
 import ./people { invited }
 
@@ -38,6 +38,25 @@ test "the question about the lineup fits a phone, with its buttons in view" {
     expect not tab.overflows_horizontally(boxes)
     button = tab.bounding_box("Confirm")
     expect button.y + button.height <= F64(height)
+  })
+}
+
+test "a kept player's screen and Field fit a phone, with the longest name" {
+  set_time_limit(2m)
+  play(() => {
+    sample = sample_club()
+    (juha, lauri) = (sample.id_of("Rantanen"), sample.id_of("Heikkinen"))
+    club.rename(sample.boss, lauri, "W".repeat(60))
+    sample.boss.send(keep(juha, :pitcher))
+    sample.boss.send(keep(lauri, :second_base))
+    for client in [copy sample.boss, copy sample.sari] {
+      tab = client.open_tab("/")
+      tab.resize(390, 800)
+      for path in [Text("/"), "/players/{juha}", "/players/{lauri}"] {
+        tab.visit(path)
+        expect tab.count(css(".spot .pin")) == 2 and not tab.overflows_horizontally(boxes)
+      }
+    }
   })
 }
 

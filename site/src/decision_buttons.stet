@@ -8,8 +8,9 @@ import ../../share/standing { Decision }
 import ../../src/decisions
 import ../../src/offers
 import ../../src/players { PlayerFile }
+import ../../src/squad { Change }
 import ./offer_dialog { OfferDialog }
-import ./player_parts { describe_change }
+import ./player_parts { describe_change, preview_of }
 import ./player_screen { describe_impact }
 
 pub view DecisionButtons(file: PlayerFile) {
@@ -75,13 +76,23 @@ pub view DecisionButtons(file: PlayerFile) {
 fn question(file: PlayerFile, decision: Decision) -> (Text, Text) {
   name = file.card.profile.name
   match decision {
-    :sign => ("Has {name} signed?", describe_impact(file))
+    :sign => ("Has {name} signed?", describe_signing(file))
     :refuse => ("Has {name} refused?", "You can reopen talks if they change their mind.")
     :withdraw => ("Withdraw the offer to {name}?", "They'll stay on the list as a prospect.")
     :drop => ("Stop pursuing {name}?", "You can reopen talks later.")
     :release => ("Release {name}?", "{describe_impact(file)} {describe_release(file)}")
     :reopen => ("Reopen talks with {name}?", describe_impact(file))
   }
+}
+
+fn describe_signing(file: PlayerFile) -> Text {
+  moves = preview_of(file.card)?.reshuffle.moves else []
+  warnings = moves.filter(move => move.ends_keeping).map(move => {
+    change = Change { player: move.player, from: move.from, to: move.to, ends_keeping: true }
+    Text(" {describe_change(change)}.")
+  })
+
+  describe_impact(file) + warnings.join("")
 }
 
 fn describe_release(file: PlayerFile) -> Text {

@@ -20,6 +20,9 @@ a.tag:hover { text-decoration: underline }
 .vacant .disc { border: 2px dashed #5c4420; background: #f3e6cd; color: #5c4420 }
 .vacant .tag { background: #f3e6cd; color: #5c4420; font-weight: 400 }
 
+.pin { display: grid; place-items: center; width: 1.25rem; aspect-ratio: 1; border: 1px solid #14213a; border-radius: 50%; background: #fff; color: #14213a; font-size: .75rem }
+.spot .pin { position: absolute; top: -1.4cqw; left: calc(50% + 2.2cqw); width: 5.6cqw; font-size: 3.4cqw }
+
 .legend { display: flex; flex-wrap: wrap; gap: .3rem 1.1rem; color: var(--muted-foreground); font-size: .85em }
 .legend li { display: flex; align-items: center; gap: .45rem; margin: 0 }
 .legend .disc { width: .95rem; border-width: 1px }

@@ -1,5 +1,6 @@
 // A pesäpallo field with its nine positions, and arrows for the moves that make room for a
 // prospect.
+import icons { Icon }
 import ../../share/positions { Position }
 import ../../src/squad { Move, Named, Reshuffle, Spot }
 
@@ -36,9 +37,9 @@ pub view FieldWith(spots: [Spot], preview: Preview?) {
 }
 
 fn Preview.applied_to(self, spot: Spot) -> Spot {
-  if @reshuffle.takes == spot.position { return Spot { ..spot, player: @prospect } }
+  if @reshuffle.takes == spot.position { return Spot { ..spot, player: @prospect, is_kept: false } }
   move = @reshuffle.moves.first_where(it => it.to == spot.position) else return spot
-  Spot { ..spot, player: move.player }
+  Spot { ..spot, player: move.player, is_kept: false }
 }
 
 // `spots` is the field after `moves`. Any players in `newcomers` are drawn as new to it.
@@ -59,11 +60,12 @@ pub view FieldDrawing(
           position={spot.position}
           player={spot.player}
           look={look_of(spot, moves, newcomers)}
+          is_kept={spot.is_kept}
         />
       }
     </ul>
   </div>
-  <Legend shows_changes={is_preview(moves, newcomers)} newcomers_are={newcomers_are}/>
+  <Legend shows_changes={is_preview(moves, newcomers)} newcomers_are={newcomers_are} shows_kept={spots.any(spot => spot.is_kept)}/>
 }
 
 fn is_preview(moves: [Move], newcomers: [Text]) -> Bool { moves.size + newcomers.size > 0 }
@@ -77,7 +79,7 @@ fn look_of(spot: Spot, moves: [Move], newcomers: [Text]) -> Look {
   if spot.is_wanted and not is_preview(moves, newcomers) { :movable } else { :held }
 }
 
-view Marker(position: Position, player: Named?, look: Look) {
+view Marker(position: Position, player: Named?, look: Look, is_kept: Bool) {
   (x, y) = center(position)
 
   <li class="spot {look.name}" style.left="{x / width * 100.0}%" style.top="{y / height * 100.0}%">
@@ -93,11 +95,14 @@ view Marker(position: Position, player: Named?, look: Look) {
     " "
     if player is some(named) {
       <a class="tag" href="/players/{named.id}">{named.name}</a>
+      if is_kept { <Pin/><span class="sr-only">"(kept)"</span> }
     } else {
       <span class="tag">"Empty"</span>
     }
   </li>
 }
+
+view Pin() { <span class="pin"><Icon name={icons.pin}/></span> }
 
 // The arrow is drawn pointing right and then turned. Its head is halfway, where no name covers it.
 view Arrow(move: Move) {
@@ -123,7 +128,7 @@ view Ground() {
   </g>
 }
 
-view Legend(shows_changes: Bool, newcomers_are: Str) {
+view Legend(shows_changes: Bool, newcomers_are: Str, shows_kept: Bool) {
   <ul class="legend">
     if shows_changes {
       <li class="new"><span class="disc"></span>{newcomers_are}</li>
@@ -133,5 +138,6 @@ view Legend(shows_changes: Bool, newcomers_are: Str) {
       <li class="movable"><span class="disc"></span>"Could move to make room"</li>
     }
     <li class="vacant"><span class="disc"></span>"Empty"</li>
+    if shows_kept { <li><Pin/>"Kept here"</li> }
   </ul>
 }

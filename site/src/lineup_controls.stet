@@ -1,8 +1,10 @@
-// The manager's controls for the lineup. Each one shows what would change, and asks first.
+// The manager's controls for the lineup. Each one that would move anybody shows what would change,
+// and asks first.
 import calls
 import widgets/dialog
 import ../../share/positions { Position }
 import ../../src/cards { Card }
+import ../../src/keeping { Post }
 import ../../src/lineup { Choice, Proposal }
 import ../../src/squad { Change, Move }
 import ./field_drawing { FieldDrawing }
@@ -74,6 +76,24 @@ pub view PlaceButtons(card: Card) {
       on.close={@asking = none}
     />
   }
+}
+
+// It's one button either way, so that it keeps the focus.
+pub view KeepButton(post: Post, is_kept: Bool) {
+  live deciding = calls.deciding_on(post)
+
+  <button
+    class="small end"
+    on.click={
+      if is_kept {
+        await Server.keeping.stop(@deciding.seen)
+      } else {
+        await Server.keeping.start(@deciding.seen)
+      }
+    }
+  >
+    if is_kept { "Stop keeping" } else { "Keep here" }
+  </button>
 }
 
 // This follows other people's changes, and then stops the next press of Confirm.

@@ -81,18 +81,22 @@ pub view Steps(preview: Preview) {
   </ol>
 }
 
+const which_ends_keeping = ", which ends their keeping"
+
 pub view MoveStep(move: Move) {
   <li>
     "{move.player.name} moves from {move.from.label.lower_ascii()} to "
     <b>{move.to.label.lower_ascii()}</b>
+    if move.ends_keeping { {which_ends_keeping} }
   </li>
 }
 
 pub fn describe_change(change: Change) -> Text {
   name = change.player.name
-  to = change.to?.label.lower_ascii() else return "{name} goes to the reserve"
+  ending = if change.ends_keeping { which_ends_keeping } else { "" }
+  to = change.to?.label.lower_ascii() else return "{name} goes to the reserve{ending}"
   from = change.from?.label.lower_ascii() else return "{name} comes on at {to}"
-  "{name} moves from {from} to {to}"
+  "{name} moves from {from} to {to}{ending}"
 }
 
 pub view Changes(changes: [Change]) {

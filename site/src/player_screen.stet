@@ -1,14 +1,16 @@
 // One player: how they fit the field, who scouts them, and what can be done about them.
+import icons { Icon }
 import ../../src/field
 import ../../src/history
 import ../../src/impact { Impact }
+import ../../src/keeping { Post }
 import ../../src/players { PlayerFile }
 import ./conversations_panel { ConversationsPanel }
 import ./decision_buttons { DecisionButtons }
 import ./field_drawing { FieldWith }
 import ./history_panel { HistoryPanel }
 import ./layout { Shell }
-import ./lineup_controls { PlaceButtons }
+import ./lineup_controls { KeepButton, PlaceButtons }
 import ./offers_panel { OffersPanel }
 import ./player_parts { Changes, InterestStatus, PositionChips, preview_of, StandingBadge, Steps }
 
@@ -58,15 +60,21 @@ view PlayerScreen(id: Text) at "/players/{id}" in Shell {
 
 view FitPanel(file: PlayerFile) {
   <section class="card stack fit" class.is-needed={file.card.fit is :needed(_)}>
-    <h2>
-      match file.card.fit {
-        :plays(position) => "Plays {position.label.lower_ascii()}"
-        :reserve => "In reserve"
-        :needed(reshuffle) => "Needed: fills {reshuffle.fills.label.lower_ascii()}"
-        :not_needed => "Wouldn't fill another position"
-        :out_of_talks => "Out of talks"
+    <div class="row">
+      <h2>
+        match file.card.fit {
+          :plays(position) => "Plays {position.label.lower_ascii()}"
+          :reserve => "In reserve"
+          :needed(reshuffle) => "Needed: fills {reshuffle.fills.label.lower_ascii()}"
+          :not_needed => "Wouldn't fill another position"
+          :out_of_talks => "Out of talks"
+        }
+      </h2>
+      if file.is_kept { <span class="badge primary kept"><Icon name={icons.pin}/>"Kept"</span> }
+      if file.card.fit is :plays(position) and file.may.has(:decide) {
+        <KeepButton post={Post { player_id: file.card.id, position }} is_kept={file.is_kept}/>
       }
-    </h2>
+    </div>
     if preview_of(file.card) is some(preview) { <Steps preview={preview}/> }
     if file.card.standing is :signed and file.may.has(:decide) { <PlaceButtons card={file.card}/> }
     <p class="impact">{describe_impact(file)}</p>
