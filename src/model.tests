@@ -44,6 +44,8 @@ type Step =
   | place(Slot, choice: u8)
   | try_to_place(Who, Slot, Base)
   | use_best_positions
+  | set_kept(Slot, is_kept: Bool)
+  | try_to_set_kept(Who, Slot, Base, is_kept: Bool)
   | delete_talk(Slot, u8)
   | set_scouting(is_sari: Bool, is_scout: Bool)
   | suspend(is_sari: Bool)
@@ -63,6 +65,7 @@ data Listed {
   offers: List<Int> = [],
   has_offer: Bool = false,
   place: Position? = none,
+  is_kept: Bool = false,
   placed: List<Text> = [],  // the history's entries about the lineup, newest first
 }
 
@@ -74,8 +77,11 @@ data Model {
   signed: List<Slot> = [],  // in the order of signing
 }
 
-test "the server agrees with a plain model of the club" (steps: Steps, signed_first: Signings)
-    with scenarios {
+test "the server agrees with a plain model of the club" (
+  steps: Steps,
+  signed_first: Signings,
+  kept_first: [Bool; 5],
+) with scenarios {
   set_time_limit(5m)
   play(() => {
     clients: List<TestClient> = [manager(), invited("sari").0, invited("timo").0]
@@ -90,7 +96,10 @@ test "the server agrees with a plain model of the club" (steps: Steps, signed_fi
     }
 
     // Some start signed, so that there's a lineup to choose.
-    for slot in signed_first { model.act(0, slot, :decide(:sign)) }
+    for slot in signed_first {
+      model.act(0, slot, :decide(:sign))
+      if kept_first[slot] { model.take_step(:set_kept(slot, true)) }
+    }
 
     var earlier = model.questions()
     for step in steps {
@@ -129,9 +138,11 @@ fn Model.take_step(edit self, step: Step) {
     }
     :try_to_place(who, slot, base) => @place(who, slot, Position.all[base])
     :use_best_positions => {
-      lineups = @full_lineups(@signed)
+      lineups = @full_lineups(@signed).filter(it => @kept_moved(it).is_empty())
       @choose(:best_positions, lineups.min_by(it => (-@at_best(it), @changes_to(it).size)))
     }
+    :set_kept(slot, is_kept) => @set_kept(0, slot, @listed[slot].place else :pitcher, is_kept)
+    :try_to_set_kept(who, slot, base, is_kept) => @set_kept(who, slot, Position.all[base], is_kept)
     :set_scouting(is_sari, is_scout) => {
       who = if is_sari { 1 } else { 2 }
       @clients[0].send(Server.people.set_role(@ids[who], if is_scout { :scout } else { :coach }))
@@ -256,7 +267,7 @@ fn Model.compare_players(self) {
       and card.scout == player.scout.map(who => Text(names[who]))
 
     history = @clients[0].send(Server.history.of_player(player.id)).map(it => it.text)
-    expect history.filter(it => it.contains(" moved ")) == player.placed
+    expect history.filter(it => it.contains(" moved ") or it.contains(" them at ")) == player.placed
 
     offered = @clients[0].send(Server.offers.to_player(player.id))
     expect offered.map(it => Int(it.terms.pay)) == player.offers
@@ -287,6 +298,7 @@ fn Model.compare_field(self) {
   expect overview.spots.map(spot => spot.player?.name)
     == Position.all.map(position => @listed.first_where(it => it.place == position)?.name)
   for spot in overview.spots {
+    expect spot.is_kept == @listed.any(it => it.place == spot.position and it.is_kept)
     expect spot.is_wanted == (most_filled(signed + [[spot.position]], []) > overview.filled)
   }
 
@@ -328,6 +340,7 @@ fn Model.questions(self) -> List<(Grounds, Status)> {
     }
 
     file = file_of(@clients[0], player.id)
+    expect file.is_kept == player.is_kept
     expect in_order(file.impact.changes) == grounds.release_changes
     (grounds, file.status)
   })
@@ -357,21 +370,54 @@ fn most_filled(squad: [List<Position>], taken: List<Position>) -> Int {
 fn Model.make_shown_moves(edit self, slot: Slot) {
   @signed.push(slot)
   :needed(shown) = file_of(@clients[0], @listed[slot].id).card.fit else return
-  @listed[slot].place = shown.takes
+  var places = @listed.map(it => it.place)
+  places[slot] = shown.takes
   for move in shown.moves {
-    for edit player in @listed {
+    for mover, player in @listed {
       if player.id != move.player.id { continue }
-      expect player.place == move.from
-      player.place = move.to
+      expect player.place == move.from and player.is_kept == move.ends_keeping
+      places[mover] = move.to
     }
   }
+
+  expect @upset_by(places) == @full_lineups(@signed).map(it => @upset_by(it)).min()
+  @go_to(places)
 }
 
 // Each slot's position, or none.
 type Places = List<Position?>
 
 fn Model.go_to(edit self, places: Places) {
-  for slot, place in places { @listed[slot].place = place }
+  for slot, place in places {
+    edit player = @listed[slot]
+    if player.place != place { (player.place, player.is_kept) = (place, false) }
+  }
+}
+
+fn Model.set_kept(edit self, who: Who, slot: Slot, position: Position, is_kept: Bool) {
+  id = copy @listed[slot].id
+  call = if is_kept { club.keep(id, position) } else { club.stop_keeping(id, position) }
+  if who != 0 or @listed[slot].place != position {
+    expect @clients[who].send(call) fails e
+      and e.kind == (if who == 0 { :invalid } else { :forbidden })
+    return
+  }
+
+  @clients[0].send(call)
+  edit player = @listed[slot]
+  if player.is_kept == is_kept { return }
+  player.is_kept = is_kept
+  deed = if is_kept { "kept" } else { "stopped keeping" }
+  player.placed.insert(0, "Manager {deed} them at {words(position)}")
+}
+
+fn Model.kept_moved(self, places: Places) -> List<Change> {
+  @changes_to(places).filter(it => it.ends_keeping)
+}
+
+// Moving one kept player is worse than any number of other changes.
+fn Model.upset_by(self, places: Places) -> (Int, Int) {
+  (@kept_moved(places).size, @changes_to(places).size)
 }
 
 fn Model.place(edit self, who: Who, slot: Slot, position: Position) {
@@ -382,7 +428,13 @@ fn Model.place(edit self, who: Who, slot: Slot, position: Position) {
     return
   }
 
-  @choose(choice, @nearest(@full_lineups(@signed).filter(places => places[slot] == position)))
+  ways = @full_lineups(@signed).filter(places => places[slot] == position)
+  around = ways.filter(places => @kept_moved(places).all(it => it.player.id == @listed[slot].id))
+  if @clients[0].send(Server.lineup.preview(choice)) is :refused(reason) {
+    expect reason.contains("kept player is in the way") == not ways.is_empty()
+  }
+
+  @choose(choice, @nearest(around))
 }
 
 // `expected` is none if the choice should be refused.
@@ -403,8 +455,9 @@ fn Model.choose(edit self, choice: Choice, expected: Places?) {
     edit player = @listed[slot]
     if player.place == place { continue }
     player.placed.insert(0, "Manager moved them from {words(player.place)} to {words(place)}")
-    player.place = place
   }
+
+  @go_to(places)
 }
 
 fn words(place: Position?) -> Text { place?.name.replace("_", " ") else "the reserve" }
@@ -414,7 +467,7 @@ fn Model.changes_to(self, places: Places) -> List<Change> {
   for slot, it in @listed {
     player = Named { id: it.id, name: it.name }
     if it.place != places[slot] {
-      changes.push(Change { player, from: it.place, to: places[slot], ends_keeping: false })
+      changes.push(Change { player, from: it.place, to: places[slot], ends_keeping: it.is_kept })
     }
   }
 
@@ -453,7 +506,7 @@ fn Model.full_lineups(self, slots: [Slot]) -> List<Places> {
 }
 
 fn Model.nearest(self, lineups: [Places]) -> Places? {
-  lineups.min_by(places => (@changes_to(places).size, -@at_best(places)))
+  lineups.min_by(places => (@upset_by(places), -@at_best(places)))
 }
 
 fn Model.mended(self, slots: [Slot]) -> Places {

@@ -1,5 +1,5 @@
 #!/usr/bin/env python3
-"""Enters 900 players into the built server, chooses a pitcher, kills it, and reads the field back."""
+"""Enters 900 players into the built server, chooses and keeps a pitcher, kills it, and reads the field back."""
 import contextlib
 import http.cookiejar
 import json
@@ -63,6 +63,7 @@ with tempfile.TemporaryDirectory() as folder:
 
         choice = {"place": [pitcher, "pitcher"]}
         call("lineup/choose", choice=choice, seen=call("lineup/preview", choice=choice)["possible"]["changes"])
+        call("keeping/start", seen={"player_id": pitcher, "position": "pitcher"})
 
     with server(folder):
         started = time.monotonic()
@@ -72,5 +73,6 @@ with tempfile.TemporaryDirectory() as folder:
         assert overview["filled"] == 8 and len(overview["players"]) == PLAYERS
         assert [card["profile"]["best_position"] for card in needed] == ["left_field"] * 100
         assert overview["spots"][0]["player"]["id"] == pitcher
+        assert [spot["position"] for spot in overview["spots"] if spot["is_kept"]] == ["pitcher"]
         assert call("lineup/preview", choice="best_positions")["possible"]["changes"] == []
         assert len(call("plan/outcome", picks=[])["suggested"]) == 1
