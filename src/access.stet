@@ -102,7 +102,7 @@ pub fn players(db: State, _user: User) -> List<(Text, Player)> {
 
 pub fn current_squad(db: State, user: User) -> Squad {
   spec signed = signed_among(db.players.entries())
-  claim result.has_signed_of(db.players.entries())
+  claim result.has_signed_of(db.players.entries()) and result.keeps(db.kept)
   claim if is_full_lineup(signed, db.lineup) { result.placing() == db.lineup } by {
     fielding.order_is_ignored(result.members, signed)
   }

@@ -40,9 +40,7 @@ pub fn set_positions(client: TestClient, id: Str, positions: List<Position>) {
 }
 
 // The filled positions, such as "L Juha, S Aleksi".
-pub fn on_field(client: TestClient) -> Text {
-  describe(client.send(Server.field.overview()).spots)
-}
+pub fn on_field(client: TestClient) -> Text { describe(client.send(Server.field.overview()).spots) }
 
 pub fn describe(spots: [Spot]) -> Text {
   spots

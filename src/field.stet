@@ -37,6 +37,13 @@ export query overview(user: User, db: State) -> Overview {
   // It's the lineup that was saved.
   claim succeeds and if is_full_lineup(signed, db.lineup) { placing_in(result.spots) == db.lineup }
 
+  // It marks just the players who are kept.
+  claim succeeds and every spot in result.spots {
+    spot.is_kept == any it in db.kept {
+      it.position == spot.position and spot.player?.id == it.player_id
+    }
+  }
+
   // signing.stet and lineup.stet compare two replies by way of their squads.
   claim succeeds and placing_in(result.spots) == access.current_squad(db, user).placing()
   claim succeeds and every card in result.players {

@@ -8,12 +8,12 @@ import ./state { State }
 
 pub fn record(edit db: State, edit tx: Tx, player_id: Str, deed: Deed) {
   claim any key: (Text, Text) {
-    (old db).history.row(key) is none and db.history.row(key) is not none
+    key.0 == player_id and (old db).history.row(key) is none and db.history.row(key)?.deed == deed
   }
 
   added: (Text, Text) = (player_id, tx.new_id())
   db.history.insert(added, Event { at: tx.now, user_id: tx.user_id, deed })
-  prove (old db).history.row(added) is none and db.history.row(added) is not none
+  prove (old db).history.row(added) is none and db.history.row(added)?.deed == deed
 }
 
 pub data Line { key id: Text, at: Moment, text: Text }

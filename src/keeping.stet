@@ -3,7 +3,9 @@ import calls { Seen }
 import server/backend { Tx, User }
 import ../share/positions { Position }
 import ./access
+import ./fielding { signed_among }
 import ./history
+import ./lineup { shown_in }
 import ./rows { Keeping }
 import ./squad { Squad }
 import ./state { State }
@@ -11,23 +13,50 @@ import ./state { State }
 // A player on the field, and the position where the manager saw them.
 pub data Post { player_id: Text, position: Position }
 
+fn Post.keeping(self) -> Keeping { Keeping { player_id: @player_id, position: @position } }
+
 export mutation start(user: User, edit db: State, edit tx: Tx, seen: Seen<Post>) {
+  claim if succeeds { moves_nobody(old db, db, user, seen.value) }
+  claim if succeeds {
+    every it: Keeping {
+      if it.holds_in(shown_in(db, user)) {
+        db.kept.has(it) == ((old db).kept.has(it) or it == seen.value.keeping())
+      }
+    }
+  }
+
   current = squad_as_seen(db, user, seen.value)
-  keeping = Keeping { player_id: seen.value.player_id, position: seen.value.position }
+  keeping = seen.value.keeping()
   if db.kept.has(keeping) { return }
+  proof squad.has_full_lineup(current, signed_among(db.players.entries()))
 
   // Older data has no lineup saved, for the keeping to agree with.
-  db.lineup = current.ids()
+  db.set_lineup(current.ids())
   db.kept.push(keeping)
   history.record(edit db, edit tx, keeping.player_id, :kept(keeping.position))
 }
 
 export mutation stop(user: User, edit db: State, edit tx: Tx, seen: Seen<Post>) {
+  claim if succeeds { moves_nobody(old db, db, user, seen.value) }
+  claim if succeeds {
+    every it: Keeping {
+      db.kept.has(it) == ((old db).kept.has(it) and it != seen.value.keeping())
+    }
+  }
+
   _ = squad_as_seen(db, user, seen.value)
-  keeping = Keeping { player_id: seen.value.player_id, position: seen.value.position }
+  keeping = seen.value.keeping()
   if not db.kept.has(keeping) { return }
   db.kept.retain(it => it != keeping)
   history.record(edit db, edit tx, keeping.player_id, :stopped_keeping(keeping.position))
+}
+
+// It was the manager who asked, the player is where they saw them, and the field hasn't changed.
+spec fn moves_nobody(before: State, after: State, user: User, post: Post) -> Bool {
+  access.can_manage(user)
+    and shown_in(before, user)[Int(post.position)] == post.player_id
+    and shown_in(after, user) == shown_in(before, user)
+    and identical(after.players, before.players)
 }
 
 // Returns today's squad, if the user may choose its lineup and the player is where they saw them.

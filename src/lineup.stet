@@ -11,6 +11,8 @@ import ./state { State }
 
 pub type Choice = place(player_id: Text, position: Position) | best_positions
 
+fn Choice.places(self, id: Str) -> Bool { self is :place(player_id, _) and player_id == id }
+
 // `spots` is the field after `changes`, on which `gain` more players are at their best position.
 pub data Proposal { spots: List<Spot>, changes: List<Change>, gain: Int }
 
@@ -55,6 +57,15 @@ export mutation choose(
     count_filled(shown_in(db, user)) == count_filled(shown_in(old db, user))
   }
 
+  // It moves no kept player, other than one whom the manager is placing.
+  claim if succeeds {
+    every it in (old db).kept {
+      if it.holds_in(shown_in(old db, user)) and not choice.places(it.player_id) {
+        it.holds_in(shown_in(db, user)) and db.kept.has(it)
+      }
+    }
+  }
+
   (before, after) = before_and_after(db, user, choice) catch Refusal(it) {
     fail calls.invalid(it.reason)
   }
@@ -67,6 +78,7 @@ export mutation choose(
   db.set_lineup(after.ids())
   prove every change in changes { db.players.has(change.player.id) }
   record_changes(edit db, edit tx, changes)
+  prove shown_in(db, user) == after.placing()
 }
 
 fn record_changes(edit db: State, edit tx: Tx, changes: [Change]) {
@@ -99,10 +111,26 @@ fn before_and_after(db: State, user: User, choice: Choice) -> (Squad, Squad) {
       and result.1.filled() == result.0.filled()
   }
 
+  claim if succeeds {
+    every it in db.kept {
+      if it.holds_in(result.0.placing()) and not choice.places(it.player_id) {
+        it.holds_in(result.1.placing())
+      }
+    }
+  }
+
   before = access.squad_to_line_up(db, user)
   after = match choice {
     :place(id, position) => placed(before, id, access.player(db, user, id, :decide), position)
     :best_positions => before.at_best_positions()
+  }
+
+  // The search only moves a kept player if there's no other way.
+  in_the_way =
+    before.changes_to(after).filter(it => it.ends_keeping and not choice.places(it.player.id))
+  if not in_the_way.is_empty() {
+    names = in_the_way.map(it => it.player.name).join(" and ")
+    fail Refusal { reason: "A kept player is in the way: {names} would have to move." }
   }
 
   (before, after)
@@ -115,21 +143,12 @@ fn placed(before: Squad, id: Str, player: Player, position: Position) -> Squad {
     fail Refusal { reason: "{name} doesn't play {label}." }
   }
 
-  after = before.with_player_at(id, position) catch less {
+  before.with_player_at(id, position) catch less {
     most = less.filled.with_noun("position", "positions")
     fail Refusal {
       reason: "With {name} at {label}, only {most} could be filled, and {before.filled()} are now.",
     }
   }
-
-  // The search only moves a kept player if there's no other way.
-  in_the_way = before.changes_to(after).filter(it => it.ends_keeping and it.player.id != id)
-  if not in_the_way.is_empty() {
-    names = in_the_way.map(it => it.player.name).join(" and ")
-    fail Refusal { reason: "A kept player is in the way: {names} would have to move." }
-  }
-
-  after
 }
 
 // Replaces a player's row, and makes the changes on the field that follow from that.
@@ -162,7 +181,7 @@ pub fn put_player(edit db: State, user: User, id: Str, now: Player) {
 }
 
 // `field.overview` claims to show this.
-spec fn shown_in(db: State, user: User) -> Placing { access.current_squad(db, user).placing() }
+pub spec fn shown_in(db: State, user: User) -> Placing { access.current_squad(db, user).placing() }
 
 spec fn signed_in(db: State) -> [(Text, Player)] { signed_among(db.players.entries()) }
 

@@ -147,14 +147,25 @@ fn accounts_for_keepings(before: State, after: State) -> Bool {
 }
 
 fn records(before: State, after: State, player_id: Text, deed: Deed) -> Bool {
+  claim every key: (Text, Text) {
+    if key.0 == player_id
+        and before.history.row(key) is none
+        and after.history.row(key)?.deed == deed {
+      result
+    }
+  }
+
   after.history.all().under(player_id).keys().any(key => {
     not before.history.has(key) and after.history.get(key)?.deed == deed
   })
 }
 
+// A proof starts from any data at all, so this lets through what was already out of place. A start
+// doesn't, since nobody is kept in its `before`.
 fn leaves_kept_in_place(before: State, after: State) -> Bool {
-  (after.kept == before.kept and after.lineup == before.lineup)
-    or after.kept.all(it => it.holds_in(after.lineup))
+  after.kept.all(it => {
+    it.holds_in(after.lineup) or (before.kept.has(it) and not it.holds_in(before.lineup))
+  })
 }
 
 // Otherwise everyone would be placed afresh, as they are in data that has no lineup yet.

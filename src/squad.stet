@@ -85,6 +85,15 @@ pub spec fn Squad.has_signed_of(self, players: [(Text, Player)]) -> Bool {
 
 pub spec fn Squad.placing(self) -> Placing { placing_of(@members, @team.lineup) }
 
+// Its kept players are just those of `kept` who are at their positions.
+pub spec fn Squad.keeps(self, kept: [Keeping]) -> Bool {
+  every position: Position {
+    @is_kept_at(position) == any it in kept {
+      it.position == position and @placing()[Int(position)] == it.player_id
+    }
+  }
+}
+
 // The field once this player has signed.
 pub spec fn Squad.placing_with(self, id: Str, player: Player) -> Placing {
   lineup = @team.room_for(skills(player.profile))?.lineup else @team.lineup
@@ -112,6 +121,7 @@ pub fn current(players: [(Text, Player)], saved: [Text?], kept: [Keeping]) -> Sq
   proved require are_distinct(players)
   claim identical(result.members, signed(players))
   claim if is_full_lineup(result.members, saved) { result.placing() == saved }
+  claim result.keeps(kept)
 
   in_turn = Squad(signed(players))
   (in_turn.lined_up(saved) else in_turn).keeping(kept)
@@ -120,6 +130,7 @@ pub fn current(players: [(Text, Player)], saved: [Text?], kept: [Keeping]) -> Sq
 // Keeps those of `kept` who are still at their positions.
 fn Squad.keeping(take self, kept: [Keeping]) -> Squad {
   claim identical(result.members, @members) and result.placing() == @placing()
+  claim result.keeps(kept)
 
   ids = @ids()
   @team.keep(kept.filter(it => it.holds_in(ids)).map(it => Int(it.position)))
@@ -261,6 +272,8 @@ pub fn Squad.spots(self) -> List<Spot> {
     }
   }
 
+  claim every spot in result { spot.is_kept == @is_kept_at(spot.position) }
+
   spots = Position.all.map(position => Spot {
     position,
     player: @player_at(position),
@@ -285,6 +298,10 @@ pub fn Squad.position_of(self, id: Str) -> Position? {
 pub fn Squad.changes_to(self, after: Squad) -> List<Change> {
   claim every change in result {
     any it in after.members { it.0 == change.player.id }
+  }
+
+  claim every change in result {
+    change.ends_keeping == (change.from is some(position) and @is_kept_at(position))
   }
 
   claim if identical(after.members, @members) {

@@ -244,6 +244,11 @@ pub State is saved_state.Stored {
 
 // Whoever leaves their position stops being kept.
 pub fn State.set_lineup(edit self, lineup: List<Text?>) {
+  claim identical(self, State { ..old self, lineup, kept: @kept })
+  claim every it: Keeping {
+    @kept.has(it) == ((old @kept).has(it) and it.holds_in(lineup))
+  }
+
   @lineup = lineup
   @kept.retain(it => it.holds_in(lineup))
 }

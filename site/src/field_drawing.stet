@@ -65,7 +65,11 @@ pub view FieldDrawing(
       }
     </ul>
   </div>
-  <Legend shows_changes={is_preview(moves, newcomers)} newcomers_are={newcomers_are} shows_kept={spots.any(spot => spot.is_kept)}/>
+  <Legend
+    shows_changes={is_preview(moves, newcomers)}
+    newcomers_are={newcomers_are}
+    shows_kept={spots.any(spot => spot.is_kept)}
+  />
 }
 
 fn is_preview(moves: [Move], newcomers: [Text]) -> Bool { moves.size + newcomers.size > 0 }

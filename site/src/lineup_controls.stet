@@ -132,7 +132,12 @@ view LineupQuestion(title: Str, choice: Choice, if_unchanged: Str, on.close) {
 view Outcome(proposal: Proposal) {
   Proposal { spots, changes, .. } = proposal
   moves = changes.filter_map(it => {
-    some(Move { player: it.player, from: try it.from, to: try it.to, ends_keeping: it.ends_keeping })
+    some(Move {
+      player: it.player,
+      from: try it.from,
+      to: try it.to,
+      ends_keeping: it.ends_keeping,
+    })
   })
 
   emptied =

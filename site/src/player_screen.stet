@@ -70,7 +70,9 @@ view FitPanel(file: PlayerFile) {
           :out_of_talks => "Out of talks"
         }
       </h2>
-      if file.is_kept { <span class="badge primary kept"><Icon name={icons.pin}/>"Kept"</span> }
+      if file.is_kept {
+        <span class="badge primary kept"><Icon name={icons.pin}/>"Kept"</span>
+      }
       if file.card.fit is :plays(position) and file.may.has(:decide) {
         <KeepButton post={Post { player_id: file.card.id, position }} is_kept={file.is_kept}/>
       }
