@@ -98,7 +98,7 @@ Someone who isn't signed in sees nothing, and nobody joins without an invitation
 - An offer stays out after its deadline, marked as overdue, and can still be accepted.
 - A new offer closes the one that's out. So does a refusal or a withdrawal, and releasing a player closes the one that they accepted.
 - Pay is in whole euros for the season. A player who signed with no offer adds nothing to the totals.
-- A decision is refused if the player's name, standing, offer or positions changed since the manager saw them, or whether the field is fuller with them than without. A release is also refused if it would no longer make the changes that were shown.
+- A decision is refused if the player's name, standing, offer or positions changed since the manager saw them, or whether the field is fuller with them than without, or how signing them would move a kept player. A release is also refused if it would no longer make the changes that were shown.
 - Only a player who has refused or been dropped can be deleted. Copies may remain in the store's log and in backups.
 - An offer's terms aren't kept on the device, so Escape, Cancel or a reload discards those that weren't recorded.
 - The app only records offers. It sends nothing to players.

@@ -21,6 +21,7 @@ pub data Status {
   positions: List<Position>,
   adds_a_position: Bool,
   release_changes: List<Change>,
+  kept_moved: List<Change>,
 }
 
 pub fn Status.new(id: Str, player: Player, impact: Impact) -> Status {
@@ -31,6 +32,7 @@ pub fn Status.new(id: Str, player: Player, impact: Impact) -> Status {
     positions: player.profile.positions(),
     adds_a_position: impact.before != impact.after,
     release_changes: impact.changes,
+    kept_moved: impact.kept_moved,
   }
 }
 

@@ -3,8 +3,15 @@ import ./rows { Player }
 import ./squad { Change, Squad }
 
 // `before` and `after` count the positions filled. `rivals` names the prospects who are needed now,
-// and then wouldn't be. `changes` has what a release would do to the other players.
-pub data Impact { before: Int, after: Int, rivals: List<Text>, changes: List<Change> }
+// and then wouldn't be. `changes` has what a release would do to the other players, and
+// `kept_moved` what a signing would do to those who are kept.
+pub data Impact {
+  before: Int,
+  after: Int,
+  rivals: List<Text>,
+  changes: List<Change>,
+  kept_moved: List<Change>,
+}
 
 pub fn Impact.new(players: [(Text, Player)], before: Squad, id: Str, player: Player) -> Impact {
   is_release = player.standing is :signed
@@ -18,10 +25,14 @@ pub fn Impact.new(players: [(Text, Player)], before: Squad, id: Str, player: Pla
     other_id != id and before.needs(other_id, other) and not after.needs(other_id, other)
   })
 
+  moves = if before.fit(id, player) is :needed(shown) { shown.moves } else { [] }
   Impact {
     before: before.filled(),
     after: after.filled(),
     rivals: rivals.map(it => it.1.profile.name),
     changes: if is_release { before.changes_to(after) } else { [] },
+    kept_moved: moves
+      .filter(it => it.ends_keeping)
+      .map(it => Change { player: it.player, from: it.from, to: it.to, ends_keeping: true }),
   }
 }

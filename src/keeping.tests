@@ -180,8 +180,11 @@ test "a prospect who only fits if a kept player moves is still needed, and ends 
   play(() => {
     sample = sample_club()
     (boss, samu) = (sample.boss, sample.id_of("Lehtonen"))
+    unwarned = file_of(boss, samu).status
     boss.send(keep(sample.id_of("Rantanen"), :pitcher))
+    expect file_of(boss, samu).status == unwarned
     boss.send(keep(sample.id_of("Hämäläinen"), :right_field))
+    expect boss.send(Server.decisions.record(Seen.of(unwarned), :sign)) fails _
     expect moves_for(boss, samu) == "2K, 3K Onni!"
     decide(boss, samu, :sign)
     expect on_field(boss) == "L Juha, S Aleksi, 1V Eetu, 2V Lauri, 2P Miika, 2K Samu, 3K Onni"

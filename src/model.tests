@@ -17,7 +17,7 @@ import ./offers
 import ./people { invited }
 import ./players
 import ./scouts
-import ./squad { Change, Named }
+import ./squad { Change, Move, Named }
 
 type Who = Int where 0 <= it < 3  // The manager is first.
 const names = ["Manager", "sari", "timo"]
@@ -319,6 +319,7 @@ data Grounds {
   can_play: List<Position>,
   adds_a_position: Bool,
   release_changes: List<Change>,
+  kept_moved: List<Move>,
 }
 
 // For each player, the model's grounds, and what a decision would send to show that it saw them.
@@ -328,6 +329,8 @@ fn Model.questions(self) -> List<(Grounds, Status)> {
     after_release = @mended(@signed.filter(it => it != slot))
     others =
       @listed.filter(it => it.standing is :signed and it.id != player.id).map(it => it.positions)
+    file = file_of(@clients[0], player.id)
+    moves = if file.card.fit is :needed(shown) { shown.moves } else { [] }
     grounds = Grounds {
       id: player.id,
       name: player.name,
@@ -337,9 +340,9 @@ fn Model.questions(self) -> List<(Grounds, Status)> {
       can_play: Position.all.filter(it => player.positions.has(it)),
       adds_a_position: most_filled(others + [player.positions], []) > most_filled(others, []),
       release_changes: @changes_to(after_release).filter(it => it.player.id != player.id),
+      kept_moved: moves.filter(move => @listed.any(it => it.id == move.player.id and it.is_kept)),
     }
 
-    file = file_of(@clients[0], player.id)
     expect file.is_kept == player.is_kept
     expect in_order(file.impact.changes) == grounds.release_changes
     (grounds, file.status)

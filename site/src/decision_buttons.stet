@@ -8,9 +8,8 @@ import ../../share/standing { Decision }
 import ../../src/decisions
 import ../../src/offers
 import ../../src/players { PlayerFile }
-import ../../src/squad { Change }
 import ./offer_dialog { OfferDialog }
-import ./player_parts { describe_change, preview_of }
+import ./player_parts { describe_change }
 import ./player_screen { describe_impact }
 
 pub view DecisionButtons(file: PlayerFile) {
@@ -86,13 +85,7 @@ fn question(file: PlayerFile, decision: Decision) -> (Text, Text) {
 }
 
 fn describe_signing(file: PlayerFile) -> Text {
-  moves = preview_of(file.card)?.reshuffle.moves else []
-  warnings = moves.filter(move => move.ends_keeping).map(move => {
-    change = Change { player: move.player, from: move.from, to: move.to, ends_keeping: true }
-    Text(" {describe_change(change)}.")
-  })
-
-  describe_impact(file) + warnings.join("")
+  describe_impact(file) + file.impact.kept_moved.map(it => " {describe_change(it)}.").join("")
 }
 
 fn describe_release(file: PlayerFile) -> Text {
