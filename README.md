@@ -4,7 +4,7 @@ A pesäpallo club's recruiting list. It matches the signed players to the nine f
 
 - **Field** shows next season's lineup, and who is needed. The manager can place a player, or put as many as possible at their best positions.
 - **What if** tries several signings together, and suggests a set that fills the gaps.
-- **Players** lists everyone. A player's own screen has their conversations, offers and history.
+- **Players** lists everyone. A player's own screen has their conversations, offers and history. There the manager can keep them at their position, so that the app makes room around them. If there's no other way to fill a position, a kept player still moves, which is NOTES.md's open question.
 - **My talks** has a scout's follow-ups, and the prospects who have no scout.
 - **Offers** adds up the manager's offers, and warns when they'd sign more players than they'd fill positions.
 
@@ -22,7 +22,7 @@ Open http://127.0.0.1:8081 and sign in with those details, as the manager. Invit
     stet prove             # proves the claims
     stet test --scripts    # runs the tests, and tries the built server
 
-To read the code, start with src/matching.stet for who is needed, src/lineup.stet and src/arranging.stet for choosing the lineup, src/state.stet for the saved data and its rules, and src/access.stet for who may do what. The page is in site/, and share/ has what both sides use.
+To read the code, start with src/matching.stet for who is needed, src/lineup.stet and src/arranging.stet for choosing the lineup, src/keeping.stet for keeping a player, src/state.stet for the saved data and its rules, and src/access.stet for who may do what. The page is in site/, and share/ has what both sides use.
 
 ## What's proved
 These are about calls that return, so they don't rule out a panic. They take Stet's store and sign-in on trust, and they stop at the server's reply.
@@ -32,6 +32,7 @@ For any saved list (src/field.stet and src/cards.stet, in the terms of src/field
 - Only signed players are on the field, under their own names. None covers two positions, or one that they can't play.
 - No other lineup of the signed players fills more positions, and the count of those filled is right.
 - Field shows the saved lineup, whenever that's playable and as full as it can be.
+- Field marks a player as kept exactly when they're saved as kept at that position.
 - A prospect is marked as needed exactly when signing them would fill more. That covers the replies for Field, Players, My talks and a player's own screen.
 - Field's reply leaves out nobody who is signed or in talks, and the reply for Players has everyone.
 - What if's lineup is valid and as full as it can be, for the signed players and the picked prospects (src/plan.stet).
@@ -45,6 +46,12 @@ For any choice of lineup (src/lineup.stet):
 - Each change that was confirmed happens, and nobody else's place changes. The field in the question's reply is today's, after just the changes that it lists.
 - It edits no player, so the same prospects are needed.
 - The field stays as full. That holds because the search's answer is checked on every call, and finding that answer is only tested.
+- Every kept player stays in place and stays kept, other than one whom the manager is placing. That's checked on every call too.
+
+For Keep here and Stop keeping (src/keeping.stet):
+- They're only accepted from the manager, and only while the player is at the position that was sent.
+- They move nobody and edit no player.
+- That player is then kept, or isn't, as was asked. Nobody else on the field starts or stops being kept.
 
 ### Changes
 For every mutation (`State.rules` and `State.invariants`, in src/state.stet):
@@ -59,7 +66,10 @@ For every mutation (`State.rules` and `State.invariants`, in src/state.stet):
 - Conversations, offers and history are never rewritten. Offers and history are only removed with their player.
 - Each entry in the history is saved under the account that acted. The name that's shown is whatever that account is called today.
 - A player keeps their place in the order of signing while they stay signed.
-- Only the manager changes the saved lineup. It only changes with a signing, a release, a change to a signed player's positions, or a new entry in the history that records a choice.
+- Only the manager changes the saved lineup. It only changes with a signing, a release, a change to a signed player's positions, or a new entry in the history that records a choice, or else to save the lineup that was already shown.
+- Only the manager changes who is kept.
+- No change leaves a kept player off the saved lineup, or away from the position where they were kept. Saved data is tested for that when a new release starts.
+- A keeping only starts with an entry in that player's history. It only ends with another, or when they leave that position.
 
 Making a scout a coach, or disabling them, leaves them with no players (src/people.stet).
 
@@ -87,9 +97,12 @@ A change that would break one of these isn't saved. They're tested, and not prov
 - That data from before senders were saved, or with two accounts of one name, still opens.
 - That the moves are as few as can be, which is compared with a slow search on generated squads, and that a tie goes to the player's best position.
 - That placing a player puts them there, and is refused only when it has to be. That placing, Use best positions, a release and a change of positions each give the lineup that NOTES.md says, ties included. src/arranging.tests and src/model.tests compare those with trying every lineup.
+- That a signing, a release and a change of positions leave the kept players alone whenever a lineup that's as full does, and otherwise move as few as can be. That's compared with trying every chain of moves and every lineup. src/plan.tests tries the first half for What if.
+- That while nobody is kept, lineups and moves are as they were, ties included. The slow searches that they're compared with also passed before players could be kept.
+- Which moves and changes are marked as ending a keeping, and that a player's own screen says whether they're kept.
 - That a release makes the changes that were shown, and how many more could be at their best.
 - That What if starts from the saved lineup.
-- That data from before the lineup was saved opens with the one that it showed, and that other edits move nobody in it.
+- That data from before the lineup was saved opens with the one that it showed, and that other edits move nobody in it. That data from before players could be kept opens with nobody kept.
 - That each change gets an entry in the history, and the right one.
 - That a decision is refused just when what it rests on has changed.
 - Which prospects are in My talks, and in which column.
@@ -107,7 +120,7 @@ The page uses the starter's look, data_table, dialog, menus, toasts, tooltips, r
 - shortcuts, since no action is repeated often enough to need a key.
 
 ## Putting it online
-Stet's pages are experimental. After changing a saved type, run `stet accept`. Going back to a release from before the lineup was saved takes a backup.
+Stet's pages are experimental. After changing a saved type, run `stet accept`. Going back to a release from before players could be kept takes a backup.
 
 For a hosting service, run `stet release --verify --target x86_64-linux-gnu` and then `stet deploy docker`, which adds a Dockerfile and out/backup. Ship everything in out/, and give it these settings. `stet doc DEPLOY BACKUPS` has the rest.
 - HOST=0.0.0.0 serves other machines, and PORT is 8080 by default. HOSTS lists the names that people call it by, separated by commas, such as notes.example.com or a router's nas.lan or nas.fritz.box. The server refuses any other, apart from an address or a local name such as localhost.
