@@ -468,6 +468,12 @@ test "a private row belongs to the player that it's under" {
   )
 }
 
+test "putting back a conversation just as it was is no change, so it breaks no rule" {
+  club = Club()
+  name = each("boss", "sari", "timo", "kai")
+  expect club.allows(name, db => db.conversations.put(("1", "old"), club.said("Wants a flat")))
+}
+
 // The claims in main.stet stop a rule from reading these. This would also notice one that used
 // `==`.
 test "the rules' verdict doesn't depend on an offer's terms or a conversation's words" (
@@ -480,7 +486,7 @@ test "the rules' verdict doesn't depend on an offer's terms or a conversation's 
       expect club.allows(name, db => db.offers.put(key, offer_of(Int(pay) + 1_000)))
         == (name == "boss" and key.1 == "new")
       expect club.allows(name, db => db.conversations.put(key, club.said(words)))
-        == (name == "sari" and key.1 == "new")
+        == (if key.1 == "new" { name == "sari" } else { words == "Wants a flat" })
     }
   }
 }
