@@ -25,7 +25,7 @@ Open http://127.0.0.1:8081 and sign in with those details, as the manager. Invit
 To read the code, start with src/matching.stet for who is needed, src/lineup.stet and src/arranging.stet for choosing the lineup, src/keeping.stet for keeping a player, src/state.stet for the saved data and its rules, and src/access.stet for who may do what. The page is in site/, and share/ has what both sides use.
 
 ## What's proved
-These are about calls that return, so they don't rule out a panic. They take Stet's store and sign-in on trust, and they stop at the server's reply.
+The proofs cover the server's replies and what it saves, and not what the page draws. They don't rule out a panic, or a valid change being refused. They take Stet's store and sign-in on trust.
 
 ### The field
 For any saved list (src/field.stet and src/cards.stet, in the terms of src/fielding.stet):
@@ -38,18 +38,17 @@ For any saved list (src/field.stet and src/cards.stet, in the terms of src/field
 - What if's lineup is valid and as full as it can be, for the signed players and the picked prospects (src/plan.stet).
 
 For any signing (src/signing.stet):
-- Recording it makes just the position changes that Field showed for that prospect, and none if they weren't needed.
-- It costs nobody on the field their place on it.
+- It makes just the position changes that Field gives for that prospect at that moment, and none if they aren't needed. If the lineup or who is kept has changed since the manager looked, those may not be the ones that they saw.
+- It sends nobody from the field to the reserve.
 
-For any choice of lineup (src/lineup.stet):
+For placing a player, and Use best positions (src/lineup.stet):
 - It's only accepted from the manager.
-- Each change that was confirmed happens, and nobody else's place changes. The field in the question's reply is today's, after just the changes that it lists.
+- The question gives today's field with just the changes that it lists. Confirming makes those changes, and moves nobody else.
 - It edits no player, so the same prospects are needed.
-- The field stays as full. That holds because the search's answer is checked on every call, and finding that answer is only tested.
-- Every kept player stays in place and stays kept, other than one whom the manager is placing. That's checked on every call too.
+- The field stays as full, and every kept player stays in place and stays kept, other than one whom the manager is placing. Both are checked on every call. Finding such a lineup is only tested.
 
 For Keep here and Stop keeping (src/keeping.stet):
-- They're only accepted from the manager, and only while the player is at the position that was sent.
+- They're only accepted from the manager, and only while the player is at the position where the manager saw them.
 - They move nobody and edit no player.
 - That player is then kept, or isn't, as was asked. Nobody else on the field starts or stops being kept.
 
@@ -66,20 +65,20 @@ For every mutation (`State.rules` and `State.invariants`, in src/state.stet):
 - Conversations, offers and history are never rewritten. Offers and history are only removed with their player.
 - Each entry in the history is saved under the account that acted. The name that's shown is whatever that account is called today.
 - A player keeps their place in the order of signing while they stay signed.
-- Only the manager changes the saved lineup. It only changes with a signing, a release, a change to a signed player's positions, or a new entry in the history that records a choice, or else to save the lineup that was already shown.
-- Only the manager changes who is kept.
-- No change leaves a kept player off the saved lineup, or away from the position where they were kept. Saved data is tested for that when a new release starts.
-- A keeping only starts with an entry in that player's history. It only ends with another, or when they leave that position.
+- Only the manager changes the saved lineup, or who is kept.
+- The saved lineup only changes with a signing, a release, a change to a signed player's positions, or a choice that's entered in the history. Saving the lineup that's already shown doesn't count as a change.
+- A player who is saved as kept is at the position where they were kept. **That doesn't mean that they can't be moved.** A signing, a release or a change of positions can move them, which ends the keeping. That those make room around them when they can is only tested.
+- Starting or ending a keeping adds an entry to that player's history, unless it ends because they've left the position.
 
 Making a scout a coach, or disabling them, leaves them with no players (src/people.stet).
 
 ### Access and secrets
 - The check on an action about a listed player allows exactly what the table in NOTES.md does (src/access.stet). That each export asks it about the right action is only tested.
-- Only three functions can open a private row (src/main.stet). The one for conversations answers just the player's scout and the manager, and the one for offers just the manager. Each gives only the rows of the player who was asked for.
-- The third only says whether an account wrote a conversation, and only the checks on saving can call it. So those checks can't read an offer's terms or a conversation's words. They do see that a row has been rewritten, and that they compare none with a guess is only tested.
+- A saved conversation is only opened for that player's scout or the manager, and a saved offer only for the manager. They get just those of the player whom they asked about (src/main.stet and src/access.stet).
+- The checks on saving can ask who wrote a conversation, but can't read its words or an offer's terms. They could still compare one with a guess. That they don't is only tested.
 - No query's reply or refusal depends on a saved offer, for anyone but the manager. None depends on a saved conversation, for anyone but the manager and that player's scout (src/privacy.stet).
 
-That last proof covers the eleven queries in its type `Query`. It leaves out the lists of people and of scouts, a scout's list of conversations with a player of their own, what mutations reply, and timing. The whole club is meant to see that an offer or a conversation took place.
+That last proof covers the eleven queries in its type `Query`. It leaves out the lists of people and of scouts, a scout's list of conversations with a player of their own, what mutations reply, and timing. The whole club is meant to see that an offer or a conversation took place, how talks are going and the follow-up date.
 
 ## What's checked at run time
 A change that would break one of these isn't saved. They're tested, and not proved:
@@ -97,7 +96,8 @@ A change that would break one of these isn't saved. They're tested, and not prov
 - That data from before senders were saved, or with two accounts of one name, still opens.
 - That the moves are as few as can be, which is compared with a slow search on generated squads, and that a tie goes to the player's best position.
 - That placing a player puts them there, and is refused only when it has to be. That placing, Use best positions, a release and a change of positions each give the lineup that NOTES.md says, ties included. src/arranging.tests and src/model.tests compare those with trying every lineup.
-- That a signing, a release and a change of positions leave the kept players alone whenever a lineup that's as full does, and otherwise move as few as can be. That's compared with trying every chain of moves and every lineup. src/plan.tests tries the first half for What if.
+- That a signing, a release and a change of positions leave the kept players alone whenever a lineup that's as full does, and otherwise move as few as can be. That's compared with trying every chain of moves and every lineup.
+- That What if moves no kept player if a plan that's as full moves none. Once it has to move one, it may move more than it needs to, as [REVIEWS.md](REVIEWS.md) shows.
 - That while nobody is kept, lineups and moves are as they were, ties included. The slow searches that they're compared with also passed before players could be kept.
 - Which moves and changes are marked as ending a keeping, and that a player's own screen says whether they're kept.
 - That a release makes the changes that were shown, and how many more could be at their best.
