@@ -1,0 +1,104 @@
+// Editing a player's positions, in the sample club.
+import test_tabs { BrowserTab, css, wait }
+import server/scenarios { TestClient }
+import ./club { decide, file_of, keep, kept_on_field, on_field, place, sample_club, stop_keeping }
+import ./main { play }
+import ./people { invited }
+import ./history
+
+with scenarios, test_tabs
+
+const at_first = "L Juha, S Aleksi, 1V Eetu, 2V Lauri, 2P Miika, 2K Onni"
+
+// Their saved positions with the best first, such as "S 1V".
+fn codes_of(client: TestClient, id: Str) -> Text {
+  file_of(client, id).card.profile.positions().map(it => it.code).join(" ")
+}
+
+fn question(tab: BrowserTab) -> List<Text> { tab.texts(css("dialog p")) }
+
+const about_onni = "Topi Kinnunen comes on at right field. "
+  + "Onni Hämäläinen moves from right field to left field, which ends their keeping."
+
+test "new positions that would end a keeping ask first, and Cancel saves nothing" {
+  play(() => {
+    sample = sample_club()
+    (boss, topi) = (sample.boss, sample.id_of("Kinnunen"))
+    boss.send(keep(sample.id_of("Hämäläinen"), :right_field))
+    earlier = boss.send(Server.history.of_player(topi)).map(it => it.text)
+    tab = boss.open_tab("/players/{topi}/edit")
+    tab.click("Right field")
+    tab.type("Current club", "Harjun Maila")
+    tab.click("Save")
+    expect kept_on_field(boss) == "2K Onni" and question(tab) == [about_onni]
+
+    tab.click(css("dialog button", text: "Cancel"))
+    expect on_field(boss) == at_first and kept_on_field(boss) == "2K Onni"
+    expect codes_of(boss, topi) == "L" and file_of(boss, topi).card.profile.club == ""
+    expect tab.is_checked("Right field") and tab.value("Current club") == "Harjun Maila"
+    expect tab.count(css(".form-error")) == 0
+
+    wait(1s)
+    tab.click("Save")
+    tab.set_network(each(:ok, :lost_reply(1)))
+    tab.click("Confirm")
+    wait(45s)
+    expect tab.texts(css("h1")) == ["Topi Kinnunen"] and tab.is_visible("Harjun Maila")
+    expect on_field(boss) == "L Juha, S Aleksi, 1V Eetu, 2V Lauri, 2P Miika, 2K Topi, 3K Onni"
+    expect kept_on_field(boss) == ""
+    expect boss.send(Server.history.of_player(topi)).map(it => it.text)
+      == [Text("Manager set their positions to L, 2K")] + earlier
+  })
+}
+
+test "only an edit that ends a keeping asks, and the edited player's own counts" {
+  play(() => {
+    sample = sample_club()
+    (boss, juha, lauri) = (sample.boss, sample.id_of("Rantanen"), sample.id_of("Heikkinen"))
+    boss.send(keep(juha, :pitcher))
+    tab = boss.open_tab("/players/{lauri}/edit")
+    tab.click("Left field")
+    tab.click("Save")
+    expect codes_of(boss, lauri) == "2V 3K" and on_field(boss) == at_first
+
+    tab.visit("/players/{juha}/edit")
+    tab.click("Third base")
+    tab.click("Save")
+    expect question(tab) == [
+      "Topi Kinnunen comes on at pitcher. "
+        + "Juha Rantanen moves from pitcher to third base, which ends their keeping.",
+    ]
+    tab.click(css("dialog button", text: "Cancel"))
+    boss.send(stop_keeping(juha, :pitcher))
+    wait(3s)
+    tab.click("Save")
+    expect question(tab).is_empty()
+    expect on_field(boss) == "L Topi, S Aleksi, 1V Eetu, 2V Lauri, 3V Juha, 2P Miika, 2K Onni"
+  })
+}
+
+test "a screen that hasn't heard of a keeping is asked too, and can't confirm old changes" {
+  play(() => {
+    sample = sample_club()
+    (mia, topi, onni) =
+      (invited("Mia", :manager).0, sample.id_of("Kinnunen"), sample.id_of("Hämäläinen"))
+    tab = sample.boss.open_tab("/players/{topi}/edit")
+    tab.click("Right field")
+    tab.set_network(:late_request(1s))
+    tab.click("Save")
+    mia.send(keep(onni, :right_field))
+    wait(10s)
+    expect codes_of(mia, topi) == "L" and question(tab) == [about_onni]
+
+    if each(true, false) { place(mia, onni, :left_field) } else { decide(mia, topi, :release) }
+    wait(3s)
+    tab.click("Confirm")
+    expect tab.has_text(css(".form-error"), "no longer") and tab.is_checked("Right field")
+    expect codes_of(mia, topi) == "L"
+
+    // It now ends no keeping.
+    wait(1s)
+    tab.click("Save")
+    expect codes_of(mia, topi) == "L 2K"
+  })
+}
