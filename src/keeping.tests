@@ -11,6 +11,8 @@ import ./lineup { Choice }
 import ./main { play }
 import ./people { invited }
 import ./decisions
+import ./players
+import ./field
 
 with scenarios
 
@@ -214,6 +216,30 @@ test "new positions move a kept player if the field would otherwise be less full
     set_positions(boss, juha, [:pitcher, :left_shortstop])
     expect on_field(boss) == "L Topi, S Aleksi, 1V Eetu, 2V Lauri, 2P Miika, 3P Juha, 2K Onni"
     expect kept_on_field(boss) == ""
+  })
+}
+
+type Signed = Int where 0 <= it < 7
+
+test "no change of positions ends a keeping that the manager wasn't shown" (
+  edits: [(Signed, Position, Position); 6],
+  is_free: [Bool; 9],
+) {
+  set_time_limit(2m)
+  play(() => {
+    boss = sample_club().boss
+    ids = boss.send(Server.players.list()).map(it => it.id)
+    for (player, best, other) in edits {
+      for spot in boss.send(Server.field.overview()).spots {
+        if spot.player is some(it) and not is_free[Int(spot.position)] {
+          boss.send(keep(it.id, spot.position))
+        }
+      }
+
+      kept = kept_on_field(boss)
+      _ = set_positions(boss, ids[player], [best, other]) catch _ {}
+      expect kept_on_field(boss) == kept
+    }
   })
 }
 

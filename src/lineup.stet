@@ -159,6 +159,11 @@ pub fn put_player(edit db: State, user: User, id: Str, now: Player) {
       and is_full_lineup(signed_in(db), db.lineup)
   }
 
+  // It's told of nothing that the manager was shown, so an edit may end no keeping.
+  claim if succeeds and (old db).players.row(id)?.standing == :signed and now.standing is :signed {
+    warns_of_endings([], old db, db, user)
+  }
+
   was = db.players.get(id) else panic("only a listed player is replaced")
   if signed_positions(was) == signed_positions(now) {
     db.players.put(id, now)
@@ -177,6 +182,15 @@ pub fn put_player(edit db: State, user: User, id: Str, now: Player) {
     prove every it in signed_in(db) { before.members.has(it) }
     proof squad.has_full_lineup(before, signed_in(db))
     db.set_lineup(before.ids())
+  }
+}
+
+// Everyone who was kept still is, unless one of these changes says that it ends their keeping.
+pub spec fn warns_of_endings(shown: [Change], before: State, after: State, user: User) -> Bool {
+  every it in before.kept {
+    if it.holds_in(shown_in(before, user)) and not after.kept.has(it) {
+      any change in shown { change.player.id == it.player_id and change.ends_keeping }
+    }
   }
 }
 

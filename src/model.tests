@@ -41,6 +41,7 @@ type Step =
   | act(Who, Slot, Deed)
   | decide(Slot, Decision)
   | sign(Slot)
+  | retrain(Slot, Base, Base)
   | place(Slot, choice: u8)
   | try_to_place(Who, Slot, Base)
   | use_best_positions
@@ -132,6 +133,7 @@ fn Model.take_step(edit self, step: Step) {
     :decide(slot, decision) => @act(0, slot, :decide(decision))
     :delete_talk(slot, choice) => @act(@listed[slot].scout else 0, slot, :delete_talk(choice))
     :sign(slot) => @act(0, slot, :decide(:sign))
+    :retrain(slot, best, other) => @act(0, slot, :retrain(best, other))
     :place(slot, choice) => {
       positions = @listed[slot].positions
       @place(0, slot, positions[Int(choice) % positions.size])
@@ -178,6 +180,11 @@ fn Model.act(edit self, who: Who, slot: Slot, deed: Deed) {
   }
 
   if deed is :decide(:sign) { @make_shown_moves(slot) }
+  if deed is :retrain(best, other) and not @warning_for(slot, best, other).is_empty() {
+    expect @send(who, @listed[slot].id, deed) fails e and e.kind is :invalid
+    return
+  }
+
   @send(who, @listed[slot].id, deed)
   if deed is :delete { @listed[slot] = @enter(slot, who) }
   edit player = @listed[slot]
@@ -201,6 +208,14 @@ fn Model.act(edit self, who: Who, slot: Slot, deed: Deed) {
 
   if deed is :decide(:release) { @signed.retain(it => it != slot) }
   if deed is :decide(:release) | :retrain(_, _) { @go_to(@mended(@signed)) }
+}
+
+// The changes that the manager has to confirm first, which is none unless one ends a keeping.
+fn Model.warning_for(self, slot: Slot, best: Base, other: Base) -> List<Change> {
+  var retrained = copy self
+  retrained.listed[slot].positions = [Position.all[best], Position.all[other]]
+  changes = @changes_to(retrained.mended(@signed))
+  if changes.any(it => it.ends_keeping) { changes } else { [] }
 }
 
 table standing_after(decision: Decision, standing: Standing) -> Standing? {
