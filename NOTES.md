@@ -1,7 +1,7 @@
 # Notes
 
 ## Open questions
-**Should a kept player stay put even if that leaves a position empty?** The ticket has the app make room around kept players, but sometimes there's no way round. If Onni (right field, left field) is kept in right field, Samu (right field) only fills one more if Onni moves. Leaving Onni there would break the rule that the field is as full as the signed players allow, which the ticket doesn't name, so that rule wins. Samu is still needed, and signing him moves Onni and ends the keeping. A release or a change of positions can do the same. A prospect's moves, What if and the questions before a signing or a release all say so, but a change of positions asks nothing first. If the promise should win, "as full as the signed players allow" and "needed" both have to be reworded.
+None.
 
 ## Rules that must always hold
 
@@ -39,6 +39,8 @@ Someone who isn't signed in sees nothing, and nobody joins without an invitation
 - The latest signing comes last in the order of signing, and the rest of that order never changes.
 - Only the manager keeps a player or uses Stop keeping, and doing so moves nobody.
 - A kept player is always on the field, at the position where they were kept.
+- A kept player still moves when there's no other way to fill as many positions.
+- No change of positions ends a keeping that the manager wasn't shown first.
 - While nobody is kept, every lineup and every prospect's moves are as they were before players could be kept.
 
 ### Recruiting
@@ -64,6 +66,8 @@ Someone who isn't signed in sees nothing, and nobody joins without an invitation
 - Both are refused if the player is no longer at the position that the manager saw. If another manager has just done the same, nothing changes and there's no second entry.
 - The app makes room around kept players, even if that takes more changes. The rules and ties below choose among the lineups that leave them alone.
 - If every fullest lineup moves a kept player, a signing, a release or a change of positions moves as few of them as it can.
+- Saving new positions asks first if that would end anybody's keeping, the edited player's included. The question lists every change, and Cancel leaves the form as it was. Any other edit asks nothing.
+- That question doesn't follow other people's changes. Confirming is refused if the player has been edited since, or if the changes, the names in them or the keepings that they end are no longer the ones shown. Save then asks afresh, if it still has to.
 - What if and Fill the gaps try a prospect last if they'd move a kept player, so they only move one when the plan would otherwise be less full. Real signings are made one at a time, so their order can matter.
 - Placing someone is refused if it would have to move another player who is kept, and the refusal names them. If the field would be less full whoever moved, it says that instead.
 - A player stops being kept when they leave that position, with no entry in the history. A move or a change that's shown says if it ends a keeping.

@@ -4,7 +4,7 @@ A pesäpallo club's recruiting list. It matches the signed players to the nine f
 
 - **Field** shows next season's lineup, and who is needed. The manager can place a player, or put as many as possible at their best positions.
 - **What if** tries several signings together, and suggests a set that fills the gaps.
-- **Players** lists everyone. A player's own screen has their conversations, offers and history. There the manager can keep them at their position, so that the app makes room around them. If there's no other way to fill a position, a kept player still moves, which is NOTES.md's open question.
+- **Players** lists everyone. A player's own screen has their conversations, offers and history. There the manager can keep them at their position, so that the app makes room around them. If there's no other way to fill a position, a kept player still moves. An edit that would move one asks first.
 - **My talks** has a scout's follow-ups, and the prospects who have no scout.
 - **Offers** adds up the manager's offers, and warns when they'd sign more players than they'd fill positions.
 
@@ -78,7 +78,7 @@ Making a scout a coach, or disabling them, leaves them with no players (src/peop
 - The checks on saving can ask who wrote a conversation, but can't read its words or an offer's terms. They could still compare one with a guess. That they don't is only tested.
 - No query's reply or refusal depends on a saved offer, for anyone but the manager. None depends on a saved conversation, for anyone but the manager and that player's scout (src/privacy.stet).
 
-That last proof covers the eleven queries in its type `Query`. It leaves out the lists of people and of scouts, a scout's list of conversations with a player of their own, what mutations reply, and timing. The whole club is meant to see that an offer or a conversation took place, how talks are going and the follow-up date.
+That last proof covers the twelve queries in its type `Query`. It leaves out the lists of people and of scouts, a scout's list of conversations with a player of their own, what mutations reply, and timing. The whole club is meant to see that an offer or a conversation took place, how talks are going and the follow-up date.
 
 ## What's checked at run time
 A change that would break one of these isn't saved. They're tested, and not proved:

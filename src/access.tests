@@ -70,6 +70,11 @@ fn set_up_users(name: Str) -> Customer {
   reserve = club.sign(boss, "Reserve of {name}", [:left_field])
   club.place(boss, reserve, :left_field)
   boss.send(club.keep(reserve, :left_field))
+  shown = club.warning_for(boss, reserve, [:right_field])
+  club.set_positions(boss, reserve, [:right_field], confirmed: shown)
+  club.set_positions(boss, reserve, [:left_field])
+  club.place(boss, reserve, :left_field)
+  boss.send(club.keep(reserve, :left_field))
   boss.send(club.stop_keeping(reserve, :left_field))
 
   mistake = club.enter(scout, "Mistake of {name}", [:catcher])

@@ -17,7 +17,7 @@ import ./offers
 import ./people { invited }
 import ./players { PlayerFile }
 import ./scouts
-import ./squad { Spot }
+import ./squad { Change, Spot }
 
 // Enters a player whose best position is the first, and returns their id.
 pub fn enter(scout: TestClient, name: Str, positions: List<Position>, club: Str = "") -> Text {
@@ -32,11 +32,25 @@ pub fn rename(client: TestClient, id: Str, name: Str) {
   _ = client.send(Server.players.update(id, Edit.of(profile, Profile { ..profile, name })))
 }
 
+fn with_positions(profile: Profile, positions: [Position]) -> Profile {
+  Profile { ..profile, best_position: positions[0], other_positions: positions[1..] }
+}
+
 // Their best position is the first.
-pub fn set_positions(client: TestClient, id: Str, positions: List<Position>) {
+pub fn set_positions(
+  client: TestClient,
+  id: Str,
+  positions: List<Position>,
+  confirmed: List<Change> = [],
+) {
   was = file_of(client, id).card.profile
-  now = Profile { ..was, best_position: positions[0], other_positions: positions[1..] }
-  _ = client.send(Server.players.update(id, Edit.of(was, now)))
+  change = Edit.of(was, with_positions(was, positions))
+  _ = client.send(Server.players.update(id, change, confirmed: confirmed))
+}
+
+// The changes that the manager would be asked to confirm for those positions.
+pub fn warning_for(boss: TestClient, id: Str, positions: List<Position>) -> List<Change> {
+  boss.send(Server.lineup.warning(id, with_positions(file_of(boss, id).card.profile, positions)))
 }
 
 // The filled positions, such as "L Juha, S Aleksi".

@@ -77,6 +77,48 @@ test "only an edit that ends a keeping asks, and the edited player's own counts"
   })
 }
 
+test "the question works by keyboard, and gives the name that's about to be saved" {
+  play(() => {
+    sample = sample_club()
+    sample.boss.send(keep(sample.id_of("Hämäläinen"), :right_field))
+    tab = sample.boss.open_tab("/players/{sample.id_of("Kinnunen")}/edit")
+    tab.press_in("Right field", "space")
+    tab.type("Name", " Topias Kinnunen ")
+    tab.press("enter")
+    expect question(tab) == [about_onni.replace("Topi", "Topias")]
+    tab.press("escape")
+    expect question(tab).is_empty() and tab.is_focused("Name") and tab.is_checked("Right field")
+    wait(1s)
+    tab.press("enter")
+    wait(1s)
+    expect kept_on_field(sample.boss) == "2K Onni"
+    tab.press_in("Confirm", "enter")
+    expect on_field(sample.boss).ends_with("2K Topias, 3K Onni")
+  })
+}
+
+test "an open question saves nothing once its screen is left, or the player has been edited" {
+  play(() => {
+    sample = sample_club()
+    (mia, topi) = (invited("Mia", :manager).0, sample.id_of("Kinnunen"))
+    mia.send(keep(sample.id_of("Hämäläinen"), :right_field))
+    tab = sample.boss.open_tab("/players/{topi}")
+    for target in ["Edit", "Right field", "Save"] { tab.click(target) }
+    if each(true, false) {
+      tab.back()
+    } else {
+      club.set_positions(mia, topi, [:pitcher, :second_base])
+      wait(3s)
+      tab.click("Confirm")
+      expect tab.has_text(css(".form-error"), "has changed since")
+      tab.click("Save")
+      expect tab.is_visible("Keep mine")
+    }
+
+    expect question(tab).is_empty() and kept_on_field(mia) == "2K Onni"
+  })
+}
+
 test "a screen that hasn't heard of a keeping is asked too, and can't confirm old changes" {
   play(() => {
     sample = sample_club()

@@ -4,11 +4,12 @@ import ../share/standing { Decision }
 import ./account { manager }
 import ./club {
   choice_as_shown, decide, file_of, keep, kept_on_field, on_field, place, proposal_for, sample_club,
-  set_positions, sign, stop_keeping,
+  set_positions, sign, stop_keeping, warning_for,
 }
 import ./earlier_release { play_with_signed }
 import ./lineup { Choice }
 import ./main { play }
+import ./squad { Change }
 import ./people { invited }
 import ./decisions
 import ./players
@@ -177,7 +178,6 @@ test "a signing makes room around a kept player, even if that takes more moves" 
   })
 }
 
-// NOTES.md's open question is about these three.
 test "a prospect who only fits if a kept player moves is still needed, and ends that keeping" {
   play(() => {
     sample = sample_club()
@@ -213,7 +213,8 @@ test "new positions move a kept player if the field would otherwise be less full
     sample = sample_club()
     (boss, juha) = (sample.boss, sample.id_of("Rantanen"))
     boss.send(keep(juha, :pitcher))
-    set_positions(boss, juha, [:pitcher, :left_shortstop])
+    shown = warning_for(boss, juha, [:pitcher, :left_shortstop])
+    set_positions(boss, juha, [:pitcher, :left_shortstop], confirmed: shown)
     expect on_field(boss) == "L Topi, S Aleksi, 1V Eetu, 2V Lauri, 2P Miika, 3P Juha, 2K Onni"
     expect kept_on_field(boss) == ""
   })
@@ -236,10 +237,41 @@ test "no change of positions ends a keeping that the manager wasn't shown" (
         }
       }
 
-      kept = kept_on_field(boss)
-      _ = set_positions(boss, ids[player], [best, other]) catch _ {}
-      expect kept_on_field(boss) == kept
+      (id, before) = (ids[player], boss.send(Server.field.overview()).spots)
+      shown = warning_for(boss, id, [best, other])
+      if not shown.is_empty() {
+        for wrong in [List<Change>(), shown[1..], shown.filter(it => not it.ends_keeping)] {
+          expect set_positions(boss, id, [best, other], confirmed: wrong) fails _
+        }
+      }
+
+      set_positions(boss, id, [best, other], confirmed: shown)
+      after = boss.send(Server.field.overview()).spots
+      ended = before.filter(it => it.is_kept and not after[Int(it.position)].is_kept)
+      expect shown.filter(it => it.ends_keeping).filter_map(it => it.from).sorted_by(it => Int(it))
+        == ended.map(it => it.position)
+      expect shown.is_empty() == ended.is_empty()
     }
+  })
+}
+
+test "if one manager keeps a player as another edits around them, the keeping isn't lost" {
+  play(() => {
+    sample = sample_club()
+    (mia, topi, onni) =
+      (invited("Mia", :manager).0, sample.id_of("Kinnunen"), sample.id_of("Hämäläinen"))
+    simulate(only: [], () => {
+      saved = tasks.map_index(2, i => {
+        if i == 0 {
+          return mia.post_call(keep(onni, :right_field)).status() == 200
+        }
+
+        set_positions(sample.boss, topi, [:pitcher, :right_field]) catch _ { return false }
+        true
+      })
+
+      expect saved[0] != saved[1] and kept_on_field(mia) == (if saved[0] { "2K Onni" } else { "" })
+    })
   })
 }
 
@@ -288,7 +320,7 @@ test "a keeping ends, with no entry, when its player can't play there or is rele
     set_positions(boss, juha, [:pitcher, :second_base])
     expect on_field(boss) == at_first and kept_on_field(boss) == "L Juha, 2V Lauri"
 
-    set_positions(boss, juha, [:second_base])
+    set_positions(boss, juha, [:second_base], confirmed: warning_for(boss, juha, [:second_base]))
     expect on_field(boss) == "L Topi, S Aleksi, 1V Eetu, 2V Lauri, 2P Miika, 2K Onni"
     expect kept_on_field(boss) == "2V Lauri" and file_of(boss, juha).card.fit is :reserve
     expect history_of(boss, juha)[..3] == [

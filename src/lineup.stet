@@ -2,6 +2,8 @@
 import calls { Seen }
 import server/backend { Tx, User }
 import ../share/positions { Position }
+import ../share/profile { Profile }
+import ../share/refusals
 import ./access
 import ./fielding { count_filled, is_full_lineup, Placing, signed_among }
 import ./history
@@ -151,21 +153,54 @@ fn placed(before: Squad, id: Str, player: Player, position: Position) -> Squad {
   }
 }
 
-// Replaces a player's row, and makes the changes on the field that follow from that.
-pub fn put_player(edit db: State, user: User, id: Str, now: Player) {
+// What the manager has to confirm before this player can be saved with this profile.
+export query warning(user: User, db: State, id: Text, profile: Profile) -> List<Change> {
+  before = access.squad_to_line_up(db, user)
+  edited = before.members.map(((member_id, member)) => {
+    (
+      member_id,
+      if member_id == id { Player { ..member, profile: profile.tidied() } } else { member },
+    )
+  })
+
+  to_confirm(before, Squad(edited).mended(before))
+}
+
+// An edit that ends a keeping has all of its changes confirmed, and any other has none.
+fn to_confirm(before: Squad, after: Squad) -> List<Change> {
+  changes = before.changes_to(after)
+  if changes.any(it => it.ends_keeping) { changes } else { [] }
+}
+
+fn check_confirmed(needed: [Change], confirmed: [Change]) {
+  if confirmed == needed { return }
+  if confirmed.is_empty() {
+    fail calls.invalid("That would end a keeping.").with_code(refusals.unconfirmed)
+  }
+
+  fail calls.invalid(
+    "That wasn't saved, because it would no longer make the changes that were shown."
+  )
+}
+
+// Replaces a player's row, and makes the changes on the field that follow from that. An edit is
+// refused unless `confirmed` is what `warning` gives for it.
+pub fn put_player(edit db: State, user: User, id: Str, now: Player, confirmed: [Change] = []) {
   claim identical(db.lineup, old db.lineup) or is_full_lineup(signed_in(db), db.lineup)
   claim if (old db).players.row(id)?.standing != :signed and now.standing is :signed {
     db.lineup == access.current_squad(old db, user).placing_with(id, now)
       and is_full_lineup(signed_in(db), db.lineup)
   }
 
-  // It's told of nothing that the manager was shown, so an edit may end no keeping.
   claim if succeeds and (old db).players.row(id)?.standing == :signed and now.standing is :signed {
-    warns_of_endings([], old db, db, user)
+    warns_of_endings(confirmed, old db, db, user)
+      and (confirmed.is_empty()
+        or are_all_changes(confirmed, shown_in(old db, user), shown_in(db, user)))
   }
 
   was = db.players.get(id) else panic("only a listed player is replaced")
   if signed_positions(was) == signed_positions(now) {
+    check_confirmed([], confirmed)
     db.players.put(id, now)
     return
   }
@@ -174,6 +209,7 @@ pub fn put_player(edit db: State, user: User, id: Str, now: Player) {
   db.players.put(id, now)
   if was.standing is :signed {
     after = Squad(squad.signed(access.players(db, user))).mended(before)
+    if now.standing is :signed { check_confirmed(to_confirm(before, after), confirmed) }
     proof squad.has_full_lineup(after, signed_in(db))
     db.set_lineup(after.ids())
   } else {

@@ -41,6 +41,24 @@ test "the question about the lineup fits a phone, with its buttons in view" {
   })
 }
 
+test "the question before an edit that ends a keeping fits a phone, with the longest names" {
+  set_time_limit(2m)
+  play(() => {
+    sample = sample_club()
+    (topi, onni) = (sample.id_of("Kinnunen"), sample.id_of("Hämäläinen"))
+    club.rename(sample.boss, topi, longest(60, "1"))
+    club.rename(sample.boss, onni, longest(60, "2"))
+    sample.boss.send(keep(onni, :right_field))
+    tab = sample.boss.open_tab("/players/{topi}/edit")
+    tab.resize(390, 560)
+    tab.click("Right field")
+    tab.click("Save")
+    expect tab.has_text(css("dialog"), "comes on") and not tab.overflows_horizontally(boxes)
+    button = tab.bounding_box("Confirm")
+    expect button.y + button.height <= 560.0
+  })
+}
+
 test "a kept player's screen and Field fit a phone, with the longest name" {
   set_time_limit(2m)
   play(() => {

@@ -3,7 +3,6 @@
 import calls { Edit, Seen }
 import server/scenarios { TestClient, kill, move_clock, start }
 import ../share/positions { Position }
-import ../share/profile { Profile }
 import ../share/standing { Decision, Standing }
 import ./account { manager, signed_in }
 import ./club { file_of }
@@ -180,12 +179,8 @@ fn Model.act(edit self, who: Who, slot: Slot, deed: Deed) {
   }
 
   if deed is :decide(:sign) { @make_shown_moves(slot) }
-  if deed is :retrain(best, other) and not @warning_for(slot, best, other).is_empty() {
-    expect @send(who, @listed[slot].id, deed) fails e and e.kind is :invalid
-    return
-  }
-
-  @send(who, @listed[slot].id, deed)
+  confirmed = if deed is :retrain(best, other) { @ask_first(slot, best, other) } else { [] }
+  @send(who, @listed[slot].id, deed, confirmed: confirmed)
   if deed is :delete { @listed[slot] = @enter(slot, who) }
   edit player = @listed[slot]
   match deed {
@@ -210,12 +205,19 @@ fn Model.act(edit self, who: Who, slot: Slot, deed: Deed) {
   if deed is :decide(:release) | :retrain(_, _) { @go_to(@mended(@signed)) }
 }
 
-// The changes that the manager has to confirm first, which is none unless one ends a keeping.
-fn Model.warning_for(self, slot: Slot, best: Base, other: Base) -> List<Change> {
+// Returns the changes that the manager has to confirm, which is none unless one ends a keeping.
+fn Model.ask_first(self, slot: Slot, best: Base, other: Base) -> List<Change> {
   var retrained = copy self
-  retrained.listed[slot].positions = [Position.all[best], Position.all[other]]
+  (id, positions) = (@listed[slot].id, [Position.all[best], Position.all[other]])
+  retrained.listed[slot].positions = positions
   changes = @changes_to(retrained.mended(@signed))
-  if changes.any(it => it.ends_keeping) { changes } else { [] }
+  shown = club.warning_for(@clients[0], id, positions)
+  expect in_order(shown) == (if changes.any(it => it.ends_keeping) { changes } else { [] })
+  if not shown.is_empty() {
+    expect club.set_positions(@clients[0], id, positions) fails e and e.kind is :invalid
+  }
+
+  shown
 }
 
 table standing_after(decision: Decision, standing: Standing) -> Standing? {
@@ -246,19 +248,15 @@ fn Model.allows(self, who: Who, player: Listed, deed: Deed) -> Bool {
   }
 }
 
-fn Model.send(self, who: Who, id: Text, deed: Deed) {
+fn Model.send(self, who: Who, id: Text, deed: Deed, confirmed: List<Change> = []) {
   client = @clients[who]
   match deed {
-    :retrain(best, other) => {
-      was = file_of(client, id).card.profile
-      now = Profile {
-        ..was,
-        best_position: Position.all[best],
-        other_positions: [Position.all[other]],
-      }
-
-      _ = client.send(Server.players.update(id, Edit.of(was, now)))
-    }
+    :retrain(best, other) => club.set_positions(
+      client,
+      id,
+      [Position.all[best], Position.all[other]],
+      confirmed: confirmed,
+    )
     :rename => club.rename(client, id, "{file_of(client, id).card.profile.name}x")
     :take_on => client.send(Server.scouts.take_on(id))
     :hand_over(to) => club.hand_over(client, id, to.map(it => copy @ids[it]))

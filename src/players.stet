@@ -10,6 +10,7 @@ import ./impact { Impact }
 import ./lineup
 import ./rows { Deed, Player }
 import ./scouts { Assignment }
+import ./squad { Change }
 import ./state { name_key, State }
 
 export query list(user: User, db: State) -> List<Card> {
@@ -56,19 +57,21 @@ export mutation add(user: User, edit db: State, edit tx: Tx, profile: Profile) -
   id
 }
 
+// `confirmed` has the changes on the field that the manager was asked about, if they were.
 export mutation update(
   user: User,
   edit db: State,
   edit tx: Tx,
   id: Text,
   change: Edit<Profile>,
+  confirmed: List<Change> = [],
 ) -> Profile {
   player = access.player(db, user, id, :update)
   profile = change.over(player.profile).tidied()
   if profile == player.profile { return profile }
   if profile.name != player.profile.name { _ = access.player(db, user, id, :rename) }
   if name_key(profile.name) != name_key(player.profile.name) { check_new_name(db, profile.name) }
-  lineup.put_player(edit db, user, id, Player { ..player, profile })
+  lineup.put_player(edit db, user, id, Player { ..player, profile }, confirmed: confirmed)
 
   positions = profile.positions()
   deed: Deed = if positions == player.profile.positions() {

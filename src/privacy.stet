@@ -5,6 +5,7 @@ import calls { CallError }
 import error
 import server/backend { Now, User }
 import server/private_rows { Private }
+import ../share/profile { Profile }
 import ../share/roles { Role }
 import ./account { Me }
 import ./cards { Card }
@@ -17,6 +18,7 @@ import ./offers { Book, MadeOffer }
 import ./plan { Plan }
 import ./players { PlayerFile }
 import ./rows { Conversation, Offer }
+import ./squad { Change }
 import ./state { State }
 
 // Adding, changing or removing an offer makes no difference to anyone but the manager.
@@ -71,6 +73,7 @@ pub type Query =
   | field
   | history(id: Text)
   | lineup(Choice)
+  | warning(id: Text, profile: Profile)
   | offers(id: Text)
   | book
   | plan(picks: List<Text>)
@@ -84,6 +87,7 @@ type Outcome =
   | field(Overview)
   | history(List<Line>)
   | lineup(Preview)
+  | warning(List<Change>)
   | offers(List<MadeOffer>)
   | book(Book)
   | plan(Plan)
@@ -109,6 +113,7 @@ fn reply_to(db: State, user: User, now: Now, asked: Query) -> Outcome {
     :field => :field(field.overview(user, db))
     :history(id) => :history(history.of_player(user, db, id))
     :lineup(choice) => :lineup(lineup.preview(user, db, choice))
+    :warning(id, profile) => :warning(lineup.warning(user, db, id, profile))
     :offers(id) => :offers(offers.to_player(user, now, db, id))
     :book => :book(offers.book(user, now, db))
     :plan(picks) => :plan(plan.outcome(user, db, picks))

@@ -304,7 +304,9 @@ pub fn Squad.changes_to(self, after: Squad) -> List<Change> {
     change.ends_keeping == (change.from is some(position) and @is_kept_at(position))
   }
 
-  claim if identical(after.members, @members) {
+  claim if every it in @members {
+    any other in after.members { other.0 == it.0 }
+  } {
     are_all_changes(result, @placing(), after.placing())
   }
 

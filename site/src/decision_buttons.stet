@@ -9,7 +9,7 @@ import ../../src/decisions
 import ../../src/offers
 import ../../src/players { PlayerFile }
 import ./offer_dialog { OfferDialog }
-import ./player_parts { describe_change }
+import ./player_parts { describe_change, describe_changes }
 import ./player_screen { describe_impact }
 
 pub view DecisionButtons(file: PlayerFile) {
@@ -90,5 +90,5 @@ fn describe_signing(file: PlayerFile) -> Text {
 
 fn describe_release(file: PlayerFile) -> Text {
   if file.impact.changes.is_empty() { return "Nobody would move." }
-  file.impact.changes.map(change => "{describe_change(change)}.").join(" ")
+  describe_changes(file.impact.changes)
 }

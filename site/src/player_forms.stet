@@ -1,11 +1,17 @@
 // The screens for entering a player and for editing one.
+import calls { Edit }
 import editing { Draft }
+import form_state
 import icons { Icon }
 import router
+import widgets/dialog
 import ../../share/positions { Position }
 import ../../share/profile { Profile }
+import ../../share/refusals
+import ../../src/lineup
 import ../../src/players
 import ./layout { Field, Shell }
+import ./player_parts { describe_changes }
 
 pub view AddPlayerLink() {
   <a class="button primary" href="/players/new"><Icon name={icons.plus}/>"Add a player"</a>
@@ -48,10 +54,7 @@ view EditPlayerScreen(id: Text) at "/players/{id}/edit" in Shell {
     <form
       edits={edit @draft}
       key={id}
-      on.submit={
-        await Server.players.update(id, form)
-        router.return_to("/players/{id}")
-      }
+      on.submit={if await save(id, form) { router.return_to("/players/{id}") }}
     >
       <ProfileFields profile={edit @draft} saved={@file.card.profile}/>
       <footer>
@@ -60,6 +63,25 @@ view EditPlayerScreen(id: Text) at "/players/{id}/edit" in Shell {
       </footer>
     </form>
   </main>
+}
+
+// Returns false if the manager cancels. It's the server that says whether to ask, since this screen
+// may not have heard of a keeping yet.
+fn save(id: Text, change: Edit<Profile>) -> Bool {
+  await Server.players.update(id, change) catch refusal {
+    if refusal.code != refusals.unconfirmed { fail refusal }
+    changes = await Server.lineup.warning(id, form_state.typed(change))
+    is_sure = changes.is_empty()
+      or await dialog.confirm(
+        "Save, and move a kept player?",
+        detail: describe_changes(changes),
+        accept: "Confirm",
+      )
+    if not is_sure { return false }
+    await Server.players.update(id, change, confirmed: changes)
+  }
+
+  true
 }
 
 view ProfileFields(edit profile: Draft<Profile>, saved: Profile? = none) {

@@ -99,6 +99,10 @@ pub fn describe_change(change: Change) -> Text {
   "{name} moves from {from} to {to}{ending}"
 }
 
+pub fn describe_changes(changes: [Change]) -> Text {
+  changes.map(change => "{describe_change(change)}.").join(" ")
+}
+
 pub view Changes(changes: [Change]) {
   <ul class="steps changes">
     for change in changes key change.player.id { <li>{describe_change(change)}</li> }
