@@ -1,6 +1,7 @@
 // Editing a player's positions, in the sample club.
 import test_tabs { BrowserTab, css, wait }
 import server/scenarios { TestClient }
+import ../share/positions { Position }
 import ./club { decide, file_of, keep, kept_on_field, on_field, place, sample_club, stop_keeping }
 import ./main { play }
 import ./people { invited }
@@ -142,5 +143,49 @@ test "a screen that hasn't heard of a keeping is asked too, and can't confirm ol
     wait(1s)
     tab.click("Save")
     expect codes_of(mia, topi) == "L 2K"
+  })
+}
+
+fn choose_best(tab: BrowserTab, position: Position) {
+  tab.type("Best position", "{position.label} ({position.finnish})")
+}
+
+test "a new best replaces the old one, from the open list or by the Down key" {
+  play(() => {
+    sample = sample_club()
+    aleksi = sample.id_of("Koskela")
+    tab = sample.boss.open_tab("/players/{aleksi}/edit")
+    if each(true, false) {
+      choose_best(tab, :second_base)
+    } else {
+      for _ in 0..2 { tab.press_in("Best position", "down") }
+    }
+
+    tab.click("Save")
+    expect codes_of(sample.boss, aleksi) == "2V 1V"
+  })
+}
+
+test "ticking a position and then making it the best keeps the old best" {
+  play(() => {
+    sample = sample_club()
+    lauri = sample.id_of("Heikkinen")
+    tab = sample.boss.open_tab("/players/{lauri}/edit")
+    tab.click("Catcher")
+    choose_best(tab, :catcher)
+    tab.click("Save")
+    expect codes_of(sample.boss, lauri) == "S 2V" and on_field(sample.boss) == at_first
+  })
+}
+
+test "the old best can still be unticked by hand" {
+  play(() => {
+    sample = sample_club()
+    aleksi = sample.id_of("Koskela")
+    tab = sample.boss.open_tab("/players/{aleksi}/edit")
+    choose_best(tab, :first_base)
+    tab.click("Catcher")
+    tab.click("Save")
+    expect codes_of(sample.boss, aleksi) == "1V"
   })
 }
