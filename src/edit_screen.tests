@@ -2,6 +2,7 @@
 import test_tabs { BrowserTab, css, wait }
 import server/scenarios { TestClient }
 import ../share/positions { Position }
+import ./account { manager }
 import ./club { decide, file_of, keep, kept_on_field, on_field, place, sample_club, stop_keeping }
 import ./main { play }
 import ./people { invited }
@@ -187,5 +188,54 @@ test "the old best can still be unticked by hand" {
     tab.click("Catcher")
     tab.click("Save")
     expect codes_of(sample.boss, aleksi) == "1V"
+  })
+}
+
+// Four positions are enough for every way that a best and a tick can meet.
+type Base = Int where 0 <= it < 4
+type Gesture = choose(Base) | click(Base)
+
+fn ticked(tab: BrowserTab) -> List<Position> {
+  labels = tab.texts(css(".position-choices label:has(input:checked)"))
+  Position.all.filter(it => labels.has(it.label))
+}
+
+test "the ticks depend only on the best that's chosen now, and on what was ticked by hand" (
+  saved: (Base, Base, Base),
+  gestures: [Gesture; 12],
+  is_reloaded: Bool,
+) {
+  set_time_limit(2m)
+  play(() => {
+    (boss, saved_best) = (manager(), Position.all[saved.0])
+    theirs: List<Position> = [saved_best, Position.all[saved.1], Position.all[saved.2]]
+    aho = club.enter(boss, "Aho", theirs)
+    tab = boss.open_tab("/players/{aho}/edit")
+    var best = saved_best, by_hand = Map<Position, Bool>()
+    for gesture in gestures {
+      match gesture {
+        :choose(base) => {
+          best = Position.all[base]
+          choose_best(tab, best)
+        }
+        :click(base) => {
+          position = Position.all[base]
+          if position == best { continue }
+          by_hand[position] = not ticked(tab).has(position)
+          tab.click(position.label)
+        }
+      }
+
+      was_ticked = by_hand.get(best) else theirs.has(best)
+      expect ticked(tab) == Position.all.filter(it => {
+        it == best
+          or (by_hand.get(it) else (if it == saved_best { was_ticked } else { theirs.has(it) }))
+      })
+    }
+
+    shown = ticked(tab)
+    if is_reloaded { tab.reload() }
+    tab.click("Save")
+    expect file_of(boss, aho).card.profile.positions() == [best] + shown.filter(it => it != best)
   })
 }
