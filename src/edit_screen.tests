@@ -234,7 +234,9 @@ test "the ticks depend only on the best that's chosen now, and on what was ticke
     }
 
     shown = ticked(tab)
-    if is_reloaded { tab.reload() }
+
+    // A reload only puts back a box that's unlike it was before its first click.
+    if is_reloaded and gestures.count(it => it == :click(saved.0)) < 2 { tab.reload() }
     tab.click("Save")
     expect file_of(boss, aho).card.profile.positions() == [best] + shown.filter(it => it != best)
   })

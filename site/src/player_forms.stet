@@ -5,13 +5,13 @@ import form_state
 import icons { Icon }
 import router
 import widgets/dialog
-import ../../share/positions { Position }
 import ../../share/profile { Profile }
 import ../../share/refusals
 import ../../src/lineup
 import ../../src/players
 import ./layout { Field, Shell }
 import ./player_parts { describe_changes }
+import ./position_fields { PositionFields }
 
 pub view AddPlayerLink() {
   <a class="button primary" href="/players/new"><Icon name={icons.plus}/>"Add a player"</a>
@@ -85,44 +85,15 @@ fn save(id: Text, change: Edit<Profile>) -> Bool {
 }
 
 view ProfileFields(edit profile: Draft<Profile>, saved: Profile? = none) {
-  // Choosing another of their positions as the best only changes the order.
-  fn keep_old_best() {
-    was = saved else return
-    best = @profile.best_position.value() else return
-    others = @profile.other_positions.value() else return
-    if was.other_positions.has(best) and not others.has(was.best_position) {
-      @profile.other_positions.set(others + [was.best_position])
-    }
-  }
-
   <div class="field-pair">
     <Field label="Name" name="name" value={edit @profile.name} required autocomplete="off"/>
     <Field label="Current club" value={edit @profile.club}/>
   </div>
-  <label>
-    "Best position"
-    <select value={edit @profile.best_position} required on.change={keep_old_best()}>
-      <option value="">"Choose one"</option>
-      for position in Position.all {
-        <option value={position.name}>"{position.label} ({position.finnish})"</option>
-      }
-    </select>
-  </label>
-  <fieldset>
-    <legend>"Can also play"</legend>
-    <div class="position-choices">
-      for position in Position.all {
-        <label>
-          if @profile.best_position.value() == position {
-            <input type="checkbox" checked disabled/>
-          } else {
-            <input type="checkbox" value={position.name} checked={edit @profile.other_positions}/>
-          }
-          {position.label}
-        </label>
-      }
-    </div>
-  </fieldset>
+  <PositionFields
+    best={edit @profile.best_position}
+    others={edit @profile.other_positions}
+    old_best={saved?.best_position}
+  />
   <label>
     "Scouting report"
     <textarea aria-label="Scouting report" rows="4" value={edit @profile.report}></textarea>
