@@ -241,3 +241,34 @@ test "the ticks depend only on the best that's chosen now, and on what was ticke
     expect file_of(boss, aho).card.profile.positions() == [best] + shown.filter(it => it != best)
   })
 }
+
+test "when both have changed the positions, mine or theirs is kept whole" {
+  play(() => {
+    sample = sample_club()
+    (mia, aleksi) = (invited("Mia", :manager).0, sample.id_of("Koskela"))
+    path: Text = "/players/{aleksi}/edit"
+    (mine, hers) = (sample.boss.open_tab(path), mia.open_tab(path))
+    mine.click("Pitcher")
+    choose_best(hers, :first_base)
+
+    // Her save may come before my screen has heard of it.
+    is_heard = each(true, false)
+    if not is_heard {
+      mine.set_network(:late_request(1s))
+      mine.click("Save")
+    }
+
+    hers.click("Save")
+    wait(5s)
+    if is_heard { mine.click("Save") }
+    expect codes_of(mia, aleksi) == "1V S"
+    expect mine.has_text(css(".field-error"), "“first base (best), catcher”")
+    expect mine.count(css("input[aria-invalid]")) == 0
+
+    (button, expected) = each(("Keep mine", "S L 1V"), ("Use theirs", "1V S"))
+    mine.click(button)
+    mine.click("Save")
+    expect mine.texts(css("h1")) == ["Aleksi Koskela"]
+    expect codes_of(mia, aleksi) == expected and on_field(mia) == at_first
+  })
+}
