@@ -272,3 +272,58 @@ test "when both have changed the positions, mine or theirs is kept whole" {
     expect codes_of(mia, aleksi) == expected and on_field(mia) == at_first
   })
 }
+
+// The positions that the form shows, with the best first.
+fn shown_positions(tab: BrowserTab) -> List<Position> {
+  best = Position.from_name(tab.value("Best position")) else panic("no best is chosen")
+  [best] + ticked(tab).filter(it => it != best)
+}
+
+fn make(tab: BrowserTab, gestures: [Gesture]) {
+  for gesture in gestures {
+    match gesture {
+      :choose(base) => choose_best(tab, Position.all[base])
+      :click(base) => if shown_positions(tab)[0] != Position.all[base] {
+        tab.click(Position.all[base].label)
+      }
+    }
+  }
+}
+
+type Gestures = List<Gesture> where it.size <= 4
+
+test "two people's edits save the positions that one of them had, and never a mixture" (
+  saved: (Base, Base),
+  my_gestures: Gestures,
+  her_gestures: Gestures,
+  keeps_mine: Bool,
+) {
+  set_time_limit(2m)
+  play(() => {
+    (boss, (sari, _)) = (manager(), invited("Sari"))
+    aho = club.enter(sari, "Aho", [Position.all[saved.0], Position.all[saved.1]])
+    (mine, hers) = (boss.open_tab("/players/{aho}/edit"), sari.open_tab("/players/{aho}/edit"))
+    first = shown_positions(mine)
+    make(mine, my_gestures)
+    make(hers, her_gestures)
+    mine.type("Current club", "Harjun Maila")
+    hers.type("Scouting report", "Quick hands")
+    (my_own, her_own) = (shown_positions(mine), shown_positions(hers))
+    hers.click("Save")
+    wait(3s)
+
+    mine.click("Save")
+    do_clash = my_own != first and her_own != first and my_own != her_own
+    expect mine.is_visible("Keep mine") == do_clash and mine.count(css("input[aria-invalid]")) == 0
+    if do_clash {
+      mine.click(if keeps_mine { "Keep mine" } else { "Use theirs" })
+    }
+
+    expected = if my_own == first or (do_clash and not keeps_mine) { her_own } else { my_own }
+    expect shown_positions(mine) == expected
+    mine.click("Save")
+    profile = file_of(boss, aho).card.profile
+    expect profile.positions() == expected
+    expect profile.club == "Harjun Maila" and profile.report == "Quick hands"
+  })
+}
