@@ -82,6 +82,8 @@ Someone who isn't signed in sees nothing, and nobody joins without an invitation
 - A signing needs no offer, since current players have contracts from before the app.
 - A signed player who fills no extra position is a reserve. The manager may still make such an offer or signing, and is told that it fills nothing.
 - In Edit, the saved best stays ticked exactly when the new best was already ticked, whether that tick was saved or just made. Otherwise it's replaced. Positions that are passed on the way make no difference. Once the saved best has been ticked or unticked by hand, it stays so whichever other best is chosen.
+- In Edit, the best position and the ticks are one thing. If two people have changed it, the form says what the other saved and marks no single tick. Keep mine leaves exactly what I had, and Use theirs gives exactly what was saved. Changes to different things both survive.
+- After Keep mine, choosing yet another best still goes by the saved best that my form began with.
 - A prospect who has an offer out is still a prospect, and isn't on the field.
 - Someone who has refused isn't a prospect, so is never marked as needed. The manager can reopen talks.
 - Once an offer is withdrawn or talks are reopened, the scout may rename the player again. The closed offers and the history go with the new name.

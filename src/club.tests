@@ -2,6 +2,7 @@
 import calls { Edit, ExportCall, Seen }
 import time { Date }
 import server/scenarios { TestClient }
+import ../share/details { Details }
 import ../share/positions { Position }
 import ../share/profile { Profile }
 import ../share/standing { Decision }
@@ -27,9 +28,14 @@ pub fn enter(scout: TestClient, name: Str, positions: List<Position>, club: Str 
 
 pub fn file_of(client: TestClient, id: Str) -> PlayerFile { client.send(Server.players.get(id)) }
 
+// What the form for editing a player would send.
+pub fn edit_of(was: Profile, now: Profile) -> Edit<Details> {
+  Edit.of(Details.of(was), Details.of(now))
+}
+
 pub fn rename(client: TestClient, id: Str, name: Str) {
   profile = file_of(client, id).card.profile
-  _ = client.send(Server.players.update(id, Edit.of(profile, Profile { ..profile, name })))
+  _ = client.send(Server.players.update(id, edit_of(profile, Profile { ..profile, name })))
 }
 
 fn with_positions(profile: Profile, positions: [Position]) -> Profile {
@@ -44,7 +50,7 @@ pub fn set_positions(
   confirmed: List<Change> = [],
 ) {
   was = file_of(client, id).card.profile
-  change = Edit.of(was, with_positions(was, positions))
+  change = edit_of(was, with_positions(was, positions))
   _ = client.send(Server.players.update(id, change, confirmed: confirmed))
 }
 

@@ -23,8 +23,11 @@ test "only the manager records a decision, or edits a player who has signed" {
 
     decide(manager(), aho, :sign)
     profile = file_of(sari, aho).card.profile
-    moving =
-      Server.players.update(aho, Edit.of(profile, Profile { ..profile, best_position: :catcher }))
+    moving = Server.players.update(aho, club.edit_of(profile, Profile {
+      ..profile,
+      best_position: :catcher,
+    }))
+
     expect sari.send(moving) fails e and e.message == "Only the manager edits a signed player."
     _ = manager().send(moving)
     expect file_of(sari, aho).card.fit == :plays(:catcher)
@@ -76,7 +79,7 @@ test "a decision is refused if the player's positions have changed" {
     aho = enter(sari, "Aho", [:pitcher])
     shown = file_of(boss, aho)
     moved = Profile { ..shown.card.profile, best_position: :catcher }
-    _ = sari.send(Server.players.update(aho, Edit.of(shown.card.profile, moved)))
+    _ = sari.send(Server.players.update(aho, club.edit_of(shown.card.profile, moved)))
     expect boss.send(Server.decisions.record(Seen.of(shown.status), :sign)) fails e
       and e.code == "changed_elsewhere"
   })

@@ -262,7 +262,7 @@ test "when both have changed the positions, mine or theirs is kept whole" {
     wait(5s)
     if is_heard { mine.click("Save") }
     expect codes_of(mia, aleksi) == "1V S"
-    expect mine.has_text(css(".field-error"), "“first base (best), catcher”")
+    expect mine.is_visible("Someone else has saved: first base (best), catcher.")
     expect mine.count(css("input[aria-invalid]")) == 0
 
     (button, expected) = each(("Keep mine", "S L 1V"), ("Use theirs", "1V S"))
@@ -315,6 +315,7 @@ test "two people's edits save the positions that one of them had, and never a mi
     mine.click("Save")
     do_clash = my_own != first and her_own != first and my_own != her_own
     expect mine.is_visible("Keep mine") == do_clash and mine.count(css("input[aria-invalid]")) == 0
+    expect mine.screen().contains("Someone else has saved") == do_clash
     if do_clash {
       mine.click(if keeps_mine { "Keep mine" } else { "Use theirs" })
     }
@@ -325,5 +326,34 @@ test "two people's edits save the positions that one of them had, and never a mi
     profile = file_of(boss, aho).card.profile
     expect profile.positions() == expected
     expect profile.club == "Harjun Maila" and profile.report == "Quick hands"
+  })
+}
+
+test "after someone else's positions come in, a new best replaces theirs" {
+  play(() => {
+    sample = sample_club()
+    aleksi = sample.id_of("Koskela")
+    tab = sample.boss.open_tab("/players/{aleksi}/edit")
+    make(tab, each(List<Gesture>(), [Gesture.choose(2)], [Gesture.choose(0), :click(1)]))
+    club.set_positions(sample.boss, aleksi, [:first_base, :catcher])
+    wait(3s)
+    if shown_positions(tab) != [Position.first_base, :catcher] {
+      for button in ["Save", "Use theirs"] { tab.click(button) }
+    }
+
+    choose_best(tab, :second_base)
+    expect shown_positions(tab) == [Position.second_base, :catcher]
+  })
+}
+
+test "a player can't be saved with no best position" {
+  play(() => {
+    sample = sample_club()
+    aleksi = sample.id_of("Koskela")
+    tab = sample.boss.open_tab("/players/{aleksi}/edit")
+    tab.click("Left field")
+    tab.type("Best position", "Choose one")
+    tab.click("Save")
+    expect tab.count(css(".field-error")) == 1 and codes_of(sample.boss, aleksi) == "S 1V"
   })
 }

@@ -18,9 +18,13 @@ test "a coach reads who did what about a player, and nothing about another"
     (aho, _) = (enter(sari, "Aho", [:pitcher]), enter(timo, "Berg", [:catcher]))
     first = file_of(sari, aho).card.profile
     second = Profile { ..first, other_positions: [:left_field] }
-    _ = sari.send(Server.players.update(aho, Edit.of(first, first)))
-    _ = sari.send(Server.players.update(aho, Edit.of(first, second)))
-    _ = sari.send(Server.players.update(aho, Edit.of(second, Profile { ..second, club: "Veto" })))
+    _ = sari.send(Server.players.update(aho, club.edit_of(first, first)))
+    _ = sari.send(Server.players.update(aho, club.edit_of(first, second)))
+    _ = sari.send(Server.players.update(aho, club.edit_of(second, Profile {
+      ..second,
+      club: "Veto",
+    })))
+
     hand_over(sari, aho, timo_id)
     boss.send(Server.people.set_disabled(timo_id, true))
     sari.send(Server.scouts.take_on(aho))

@@ -1,6 +1,7 @@
 // The list of players, and entering and editing them.
 import calls { Edit }
 import server/backend { Tx, User }
+import ../share/details { Details }
 import ../share/profile { Profile }
 import ./access { Action }
 import ./cards { Card }
@@ -63,12 +64,12 @@ export mutation update(
   edit db: State,
   edit tx: Tx,
   id: Text,
-  change: Edit<Profile>,
+  change: Edit<Details>,
   confirmed: List<Change> = [],
-) -> Profile {
+) -> Details {
   player = access.player(db, user, id, :update)
-  profile = change.over(player.profile).tidied()
-  if profile == player.profile { return profile }
+  profile = change.over(Details.of(player.profile)).profile().tidied()
+  if profile == player.profile { return Details.of(profile) }
   if profile.name != player.profile.name { _ = access.player(db, user, id, :rename) }
   if name_key(profile.name) != name_key(player.profile.name) { check_new_name(db, profile.name) }
   lineup.put_player(edit db, user, id, Player { ..player, profile }, confirmed: confirmed)
@@ -81,7 +82,7 @@ export mutation update(
   }
 
   history.record(edit db, edit tx, id, deed)
-  profile
+  Details.of(profile)
 }
 
 // If a player could be entered twice, two scouts could be talking to them.

@@ -3,6 +3,7 @@ import server/scenarios { anonymous, kill, start }
 import ./account { manager }
 import ./main { play }
 import ./people { invited }
+import ./club
 
 with scenarios
 
@@ -38,7 +39,7 @@ test "nobody is entered twice, however their name is typed" {
     }
 
     other = boss.send(Server.players.add(aho))
-    renaming = Edit.of(aho, Profile { ..aho, name: "Eetu Mäki" })
+    renaming = club.edit_of(aho, Profile { ..aho, name: "Eetu Mäki" })
     expect boss.send(Server.players.update(other, renaming)) fails e
       and e.message.starts_with("Eetu Mäki is already on the list.")
   })
@@ -48,7 +49,7 @@ test "a player's own name doesn't keep its spelling from being mended" {
   play(() => {
     (boss, typed) = (manager(), Profile { ..aho, name: "a ho" })
     id = boss.send(Server.players.add(typed))
-    expect boss.send(Server.players.update(id, Edit.of(typed, aho))) == aho
+    expect boss.send(Server.players.update(id, club.edit_of(typed, aho))).profile() == aho
   })
 }
 
@@ -97,7 +98,7 @@ test "a name that reads like a listed one is refused, and one that doesn't is ac
     other = boss.send(Server.players.add(aho))
     expect boss.send(Server.players.add(twin)) fails e
       and e.message.starts_with("Juha-Matti Mäki is already on the list.")
-    expect boss.send(Server.players.update(other, Edit.of(aho, twin))) fails e
+    expect boss.send(Server.players.update(other, club.edit_of(aho, twin))) fails e
       and e.message.starts_with("Juha-Matti Mäki is already on the list.")
 
     _ = boss.send(Server.players.add(Profile { ..aho, name: "{twin.name}nen" }))

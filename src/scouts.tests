@@ -15,7 +15,8 @@ test "a prospect belongs to the scout who entered them, until that scout hands t
     ((sari, _), (timo, timo_id)) = (invited("sari"), invited("timo"))
     aho = enter(sari, "Aho", [:pitcher])
     profile = file_of(sari, aho).card.profile
-    renaming = Server.players.update(aho, Edit.of(profile, Profile { ..profile, name: "Ahonen" }))
+    renaming =
+      Server.players.update(aho, club.edit_of(profile, Profile { ..profile, name: "Ahonen" }))
     expect timo.send(Server.scouts.take_on(aho)) fails e
       and e.message == "Another scout has already taken them on."
     expect club.hand_over(timo, aho, timo_id) fails e and e.kind is :forbidden

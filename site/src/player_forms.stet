@@ -5,13 +5,14 @@ import form_state
 import icons { Icon }
 import router
 import widgets/dialog
-import ../../share/profile { Profile }
+import ../../share/details { Details }
+import ../../share/profile { ClubName, PlayerName, Profile, Report }
 import ../../share/refusals
 import ../../src/lineup
 import ../../src/players
 import ./layout { Field, Shell }
 import ./player_parts { describe_changes }
-import ./position_fields { PositionFields }
+import ./position_fields { PositionFields, PositionsEditor }
 
 pub view AddPlayerLink() {
   <a class="button primary" href="/players/new"><Icon name={icons.plus}/>"Add a player"</a>
@@ -35,7 +36,9 @@ view NewPlayerScreen() at "/players/new" in Shell {
         router.replace("/players/{id}")
       }
     >
-      <ProfileFields profile={edit @draft}/>
+      <ProfileFields name={edit @draft.name} club={edit @draft.club} report={edit @draft.report}>
+        <PositionFields best={edit @draft.best_position} others={edit @draft.other_positions}/>
+      </ProfileFields>
       <footer>
         <button type="button" on.click={router.return_to("/players")}>"Cancel"</button>
         <button class="primary">"Add player"</button>
@@ -46,7 +49,8 @@ view NewPlayerScreen() at "/players/new" in Shell {
 
 view EditPlayerScreen(id: Text) at "/players/{id}/edit" in Shell {
   live file = await Server.players.get(id)
-  var draft = Draft.of(@file.card.profile)
+  live saved = Details.of(@file.card.profile)
+  var draft = Draft.of(@saved)
 
   <title>"Edit {@file.card.profile.name}"</title>
   <main class="flow narrow">
@@ -56,7 +60,9 @@ view EditPlayerScreen(id: Text) at "/players/{id}/edit" in Shell {
       key={id}
       on.submit={if await save(id, form) { router.return_to("/players/{id}") }}
     >
-      <ProfileFields profile={edit @draft} saved={@file.card.profile}/>
+      <ProfileFields name={edit @draft.name} club={edit @draft.club} report={edit @draft.report}>
+        <PositionsEditor positions={edit @draft.positions} saved={@saved.positions}/>
+      </ProfileFields>
       <footer>
         <button type="button" on.click={router.return_to("/players/{id}")}>"Cancel"</button>
         <button class="primary">"Save"</button>
@@ -67,10 +73,10 @@ view EditPlayerScreen(id: Text) at "/players/{id}/edit" in Shell {
 
 // Returns false if the manager cancels. It's the server that says whether to ask, since this screen
 // may not have heard of a keeping yet.
-fn save(id: Text, change: Edit<Profile>) -> Bool {
+fn save(id: Text, change: Edit<Details>) -> Bool {
   await Server.players.update(id, change) catch refusal {
     if refusal.code != refusals.unconfirmed { fail refusal }
-    changes = await Server.lineup.warning(id, form_state.typed(change))
+    changes = await Server.lineup.warning(id, form_state.typed(change).profile())
     is_sure = changes.is_empty()
       or await dialog.confirm(
         "Save, and move a kept player?",
@@ -84,19 +90,21 @@ fn save(id: Text, change: Edit<Profile>) -> Bool {
   true
 }
 
-view ProfileFields(edit profile: Draft<Profile>, saved: Profile? = none) {
+// `children` has the fields for their positions.
+view ProfileFields(
+  edit name: Draft<PlayerName>,
+  edit club: Draft<ClubName>,
+  edit report: Draft<Report>,
+  children: view(),
+) {
   <div class="field-pair">
-    <Field label="Name" name="name" value={edit @profile.name} required autocomplete="off"/>
-    <Field label="Current club" value={edit @profile.club}/>
+    <Field label="Name" name="name" value={edit @name} required autocomplete="off"/>
+    <Field label="Current club" value={edit @club}/>
   </div>
-  <PositionFields
-    best={edit @profile.best_position}
-    others={edit @profile.other_positions}
-    old_best={saved?.best_position}
-  />
+  children()
   <label>
     "Scouting report"
-    <textarea aria-label="Scouting report" rows="4" value={edit @profile.report}></textarea>
+    <textarea aria-label="Scouting report" rows="4" value={edit @report}></textarea>
     <small>"Everyone in the club can read this."</small>
   </label>
 }
