@@ -1,9 +1,9 @@
-import test_tabs { css, wait }
+import test_tabs { BrowserTab, css, in_row, wait }
 import server/scenarios
 import ../share/positions { Position }
 import ../share/profile { Profile }
 import ../share/standing { Standing }
-import ./club { decide, describe, enter, keep, offer, sample_club, talk }
+import ./club { decide, describe, enter, keep, offer, sample_club, set_positions, talk }
 import ./main { play }
 import ./rows { Keeping }
 
@@ -106,6 +106,69 @@ test "a plan only moves a kept player if it would otherwise be less full" with s
     expect through.filled == 7 and through.moves.map(it => it.ends_keeping) == [true]
     expect not through.spots.any(it => it.is_kept)
     expect club.kept_on_field(sample.timo) == "2K Onni"
+  })
+}
+
+// The names on the planned field that have a pin.
+fn pinned(tab: BrowserTab) -> List<Text> { tab.texts(css(".spot:has(.pin) a")) }
+
+test "in any order of ticking, and by Fill the gaps, a plan ends one keeping and not two"
+    with scenarios, test_tabs {
+  set_time_limit(2m)
+  play(() => {
+    sample = sample_club()
+    (boss, aleksi) = (sample.boss, sample.id_of("Koskela"))
+    set_positions(boss, aleksi, [:catcher, :first_base, :left_shortstop])
+    boss.send(keep(aleksi, :catcher))
+    boss.send(keep(sample.id_of("Mäkelä"), :first_base))
+    _ = enter(boss, "Pekka Aho", [:first_base])
+    names = ["Veeti Niemi", "Elias Korhonen", "Pekka Aho"]
+    tab = boss.open_tab("/plan")
+    for order in [[0, 1, 2], [0, 2, 1], [1, 0, 2], [1, 2, 0], [2, 0, 1], [2, 1, 0]] {
+      for i in order { tab.click("Try {names[i]}") }
+      expect tab.is_visible("8 of 9 with this plan, from 6 today")
+      expect tab.texts(css(".spot.new")) == ["1V Pekka Aho", "3P Elias Korhonen"]
+      expect tab.is_visible(in_row("Veeti Niemi", "Only a reserve"))
+      expect tab.texts(css(".steps li"))
+        == ["Eetu Mäkelä moves from first base to third base, which ends their keeping"]
+      expect pinned(tab) == ["Aleksi Koskela"]
+      tab.click("Clear")
+    }
+
+    decide(boss, sample.id_of("Virtanen"), :refuse)
+    wait(3s)
+    tab.click("Fill the gaps")
+    expect tab.is_visible("9 of 9 with this plan, from 6 today")
+    expect ticked(tab) == ["Samu Lehtonen", "Elias Korhonen", "Pekka Aho"]
+    expect pinned(tab) == ["Aleksi Koskela"]
+  })
+}
+
+fn ticked(tab: BrowserTab) -> List<Text> {
+  tab.texts(css(".picks li:has(input:checked) .player-name"))
+}
+
+test "a kept player who finishes where they were kept is drawn as kept" with scenarios, test_tabs {
+  play(() => {
+    sample = sample_club()
+    (boss, lauri) = (sample.boss, sample.id_of("Heikkinen"))
+    set_positions(boss, lauri, [:second_base, :left_field])
+    set_positions(boss, sample.id_of("Lehtonen"), [:right_field, :first_base])
+    boss.send(keep(lauri, :second_base))
+    boss.send(keep(sample.id_of("Mäkelä"), :first_base))
+    boss.send(keep(sample.id_of("Hämäläinen"), :right_field))
+    tab = boss.open_tab("/plan")
+    for name in each(["Samu Lehtonen", "Niko Järvinen"], ["Niko Järvinen", "Samu Lehtonen"]) {
+      tab.click("Try {name}")
+    }
+
+    expect tab.is_visible("8 of 9 with this plan, from 6 today")
+    expect tab.texts(css(".spot.new")) == ["1V Samu Lehtonen", "2V Niko Järvinen"]
+    expect tab.texts(css(".steps li")) == [
+      "Eetu Mäkelä moves from first base to third base, which ends their keeping",
+      "Lauri Heikkinen moves from second base to left field, which ends their keeping",
+    ]
+    expect pinned(tab) == ["Onni Hämäläinen"]
   })
 }
 
