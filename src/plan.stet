@@ -4,6 +4,7 @@ import server/backend { User }
 import ./access
 import ./cards { Card }
 import ./fielding { are_distinct, can_field, can_fill_more, count_filled, signed_among }
+import ./lineup { shown_in }
 import ./rows { Player }
 import ./squad { Move, placing_in, Spot, Squad }
 import ./state { State }
@@ -30,18 +31,26 @@ export query outcome(user: User, db: State, picks: List<Text>) -> Plan {
   claim succeeds and result.filled == count_filled(placing_in(result.spots))
   claim succeeds and not can_fill_more(tried, result.filled)
 
+  // Whoever is kept today is drawn as kept exactly when they finish at the same position.
+  claim succeeds and every spot in result.spots {
+    spot.is_kept == any it in db.kept {
+      it.position == spot.position
+        and it.holds_in(shown_in(db, user))
+        and spot.player?.id == it.player_id
+    }
+  }
+
   players = access.players(db, user)
   current = squad.current(players, db.lineup, db.kept)
   spec signed = current.members
   prospects = most_hopeful_first(players.filter(it => it.1.standing.is_open()))
   ticked = prospects.filter(it => picks.has(it.0)).sorted_by(it => picks.find(it.0) else 0)
-  picked = around_kept_first(current, ticked)
 
   // Nobody is in the planned squad twice, since a prospect hasn't signed.
   prove are_distinct(prospects)
-  prove are_distinct(picked)
+  prove are_distinct(ticked)
   prove every it in signed { players.has(it) and it.1.standing is :signed }
-  prove every it in picked { players.has(it) and it.1.standing is not :signed }
+  prove every it in ticked { players.has(it) and it.1.standing is not :signed }
 
   // Sorting loses none of the picks.
   prove every it in players {
@@ -49,17 +58,11 @@ export query outcome(user: User, db: State, picks: List<Text>) -> Plan {
   }
 
   prove every it in prospects {
-    if picks.has(it.0) { picked.has(it) }
+    if picks.has(it.0) { ticked.has(it) }
   }
 
-  prove every it in tried { signed.has(it) or picked.has(it) }
-  var planned = copy current
-  for done, (id, prospect) in picked {
-    invariant identical(planned.members, signed + picked[..done])
-
-    planned.sign(id, prospect)
-  }
-
+  prove every it in tried { signed.has(it) or ticked.has(it) }
+  planned = with_all_signed(current, ticked)
   proof fielding.order_is_ignored(planned.members, tried)
   Plan {
     filled_now: current.filled(),
@@ -67,12 +70,28 @@ export query outcome(user: User, db: State, picks: List<Text>) -> Plan {
     spots: planned.spots(),
     moves: moves_between(current, planned),
     prospects: cards.of(db, planned, prospects),
-    suggested: suggest(planned, around_kept_first(planned, prospects)),
+    suggested: suggest(current, planned, prospects),
   }
 }
 
 fn most_hopeful_first(prospects: [(Text, Player)]) -> List<(Text, Player)> {
   prospects.sorted_by(it => (it.1.standing is not :offered, Int(it.1.interest)))
+}
+
+fn with_all_signed(current: Squad, ticked: [(Text, Player)]) -> Squad {
+  proved require are_distinct(ticked)
+  proved require every it in ticked { not current.members.any(member => member.0 == it.0) }
+  claim is_permutation(result.members, current.members + ticked)
+
+  picked = around_kept_first(current, ticked)
+  var planned = copy current
+  for done, (id, prospect) in picked {
+    invariant identical(planned.members, current.members + picked[..done])
+
+    planned.sign(id, prospect)
+  }
+
+  planned
 }
 
 // Puts off those who would move a kept player, since a later one may fill the same gap without.
@@ -101,9 +120,9 @@ fn moves_between(current: Squad, planned: Squad) -> List<Move> {
 }
 
 // One pass is enough, since another signing never makes someone needed who wasn't.
-fn suggest(take planned: Squad, prospects: [(Text, Player)]) -> List<Text> {
+fn suggest(_current: Squad, take planned: Squad, prospects: [(Text, Player)]) -> List<Text> {
   var suggested = List<Text>()
-  for (id, prospect) in prospects {
+  for (id, prospect) in around_kept_first(planned, prospects) {
     if not planned.needs(id, prospect) { continue }
     suggested.push(id)
     planned.sign(id, prospect)

@@ -1,3 +1,4 @@
+import random
 import test_tabs { BrowserTab, css, in_row, wait }
 import server/scenarios
 import ../share/positions { Position }
@@ -26,7 +27,7 @@ test "the suggestion fills all that the whole list could, with no spare signing"
   })
 
   signed = squad.signed(players)
-  suggested = suggest(Squad(signed), players.filter(it => it.1.standing.is_open()))
+  suggested = suggest(Squad(signed), Squad(signed), players.filter(it => it.1.standing.is_open()))
   planned = Squad(signed + players.filter(it => suggested.has(it.0)))
   expect planned.filled() == Squad(players).filled()
   expect planned.filled() == Squad(signed).filled() + suggested.size
@@ -191,8 +192,7 @@ test "a plan leaves the kept players alone whenever a lineup that's as full does
     some(Keeping { player_id: try ids[Int(position)], position })
   })
 
-  var planned = squad.current(players, ids, kept)
-  for (id, prospect) in around_kept_first(planned, players[4..]) { planned.sign(id, prospect) }
+  planned = with_all_signed(squad.current(players, ids, kept), players[4..])
 
   // This is how full it could be if the kept players could play nowhere else.
   pinned = players.map(((id, player)) => {
@@ -202,4 +202,96 @@ test "a plan leaves the kept players alone whenever a lineup that's as full does
 
   expect planned.filled() == Squad(players).filled()
   expect (planned.kept() == kept) == (Squad(pinned).filled() == planned.filled())
+}
+
+// Five signed players, most of them kept, and five prospects compete for seven positions. Few
+// clubs have several ways to move kept players, so a test draws many from one seed.
+data Drawn { current: Squad, prospects: List<(Text, Player)>, ticked: List<(Text, Player)> }
+
+fn draw_club(edit rng: random.Rng) -> Drawn {
+  var players = List<(Text, Player)>()
+  for i in 0..10 {
+    profile = Profile {
+      name: "Someone",
+      best_position: Position.all[rng.below(5)],
+      other_positions: List.filled_by(
+        rng.below(2) + (if i < 5 { 1 } else { 0 }),
+        _ => Position.all[rng.below(7)],
+      ),
+    }
+
+    standing: Standing = if i < 5 { :signed } else { :prospect }
+    players.push(("{i}", Player { profile, scout_id: none, standing, revision: "{i}" }))
+  }
+
+  ids = Squad(players[..5]).ids()
+  kept = Position.all.filter(_ => rng.below(4) > 0).filter_map(position => {
+    some(Keeping { player_id: try ids[Int(position)], position })
+  })
+
+  var shuffled: List<(Text, Player)> = copy players[5..]
+  rng.shuffle(edit shuffled)
+  Drawn {
+    current: squad.current(players, ids, kept),
+    prospects: players[5..],
+    ticked: shuffled[..rng.below(6)],
+  }
+}
+
+// Tries every lineup. Returns the most positions that these players fill, and the most kept players
+// that such a lineup leaves alone.
+fn best_possible(
+  players: [(Text, Player)],
+  kept: [Keeping],
+  taken: List<Position> = [],
+) -> (Int, Int) {
+  (player_id, player) = players.first() else return (0, 0)
+  var best = best_possible(players[1..], kept, taken: taken)
+  for position in player.profile.positions() {
+    if taken.has(position) { continue }
+    (filled, left_alone) = best_possible(players[1..], kept, taken: taken + [position])
+    stays = if kept.has(Keeping { player_id, position }) { 1 } else { 0 }
+    if (filled + 1, left_alone + stays) > best { best = (filled + 1, left_alone + stays) }
+  }
+
+  best
+}
+
+test "no plan ends more keepings than an equally full plan of the same prospects" (seed: u32) {
+  var rng = random.new(seed)
+  for _ in 0..20 {
+    Drawn { current, ticked, .. } = draw_club(edit rng)
+    (kept, planned) = (current.kept(), with_all_signed(current, ticked))
+    stayed = kept.filter(it => it.holds_in(planned.ids()))
+    expect (planned.filled(), Int(stayed.size)) == best_possible(current.members + ticked, kept)
+    expect planned.kept() == stayed
+    expect moves_between(current, planned).count(it => it.ends_keeping) == kept.size - stayed.size
+    expect current.ids().all(id => id is none or planned.ids().has(id))
+  }
+}
+
+test "Fill the gaps adds the fewest who fill the most, by fewest keepings ended and then by hope" (
+  seed: u32,
+) {
+  var rng = random.new(seed)
+  for _ in 0..10 {
+    Drawn { current, prospects, ticked } = draw_club(edit rng)
+
+    // Every choice of the others, starting with those that have the most hopeful.
+    var choices: List<List<(Text, Player)>> = [[]]
+    for other in reverse prospects.filter(it => not ticked.has(it)) {
+      choices = choices.map(it => [copy other] + it) + choices
+    }
+
+    added = choices.min_by(choice => {
+      (filled, left_alone) = best_possible(current.members + ticked + choice, current.kept())
+      (-filled, choice.size, -left_alone)
+    }) else never
+
+    before = with_all_signed(current, ticked)
+    expect suggest(current, before, prospects).sorted() == added.map(it => it.0)
+    after = with_all_signed(current, ticked + added)
+    expect after.filled() == before.filled() + added.size
+    expect added.all(it => after.position_of(it.0) is not none)
+  }
 }
