@@ -70,7 +70,7 @@ export query outcome(user: User, db: State, picks: List<Text>) -> Plan {
     spots: planned.spots(),
     moves: moves_between(current, planned),
     prospects: cards.of(db, planned, prospects),
-    suggested: suggest(current, planned, prospects),
+    suggested: planned.best_recruits(current, prospects),
   }
 }
 
@@ -78,6 +78,7 @@ fn most_hopeful_first(prospects: [(Text, Player)]) -> List<(Text, Player)> {
   prospects.sorted_by(it => (it.1.standing is not :offered, Int(it.1.interest)))
 }
 
+// One signing at a time can move more kept players than the whole plan needs to.
 fn with_all_signed(current: Squad, ticked: [(Text, Player)]) -> Squad {
   proved require are_distinct(ticked)
   proved require every it in ticked { not current.members.any(member => member.0 == it.0) }
@@ -91,7 +92,7 @@ fn with_all_signed(current: Squad, ticked: [(Text, Player)]) -> Squad {
     planned.sign(id, prospect)
   }
 
-  planned
+  planned.sparing(current)
 }
 
 // Puts off those who would move a kept player, since a later one may fill the same gap without.
@@ -117,16 +118,4 @@ fn moves_between(current: Squad, planned: Squad) -> List<Move> {
     if to == spot.position { return none }
     some(Move { player, from: spot.position, to, ends_keeping: spot.is_kept })
   })
-}
-
-// One pass is enough, since another signing never makes someone needed who wasn't.
-fn suggest(_current: Squad, take planned: Squad, prospects: [(Text, Player)]) -> List<Text> {
-  var suggested = List<Text>()
-  for (id, prospect) in around_kept_first(planned, prospects) {
-    if not planned.needs(id, prospect) { continue }
-    suggested.push(id)
-    planned.sign(id, prospect)
-  }
-
-  suggested
 }

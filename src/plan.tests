@@ -1,5 +1,5 @@
 import random
-import test_tabs { BrowserTab, css, in_row, wait }
+import test_tabs { BrowserTab, css, wait }
 import server/scenarios
 import ../share/positions { Position }
 import ../share/profile { Profile }
@@ -27,7 +27,8 @@ test "the suggestion fills all that the whole list could, with no spare signing"
   })
 
   signed = squad.signed(players)
-  suggested = suggest(Squad(signed), Squad(signed), players.filter(it => it.1.standing.is_open()))
+  suggested =
+    Squad(signed).best_recruits(Squad(signed), players.filter(it => it.1.standing.is_open()))
   planned = Squad(signed + players.filter(it => suggested.has(it.0)))
   expect planned.filled() == Squad(players).filled()
   expect planned.filled() == Squad(signed).filled() + suggested.size
@@ -129,7 +130,7 @@ test "in any order of ticking, and by Fill the gaps, a plan ends one keeping and
       for i in order { tab.click("Try {names[i]}") }
       expect tab.is_visible("8 of 9 with this plan, from 6 today")
       expect tab.texts(css(".spot.new")) == ["1V Pekka Aho", "3P Elias Korhonen"]
-      expect tab.is_visible(in_row("Veeti Niemi", "Only a reserve"))
+      expect tab.has_text(css(".picks li", showing: "Veeti Niemi"), "Only a reserve")
       expect tab.texts(css(".steps li"))
         == ["Eetu Mäkelä moves from first base to third base, which ends their keeping"]
       expect pinned(tab) == ["Aleksi Koskela"]
@@ -270,6 +271,24 @@ test "no plan ends more keepings than an equally full plan of the same prospects
   }
 }
 
+test "while nobody is kept, a plan signs them in turn, and Fill the gaps each who is needed" (
+  seed: u32,
+) {
+  var rng = random.new(seed)
+  Drawn { current, prospects, ticked } = draw_club(edit rng)
+  var in_turn = Squad(current.members + ticked), added = List<Text>()
+  unkept = Squad(current.members)
+  planned = with_all_signed(unkept, ticked)
+  expect planned.ids() == in_turn.ids()
+  for (id, prospect) in prospects {
+    if not in_turn.needs(id, prospect) { continue }
+    in_turn.sign(id, prospect)
+    added.push(id)
+  }
+
+  expect planned.best_recruits(unkept, prospects) == added
+}
+
 test "Fill the gaps adds the fewest who fill the most, by fewest keepings ended and then by hope" (
   seed: u32,
 ) {
@@ -289,7 +308,7 @@ test "Fill the gaps adds the fewest who fill the most, by fewest keepings ended 
     }) else never
 
     before = with_all_signed(current, ticked)
-    expect suggest(current, before, prospects).sorted() == added.map(it => it.0)
+    expect before.best_recruits(current, prospects) == added.map(it => it.0)
     after = with_all_signed(current, ticked + added)
     expect after.filled() == before.filled() + added.size
     expect added.all(it => after.position_of(it.0) is not none)

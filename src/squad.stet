@@ -210,6 +210,29 @@ pub fn Squad.mended(self, today: Squad) -> Squad {
   @arranged(today, :fewest_changes) catch _ { panic("the search fills all that the squad can") }
 }
 
+// Keeps whoever is where `today` keeps them, even if they've been away. If a lineup that's as full
+// keeps more of them, it changes to the one of those that's nearest to today's.
+pub fn Squad.sparing(self, today: Squad) -> Squad {
+  claim identical(result.members, @members) and result.keeps(today.kept())
+
+  kept = today.kept()
+  as_it_is = @keeping(kept)
+  if as_it_is.kept() == kept { return as_it_is }
+  nearest = @mended(today)
+  if nearest.kept().size > as_it_is.kept().size { nearest } else { as_it_is }
+}
+
+// The ids of the fewest prospects who fill the most. Of those, it chooses the ones that end the
+// fewest of `today`'s keepings, and then the earliest.
+pub fn Squad.best_recruits(self, today: Squad, prospects: [(Text, Player)]) -> List<Text> {
+  // Another signing never makes someone needed who wasn't.
+  needed = prospects.filter(((id, player)) => @needs(id, player))
+  if needed.is_empty() { return [] }
+  arranging
+    .best_recruits(@team.squad, skills_of(needed), @numbered(today.ids()), today.team.kept)
+    .map(number => needed[number].0)
+}
+
 pub fn Squad.at_best_positions(self) -> Squad {
   claim identical(result.members, @members) and result.filled() == @filled()
 

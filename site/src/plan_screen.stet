@@ -23,7 +23,7 @@ view PlanScreen(edit picks: List<Text> = []) at "/plan" in Shell {
         <button
           class="primary"
           disabled={@outcome.suggested.is_empty()}
-          data-tip="Fills all that the list can, choosing offers that are out and then the warmest talks"
+          data-tip="Fills all that the list can, sparing kept players, and then choosing offers that are out and the warmest talks"
           on.click={@picks += @outcome.suggested}
         >
           <Icon name={icons.sparkles}/>"Fill the gaps"
