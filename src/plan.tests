@@ -314,3 +314,26 @@ test "Fill the gaps adds the fewest who fill the most, by fewest keepings ended 
     expect added.all(it => after.position_of(it.0) is not none)
   }
 }
+
+test "Fill the gaps adds nobody useless when it's pressed before the plan has caught up"
+    with scenarios, test_tabs {
+  play(() => {
+    tab = sample_club().sari.open_tab("/plan")
+    is_slow = each(true, false)
+    if is_slow {
+      tab.set_network(:late_reply(1s), only: "/_calls/plan/")
+    } else {
+      tab.set_network(:offline)
+    }
+
+    tab.click("Try Joonas Virtanen")
+    wait(if is_slow { 500ms } else { each(500ms, 10s) })
+    if tab.is_enabled("Fill the gaps") { tab.click("Fill the gaps") }
+    expect not tab.is_checked("Try Veeti Niemi")
+    tab.set_network(:ok)
+    wait(15s)
+    if tab.is_enabled("Fill the gaps") { tab.click("Fill the gaps") }
+    expect ticked(tab) == ["Samu Lehtonen", "Joonas Virtanen", "Elias Korhonen"]
+    expect tab.is_visible("9 of 9 with this plan, from 6 today")
+  })
+}
