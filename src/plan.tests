@@ -337,3 +337,36 @@ test "Fill the gaps adds nobody useless when it's pressed before the plan has ca
     expect tab.is_visible("9 of 9 with this plan, from 6 today")
   })
 }
+
+type Prospect = Int where 0 <= it < 6
+type Press = tick(Prospect) | clear | fill
+
+test "everyone whom Fill the gaps ticks fills one more, however far behind the replies are" (
+  presses: [(Press, Bool); 8],
+) with scenarios, test_tabs {
+  set_time_limit(2m)
+  play(() => {
+    sari = sample_club().sari
+    prospects = sari.send(Server.plan.outcome([])).prospects
+    tab = sari.open_tab("/plan")
+    for (press, is_online) in presses {
+      tab.set_network(if is_online { :ok } else { :offline }, optional: true)
+      if is_online { wait(5s) }
+      before = ticked(tab)
+      match press {
+        :tick(i) => tab.click("Try {prospects[i].profile.name}")
+        :clear => if tab.is_enabled("Clear") { tab.click("Clear") }
+        :fill => {}
+      }
+
+      if press is not :fill or not tab.is_enabled("Fill the gaps") { continue }
+      tab.click("Fill the gaps")
+      filled = [before, ticked(tab)].map(names => {
+        picks = prospects.filter(it => names.has(it.profile.name)).map(it => it.id)
+        sari.send(Server.plan.outcome(picks)).filled
+      })
+
+      expect filled[1] == 9 and filled[1] - filled[0] == ticked(tab).size - before.size
+    }
+  })
+}
