@@ -42,6 +42,7 @@ Someone who isn't signed in sees nothing, and nobody joins without an invitation
 - A kept player still moves when there's no other way to fill as many positions.
 - No change of positions ends a keeping that the manager wasn't shown first.
 - No plan ends more keepings than an equally full plan of the same prospects.
+- Everyone whom Fill the gaps ticks fills one more position.
 - While nobody is kept, every lineup and every prospect's moves are as they were before players could be kept.
 
 ### Recruiting
@@ -70,7 +71,7 @@ Someone who isn't signed in sees nothing, and nobody joins without an invitation
 - Saving new positions asks first if that would end anybody's keeping, the edited player's included. The question lists every change, and Cancel leaves the form as it was. Any other edit asks nothing.
 - That question doesn't follow other people's changes. Confirming is refused if the player has been edited since, or if the changes, the names in them or the keepings that they end are no longer the ones shown. Save then asks afresh, if it still has to.
 - What if signs the prospects in the order of ticking, and last those who'd move a kept player. If that ends more keepings than it has to, the plan is instead the lineup with the fewest changes of those that end the fewest. A kept player who finishes where they were kept is drawn as kept.
-- Fill the gaps adds the fewest prospects who fill the most. It chooses by the fewest keepings that the whole plan ends, then offers that are out, then the warmest talks, and then whoever was entered first.
+- Fill the gaps adds the fewest prospects who fill the most. It chooses by the fewest keepings that the whole plan ends, then offers that are out, then the warmest talks, and then whoever was entered first. It's unavailable until the plan has caught up with the ticks.
 - Real signings are made one at a time, so their order can matter, and they can end a keeping that the plan spares.
 - Placing someone is refused if it would have to move another player who is kept, and the refusal names them. If the field would be less full whoever moved, it says that instead.
 - A player stops being kept when they leave that position, with no entry in the history. A move or a change that's shown says if it ends a keeping.

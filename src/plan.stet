@@ -12,6 +12,7 @@ import ./state { State }
 // `moves` has the signed players who would change position, and each prospect's fit is to the
 // planned field. `suggested` has the ids of those to add, to fill all that the list can.
 pub data Plan {
+  picks: List<Text>,  // as they were asked for
   filled_now: Int,
   filled: Int,
   spots: List<Spot>,
@@ -65,6 +66,7 @@ export query outcome(user: User, db: State, picks: List<Text>) -> Plan {
   planned = with_all_signed(current, ticked)
   proof fielding.order_is_ignored(planned.members, tried)
   Plan {
+    picks,
     filled_now: current.filled(),
     filled: planned.filled(),
     spots: planned.spots(),

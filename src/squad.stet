@@ -228,8 +228,7 @@ pub fn Squad.best_recruits(self, today: Squad, prospects: [(Text, Player)]) -> L
   // Another signing never makes someone needed who wasn't.
   needed = prospects.filter(((id, player)) => @needs(id, player))
   if needed.is_empty() { return [] }
-  arranging
-    .best_recruits(@team.squad, skills_of(needed), @numbered(today.ids()), today.team.kept)
+  arranging.best_recruits(@team.squad, skills_of(needed), @numbered(today.ids()), today.team.kept)
     .map(number => needed[number].0)
 }
 

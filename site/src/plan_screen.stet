@@ -11,6 +11,9 @@ import ./player_parts { MoveStep, PlayerHeading, Progress }
 view PlanScreen(edit picks: List<Text> = []) at "/plan" in Shell {
   live outcome = await Server.plan.outcome(@picks)
 
+  // The last plan stays on the screen until the one for the new picks has come.
+  live is_behind = @outcome.picks != @picks
+
   <title>"What if"</title>
   <main class="flow">
     <header>
@@ -22,7 +25,7 @@ view PlanScreen(edit picks: List<Text> = []) at "/plan" in Shell {
         <button class="ghost" disabled={@picks.is_empty()} on.click={@picks = []}>"Clear"</button>
         <button
           class="primary"
-          disabled={@outcome.suggested.is_empty()}
+          disabled={@is_behind or @outcome.suggested.is_empty()}
           data-tip="Fills all that the list can, sparing kept players, and then choosing offers that are out and the warmest talks"
           on.click={@picks += @outcome.suggested}
         >
