@@ -1,5 +1,5 @@
 #!/usr/bin/env python3
-"""Enters 900 players into the built server, chooses and keeps a pitcher, kills it, and reads the field back."""
+"""Enters 900 players into the built server, chooses and keeps a pitcher, kills it, reads the field back, and edits the pitcher."""
 import contextlib
 import http.cookiejar
 import json
@@ -76,3 +76,15 @@ with tempfile.TemporaryDirectory() as folder:
         assert [spot["position"] for spot in overview["spots"] if spot["is_kept"]] == ["pitcher"]
         assert call("lineup/preview", choice="best_positions")["possible"]["changes"] == []
         assert len(call("plan/outcome", picks=[])["suggested"]) == 1
+
+        # The pitcher's new position is the only way to fill left field.
+        started = time.monotonic()
+        profile = {"name": "Player 36", "best_position": "pitcher", "other_positions": ["left_field"]}
+        changes = call("lineup/warning", id=pitcher, profile=profile)
+        assert [change["ends_keeping"] for change in changes] == [False, True]
+        was = {"name": "Player 36", "club": "", "positions": ["pitcher"], "report": ""}
+        change = {"was": was, "now": was | {"positions": ["pitcher", "left_field"]}}
+        call("players/update", id=pitcher, change=change, confirmed=changes)
+        overview = call("field/overview")
+        assert overview["filled"] == 9 and not any(spot["is_kept"] for spot in overview["spots"])
+        print(f"The edit took {time.monotonic() - started:.3f} s.")
