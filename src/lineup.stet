@@ -7,7 +7,7 @@ import ../share/refusals
 import ./access
 import ./fielding { count_filled, is_full_lineup, Placing, signed_among }
 import ./history
-import ./rows { Player }
+import ./rows { Keeping, Player }
 import ./squad { are_all_changes, Change, placing_in, Spot, Squad }
 import ./state { State }
 
@@ -168,6 +168,24 @@ export query warning(user: User, db: State, id: Text, profile: Profile) -> List<
 
 // An edit that ends a keeping has all of its changes confirmed, and any other has none.
 fn to_confirm(before: Squad, after: Squad) -> List<Change> {
+  spec has_everyone = every it in before.members {
+    any other in after.members { other.0 == it.0 }
+  }
+
+  claim if has_everyone {
+    result.is_empty() or are_all_changes(result, before.placing(), after.placing())
+  }
+
+  claim if has_everyone {
+    every it: Keeping {
+      if before.is_kept_at(it.position)
+          and it.holds_in(before.placing())
+          and not it.holds_in(after.placing()) {
+        any change in result { change.player.id == it.player_id and change.ends_keeping }
+      }
+    }
+  }
+
   changes = before.changes_to(after)
   if changes.any(it => it.ends_keeping) { changes } else { [] }
 }
@@ -187,6 +205,8 @@ fn check_confirmed(needed: [Change], confirmed: [Change]) {
 // refused unless `confirmed` is what `warning` gives for it.
 pub fn put_player(edit db: State, user: User, id: Str, now: Player, confirmed: [Change] = []) {
   claim identical(db.lineup, old db.lineup) or is_full_lineup(signed_in(db), db.lineup)
+  claim (identical(db.lineup, old db.lineup) and identical(db.kept, old db.kept))
+    or every it in db.kept { it.holds_in(db.lineup) }
   claim if (old db).players.row(id)?.standing != :signed and now.standing is :signed {
     db.lineup == access.current_squad(old db, user).placing_with(id, now)
       and is_full_lineup(signed_in(db), db.lineup)
@@ -194,8 +214,10 @@ pub fn put_player(edit db: State, user: User, id: Str, now: Player, confirmed: [
 
   claim if succeeds and (old db).players.row(id)?.standing == :signed and now.standing is :signed {
     warns_of_endings(confirmed, old db, db, user)
-      and (confirmed.is_empty()
-        or are_all_changes(confirmed, shown_in(old db, user), shown_in(db, user)))
+  }
+
+  claim if succeeds and (old db).players.row(id)?.standing == :signed and now.standing is :signed {
+    confirmed.is_empty() or are_all_changes(confirmed, shown_in(old db, user), shown_in(db, user))
   }
 
   was = db.players.get(id) else panic("only a listed player is replaced")
@@ -209,9 +231,17 @@ pub fn put_player(edit db: State, user: User, id: Str, now: Player, confirmed: [
   db.players.put(id, now)
   if was.standing is :signed {
     after = Squad(squad.signed(access.players(db, user))).mended(before)
-    if now.standing is :signed { check_confirmed(to_confirm(before, after), confirmed) }
+    if now.standing is :signed {
+      prove every it in before.members {
+        any other in after.members { other.0 == it.0 }
+      }
+
+      check_confirmed(to_confirm(before, after), confirmed)
+    }
+
     proof squad.has_full_lineup(after, signed_in(db))
     db.set_lineup(after.ids())
+    prove shown_in(db, user) == after.placing()
   } else {
     before.sign(id, now)
     prove every it in before.members { signed_in(db).has(it) }

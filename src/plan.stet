@@ -5,9 +5,10 @@ import ./access
 import ./cards { Card }
 import ./fielding { are_distinct, can_field, can_fill_more, count_filled, signed_among }
 import ./lineup { shown_in }
-import ./rows { Player }
+import ./rows { Keeping, Player }
 import ./squad { Move, placing_in, Spot, Squad }
 import ./state { State }
+import ../share/positions { Position }
 
 // `moves` has the signed players who would change position, and each prospect's fit is to the
 // planned field. `suggested` has the ids of those to add, to fill all that the list can.
@@ -65,14 +66,35 @@ export query outcome(user: User, db: State, picks: List<Text>) -> Plan {
   prove every it in tried { signed.has(it) or ticked.has(it) }
   planned = with_all_signed(current, ticked)
   proof fielding.order_is_ignored(planned.members, tried)
+  spots = planned.spots()
+  prove current.placing() == shown_in(db, user)
+  proof keeps_those_who_stay(current, planned, db.kept, spots)
   Plan {
     picks,
     filled_now: current.filled(),
     filled: planned.filled(),
-    spots: planned.spots(),
+    spots,
     moves: moves_between(current, planned),
     prospects: cards.of(db, planned, prospects),
     suggested: planned.best_recruits(current, prospects),
+  }
+}
+
+proof fn keeps_those_who_stay(current: Squad, planned: Squad, kept: [Keeping], spots: [Spot]) {
+  require current.keeps(kept), current.kept() returns _, planned.keeps(current.kept())
+  require spots.map(spot => spot.position) == Position.all, placing_in(spots) == planned.placing()
+  require every spot in spots { spot.is_kept == planned.is_kept_at(spot.position) }
+  claim every spot in spots {
+    spot.is_kept == any it in kept {
+      it.position == spot.position
+        and it.holds_in(current.placing())
+        and spot.player?.id == it.player_id
+    }
+  }
+
+  prove every spot in spots { spot.player?.id == planned.placing()[Int(spot.position)] }
+  prove every it: Keeping {
+    current.kept().has(it) == (kept.has(it) and it.holds_in(current.placing()))
   }
 }
 
@@ -84,7 +106,10 @@ fn most_hopeful_first(prospects: [(Text, Player)]) -> List<(Text, Player)> {
 fn with_all_signed(current: Squad, ticked: [(Text, Player)]) -> Squad {
   proved require are_distinct(ticked)
   proved require every it in ticked { not current.members.any(member => member.0 == it.0) }
-  claim is_permutation(result.members, current.members + ticked)
+  claim every it in result.members { current.members.has(it) or ticked.has(it) }
+  claim every it in current.members { result.members.has(it) }
+  claim every it in ticked { result.members.has(it) }
+  claim result.keeps(current.kept())
 
   picked = around_kept_first(current, ticked)
   var planned = copy current

@@ -67,6 +67,8 @@ export mutation update(
   change: Edit<Details>,
   confirmed: List<Change> = [],
 ) -> Details {
+  claim if succeeds { lineup.warns_of_endings(confirmed, old db, db, user) }
+
   player = access.player(db, user, id, :update)
   profile = change.over(Details.of(player.profile)).profile().tidied()
   if profile == player.profile { return Details.of(profile) }

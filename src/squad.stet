@@ -140,6 +140,10 @@ fn Squad.keeping(take self, kept: [Keeping]) -> Squad {
 pub fn Squad.is_kept_at(self, position: Position) -> Bool { @team.kept.has(Int(position)) }
 
 pub fn Squad.kept(self) -> List<Keeping> {
+  claim every it: Keeping {
+    result.has(it) == (@is_kept_at(it.position) and it.holds_in(@placing()))
+  }
+
   Position.all.filter(it => @is_kept_at(it)).filter_map(position => {
     some(Keeping { player_id: (try @player_at(position)).id, position })
   })

@@ -2,6 +2,8 @@
 // import that file here.
 import calls { CallError }
 import site
+import widgets/dialog
+import ../../src/players
 import ./layout { Layout }
 import ./account_screen
 import ./desk_screen
@@ -14,6 +16,11 @@ import ./player_screen
 import ./players_screen
 import ./reset_screens
 import ./sign_in { SignInForm }
+
+// No screen tells the server that changes were confirmed unless the person has said yes.
+claim before Server.players.update(confirmed: changes) {
+  changes.is_empty() or dialog.confirm returned true
+}
 
 // The page's settings, which an ordinary app leaves as they are.
 const config = site.Config {}
