@@ -25,7 +25,7 @@ Open http://127.0.0.1:8081 and sign in with those details, as the manager. Invit
 To read the code, start with src/matching.stet for who is needed, src/lineup.stet and src/arranging.stet for choosing the lineup, src/keeping.stet for keeping a player, src/state.stet for the saved data and its rules, and src/access.stet for who may do what. The page is in site/, and share/ has what both sides use.
 
 ## What's proved
-The proofs cover the server's replies and what it saves, and not what the page draws. They don't rule out a panic, or a valid change being refused. They take Stet's store and sign-in on trust.
+The proofs cover the server's replies and what it saves, and one of the page's calls, but not what the page draws. They don't rule out a panic, or a valid change being refused. They take Stet's store and sign-in on trust.
 
 ### The field
 For any saved list (src/field.stet and src/cards.stet, in the terms of src/fielding.stet):
@@ -35,7 +35,7 @@ For any saved list (src/field.stet and src/cards.stet, in the terms of src/field
 - Field marks a player as kept exactly when they're saved as kept at that position.
 - A prospect is marked as needed exactly when signing them would fill more. That covers the replies for Field, Players, My talks and a player's own screen.
 - Field's reply leaves out nobody who is signed or in talks, and the reply for Players has everyone.
-- What if's lineup is valid and as full as it can be, for the signed players and the picked prospects (src/plan.stet).
+- What if's lineup is valid and as full as it can be, for the signed players and the picked prospects. It marks a player as kept exactly when they're kept today and finish at that position (src/plan.stet).
 
 For any signing (src/signing.stet):
 - It makes just the position changes that Field gives for that prospect at that moment, and none if they aren't needed. If the lineup or who is kept has changed since the manager looked, those may not be the ones that they saw.
@@ -51,6 +51,11 @@ For Keep here and Stop keeping (src/keeping.stet):
 - They're only accepted from the manager, and only while the player is at the position where the manager saw them.
 - They move nobody and edit no player.
 - That player is then kept, or isn't, as was asked. Nobody else on the field starts or stops being kept.
+
+For editing a player (src/players.stet and src/lineup.stet):
+- A save ends nobody's keeping, unless it came with a confirmed change that names them and says so.
+- If a signed player's edit is saved with confirmed changes, it makes those and moves nobody else.
+- The page only sends confirmed changes after a question has been answered with yes (site/src/app.stet). That the question lists those changes is only tested.
 
 ### Changes
 For every mutation (`State.rules` and `State.invariants`, in src/state.stet):
@@ -97,7 +102,10 @@ A change that would break one of these isn't saved. They're tested, and not prov
 - That the moves are as few as can be, which is compared with a slow search on generated squads, and that a tie goes to the player's best position.
 - That placing a player puts them there, and is refused only when it has to be. That placing, Use best positions, a release and a change of positions each give the lineup that NOTES.md says, ties included. src/arranging.tests and src/model.tests compare those with trying every lineup.
 - That a signing, a release and a change of positions leave the kept players alone whenever a lineup that's as full does, and otherwise move as few as can be. That's compared with trying every chain of moves and every lineup.
-- That What if moves no kept player if a plan that's as full moves none. Once it has to move one, it may move more than it needs to, as [REVIEWS.md](REVIEWS.md) shows.
+- That a plan ends as few keepings as any that's as full, and that Fill the gaps adds the fewest who fill the most, by NOTES.md's order. Both are compared with trying every lineup and every choice of prospects.
+- That Fill the gaps waits for the plan to catch up, on a slow or broken connection.
+- That an edit only asks when it would end a keeping, and is accepted once that's confirmed.
+- Which positions Edit has ticked after any choices and clicks, and what's saved when two people edit at once.
 - That while nobody is kept, lineups and moves are as they were, ties included. The slow searches that they're compared with also passed before players could be kept.
 - Which moves and changes are marked as ending a keeping, and that a player's own screen says whether they're kept.
 - That a release makes the changes that were shown, and how many more could be at their best.
@@ -117,6 +125,7 @@ The page uses the starter's look, data_table, dialog, menus, toasts, tooltips, r
 - combobox and its MultiSelect, since nine positions, a squad and a few scouts are quicker to see whole than to search.
 - sortable, since the lineup isn't a list to put in order, and the columns of My talks are worked out. The manager names one player's position, and the app moves the rest.
 - tabs, so that a player's offers and conversations can be read together.
+- drafts.Autosave, since an edit that was abandoned would come back the next time that Edit is opened.
 - shortcuts, since no action is repeated often enough to need a key.
 
 ## Putting it online
