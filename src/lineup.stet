@@ -156,11 +156,8 @@ fn placed(before: Squad, id: Str, player: Player, position: Position) -> Squad {
 // What the manager has to confirm before this player can be saved with this profile.
 export query warning(user: User, db: State, id: Text, profile: Profile) -> List<Change> {
   before = access.squad_to_line_up(db, user)
-  edited = before.members.map(((member_id, member)) => {
-    (
-      member_id,
-      if member_id == id { Player { ..member, profile: profile.tidied() } } else { member },
-    )
+  edited = before.members.map(it => {
+    if it.0 == id { (it.0, Player { ..it.1, profile: profile.tidied() }) } else { it }
   })
 
   to_confirm(before, Squad(edited).mended(before))
@@ -212,11 +209,9 @@ pub fn put_player(edit db: State, user: User, id: Str, now: Player, confirmed: [
       and is_full_lineup(signed_in(db), db.lineup)
   }
 
-  claim if succeeds and (old db).players.row(id)?.standing == :signed and now.standing is :signed {
-    warns_of_endings(confirmed, old db, db, user)
-  }
-
-  claim if succeeds and (old db).players.row(id)?.standing == :signed and now.standing is :signed {
+  spec is_edit = (old db).players.row(id)?.standing == :signed and now.standing is :signed
+  claim if succeeds and is_edit { warns_of_endings(confirmed, old db, db, user) }
+  claim if succeeds and is_edit {
     confirmed.is_empty() or are_all_changes(confirmed, shown_in(old db, user), shown_in(db, user))
   }
 

@@ -1,6 +1,7 @@
 // Tries out several signings together, and saves nothing. Two prospects who are each needed may
 // only fill one position between them.
 import server/backend { User }
+import ../share/positions { Position }
 import ./access
 import ./cards { Card }
 import ./fielding { are_distinct, can_field, can_fill_more, count_filled, signed_among }
@@ -8,7 +9,6 @@ import ./lineup { shown_in }
 import ./rows { Keeping, Player }
 import ./squad { Move, placing_in, Spot, Squad }
 import ./state { State }
-import ../share/positions { Position }
 
 // `moves` has the signed players who would change position, and each prospect's fit is to the
 // planned field. `suggested` has the ids of those to add, to fill all that the list can.
