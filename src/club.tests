@@ -1,5 +1,6 @@
 // Helpers that set up a club for a scene.
 import calls { Edit, ExportCall, Seen }
+import test_tabs { BrowserTab, css }
 import time { Date }
 import server/scenarios { TestClient }
 import ../share/details { Details }
@@ -12,6 +13,7 @@ import ./account { manager }
 import ./conversations { Entry }
 import ./decisions
 import ./field
+import ./history
 import ./keeping { Post }
 import ./lineup { Choice, Proposal }
 import ./offers
@@ -27,6 +29,11 @@ pub fn enter(scout: TestClient, name: Str, positions: List<Position>, club: Str 
 }
 
 pub fn file_of(client: TestClient, id: Str) -> PlayerFile { client.send(Server.players.get(id)) }
+
+// Gives the newest first.
+pub fn history_of(client: TestClient, id: Str) -> List<Text> {
+  client.send(Server.history.of_player(id)).map(line => line.text)
+}
 
 // What the form for editing a player would send.
 pub fn edit_of(was: Profile, now: Profile) -> Edit<Details> {
@@ -104,6 +111,9 @@ pub fn kept_on_field(client: TestClient) -> Text {
   describe(client.send(Server.field.overview()).spots.filter(spot => spot.is_kept))
 }
 
+// The names that have a pin, on the screen's own field and not a question's.
+pub fn pinned(tab: BrowserTab) -> List<Text> { tab.texts(css(".field-column .spot:has(.pin) a")) }
+
 // Enters a player and signs them.
 pub fn sign(boss: TestClient, name: Str, positions: List<Position>) -> Text {
   id = enter(boss, name, positions)
@@ -134,6 +144,9 @@ pub fn Club.id_of(self, surname: Str) -> Text {
   everyone = @boss.send(Server.players.list())
   everyone.first_where(it => it.profile.name.ends_with(surname))?.id else panic("not listed")
 }
+
+// The field of the sample club, as `on_field` gives it.
+pub const at_first = "L Juha, S Aleksi, 1V Eetu, 2V Lauri, 2P Miika, 2K Onni"
 
 // Seven signed players fill six positions. Third base, left shortstop and left field are empty.
 pub fn sample_club() -> Club {

@@ -1,8 +1,7 @@
 import test_tabs { css, wait }
 import server/scenarios { TestClient }
 import ./account { manager }
-import ./club { decide, enter, file_of, hand_over, march, offer, sample_club, talk }
-import ./history
+import ./club { decide, enter, file_of, hand_over, history_of, march, offer, sample_club, talk }
 import ./main { play }
 import ./people { id_of, invited }
 import ./scouts
@@ -44,7 +43,7 @@ test "a handover gives the conversations to the new scout, and takes them from t
   })
 }
 
-fn is_kept_from(client: TestClient, player_id: Str, logged: Logged) -> Bool {
+fn may_not_delete(client: TestClient, player_id: Str, logged: Logged) -> Bool {
   client.send(Server.conversations.delete(player_id, logged.id)) catch e {
     return e.kind is :forbidden
   }
@@ -63,10 +62,10 @@ test "a scout who takes on a prospect can't delete what the manager wrote" with 
     timo.send(talk(niko, "Second call"))
     [second, first] = timo.send(Server.conversations.list(niko)) else panic("not logged twice")
 
-    events = boss.send(Server.history.of_player(niko))
-    expect is_kept_from(timo, niko, first)
-    expect is_kept_from(boss, niko, first) and is_kept_from(boss, niko, second)
-    expect boss.send(Server.history.of_player(niko)) == events
+    events = history_of(boss, niko)
+    expect may_not_delete(timo, niko, first)
+    expect may_not_delete(boss, niko, first) and may_not_delete(boss, niko, second)
+    expect history_of(boss, niko) == events
     (his, bosses) = (timo.open_tab("/players/{niko}"), boss.open_tab("/players/{niko}"))
     deletable = css(".conversation:has(button) p")
     expect his.texts(css(".conversation p")) == ["Second call", "First call"]
@@ -75,14 +74,14 @@ test "a scout who takes on a prospect can't delete what the manager wrote" with 
     hand_over(timo, niko, id_of(boss, "Manager"))
     wait(3s)
     expect bosses.texts(deletable) == ["First call"] and his.count(deletable) == 0
-    expect is_kept_from(timo, niko, first) and is_kept_from(timo, niko, second)
-    expect is_kept_from(boss, niko, second)
+    expect may_not_delete(timo, niko, first) and may_not_delete(timo, niko, second)
+    expect may_not_delete(boss, niko, second)
 
     bosses.click("Delete this conversation")
     bosses.click("Delete")
     expect bosses.texts(css(".conversation p")) == ["Second call"]
     expect boss.send(Server.conversations.delete(niko, first.id)) fails e and e.kind is :not_found
-    expect boss.send(Server.history.of_player(niko)).size == events.size + 2
+    expect history_of(boss, niko).size == events.size + 2
   })
 }
 

@@ -3,14 +3,14 @@ import test_tabs { BrowserTab, css, wait }
 import server/scenarios { TestClient }
 import ../share/positions { Position }
 import ./account { manager }
-import ./club { decide, file_of, keep, kept_on_field, on_field, place, sample_club, stop_keeping }
+import ./club {
+  at_first, decide, file_of, history_of, keep, kept_on_field, on_field, place, sample_club,
+  stop_keeping,
+}
 import ./main { play }
 import ./people { invited }
-import ./history
 
 with scenarios, test_tabs
-
-const at_first = "L Juha, S Aleksi, 1V Eetu, 2V Lauri, 2P Miika, 2K Onni"
 
 // Their saved positions with the best first, such as "S 1V".
 fn codes_of(client: TestClient, id: Str) -> Text {
@@ -27,7 +27,7 @@ test "new positions that would end a keeping ask first, and Cancel saves nothing
     sample = sample_club()
     (boss, topi) = (sample.boss, sample.id_of("Kinnunen"))
     boss.send(keep(sample.id_of("Hämäläinen"), :right_field))
-    earlier = boss.send(Server.history.of_player(topi)).map(it => it.text)
+    earlier = history_of(boss, topi)
     tab = boss.open_tab("/players/{topi}/edit")
     tab.click("Right field")
     tab.type("Current club", "Harjun Maila")
@@ -48,8 +48,7 @@ test "new positions that would end a keeping ask first, and Cancel saves nothing
     expect tab.texts(css("h1")) == ["Topi Kinnunen"] and tab.is_visible("Harjun Maila")
     expect on_field(boss) == "L Juha, S Aleksi, 1V Eetu, 2V Lauri, 2P Miika, 2K Topi, 3K Onni"
     expect kept_on_field(boss) == ""
-    expect boss.send(Server.history.of_player(topi)).map(it => it.text)
-      == [Text("Manager set their positions to L, 2K")] + earlier
+    expect history_of(boss, topi) == [Text("Manager set their positions to L, 2K")] + earlier
   })
 }
 

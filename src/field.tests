@@ -1,14 +1,9 @@
-import server/scenarios { TestClient, kill, start }
+import server/scenarios
 import ./account { manager }
-import ./club { decide, enter, file_of, sign }
-import ./main { play }
+import ./club { decide, enter, file_of, on_field, sign }
+import ./main { play, restart }
 
 with scenarios
-
-fn lineup(client: TestClient) -> List<Text> {
-  spots = client.send(Server.field.overview()).spots
-  spots.filter_map(spot => spot.player.map(it => "{spot.position.code} {it.name}"))
-}
 
 test "the moves that are shown are the ones that a signing makes, and a restart keeps them" {
   play(() => {
@@ -24,9 +19,8 @@ test "the moves that are shown are the ones that a signing makes, and a restart 
       == ["Aho S 1V", "Berg 1V 3K"]
 
     decide(boss, niemi, :sign)
-    kill()
-    start([])
-    expect lineup(boss) == ["S Niemi", "1V Aho", "3K Berg"]
+    restart()
+    expect on_field(boss) == "S Niemi, 1V Aho, 3K Berg"
   })
 }
 
@@ -37,8 +31,8 @@ test "a signing who isn't needed is a reserve, and steps in when a player is rel
     aho = sign(boss, "Aho", [:pitcher])
     expect file_of(boss, berg).card.fit is :not_needed
     decide(boss, berg, :sign)
-    expect file_of(boss, berg).card.fit is :reserve and lineup(boss) == ["L Aho"]
+    expect file_of(boss, berg).card.fit is :reserve and on_field(boss) == "L Aho"
     decide(boss, aho, :release)
-    expect lineup(boss) == ["L Berg"]
+    expect on_field(boss) == "L Berg"
   })
 }

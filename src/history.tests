@@ -4,7 +4,7 @@ import server/scenarios
 import ../share/profile { Profile }
 import ../share/standing { Decision }
 import ./account { manager }
-import ./club { decide, enter, file_of, hand_over, offer, talk }
+import ./club { decide, enter, file_of, hand_over, history_of, offer, talk }
 import ./conversations
 import ./main { play }
 import ./people { invited }
@@ -66,7 +66,7 @@ test "the history tells the manager's decisions apart" with scenarios {
 
     for (decision, words) in career {
       decide(boss, aho, decision)
-      expect boss.send(Server.history.of_player(aho))[0].text == "Manager {words}"
+      expect history_of(boss, aho)[0] == "Manager {words}"
     }
   })
 }

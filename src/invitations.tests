@@ -1,12 +1,12 @@
 import calls { ExportCall }
 import tasks
 import test_tabs { css }
-import server/scenarios { wait, TestClient, anonymous, checkpoint, kill, start }
+import server/scenarios { anonymous, checkpoint, TestClient, wait }
 import ../share/roles { Role }
 import ./account { address_of, mailed_code, manager, signed_in }
 import ./club { sample_club }
 import ./earlier_release { Invitee, play_after_upgrade }
-import ./main { play }
+import ./main { play, restart }
 import ./people { id_of, invited }
 import ./reset
 
@@ -241,10 +241,7 @@ fn Model.take_step(edit self, who: Sender, step: Step) {
       @stages[guest] = :absent
     }
     :accept(guest) => @accept(guest)
-    :restart => {
-      kill()
-      start([])
-    }
+    :restart => { restart() }
     else => {}
   }
 }

@@ -1,14 +1,14 @@
 import tasks
-import server/scenarios { TestClient, kill }
+import server/scenarios { TestClient }
 import ../share/standing { Decision }
 import ./account { manager }
 import ./club {
-  choice_as_shown, decide, file_of, keep, kept_on_field, on_field, place, proposal_for, sample_club,
-  set_positions, sign, stop_keeping, warning_for,
+  at_first, choice_as_shown, decide, file_of, history_of, keep, kept_on_field, on_field, place,
+  proposal_for, sample_club, set_positions, sign, stop_keeping, warning_for,
 }
 import ./earlier_release { play_with_signed }
 import ./lineup { Choice }
-import ./main { play }
+import ./main { play, restart }
 import ./squad { Change }
 import ./people { invited }
 import ./decisions
@@ -16,18 +16,6 @@ import ./players
 import ./field
 
 with scenarios
-
-// Gives the newest first.
-fn history_of(client: TestClient, id: Str) -> List<Text> {
-  client.send(Server.history.of_player(id)).map(line => line.text)
-}
-
-fn restart() {
-  kill()
-  scenarios.start([])
-}
-
-const at_first = "L Juha, S Aleksi, 1V Eetu, 2V Lauri, 2P Miika, 2K Onni"
 
 test "keeping a player moves nobody, lasts through a restart, and is in their history" {
   play(() => {

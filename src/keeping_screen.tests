@@ -1,15 +1,13 @@
 import test_tabs { becomes_true, BrowserTab, css, wait }
-import server/scenarios { kill, start }
+import server/scenarios
 import ./club {
-  decide, keep, kept_on_field, on_field, place, sample_club, set_positions, sign, stop_keeping,
+  decide, keep, kept_on_field, on_field, pinned, place, sample_club, set_positions, sign,
+  stop_keeping,
 }
-import ./main { play }
+import ./main { play, restart }
 import ./people { invited }
 
 with scenarios, test_tabs
-
-// The names on the first field of the screen that have a pin.
-fn pinned(tab: BrowserTab) -> List<Text> { tab.texts(css(".field-column .spot:has(.pin) a")) }
 
 fn steps(tab: BrowserTab, within: Str) -> List<Text> { tab.texts(css("{within} .steps li")) }
 
@@ -24,8 +22,7 @@ test "the manager keeps Juha without being asked, and everyone sees it after a r
     wait(45s)
     expect tab.is_visible("Stop keeping") and not tab.is_visible("Keep here")
 
-    kill()
-    start([])
+    restart()
     for client in [copy sample.sari, invited("Kai", :coach).0] {
       other = client.open_tab("/")
       expect pinned(other) == ["Juha Rantanen"] and other.has_text(css(".legend"), "Kept here")

@@ -1,9 +1,12 @@
 import tasks
-import server/scenarios { TestClient, kill, start }
+import server/scenarios { TestClient }
 import ./account { manager }
-import ./club { choice_as_shown, decide, enter, on_field, place, sample_club, set_positions, sign }
+import ./club {
+  at_first, choice_as_shown, decide, enter, history_of, on_field, place, sample_club, set_positions,
+  sign,
+}
 import ./earlier_release { play_with_signed }
-import ./main { play }
+import ./main { play, restart }
 import ./people { invited }
 import ./players
 import ./field
@@ -13,9 +16,9 @@ with scenarios
 // The history's entries about the lineup, for the whole list.
 fn placings(client: TestClient) -> List<Text> {
   client.send(Server.players.list()).flat_map(card => {
-    client.send(Server.history.of_player(card.id))
-      .filter(line => line.text.contains(" moved them "))
-      .map(line => Text("{card.profile.name.cut(' ').0}: {line.text}"))
+    history_of(client, card.id)
+      .filter(line => line.contains(" moved them "))
+      .map(line => Text("{card.profile.name.cut(' ').0}: {line}"))
   })
 }
 
@@ -26,14 +29,11 @@ fn needed(client: TestClient) -> List<Text> {
 
 fn gain(boss: TestClient) -> Int? { club.proposal_for(boss, :best_positions)?.gain }
 
-const at_first = "L Juha, S Aleksi, 1V Eetu, 2V Lauri, 2P Miika, 2K Onni"
-
 test "a choice lasts through a restart, and is in the history of those whom it moved" {
   play(() => {
     sample = sample_club()
     place(sample.boss, sample.id_of("Kinnunen"), :pitcher)
-    kill()
-    start([])
+    restart()
     expect on_field(sample.sari) == "L Topi, S Aleksi, 1V Eetu, 2V Lauri, 2P Miika, 2K Onni"
     expect club.file_of(sample.sari, sample.id_of("Rantanen")).card.fit is :reserve
     expect needed(sample.sari) == ["Veeti", "Samu", "Joonas", "Elias"]
@@ -164,8 +164,7 @@ test "data with no saved lineup opens as it was shown, and a release starts from
     boss = manager()
     expect on_field(boss) == "L Juha, S Veeti, 1V Aleksi, 2V Lauri, 3V Eetu, 2P Miika, 2K Onni"
     decide(boss, "Veeti", :release)
-    kill()
-    start([])
+    restart()
     expect on_field(boss) == "L Juha, 1V Aleksi, 2V Lauri, 3V Eetu, 2P Miika, 2K Onni"
     expect gain(boss) == 2
     boss.send(choice_as_shown(boss, :best_positions))

@@ -13,3 +13,9 @@ pub fn play(autostart: Bool = true, scene: fn()) {
 
   scenarios.run(main, autostart: autostart, settings: settings, scene)
 }
+
+// Kills the server, and starts it again on the same data.
+pub fn restart() {
+  scenarios.kill()
+  scenarios.start([])
+}

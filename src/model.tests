@@ -5,11 +5,10 @@ import server/scenarios { TestClient, kill, move_clock, start }
 import ../share/positions { Position }
 import ../share/standing { Decision, Standing }
 import ./account { manager, signed_in }
-import ./club { file_of }
+import ./club { file_of, history_of }
 import ./conversations
 import ./decisions { Status }
 import ./field
-import ./history
 import ./lineup { Choice }
 import ./main { play }
 import ./offers
@@ -279,7 +278,7 @@ fn Model.compare_players(self) {
     expect card.standing == player.standing
       and card.scout == player.scout.map(who => Text(names[who]))
 
-    history = @clients[0].send(Server.history.of_player(player.id)).map(it => it.text)
+    history = history_of(@clients[0], player.id)
     expect history.filter(it => it.contains(" moved ") or it.contains(" them at ")) == player.placed
 
     offered = @clients[0].send(Server.offers.to_player(player.id))

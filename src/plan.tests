@@ -4,7 +4,7 @@ import server/scenarios
 import ../share/positions { Position }
 import ../share/profile { Profile }
 import ../share/standing { Standing }
-import ./club { decide, describe, enter, keep, offer, sample_club, set_positions, talk }
+import ./club { decide, describe, enter, keep, offer, pinned, sample_club, set_positions, talk }
 import ./main { play }
 import ./rows { Keeping }
 
@@ -111,9 +111,6 @@ test "a plan only moves a kept player if it would otherwise be less full" with s
   })
 }
 
-// The names on the planned field that have a pin.
-fn pinned(tab: BrowserTab) -> List<Text> { tab.texts(css(".spot:has(.pin) a")) }
-
 test "in any order of ticking, and by Fill the gaps, a plan ends one keeping and not two"
     with scenarios, test_tabs {
   set_time_limit(2m)
@@ -196,13 +193,13 @@ test "a plan leaves the kept players alone whenever a lineup that's as full does
   planned = with_all_signed(squad.current(players, ids, kept), players[4..])
 
   // This is how full it could be if the kept players could play nowhere else.
-  pinned = players.map(((id, player)) => {
+  fixed = players.map(((id, player)) => {
     post = kept.first_where(it => it.player_id == id) else return (id, player)
     (id, Player { ..player, profile: Profile { name: "Kept", best_position: post.position } })
   })
 
   expect planned.filled() == Squad(players).filled()
-  expect (planned.kept() == kept) == (Squad(pinned).filled() == planned.filled())
+  expect (planned.kept() == kept) == (Squad(fixed).filled() == planned.filled())
 }
 
 // Five signed players, most of them kept, and five prospects compete for seven positions. Few

@@ -1,7 +1,7 @@
 import unicode
-import server/scenarios { anonymous, kill, start }
+import server/scenarios { anonymous }
 import ./account { manager }
-import ./main { play }
+import ./main { play, restart }
 import ./people { invited }
 import ./club
 
@@ -117,8 +117,7 @@ test "a player is entered once, even if the call is sent again after the server 
   play(() => {
     same_call = manager().with_header("idempotency-key", "k1")
     id = same_call.send(Server.players.add(aho))
-    kill()
-    start([])
+    restart()
     expect same_call.send(Server.players.add(aho)) == id
     expect manager().send(Server.players.list()).size == 1
   })
