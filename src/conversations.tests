@@ -115,6 +115,19 @@ test "a conversation with no new date settles only a follow-up that was due" {
   })
 }
 
+test "deleting a conversation leaves the interest and the follow-up that it set" {
+  play(() => {
+    sample = sample_club()
+    (sari, veeti) = (sample.sari, sample.id_of("Niemi"))
+    sari.send(talk(veeti, "First", interest: :keen, follow_up: march(10)))
+    sari.send(talk(veeti, "Second", interest: :cooling, follow_up: march(25)))
+    sari.send(Server.conversations.delete(veeti, sari.send(Server.conversations.list(veeti))[0].id))
+    expect sari.send(Server.conversations.list(veeti)).map(it => it.summary) == ["First"]
+    card = file_of(sari, veeti).card
+    expect card.interest is :cooling and card.follow_up == march(25)
+  })
+}
+
 test "only a prospect has a follow-up" {
   play(() => {
     boss = manager()

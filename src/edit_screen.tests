@@ -78,6 +78,24 @@ test "only an edit that ends a keeping asks, and the edited player's own counts"
   })
 }
 
+test "a kept player whose new best is taken goes to the reserve, once that's confirmed" {
+  play(() => {
+    sample = sample_club()
+    (boss, juha) = (sample.boss, sample.id_of("Rantanen"))
+    boss.send(keep(juha, :pitcher))
+    tab = boss.open_tab("/players/{juha}/edit")
+    choose_best(tab, :second_base)
+    tab.click("Save")
+    expect question(tab) == [
+      "Topi Kinnunen comes on at pitcher. "
+        + "Juha Rantanen goes to the reserve, which ends their keeping.",
+    ]
+    tab.click("Confirm")
+    expect tab.texts(css(".fit h2")) == ["In reserve"]
+    expect on_field(boss) == at_first.replace("Juha", "Topi") and kept_on_field(boss) == ""
+  })
+}
+
 test "the question works by keyboard, and gives the name that's about to be saved" {
   play(() => {
     sample = sample_club()
@@ -269,6 +287,24 @@ test "when both have changed the positions, mine or theirs is kept whole" {
     mine.click("Save")
     expect mine.texts(css("h1")) == ["Aleksi Koskela"]
     expect codes_of(mia, aleksi) == expected and on_field(mia) == at_first
+  })
+}
+
+test "after Keep mine, a new best replaces the one that my form began with" {
+  play(() => {
+    sample = sample_club()
+    (mia, aleksi) = (invited("Mia", :manager).0, sample.id_of("Koskela"))
+    path: Text = "/players/{aleksi}/edit"
+    (mine, hers) = (sample.boss.open_tab(path), mia.open_tab(path))
+    mine.click("Pitcher")
+    choose_best(hers, :first_base)
+    hers.click("Save")
+    wait(3s)
+    for button in ["Save", "Keep mine"] { mine.click(button) }
+    choose_best(mine, :second_base)
+    mine.click("Save")
+    expect codes_of(mia, aleksi) == "2V L 1V"
+    expect on_field(mia) == "L Juha, 1V Aleksi, 2V Lauri, 3V Eetu, 2P Miika, 2K Onni"
   })
 }
 

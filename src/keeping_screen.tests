@@ -148,6 +148,37 @@ test "if there's no way around a kept player, every screen and question says so"
   })
 }
 
+test "real signings end a keeping for good, even if a later one moves the player back" {
+  play(() => {
+    sample = sample_club()
+    (boss, lauri, samu) = (sample.boss, sample.id_of("Heikkinen"), sample.id_of("Lehtonen"))
+    set_positions(boss, lauri, [:second_base, :left_field])
+    set_positions(boss, samu, [:right_field, :first_base])
+    boss.send(keep(lauri, :second_base))
+    boss.send(keep(sample.id_of("Mäkelä"), :first_base))
+    boss.send(keep(sample.id_of("Hämäläinen"), :right_field))
+    tab = boss.open_tab("/players/{samu}")
+    tab.click("Record signing")
+    expect tab.has_text(
+      css("dialog"),
+      "Onni Hämäläinen moves from right field to left field, which ends their keeping.",
+    )
+    tab.click("Confirm")
+
+    tab.visit("/players/{sample.id_of("Järvinen")}")
+    tab.click("Record signing")
+    expect tab.has_text(
+      css("dialog"),
+      "Lauri Heikkinen moves from second base to left field, which ends their keeping. "
+        + "Eetu Mäkelä moves from first base to third base, which ends their keeping.",
+    )
+    tab.click("Confirm")
+    expect on_field(boss)
+      == "L Juha, S Aleksi, 1V Samu, 2V Niko, 3V Eetu, 2P Miika, 2K Onni, 3K Lauri"
+    expect kept_on_field(boss) == ""
+  })
+}
+
 test "an open question can't displace a player whom another manager has just kept" {
   play(() => {
     sample = sample_club()

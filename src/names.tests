@@ -6,6 +6,7 @@ import unicode
 import server/scenarios { Reply, TestClient, anonymous, checkpoint, start, wait }
 import ./account { UserName, address_of, manager, signed_in }
 import ./club { Club, sample_club }
+import ./conversations
 import ./earlier_release { Invitee, play_after_upgrade }
 import ./main { play }
 import ./people { id_of, invited }
@@ -28,6 +29,19 @@ test "a scout can't take the manager's name or a colleague's, but may respell th
 
     expect my_name(timo) == "Timo"
     expect timo.send(renaming(timo, "TIMO")) == "TIMO" and my_name(timo) == "TIMO"
+  })
+}
+
+test "a scout's new name is shown on all that they did under the old one" {
+  play(() => {
+    sample = club.sample_club()
+    (sari, veeti) = (sample.sari, sample.id_of("Niemi"))
+    sari.send(club.talk(veeti, "Wants a flat", interest: :keen))
+    _ = sari.send(renaming(sari, "Sari Aalto"))
+    expect club.history_of(sari, veeti)
+      == ["Sari Aalto talked with them (keen)", "Sari Aalto entered them"]
+    expect club.file_of(sari, veeti).card.scout == "Sari Aalto"
+    expect sari.send(Server.conversations.list(veeti)).map(it => it.author) == ["Sari Aalto"]
   })
 }
 

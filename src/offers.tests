@@ -92,6 +92,49 @@ test "the manager makes an offer, raises it, and records the signing" with test_
   })
 }
 
+test "terms that weren't recorded are gone after Escape, Cancel or a reload" with test_tabs {
+  play(() => {
+    sample = sample_club()
+    joonas = sample.id_of("Virtanen")
+    tab = sample.boss.open_tab("/players/{joonas}")
+    tab.click("Make an offer")
+    tab.type("Pay for the season (€)", "4500")
+    match each("Escape", "Cancel", "reload") {
+      "Escape" => tab.press("escape")
+      "Cancel" => tab.click("Cancel")
+      else => tab.reload()
+    }
+
+    wait(1s)
+    tab.click("Make an offer")
+    expect tab.value("Pay for the season (€)") == ""
+    expect sample.boss.send(Server.offers.to_player(joonas)).is_empty()
+  })
+}
+
+test "a release closes the accepted offer, and signing again doesn't bring it back" with test_tabs {
+  play(() => {
+    sample = sample_club()
+    (boss, joonas) = (sample.boss, sample.id_of("Virtanen"))
+    boss.send(offer(boss, joonas, 4_500))
+    decide(boss, joonas, :sign)
+    tab = boss.open_tab("/offers")
+    expect tab.texts(css(".stats dd")) == ["€4,500", "€0", "7 of 9", "7 of 9"]
+
+    decide(boss, joonas, :release)
+    wait(3s)
+    expect tab.texts(css(".stats dd")) == ["€0", "€0", "6 of 9", "6 of 9"]
+    expect tab.count(css(".player-name")) == 0
+
+    decide(boss, joonas, :reopen)
+    decide(boss, joonas, :sign)
+    wait(3s)
+    expect tab.texts(css(".stats dd")) == ["€0", "€0", "7 of 9", "7 of 9"]
+    tab.visit("/players/{joonas}")
+    expect tab.texts(css(".offers .badge")) == ["Closed"]
+  })
+}
+
 test "the totals count only current offers, and two for one gap are pointed out" with test_tabs {
   play(() => {
     sample = sample_club()

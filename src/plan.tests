@@ -147,6 +147,32 @@ fn ticked(tab: BrowserTab) -> List<Text> {
   tab.texts(css(".picks li:has(input:checked) .player-name"))
 }
 
+test "Fill the gaps passes over an offer that's out, just while it would move a kept player"
+    with scenarios, test_tabs {
+  play(() => {
+    sample = sample_club()
+    (boss, onni) = (sample.boss, sample.id_of("Hämäläinen"))
+    boss.send(keep(onni, :right_field))
+    boss.send(offer(boss, sample.id_of("Lehtonen"), 900))
+    _ = enter(boss, "Ville Aho", [:left_field])
+    tab = boss.open_tab("/plan")
+    tab.click("Fill the gaps")
+    expect ticked(tab) == ["Veeti Niemi", "Elias Korhonen", "Ville Aho"]
+    expect pinned(tab) == ["Onni Hämäläinen"]
+
+    boss.send(club.stop_keeping(onni, :right_field))
+    tab.click("Clear")
+    wait(3s)
+    tab.click("Fill the gaps")
+    expect ticked(tab) == ["Samu Lehtonen", "Veeti Niemi", "Elias Korhonen"]
+    expect tab.texts(css(".steps li")) == [
+      "Aleksi Koskela moves from catcher to first base",
+      "Eetu Mäkelä moves from first base to third base",
+      "Onni Hämäläinen moves from right field to left field",
+    ]
+  })
+}
+
 test "a kept player who finishes where they were kept is drawn as kept" with scenarios, test_tabs {
   play(() => {
     sample = sample_club()
