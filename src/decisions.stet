@@ -6,7 +6,7 @@ import ../share/standing { Decision }
 import ./access
 import ./history
 import ./impact { Impact }
-import ./lineup
+import ./roster
 import ./rows { Player }
 import ./squad { Change }
 import ./state { State }
@@ -62,13 +62,19 @@ export mutation record(
   }
 
   standing = decision.outcome
-  lineup.put_player(edit db, user, id, Player {
+  decided = Player {
     ..player,
     standing,
     offer_id: if standing is :signed { player.offer_id } else { none },
     follow_up: if standing.is_open() { player.follow_up } else { none },
     revision: tx.new_id(),
-  })
+  }
+
+  match decision {
+    :sign => roster.sign(edit db, user, id, decided)
+    :release => roster.release(edit db, user, id, decided)
+    :refuse | :withdraw | :drop | :reopen => db.players.put(id, decided)
+  }
 
   history.record(edit db, edit tx, id, :decided(decision))
 }

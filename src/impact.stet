@@ -16,7 +16,7 @@ pub data Impact {
 pub fn Impact.new(players: [(Text, Player)], before: Squad, id: Str, player: Player) -> Impact {
   is_release = player.standing is :signed
   after = if is_release {
-    Squad(before.members.filter(it => it.0 != id)).mended(before)
+    before.without(id)
   } else {
     Squad(before.members.filter(it => it.0 != id) + [(Text(id), copy player)])
   }

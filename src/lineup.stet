@@ -1,13 +1,14 @@
-// The saved lineup, which the manager chooses, and which keeps in step with the signed players.
+// The manager's say in the lineup: the questions that they're asked, and the choices that they
+// save.
 import calls { Seen }
 import server/backend { Tx, User }
 import ../share/positions { Position }
 import ../share/profile { Profile }
-import ../share/refusals
 import ./access
-import ./fielding { count_filled, is_full_lineup, Placing, signed_among }
+import ./fielding { count_filled, Placing, signed_among }
 import ./history
-import ./rows { Keeping, Player }
+import ./roster
+import ./rows { Player }
 import ./squad { are_all_changes, Change, placing_in, Spot, Squad }
 import ./state { State }
 
@@ -153,113 +154,14 @@ fn placed(before: Squad, id: Str, player: Player, position: Position) -> Squad {
   }
 }
 
-// What the manager has to confirm before this player can be saved with this profile.
+// The changes that the manager has to confirm before this player can be saved with this profile.
+// There are none if the edit asks nothing.
 export query warning(user: User, db: State, id: Text, profile: Profile) -> List<Change> {
   before = access.squad_to_line_up(db, user)
-  edited = before.members.map(it => {
-    if it.0 == id { (it.0, Player { ..it.1, profile: profile.tidied() }) } else { it }
-  })
-
-  to_confirm(before, Squad(edited).mended(before))
-}
-
-// An edit that ends a keeping has all of its changes confirmed, and any other has none.
-fn to_confirm(before: Squad, after: Squad) -> List<Change> {
-  spec has_everyone = every it in before.members {
-    any other in after.members { other.0 == it.0 }
-  }
-
-  claim if has_everyone {
-    result.is_empty() or are_all_changes(result, before.placing(), after.placing())
-  }
-
-  claim if has_everyone {
-    every it: Keeping {
-      if before.is_kept_at(it.position)
-          and it.holds_in(before.placing())
-          and not it.holds_in(after.placing()) {
-        any change in result { change.player.id == it.player_id and change.ends_keeping }
-      }
-    }
-  }
-
-  changes = before.changes_to(after)
-  if changes.any(it => it.ends_keeping) { changes } else { [] }
-}
-
-fn check_confirmed(needed: [Change], confirmed: [Change]) {
-  if confirmed == needed { return }
-  if confirmed.is_empty() {
-    fail calls.invalid("That would end a keeping.").with_code(refusals.unconfirmed)
-  }
-
-  fail calls.invalid(
-    "That wasn't saved, because it would no longer make the changes that were shown."
-  )
-}
-
-// Replaces a player's row, and makes the changes on the field that follow from that. An edit is
-// refused unless `confirmed` is what `warning` gives for it.
-pub fn put_player(edit db: State, user: User, id: Str, now: Player, confirmed: [Change] = []) {
-  claim identical(db.lineup, old db.lineup) or is_full_lineup(signed_in(db), db.lineup)
-  claim (identical(db.lineup, old db.lineup) and identical(db.kept, old db.kept))
-    or every it in db.kept { it.holds_in(db.lineup) }
-  claim if (old db).players.row(id)?.standing != :signed and now.standing is :signed {
-    db.lineup == access.current_squad(old db, user).placing_with(id, now)
-      and is_full_lineup(signed_in(db), db.lineup)
-  }
-
-  spec is_edit = (old db).players.row(id)?.standing == :signed and now.standing is :signed
-  claim if succeeds and is_edit { warns_of_endings(confirmed, old db, db, user) }
-  claim if succeeds and is_edit {
-    confirmed.is_empty() or are_all_changes(confirmed, shown_in(old db, user), shown_in(db, user))
-  }
-
-  was = db.players.get(id) else panic("only a listed player is replaced")
-  if signed_positions(was) == signed_positions(now) {
-    check_confirmed([], confirmed)
-    db.players.put(id, now)
-    return
-  }
-
-  var before = access.current_squad(db, user)
-  db.players.put(id, now)
-  if was.standing is :signed {
-    after = Squad(squad.signed(access.players(db, user))).mended(before)
-    if now.standing is :signed {
-      prove every it in before.members {
-        any other in after.members { other.0 == it.0 }
-      }
-
-      check_confirmed(to_confirm(before, after), confirmed)
-    }
-
-    proof squad.has_full_lineup(after, signed_in(db))
-    db.set_lineup(after.ids())
-    prove shown_in(db, user) == after.placing()
-  } else {
-    before.sign(id, now)
-    prove every it in before.members { signed_in(db).has(it) }
-    prove every it in signed_in(db) { before.members.has(it) }
-    proof squad.has_full_lineup(before, signed_in(db))
-    db.set_lineup(before.ids())
-  }
-}
-
-// Everyone who was kept still is, unless one of these changes says that it ends their keeping.
-pub spec fn warns_of_endings(shown: [Change], before: State, after: State, user: User) -> Bool {
-  every it in before.kept {
-    if it.holds_in(shown_in(before, user)) and not after.kept.has(it) {
-      any change in shown { change.player.id == it.player_id and change.ends_keeping }
-    }
-  }
+  roster.to_confirm(before, before.with_profile(id, profile.tidied())) else []
 }
 
 // `field.overview` claims to show this.
 pub spec fn shown_in(db: State, user: User) -> Placing { access.current_squad(db, user).placing() }
 
-spec fn signed_in(db: State) -> [(Text, Player)] { signed_among(db.players.entries()) }
-
-fn signed_positions(player: Player) -> List<Position>? {
-  if player.standing is :signed { player.profile.positions() } else { none }
-}
+pub spec fn signed_in(db: State) -> [(Text, Player)] { signed_among(db.players.entries()) }

@@ -8,7 +8,7 @@ import ./cards { Card }
 import ./decisions { Status }
 import ./history
 import ./impact { Impact }
-import ./lineup
+import ./roster { Consent }
 import ./rows { Deed, Player }
 import ./scouts { Assignment }
 import ./squad { Change }
@@ -58,7 +58,8 @@ export mutation add(user: User, edit db: State, edit tx: Tx, profile: Profile) -
   id
 }
 
-// `confirmed` has the changes on the field that the manager was asked about, if they were.
+// `confirmed` has the changes on the field that the manager said yes to. A question always has at
+// least one, so a page that hasn't asked leaves it empty.
 export mutation update(
   user: User,
   edit db: State,
@@ -67,14 +68,15 @@ export mutation update(
   change: Edit<Details>,
   confirmed: List<Change> = [],
 ) -> Details {
-  claim if succeeds { lineup.warns_of_endings(confirmed, old db, db, user) }
+  claim if succeeds { roster.warns_of_endings(confirmed, old db, db, user) }
 
   player = access.player(db, user, id, :update)
   profile = change.over(Details.of(player.profile)).profile().tidied()
   if profile == player.profile { return Details.of(profile) }
   if profile.name != player.profile.name { _ = access.player(db, user, id, :rename) }
   if name_key(profile.name) != name_key(player.profile.name) { check_new_name(db, profile.name) }
-  lineup.put_player(edit db, user, id, Player { ..player, profile }, confirmed: confirmed)
+  consent: Consent = if confirmed.is_empty() { :not_asked } else { :confirmed(confirmed) }
+  roster.set_profile(edit db, user, id, profile, consent)
 
   positions = profile.positions()
   deed: Deed = if positions == player.profile.positions() {

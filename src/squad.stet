@@ -208,10 +208,31 @@ fn Squad.arranged(self, today: Squad, aim: Aim) -> Squad {
 }
 
 // Fills all that the members can, with the fewest changes from a lineup that no longer fits them.
-pub fn Squad.mended(self, today: Squad) -> Squad {
+fn Squad.mended(self, today: Squad) -> Squad {
   claim identical(result.members, @members)
 
   @arranged(today, :fewest_changes) catch _ { panic("the search fills all that the squad can") }
+}
+
+// The squad once this member has been released.
+pub fn Squad.without(self, id: Str) -> Squad {
+  claim identical(result.members, @members.filter(it => it.0 != id))
+
+  Squad(@members.filter(it => it.0 != id)).mended(self)
+}
+
+// The squad once this member has been edited.
+pub fn Squad.with_profile(self, id: Str, profile: Profile) -> Squad {
+  claim result.members.size == @members.size
+  claim every i, (member_id, player) in @members {
+    identical(
+      result.members[i],
+      (member_id, if member_id == id { Player { ..player, profile } } else { player }),
+    )
+  }
+
+  edited = @members.map(it => if it.0 == id { (it.0, Player { ..it.1, profile }) } else { it })
+  Squad(edited).mended(self)
 }
 
 // Keeps whoever is where `today` keeps them, even if they've been away. If a lineup that's as full

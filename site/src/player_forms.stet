@@ -77,6 +77,8 @@ fn save(id: Text, change: Edit<Details>) -> Bool {
   await Server.players.update(id, change) catch refusal {
     if refusal.code != refusals.unconfirmed { fail refusal }
     changes = await Server.lineup.warning(id, form_state.typed(change).profile())
+
+    // The keeping may have ended since the refusal, which leaves nothing to ask.
     is_sure = changes.is_empty()
       or await dialog.confirm(
         "Save, and move a kept player?",
