@@ -15,8 +15,8 @@ test "the moves that are shown are the ones that a signing makes, and a restart 
     _ = sign(boss, "Berg", [:first_base, :left_field])
     :needed(room) = file_of(boss, niemi).card.fit else panic("Niemi isn't needed")
     expect (room.takes, room.fills) == (:catcher, :left_field)
-    expect room.moves.map(it => "{it.player.name} {it.from.code} {it.to.code}")
-      == ["Aho S 1V", "Berg 1V 3K"]
+    expect room.moves.map(it => (it.player.name, it.from, it.to))
+      == [("Aho", :catcher, :first_base), ("Berg", :first_base, :left_field)]
 
     decide(boss, niemi, :sign)
     restart()

@@ -31,8 +31,6 @@ pub fn Impact.new(players: [(Text, Player)], before: Squad, id: Str, player: Pla
     after: after.filled(),
     rivals: rivals.map(it => it.1.profile.name),
     changes: if is_release { before.changes_to(after) } else { [] },
-    kept_moved: moves
-      .filter(it => it.ends_keeping)
-      .map(it => Change { player: it.player, from: it.from, to: it.to, ends_keeping: true }),
+    kept_moved: moves.filter(it => it.ends_keeping),
   }
 }

@@ -146,7 +146,8 @@ test "best positions leave a kept player alone, and placing them elsewhere ends 
 fn moves_for(client: TestClient, id: Str) -> Text? {
   :needed(shown) = file_of(client, id).card.fit else return none
   moves = shown.moves.map(it => {
-    Text(", {it.to.code} {it.player.name.cut(' ').0}{if it.ends_keeping { "!" } else { "" }}")
+    to = it.to else panic("a signing sends nobody to the reserve")
+    Text(", {to.code} {it.player.name.cut(' ').0}{if it.ends_keeping { "!" } else { "" }}")
   })
 
   "{shown.takes.code}{moves.join("")}"

@@ -15,7 +15,7 @@ import ./offers
 import ./people { invited }
 import ./players
 import ./scouts
-import ./squad { Change, Move, Named }
+import ./squad { Change, Named }
 
 type Who = Int where 0 <= it < 3  // The manager is first.
 const names = ["Manager", "sari", "timo"]
@@ -331,7 +331,7 @@ data Grounds {
   can_play: List<Position>,
   adds_a_position: Bool,
   release_changes: List<Change>,
-  kept_moved: List<Move>,
+  kept_moved: List<Change>,
 }
 
 // For each player, the model's grounds, and what a decision would send to show that it saw them.

@@ -7,17 +7,18 @@ import ./cards { Card }
 import ./fielding { are_distinct, can_field, can_fill_more, count_filled, signed_among }
 import ./lineup { shown_in }
 import ./rows { Keeping, Player }
-import ./squad { Move, placing_in, Spot, Squad }
+import ./squad { Change, placing_in, Spot, Squad }
 import ./state { State }
 
-// `moves` has the signed players who would change position, and each prospect's fit is to the
-// planned field. `suggested` has the ids of those to add, to fill all that the list can.
+// `moves` has the signed players who would change position, by where they are today. Each
+// prospect's fit is to the planned field. `suggested` has the ids of those to add, to fill all that
+// the list can.
 pub data Plan {
   picks: List<Text>,  // as they were asked for
   filled_now: Int,
   filled: Int,
   spots: List<Spot>,
-  moves: List<Move>,
+  moves: List<Change>,
   prospects: List<Card>,
   suggested: List<Text>,
 }
@@ -74,7 +75,9 @@ export query outcome(user: User, db: State, picks: List<Text>) -> Plan {
     filled_now: current.filled(),
     filled: planned.filled(),
     spots,
-    moves: moves_between(current, planned),
+    moves: current.changes_to(planned)
+      .filter(it => it.from is not none)
+      .sorted_by(it => squad.order_of(it.from)),
     prospects: cards.of(db, planned, prospects),
     suggested: planned.best_recruits(current, prospects),
   }
@@ -136,13 +139,4 @@ fn around_kept_first(current: Squad, prospects: [(Text, Player)]) -> List<(Text,
   }
 
   prospects.sorted_by(it => kept_moved.get(it.0) else 0)
-}
-
-fn moves_between(current: Squad, planned: Squad) -> List<Move> {
-  current.spots().filter_map(spot => {
-    player = try spot.player
-    to = try planned.position_of(player.id)
-    if to == spot.position { return none }
-    some(Move { player, from: spot.position, to, ends_keeping: spot.is_kept })
-  })
 }

@@ -289,7 +289,7 @@ test "no plan ends more keepings than an equally full plan of the same prospects
     stayed = kept.filter(it => it.holds_in(planned.ids()))
     expect (planned.filled(), Int(stayed.size)) == best_possible(current.members + ticked, kept)
     expect planned.kept() == stayed
-    expect moves_between(current, planned).count(it => it.ends_keeping) == kept.size - stayed.size
+    expect current.changes_to(planned).count(it => it.ends_keeping) == kept.size - stayed.size
     expect current.ids().all(id => id is none or planned.ids().has(id))
   }
 }

@@ -77,10 +77,13 @@ proof fn keeps_everyone(fit: Fit, id: Str, before: [Text?], after: [Text?]) {
 
   if fit is :needed(shown) {
     prove before[Int(shown.takes)] is none
-      or (shown.moves.size > 0 and after[Int(shown.moves[0].to)] == before[Int(shown.takes)])
+      or (shown.moves.size > 0 and shown.moves[0].player.id == before[Int(shown.takes)])
     prove every i, move in shown.moves {
-      before[Int(move.to)] is none
-        or (i + 1 < shown.moves.size and after[Int(shown.moves[i + 1].to)] == before[Int(move.to)])
+      if move.to is some(to) and before[Int(to)] is some(holder) {
+        i + 1 < shown.moves.size and shown.moves[i + 1].player.id == holder
+      }
     }
+
+    prove every move in shown.moves { after.has(some(move.player.id)) }
   }
 }

@@ -16,11 +16,12 @@ pub data Named { key id: Text, name: Text }
 // `is_wanted` says that signing anyone who can play here would fill one more position.
 pub data Spot { key position: Position, player: Named?, is_wanted: Bool, is_kept: Bool }
 
-// `ends_keeping` says that the player was kept at `from`.
-pub data Move { player: Named, from: Position, to: Position, ends_keeping: Bool }
-
-// One player getting another place. None is the reserve.
+// One player getting another place, where none is the reserve. `ends_keeping` says that they were
+// kept at `from`. A change from one position to another is called a move.
 pub data Change { player: Named, from: Position?, to: Position?, ends_keeping: Bool }
+
+// Places sort as `Position.all` does, and then the reserve.
+pub fn order_of(place: Position?) -> Int { place.map(it => Int(it)) else 9 }
 
 // Each of these changes happens between `before` and `after`, and nobody else's place changes.
 pub spec fn are_all_changes(changes: [Change], before: [Text?], after: [Text?]) -> Bool {
@@ -42,7 +43,7 @@ spec fn is_among(changes: [Change], id: Text?) -> Bool {
 
 // How room is made for a prospect. They take the position `takes`, each move makes way for the one
 // before it, and `fills` is the position that's no longer empty.
-pub data Reshuffle { takes: Position, moves: List<Move>, fills: Position }
+pub data Reshuffle { takes: Position, moves: List<Change>, fills: Position }
 
 // Signing `id` and making these moves, and no others, turns `before` into `after`.
 pub spec fn Reshuffle.turns(self, id: Str, before: [Text?], after: [Text?]) -> Bool {
@@ -50,16 +51,25 @@ pub spec fn Reshuffle.turns(self, id: Str, before: [Text?], after: [Text?]) -> B
     and after.size == 9
     and after[Int(@takes)] == id
     and (every i, move in @moves {
-      move.from == (if i == 0 { @takes } else { @moves[i - 1].to })
-        and move.from != move.to
-        and before[Int(move.from)] == move.player.id
-        and after[Int(move.to)] == move.player.id
+      move.from is some(from)
+        and move.to is some(to)
+        and move.from == @taken_after(i)
+        and from != to
+        and before[Int(from)] == move.player.id
+        and after[Int(to)] == move.player.id
     })
-    and @fills == (@moves.last()?.to else @takes)
+    and @taken_after(@moves.size) == @fills
     and before[Int(@fills)] is none
     and every at in 0..9 {
-      at == Int(@takes) or @moves.any(move => Int(move.to) == at) or after[at] == before[at]
+      at == Int(@takes)
+        or @moves.any(move => move.to == Position.all[at])
+        or after[at] == before[at]
     }
+}
+
+// The position that was taken last, once `count` of the moves have been made.
+pub spec fn Reshuffle.taken_after(self, count: Int) -> Position? {
+  if count == 0 { @takes } else { @moves.get(count - 1)?.to }
 }
 
 pub type Fit = plays(Position) | reserve | needed(Reshuffle) | not_needed | out_of_talks
@@ -367,7 +377,7 @@ pub fn Squad.changes_to(self, after: Squad) -> List<Change> {
     some(Change { player: Named { id, name: player.profile.name }, from, to, ends_keeping })
   })
 
-  changes.sorted_by(change => change.to.map(it => Int(it)) else 9)
+  changes.sorted_by(change => order_of(change.to))
 }
 
 fn place_in(placing: [Text?], id: Str) -> Position? {
@@ -416,7 +426,7 @@ pub fn Squad.needs(self, id: Str, player: Player) -> Bool { @fit(id, player) is 
 fn Squad.reshuffle(self, path: [Position]) -> Reshuffle {
   claim follows(self, path, result)
 
-  moves = List.filled_by(path.size - 1, step => Move {
+  moves = List.filled_by(path.size - 1, step => Change {
     player: @player_at(path[step]) else panic("only the end of a path is empty"),
     from: path[step],
     to: path[step + 1],

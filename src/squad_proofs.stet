@@ -178,9 +178,9 @@ proof fn shows_the_room(
     placing_of(current.members + [(id, player)], room.lineup),
   )
 
-  prove every i in 1..path.size { Int(shown.moves[i - 1].to) == room.path[i] }
+  prove every i in 1..path.size { shown.moves[i - 1].to == Position.all[room.path[i]] }
   prove every at in room.path {
-    at == Int(shown.takes) or shown.moves.any(move => Int(move.to) == at)
+    at == Int(shown.takes) or shown.moves.any(move => move.to == Position.all[at])
   }
 }
 

@@ -2,7 +2,7 @@
 // prospect.
 import icons { Icon }
 import ../../share/positions { Position }
-import ../../src/squad { Move, Named, Reshuffle, Spot }
+import ../../src/squad { Change, Named, Reshuffle, Spot }
 
 // A prospect, and how room would be made for them.
 pub data Preview { prospect: Named, reshuffle: Reshuffle }
@@ -28,11 +28,11 @@ pub view FieldWith(spots: [Spot], preview: Preview?) {
   if preview is some(shown) {
     <FieldDrawing
       spots={spots.map(spot => shown.applied_to(spot))}
-      moves={shown.reshuffle.moves}
+      changes={shown.reshuffle.moves}
       newcomers={[shown.prospect.id]}
     />
   } else {
-    <FieldDrawing spots={spots} moves={[]} newcomers={[]}/>
+    <FieldDrawing spots={spots} changes={[]} newcomers={[]}/>
   }
 }
 
@@ -42,45 +42,47 @@ fn Preview.applied_to(self, spot: Spot) -> Spot {
   Spot { ..spot, player: move.player, is_kept: false }
 }
 
-// `spots` is the field after `moves`. Any players in `newcomers` are drawn as new to it.
+// `spots` is the field after `changes`. Any players in `newcomers` are drawn as new to it.
 pub view FieldDrawing(
   spots: [Spot],
-  moves: [Move],
+  changes: [Change],
   newcomers: [Text],
   newcomers_are: Str = "New signing",
 ) {
   <div class="field">
     <svg viewBox="0 0 460 580" aria-hidden="true">
       <Ground/>
-      for move in moves key move.from { <Arrow move={move}/> }
+      for change in changes key change.player.id {
+        if change.from is some(from) and change.to is some(to) { <Arrow from={from} to={to}/> }
+      }
     </svg>
     <ul aria-label="Positions">
       for spot in spots {
         <Marker
           position={spot.position}
           player={spot.player}
-          look={look_of(spot, moves, newcomers)}
+          look={look_of(spot, changes, newcomers)}
           is_kept={spot.is_kept}
         />
       }
     </ul>
   </div>
   <Legend
-    shows_changes={is_preview(moves, newcomers)}
+    shows_changes={is_preview(changes, newcomers)}
     newcomers_are={newcomers_are}
     shows_kept={spots.any(spot => spot.is_kept)}
   />
 }
 
-fn is_preview(moves: [Move], newcomers: [Text]) -> Bool { moves.size + newcomers.size > 0 }
+fn is_preview(changes: [Change], newcomers: [Text]) -> Bool { changes.size + newcomers.size > 0 }
 
 type Look = held | movable | vacant | moved | new
 
-fn look_of(spot: Spot, moves: [Move], newcomers: [Text]) -> Look {
+fn look_of(spot: Spot, changes: [Change], newcomers: [Text]) -> Look {
   player = spot.player else return :vacant
   if newcomers.has(player.id) { return :new }
-  if moves.any(move => move.to == spot.position) { return :moved }
-  if spot.is_wanted and not is_preview(moves, newcomers) { :movable } else { :held }
+  if changes.any(change => change.to == spot.position) { return :moved }
+  if spot.is_wanted and not is_preview(changes, newcomers) { :movable } else { :held }
 }
 
 view Marker(position: Position, player: Named?, look: Look, is_kept: Bool) {
@@ -109,8 +111,8 @@ view Marker(position: Position, player: Named?, look: Look, is_kept: Bool) {
 view Pin() { <span class="pin"><Icon name={icons.pin}/></span> }
 
 // The arrow is drawn pointing right and then turned. Its head is halfway, where no name covers it.
-view Arrow(move: Move) {
-  ((x, y), (to_x, to_y)) = (center(move.from), center(move.to))
+view Arrow(from: Position, to: Position) {
+  ((x, y), (to_x, to_y)) = (center(from), center(to))
   length = (to_x - x).hypot(to_y - y)
   degrees = (to_y - y).atan2(to_x - x).to_degrees()
 

@@ -6,7 +6,7 @@ import ../../share/positions { Position }
 import ../../src/cards { Card }
 import ../../src/keeping { Post }
 import ../../src/lineup { Choice, Proposal }
-import ../../src/squad { Change, Move }
+import ../../src/squad { Change }
 import ./field_drawing { FieldDrawing }
 import ./player_parts { Changes }
 
@@ -131,15 +131,6 @@ view LineupQuestion(title: Str, choice: Choice, if_unchanged: Str, on.close) {
 
 view Outcome(proposal: Proposal) {
   Proposal { spots, changes, .. } = proposal
-  moves = changes.filter_map(it => {
-    some(Move {
-      player: it.player,
-      from: try it.from,
-      to: try it.to,
-      ends_keeping: it.ends_keeping,
-    })
-  })
-
   emptied =
     spots.filter(spot => spot.player is none and changes.any(it => it.from == spot.position))
 
@@ -153,7 +144,7 @@ view Outcome(proposal: Proposal) {
   <div class="stack new-field">
     <FieldDrawing
       spots={spots}
-      moves={moves}
+      changes={changes}
       newcomers={changes.filter(it => it.from is none).map(it => it.player.id)}
       newcomers_are="Comes on"
     />

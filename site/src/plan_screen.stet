@@ -37,7 +37,7 @@ view PlanScreen(edit picks: List<Text> = []) at "/plan" in Shell {
       <div class="field-column stack">
         <FieldDrawing
           spots={@outcome.spots}
-          moves={@outcome.moves}
+          changes={@outcome.moves}
           newcomers={@outcome.prospects.map(it => it.id)}
         />
       </div>
@@ -59,7 +59,7 @@ view PlanScreen(edit picks: List<Text> = []) at "/plan" in Shell {
         if not @outcome.moves.is_empty() {
           <h2>"Position changes"</h2>
           <ul class="steps">
-            for move in @outcome.moves key move.from { <MoveStep move={move}/> }
+            for move in @outcome.moves key move.player.id { <MoveStep move={move}/> }
           </ul>
         }
       </div>

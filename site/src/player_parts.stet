@@ -3,7 +3,7 @@ import ../../share/profile { Profile }
 import ../../share/standing { Standing }
 import ../../share/talks { Interest }
 import ../../src/cards { Card }
-import ../../src/squad { Change, Move, Named }
+import ../../src/squad { Change, Named }
 import ./field_drawing { Preview }
 
 // This is none unless they're needed.
@@ -77,26 +77,28 @@ pub view Steps(preview: Preview) {
     <li class="arrival">
       "{preview.prospect.name} takes " <b>{preview.reshuffle.takes.label.lower_ascii()}</b>
     </li>
-    for move in preview.reshuffle.moves key move.from { <MoveStep move={move}/> }
+    for move in preview.reshuffle.moves key move.player.id { <MoveStep move={move}/> }
   </ol>
 }
 
-const which_ends_keeping = ", which ends their keeping"
+// The sentence for a change, cut before and after the new place.
+fn words_for(change: Change) -> (Text, Text, Text) {
+  name = change.player.name
+  ending = if change.ends_keeping { ", which ends their keeping" } else { "" }
+  to = change.to?.label.lower_ascii() else return ("{name} goes to ", "the reserve", ending)
+  from = change.from?.label.lower_ascii() else return ("{name} comes on at ", to, ending)
+  ("{name} moves from {from} to ", to, ending)
+}
 
-pub view MoveStep(move: Move) {
-  <li>
-    "{move.player.name} moves from {move.from.label.lower_ascii()} to "
-    <b>{move.to.label.lower_ascii()}</b>
-    if move.ends_keeping { {which_ends_keeping} }
-  </li>
+pub view MoveStep(move: Change) {
+  (opening, place, ending) = words_for(move)
+
+  <li>{opening}<b>{place}</b>{ending}</li>
 }
 
 pub fn describe_change(change: Change) -> Text {
-  name = change.player.name
-  ending = if change.ends_keeping { which_ends_keeping } else { "" }
-  to = change.to?.label.lower_ascii() else return "{name} goes to the reserve{ending}"
-  from = change.from?.label.lower_ascii() else return "{name} comes on at {to}"
-  "{name} moves from {from} to {to}{ending}"
+  (opening, place, ending) = words_for(change)
+  opening + place + ending
 }
 
 pub fn describe_changes(changes: [Change]) -> Text {
