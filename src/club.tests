@@ -14,11 +14,12 @@ import ./conversations { Entry }
 import ./decisions
 import ./field
 import ./history
-import ./keeping { Post }
+import ./keeping
 import ./lineup { Choice, Proposal }
 import ./offers
 import ./people { invited }
 import ./players { PlayerFile }
+import ./rows { Keeping }
 import ./scouts
 import ./squad { Change, Spot }
 
@@ -99,11 +100,11 @@ pub fn place(boss: TestClient, id: Str, position: Position) {
 }
 
 pub fn keep(id: Str, position: Position) -> ExportCall<()> {
-  Server.keeping.start(Seen.of(Post { player_id: id, position }))
+  Server.keeping.start(Seen.of(Keeping { player_id: id, position }))
 }
 
 pub fn stop_keeping(id: Str, position: Position) -> ExportCall<()> {
-  Server.keeping.stop(Seen.of(Post { player_id: id, position }))
+  Server.keeping.stop(Seen.of(Keeping { player_id: id, position }))
 }
 
 // The kept players, such as "L Juha, 2K Onni".

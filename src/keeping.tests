@@ -1,5 +1,6 @@
 import tasks
 import server/scenarios { TestClient }
+import ../share/positions { Position }
 import ../share/standing { Decision }
 import ./account { manager }
 import ./club {

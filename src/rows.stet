@@ -1,5 +1,6 @@
 // The rows that the server saves. The page has types of its own, so a field that's added here isn't
 // sent to anyone until a query chooses to.
+import json { Json }
 import time { Date }
 import ../share/positions { Position }
 import ../share/profile { Profile }
@@ -22,6 +23,10 @@ pub data Player {
 
 // The manager keeps this player at this position.
 pub data Keeping { player_id: Text, position: Position }
+
+// This is the one row that the page sends whole, to say which keeping to start or stop. So the
+// browser could set any field that's added to it.
+pub Keeping is Json
 
 pub fn Keeping.holds_in(self, lineup: [Text?]) -> Bool {
   Int(@position) < lineup.size and lineup[Int(@position)] == @player_id

@@ -4,8 +4,9 @@ import calls
 import widgets/dialog
 import ../../share/positions { Position }
 import ../../src/cards { Card }
-import ../../src/keeping { Post }
+import ../../src/keeping
 import ../../src/lineup { Choice, Proposal }
+import ../../src/rows { Keeping }
 import ../../src/squad { Change }
 import ./field_drawing { FieldDrawing }
 import ./player_parts { Changes }
@@ -79,8 +80,8 @@ pub view PlaceButtons(card: Card) {
 }
 
 // It's one button either way, so that it keeps the focus.
-pub view KeepButton(post: Post, is_kept: Bool) {
-  live deciding = calls.deciding_on(post)
+pub view KeepButton(keeping: Keeping, is_kept: Bool) {
+  live deciding = calls.deciding_on(keeping)
 
   <button
     class="small end"

@@ -3,8 +3,8 @@ import icons { Icon }
 import ../../src/field
 import ../../src/history
 import ../../src/impact { Impact }
-import ../../src/keeping { Post }
 import ../../src/players { PlayerFile }
+import ../../src/rows { Keeping }
 import ./conversations_panel { ConversationsPanel }
 import ./decision_buttons { DecisionButtons }
 import ./field_drawing { FieldWith }
@@ -74,7 +74,7 @@ view FitPanel(file: PlayerFile) {
         <span class="badge primary kept"><Icon name={icons.pin}/>"Kept"</span>
       }
       if file.card.fit is :plays(position) and file.may.has(:decide) {
-        <KeepButton post={Post { player_id: file.card.id, position }} is_kept={file.is_kept}/>
+        <KeepButton keeping={Keeping { player_id: file.card.id, position }} is_kept={file.is_kept}/>
       }
     </div>
     if preview_of(file.card) is some(preview) { <Steps preview={preview}/> }
