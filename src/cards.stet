@@ -4,8 +4,9 @@ import ../share/profile { Profile }
 import ../share/standing { Standing }
 import ../share/talks { Interest }
 import ./fielding { are_distinct, is_needed }
+import ./places { Fit }
 import ./rows { Player }
-import ./squad { Fit, Squad }
+import ./squad { Squad }
 import ./state { State }
 
 pub data Card {

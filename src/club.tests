@@ -18,10 +18,10 @@ import ./keeping
 import ./lineup { Choice, Proposal }
 import ./offers
 import ./people { invited }
+import ./places { Change, Spot }
 import ./players { PlayerFile }
 import ./rows { Keeping }
 import ./scouts
-import ./squad { Change, Spot }
 
 // Enters a player whose best position is the first, and returns their id.
 pub fn enter(scout: TestClient, name: Str, positions: List<Position>, club: Str = "") -> Text {

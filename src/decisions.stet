@@ -6,9 +6,10 @@ import ../share/standing { Decision }
 import ./access
 import ./history
 import ./impact { Impact }
+import ./places { Change }
 import ./roster
 import ./rows { Player }
-import ./squad { Change }
+import ./squad
 import ./state { State }
 
 // All that a decision about a player rests on. If any of it has changed since the manager saw it,

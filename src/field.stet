@@ -4,7 +4,8 @@ import ../share/positions { Position }
 import ./access
 import ./cards { Card }
 import ./fielding { can_field, can_fill_more, count_filled, is_full_lineup, signed_among }
-import ./squad { placing_in, Spot }
+import ./places { placing_in, Spot }
+import ./squad
 import ./state { State }
 
 // `players` leaves out those who have refused or been dropped.

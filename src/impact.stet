@@ -1,6 +1,7 @@
 // What it would do to the field to sign a player, or to release one who has signed.
+import ./places { Change }
 import ./rows { Player }
-import ./squad { Change, Squad }
+import ./squad { Squad }
 
 // `before` and `after` count the positions filled. `rivals` names the prospects who are needed now,
 // and then wouldn't be. `changes` has what a release would do to the other players, and

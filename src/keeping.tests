@@ -10,7 +10,7 @@ import ./club {
 import ./earlier_release { play_with_signed }
 import ./lineup { Choice }
 import ./main { play, restart }
-import ./squad { Change }
+import ./places { Change }
 import ./people { invited }
 import ./decisions
 import ./players

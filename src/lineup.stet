@@ -7,9 +7,10 @@ import ../share/profile { Profile }
 import ./access
 import ./fielding { count_filled, Placing, signed_among }
 import ./history
+import ./places { are_all_changes, Change, placing_in, Spot }
 import ./roster
 import ./rows { Player }
-import ./squad { are_all_changes, Change, placing_in, Spot, Squad }
+import ./squad { Squad }
 import ./state { State }
 
 pub type Choice = place(player_id: Text, position: Position) | best_positions

@@ -13,9 +13,9 @@ import ./lineup { Choice }
 import ./main { play }
 import ./offers
 import ./people { invited }
+import ./places { Change, Named }
 import ./players
 import ./scouts
-import ./squad { Change, Named }
 
 type Who = Int where 0 <= it < 3  // The manager is first.
 const names = ["Manager", "sari", "timo"]

@@ -6,8 +6,9 @@ import ./access
 import ./cards { Card }
 import ./fielding { are_distinct, can_field, can_fill_more, count_filled, signed_among }
 import ./lineup { shown_in }
+import ./places { Change, order_of, placing_in, Spot }
 import ./rows { Keeping, Player }
-import ./squad { Change, placing_in, Spot, Squad }
+import ./squad { Squad }
 import ./state { State }
 
 // `moves` has the signed players who would change position, by where they are today. Each
@@ -77,7 +78,7 @@ export query outcome(user: User, db: State, picks: List<Text>) -> Plan {
     spots,
     moves: current.changes_to(planned)
       .filter(it => it.from is not none)
-      .sorted_by(it => squad.order_of(it.from)),
+      .sorted_by(it => order_of(it.from)),
     prospects: cards.of(db, planned, prospects),
     suggested: planned.best_recruits(current, prospects),
   }

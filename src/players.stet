@@ -8,10 +8,10 @@ import ./cards { Card }
 import ./decisions { Status }
 import ./history
 import ./impact { Impact }
+import ./places { Change }
 import ./roster { Consent }
 import ./rows { Deed, Player }
 import ./scouts { Assignment }
-import ./squad { Change }
 import ./state { name_key, State }
 
 export query list(user: User, db: State) -> List<Card> {

@@ -15,10 +15,10 @@ import ./field { Overview }
 import ./history { Line }
 import ./lineup { Choice, Preview }
 import ./offers { Book, MadeOffer }
+import ./places { Change }
 import ./plan { Plan }
 import ./players { PlayerFile }
 import ./rows { Conversation, Offer }
-import ./squad { Change }
 import ./state { State }
 
 // Adding, changing or removing an offer makes no difference to anyone but the manager.

@@ -7,8 +7,9 @@ import ../share/refusals
 import ./access
 import ./fielding { is_full_lineup }
 import ./lineup { shown_in, signed_in }
+import ./places { are_all_changes, Change }
 import ./rows { Keeping, Player }
-import ./squad { are_all_changes, Change, Squad }
+import ./squad { Squad }
 import ./state { State }
 
 // `signed` is the row of a prospect who has just signed.

@@ -6,7 +6,8 @@ import ./access
 import ./decisions { Status }
 import ./field { Overview }
 import ./fielding { is_full_lineup, signed_among }
-import ./squad { Fit, placing_in }
+import ./places { Fit, placing_in }
+import ./squad
 import ./state { State }
 
 // Returns the field's screen as it was just before a signing, and as it is just after.

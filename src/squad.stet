@@ -1,4 +1,6 @@
-// Puts names to the matching: who is on the field, and what each other player would do for it.
+// The signed players in their lineup. It puts names to the matching's numbers, to say who is on the
+// field, who is kept, and what each other player would do for it.
+part squad_lineups
 part squad_proofs
 
 import ../share/positions { Position }
@@ -9,81 +11,8 @@ import ./fielding {
   is_full_lineup, is_needed, Placing, signed_among,
 }
 import ./matching { Lineup, Room, Skills, Team }
+import ./places { are_all_changes, Change, Fit, Named, order_of, placing_in, Reshuffle, Spot }
 import ./rows { Keeping, Player }
-
-pub data Named { key id: Text, name: Text }
-
-// `is_wanted` says that signing anyone who can play here would fill one more position.
-pub data Spot { key position: Position, player: Named?, is_wanted: Bool, is_kept: Bool }
-
-// One player getting another place, where none is the reserve. `ends_keeping` says that they were
-// kept at `from`. A change from one position to another is called a move.
-pub data Change { player: Named, from: Position?, to: Position?, ends_keeping: Bool }
-
-// Places sort as `Position.all` does, and then the reserve.
-pub fn order_of(place: Position?) -> Int { place.map(it => Int(it)) else 9 }
-
-// Each of these changes happens between `before` and `after`, and nobody else's place changes.
-pub spec fn are_all_changes(changes: [Change], before: [Text?], after: [Text?]) -> Bool {
-  before.size == 9
-    and after.size == 9
-    and (every change in changes {
-      change.from != change.to
-        and is_at(before, change.player.id, change.from)
-        and is_at(after, change.player.id, change.to)
-    })
-    and every at in 0..9 {
-      before[at] == after[at] or (is_among(changes, before[at]) and is_among(changes, after[at]))
-    }
-}
-
-spec fn is_among(changes: [Change], id: Text?) -> Bool {
-  id is none or any change in changes { id == change.player.id }
-}
-
-// How room is made for a prospect. They take the position `takes`, each move makes way for the one
-// before it, and `fills` is the position that's no longer empty.
-pub data Reshuffle { takes: Position, moves: List<Change>, fills: Position }
-
-// Signing `id` and making these moves, and no others, turns `before` into `after`.
-pub spec fn Reshuffle.turns(self, id: Str, before: [Text?], after: [Text?]) -> Bool {
-  before.size == 9
-    and after.size == 9
-    and after[Int(@takes)] == id
-    and (every i, move in @moves {
-      move.from is some(from)
-        and move.to is some(to)
-        and move.from == @taken_after(i)
-        and from != to
-        and before[Int(from)] == move.player.id
-        and after[Int(to)] == move.player.id
-    })
-    and @taken_after(@moves.size) == @fills
-    and before[Int(@fills)] is none
-    and every at in 0..9 {
-      at == Int(@takes)
-        or @moves.any(move => move.to == Position.all[at])
-        or after[at] == before[at]
-    }
-}
-
-// The position that was taken last, once `count` of the moves have been made.
-pub spec fn Reshuffle.taken_after(self, count: Int) -> Position? {
-  if count == 0 { @takes } else { @moves.get(count - 1)?.to }
-}
-
-pub type Fit = plays(Position) | reserve | needed(Reshuffle) | not_needed | out_of_talks
-
-// If a prospect with this fit signs, the field goes from `before` to `after`.
-pub spec fn Fit.foresees(self, id: Str, before: [Text?], after: [Text?]) -> Bool {
-  match self {
-    :needed(shown) => shown.turns(id, before, after)
-    :not_needed => after == before
-    else => false
-  }
-}
-
-pub spec fn placing_in(spots: [Spot]) -> Placing { spots.map(spot => spot.player?.id) }
 
 pub type Squad { pub readonly members: List<(Text, Player)>, team: Team }
   claim are_skills_of(@members, @team.squad) and are_distinct(@members)
@@ -201,50 +130,6 @@ pub fn Squad.sign(edit self, id: Str, player: Player) {
   @members.push((id, player))
 }
 
-// What was asked for would leave only this many positions filled.
-pub data LessFull { filled: Int }
-
-// The members in the best lineup to go to from `today`.
-fn Squad.arranged(self, today: Squad, aim: Aim) -> Squad {
-  claim if succeeds {
-    identical(result.members, @members) and result.filled() == @filled()
-  }
-
-  lineup = arranging.best_lineup(@team.squad, @numbered(today.ids()), aim, kept: today.team.kept)
-  filled = matching.filled(lineup)
-  if filled < @filled() { fail LessFull { filled } }
-  team = @team.lined_up(lineup) else panic("the search gives a playable lineup")
-  Squad { members: @members, team }.keeping(today.kept())
-}
-
-// Fills all that the members can, with the fewest changes from a lineup that no longer fits them.
-fn Squad.mended(self, today: Squad) -> Squad {
-  claim identical(result.members, @members)
-
-  @arranged(today, :fewest_changes) catch _ { panic("the search fills all that the squad can") }
-}
-
-// The squad once this member has been released.
-pub fn Squad.without(self, id: Str) -> Squad {
-  claim identical(result.members, @members.filter(it => it.0 != id))
-
-  Squad(@members.filter(it => it.0 != id)).mended(self)
-}
-
-// The squad once this member has been edited.
-pub fn Squad.with_profile(self, id: Str, profile: Profile) -> Squad {
-  claim result.members.size == @members.size
-  claim every i, (member_id, player) in @members {
-    identical(
-      result.members[i],
-      (member_id, if member_id == id { Player { ..player, profile } } else { player }),
-    )
-  }
-
-  edited = @members.map(it => if it.0 == id { (it.0, Player { ..it.1, profile }) } else { it })
-  Squad(edited).mended(self)
-}
-
 // Keeps whoever is where `today` keeps them, even if they've been away. If a lineup that's as full
 // keeps more of them, it changes to the one of those that's nearest to today's.
 pub fn Squad.sparing(self, today: Squad) -> Squad {
@@ -265,29 +150,6 @@ pub fn Squad.best_recruits(self, today: Squad, prospects: [(Text, Player)]) -> L
   if needed.is_empty() { return [] }
   arranging.best_recruits(@team.squad, skills_of(needed), @numbered(today.ids()), today.team.kept)
     .map(number => needed[number].0)
-}
-
-pub fn Squad.at_best_positions(self) -> Squad {
-  claim identical(result.members, @members) and result.filled() == @filled()
-
-  @arranged(self, :best_positions) catch _ { panic("today's lineup is as full") }
-}
-
-// `id` is a member who can play there.
-pub fn Squad.with_player_at(self, id: Str, position: Position) -> Squad {
-  claim if succeeds {
-    identical(result.members, @members) and result.filled() == @filled()
-  }
-
-  player = @number(id) else panic("only a member is placed")
-  @arranged(self, :placing(player, Int(position)))
-}
-
-pub fn Squad.count_at_best(self) -> Int {
-  Position.all.count(position => {
-    @team.lineup[Int(position)] is some(player)
-      and @members[player].1.profile.best_position == position
-  })
 }
 
 // The lineup as it's saved.

@@ -2,7 +2,7 @@
 // prospect.
 import icons { Icon }
 import ../../share/positions { Position }
-import ../../src/squad { Change, Named, Reshuffle, Spot }
+import ../../src/places { Change, Named, Reshuffle, Spot }
 
 // A prospect, and how room would be made for them.
 pub data Preview { prospect: Named, reshuffle: Reshuffle }

@@ -3,7 +3,7 @@ import icons { Icon }
 import ../../src/account
 import ../../src/cards { Card }
 import ../../src/field { Overview }
-import ../../src/squad { Spot }
+import ../../src/places { Spot }
 import ./field_drawing { FieldWith, Preview }
 import ./layout { Shell }
 import ./lineup_controls { LineupPanel }

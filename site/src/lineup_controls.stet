@@ -6,8 +6,8 @@ import ../../share/positions { Position }
 import ../../src/cards { Card }
 import ../../src/keeping
 import ../../src/lineup { Choice, Proposal }
+import ../../src/places { Change }
 import ../../src/rows { Keeping }
-import ../../src/squad { Change }
 import ./field_drawing { FieldDrawing }
 import ./player_parts { Changes }
 

@@ -3,7 +3,7 @@ import ../../share/profile { Profile }
 import ../../share/standing { Standing }
 import ../../share/talks { Interest }
 import ../../src/cards { Card }
-import ../../src/squad { Change, Named }
+import ../../src/places { Change, Named }
 import ./field_drawing { Preview }
 
 // This is none unless they're needed.

@@ -7,8 +7,8 @@ import ../../share/standing { Standing }
 import ../../share/talks { Interest }
 import ../../src/account
 import ../../src/cards { Card }
+import ../../src/places { Fit }
 import ../../src/players
-import ../../src/squad { Fit }
 import ./layout { Shell }
 import ./player_forms { AddPlayerLink }
 import ./player_parts { InterestStatus, PositionChips, StandingBadge }
