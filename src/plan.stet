@@ -66,7 +66,7 @@ export query outcome(user: User, db: State, picks: List<Text>) -> Plan {
   }
 
   prove every it in tried { signed.has(it) or ticked.has(it) }
-  planned = with_all_signed(current, ticked)
+  planned = current.with_all_signed(ticked)
   proof fielding.order_is_ignored(planned.members, tried)
   spots = planned.spots()
   prove current.placing() == shown_in(db, user)
@@ -80,7 +80,7 @@ export query outcome(user: User, db: State, picks: List<Text>) -> Plan {
       .filter(it => it.from is not none)
       .sorted_by(it => order_of(it.from)),
     prospects: cards.of(db, planned, prospects),
-    suggested: planned.best_recruits(current, prospects),
+    suggested: planned.gap_fillers(current, prospects),
   }
 }
 
@@ -104,40 +104,4 @@ proof fn keeps_those_who_stay(current: Squad, planned: Squad, kept: [Keeping], s
 
 fn most_hopeful_first(prospects: [(Text, Player)]) -> List<(Text, Player)> {
   prospects.sorted_by(it => (it.1.standing is not :offered, Int(it.1.interest)))
-}
-
-// One signing at a time can move more kept players than the whole plan needs to.
-fn with_all_signed(current: Squad, ticked: [(Text, Player)]) -> Squad {
-  proved require are_distinct(ticked)
-  proved require every it in ticked { not current.members.any(member => member.0 == it.0) }
-  claim every it in result.members { current.members.has(it) or ticked.has(it) }
-  claim every it in current.members { result.members.has(it) }
-  claim every it in ticked { result.members.has(it) }
-  claim result.keeps(current.kept())
-
-  picked = around_kept_first(current, ticked)
-  var planned = copy current
-  for done, (id, prospect) in picked {
-    invariant identical(planned.members, current.members + picked[..done])
-
-    planned.sign(id, prospect)
-  }
-
-  planned.sparing(current)
-}
-
-// Puts off those who would move a kept player, since a later one may fill the same gap without.
-fn around_kept_first(current: Squad, prospects: [(Text, Player)]) -> List<(Text, Player)> {
-  claim is_permutation(result, prospects)
-  claim if are_distinct(prospects) { are_distinct(result) }
-
-  if current.kept().is_empty() { return prospects }
-  var tried = copy current, kept_moved = Map<Text, Int>()
-  for (id, prospect) in prospects {
-    :needed(shown) = tried.fit(id, prospect) else continue
-    count = shown.moves.count(move => move.ends_keeping)
-    if count == 0 { tried.sign(id, prospect) } else { kept_moved[id] = count }
-  }
-
-  prospects.sorted_by(it => kept_moved.get(it.0) else 0)
 }

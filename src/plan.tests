@@ -28,7 +28,7 @@ test "the suggestion fills all that the whole list could, with no spare signing"
 
   signed = squad.signed(players)
   suggested =
-    Squad(signed).best_recruits(Squad(signed), players.filter(it => it.1.standing.is_open()))
+    Squad(signed).gap_fillers(Squad(signed), players.filter(it => it.1.standing.is_open()))
   planned = Squad(signed + players.filter(it => suggested.has(it.0)))
   expect planned.filled() == Squad(players).filled()
   expect planned.filled() == Squad(signed).filled() + suggested.size
@@ -108,6 +108,20 @@ test "a plan only moves a kept player if it would otherwise be less full" with s
     expect through.filled == 7 and through.moves.map(it => it.ends_keeping) == [true]
     expect not through.spots.any(it => it.is_kept)
     expect club.kept_on_field(sample.timo) == "2K Onni"
+  })
+}
+
+test "a gap goes to whoever was ticked first, even while another tick would move a kept player"
+    with scenarios {
+  play(() => {
+    sample = sample_club()
+    _ = enter(sample.timo, "Ville Aho", [:left_field])
+    sample.boss.send(keep(sample.id_of("Hämäläinen"), :right_field))
+
+    // Joonas would fill third base with fewer changes than Veeti does.
+    picks = ["Lehtonen", "Niemi", "Virtanen", "Aho"].map(name => sample.id_of(name))
+    expect describe(sample.timo.send(Server.plan.outcome(picks)).spots)
+      == "L Juha, S Veeti, 1V Aleksi, 2V Lauri, 3V Eetu, 2P Miika, 2K Onni, 3K Ville"
   })
 }
 
@@ -216,7 +230,7 @@ test "a plan leaves the kept players alone whenever a lineup that's as full does
     some(Keeping { player_id: try ids[Int(position)], position })
   })
 
-  planned = with_all_signed(squad.current(players, ids, kept), players[4..])
+  planned = squad.current(players, ids, kept).with_all_signed(players[4..])
 
   // This is how full it could be if the kept players could play nowhere else.
   fixed = players.map(((id, player)) => {
@@ -285,7 +299,7 @@ test "no plan ends more keepings than an equally full plan of the same prospects
   var rng = random.new(seed)
   for _ in 0..20 {
     Drawn { current, ticked, .. } = draw_club(edit rng)
-    (kept, planned) = (current.kept(), with_all_signed(current, ticked))
+    (kept, planned) = (current.kept(), current.with_all_signed(ticked))
     stayed = kept.filter(it => it.holds_in(planned.ids()))
     expect (planned.filled(), Int(stayed.size)) == best_possible(current.members + ticked, kept)
     expect planned.kept() == stayed
@@ -301,7 +315,7 @@ test "while nobody is kept, a plan signs them in turn, and Fill the gaps each wh
   Drawn { current, prospects, ticked } = draw_club(edit rng)
   var in_turn = Squad(current.members + ticked), added = List<Text>()
   unkept = Squad(current.members)
-  planned = with_all_signed(unkept, ticked)
+  planned = unkept.with_all_signed(ticked)
   expect planned.ids() == in_turn.ids()
   for (id, prospect) in prospects {
     if not in_turn.needs(id, prospect) { continue }
@@ -309,7 +323,7 @@ test "while nobody is kept, a plan signs them in turn, and Fill the gaps each wh
     added.push(id)
   }
 
-  expect planned.best_recruits(unkept, prospects) == added
+  expect planned.gap_fillers(unkept, prospects) == added
 }
 
 test "Fill the gaps adds the fewest who fill the most, by fewest keepings ended and then by hope" (
@@ -330,9 +344,9 @@ test "Fill the gaps adds the fewest who fill the most, by fewest keepings ended 
       (-filled, choice.size, -left_alone)
     }) else never
 
-    before = with_all_signed(current, ticked)
-    expect before.best_recruits(current, prospects) == added.map(it => it.0)
-    after = with_all_signed(current, ticked + added)
+    before = current.with_all_signed(ticked)
+    expect before.gap_fillers(current, prospects) == added.map(it => it.0)
+    after = current.with_all_signed(ticked + added)
     expect after.filled() == before.filled() + added.size
     expect added.all(it => after.position_of(it.0) is not none)
   }

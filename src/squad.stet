@@ -1,6 +1,7 @@
 // The signed players in their lineup. It puts names to the matching's numbers, to say who is on the
 // field, who is kept, and what each other player would do for it.
 part squad_lineups
+part squad_plans
 part squad_proofs
 
 import ../share/positions { Position }
@@ -128,28 +129,6 @@ pub fn Squad.sign(edit self, id: Str, player: Player) {
 
   @team.sign(skills(player.profile))
   @members.push((id, player))
-}
-
-// Keeps whoever is where `today` keeps them, even if they've been away. If a lineup that's as full
-// keeps more of them, it changes to the one of those that's nearest to today's.
-pub fn Squad.sparing(self, today: Squad) -> Squad {
-  claim identical(result.members, @members) and result.keeps(today.kept())
-
-  kept = today.kept()
-  as_it_is = @keeping(kept)
-  if as_it_is.kept() == kept { return as_it_is }
-  nearest = @mended(today)
-  if nearest.kept().size > as_it_is.kept().size { nearest } else { as_it_is }
-}
-
-// The ids of the fewest prospects who fill the most. Of those, it chooses the ones that end the
-// fewest of `today`'s keepings, and then the earliest.
-pub fn Squad.best_recruits(self, today: Squad, prospects: [(Text, Player)]) -> List<Text> {
-  // Another signing never makes someone needed who wasn't.
-  needed = prospects.filter(((id, player)) => @needs(id, player))
-  if needed.is_empty() { return [] }
-  arranging.best_recruits(@team.squad, skills_of(needed), @numbered(today.ids()), today.team.kept)
-    .map(number => needed[number].0)
 }
 
 // The lineup as it's saved.

@@ -8,7 +8,9 @@ pub data LessFull { filled: Int }
 // The members in the best lineup to go to from `today`.
 fn Squad.arranged(self, today: Squad, aim: Aim) -> Squad {
   claim if succeeds {
-    identical(result.members, @members) and result.filled() == @filled()
+    identical(result.members, @members)
+      and result.filled() == @filled()
+      and result.keeps(today.kept())
   }
 
   lineup = arranging.best_lineup(@team.squad, @numbered(today.ids()), aim, kept: today.team.kept)
@@ -20,7 +22,7 @@ fn Squad.arranged(self, today: Squad, aim: Aim) -> Squad {
 
 // Fills all that the members can, with the fewest changes from a lineup that no longer fits them.
 fn Squad.mended(self, today: Squad) -> Squad {
-  claim identical(result.members, @members)
+  claim identical(result.members, @members) and result.keeps(today.kept())
 
   @arranged(today, :fewest_changes) catch _ { panic("the search fills all that the squad can") }
 }
