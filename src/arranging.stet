@@ -1,6 +1,7 @@
-// Finds the best lineup to go to from today's. Players and positions are numbers, as in
-// matching.stet. A player's place is a position, or none for the reserve.
-import ./matching { Lineup, Skills }
+// Finds the best lineup to go to from today's, and the best prospects to add to it. Players and
+// positions are numbers, as in matching.stet. A player's place is a position, or none for the
+// reserve.
+import ./matching { Lineup, position_count, Skills }
 
 // Each of these first fills as many positions as it can, and then moves as few kept players as it
 // can.
@@ -9,16 +10,22 @@ pub type Aim =
   | placing(player: Int, position: Int)  // with the fewest changes that put them there
   | best_positions
 
-// A set of positions has a bit for each.
-const set_count = 512
-const every_position = set_count - 1
-
 // `today` may have a player at a position that they can no longer play. `kept` has the positions
 // whose players are kept there.
 pub fn best_lineup(squad: [Skills], today: [Int?], aim: Aim, kept: [Int] = []) -> Lineup {
-  worth_most(
-    List.filled_by(squad.size, player => options_of(player, squad[player], today, kept, aim))
-  )
+  worth_most(List.filled_by(squad.size, player => {
+    was = today.find(some(player)).map(position => Int(position))
+    options_for(squad[player], place => {
+      is_asked_for = place is some(position) and aim == :placing(player, position)
+      (fills, stays_kept) = (place is not none, is_left_alone(player, place, today, kept))
+      (is_best, is_unchanged) = (place == squad[player].first(), place == was)
+      if aim is :best_positions {
+        weigh([fills, stays_kept, is_best, is_unchanged])
+      } else {
+        weigh([is_asked_for, fills, stays_kept, is_unchanged, is_best])
+      }
+    })
+  }))
 }
 
 // The fewest prospects who fill the most with this squad, by their places in `prospects`. Of those,
@@ -29,21 +36,42 @@ pub fn best_recruits(
   today: [Int?],
   kept: [Int],
 ) -> List<Int> {
-  // Each amount outweighs all the smaller ones in a lineup, down to the prospects' own numbers.
-  left_alone = 10 * Int(prospects.size)
-  (signing, filling) = (10 * left_alone, 100 * left_alone)
+  // The last tie goes to the lowest sum of the prospects' numbers, which is always less than this.
+  number_limit = position_count * Int(prospects.size)
   everyone = squad + prospects
   lineup = worth_most(List.filled_by(everyone.size, player => {
-    cost = if player < squad.size { 0 } else { signing + player - squad.size }
     options_for(everyone[player], place => {
-      position = place else return 0
-      is_left_alone = kept.has(position) and today[position] == player
-      filling - cost + (if is_left_alone { left_alone } else { 0 })
+      is_recruited = player >= squad.size and place is not none
+      worth =
+        weigh([place is not none, not is_recruited, is_left_alone(player, place, today, kept)])
+      worth * number_limit - (if is_recruited { player - squad.size } else { 0 })
     })
   }))
 
   lineup.filter_map(player => some((try player) - squad.size)).filter(it => it >= 0).sorted()
 }
+
+fn is_left_alone(player: Int, place: Int?, today: [Int?], kept: [Int]) -> Bool {
+  place is some(position) and kept.has(position) and today[position] == player
+}
+
+// At most this many players have different places in two lineups.
+const most_changes = 2 * position_count
+
+// What a player's place is worth, given its merits with the most important first. Summed over a
+// lineup, one more of any merit outweighs all those after it.
+fn weigh(merits: [Bool]) -> Int {
+  var worth = 0
+  for has_merit in merits {
+    worth = worth * (most_changes + 1) + (if has_merit { 1 } else { 0 })
+  }
+
+  worth
+}
+
+// A set of positions has a bit for each.
+const set_count = 512
+const every_position = set_count - 1
 
 // Gives each player one of their options, so that together they're worth the most.
 fn worth_most(options: [List<Option>]) -> Lineup {
@@ -56,7 +84,7 @@ fn worth_most(options: [List<Option>]) -> Lineup {
     }
   }
 
-  var lineup: Lineup = List.filled(matching.position_count, none), free = every_position
+  var lineup: Lineup = List.filled(position_count, none), free = every_position
   for player in 0..options.size {
     (option, _) = best_option(options[player], free, most[player + 1])
     if option.place is some(position) { lineup[position] = player }
@@ -76,32 +104,6 @@ fn options_for(skills: Skills, worth_at: fn(Int?) -> Int) -> List<Option> {
     uses: if place is some(position) { 1 << position } else { 0 },
     worth: worth_at(place),
   })
-}
-
-fn options_of(player: Int, skills: Skills, today: [Int?], kept: [Int], aim: Aim) -> List<Option> {
-  was = today.find(some(player)).map(position => Int(position))
-  is_kept = was is some(position) and kept.has(position)
-  options_for(
-    skills,
-    place => worth(
-      aim,
-      player,
-      place,
-      is_change: place != was,
-      is_kept: is_kept,
-      is_best: place == skills.first(),
-    ),
-  )
-}
-
-// Each amount outweighs all the smaller ones in a lineup, which has at most 18 changes.
-fn worth(aim: Aim, player: Int, place: Int?, is_change: Bool, is_kept: Bool, is_best: Bool) -> Int {
-  (change_cost, best_bonus) = if aim is :best_positions { (1, 100) } else { (100, 1) }
-  cost = if is_change { change_cost } else { 0 }
-  position = place else return -cost
-  asked_for = if aim == :placing(player, position) { 10_000_000 } else { 0 }
-  left_alone = if is_kept and not is_change { 10_000 } else { 0 }
-  asked_for + 100_000 + left_alone + (if is_best { best_bonus } else { 0 }) - cost
 }
 
 // Returns the first of the best options, and its worth together with the later players'.
