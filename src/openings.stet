@@ -71,7 +71,7 @@ spec fn has_same_players(a: [Int?], b: [Int?]) -> Bool {
   filled(a) == filled(b) and every player: Int { a.has(some(player)) == b.has(some(player)) }
 }
 
-// Each opening empties its position, keeps everyone on the field, and only touches open positions.
+// Each opening empties its position, leaves everyone on the field, and only touches open positions.
 spec fn are_sound(squad: [Skills], lineup: [Int?], found: [Opening]) -> Bool {
   lineup.size == 9 and every it in found {
     is_playable(squad, it.lineup)

@@ -30,7 +30,7 @@ export query outcome(user: User, db: State, picks: List<Text>) -> Plan {
   spec tried = signed_among(everyone)
     + everyone.filter(it => it.1.standing is :prospect | :offered and picks.has(it.0))
 
-  // The planned field keeps the real one's rules, for the signed players and the picked prospects.
+  // The planned field obeys the real one's rules, for the signed players and the picked prospects.
   claim succeeds and can_field(tried, placing_in(result.spots))
   claim succeeds and result.filled == count_filled(placing_in(result.spots))
   claim succeeds and not can_fill_more(tried, result.filled)

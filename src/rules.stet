@@ -1,16 +1,18 @@
 // The tests behind `State.rules`. Each compares the State before a change with the State after it.
+// Those on conversations, offers and the history let rows go when their player is deleted.
 part of state
 
 fn is_manager(tx: Tx) -> Bool { tx.role >= Role.manager.rank() }
 fn is_scout(tx: Tx) -> Bool { tx.role >= Role.scout.rank() }
 
-pub fn is_active_scout(member: members.Member) -> Bool {
-  member.role >= Role.scout.rank() and not member.disabled and not member.invited
-}
+// ## Accounts
 
-pub fn can_be_scout(tx: Tx, scout_id: Text?) -> Bool {
-  id = scout_id else return true
-  tx.members.get(id) is some(member) and is_active_scout(member)
+fn gives_accounts_free_names(before: State, after: State) -> Bool {
+  after.names.all_new_values(
+    before.names,
+    name => name_key(name),
+    key => after.names.count_by(it => it.name, key) == 1,
+  )
 }
 
 // A change to the sender's account can break this without touching a row, so it covers them all.
@@ -23,13 +25,7 @@ fn has_only_active_senders(after: State, tx: Tx) -> Bool {
   })
 }
 
-fn gives_accounts_free_names(before: State, after: State) -> Bool {
-  after.names.all_new_values(
-    before.names,
-    name => name_key(name),
-    key => after.names.count_by(it => it.name, key) == 1,
-  )
-}
+// ## The list of players
 
 fn gives_free_names(before: State, after: State) -> Bool {
   after.players.all_new_values(
@@ -48,16 +44,9 @@ fn changes_own_players(before: State, after: State, tx: Tx) -> Bool {
   })
 }
 
-fn keeps_signed_profiles(before: State, after: State) -> Bool {
+fn edits_no_signed_player(before: State, after: State) -> Bool {
   after.players.all_changes(before.players, (_, was, now) => {
     was?.standing != :signed or was?.profile == now?.profile
-  })
-}
-
-// Otherwise a scout could turn the manager's offer or decision into one about another person.
-fn renames_only_prospects(before: State, after: State) -> Bool {
-  after.players.all_changes(before.players, (_, was, now) => {
-    was is none or was?.standing == :prospect or was?.profile.name == now?.profile.name
   })
 }
 
@@ -69,8 +58,25 @@ fn has_only_active_scouts(after: State, tx: Tx) -> Bool {
   looked_after == after.players.all_by(it => it.scout).count()
 }
 
+pub fn is_active_scout(member: members.Member) -> Bool {
+  member.role >= Role.scout.rank() and not member.disabled and not member.invited
+}
+
+pub fn can_be_scout(tx: Tx, scout_id: Text?) -> Bool {
+  id = scout_id else return true
+  tx.members.get(id) is some(member) and is_active_scout(member)
+}
+
+fn deletes_only_after_talks(before: State, after: State) -> Bool {
+  after.players.all_changes(before.players, (_, was, now) => {
+    now is not none or was?.standing == :refused or was?.standing == :dropped
+  })
+}
+
+// ## Offers and decisions
+
 // A new player starts as a prospect. The revision is covered too, since it's the order of signing.
-fn keeps_standings(before: State, after: State) -> Bool {
+fn changes_no_standing(before: State, after: State) -> Bool {
   after.players.all_changes(before.players, (_, was, now) => match (was, now) {
     (some(a), some(b)) =>
       a.standing == b.standing and a.offer_id == b.offer_id and a.revision == b.revision
@@ -79,7 +85,20 @@ fn keeps_standings(before: State, after: State) -> Bool {
   })
 }
 
-fn keeps_signing_order(before: State, after: State) -> Bool {
+fn only_adds_offers(before: State, after: State, tx: Tx) -> Bool {
+  after.offers.all_changes(before.offers, (key, was, now) => {
+    is_manager(tx) and (was is none or (now is none and not after.players.has(key.0)))
+  })
+}
+
+// Otherwise a scout could turn the manager's offer or decision into one about another person.
+fn renames_only_prospects(before: State, after: State) -> Bool {
+  after.players.all_changes(before.players, (_, was, now) => {
+    was is none or was?.standing == :prospect or was?.profile.name == now?.profile.name
+  })
+}
+
+fn reorders_no_signing(before: State, after: State) -> Bool {
   after.players.all_changes(before.players, (_, was, now) => {
     was?.standing != :signed or now?.standing != :signed or was?.revision == now?.revision
   })
@@ -96,8 +115,10 @@ fn signs_last(before: State, after: State) -> Bool {
   })
 }
 
+// ## The lineup
+
 // It's neither a signing, a release nor a change to a signed player's positions.
-fn keeps_squad(was: Player?, now: Player?) -> Bool {
+fn leaves_squad_alone(was: Player?, now: Player?) -> Bool {
   (was?.standing != :signed and now?.standing != :signed)
     or (was?.standing == now?.standing and was?.profile.positions() == now?.profile.positions())
 }
@@ -107,14 +128,14 @@ fn keeps_squad(was: Player?, now: Player?) -> Bool {
 fn changes_squad(before: State, after: State) -> Bool {
   claim every id: Text {
     if after.players.row(id) is not none
-        and not keeps_squad(before.players.row(id), after.players.row(id)) {
+        and not leaves_squad_alone(before.players.row(id), after.players.row(id)) {
       result
     }
   }
 
   after.players.all()
     .keys()
-    .any(id => not keeps_squad(before.players.get(id), after.players.get(id)))
+    .any(id => not leaves_squad_alone(before.players.get(id), after.players.get(id)))
 }
 
 fn records_a_choice(before: State, after: State) -> Bool {
@@ -133,6 +154,16 @@ fn records_a_choice(before: State, after: State) -> Bool {
 fn saves_what_was_shown(before: State, after: State) -> Bool {
   after.lineup == squad.current(before.players.all().to_list(), before.lineup, before.kept).ids()
 }
+
+// Otherwise everyone would be placed afresh, as they are in data that has no lineup yet.
+fn saves_full_lineup(before: State, after: State) -> Bool {
+  is_same_squad =
+    after.players.all_changes(before.players, (_, was, now) => leaves_squad_alone(was, now))
+  if is_same_squad and after.lineup == before.lineup { return true }
+  Squad(squad.signed(after.players.all().to_list())).lined_up(after.lineup) is not none
+}
+
+// ## Kept players
 
 fn accounts_for_keepings(before: State, after: State) -> Bool {
   starts_are_recorded = after.kept.all(it => {
@@ -168,24 +199,8 @@ fn leaves_kept_in_place(before: State, after: State) -> Bool {
   })
 }
 
-// Otherwise everyone would be placed afresh, as they are in data that has no lineup yet.
-fn saves_full_lineup(before: State, after: State) -> Bool {
-  is_same_squad = after.players.all_changes(before.players, (_, was, now) => keeps_squad(was, now))
-  if is_same_squad and after.lineup == before.lineup { return true }
-  Squad(squad.signed(after.players.all().to_list())).lined_up(after.lineup) is not none
-}
+// ## Conversations and the history
 
-fn deletes_only_after_talks(before: State, after: State) -> Bool {
-  after.players.all_changes(before.players, (_, was, now) => {
-    now is not none or was?.standing == :refused or was?.standing == :dropped
-  })
-}
-
-fn rewrites_no_conversation(before: State, after: State) -> Bool {
-  after.conversations.all_changes(before.conversations, (_, was, now) => was is none or now is none)
-}
-
-// This rule and the next three let rows go when their player is deleted.
 fn changes_own_talks(before: State, after: State, tx: Tx) -> Bool {
   me = some(tx.user_id)
   own_conversations = after.conversations.all_changes(before.conversations, (key, _, now) => {
@@ -216,10 +231,8 @@ pub fn is_written_by(stored: Private<Conversation>, user_id: Str) -> Bool {
   stored.read(private_rows.read_as(stored.owner))?.author_id == user_id
 }
 
-fn only_adds_offers(before: State, after: State, tx: Tx) -> Bool {
-  after.offers.all_changes(before.offers, (key, was, now) => {
-    is_manager(tx) and (was is none or (now is none and not after.players.has(key.0)))
-  })
+fn rewrites_no_conversation(before: State, after: State) -> Bool {
+  after.conversations.all_changes(before.conversations, (_, was, now) => was is none or now is none)
 }
 
 fn only_adds_history(before: State, after: State, tx: Tx) -> Bool {
@@ -228,6 +241,8 @@ fn only_adds_history(before: State, after: State, tx: Tx) -> Bool {
     was is none and event.user_id == tx.user_id
   })
 }
+
+// ## The rows under a player
 
 fn leaves_no_orphans(before: State, after: State) -> Bool {
   State { players, conversations, offers, history, .. } = after

@@ -67,12 +67,12 @@ fn look_at_both(user: User, before: State, after: State, id: Text) -> (Overview,
   fit = old_squad.fit(id, was)
   prove shown.players.first_where(it => it.id == id) is some(card) and identical(card.fit, fit)
   proof squad.moves_as_shown(old_squad, id, was, now)
-  proof keeps_everyone(fit, id, old_squad.placing(), old_squad.placing_with(id, now))
+  proof everyone_stays_on(fit, id, old_squad.placing(), old_squad.placing_with(id, now))
   (shown, outcome)
 }
 
 // Whoever gives up a position makes the next move.
-proof fn keeps_everyone(fit: Fit, id: Str, before: [Text?], after: [Text?]) {
+proof fn everyone_stays_on(fit: Fit, id: Str, before: [Text?], after: [Text?]) {
   require fit.foresees(id, before, after)
   claim benches_nobody(before, after)
 

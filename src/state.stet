@@ -96,143 +96,155 @@ pub State is saved_state.Stored {
       history: _,
     } = after
 
+    // ## Accounts
+
     only_own_name = names.all_changes(before.names, (id, _, _) => id == tx.user_id)
     tx.guard_rule("only the manager sets someone else's name", is_manager(tx) or only_own_name)
 
-    kept_names = tx.keeps_rule(
+    free_account_names = tx.keeps_rule(
       "no account is given a name that another has",
       gives_accounts_free_names(before, after),
     )
-    proved require kept_names
+    proved require free_account_names
 
     own_invitations =
       senders.all_changes(before.senders, (_, _, now) => now is none or now == tx.user_id)
-    kept_senders = tx.keeps_rule("an invitation is saved under whoever sent it", own_invitations)
-    proved require kept_senders
+    true_senders = tx.keeps_rule("an invitation is saved under whoever sent it", own_invitations)
+    proved require true_senders
 
     tx.guard_rule(
       "an invitation's sender is always a manager who can sign in",
       has_only_active_senders(after, tx),
     )
 
+    // ## The list of players
+
     tx.guard_rule("no player is given a name that's taken", gives_free_names(before, after))
 
-    kept_standings = tx.keeps_rule(
-      "only the manager records offers, signings and refusals, or deletes a player",
-      is_manager(tx) or keeps_standings(before, after),
+    own_players = tx.keeps_rule(
+      "a scout changes only their own players",
+      is_manager(tx) or changes_own_players(before, after, tx),
     )
-    proved require kept_standings
+    proved require own_players
 
-    kept_order =
-      tx.keeps_rule("the order of signing never changes", keeps_signing_order(before, after))
-    proved require kept_order
+    manager_edits_signed = tx.keeps_rule(
+      "only the manager edits a signed player",
+      is_manager(tx) or edits_no_signed_player(before, after),
+    )
+    proved require manager_edits_signed
+
+    tx.guard_rule(
+      "a player's scout is always someone who can sign in and scout",
+      has_only_active_scouts(after, tx),
+    )
+
+    deleted_after_talks = tx.keeps_rule(
+      "only a player who has refused or been dropped is deleted",
+      deletes_only_after_talks(before, after),
+    )
+    proved require deleted_after_talks
+
+    // ## Offers and decisions
+
+    manager_decides = tx.keeps_rule(
+      "only the manager records offers, signings and refusals, or deletes a player",
+      is_manager(tx) or changes_no_standing(before, after),
+    )
+    proved require manager_decides
+
+    manager_offers = tx.keeps_rule(
+      "only the manager makes an offer, and nobody rewrites one",
+      only_adds_offers(before, after, tx),
+    )
+    proved require manager_offers
+
+    manager_renames = tx.keeps_rule(
+      "only the manager changes whom an offer or a decision is about",
+      is_manager(tx) or renames_only_prospects(before, after),
+    )
+    proved require manager_renames
+
+    fixed_order =
+      tx.keeps_rule("the order of signing never changes", reorders_no_signing(before, after))
+    proved require fixed_order
 
     // This rests on `tx.new_id` sorting after earlier ids, which a proof doesn't know.
     tx.guard_rule("the latest signing comes last", signs_last(before, after))
 
-    kept_chooser = tx.keeps_rule(
+    // ## The lineup
+
+    manager_chooses = tx.keeps_rule(
       "only the manager chooses the lineup",
       is_manager(tx) or after.lineup == before.lineup,
     )
-    proved require kept_chooser
+    proved require manager_chooses
 
-    kept_places = tx.keeps_rule(
+    moves_have_a_cause = tx.keeps_rule(
       "the lineup only changes by a choice, or along with the signed players",
       after.lineup == before.lineup
         or changes_squad(before, after)
         or records_a_choice(before, after)
         or saves_what_was_shown(before, after),
     )
-    proved require kept_places
+    proved require moves_have_a_cause
 
     tx.guard_rule(
       "the lineup that's saved is playable, and as full as it can be",
       saves_full_lineup(before, after),
     )
 
-    kept_keeper = tx.keeps_rule(
+    // ## Kept players
+
+    manager_keeps = tx.keeps_rule(
       "only the manager keeps a player, or stops keeping them",
       is_manager(tx) or after.kept == before.kept,
     )
-    proved require kept_keeper
+    proved require manager_keeps
 
-    kept_keepings = tx.keeps_rule(
+    keepings_recorded = tx.keeps_rule(
       "a keeping only starts or ends with an entry in the history, or ends when its player leaves",
       accounts_for_keepings(before, after),
     )
-    proved require kept_keepings
+    proved require keepings_recorded
 
-    kept_players = tx.keeps_rule(
-      "only a player who has refused or been dropped is deleted",
-      deletes_only_after_talks(before, after),
-    )
-    proved require kept_players
+    // ## Conversations and the history
 
-    kept_offers = tx.keeps_rule(
-      "only the manager makes an offer, and nobody rewrites one",
-      only_adds_offers(before, after, tx),
-    )
-    proved require kept_offers
-
-    kept_own_players = tx.keeps_rule(
-      "a scout changes only their own players",
-      is_manager(tx) or changes_own_players(before, after, tx),
-    )
-    proved require kept_own_players
-
-    kept_signed_profiles = tx.keeps_rule(
-      "only the manager edits a signed player",
-      is_manager(tx) or keeps_signed_profiles(before, after),
-    )
-    proved require kept_signed_profiles
-
-    kept_decided_names = tx.keeps_rule(
-      "only the manager changes whom an offer or a decision is about",
-      is_manager(tx) or renames_only_prospects(before, after),
-    )
-    proved require kept_decided_names
-
-    kept_own_talks = tx.keeps_rule(
+    own_talks = tx.keeps_rule(
       "only a player's scout logs their conversations, or says how talks are going",
       changes_own_talks(before, after, tx),
     )
-    proved require kept_own_talks
+    proved require own_talks
 
-    kept_authors = tx.keeps_rule(
+    own_conversations = tx.keeps_rule(
       "only its author logs a conversation, or deletes it while its player is listed",
       changes_own_conversations(before, after, tx),
     )
-    proved require kept_authors
+    proved require own_conversations
 
-    kept_conversations =
+    fixed_conversations =
       tx.keeps_rule("a conversation is never rewritten", rewrites_no_conversation(before, after))
-    proved require kept_conversations
+    proved require fixed_conversations
 
-    kept_history = tx.keeps_rule(
+    true_history = tx.keeps_rule(
       "the history names whoever acted, and is never rewritten",
       only_adds_history(before, after, tx),
     )
-    proved require kept_history
-
-    tx.guard_rule(
-      "a player's scout is always someone who can sign in and scout",
-      has_only_active_scouts(after, tx),
-    )
+    proved require true_history
   }
 
   // These are also tested on the saved rows when a new release starts.
   fn invariants(before: State, after: State, edit checks: saved_state.Checks) {
-    kept_no_orphans = checks.keeps_rule(
+    no_orphans = checks.keeps_rule(
       "nothing is kept about a player who isn't listed",
       leaves_no_orphans(before, after),
     )
-    proved require kept_no_orphans
+    proved require no_orphans
 
-    kept_owners = checks.keeps_rule(
+    true_owners = checks.keeps_rule(
       "a private row belongs to the player that it's under",
       files_rows_by_owner(before, after),
     )
-    proved require kept_owners
+    proved require true_owners
 
     kept_in_place = checks.keeps_rule(
       "a kept player is on the field, at the position where they were kept",
