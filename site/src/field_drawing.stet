@@ -5,7 +5,7 @@ import ../../share/positions { Position }
 import ../../src/places { Change, Named, Reshuffle, Spot }
 
 // A prospect, and how room would be made for them.
-pub data Preview { prospect: Named, reshuffle: Reshuffle }
+pub data Arrival { prospect: Named, reshuffle: Reshuffle }
 
 const width = 460.0
 const height = 580.0
@@ -23,9 +23,9 @@ table center(position: Position) -> (F64, F64) {
   :left_field      => (126.0, 80.0)
 }
 
-// Today's field, or the one that signing the preview's prospect would make.
-pub view FieldWith(spots: [Spot], preview: Preview?) {
-  if preview is some(shown) {
+// Today's field, or the one that signing this prospect would make.
+pub view FieldWith(spots: [Spot], arrival: Arrival?) {
+  if arrival is some(shown) {
     <FieldDrawing
       spots={spots.map(spot => shown.applied_to(spot))}
       changes={shown.reshuffle.moves}
@@ -36,7 +36,7 @@ pub view FieldWith(spots: [Spot], preview: Preview?) {
   }
 }
 
-fn Preview.applied_to(self, spot: Spot) -> Spot {
+fn Arrival.applied_to(self, spot: Spot) -> Spot {
   if @reshuffle.takes == spot.position { return Spot { ..spot, player: @prospect, is_kept: false } }
   move = @reshuffle.moves.first_where(it => it.to == spot.position) else return spot
   Spot { ..spot, player: move.player, is_kept: false }
@@ -68,13 +68,13 @@ pub view FieldDrawing(
     </ul>
   </div>
   <Legend
-    shows_changes={is_preview(changes, newcomers)}
+    shows_changes={has_changes(changes, newcomers)}
     newcomers_are={newcomers_are}
     shows_kept={spots.any(spot => spot.is_kept)}
   />
 }
 
-fn is_preview(changes: [Change], newcomers: [Text]) -> Bool { changes.size + newcomers.size > 0 }
+fn has_changes(changes: [Change], newcomers: [Text]) -> Bool { changes.size + newcomers.size > 0 }
 
 type Look = held | movable | vacant | moved | new
 
@@ -82,7 +82,7 @@ fn look_of(spot: Spot, changes: [Change], newcomers: [Text]) -> Look {
   player = spot.player else return :vacant
   if newcomers.has(player.id) { return :new }
   if changes.any(change => change.to == spot.position) { return :moved }
-  if spot.is_wanted and not is_preview(changes, newcomers) { :movable } else { :held }
+  if spot.is_wanted and not has_changes(changes, newcomers) { :movable } else { :held }
 }
 
 view Marker(position: Position, player: Named?, look: Look, is_kept: Bool) {

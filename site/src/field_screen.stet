@@ -4,11 +4,11 @@ import ../../src/account
 import ../../src/cards { Card }
 import ../../src/field { Overview }
 import ../../src/places { Spot }
-import ./field_drawing { FieldWith, Preview }
+import ./field_drawing { Arrival, FieldWith }
 import ./layout { Shell }
 import ./lineup_controls { LineupPanel }
 import ./player_forms { AddPlayerLink }
-import ./player_parts { PlayerHeading, preview_of, Progress, Steps }
+import ./player_parts { arrival_of, PlayerHeading, Progress, Steps }
 
 // `show` is the id of the prospect who is drawn on the field.
 view FieldScreen(edit show: Text = "") at "/" in Shell {
@@ -16,9 +16,9 @@ view FieldScreen(edit show: Text = "") at "/" in Shell {
   live overview = await Server.field.overview()
   live needed = @overview.players
     .filter(card => card.fit is :needed(_))
-    .sorted_by(card => (Int(card.interest), preview_of(card)?.reshuffle.moves.size else 0))
+    .sorted_by(card => (Int(card.interest), arrival_of(card)?.reshuffle.moves.size else 0))
   live others = @overview.players.filter(card => card.fit is :not_needed)
-  live preview = @needed.filter_map(preview_of).first_where(it => it.prospect.id == @show)
+  live arrival = @needed.filter_map(arrival_of).first_where(it => it.prospect.id == @show)
 
   <title>"The field"</title>
   <main class="flow">
@@ -31,8 +31,8 @@ view FieldScreen(edit show: Text = "") at "/" in Shell {
     </header>
     <div class="beside-field">
       <div class="field-column stack" id="field" tabindex="-1">
-        <FieldWith spots={@overview.spots} preview={@preview}/>
-        if @preview is some(shown) {
+        <FieldWith spots={@overview.spots} arrival={@arrival}/>
+        if @arrival is some(shown) {
           <p class="row" role="status">
             <b>"With {shown.prospect.name}: {@overview.filled + 1} of 9"</b>
             <button class="small end" on.click={@show = ""}>"Show signed only"</button>
@@ -78,15 +78,15 @@ fn why_nobody_is_needed(overview: Overview) -> Text {
 }
 
 view NeededCard(card: Card, is_shown: Bool, on.toggle) {
-  preview = preview_of(card) else return
+  arrival = arrival_of(card) else return
 
   <article class="card needed-card" class.shown={is_shown}>
     <PlayerHeading card={card}/>
     <div class="row">
       <Progress card={card}/>
-      <span class="badge needed">"Fills {preview.reshuffle.fills.label.lower_ascii()}"</span>
+      <span class="badge needed">"Fills {arrival.reshuffle.fills.label.lower_ascii()}"</span>
     </div>
-    <Steps preview={preview}/>
+    <Steps arrival={arrival}/>
     <button
       class="small"
       aria-label="Show on field: {card.profile.name}"

@@ -4,12 +4,12 @@ import ../../share/standing { Standing }
 import ../../share/talks { Interest }
 import ../../src/cards { Card }
 import ../../src/places { Change, Named }
-import ./field_drawing { Preview }
+import ./field_drawing { Arrival }
 
 // This is none unless they're needed.
-pub fn preview_of(card: Card) -> Preview? {
+pub fn arrival_of(card: Card) -> Arrival? {
   :needed(reshuffle) = card.fit else return none
-  Preview { prospect: Named { id: card.id, name: card.profile.name }, reshuffle }
+  Arrival { prospect: Named { id: card.id, name: card.profile.name }, reshuffle }
 }
 
 // A player's name and positions, over a line that has their club and their scout.
@@ -72,12 +72,12 @@ pub view Progress(card: Card) {
 }
 
 // The position changes that make room for a prospect, in words.
-pub view Steps(preview: Preview) {
+pub view Steps(arrival: Arrival) {
   <ol class="steps">
     <li class="arrival">
-      "{preview.prospect.name} takes " <b>{preview.reshuffle.takes.label.lower_ascii()}</b>
+      "{arrival.prospect.name} takes " <b>{arrival.reshuffle.takes.label.lower_ascii()}</b>
     </li>
-    for move in preview.reshuffle.moves key move.player.id { <MoveStep move={move}/> }
+    for move in arrival.reshuffle.moves key move.player.id { <MoveStep move={move}/> }
   </ol>
 }
 

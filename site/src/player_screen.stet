@@ -12,7 +12,7 @@ import ./history_panel { HistoryPanel }
 import ./layout { Shell }
 import ./lineup_controls { KeepButton, PlaceButtons }
 import ./offers_panel { OffersPanel }
-import ./player_parts { Changes, InterestStatus, PositionChips, preview_of, StandingBadge, Steps }
+import ./player_parts { arrival_of, Changes, InterestStatus, PositionChips, StandingBadge, Steps }
 
 view PlayerScreen(id: Text) at "/players/{id}" in Shell {
   live file = await Server.players.get(id)
@@ -52,7 +52,7 @@ view PlayerScreen(id: Text) at "/players/{id}" in Shell {
         <HistoryPanel lines={@events}/>
       </div>
       <div class="field-column stack">
-        <FieldWith spots={@overview.spots} preview={preview_of(@card)}/>
+        <FieldWith spots={@overview.spots} arrival={arrival_of(@card)}/>
       </div>
     </div>
   </main>
@@ -77,7 +77,7 @@ view FitPanel(file: PlayerFile) {
         <KeepButton keeping={Keeping { player_id: file.card.id, position }} is_kept={file.is_kept}/>
       }
     </div>
-    if preview_of(file.card) is some(preview) { <Steps preview={preview}/> }
+    if arrival_of(file.card) is some(arrival) { <Steps arrival={arrival}/> }
     if file.card.standing is :signed and file.may.has(:decide) { <PlaceButtons card={file.card}/> }
     <p class="impact">{describe_impact(file)}</p>
     if file.card.standing is :signed {
