@@ -110,6 +110,15 @@ pub fn current_squad(db: State, user: User) -> Squad {
   squad.current(players(db, user), db.lineup, db.kept)
 }
 
+// For a caller that needs both. Reading the list copies every row, so this only does that once.
+pub fn players_and_squad(db: State, user: User) -> (List<(Text, Player)>, Squad) {
+  claim identical(result.0, players(db, user)) and identical(result.1, current_squad(db, user))
+
+  listed = players(db, user)
+  current = squad.current(listed, db.lineup, db.kept)
+  (listed, current)
+}
+
 pub fn squad_to_line_up(db: State, user: User) -> Squad {
   claim succeeds == can_manage(user)
   claim if succeeds { identical(result, current_squad(db, user)) }

@@ -9,7 +9,6 @@ import ./impact { Impact }
 import ./places { Change }
 import ./roster
 import ./rows { Player }
-import ./squad
 import ./state { State }
 
 // All that a decision about a player rests on. If any of it has changed since the manager saw it,
@@ -41,8 +40,8 @@ pub fn Status.new(id: Str, player: Player, impact: Impact) -> Status {
 pub fn player_as_seen(db: State, user: User, seen: Seen<Status>) -> Player {
   id = seen.value.player_id
   player = access.player(db, user, id, :decide)
-  players = access.players(db, user)
-  effect = Impact(players, squad.current(players, db.lineup, db.kept), id, player)
+  (players, current) = access.players_and_squad(db, user)
+  effect = Impact(players, current, id, player)
   seen.check_unchanged(Status(id, player, effect))
   player
 }

@@ -27,7 +27,7 @@ export query mine(user: User, now: Now, db: State) -> Desk {
 fn prospects_of(db: State, user: User, scout_id: Text?) -> List<Card> {
   claim every card in result { card.is_true_of(db) }
 
-  found =
-    access.players(db, user).filter(((_, it)) => it.standing.is_open() and it.scout_id == scout_id)
-  cards.of(db, access.current_squad(db, user), found).sorted_by(card => card.fit is not :needed(_))
+  (players, current) = access.players_and_squad(db, user)
+  found = players.filter(((_, it)) => it.standing.is_open() and it.scout_id == scout_id)
+  cards.of(db, current, found).sorted_by(card => card.fit is not :needed(_))
 }

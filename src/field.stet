@@ -5,7 +5,6 @@ import ./access
 import ./cards { Card }
 import ./fielding { can_field, can_fill_more, count_filled, is_full_lineup, signed_among }
 import ./places { placing_in, Spot }
-import ./squad
 import ./state { State }
 
 // `players` leaves out those who have refused or been dropped.
@@ -52,8 +51,7 @@ export query overview(user: User, db: State) -> Overview {
       and card.fit == access.current_squad(db, user).fit(card.id, player)
   }
 
-  players = access.players(db, user)
-  current = squad.current(players, db.lineup, db.kept)
+  (players, current) = access.players_and_squad(db, user)
   proof fielding.order_is_ignored(current.members, signed)
   Overview {
     filled: current.filled(),

@@ -43,6 +43,8 @@ pub data Book { lines: List<BookLine>, filled: Int, filled_if_accepted: Int }
 export query book(user: User, now: Now, db: State) -> Book {
   access.check_can_manage(user)
   players = access.players(db, user)
+
+  // These only count positions, which comes out the same in any lineup.
   signed = squad.signed(players)
   current = Squad(signed)
   lines = players.filter_map(((id, player)) => {

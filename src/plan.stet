@@ -44,8 +44,7 @@ export query outcome(user: User, db: State, picks: List<Text>) -> Plan {
     }
   }
 
-  players = access.players(db, user)
-  current = squad.current(players, db.lineup, db.kept)
+  (players, current) = access.players_and_squad(db, user)
   spec signed = current.members
   prospects = most_hopeful_first(players.filter(it => it.1.standing.is_open()))
   ticked = prospects.filter(it => picks.has(it.0)).sorted_by(it => picks.find(it.0) else 0)

@@ -18,7 +18,8 @@ export query list(user: User, db: State) -> List<Card> {
   claim succeeds and result.map(card => card.id) == db.players.entries().map(it => it.0)
   claim succeeds and every card in result { card.is_true_of(db) }
 
-  cards.of(db, access.current_squad(db, user), access.players(db, user))
+  (players, current) = access.players_and_squad(db, user)
+  cards.of(db, current, players)
 }
 
 // What a player's own screen shows. `may` is what this user may do there.
@@ -36,8 +37,8 @@ export query get(user: User, db: State, id: Text) -> PlayerFile {
   claim if succeeds { result.card.id == id and result.card.is_true_of(db) }
 
   player = access.player(db, user, id, :read)
-  current = access.current_squad(db, user)
-  effect = Impact(access.players(db, user), current, id, player)
+  (players, current) = access.players_and_squad(db, user)
+  effect = Impact(players, current, id, player)
   PlayerFile {
     card: Card(db, current, id, player),
     is_kept: current.position_of(id) is some(position) and current.is_kept_at(position),
