@@ -42,42 +42,47 @@ pub view PositionFields(
   </fieldset>
 }
 
-// Edits the positions as one part of a form. Its fields have drafts of their own, which tasks copy
-// to the form's, since a reload wouldn't put back a field whose handler had done that.
+// NOTES.md's rule: the old best is ticked exactly when the new best was already ticked.
+fn with_old_best_settled(ticks: [Position], old_best: Position, best: Position?) -> List<Position> {
+  rest = ticks.filter(it => it != old_best)
+  if best is some(new_best) and rest.has(new_best) { rest + [old_best] } else { rest }
+}
+
+// Edits the positions as one part of a form. The fields have drafts of their own, which a task
+// copies to the form's, since a reload wouldn't put back a field whose handler had done that.
 pub view PositionsEditor(edit positions: Draft<Positions>, saved: Positions) {
   live in_form = @positions.value() else saved
-  var start = @in_form
-  var copied = @in_form  // what the fields and the form last agreed on
   var best = Draft.of(@in_form[0])
   var others = Draft<List<Position>>.of(@in_form[1..])
-  var is_old_best_clicked = false
+  var start = @in_form             // what the fields began from, so its first is the old best
+  var copied = @in_form            // what this view last left in the form
+  var is_old_best_clicked = false  // A tick that's made by hand outranks the rule.
 
-  live ticks: List<Position> = @others.value() else []
-  live keeps_old_best = @best.value() is some(it) and it != @start[0] and @ticks.has(it)
-  live chosen = @best.value().map(first => {
-    [first] + Position.all.filter(it => it != first and @ticks.has(it))
-  })
-
-  task tick_old_best {
-    restart on @keeps_old_best
-
-    if @is_old_best_clicked { return }
-    rest = @ticks.filter(it => it != @start[0])
-    @others.set(if @keeps_old_best { rest + [@start[0]] } else { rest })
+  fn start_over() {
+    (@start, @copied, @is_old_best_clicked) = (@in_form, @in_form, false)
+    @best.set(@in_form[0])
+    @others.set(@in_form[1..])
   }
 
-  task keep_in_step {
-    restart on @chosen, @in_form, saved
-
-    // The fields start over from someone else's positions, even if those are the ones chosen here.
-    if @in_form != @copied or (@in_form == saved and @start != saved) {
-      (@start, @copied, @is_old_best_clicked) = (@in_form, @in_form, false)
-      @best.set(@in_form[0])
-      @others.set(@in_form[1..])
-    } else if @chosen is some(chosen) and chosen != @copied {
-      @copied = chosen
-      @positions.set(chosen)
+  fn apply_choices() {
+    var ticks = @others.value() else []
+    if not @is_old_best_clicked {
+      ticks = with_old_best_settled(ticks, @start[0], @best.value())
     }
+
+    @others.set(ticks)
+
+    first = @best.value() else return
+    @copied = [first] + Position.all.filter(it => it != first and ticks.has(it))
+    if @copied != @in_form { @positions.set(@copied) }
+  }
+
+  task follow_fields_and_form {
+    restart on @best.value(), @others.value(), @in_form, saved
+
+    // The form has taken someone else's positions, or those are the same as the ones chosen here.
+    has_theirs = @in_form != @copied or (@in_form == saved and @start != saved)
+    if has_theirs { start_over() } else { apply_choices() }
   }
 
   <div class="stack" role="group" aria-label="Positions" form-part={edit @positions}>
