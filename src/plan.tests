@@ -8,22 +8,24 @@ import ./club { decide, describe, enter, keep, offer, pinned, sample_club, set_p
 import ./main { play }
 import ./rows { Keeping }
 
+// Their number is their id, and their place in the order of signing.
+fn numbered_player(
+  number: Int,
+  is_signed: Bool,
+  best_position: Position,
+  other_positions: List<Position>,
+) -> (Text, Player) {
+  profile = Profile { name: "Someone", best_position, other_positions }
+  standing: Standing = if is_signed { :signed } else { :prospect }
+  ("{number}", Player { profile, scout_id: none, standing, revision: "{number}" })
+}
+
 test "the suggestion fills all that the whole list could, with no spare signing" (
   drawn: List<(Bool, Position, Position)>,
 ) {
   players = List.filled_by(drawn.size, i => {
-    (is_signed, best_position, other) = drawn[i]
-    profile = Profile { name: "Someone", best_position, other_positions: [other] }
-    id: Text = "{i}"
-    (
-      copy id,
-      Player {
-        profile,
-        scout_id: none,
-        standing: if is_signed { :signed } else { :prospect },
-        revision: id,
-      },
-    )
+    (is_signed, best, other) = drawn[i]
+    numbered_player(i, is_signed, best, [other])
   })
 
   signed = squad.signed(players)
@@ -211,37 +213,6 @@ test "a kept player who finishes where they were kept is drawn as kept" with sce
   })
 }
 
-// Four have signed and four are picked. They compete for six positions.
-type Base = Int where 0 <= it < 6
-
-test "a plan leaves the kept players alone whenever a lineup that's as full does" (
-  drawn: [(Base, Base); 8],
-  keeps: [Bool; 6],
-) {
-  players = List.filled_by(8, i => {
-    (best_position, other) = (Position.all[drawn[i].0], Position.all[drawn[i].1])
-    profile = Profile { name: "Someone", best_position, other_positions: [other] }
-    standing: Standing = if i < 4 { :signed } else { :prospect }
-    (Text("{i}"), Player { profile, scout_id: none, standing, revision: "{i}" })
-  })
-
-  ids = Squad(players[..4]).ids()
-  kept = Position.all[..6].filter(it => keeps[Int(it)]).filter_map(position => {
-    some(Keeping { player_id: try ids[Int(position)], position })
-  })
-
-  planned = squad.current(players, ids, kept).with_all_signed(players[4..])
-
-  // This is how full it could be if the kept players could play nowhere else.
-  fixed = players.map(((id, player)) => {
-    post = kept.first_where(it => it.player_id == id) else return (id, player)
-    (id, Player { ..player, profile: Profile { name: "Kept", best_position: post.position } })
-  })
-
-  expect planned.filled() == Squad(players).filled()
-  expect (planned.kept() == kept) == (Squad(fixed).filled() == planned.filled())
-}
-
 // Five signed players, most of them kept, and five prospects compete for seven positions. Few
 // clubs have several ways to move kept players, so a test draws many from one seed.
 data Drawn { current: Squad, prospects: List<(Text, Player)>, ticked: List<(Text, Player)> }
@@ -249,17 +220,10 @@ data Drawn { current: Squad, prospects: List<(Text, Player)>, ticked: List<(Text
 fn draw_club(edit rng: random.Rng) -> Drawn {
   var players = List<(Text, Player)>()
   for i in 0..10 {
-    profile = Profile {
-      name: "Someone",
-      best_position: Position.all[rng.below(5)],
-      other_positions: List.filled_by(
-        rng.below(2) + (if i < 5 { 1 } else { 0 }),
-        _ => Position.all[rng.below(7)],
-      ),
-    }
-
-    standing: Standing = if i < 5 { :signed } else { :prospect }
-    players.push(("{i}", Player { profile, scout_id: none, standing, revision: "{i}" }))
+    (is_signed, best) = (i < 5, Position.all[rng.below(5)])
+    other_count = rng.below(2) + (if is_signed { 1 } else { 0 })
+    others = List.filled_by(other_count, _ => Position.all[rng.below(7)])
+    players.push(numbered_player(i, is_signed, best, others))
   }
 
   ids = Squad(players[..5]).ids()

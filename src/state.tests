@@ -61,12 +61,17 @@ fn Club.allows(self, name: Str, listed: Player? = none, make_edit: fn(edit State
   before.conversations.insert(("1", "old"), @said("Wants a flat"))
   before.offers.insert(("1", "old"), offer_of(500))
   before.history.insert(("1", "old"), event_by("someone"))
+  @rule_against(name, before, make_edit) is none
+}
+
+// Returns the rule that `name` would break by making this edit.
+fn Club.rule_against(self, name: Str, before: State, make_edit: fn(edit State)) -> Text? {
   var after = copy before
   var tx = saved_state.fake_tx(@id_of(name), Moment.epoch(), role_of(name).rank())
   tx.members = copy @accounts
   make_edit(edit after)
   saved_state.run_rules(before, after, edit tx)
-  tx.broken_rule is none
+  tx.broken_rule.map(rule => Text(rule.text()))
 }
 
 // A change to the signed players has to save a lineup too.
@@ -316,9 +321,8 @@ test "with no choice, the lineup only changes along with the signed players" {
 
 const at_pitcher = Keeping { player_id: "1", position: :pitcher }
 
-// Returns the rule that this edit would break, starting with Aho at pitcher. The history gains
-// `deed` about him.
-fn Club.rule_against(
+// This starts with Aho at pitcher, and the history gains `deed` about him.
+fn Club.rule_against_deed(
   self,
   name: Str,
   is_kept: Bool,
@@ -327,22 +331,19 @@ fn Club.rule_against(
 ) -> Text? {
   var before = State { lineup: lineup_of(["1"]), kept: if is_kept { [at_pitcher] } else { [] } }
   before.players.insert("1", @utility(:signed))
-  var after = copy before
-  var tx = saved_state.fake_tx(@id_of(name), Moment.epoch(), role_of(name).rank())
-  tx.members = copy @accounts
-  make_edit(edit after)
-  after.history.put(("1", "new"), Event { ..event_by(@id_of(name)), deed })
-  saved_state.run_rules(before, after, edit tx)
-  tx.broken_rule.map(rule => Text(rule.text()))
+  @rule_against(name, before, db => {
+    make_edit(edit db)
+    db.history.put(("1", "new"), Event { ..event_by(@id_of(name)), deed })
+  })
 }
 
 test "only the manager keeps a player or stops keeping them, and the history has to say so" {
   club = Club()
   name = each("boss", "sari", "kai")
   deed: Deed = each(:kept(:pitcher), :kept(:catcher), :stopped_keeping(:pitcher), :edited)
-  against_start = club.rule_against(name, false, deed, db => db.kept.push(at_pitcher))
+  against_start = club.rule_against_deed(name, false, deed, db => db.kept.push(at_pitcher))
   expect (against_start is none) == (name == "boss" and deed == :kept(:pitcher))
-  against_stop = club.rule_against(name, true, deed, db => db.kept.clear())
+  against_stop = club.rule_against_deed(name, true, deed, db => db.kept.clear())
   expect (against_stop is none) == (name == "boss" and deed == :stopped_keeping(:pitcher))
 }
 
@@ -353,11 +354,11 @@ test "a kept player is at the position where they were kept, until they leave it
     Deed.placed(:pitcher, :catcher),
   )
   (at_catcher, catching) = (Keeping { ..at_pitcher, position: :catcher }, lineup_of([none, "1"]))
-  expect club.rule_against("boss", false, :kept(:catcher), db => db.kept.push(at_catcher))
+  expect club.rule_against_deed("boss", false, :kept(:catcher), db => db.kept.push(at_catcher))
     == in_place
-  expect club.rule_against("boss", true, moved, db => { db.lineup = catching }) == in_place
-  expect club.rule_against("boss", true, moved, db => db.set_lineup(catching)) is none
-  expect club.rule_against("boss", true, moved, db => {
+  expect club.rule_against_deed("boss", true, moved, db => { db.lineup = catching }) == in_place
+  expect club.rule_against_deed("boss", true, moved, db => db.set_lineup(catching)) is none
+  expect club.rule_against_deed("boss", true, moved, db => {
     (db.lineup, db.kept) = (catching, [at_catcher])
   }) is not none
 }
