@@ -1,4 +1,4 @@
-// Editing a player's positions, in the sample club.
+// The form for editing a player.
 import test_tabs { BrowserTab, css, wait }
 import server/scenarios { TestClient }
 import ../share/positions { Position }
@@ -164,6 +164,23 @@ test "a screen that hasn't heard of a keeping is asked too, and can't confirm ol
   })
 }
 
+test "a scout is told that an offer has fixed their player's name, and can still edit the rest" {
+  play(() => {
+    (boss, (sari, _)) = (manager(), invited("sari"))
+    aho = club.enter(sari, "Aho", [:pitcher])
+    boss.send(club.offer(boss, aho, 900))
+    tab = sari.open_tab("/players/{aho}/edit")
+    tab.type("Name", "Berg")
+    tab.type("Current club", "Harjun Maila")
+    tab.click("Save")
+    expect tab.is_visible("Only the manager renames a player after an offer or a decision.")
+
+    tab.type("Name", "Aho")
+    tab.click("Save")
+    expect tab.texts(css("h1")) == ["Aho"] and tab.is_visible("Harjun Maila")
+  })
+}
+
 fn choose_best(tab: BrowserTab, position: Position) {
   tab.type("Best position", "{position.label} ({position.finnish})")
 }
@@ -205,6 +222,28 @@ test "the old best can still be unticked by hand" {
     tab.click("Catcher")
     tab.click("Save")
     expect codes_of(sample.boss, aleksi) == "1V"
+  })
+}
+
+type Positions = List<Position> where 1 <= it.size <= 4
+
+// The arrow keys choose each position that they pass on the way.
+test "choosing a player's best among their positions doesn't change which they can play" (
+  theirs: Positions,
+  passed: Positions,
+  choice: u8,
+) {
+  play(() => {
+    (boss, best) = (manager(), theirs[Int(choice) % theirs.size])
+    aho = club.enter(boss, "Aho", theirs)
+    tab = boss.open_tab("/players/{aho}/edit")
+    for position in passed + [best] { choose_best(tab, position) }
+    tab.click("Save")
+    saved = file_of(boss, aho).card.profile
+    expect saved.best_position == best
+    for position in Position.all {
+      expect saved.positions().has(position) == theirs.has(position)
+    }
   })
 }
 
@@ -347,7 +386,9 @@ test "two people's edits save the positions that one of them had, and never a mi
     hers.click("Save")
     wait(3s)
 
+    // The first press is stopped, to show me her changes.
     mine.click("Save")
+    expect file_of(boss, aho).card.profile.club == ""
     do_clash = my_own != first and her_own != first and my_own != her_own
     expect mine.is_visible("Keep mine") == do_clash and mine.count(css("input[aria-invalid]")) == 0
     expect mine.screen().contains("Someone else has saved") == do_clash

@@ -3,7 +3,7 @@ import unicode
 import server/scenarios
 import ../share/positions { Position }
 import ./account { manager }
-import ./club { enter, file_of, offer, sample_club }
+import ./club { enter, sample_club }
 import ./main { play }
 import ./people { invited }
 
@@ -105,77 +105,5 @@ test "a scout enters a player, after being told that the first name they tried i
     tab.click("Add player")
     expect tab.texts(css("h1")) == ["Berg"] and tab.texts(css(".code")) == ["S", "L"]
     expect tab.is_visible("Needed: fills catcher") and tab.is_visible("These belong to sari.")
-  })
-}
-
-test "a scout is told that an offer has fixed their player's name, and can still edit the rest" {
-  play(() => {
-    (boss, (sari, _)) = (manager(), invited("sari"))
-    aho = enter(sari, "Aho", [:pitcher])
-    boss.send(offer(boss, aho, 900))
-    tab = sari.open_tab("/players/{aho}/edit")
-    tab.type("Name", "Berg")
-    tab.type("Current club", "Harjun Maila")
-    tab.click("Save")
-    expect tab.is_visible("Only the manager renames a player after an offer or a decision.")
-
-    tab.type("Name", "Aho")
-    tab.click("Save")
-    expect tab.texts(css("h1")) == ["Aho"] and tab.is_visible("Harjun Maila")
-  })
-}
-
-test "making a player's second position their best doesn't lose their first" {
-  play(() => {
-    boss = manager()
-    tab = boss.open_tab("/players/{enter(boss, "Aho", [:pitcher, :catcher])}/edit")
-    tab.type("Best position", "Catcher (Sieppari)")
-    tab.click("Save")
-    expect tab.texts(css(".code")) == ["S", "L"]
-  })
-}
-
-type Positions = List<Position> where 1 <= it.size <= 4
-
-// The arrow keys choose each position that they pass on the way.
-test "choosing a player's best among their positions doesn't change which they can play" (
-  theirs: Positions,
-  passed: Positions,
-  choice: u8,
-) {
-  play(() => {
-    (boss, best) = (manager(), theirs[Int(choice) % theirs.size])
-    aho = enter(boss, "Aho", theirs)
-    tab = boss.open_tab("/players/{aho}/edit")
-    for position in passed + [best] {
-      tab.type("Best position", "{position.label} ({position.finnish})")
-    }
-
-    tab.click("Save")
-    saved = file_of(boss, aho).card.profile
-    expect saved.best_position == best
-    for position in Position.all {
-      expect saved.positions().has(position) == theirs.has(position)
-    }
-  })
-}
-
-test "two people who edit a player at once both keep their changes" {
-  play(() => {
-    (sari, _) = invited("sari")
-    aho = enter(sari, "Aho", [:pitcher])
-    (hers, his) = (sari.open_tab("/players/{aho}"), manager().open_tab("/players/{aho}/edit"))
-    hers.click("Edit")
-    hers.click("Left field")
-    his.type("Current club", "Harjun Maila")
-    hers.click("Save")
-    wait(3s)
-
-    // The first press is stopped, to show him her change.
-    his.click("Save")
-    expect file_of(sari, aho).card.profile.club == ""
-    his.click("Save")
-    saved = file_of(sari, aho).card.profile
-    expect saved.club == "Harjun Maila" and saved.other_positions == [:left_field]
   })
 }
