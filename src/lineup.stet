@@ -9,7 +9,7 @@ import ./fielding { count_filled, Placing, signed_among }
 import ./history
 import ./places { are_all_changes, Change, placing_in, Spot }
 import ./roster
-import ./rows { Player }
+import ./rows { Keeping, Player }
 import ./squad { Squad }
 import ./state { State }
 
@@ -70,6 +70,17 @@ export mutation choose(
     }
   }
 
+  // `State.rules` rests on this: if it saves anything, that's a lineup and its history.
+  claim if succeeds {
+    identical(db, old db)
+      or (identical(db, State { ..old db, lineup: db.lineup, kept: db.kept, history: db.history })
+        and only_adds_placings(old db, db, tx.user_id)
+        and adds_history(old db, db)
+        and every it: Keeping {
+          db.kept.has(it) == ((old db).kept.has(it) and it.holds_in(db.lineup))
+        })
+  }
+
   (before, after) = before_and_after(db, user, choice) catch Refusal(it) {
     fail calls.invalid(it.reason)
   }
@@ -87,23 +98,33 @@ export mutation choose(
 
 fn record_changes(edit db: State, edit tx: Tx, changes: [Change]) {
   proved require every change in changes { db.players.has(change.player.id) }
+  claim identical(db, State { ..old db, history: db.history }) and tx.user_id == old tx.user_id
+  claim only_adds_placings(old db, db, tx.user_id)
+  claim changes.is_empty() or adds_history(old db, db)
 
   for done, change in changes {
-    // The history only gains rows, by this user and about listed players.
     invariant identical(db, State { ..old db, history: db.history })
-    invariant every key: (Text, Text) {
-      identical(db.history.row(key), (old db).history.row(key))
-        or ((old db).history.row(key) is none
-          and db.players.has(key.0)
-          and db.history.row(key)?.user_id == tx.user_id
-          and db.history.row(key)?.deed is some(:placed(_, _)))
-    }
-
-    invariant done == 0 or any key: (Text, Text) {
-      (old db).history.row(key) is none and db.history.row(key) is not none
-    }
+    invariant only_adds_placings(old db, db, tx.user_id)
+    invariant done == 0 or adds_history(old db, db)
 
     history.record(edit db, edit tx, change.player.id, :placed(change.from, change.to))
+  }
+}
+
+// The history only gains placings, by this user and about listed players.
+spec fn only_adds_placings(before: State, after: State, user_id: Str) -> Bool {
+  every key: (Text, Text) {
+    identical(after.history.row(key), before.history.row(key))
+      or (before.history.row(key) is none
+        and after.players.has(key.0)
+        and after.history.row(key)?.user_id == user_id
+        and after.history.row(key)?.deed is some(:placed(_, _)))
+  }
+}
+
+spec fn adds_history(before: State, after: State) -> Bool {
+  any key: (Text, Text) {
+    before.history.row(key) is none and after.history.row(key) is not none
   }
 }
 

@@ -1,5 +1,6 @@
-// Saves a signing, a release or an edit, together with the lineup that follows from it. Each takes
-// that lineup from the method of Squad that the manager's question was worked out with.
+// Saves a signing, a release or an edit, together with the lineup that follows from it. What the
+// manager was shown beforehand comes from the same place: `Squad.without` for a release, and
+// `Squad.with_profile` for an edit. For a signing, signing.stet proves that the two agree.
 import calls
 import server/backend { User }
 import ../share/profile { Profile }
@@ -16,37 +17,37 @@ import ./state { State }
 pub fn sign(edit db: State, user: User, id: Str, signed: Player) {
   proved require db.players.row(id) is some(was) and was.standing is not :signed
   proved require signed.standing is :signed
-  claim is_in_step(db)
+  claim saves_in_step(old db, db, id, signed)
   claim db.lineup == access.current_squad(old db, user).placing_with(id, signed)
 
   var after = access.current_squad(db, user)
   after.sign(id, signed)
-  db.players.put(id, signed)
-  save_lineup(edit db, after)
+  save(edit db, id, signed, after)
 }
 
 // `released` is the row of a player who has just left the squad.
 pub fn release(edit db: State, user: User, id: Str, released: Player) {
   proved require db.players.has(id) and released.standing is not :signed
-  claim is_in_step(db)
+  claim saves_in_step(old db, db, id, released)
 
   after = access.current_squad(db, user).without(id)
-  db.players.put(id, released)
-  save_lineup(edit db, after)
+  save(edit db, id, released, after)
 }
 
 // Whether the manager was asked about an edit, and if so, the changes that they said yes to.
 pub type Consent = not_asked | confirmed(List<Change>)
 
 pub fn set_profile(edit db: State, user: User, id: Str, profile: Profile, consent: Consent) {
-  claim (identical(db.lineup, old db.lineup) and identical(db.kept, old db.kept)) or is_in_step(db)
+  claim (identical(db.lineup, old db.lineup) and identical(db.kept, old db.kept))
+    or ((old db).players.row(id) is some(was)
+      and saves_in_step(old db, db, id, Player { ..was, profile }))
 
-  spec is_signed = (old db).players.row(id)?.standing == :signed
-  claim if succeeds and is_signed {
+  claim if succeeds {
     match consent {
       :not_asked => warns_of_endings([], old db, db, user)
       :confirmed(shown) => warns_of_endings(shown, old db, db, user)
-        and are_all_changes(shown, shown_in(old db, user), shown_in(db, user))
+        and are_all_changes(shown, shown_in(old db, user), db.lineup)
+        and is_full_lineup(signed_in(db), db.lineup)  // so it's the one that's shown
     }
   }
 
@@ -60,10 +61,12 @@ pub fn set_profile(edit db: State, user: User, id: Str, profile: Profile, consen
 
   before = access.current_squad(db, user)
   after = before.with_profile(id, profile)
+  prove every it in before.members {
+    any other in after.members { other.0 == it.0 }
+  }
+
   check_consent(consent, to_confirm(before, after))
-  db.players.put(id, edited)
-  save_lineup(edit db, after)
-  prove shown_in(db, user) == after.placing()
+  save(edit db, id, edited, after)
 }
 
 // An edit that ends a keeping has all of its changes confirmed. Any other has nothing to ask, and
@@ -105,19 +108,38 @@ fn check_consent(consent: Consent, question: List<Change>?) {
   }
 }
 
-// `after` has the signed players as they're now saved.
-fn save_lineup(edit db: State, after: Squad) {
-  proved require every it in after.members { signed_in(db).has(it) }
-  proved require every it in signed_in(db) { after.members.has(it) }
-  claim is_in_step(db) and db.lineup == after.placing()
+// Saves this player's row, and the lineup of `after`, which is today's squad with that one change.
+fn save(edit db: State, id: Str, row: Player, after: Squad) {
+  proved require every it in after.members {
+    if it.0 == id { it.1 == row and row.standing is :signed } else { signed_in(db).has(it) }
+  }
 
+  proved require every it in signed_in(db) { it.0 == id or after.members.has(it) }
+  proved require row.standing is not :signed or after.members.has((id, row))
+  claim saves_in_step(old db, db, id, row) and db.lineup == after.placing()
+
+  db.players.put(id, row)
+  prove every it in after.members { signed_in(db).has(it) }
+  prove every it in signed_in(db) { after.members.has(it) }
   proof squad.has_full_lineup(after, signed_in(db))
   db.set_lineup(after.ids())
 }
 
-// The saved lineup is a full one of the signed players, and has each kept player in place.
-pub spec fn is_in_step(db: State) -> Bool {
-  is_full_lineup(signed_in(db), db.lineup) and every it in db.kept { it.holds_in(db.lineup) }
+// This player's row is replaced, the lineup is a full one of the signed players, and whoever is
+// still in place is still kept. Nothing else changes.
+pub spec fn saves_in_step(before: State, after: State, id: Str, row: Player) -> Bool {
+  identical(after, State {
+    ..before,
+    players: after.players,
+    lineup: after.lineup,
+    kept: after.kept,
+  })
+    and identical(after.players.row(id), some(row))
+    and after.players.differs_only_at(before.players, id)
+    and is_full_lineup(signed_in(after), after.lineup)
+    and every it: Keeping {
+      after.kept.has(it) == (before.kept.has(it) and it.holds_in(after.lineup))
+    }
 }
 
 // Everyone who was kept still is, unless one of these changes says that it ends their keeping.
