@@ -116,3 +116,37 @@ test "when nobody is needed, the screen says why" {
       and tab.has_text(css(".empty"), "The field is full")
   })
 }
+
+test "README.md's example runs as shown" {
+  play(() => {
+    tab = manager().open_tab("/")
+    players: List<(Text, Text, Text?)> = [
+      ("Juha Rantanen", "Pitcher (Lukkari)", none),
+      ("Aleksi Koskela", "Catcher (Sieppari)", "First base"),
+      ("Eetu Mäkelä", "First base (Ykkösvahti)", "Third base"),
+      ("Veeti Niemi", "Catcher (Sieppari)", none),
+    ]
+
+    for (name, best, other) in players {
+      tab.click("Add a player")
+      tab.type("Name", name)
+      tab.type("Best position", best)
+      if other is some(label) { tab.click(label) }
+      tab.click("Add player")
+      if name != "Veeti Niemi" {
+        for button in ["Record signing", "Confirm"] { tab.click(button) }
+      }
+
+      tab.click("Field")
+    }
+
+    expect tab.is_visible("3 of 9 positions filled") and tab.is_visible("Would fill one more")
+    expect tab.texts(css(".needed-card .steps li")) == [
+      "Veeti Niemi takes catcher",
+      "Aleksi Koskela moves from catcher to first base",
+      "Eetu Mäkelä moves from first base to third base",
+    ]
+    tab.click("Show on field: Veeti Niemi")
+    expect tab.count(css(".arrow")) == 2
+  })
+}
