@@ -108,7 +108,7 @@ Nobody may do more than this table gives them. Someone who isn't signed in sees 
 - Searching Players finds a position by its code, or its Finnish or English name, in any case. A search matches parts of words, so "L" and "S" find others too.
 
 ### Names
-- For players and accounts alike, names that differ only in case, spaces, unseen characters or the kind of hyphen are the same name, so a namesake needs a middle name. Another order of the words, a misspelling or a lookalike letter makes a different name. Two that already share a name keep working, until one is renamed or deleted.
+- For players and accounts alike, names that differ only in case, spaces, unseen characters or the kind of hyphen are the same name, so a namesake needs a middle name. Another order of the words, a misspelling or a lookalike letter makes a different name. Two that already share a name keep working, and stay as they are until someone renames or deletes one.
 - An invited or disabled account holds its name too. People may change their own name's case or spacing, and an address may be invited again under its own name.
 - A scout may rename their player again once an offer is withdrawn or talks are reopened. Closed offers and the history always go with today's names.
 
